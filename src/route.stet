@@ -1,0 +1,99 @@
+// A route, measured so that each place on it is a number of meters from its start.
+
+import ./geo { Compass, Meters, Point, Position }
+
+pub table Turn | words: Str {
+  straight_on  | "go straight on"
+  bear_left    | "bear left"
+  left         | "turn left"
+  sharp_left   | "turn sharp left"
+  bear_right   | "bear right"
+  right        | "turn right"
+  sharp_right  | "turn sharp right"
+  around       | "turn around"
+}
+
+// A point of the route's line.
+pub data Waypoint {
+  position: Position,
+  // What the walker has to be told here. The first and last waypoints need none, and one that's
+  // given there only marks a junction.
+  turn: Turn? = none,
+  // The street that the route goes on by. It's read at the start and at turns, and may be empty.
+  street: Text = "",
+  // Whether another street or path meets the route here. A turn is a junction anyway.
+  is_junction: Bool = false,
+}
+
+// A number is a position in the list that was passed in.
+pub type BadRoute = too_few_waypoints | bad_waypoint(Size)
+
+// The stretch from the start or a turn to the next turn or the end. Only the first has no turn.
+pub data Leg {
+  at: Meters,
+  start: Point,
+  waypoint: Size,
+  turn: Turn?,
+  street: Text,
+  heading: Compass,
+}
+
+type Vertex { point: Point, at: Meters }
+
+// A route that has been checked and measured. Any number of walkers can be given the same one.
+pub type Route {
+  vertices: List<Vertex>,
+  pub readonly legs: List<Leg>,
+  pub readonly length: Meters,
+  pub readonly destination: Text,
+} where legs.size >= 1
+
+// A leg's heading is taken over this many meters, so that a kink at the curb doesn't decide it.
+const heading_span = 15
+
+// `destination` is the name that's spoken on arrival, and may be empty.
+export fn Route.new(waypoints: [Waypoint], destination: Str) -> Route fails BadRoute {
+  if waypoints.size < 2 { fail :too_few_waypoints }
+
+  vertices = measure(waypoints)
+  var legs: List<Leg> = [leg_from(0, waypoints, vertices)]
+  for index in 1..waypoints.size - 1 {
+    if waypoints[index].turn is not none { legs.push(leg_from(index, waypoints, vertices)) }
+  }
+
+  Route { vertices, legs, length: vertices[vertices.size - 1].at, destination }
+}
+
+fn measure(waypoints: [Waypoint]) -> List<Vertex> fails BadRoute {
+  claim if succeeds { result.size == waypoints.size }
+
+  var vertices = List<Vertex>(), length = 0.0
+  for index, waypoint in waypoints {
+    point = Point.of(waypoint.position) else fail :bad_waypoint(index)
+    if vertices.last() is some(previous) { length += previous.point.exact_distance(point) }
+    vertices.push(Vertex { point, at: geo.round_meters(length) })
+  }
+
+  vertices
+}
+
+fn leg_from(index: Size, waypoints: [Waypoint], vertices: [Vertex]) -> Leg {
+  require index + 1 < waypoints.size, vertices.size == waypoints.size
+
+  start = vertices[index]
+  var end = index + 1
+  while end + 1 < vertices.size
+      and waypoints[end].turn is none
+      and vertices[end].at < start.at + heading_span {
+    end += 1
+  }
+
+  Leg {
+    at: start.at,
+    start: start.point,
+    waypoint: index,
+    turn: if index == 0 { none } else { waypoints[index].turn },
+    street: waypoints[index].street,
+    heading: start.point.compass(vertices[end].point),
+  }
+}

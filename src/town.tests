@@ -1,0 +1,39 @@
+// A town for the tests, in which a place is so many meters east and north of its center.
+
+import ./geo { Point, Position }
+import ./route { Route, Turn, Waypoint }
+
+const meters_per_degree = 111_194.93
+
+pub fn exact_place(east: F64, north: F64) -> Position {
+  Position {
+    latitude: 50.0 + north / meters_per_degree,
+    longitude: 14.0 + east / (meters_per_degree * 50.0.to_radians().cos()),
+  }
+}
+
+pub fn place(east: Int, north: Int) -> Position { exact_place(F64(east), F64(north)) }
+
+pub fn point(east: Int, north: Int) -> Point {
+  Point.of(place(east, north)) else panic("the town is on the Earth")
+}
+
+pub fn via(east: Int, north: Int, street: Str = "") -> Waypoint {
+  Waypoint { position: place(east, north), street }
+}
+
+pub fn turn(east: Int, north: Int, way: Turn, street: Str = "") -> Waypoint {
+  Waypoint { position: place(east, north), turn: way, street }
+}
+
+// Goes 200 meters north, 200 east and 200 north.
+pub fn zigzag() -> Route {
+  waypoints = [
+    via(0, 0, "High Street"),
+    turn(0, 200, :right, "Mill Lane"),
+    turn(200, 200, :left, "Castle Hill"),
+    via(200, 400),
+  ]
+
+  Route.new(waypoints, "the castle")
+}
