@@ -1,5 +1,6 @@
 // A town for the tests, in which a place is so many meters east and north of its center.
 
+import ./fixes { Fix }
 import ./geo { Point, Position }
 import ./route { Route, Turn, Waypoint }
 
@@ -36,4 +37,8 @@ pub fn zigzag() -> Route {
   ]
 
   Route.new(waypoints, "the castle")
+}
+
+pub fn fix(second: Int, east: Int, north: Int, accuracy: Int = 5) -> Fix {
+  Fix { time_ms: second * 1000, position: place(east, north), accuracy: F64(accuracy) }
 }
