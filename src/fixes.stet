@@ -43,6 +43,8 @@ pub type FixFilter {
   believed: Reading? = none,
 }
 
+pub fn FixFilter.new() -> FixFilter { FixFilter {} }
+
 // Returns the fix if it's new and accurate, and a recent fix bears it out. So the first fix, and
 // the first after a silence, wait for the next. Those are often a device's cached position.
 pub fn FixFilter.believe(edit self, fix: Fix) -> Reading? fails BadFix {

@@ -97,3 +97,40 @@ fn leg_from(index: Size, waypoints: [Waypoint], vertices: [Vertex]) -> Leg {
     heading: start.point.compass(vertices[end].point),
   }
 }
+
+// A place where the route comes closer to some point than it does just before or after.
+pub data Approach { along: Meters, offset: Meters }
+
+// Returns each approach to `point` that's between `from` and `to` meters along the route. There may
+// be several, since a route can double back or cross itself.
+pub fn Route.approaches(self, point: Point, from: Int, to: Int) -> List<Approach> {
+  var found = List<Approach>()
+  first = max(@vertices.partition_point(vertex => vertex.at < from), 1)
+
+  // Whether the route was still getting closer to the point at the end of the last segment.
+  var is_closing = true
+  for index in first..@vertices.size {
+    (start, end) = (@vertices[index - 1], @vertices[index])
+    if start.at > to { break }
+    fraction = point.fraction_along(start.point, end.point) else continue
+
+    if fraction < 1.0 and (fraction > 0.0 or is_closing) {
+      found.push(approach(point, start, end, max(fraction, 0.0)))
+    }
+
+    is_closing = fraction >= 1.0
+  }
+
+  if is_closing and @vertices.last() is some(end) {
+    found.push(Approach { along: end.at, offset: point.distance(end.point) })
+  }
+
+  found.filter(each => from <= each.along <= to)
+}
+
+fn approach(point: Point, start: Vertex, end: Vertex, fraction: F64) -> Approach {
+  Approach {
+    along: geo.round_meters(F64(start.at) + F64(end.at - start.at) * fraction),
+    offset: point.distance(start.point.toward(end.point, fraction)),
+  }
+}

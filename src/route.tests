@@ -1,4 +1,4 @@
-import ./town { turn, via, zigzag }
+import ./town { point, turn, via, zigzag }
 
 test "a route is cut into legs at its turns" {
   route = zigzag()
@@ -24,4 +24,29 @@ test "a turn at either end starts no leg" {
 test "a bad route is refused" {
   expect Route.new([via(0, 0)], "") fails :too_few_waypoints
   expect Route.new([via(0, 0), via(0, 9_000_000)], "") fails :bad_waypoint(1)
+}
+
+fn found(route: Route, east: Int, north: Int, from: Int = 0, to: Int = 999) -> List<(Int, Int)> {
+  route.approaches(point(east, north), from, to).map(each => (Int(each.along), Int(each.offset)))
+}
+
+test "a street that's walked twice is approached twice" {
+  route = Route.new([via(0, 0), turn(0, 100, :around), via(0, 0)], "")
+  expect found(route, 3, 70) == [(70, 3), (130, 3)]
+  expect found(route, 3, 70, from: 71) == [(130, 3)]
+  expect found(route, 0, 110) == [(100, 10)]
+  expect found(route, 0, -10) == [(0, 10), (200, 10)]
+}
+
+test "a point beyond the stretch isn't pulled onto its edge" {
+  route = Route.new(List.filled_by(21, step => via(0, step * 5)), "")
+  expect found(route, 0, 52, to: 40) == []
+  expect found(route, 0, 32, from: 40) == []
+}
+
+test "repeated waypoints change nothing" {
+  route = Route.new([via(0, 0), via(0, 0), via(0, 50), via(0, 50), via(0, 90), via(0, 90)], "")
+  expect found(route, 4, 60) == [(60, 4)]
+  expect found(route, 0, 95) == [(90, 5)]
+  expect found(Route.new([via(0, 0), via(0, 0)], ""), 3, 4) == [(0, 5)]
 }

@@ -1,0 +1,65 @@
+import ./town { point, turn, via, zigzag }
+
+// Gives a tracker one reading a second.
+type Walk { route: Route, tracker: Tracker = Tracker {}, now: Duration = 0s }
+
+fn Walk.stand(edit self, east: Int, north: Int, accuracy: Accuracy = 5) -> Sighting {
+  @now += 1s
+  @tracker.track(@route, Reading { time: @now, point: point(east, north), accuracy })
+}
+
+// Walks a meter a second along a street, starting one step after `from`.
+fn Walk.go(edit self, from: (Int, Int), to: (Int, Int)) -> List<Sighting> {
+  var sightings = List<Sighting>(), east = from.0, north = from.1
+  while (east, north) != to {
+    east += (to.0 - east).sign()
+    north += (to.1 - north).sign()
+    sightings.push(@stand(east, north))
+  }
+
+  sightings
+}
+
+fn is_on_route(sighting: Sighting) -> Bool { sighting is :on_route(_) }
+
+fn there_and_back() -> Route { Route.new([via(0, 0), turn(0, 200, :around), via(0, 0)], "") }
+
+test "progress follows the walker around a corner, and doesn't go back" {
+  var walk = Walk { route: zigzag() }
+  expect walk.go((0, 0), (0, 200)).all(is_on_route)
+  expect walk.go((0, 200), (50, 200)).all(is_on_route)
+  expect walk.stand(40, 203) is :on_route(Place { along: 240, progress: 250, .. })
+}
+
+test "a vaguer reading may be farther from the route" {
+  var walk = Walk { route: zigzag() }
+  expect not is_on_route(walk.stand(30, 10, 5))
+  expect is_on_route(walk.stand(30, 10, 10))
+}
+
+test "the way out isn't mistaken for the way back" {
+  var walk = Walk { route: there_and_back() }
+  _ = walk.go((0, 0), (0, 150))
+  _ = walk.go((0, 150), (0, 140))
+  expect walk.tracker.progress == 150
+  _ = walk.go((0, 140), (0, 200))
+  expect walk.go((0, 200), (0, 100)).all(is_on_route)
+  expect walk.tracker.progress == 300
+}
+
+test "after a silence the walker is found wherever they could have got to" {
+  var walk = Walk { route: zigzag() }
+  _ = walk.go((0, 0), (0, 50))
+  expect not is_on_route(walk.stand(150, 200))
+  walk.now += 4m
+  expect walk.stand(150, 200) is :on_route(Place { along: 350, .. })
+}
+
+test "setting out the wrong way around a loop doesn't finish it" {
+  var walk = Walk {
+    route: Route.new([via(0, 0), via(0, 200), via(200, 200), via(200, 0), via(0, 0)], ""),
+  }
+
+  _ = walk.go((0, 0), (60, 0))
+  expect walk.tracker.progress == 0
+}
