@@ -1,4 +1,4 @@
-// Follows a walker along one route.
+// Follows a walker along one route, and tells a real departure from a wandering fix.
 
 import ./fixes { Accuracy, Reading }
 import ./geo { Meters, Point }
@@ -13,7 +13,8 @@ pub data Place {
   accuracy: Accuracy,
 }
 
-pub type Sighting = on_route(Place) | unsure
+// `departed` means that it's time to ask for a new route.
+pub type Sighting = on_route(Place) | unsure | departed
 
 // A route is a line down the middle of a street, and the walker may be this far to one side.
 const street_width = 15
@@ -22,20 +23,44 @@ const street_width = 15
 // setting out the wrong way around a loop would count as finishing it.
 const longest_shortcut = 100
 
+// It takes this many different positions in a row to show that the walker isn't where we expected.
+const positions_needed = 3
+
+// They have to last a while too. A walker leaves a route step by step, while a fix that's reflected
+// off a building jumps away and may stay there, so a jump gets longer to come back.
+const patience = 10s
+const long_patience = 30s
+
+// Readings in a row that disagree with the walker's progress.
+type Streak { ends: Duration, positions: Size = 0, latest: Point? = none }
+
 pub type Tracker {
   pub readonly progress: Meters = 0,
+  // Whether the walker has departed, and not come back.
+  pub readonly has_left: Bool = false,
   // How far the walker has got even if every reading erred forward.
   sure_progress: Int = 0,
   last_on_route: Reading? = none,
+  off_route: Streak? = none,
+  shortcut: Streak? = none,
 }
 
 pub fn Tracker.new() -> Tracker { Tracker {} }
 
 pub fn Tracker.track(edit self, route: Route, reading: Reading) -> Sighting {
   reach = @progress + (@last_on_route.map(last => last.reach(reading)) else longest_shortcut)
-  approach = @best_approach(route, reading, reach + longest_shortcut) else return :unsure
-  if approach.along > reach { return :unsure }
+  approach =
+    @best_approach(route, reading, reach + longest_shortcut) else return @note_off_route(reading)
 
+  @off_route = none
+  if approach.along > reach {
+    streak = (@shortcut else @new_streak(reading)).extended(reading)
+    @shortcut = streak
+    if not streak.is_convincing(reading.time) { return :unsure }
+  }
+
+  @shortcut = none
+  @has_left = false
   @progress = max(@progress, approach.along)
   @sure_progress = max(@sure_progress, approach.along - reading.accuracy)
   @last_on_route = reading
@@ -45,6 +70,33 @@ pub fn Tracker.track(edit self, route: Route, reading: Reading) -> Sighting {
     point: reading.point,
     accuracy: reading.accuracy,
   })
+}
+
+fn Tracker.note_off_route(edit self, reading: Reading) -> Sighting {
+  streak = (@off_route else @new_streak(reading)).extended(reading)
+  @shortcut = none
+  @off_route = streak
+  if not streak.is_convincing(reading.time) { return :unsure }
+
+  // If no route comes, this new streak asks again.
+  @off_route = Streak { ends: reading.time + long_patience }
+  @has_left = true
+  :departed
+}
+
+fn Tracker.new_streak(self, reading: Reading) -> Streak {
+  has_walked = @last_on_route is some(last) and last.can_walk_to(reading)
+  Streak { ends: reading.time + if has_walked { patience } else { long_patience } }
+}
+
+// A device that has lost its signal may repeat one position, which only counts once.
+fn Streak.extended(self, reading: Reading) -> Streak {
+  if @latest is some(latest) and latest.distance(reading.point) == 0 { return self }
+  Streak { ends: @ends, positions: min(@positions + 1, positions_needed), latest: reading.point }
+}
+
+fn Streak.is_convincing(self, now: Duration) -> Bool {
+  @positions >= positions_needed and now >= @ends
 }
 
 // Returns the likeliest place on the route, or none if the reading is off it or well behind.

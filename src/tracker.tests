@@ -60,6 +60,52 @@ test "setting out the wrong way around a loop doesn't finish it" {
     route: Route.new([via(0, 0), via(0, 200), via(200, 200), via(200, 0), via(0, 0)], ""),
   }
 
-  _ = walk.go((0, 0), (60, 0))
+  expect first_departure(walk.go((0, 0), (60, 0))) is not none
   expect walk.tracker.progress == 0
+}
+
+fn first_departure(sightings: [Sighting]) -> Int? {
+  sightings.find_where(each => each is :departed)
+}
+
+test "missing a turn is a departure, ten seconds after the route is out of range" {
+  var walk = Walk { route: zigzag() }
+  _ = walk.go((0, 0), (0, 225))
+  expect first_departure(walk.go((0, 225), (0, 240))) == 10
+  expect walk.tracker.has_left
+}
+
+test "walking back along the route is a departure" {
+  var walk = Walk { route: zigzag() }
+  _ = walk.go((0, 0), (0, 150))
+  expect first_departure(walk.go((0, 150), (0, 100))) == 40
+}
+
+test "a departure is reported again every 30 seconds, until the walker comes back" {
+  var walk = Walk { route: zigzag() }
+  _ = walk.go((0, 0), (0, 236))
+  expect first_departure(walk.go((0, 236), (0, 270))) == 29
+  _ = walk.go((0, 270), (0, 200))
+  expect walk.go((0, 200), (60, 200)).all(is_on_route) and not walk.tracker.has_left
+}
+
+test "a fix that jumps away gets 30 seconds to come back" {
+  var walk = Walk { route: zigzag() }
+  _ = walk.go((0, 0), (0, 50))
+  expect first_departure(walk.go((60, 50), (60, 80))) is none
+  expect walk.go((0, 80), (0, 90)).all(is_on_route)
+  expect first_departure(walk.go((60, 90), (60, 130))) == 30
+}
+
+test "one position is never a departure, however often it's repeated" {
+  var walk = Walk { route: zigzag() }
+  _ = walk.go((0, 0), (0, 50))
+  for _ in 0..300 { expect walk.stand(60, 50) is :unsure }
+}
+
+test "turning around early is a shortcut, and not a departure" {
+  var walk = Walk { route: there_and_back() }
+  _ = walk.go((0, 0), (0, 180))
+  expect first_departure(walk.go((0, 180), (0, 140))) is none
+  expect walk.tracker.progress == 260
 }
