@@ -1,4 +1,53 @@
-import ./src/town { fix, via, zigzag }
+import ./src/town { fix, turn, via, zigzag }
+
+// A walker whose device sends a fix each second, and whose server speaks at the usual pace.
+type Stroll {
+  prompter: Prompter,
+  second: Int = 0,
+  east: Int = 0,
+  north: Int = 0,
+  accuracy: Int = 5,
+  requests: Int = 0,
+  heard: List<Text> = [],
+  playing: Phrase? = none,
+  seconds_left: Int = 0,
+}
+
+fn Stroll.new(route: Route) -> Stroll { Stroll { prompter: Prompter.new(route) } }
+
+fn Stroll.tick(edit self) {
+  @second += 1
+  @seconds_left -= 1
+  if @seconds_left <= 0 and @playing.take() is some(phrase) { @prompter.finished(phrase.id) }
+
+  update = @prompter.update(fix(@second, @east, @north, @accuracy))
+  if update.needs_route { @requests += 1 }
+  @hear(update.phrase)
+}
+
+fn Stroll.hear(edit self, next: Phrase?) {
+  phrase = next else return
+  expect phrase.interrupts == (@playing is not none)
+  @heard.push("{@east},{@north}: {phrase.text}")
+  @seconds_left = voice.speaking_time(phrase.text).seconds()
+  @playing = phrase
+}
+
+// Walks there at a meter a second, and returns what was heard on the way, and where.
+fn Stroll.go(edit self, east: Int, north: Int) -> List<Text> {
+  while (@east, @north) != (east, north) {
+    @east += (east - @east).sign()
+    @north += (north - @north).sign()
+    @tick()
+  }
+
+  replace(edit @heard, [])
+}
+
+// Gets there in a minute, with no signal on the way.
+fn Stroll.reappear(edit self, east: Int, north: Int) {
+  (@second, @east, @north) = (@second + 60, east, north)
+}
 
 test "a stray fix further up the route makes no progress" {
   var prompter = Prompter.new(zigzag())
@@ -9,16 +58,80 @@ test "a stray fix further up the route makes no progress" {
   expect prompter.progress() == 4
 }
 
-test "a wrong turn asks for a route once, and the new route is followed" {
-  var prompter = Prompter.new(zigzag())
-  for second in 0..236 {
-    expect not prompter.update(fix(second, 0, second)).needs_route
+test "each turn gets a preview and a reminder" {
+  var stroll = Stroll(zigzag())
+  expect stroll.go(0, 200) == [
+    "0,2: Head north on High Street.",
+    "0,135: In 70 meters, turn right onto Mill Lane.",
+    "0,180: In 20 meters, turn right onto Mill Lane.",
+  ]
+  expect stroll.go(200, 200) == [
+    "135,200: In 70 meters, turn left onto Castle Hill.",
+    "180,200: In 20 meters, turn left onto Castle Hill.",
+  ]
+  expect stroll.go(200, 500) == ["200,385: You have arrived at the castle."]
+  expect stroll.requests == 0
+}
+
+test "a wrong turn asks for a route, and the new route is followed" {
+  var stroll = Stroll(zigzag())
+  _ = stroll.go(0, 200)
+  expect stroll.go(0, 240) == ["0,236: You've left the route. I'm finding a new one."]
+  expect stroll.go(0, 270) == [] and stroll.requests == 2
+
+  stroll.prompter.follow(Route.new([via(0, 270), turn(0, 320, :right), via(90, 320)], ""))
+  expect stroll.go(0, 280) == ["0,271: Head north. In 50 meters, turn right."]
+}
+
+test "a turn that was passed without a signal isn't announced" {
+  var stroll = Stroll(zigzag())
+  _ = stroll.go(0, 120)
+  stroll.reappear(10, 200)
+  expect stroll.go(30, 200) == ["12,200: Head east on Mill Lane."]
+}
+
+test "a passed turn isn't announced to someone who steps back" {
+  var stroll = Stroll(zigzag())
+  _ = stroll.go(0, 120)
+  stroll.reappear(0, 200)
+  expect stroll.go(2, 200) == ["2,200: Head east on Mill Lane."]
+  expect stroll.go(0, 200) + stroll.go(0, 185) + stroll.go(0, 200) == []
+}
+
+test "a cached position from before the turn announces nothing" {
+  var stroll = Stroll(zigzag())
+  _ = stroll.go(0, 140)
+  stroll.reappear(0, 185)
+  stroll.tick()
+  (stroll.east, stroll.north) = (25, 200)
+  expect stroll.go(40, 200) == []
+}
+
+test "a turn that may be passed is given as bearings" {
+  var stroll =
+    Stroll(Route.new([via(0, 0, "Quay"), turn(0, 12, :left, "Bridge"), via(-90, 12)], ""))
+  stroll.accuracy = 10
+  expect stroll.go(0, 12) == ["0,2: Head north on Quay, then west on Bridge."]
+}
+
+test "a vague fix brings a direction forward" {
+  var stroll = Stroll(zigzag())
+  stroll.accuracy = 30
+  expect stroll.go(0, 200)[2] == "0,155: In 50 meters, turn right onto Mill Lane."
+}
+
+test "someone who misses a turn isn't told the one after it" {
+  var stroll =
+    Stroll(Route.new([via(0, 0), turn(0, 100, :right), turn(28, 100, :left), via(28, 50)], ""))
+  _ = stroll.go(0, 99)
+  expect stroll.go(0, 125) == []
+}
+
+test "directions go on even if nothing is reported finished" {
+  var prompter = Prompter.new(zigzag()), phrases = List<Phrase>()
+  for second in 0..200 {
+    if prompter.update(fix(second, 0, second)).phrase is some(phrase) { phrases.push(phrase) }
   }
 
-  expect prompter.update(fix(236, 0, 236)).needs_route
-  expect prompter.update(fix(237, 0, 237)) == Update { standing: :off_route, needs_route: false }
-
-  prompter.follow(Route.new([via(0, 236), via(0, 400)], ""))
-  expect prompter.update(fix(238, 0, 238)).standing == :on_route
-  expect prompter.progress() == 2
+  expect phrases.map(phrase => phrase.interrupts) == [false, true, true]
 }

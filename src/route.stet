@@ -98,6 +98,13 @@ fn leg_from(index: Size, waypoints: [Waypoint], vertices: [Vertex]) -> Leg {
   }
 }
 
+// Returns the first leg that starts beyond `along`, or the number of legs if none does.
+pub fn Route.first_leg_after(self, along: Int) -> Size {
+  claim 1 <= result <= @legs.size
+
+  1 + @legs[1..].partition_point(leg => leg.at <= along)
+}
+
 // A place where the route comes closer to some point than it does just before or after.
 pub data Approach { along: Meters, offset: Meters }
 

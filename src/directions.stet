@@ -1,0 +1,91 @@
+// Decides which turns to announce, and when. A turn gets a preview, and then a reminder.
+
+import ./route { Route }
+import ./tracker { Place }
+
+// The route's legs from `from` up to but not including `to`.
+pub data Span { from: Size, to: Size }
+
+pub data Direction {
+  // Legs to describe by the compass, because the walker may already be on them.
+  bearings: Span?,
+  // Legs whose turns to announce.
+  turns: Span?,
+  is_reminder: Bool,
+}
+
+// Meters before a turn. The fix's accuracy is added to both, since the walker may be that much
+// nearer.
+const preview_distance = 60
+const reminder_distance = 15
+
+// A preview that would come this close before the reminder is left out.
+const least_spacing = 10
+
+// Nobody remembers more steps than this.
+const most_steps = 3
+
+const arrival_distance = 15
+
+// Each field counts legs, from the route's start.
+pub type Announcer { told: Size = 0, reminded: Size = 0 }
+
+pub fn Announcer.new() -> Announcer { Announcer {} }
+
+// Returns what the walker should be told now, if anything.
+pub fn Announcer.due(self, route: Route, place: Place) -> Direction? {
+  next = route.first_leg_after(place.progress)
+  first_sure = route.first_leg_after(max(place.progress, place.along + place.accuracy))
+
+  // A turn that may be passed can't be announced, but the walker still has to know the way.
+  maybe_on = Span { from: next - 1, to: min(first_sure, next - 1 + most_steps) }
+  bearings: Span? = if @told < maybe_on.to { maybe_on } else { none }
+
+  if first_sure == next and next < route.legs.size {
+    turns = Span { from: next, to: next + 1 }
+    if @is_reminder_due(route, place, turns) {
+      return Direction { bearings, turns, is_reminder: true }
+    }
+
+    if @is_preview_due(route, place, turns) {
+      return Direction { bearings, turns, is_reminder: false }
+    }
+  }
+
+  Direction { bearings: try bearings, turns: none, is_reminder: false }
+}
+
+// Records that a direction was given.
+pub fn Announcer.record(edit self, direction: Direction) {
+  if direction.bearings is some(bearings) { @told = max(@told, bearings.to) }
+  if direction.turns is some(turns) {
+    @told = max(@told, turns.to)
+    if direction.is_reminder { @reminded = max(@reminded, turns.to) }
+  }
+}
+
+fn Announcer.is_reminder_due(self, route: Route, place: Place, turns: Span) -> Bool {
+  lead = reminder_distance + if @told <= turns.from { least_spacing } else { 0 }
+
+  // Someone who walks straight past a corner stays at it, as far as the route goes.
+  is_on_approach = turns.from == 1 or place.along > route.legs[turns.from - 1].at
+  is_on_approach and @reminded < turns.to and sure_distance(route, place, turns.from) <= lead
+}
+
+fn Announcer.is_preview_due(self, route: Route, place: Place, turns: Span) -> Bool {
+  // It can wait until the turn before it has surely been made.
+  is_on_approach = turns.from == 1 or place.along - place.accuracy > route.legs[turns.from - 1].at
+  is_on_approach
+    and @told <= turns.from
+    and sure_distance(route, place, turns.from) <= preview_distance
+}
+
+// Returns how far the walker has to go to a leg's turn, at the least.
+fn sure_distance(route: Route, place: Place, leg: Size) -> Int {
+  route.legs[leg].at - place.along - place.accuracy
+}
+
+pub fn is_at_end(route: Route, place: Place) -> Bool {
+  route.first_leg_after(place.progress) == route.legs.size
+    and route.length - place.along <= arrival_distance
+}

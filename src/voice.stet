@@ -1,0 +1,57 @@
+// Keeps track of the one phrase that the walker is hearing.
+
+import ./geo { Meters }
+
+pub type Topic = directions | departure | arrival
+
+// Something to say to the walker at once. Don't queue it, since a late direction is a wrong one.
+pub data Phrase {
+  // Pass this to `finished` when the phrase has been spoken to its end.
+  id: Int,
+  topic: Topic,
+  text: Text,
+  // Whether an earlier phrase hasn't been reported finished. If so, stop it and drop it.
+  interrupts: Bool,
+  // If it announces turns, how many meters from the route's start the first of them is.
+  turn_at: Meters?,
+}
+
+type Playing { id: Int, topic: Topic, ends: Duration }
+
+pub type Voice { playing: Playing? = none, last_id: Int = 0 }
+
+// About 150 words a minute.
+const time_per_character = 70ms
+
+pub fn speaking_time(text: Str) -> Duration { time_per_character * text.char_count() }
+
+pub fn Voice.new() -> Voice { Voice {} }
+
+// Starts a phrase, in place of any that's playing.
+pub fn Voice.say(
+  edit self,
+  topic: Topic,
+  take text: Text,
+  now: Duration,
+  turn_at: Meters? = none,
+) -> Phrase {
+  interrupts = @playing is not none
+  @last_id += 1
+  @playing = Playing { id: @last_id, topic, ends: now + speaking_time(text) }
+  Phrase { id: @last_id, topic, text, interrupts, turn_at }
+}
+
+// Returns the topic of the phrase that ended, or none if `id` isn't the one that's playing.
+pub fn Voice.finish(edit self, id: Int) -> Topic? {
+  playing = try @playing
+  if playing.id != id { return none }
+  @playing = none
+  playing.topic
+}
+
+// One direction waits for another, but only for as long as that should take, so that a lost report
+// can't leave the walker without directions.
+pub fn Voice.can_give_direction(self, now: Duration) -> Bool {
+  playing = @playing else return true
+  now >= playing.ends
+}

@@ -1,0 +1,47 @@
+// Puts directions into English.
+
+import ./directions { Direction }
+import ./route { Leg, Route }
+import ./tracker { Place }
+
+pub const departure = "You've left the route. I'm finding a new one."
+
+pub fn arrival(route: Route) -> Text {
+  if route.destination.is_empty() {
+    "You have arrived."
+  } else {
+    "You have arrived at {route.destination}."
+  }
+}
+
+pub fn direction(route: Route, place: Place, due: Direction) -> Text {
+  var sentences = List<Text>()
+  if due.bearings is some(span) { sentences.push(bearings(route.legs[span.from..span.to])) }
+  if due.turns is some(span) { sentences.push(turns(route.legs[span.from..span.to], place)) }
+  sentences.join(" ")
+}
+
+fn bearings(legs: [Leg]) -> Text {
+  steps = legs.map(leg => "{leg.heading.word}{street("on", leg)}")
+  "Head {steps.join(", then ")}."
+}
+
+fn turns(legs: [Leg], place: Place) -> Text {
+  first = legs[0]
+  "In {distance(first.at - place.along)}, {action(first)}."
+}
+
+fn action(leg: Leg) -> Text {
+  turn = leg.turn else panic("the first leg is never announced as a turn")
+  "{turn.words}{street(if turn is :around { "on" } else { "onto" }, leg)}"
+}
+
+fn street(preposition: Str, leg: Leg) -> Text {
+  if leg.street.is_empty() { "" } else { " {preposition} {leg.street}" }
+}
+
+// Nobody paces out 63 meters.
+fn distance(meters: Int) -> Text {
+  step = if meters < 25 { 5 } else { 10 }
+  "{max((meters + step / 2) / step, 1) * step} meters"
+}
