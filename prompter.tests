@@ -1,3 +1,4 @@
+import ./src/route { Waypoint }
 import ./src/town { fix, turn, via, zigzag }
 
 // A walker whose device sends a fix each second, and whose server speaks at the usual pace.
@@ -134,4 +135,47 @@ test "directions go on even if nothing is reported finished" {
   }
 
   expect phrases.map(phrase => phrase.interrupts) == [false, true, true]
+}
+
+// Goes north, with a jog to the east of `gap` meters.
+fn dogleg(gap: Int) -> Route {
+  Route.new(
+    [via(0, 0), turn(0, 100, :right, "Arcade"), turn(gap, 100, :left, "Mews"), via(gap, 300)],
+    "",
+  )
+}
+
+test "close turns are one direction" {
+  var stroll = Stroll(dogleg(12))
+  _ = stroll.go(0, 10)
+  expect stroll.go(0, 100) + stroll.go(12, 100) + stroll.go(12, 200) == [
+    "0,35: In 70 meters, turn right onto Arcade, then turn left onto Mews.",
+    "0,80: In 20 meters, turn right onto Arcade, then turn left onto Mews.",
+  ]
+}
+
+test "turns are merged unless the second has room for its own direction" {
+  var sharp = Stroll(dogleg(30)), vague = Stroll(dogleg(30))
+  vague.accuracy = 15
+  expect sharp.go(0, 100)[2] == "0,80: In 20 meters, turn right onto Arcade."
+  expect sharp.go(30, 100) == ["1,100: In 30 meters, turn left onto Mews."]
+  expect vague.go(0, 100)[2]
+    == "0,70: In 30 meters, turn right onto Arcade, then after 30 meters turn left onto Mews."
+  expect vague.go(30, 100) == []
+}
+
+test "a long run of close turns comes three at a time" {
+  corners = [(0, 50), (15, 50), (15, 65), (30, 65), (30, 80)]
+  var waypoints: List<Waypoint> = [via(0, 0)]
+  for index, (east, north) in corners {
+    waypoints.push(turn(east, north, if index % 2 == 0 { :right } else { :left }, "{index + 1}"))
+  }
+
+  var stroll = Stroll(Route.new(waypoints + [via(200, 80)], "")), heard = List<Text>()
+  _ = stroll.go(0, 10)
+  for (east, north) in corners { heard.append(stroll.go(east, north)) }
+  expect heard + stroll.go(100, 80) == [
+    "0,30: In 20 meters, turn right onto 1, then turn left onto 2, then turn right onto 3.",
+    "15,51: In 15 meters, turn right onto 3, then turn left onto 4, then turn right onto 5.",
+  ]
 }

@@ -42,7 +42,7 @@ pub fn Announcer.due(self, route: Route, place: Place) -> Direction? {
   bearings: Span? = if @told < maybe_on.to { maybe_on } else { none }
 
   if first_sure == next and next < route.legs.size {
-    turns = Span { from: next, to: next + 1 }
+    turns = close_turns(route, place, next)
     if @is_reminder_due(route, place, turns) {
       return Direction { bearings, turns, is_reminder: true }
     }
@@ -64,12 +64,26 @@ pub fn Announcer.record(edit self, direction: Direction) {
   }
 }
 
+// A turn is merged with the one before if its own reminder would be due before that one is made.
+fn close_turns(route: Route, place: Place, from: Size) -> Span {
+  var to = from + 1
+  while to < min(route.legs.size, from + most_steps) {
+    if route.legs[to].at - route.legs[to - 1].at > reminder_distance + place.accuracy { break }
+    to += 1
+  }
+
+  Span { from, to }
+}
+
 fn Announcer.is_reminder_due(self, route: Route, place: Place, turns: Span) -> Bool {
   lead = reminder_distance + if @told <= turns.from { least_spacing } else { 0 }
 
   // Someone who walks straight past a corner stays at it, as far as the route goes.
   is_on_approach = turns.from == 1 or place.along > route.legs[turns.from - 1].at
-  is_on_approach and @reminded < turns.to and sure_distance(route, place, turns.from) <= lead
+
+  // In a long run of close turns, the next few are given when the walker has only one left in mind.
+  is_needed = @reminded < min(turns.to, turns.from + 2)
+  is_on_approach and is_needed and sure_distance(route, place, turns.from) <= lead
 }
 
 fn Announcer.is_preview_due(self, route: Route, place: Place, turns: Span) -> Bool {

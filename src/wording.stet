@@ -6,6 +6,9 @@ import ./tracker { Place }
 
 pub const departure = "You've left the route. I'm finding a new one."
 
+// A turn that's this many meters after another needs no distance.
+const immediate = 15
+
 pub fn arrival(route: Route) -> Text {
   if route.destination.is_empty() {
     "You have arrived."
@@ -28,7 +31,14 @@ fn bearings(legs: [Leg]) -> Text {
 
 fn turns(legs: [Leg], place: Place) -> Text {
   first = legs[0]
-  "In {distance(first.at - place.along)}, {action(first)}."
+  var text = "In {distance(first.at - place.along)}, {action(first)}"
+  for index in 1..legs.size {
+    gap = legs[index].at - legs[index - 1].at
+    text.add(if gap <= immediate { ", then " } else { ", then after {distance(gap)} " })
+    text.add(action(legs[index]))
+  }
+
+  text + "."
 }
 
 fn action(leg: Leg) -> Text {
