@@ -1,5 +1,5 @@
 import ./src/route { Waypoint }
-import ./src/town { fix, turn, via, zigzag }
+import ./src/town { fix, landmark, turn, via, zigzag }
 
 // A walker whose device sends a fix each second, and whose server speaks at the usual pace.
 type Stroll {
@@ -178,4 +178,26 @@ test "a long run of close turns comes three at a time" {
     "0,30: In 20 meters, turn right onto 1, then turn left onto 2, then turn right onto 3.",
     "15,51: In 15 meters, turn right onto 3, then turn left onto 4, then turn right onto 5.",
   ]
+}
+
+// Returns what's said about a left turn that has a pump beside it, after passing `before`.
+fn directions_at_pump(before: Waypoint, visible_range: Int) -> List<Text> {
+  waypoints = [via(0, 0), before, turn(0, 200, :left), via(-90, 200)]
+  var stroll = Stroll(Route.new(waypoints, "", [landmark("the pump", 5, 195, visible_range)]))
+  _ = stroll.go(0, 100)
+  stroll.go(0, 200)
+}
+
+test "a landmark is named once it's in sight" {
+  expect directions_at_pump(via(0, 170), 100)
+    == ["0,135: In 70 meters, at the pump, turn left.", "0,180: At the pump, turn left."]
+  expect directions_at_pump(via(0, 170), 30)
+    == ["0,135: In 70 meters, turn left.", "0,180: At the pump, turn left."]
+}
+
+test "a side street or another turn near a landmark keeps it out of the directions" {
+  before = each(Waypoint { ..via(0, 170), is_junction: true }, turn(0, 170, :straight_on))
+  heard = directions_at_pump(before, 100)
+  expect heard.any(line => line.contains("turn left"))
+    and not heard.any(line => line.contains("pump"))
 }

@@ -1,6 +1,7 @@
 // A route, measured so that each place on it is a number of meters from its start.
 
 import ./geo { Compass, Meters, Point, Position }
+import ./landmarks { Landmark, Site }
 
 pub table Turn | words: Str {
   straight_on  | "go straight on"
@@ -26,7 +27,7 @@ pub data Waypoint {
 }
 
 // A number is a position in the list that was passed in.
-pub type BadRoute = too_few_waypoints | bad_waypoint(Size)
+pub type BadRoute = too_few_waypoints | bad_waypoint(Size) | bad_landmark(Size)
 
 // The stretch from the start or a turn to the next turn or the end. Only the first has no turn.
 pub data Leg {
@@ -44,6 +45,9 @@ type Vertex { point: Point, at: Meters }
 pub type Route {
   vertices: List<Vertex>,
   pub readonly legs: List<Leg>,
+  // Every place where the walker could turn, whether or not the route does.
+  pub readonly junctions: List<Point>,
+  pub readonly sites: List<Site>,
   pub readonly length: Meters,
   pub readonly destination: Text,
 } where legs.size >= 1
@@ -52,7 +56,8 @@ pub type Route {
 const heading_span = 15
 
 // `destination` is the name that's spoken on arrival, and may be empty.
-export fn Route.new(waypoints: [Waypoint], destination: Str) -> Route fails BadRoute {
+export fn Route.new(waypoints: [Waypoint], destination: Str, landmarks: [Landmark] = []) -> Route
+    fails BadRoute {
   if waypoints.size < 2 { fail :too_few_waypoints }
 
   vertices = measure(waypoints)
@@ -61,7 +66,15 @@ export fn Route.new(waypoints: [Waypoint], destination: Str) -> Route fails BadR
     if waypoints[index].turn is not none { legs.push(leg_from(index, waypoints, vertices)) }
   }
 
-  Route { vertices, legs, length: vertices[vertices.size - 1].at, destination }
+  var junctions = List<Point>()
+  for index, waypoint in waypoints {
+    if waypoint.is_junction or waypoint.turn is not none { junctions.push(vertices[index].point) }
+  }
+
+  var sites = List<Site>()
+  for index, landmark in landmarks { sites.push(Site.of(landmark) else fail :bad_landmark(index)) }
+
+  Route { vertices, legs, junctions, sites, length: vertices[vertices.size - 1].at, destination }
 }
 
 fn measure(waypoints: [Waypoint]) -> List<Vertex> fails BadRoute {

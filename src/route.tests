@@ -1,4 +1,4 @@
-import ./town { point, turn, via, zigzag }
+import ./town { landmark, point, turn, via, zigzag }
 
 test "a route is cut into legs at its turns" {
   route = zigzag()
@@ -24,6 +24,7 @@ test "a turn at either end starts no leg" {
 test "a bad route is refused" {
   expect Route.new([via(0, 0)], "") fails :too_few_waypoints
   expect Route.new([via(0, 0), via(0, 9_000_000)], "") fails :bad_waypoint(1)
+  expect Route.new([via(0, 0), via(0, 9)], "", [landmark("", 0, 0)]) fails :bad_landmark(0)
 }
 
 fn found(route: Route, east: Int, north: Int, from: Int = 0, to: Int = 999) -> List<(Int, Int)> {

@@ -2,6 +2,7 @@
 
 import ./fixes { Fix }
 import ./geo { Point, Position }
+import ./landmarks { Landmark }
 import ./route { Route, Turn, Waypoint }
 
 const meters_per_degree = 111_194.93
@@ -25,6 +26,10 @@ pub fn via(east: Int, north: Int, street: Str = "") -> Waypoint {
 
 pub fn turn(east: Int, north: Int, way: Turn, street: Str = "") -> Waypoint {
   Waypoint { position: place(east, north), turn: way, street }
+}
+
+pub fn landmark(name: Str, east: Int, north: Int, visible_range: Int = 100) -> Landmark {
+  Landmark { name, position: place(east, north), visible_range: F64(visible_range) }
 }
 
 // Goes 200 meters north, 200 east and 200 north.

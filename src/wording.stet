@@ -1,6 +1,7 @@
 // Puts directions into English.
 
 import ./directions { Direction }
+import ./landmarks
 import ./route { Leg, Route }
 import ./tracker { Place }
 
@@ -20,7 +21,12 @@ pub fn arrival(route: Route) -> Text {
 pub fn direction(route: Route, place: Place, due: Direction) -> Text {
   var sentences = List<Text>()
   if due.bearings is some(span) { sentences.push(bearings(route.legs[span.from..span.to])) }
-  if due.turns is some(span) { sentences.push(turns(route.legs[span.from..span.to], place)) }
+  if due.turns is some(span) {
+    legs = route.legs[span.from..span.to]
+    site = landmarks.choose(route.sites, route.junctions, legs[0].start, place.point)
+    sentences.push(turns(legs, place, site.map(chosen => chosen.name), due.is_reminder))
+  }
+
   sentences.join(" ")
 }
 
@@ -29,9 +35,15 @@ fn bearings(legs: [Leg]) -> Text {
   "Head {steps.join(", then ")}."
 }
 
-fn turns(legs: [Leg], place: Place) -> Text {
+fn turns(legs: [Leg], place: Place, landmark: Text?, is_reminder: Bool) -> Text {
   first = legs[0]
-  var text = "In {distance(first.at - place.along)}, {action(first)}"
+  ahead = distance(first.at - place.along)
+  var text = match landmark {
+    some(name) if is_reminder => "At {name}, {action(first)}"
+    some(name) => "In {ahead}, at {name}, {action(first)}"
+    none => "In {ahead}, {action(first)}"
+  }
+
   for index in 1..legs.size {
     gap = legs[index].at - legs[index - 1].at
     text.add(if gap <= immediate { ", then " } else { ", then after {distance(gap)} " })

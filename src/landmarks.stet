@@ -1,0 +1,70 @@
+// Chooses the landmark to name at a turn.
+
+import unicode
+import ./geo { Point, Position }
+
+pub data Landmark {
+  // As it's spoken after "at", such as "the stone fountain".
+  name: Text,
+  // For a large building, give the part that the walker passes.
+  position: Position,
+  // From how many meters it can be picked out.
+  visible_range: F64,
+  // For one that's only seen from the front, such as a shop, the way that it faces, in degrees
+  // clockwise from north.
+  facing: F64? = none,
+}
+
+// A landmark that has been checked. Those with the same `key` sound the same to a walker.
+pub data Site { name: Text, key: Text, point: Point, visible_range: F64, facing: F64? }
+
+// A landmark is at a corner if it's within this many meters.
+const beside = 20
+
+// Any other junction has to be more than twice as far.
+const confusable = 40
+
+// A landmark of the same name matters if the walker could meet it after hearing the direction.
+const namesake_range = 150
+
+// Returns none if the landmark makes no sense.
+pub fn Site.of(landmark: Landmark) -> Site? {
+  if landmark.name.is_blank() or not (landmark.visible_range >= 0.0) { return none }
+  if landmark.facing is some(facing) and not facing.is_finite() { return none }
+
+  Site {
+    name: landmark.name,
+    key: unicode.name_key(landmark.name),
+    point: try Point.of(landmark.position),
+    visible_range: landmark.visible_range,
+    facing: landmark.facing,
+  }
+}
+
+// Returns the most prominent landmark that marks the corner, and that the walker can see.
+pub fn choose(sites: [Site], junctions: [Point], corner: Point, walker: Point) -> Site? {
+  usable = sites.filter(site => {
+    site.point.distance(corner) <= beside
+      and site.is_visible_from(walker)
+      and not is_confusable(site, sites, junctions, corner)
+  })
+
+  usable.max_by(site => (site.visible_range, -site.point.distance(corner)))
+}
+
+fn Site.is_visible_from(self, walker: Point) -> Bool {
+  if @point.exact_distance(walker) > @visible_range { return false }
+  facing = @facing else return true
+  (@point.bearing(walker) - facing).to_radians().cos() > 0.0
+}
+
+// Returns whether "at the …" could also mean a junction other than `corner`.
+fn is_confusable(site: Site, sites: [Site], junctions: [Point], corner: Point) -> Bool {
+  sites.any(other => {
+    other.key == site.key
+      and other.point.distance(corner) <= namesake_range
+      and junctions.any(
+        junction => junction.distance(corner) > 0 and other.point.distance(junction) <= confusable
+      )
+  })
+}
