@@ -1,9 +1,11 @@
 // Decides what to tell a walker, and when.
 
 import ./src/directions { Announcer }
-import ./src/fixes { BadFix, Fix, FixFilter }
+import ./src/fixes { BadFix, Fix, FixFilter, Reading }
 import ./src/geo { Meters }
+import ./src/pacing { Pacer }
 import ./src/route { Route }
+import ./src/stories { BadStory, Line, Story, Storyteller }
 import ./src/tracker { Place, Sighting, Tracker }
 import ./src/voice { Phrase, Voice }
 import ./src/wording
@@ -24,21 +26,27 @@ pub data Update {
 pub type Prompter {
   filter: FixFilter = FixFilter(),
   voice: Voice = Voice(),
+  storyteller: Storyteller,
 
   // These start again with each route.
   route: Route,
   tracker: Tracker = Tracker(),
   announcer: Announcer = Announcer(),
+  pacer: Pacer = Pacer(0s),
   has_arrived: Bool = false,
 }
 
-export fn Prompter.new(route: Route) -> Prompter { Prompter { route } }
+// The stories belong to the whole walk, so a new route neither repeats nor drops one.
+export fn Prompter.new(route: Route, stories: [Story] = []) -> Prompter fails BadStory {
+  Prompter { route, storyteller: Storyteller.new(stories) }
+}
 
 // Changes to a new route, which should start about where the walker is.
 export fn Prompter.follow(edit self, route: Route) {
   @route = route
   @tracker = Tracker()
   @announcer = Announcer()
+  @pacer = Pacer(@filter.now)
   @has_arrived = false
 }
 
@@ -48,23 +56,36 @@ export fn Prompter.progress(self) -> Meters { @tracker.progress }
 // Takes the walker's next fix. Send about one a second, even while they stand still. A fix that's
 // refused changes nothing.
 export fn Prompter.update(edit self, fix: Fix) -> Update fails BadFix {
+  reading = @filter.believe(fix)
   had_left = @tracker.has_left
-  sighting: Sighting = match @filter.believe(fix) {
-    some(reading) if not @has_arrived => @tracker.track(@route, reading)
+  sighting: Sighting = match reading {
+    some(believed) if not @has_arrived => @tracker.track(@route, believed)
     else => :unsure
   }
 
-  phrase: Phrase? = match sighting {
-    :on_route(place) => @give_direction(place)
-    :departed if not had_left => @voice.say(:departure, wording.departure, @filter.now)
+  direction: Phrase? = match sighting {
+    :on_route(place) => @guide(place)
+    :departed if not had_left => @report_departure()
     :departed | :unsure => none
   }
 
+  phrase = direction else @tell_story(reading)
   Update { standing: @standing(sighting), needs_route: sighting is :departed, phrase }
 }
 
-// Reports that a phrase was spoken to its end. A report about one that was interrupted is ignored.
-export fn Prompter.finished(edit self, id: Int) { _ = @voice.finish(id) }
+// Reports that a phrase was spoken to its end, and returns the next sentence of a story if there's
+// room for it. A report about a phrase that was interrupted is ignored.
+export fn Prompter.finished(edit self, id: Int) -> Phrase? {
+  topic = try @voice.finish(id)
+  if topic is :story { @storyteller.advance() }
+  @tell_line(try @storyteller.bookmark)
+}
+
+fn Prompter.guide(edit self, place: Place) -> Phrase? {
+  phrase = @give_direction(place)
+  @pacer.note(place.progress, @announcer.clear_meters(@route, place), @filter.now)
+  phrase
+}
 
 fn Prompter.give_direction(edit self, place: Place) -> Phrase? {
   now = @filter.now
@@ -79,6 +100,28 @@ fn Prompter.give_direction(edit self, place: Place) -> Phrase? {
   @announcer.record(due)
   turn_at = due.turns.map(turns => @route.legs[turns.from].at)
   @voice.say(:directions, wording.direction(@route, place, due), now, turn_at)
+}
+
+fn Prompter.report_departure(edit self) -> Phrase {
+  @pacer = Pacer(@filter.now)  // The new route's first direction is about to come.
+  @voice.say(:departure, wording.departure, @filter.now)
+}
+
+// Goes on with the story that's under way, or else begins one.
+fn Prompter.tell_story(edit self, reading: Reading?) -> Phrase? {
+  if not @voice.is_silent() { return none }
+  line = @storyteller.bookmark else try @storyteller.opening_near((try reading).point)
+  @tell_line(line)
+}
+
+fn Prompter.tell_line(edit self, line: Line) -> Phrase? {
+  text = @storyteller.text(line)
+  if not (@has_arrived or @pacer.has_room_for(voice.speaking_time(text), @filter.now)) {
+    return none
+  }
+
+  @storyteller.start(line)
+  @voice.say(:story, text, @filter.now, line: line)
 }
 
 fn Prompter.standing(self, sighting: Sighting) -> Standing {

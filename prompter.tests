@@ -1,5 +1,5 @@
 import ./src/route { Waypoint }
-import ./src/town { fix, landmark, turn, via, zigzag }
+import ./src/town { fix, landmark, story, turn, via, zigzag }
 
 // A walker whose device sends a fix each second, and whose server speaks at the usual pace.
 type Stroll {
@@ -14,12 +14,14 @@ type Stroll {
   seconds_left: Int = 0,
 }
 
-fn Stroll.new(route: Route) -> Stroll { Stroll { prompter: Prompter.new(route) } }
+fn Stroll.new(route: Route, stories: [Story] = []) -> Stroll {
+  Stroll { prompter: Prompter.new(route, stories) }
+}
 
 fn Stroll.tick(edit self) {
   @second += 1
   @seconds_left -= 1
-  if @seconds_left <= 0 and @playing.take() is some(phrase) { @prompter.finished(phrase.id) }
+  if @seconds_left <= 0 and @playing.take() is some(phrase) { @hear(@prompter.finished(phrase.id)) }
 
   update = @prompter.update(fix(@second, @east, @north, @accuracy))
   if update.needs_route { @requests += 1 }
@@ -42,6 +44,11 @@ fn Stroll.go(edit self, east: Int, north: Int) -> List<Text> {
     @tick()
   }
 
+  replace(edit @heard, [])
+}
+
+fn Stroll.wait(edit self, seconds: Int) -> List<Text> {
+  for _ in 0..seconds { @tick() }
   replace(edit @heard, [])
 }
 
@@ -200,4 +207,70 @@ test "a side street or another turn near a landmark keeps it out of the directio
   heard = directions_at_pump(before, 100)
   expect heard.any(line => line.contains("turn left"))
     and not heard.any(line => line.contains("pump"))
+}
+
+// These take 3, 9 and 2 seconds to say.
+const founding = "St. Anne's was founded c. 1400 by the weavers."
+const fire = "Its tower burned down twice, and each time the town sold the bells to pay for a new one, and then could not afford to buy them back."
+const silence = "It has been silent ever since."
+
+fn church(east: Int, north: Int) -> Story { story(east, north, [founding, fire, silence]) }
+
+test "a story is told once, when its sight is near" {
+  var stroll = Stroll(zigzag(), [church(0, 60)])
+  _ = stroll.go(0, 10)
+  expect stroll.go(0, 80) == ["0,30: {founding}", "0,33: {fire}", "0,42: {silence}"]
+  expect stroll.wait(60) == []
+}
+
+test "the nearer of two sights comes first, and one that's left behind is skipped" {
+  var stroll = Stroll(zigzag(), [story(0, 20, ["Far."]), church(0, 0), story(0, -25, ["Behind."])])
+  expect stroll.go(0, 80)[1..].map(line => line.cut(' ').1 else "")
+    == [founding, fire, silence, "Far."]
+}
+
+test "a sentence that wouldn't fit waits until after the turn" {
+  var stroll = Stroll(zigzag(), [church(0, 200)])
+  _ = stroll.go(0, 160)
+  expect stroll.go(0, 200) + stroll.go(50, 200) == [
+    "0,170: {founding}",
+    "0,180: In 20 meters, turn right onto Mill Lane.",
+    "0,200: {fire}",
+    "9,200: {silence}",
+  ]
+}
+
+test "someone who stops short of a turn hears the story, and the direction interrupts it" {
+  var stroll = Stroll(zigzag(), [church(0, 200)])
+  _ = stroll.go(0, 178)
+  expect stroll.wait(10) == ["0,178: {fire}"]
+  expect stroll.go(0, 200) == ["0,180: In 20 meters, turn right onto Mill Lane.", "0,200: {fire}"]
+}
+
+test "a late report about an interrupted sentence doesn't skip it" {
+  var stroll = Stroll(zigzag(), [church(0, 200)])
+  _ = stroll.go(0, 178) + stroll.wait(10)
+  interrupted = stroll.playing else panic("nothing is playing")
+  _ = stroll.go(0, 180)
+  expect stroll.prompter.finished(interrupted.id) is none
+  expect stroll.go(0, 200) == ["0,200: {fire}"]
+}
+
+test "a story goes on across a new route, and after the arrival" {
+  var stroll = Stroll(zigzag(), [church(0, 60)])
+  _ = stroll.go(0, 35)
+  stroll.prompter.follow(Route.new([via(0, 35), via(0, 55)], ""))
+  expect stroll.go(0, 55)
+    == ["0,36: Head north.", "0,40: You have arrived.", "0,41: {fire}", "0,50: {silence}"]
+}
+
+test "a story that makes no sense is refused" {
+  good = church(0, 0)
+  bad = each(
+    story(0, 0, []),
+    story(0, 0, [" "]),
+    Story { ..good, radius: -1.0 },
+    church(0, 9_000_000),
+  )
+  expect Prompter.new(zigzag(), [good, bad]) fails BadStory { story: 1 }
 }

@@ -55,6 +55,15 @@ pub fn Announcer.due(self, route: Route, place: Place) -> Direction? {
   Direction { bearings: try bearings, turns: none, is_reminder: false }
 }
 
+// Returns how far the walker can go before the next direction. It's negative from a turn's reminder
+// until the turn, which is no time for a story either.
+pub fn Announcer.clear_meters(self, route: Route, place: Place) -> Int {
+  next = route.first_leg_after(place.progress)
+  if next == route.legs.size { return route.length - place.along - arrival_distance }
+  sure_distance(route, place, next)
+    - if @told <= next { preview_distance } else { reminder_distance }
+}
+
 // Records that a direction was given.
 pub fn Announcer.record(edit self, direction: Direction) {
   if direction.bearings is some(bearings) { @told = max(@told, bearings.to) }

@@ -4,6 +4,7 @@ import ./fixes { Fix }
 import ./geo { Point, Position }
 import ./landmarks { Landmark }
 import ./route { Route, Turn, Waypoint }
+import ./stories { Story }
 
 const meters_per_degree = 111_194.93
 
@@ -30,6 +31,10 @@ pub fn turn(east: Int, north: Int, way: Turn, street: Str = "") -> Waypoint {
 
 pub fn landmark(name: Str, east: Int, north: Int, visible_range: Int = 100) -> Landmark {
   Landmark { name, position: place(east, north), visible_range: F64(visible_range) }
+}
+
+pub fn story(east: Int, north: Int, sentences: [Str]) -> Story {
+  Story { position: place(east, north), radius: 30.5, sentences: sentences.map(each => "{each}") }
 }
 
 // Goes 200 meters north, 200 east and 200 north.

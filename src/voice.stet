@@ -1,8 +1,9 @@
 // Keeps track of the one phrase that the walker is hearing.
 
 import ./geo { Meters }
+import ./stories { Line }
 
-pub type Topic = directions | departure | arrival
+pub type Topic = directions | departure | arrival | story
 
 // Something to say to the walker at once. Don't queue it, since a late direction is a wrong one.
 pub data Phrase {
@@ -14,6 +15,8 @@ pub data Phrase {
   interrupts: Bool,
   // If it announces turns, how many meters from the route's start the first of them is.
   turn_at: Meters?,
+  // If it's from a story, which sentence it is.
+  line: Line?,
 }
 
 type Playing { id: Int, topic: Topic, ends: Duration }
@@ -34,11 +37,12 @@ pub fn Voice.say(
   take text: Text,
   now: Duration,
   turn_at: Meters? = none,
+  line: Line? = none,
 ) -> Phrase {
   interrupts = @playing is not none
   @last_id += 1
   @playing = Playing { id: @last_id, topic, ends: now + speaking_time(text) }
-  Phrase { id: @last_id, topic, text, interrupts, turn_at }
+  Phrase { id: @last_id, topic, text, interrupts, turn_at, line }
 }
 
 // Returns the topic of the phrase that ended, or none if `id` isn't the one that's playing.
@@ -49,9 +53,11 @@ pub fn Voice.finish(edit self, id: Int) -> Topic? {
   playing.topic
 }
 
-// One direction waits for another, but only for as long as that should take, so that a lost report
-// can't leave the walker without directions.
+pub fn Voice.is_silent(self) -> Bool { @playing is none }
+
+// A direction never waits for a story. It waits for another direction, but only for as long as that
+// should take, so that a lost report can't leave the walker without directions.
 pub fn Voice.can_give_direction(self, now: Duration) -> Bool {
   playing = @playing else return true
-  now >= playing.ends
+  playing.topic is :story or now >= playing.ends
 }
