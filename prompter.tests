@@ -144,6 +144,36 @@ test "directions go on even if nothing is reported finished" {
   expect phrases.map(phrase => phrase.interrupts) == [false, true, true]
 }
 
+// Loses the signal for two minutes on a route that comes back `apart` meters to the east.
+fn lost_on_a_spur(apart: Int) -> Stroll {
+  waypoints = [
+    via(0, 0),
+    turn(0, 200, :right),
+    turn(apart, 200, :right),
+    turn(apart, 60, :left),
+    via(300, 60),
+  ]
+  var stroll = Stroll(Route.new(waypoints, ""))
+  _ = stroll.go(0, 100)
+  stroll.second += 60
+  stroll
+}
+
+test "after a silence, the way back isn't mistaken for the way out" {
+  apart = each(1, 22)
+  var stroll = lost_on_a_spur(apart)
+  stroll.reappear(apart, 160)
+  expect stroll.go(apart, 100)
+    == ["{apart},147: Head south.", "{apart},125: In 70 meters, turn left."]
+  expect stroll.requests == 0
+}
+
+test "after a silence, the way out isn't mistaken for the way back" {
+  var stroll = lost_on_a_spur(1)
+  stroll.reappear(0, 130)
+  expect stroll.go(0, 150) == ["0,143: In 60 meters, turn right, then turn right."]
+}
+
 // Goes north, with a jog to the east of `gap` meters.
 fn dogleg(gap: Int) -> Route {
   Route.new(

@@ -19,7 +19,13 @@ export const worst_accuracy = 50
 pub type Accuracy = Int where 0 <= it <= worst_accuracy
 
 // A fix that's accurate enough to use. Its time is on the filter's clock.
-pub data Reading { time: Duration, point: Point, accuracy: Accuracy }
+pub data Reading {
+  time: Duration,
+  point: Point,
+  accuracy: Accuracy,
+  // Whether the walker was lost to view for a while before it.
+  follows_silence: Bool = false,
+}
 
 // A jog, in meters a second.
 const top_speed = 3
@@ -40,6 +46,7 @@ pub type FixFilter {
   device_time: Moment? = none,
   previous: Reading? = none,
   previous_gap: Duration = 0s,
+  is_previous_believed: Bool = false,
   believed: Reading? = none,
 }
 
@@ -56,13 +63,16 @@ pub fn FixFilter.believe(edit self, fix: Fix) -> Reading? fails BadFix {
 
   if not @advance_clock(time) { return none }
   accuracy = try fix.accuracy.ceil().to_int(0, worst_accuracy)
-  reading = Reading { time: @now, point, accuracy }
+  follows_silence =
+    not @is_previous_believed and not (@believed is some(last) and @now - last.time <= longest_gap)
+  reading = Reading { time: @now, point, accuracy, follows_silence }
 
   // The last believed fix counts too, so that a stray doesn't cast doubt on the fix after it.
   is_borne_out = bears_out(@previous, reading, max(longest_gap, @previous_gap * 2))
     or bears_out(@believed, reading, longest_gap)
   if @previous is some(previous) { @previous_gap = @now - previous.time }
   @previous = reading
+  @is_previous_believed = is_borne_out
   if not is_borne_out { return none }
 
   @believed = reading

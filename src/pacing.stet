@@ -3,7 +3,7 @@
 import ./geo { Meters }
 
 // A meter at an ordinary walking pace.
-const time_per_meter = 700ms
+pub const time_per_meter = 700ms
 
 // Someone who takes this long over this many meters has stopped to look, and has time to listen.
 const linger_time = 10s

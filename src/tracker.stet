@@ -2,6 +2,7 @@
 
 import ./fixes { Accuracy, Reading }
 import ./geo { Meters, Point }
+import ./pacing { time_per_meter }
 import ./route { Approach, Route }
 
 // Where a reading puts the walker.
@@ -41,6 +42,8 @@ pub type Tracker {
   // How far the walker has got even if every reading erred forward.
   sure_progress: Int = 0,
   last_on_route: Reading? = none,
+  // Where the walker was seen after a silence, until they're placed on the route again.
+  reappearance: Reading? = none,
   off_route: Streak? = none,
   shortcut: Streak? = none,
 }
@@ -49,10 +52,14 @@ pub fn Tracker.new() -> Tracker { Tracker {} }
 
 pub fn Tracker.track(edit self, route: Route, reading: Reading) -> Sighting {
   reach = @progress + (@last_on_route.map(last => last.reach(reading)) else longest_shortcut)
-  approach =
-    @best_approach(route, reading, reach + longest_shortcut) else return @note_off_route(reading)
+  if reading.follows_silence and @last_on_route is not none { @reappearance = reading }
+
+  nearby = @nearby(route, reading, reach)
+  if nearby.is_empty() { return @note_off_route(reading) }
 
   @off_route = none
+  possible = @disambiguate(route, reading, reach, nearby)
+  approach = possible.min_by(each => @unlikeliness(each, reading)) else return :unsure
   if approach.along > reach {
     streak = (@shortcut else @new_streak(reading)).extended(reading)
     @shortcut = streak
@@ -60,6 +67,7 @@ pub fn Tracker.track(edit self, route: Route, reading: Reading) -> Sighting {
   }
 
   @shortcut = none
+  @reappearance = none
   @has_left = false
   @progress = max(@progress, approach.along)
   @sure_progress = max(@sure_progress, approach.along - reading.accuracy)
@@ -99,18 +107,43 @@ fn Streak.is_convincing(self, now: Duration) -> Bool {
   @positions >= positions_needed and now >= @ends
 }
 
-// Returns the likeliest place on the route, or none if the reading is off it or well behind.
-fn Tracker.best_approach(self, route: Route, reading: Reading, limit: Int) -> Approach? {
-  // A device's true error is over its stated accuracy about a third of the time, but seldom double.
-  tolerance = street_width + 2 * reading.accuracy
-  route.approaches(reading.point, @sure_progress - tolerance, limit)
-    .filter(approach => approach.offset <= tolerance)
-    .min_by(approach => @unlikeliness(approach, reading.accuracy))
+// Returns the places on the route that fit a reading. There are none if it's off the route or well
+// behind.
+fn Tracker.nearby(self, route: Route, reading: Reading, reach: Int) -> List<Approach> {
+  route.approaches(reading.point, @sure_progress - tolerance(reading), reach + longest_shortcut)
+    .filter(approach => approach.offset <= tolerance(reading))
+}
+
+// A device's true error is over its stated accuracy about a third of the time, but seldom double.
+fn tolerance(reading: Reading) -> Int { street_width + 2 * reading.accuracy }
+
+// After a silence, a walker beside two passes of the route could be on either, and a wrong guess
+// would announce turns that are behind them. This keeps the passes that go the walker's way, and
+// returns none until they've moved far enough to show which way that is.
+fn Tracker.disambiguate(
+  self,
+  route: Route,
+  reading: Reading,
+  reach: Int,
+  take nearby: List<Approach>,
+) -> List<Approach> {
+  require not nearby.is_empty()
+
+  first_seen = @reappearance else return nearby
+  if not nearby.any(each => nearby[0].along + tolerance(reading) < each.along <= reach) {
+    return nearby
+  }
+
+  moved = first_seen.point.distance(reading.point)
+  if moved <= first_seen.accuracy + reading.accuracy { return [] }
+  earlier = @nearby(route, first_seen, reach)
+  nearby.filter(each => earlier.any(before => 0 < each.along - before.along <= 2 * moved))
 }
 
 // Where a route doubles back, the nearer pass is likelier until the walker plainly goes backward.
-fn Tracker.unlikeliness(self, approach: Approach, accuracy: Accuracy) -> Int {
-  ahead = max(approach.along - @progress, 0)
-  behind = max(@sure_progress - accuracy - approach.along, 0)
+fn Tracker.unlikeliness(self, approach: Approach, reading: Reading) -> Int {
+  elapsed = @last_on_route.map(last => reading.time - last.time) else 0s
+  ahead = max(approach.along - @progress - elapsed / time_per_meter, 0)
+  behind = max(@sure_progress - reading.accuracy - approach.along, 0)
   4 * (approach.offset + behind) + ahead
 }
