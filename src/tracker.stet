@@ -110,8 +110,11 @@ fn Streak.is_convincing(self, now: Duration) -> Bool {
 // Returns the places on the route that fit a reading. There are none if it's off the route or well
 // behind.
 fn Tracker.nearby(self, route: Route, reading: Reading, reach: Int) -> List<Approach> {
-  route.approaches(reading.point, @sure_progress - tolerance(reading), reach + longest_shortcut)
-    .filter(approach => approach.offset <= tolerance(reading))
+  route.approaches(
+    reading.point,
+    @sure_progress - reading.accuracy - street_width,
+    reach + longest_shortcut,
+  ).filter(approach => approach.offset <= tolerance(reading))
 }
 
 // A device's true error is over its stated accuracy about a third of the time, but seldom double.

@@ -78,7 +78,14 @@ test "missing a turn is a departure, ten seconds after the route is out of range
 test "walking back along the route is a departure" {
   var walk = Walk { route: zigzag() }
   _ = walk.go((0, 0), (0, 150))
-  expect first_departure(walk.go((0, 150), (0, 100))) == 40
+  expect first_departure(walk.go((0, 150), (0, 100))) == 35
+}
+
+test "going back alongside the route is a departure, even with vague readings" {
+  var walk = Walk { route: zigzag() }
+  for north in 0..=150 { _ = walk.stand(0, north, 20) }
+  sightings = List.filled_by(70, step => walk.stand(12, 150 - step, 20))
+  expect first_departure(sightings) is not none
 }
 
 test "a departure is reported again every 30 seconds, until the walker comes back" {
