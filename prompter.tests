@@ -160,11 +160,11 @@ fn lost_on_a_spur(apart: Int) -> Stroll {
 }
 
 test "after a silence, the way back isn't mistaken for the way out" {
-  apart = each(1, 22)
+  (apart, known_at) = each((1, 147), (22, 158))
   var stroll = lost_on_a_spur(apart)
   stroll.reappear(apart, 160)
   expect stroll.go(apart, 100)
-    == ["{apart},147: Head south.", "{apart},125: In 70 meters, turn left."]
+    == ["{apart},{known_at}: Head south.", "{apart},125: In 70 meters, turn left."]
   expect stroll.requests == 0
 }
 
@@ -172,6 +172,18 @@ test "after a silence, the way out isn't mistaken for the way back" {
   var stroll = lost_on_a_spur(1)
   stroll.reappear(0, 130)
   expect stroll.go(0, 150) == ["0,143: In 60 meters, turn right, then turn right."]
+}
+
+test "a vague fix in a narrow hairpin doesn't announce it" {
+  var stroll =
+    Stroll(Route.new([via(0, 0), turn(0, 200, :left), turn(-10, 200, :left), via(-10, 0)], ""))
+  stroll.accuracy = 17
+  _ = stroll.go(0, 160)
+
+  // The walker may have got around it, and be 10 meters west of this.
+  stroll.reappear(0, 184)
+  stroll.second -= 45
+  expect stroll.go(0, 178) == []
 }
 
 // Goes north, with a jog to the east of `gap` meters.

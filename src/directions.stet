@@ -35,7 +35,7 @@ pub fn Announcer.new() -> Announcer { Announcer {} }
 // Returns what the walker should be told now, if anything.
 pub fn Announcer.due(self, route: Route, place: Place) -> Direction? {
   next = route.first_leg_after(place.progress)
-  first_sure = route.first_leg_after(max(place.progress, place.along + place.accuracy))
+  first_sure = route.first_leg_after(place.progress + place.accuracy)
 
   // A turn that may be passed can't be announced, but the walker still has to know the way.
   maybe_on = Span { from: next - 1, to: min(first_sure, next - 1 + most_steps) }

@@ -130,17 +130,17 @@ fn Tracker.disambiguate(
   reach: Int,
   take nearby: List<Approach>,
 ) -> List<Approach> {
-  require not nearby.is_empty()
-
   first_seen = @reappearance else return nearby
-  if not nearby.any(each => nearby[0].along + tolerance(reading) < each.along <= reach) {
-    return nearby
+  closest = nearby.min_by(each => each.offset) else return []
+  fitting = nearby.filter(each => each.offset <= closest.offset + reading.accuracy)
+  if not fitting.any(each => fitting[0].along + reading.accuracy < each.along <= reach) {
+    return fitting
   }
 
   moved = first_seen.point.distance(reading.point)
   if moved <= first_seen.accuracy + reading.accuracy { return [] }
   earlier = @nearby(route, first_seen, reach)
-  nearby.filter(each => earlier.any(before => 0 < each.along - before.along <= 2 * moved))
+  fitting.filter(each => earlier.any(before => 0 < each.along - before.along <= 2 * moved))
 }
 
 // Where a route doubles back, the nearer pass is likelier until the walker plainly goes backward.
