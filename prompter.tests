@@ -213,7 +213,8 @@ test "turns are merged unless the second has room for its own direction" {
   expect vague.go(30, 100) == []
 }
 
-test "a long run of close turns comes three at a time" {
+// Returns what's heard on a flight of five turns that are 15 meters apart.
+fn on_the_stairs(accuracy: Int) -> List<Text> {
   corners = [(0, 50), (15, 50), (15, 65), (30, 65), (30, 80)]
   var waypoints: List<Waypoint> = [via(0, 0)]
   for index, (east, north) in corners {
@@ -222,8 +223,21 @@ test "a long run of close turns comes three at a time" {
 
   var stroll = Stroll(Route.new(waypoints + [via(200, 80)], "")), heard = List<Text>()
   _ = stroll.go(0, 10)
+  stroll.accuracy = accuracy
   for (east, north) in corners { heard.append(stroll.go(east, north)) }
-  expect heard + stroll.go(100, 80) == [
+  heard + stroll.go(100, 80)
+}
+
+test "a run that's too tight for a vague fix goes on as bearings" {
+  expect on_the_stairs(20) == [
+    "0,15: In 40 meters, turn right onto 1, then turn left onto 2, then turn right onto 3.",
+    "15,50: Head north on 2, then east on 3, then north on 4.",
+    "15,65: Head east on 3, then north on 4, then east on 5.",
+  ]
+}
+
+test "a long run of close turns comes three at a time" {
+  expect on_the_stairs(5) == [
     "0,30: In 20 meters, turn right onto 1, then turn left onto 2, then turn right onto 3.",
     "15,51: In 15 meters, turn right onto 3, then turn left onto 4, then turn right onto 5.",
   ]

@@ -35,14 +35,20 @@ pub fn Announcer.new() -> Announcer { Announcer {} }
 // Returns what the walker should be told now, if anything.
 pub fn Announcer.due(self, route: Route, place: Place) -> Direction? {
   next = route.first_leg_after(place.progress)
-  first_sure = route.first_leg_after(place.progress + place.accuracy)
 
-  // A turn that may be passed can't be announced, but the walker still has to know the way.
-  maybe_on = Span { from: next - 1, to: min(first_sure, next - 1 + most_steps) }
-  bearings: Span? = if @told < maybe_on.to { maybe_on } else { none }
+  // The walker may be on a leg that they've heard nothing of, at the start or after a silence.
+  bearings: Span? = if @told < next { Span { from: next - 1, to: next } } else { none }
 
-  if first_sure == next and next < route.legs.size {
+  if next < route.legs.size {
     turns = close_turns(route, place, next)
+
+    // A turn that may be passed can't be announced, but the walker still has to know the way.
+    if route.legs[next].at <= place.progress + place.accuracy {
+      way = Span { from: next - 1, to: min(turns.to, next - 1 + most_steps) }
+      if @told >= way.to { return none }
+      return Direction { bearings: way, turns: none, is_reminder: false }
+    }
+
     if @is_reminder_due(route, place, turns) {
       return Direction { bearings, turns, is_reminder: true }
     }
