@@ -40,15 +40,14 @@ pub fn Announcer.due(self, route: Route, place: Place) -> Direction? {
   bearings: Span? = if @told < next { Span { from: next - 1, to: next } } else { none }
 
   if next < route.legs.size {
-    turns = close_turns(route, place, next)
-
     // A turn that may be passed can't be announced, but the walker still has to know the way.
     if route.legs[next].at <= place.progress + place.accuracy {
-      way = Span { from: next - 1, to: min(turns.to, next - 1 + most_steps) }
+      way = Span { from: next - 1, to: end_of_bearings(route, place, next) }
       if @told >= way.to { return none }
       return Direction { bearings: way, turns: none, is_reminder: false }
     }
 
+    turns = close_turns(route, place, next)
     if @is_reminder_due(route, place, turns) {
       return Direction { bearings, turns, is_reminder: true }
     }
@@ -79,15 +78,27 @@ pub fn Announcer.record(edit self, direction: Direction) {
   }
 }
 
-// A turn is merged with the one before if its own reminder would be due before that one is made.
 fn close_turns(route: Route, place: Place, from: Size) -> Span {
   var to = from + 1
-  while to < min(route.legs.size, from + most_steps) {
-    if route.legs[to].at - route.legs[to - 1].at > reminder_distance + place.accuracy { break }
+  while to < min(route.legs.size, from + most_steps) and is_close(route, place, to) { to += 1 }
+  Span { from, to }
+}
+
+// In a maze that's tighter than the fix, progress can lag by several turns. So bearings go on past
+// the usual number of steps, to each leg that the walker may already be on.
+fn end_of_bearings(route: Route, place: Place, next: Size) -> Size {
+  var to = next + 1
+  while to < route.legs.size and is_close(route, place, to) {
+    if to >= next - 1 + most_steps and route.legs[to].at > place.farthest + place.accuracy { break }
     to += 1
   }
 
-  Span { from, to }
+  to
+}
+
+// A turn is merged with the one before if its own reminder would be due before that one is made.
+fn is_close(route: Route, place: Place, leg: Size) -> Bool {
+  route.legs[leg].at - route.legs[leg - 1].at <= reminder_distance + place.accuracy
 }
 
 fn Announcer.is_reminder_due(self, route: Route, place: Place, turns: Span) -> Bool {

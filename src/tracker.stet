@@ -10,6 +10,8 @@ pub data Place {
   along: Meters,
   // The farthest that any reading has put them on this route. All turns up to there are passed.
   progress: Meters,
+  // How far along they'd be on the last pass of the route that's within the reading's accuracy.
+  farthest: Meters,
   point: Point,
   accuracy: Accuracy,
 }
@@ -72,9 +74,11 @@ pub fn Tracker.track(edit self, route: Route, reading: Reading) -> Sighting {
   @progress = max(@progress, approach.along)
   @sure_progress = max(@sure_progress, approach.along - reading.accuracy)
   @last_on_route = reading
+  farthest = possible.last_where(each => each.offset <= reading.accuracy) else approach
   :on_route(Place {
     along: approach.along,
     progress: @progress,
+    farthest: farthest.along,
     point: reading.point,
     accuracy: reading.accuracy,
   })
