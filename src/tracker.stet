@@ -39,6 +39,8 @@ type Streak { ends: Duration, positions: Size = 0, latest: Point? = none }
 
 pub type Tracker {
   pub readonly progress: Meters = 0,
+  // When the progress last grew.
+  advanced: Duration = 0s,
   // Whether the walker has departed, and not come back.
   pub readonly has_left: Bool = false,
   // How far the walker has got even if every reading erred forward.
@@ -62,7 +64,7 @@ pub fn Tracker.track(edit self, route: Route, reading: Reading) -> Sighting {
   @off_route = none
   possible = @disambiguate(route, reading, reach, nearby)
   approach = possible.min_by(each => @unlikeliness(each, reading)) else return :unsure
-  if approach.along > reach {
+  if approach.along > reach and not @is_catching_up(reading, approach) {
     streak = (@shortcut else @new_streak(reading)).extended(reading)
     @shortcut = streak
     if not streak.is_convincing(reading.time) { return :unsure }
@@ -71,7 +73,7 @@ pub fn Tracker.track(edit self, route: Route, reading: Reading) -> Sighting {
   @shortcut = none
   @reappearance = none
   @has_left = false
-  @progress = max(@progress, approach.along)
+  if approach.along > @progress { (@progress, @advanced) = (approach.along, reading.time) }
   @sure_progress = max(@sure_progress, approach.along - reading.accuracy)
   @last_on_route = reading
   farthest = possible.last_where(each => each.offset <= reading.accuracy) else approach
@@ -82,6 +84,17 @@ pub fn Tracker.track(edit self, route: Route, reading: Reading) -> Sighting {
     point: reading.point,
     accuracy: reading.accuracy,
   })
+}
+
+// Progress can stick on one side of a hairpin while the walker goes around it. Then a leap is no
+// shortcut, since they've had the time to walk all of it.
+fn Tracker.is_catching_up(self, reading: Reading, approach: Approach) -> Bool {
+  @has_walked_to(reading)
+    and time_per_meter * (approach.along - @progress) <= (reading.time - @advanced) * 2
+}
+
+fn Tracker.has_walked_to(self, reading: Reading) -> Bool {
+  @last_on_route is some(last) and last.can_walk_to(reading)
 }
 
 fn Tracker.note_off_route(edit self, reading: Reading) -> Sighting {
@@ -97,8 +110,7 @@ fn Tracker.note_off_route(edit self, reading: Reading) -> Sighting {
 }
 
 fn Tracker.new_streak(self, reading: Reading) -> Streak {
-  has_walked = @last_on_route is some(last) and last.can_walk_to(reading)
-  Streak { ends: reading.time + if has_walked { patience } else { long_patience } }
+  Streak { ends: reading.time + if @has_walked_to(reading) { patience } else { long_patience } }
 }
 
 // A device that has lost its signal may repeat one position, which only counts once.

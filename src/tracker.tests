@@ -116,3 +116,10 @@ test "turning around early is a shortcut, and not a departure" {
   expect first_departure(walk.go((0, 180), (0, 140))) is none
   expect walk.tracker.progress == 260
 }
+
+test "progress catches up at once with a walker who has had time to go around a hairpin" {
+  var walk = Walk { route: there_and_back() }
+  _ = walk.go((0, 0), (0, 185))
+  for _ in 0..30 { _ = walk.stand(0, 185) }
+  expect walk.go((0, 185), (0, 150)).all(is_on_route) and walk.tracker.progress == 250
+}
