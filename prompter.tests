@@ -186,6 +186,20 @@ test "a vague fix in a narrow hairpin doesn't announce it" {
   expect stroll.go(0, 178) == []
 }
 
+test "a fix that stays on the wrong side of a hairpin still leads to the turn after it" {
+  waypoints = [
+    via(0, 0),
+    turn(0, 100, :right),
+    turn(10, 100, :right),
+    turn(10, 60, :left, "Lane"),
+    via(200, 60),
+  ]
+  var stroll = Stroll(Route.new(waypoints, ""))
+  stroll.accuracy = 12
+  _ = stroll.go(0, 95)
+  expect stroll.go(0, 62) == ["0,72: Head north, then east, then south, then east on Lane."]
+}
+
 // Goes north, with a jog to the east of `gap` meters.
 fn dogleg(gap: Int) -> Route {
   Route.new(

@@ -88,8 +88,9 @@ fn close_turns(route: Route, place: Place, from: Size) -> Span {
 // the usual number of steps, to each leg that the walker may already be on.
 fn end_of_bearings(route: Route, place: Place, next: Size) -> Size {
   var to = next + 1
-  while to < route.legs.size and is_close(route, place, to) {
-    if to >= next - 1 + most_steps and route.legs[to].at > place.farthest + place.accuracy { break }
+  while to < route.legs.size {
+    is_merged = to < next - 1 + most_steps and is_close(route, place, to)
+    if not is_merged and route.legs[to].at > place.farthest + place.accuracy { break }
     to += 1
   }
 
