@@ -200,6 +200,23 @@ test "a fix that stays on the wrong side of a hairpin still leads to the turn af
   expect stroll.go(0, 62) == ["0,72: Head north, then east, then south, then east on Lane."]
 }
 
+test "after a silence, nothing is said while two passes that go the same way both fit" {
+  waypoints = [
+    via(0, 0),
+    turn(0, 150, :right),
+    turn(8, 150, :right),
+    turn(8, 50, :left),
+    turn(16, 50, :left),
+    via(16, 400),
+  ]
+  var stroll = Stroll(Route.new(waypoints, ""))
+  stroll.accuracy = 20
+  _ = stroll.go(0, 40)
+  stroll.second += 120
+  stroll.reappear(6, 60)
+  expect stroll.go(6, 140) == []
+}
+
 // Goes north, with a jog to the east of `gap` meters.
 fn dogleg(gap: Int) -> Route {
   Route.new(

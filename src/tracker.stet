@@ -137,10 +137,10 @@ fn Tracker.nearby(self, route: Route, reading: Reading, reach: Int) -> List<Appr
 fn tolerance(reading: Reading) -> Int { street_width + 2 * reading.accuracy }
 
 // After a silence, a walker beside two passes of the route could be on either, and a wrong guess
-// would announce turns that are behind them. This keeps the passes that go the walker's way, and
-// returns none until they've moved far enough to show which way that is.
+// would announce turns that are behind them. So this returns no passes until the way that the
+// walker moves has ruled out all but one.
 fn Tracker.disambiguate(
-  self,
+  edit self,
   route: Route,
   reading: Reading,
   reach: Int,
@@ -149,14 +149,22 @@ fn Tracker.disambiguate(
   first_seen = @reappearance else return nearby
   closest = nearby.min_by(each => each.offset) else return []
   fitting = nearby.filter(each => each.offset <= closest.offset + reading.accuracy)
-  if not fitting.any(each => fitting[0].along + reading.accuracy < each.along <= reach) {
-    return fitting
+  if not is_ambiguous(fitting, reading, reach) { return fitting }
+  if first_seen.point.distance(reading.point) <= first_seen.accuracy + reading.accuracy {
+    return []
   }
 
-  moved = first_seen.point.distance(reading.point)
-  if moved <= first_seen.accuracy + reading.accuracy { return [] }
   earlier = @nearby(route, first_seen, reach)
-  fitting.filter(each => earlier.any(before => 0 < each.along - before.along <= 2 * moved))
+  forward = fitting.filter(each => {
+    earlier.any(before => 0 < each.along - before.along <= first_seen.reach(reading))
+  })
+
+  @reappearance = reading
+  if is_ambiguous(forward, reading, reach) { [] } else { forward }
+}
+
+fn is_ambiguous(passes: [Approach], reading: Reading, reach: Int) -> Bool {
+  passes.any(each => passes[0].along + reading.accuracy < each.along <= reach)
 }
 
 // Where a route doubles back, the nearer pass is likelier until the walker plainly goes backward.
