@@ -1,0 +1,114 @@
+// Tests what only a C++ caller can: that values and errors cross over intact, and threads.
+#include <atomic>
+#include <cstdio>
+#include <cstdlib>
+#include <thread>
+
+#include "town.hpp"
+
+using namespace walking;
+
+#define EXPECT(condition) ((condition) ? void() : fail(__LINE__, #condition))
+
+static void fail(int line, const char *condition) {
+  std::fprintf(stderr, "tests.cpp:%d: failed: %s\n", line, condition);
+  std::exit(1);
+}
+
+// Returns the message of the Error that `call` throws.
+template <class Error, class Call> static std::string thrown(Call call) {
+  try {
+    call();
+  } catch (const Error &error) {
+    return error.what();
+  }
+  return "";
+}
+
+static Fix fix(int second, double east, double north) { return {std::chrono::seconds(second), place(east, north), 5}; }
+
+static Route corner() {
+  return Route({{place(0, 0), "High Street"}, {place(0, 200), "Ovocný trh", Turn::right}, {place(100, 200)}}, "the castle",
+               {{"the café", place(5, 195), 40, 180}, {"the bank", place(5, 205), 90, 0}});
+}
+
+// Walks corner() at a meter a second, and hears each phrase out at once.
+static std::vector<Phrase> walk(Prompter &prompter) {
+  std::vector<Phrase> heard;
+  for (int second = 0; second <= 300; second++) {
+    auto phrase = prompter.update(fix(second, std::max(second - 200, 0), std::min(second, 200))).phrase;
+    for (; phrase; phrase = prompter.finished(phrase->id)) heard.push_back(*phrase);
+  }
+  return heard;
+}
+
+static void a_walk_is_guided() {
+  Prompter prompter(corner(), {{place(0, 60), 20, {"One.", "Two."}}});
+  auto heard = walk(prompter);
+  EXPECT(heard.size() == 6);
+  EXPECT(heard[0].text == "Head north on High Street." && !heard[0].turn_at && !heard[0].line);
+  EXPECT(heard[2].text == "Two." && heard[2].topic == Topic::story && heard[2].line->sentence == 1);
+  EXPECT(heard[3].text == "In 70 meters, turn right onto Ovocný trh." && heard[3].turn_at == 200);
+  EXPECT(heard[4].text == "At the café, turn right onto Ovocný trh.");
+  EXPECT(heard[5].text == "You have arrived at the castle." && heard[5].topic == Topic::arrival);
+  EXPECT(prompter.progress() == 285 && prompter.update(fix(301, 100, 200)).standing == Standing::arrived);
+}
+
+static void a_junction_rules_out_a_landmark() {
+  Route route({{place(0, 0)}, {place(0, 170), "", {}, true}, {place(0, 200), "", Turn::right}, {place(100, 200)}}, "",
+              {{"the café", place(5, 195), 40}});
+  Prompter prompter(route);
+  EXPECT(walk(prompter)[2].text == "In 20 meters, turn right.");
+}
+
+static void a_wrong_turn_gets_a_new_route() {
+  Prompter prompter(corner());
+  int second = 0;
+  while (second < 300 && !prompter.update(fix(second, 0, second)).needs_route) second++;
+  EXPECT(second == 236);
+
+  prompter.follow(Route({{place(0, 236), "Quay"}, {place(0, 400)}}, ""));
+  Update update = prompter.update(fix(245, 0, 245));
+  EXPECT(update.standing == Standing::on_route && update.phrase->text == "Head north on Quay.");
+  EXPECT(update.phrase->interrupts);
+}
+
+static void bad_input_throws_and_the_walk_goes_on() {
+  Prompter prompter(corner());
+  std::vector<Waypoint> line = {{place(0, 0)}, {place(0, 9)}};
+  EXPECT(thrown<Refused>([] { Route({}, ""); }) == "a route needs two waypoints");
+  EXPECT(thrown<Refused>([] { Route({{place(0, 0)}, {{91, 0}}}, ""); }) == "bad waypoint 1");
+  EXPECT(thrown<Refused>([&] { Route(line, "", {{"", place(0, 0), 9}}); }) == "bad landmark 0");
+  EXPECT(thrown<Refused>([] { Prompter(corner(), {{place(0, 0), 9, {}}}); }) == "bad story 0");
+  EXPECT(thrown<Refused>([&] { (void)prompter.update({{}, {NAN, 0}, 5}); }) == "bad position");
+  EXPECT(thrown<Refused>([&] { (void)prompter.update({{}, place(0, 0), -1}); }) == "bad accuracy");
+  EXPECT(thrown<Refused>([&] { (void)prompter.update({std::chrono::milliseconds::max(), place(0, 0), 5}); }) == "bad time");
+  EXPECT(thrown<Stopped>([&] { prompter.follow(Route(line, "caf\xe9")); }) != "");
+  EXPECT(walk(prompter).size() == 4);
+}
+
+static void walkers_on_many_threads_share_a_route() {
+  const Route route = corner();
+  std::atomic<int> guided = 0;
+  std::vector<std::thread> threads;
+  for (int i = 0; i < 8; i++) {
+    threads.emplace_back([&] {
+      for (int walker = 0; walker < 50; walker++) {
+        Prompter prompter(route);
+        auto heard = walk(prompter);
+        guided += heard.size() == 4 && heard[2].text == "At the café, turn right onto Ovocný trh.";
+      }
+    });
+  }
+  for (auto &thread : threads) thread.join();
+  EXPECT(guided == 400);
+}
+
+int main() {
+  a_walk_is_guided();
+  a_junction_rules_out_a_landmark();
+  a_wrong_turn_gets_a_new_route();
+  bad_input_throws_and_the_walk_goes_on();
+  walkers_on_many_threads_share_a_route();
+  std::puts("The C++ tests passed.");
+}
