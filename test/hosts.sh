@@ -12,3 +12,6 @@ build() {
 
 build tests
 dist/tests
+
+build demo
+dist/demo | diff hosts/cpp/demo.expected -
