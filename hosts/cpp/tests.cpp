@@ -2,6 +2,8 @@
 #include <atomic>
 #include <cstdio>
 #include <cstdlib>
+#include <random>
+#include <set>
 #include <thread>
 
 #include "town.hpp"
@@ -104,11 +106,50 @@ static void walkers_on_many_threads_share_a_route() {
   EXPECT(guided == 400);
 }
 
+// 100 km, with a waypoint every meter, and a turn, a landmark and a story every 100. The device
+// errs as real ones do: it drifts, and is beyond its stated accuracy a third of the time.
+static void a_very_long_tour_is_guided_to_its_end() {
+  const int length = 100000;
+  auto stairs = [](int along, double east_error = 0, double north_error = 0) {
+    int flights = along / 200, rest = along % 200;
+    return place(flights * 100 + std::max(rest - 100, 0) + east_error, flights * 100 + std::min(rest, 100) + north_error);
+  };
+
+  std::vector<Waypoint> waypoints;
+  std::vector<Landmark> landmarks;
+  std::vector<Story> stories;
+  for (int along = 0; along <= length; along++) {
+    waypoints.push_back({stairs(along)});
+    if (along % 100 != 0) continue;
+    waypoints.back().turn = along % 200 ? Turn::right : Turn::left;
+    landmarks.push_back({"the kiosk " + std::to_string(along), stairs(along, 5, 5), 100});
+    stories.push_back({stairs(along + 20), 30, {"Look up."}});
+  }
+
+  Prompter prompter(Route(waypoints, "", landmarks), stories);
+  std::mt19937 random(1);
+  std::normal_distribution<double> drift(0, 2.9);
+  std::set<int64_t> turns;
+  double east_error = 0, north_error = 0;
+  Update update = {};
+  for (int second = 0; second <= length + 60; second++) {
+    east_error = 0.9 * east_error + drift(random);
+    north_error = 0.9 * north_error + drift(random);
+    update = prompter.update({std::chrono::seconds(second), stairs(std::min(second, length), east_error, north_error), 10});
+    EXPECT(!update.needs_route);
+    for (auto phrase = update.phrase; phrase; phrase = prompter.finished(phrase->id)) {
+      if (phrase->turn_at && *phrase->turn_at > prompter.progress()) turns.insert(*phrase->turn_at);
+    }
+  }
+  EXPECT(update.standing == Standing::arrived && turns.size() == 999);
+}
+
 int main() {
   a_walk_is_guided();
   a_junction_rules_out_a_landmark();
   a_wrong_turn_gets_a_new_route();
   bad_input_throws_and_the_walk_goes_on();
   walkers_on_many_threads_share_a_route();
+  a_very_long_tour_is_guided_to_its_end();
   std::puts("The C++ tests passed.");
 }
