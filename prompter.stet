@@ -56,6 +56,15 @@ export fn Prompter.progress(self) -> Meters { @tracker.progress }
 // Takes the walker's next fix. Send about one a second, even while they stand still. A fix that's
 // refused changes nothing.
 export fn Prompter.update(edit self, fix: Fix) -> Update fails BadFix {
+  claim if fails { identical(self, old self) }
+
+  // A turn is only announced if it's beyond all the progress that any fix has shown on this route,
+  // by more than this fix may be off.
+  claim @progress() >= (old self).progress()
+  claim if succeeds and result.phrase is some(phrase) and phrase.turn_at is some(at) {
+    at > @progress() and F64(at - @progress()) > fix.accuracy
+  }
+
   reading = @filter.believe(fix)
   had_left = @tracker.has_left
   sighting: Sighting = match reading {

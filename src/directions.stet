@@ -34,6 +34,12 @@ pub fn Announcer.new() -> Announcer { Announcer {} }
 
 // Returns what the walker should be told now, if anything.
 pub fn Announcer.due(self, route: Route, place: Place) -> Direction? {
+  // Each turn that's announced is ahead by more than the fix may be off.
+  claim if result is some(direction) and direction.turns is some(span) {
+    span.from < span.to <= route.legs.size
+      and every leg in span.from..span.to { route.legs[leg].at > place.progress + place.accuracy }
+  }
+
   next = route.first_leg_after(place.progress)
 
   // The walker may be on a leg that they've heard nothing of, at the start or after a silence.
@@ -79,6 +85,10 @@ pub fn Announcer.record(edit self, direction: Direction) {
 }
 
 fn close_turns(route: Route, place: Place, from: Size) -> Span {
+  require from < route.legs.size
+
+  claim result.from == from and from < result.to <= min(route.legs.size, from + 3)
+
   var to = from + 1
   while to < min(route.legs.size, from + most_steps) and is_close(route, place, to) { to += 1 }
   Span { from, to }

@@ -50,7 +50,7 @@ pub type Route {
   pub readonly sites: List<Site>,
   pub readonly length: Meters,
   pub readonly destination: Text,
-} where legs.size >= 1
+} where legs.size >= 1, every index in 1..legs.size { legs[index - 1].at <= legs[index].at }
 
 // A leg's heading is taken over this many meters, so that a kink at the curb doesn't decide it.
 const heading_span = 15

@@ -55,6 +55,13 @@ pub type Tracker {
 pub fn Tracker.new() -> Tracker { Tracker {} }
 
 pub fn Tracker.track(edit self, route: Route, reading: Reading) -> Sighting {
+  claim @progress >= old @progress
+  claim if result is :on_route(place) {
+    place.along <= place.progress
+      and place.progress == @progress
+      and place.accuracy == reading.accuracy
+  }
+
   reach = @progress + (@last_on_route.map(last => last.reach(reading)) else longest_shortcut)
   if reading.follows_silence and @last_on_route is not none { @reappearance = reading }
 
