@@ -35,6 +35,8 @@ pub type Prompter {
   pacer: Pacer = Pacer(0s),
   has_arrived: Bool = false,
 }
+  // Only a fix counts toward a departure.
+  claim every pub method except [update] { @tracker.strikes() <= (old self).tracker.strikes() }
 
 // The stories belong to the whole walk, so a new route neither repeats nor drops one.
 export fn Prompter.new(route: Route, stories: [Story] = []) -> Prompter fails BadStory {
@@ -63,6 +65,13 @@ export fn Prompter.update(edit self, fix: Fix) -> Update fails BadFix {
   claim @progress() >= (old self).progress()
   claim if succeeds and result.phrase is some(phrase) and phrase.turn_at is some(at) {
     at > @progress() and F64(at - @progress()) > fix.accuracy
+  }
+
+  // It takes three fixes off the route to ask for another, with none on it in between.
+  claim @tracker.strikes() <= (old self).tracker.strikes() + 1
+  claim if succeeds and result.needs_route { (old self).tracker.strikes() >= 2 }
+  claim if succeeds and (result.needs_route or result.standing is :on_route) {
+    @tracker.strikes() == 0
   }
 
   reading = @filter.believe(fix)

@@ -54,7 +54,15 @@ pub type Tracker {
 
 pub fn Tracker.new() -> Tracker { Tracker {} }
 
+// How many fixes in a row have counted toward a departure.
+pub spec fn Tracker.strikes(self) -> Int {
+  if @off_route is some(streak) { streak.positions } else { 0 }
+}
+
 pub fn Tracker.track(edit self, route: Route, reading: Reading) -> Sighting {
+  claim @strikes() <= (old self).strikes() + 1
+  claim if result is :departed { (old self).strikes() >= 2 }
+  claim if result is not :unsure { @strikes() == 0 }
   claim @progress >= old @progress
   claim if result is :on_route(place) {
     place.along <= place.progress
