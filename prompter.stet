@@ -38,6 +38,11 @@ pub type Prompter {
   // Only a fix counts toward a departure.
   claim every pub method except [update] { @tracker.strikes() <= (old self).tracker.strikes() }
 
+  // Only a report moves the walker's place in a story. A direction or a new route doesn't.
+  claim every pub method except [finished] {
+    if old @storyteller.bookmark is not none { @storyteller.bookmark == old @storyteller.bookmark }
+  }
+
 // The stories belong to the whole walk, so a new route neither repeats nor drops one.
 export fn Prompter.new(route: Route, stories: [Story] = []) -> Prompter fails BadStory {
   Prompter { route, storyteller: Storyteller.new(stories) }
@@ -74,6 +79,15 @@ export fn Prompter.update(edit self, fix: Fix) -> Update fails BadFix {
     @tracker.strikes() == 0
   }
 
+  claim if succeeds and result.phrase is some(phrase) { @is_in_turn(phrase) }
+
+  // A phrase that's cut off can no longer be reported as heard.
+  claim if succeeds and result.phrase is some(phrase) {
+    every id: Int {
+      if @voice.is_telling(id) { id == phrase.id and phrase.topic is :story }
+    }
+  }
+
   reading = @filter.believe(fix)
   had_left = @tracker.has_left
   sighting: Sighting = match reading {
@@ -94,9 +108,30 @@ export fn Prompter.update(edit self, fix: Fix) -> Update fails BadFix {
 // Reports that a phrase was spoken to its end, and returns the next sentence of a story if there's
 // room for it. A report about a phrase that was interrupted is ignored.
 export fn Prompter.finished(edit self, id: Int) -> Phrase? {
+  claim if result is some(phrase) { @is_in_turn(phrase) }
+
+  // The place in a story moves on by one sentence if that's what was heard, and otherwise stays.
+  claim if (old self).voice.is_telling(id) and old @storyteller.bookmark is some(heard) {
+    match @storyteller.bookmark {
+      some(next) => next.story == heard.story and next.sentence == heard.sentence + 1
+      none => heard.sentence + 1 == @storyteller.sentence_count(heard.story)
+    }
+  } else {
+    @storyteller.bookmark == old @storyteller.bookmark
+  }
+
   topic = try @voice.finish(id)
   if topic is :story { @storyteller.advance() }
   @tell_line(try @storyteller.bookmark)
+}
+
+// A story never interrupts, and what it says is the whole of the bookmarked sentence.
+spec fn Prompter.is_in_turn(self, phrase: Phrase) -> Bool {
+  phrase.topic is not :story
+    or (not phrase.interrupts
+      and phrase.line is some(line)
+      and @storyteller.bookmark == line
+      and phrase.text == @storyteller.text(line))
 }
 
 fn Prompter.guide(edit self, place: Place) -> Phrase? {
@@ -106,6 +141,13 @@ fn Prompter.guide(edit self, place: Place) -> Phrase? {
 }
 
 fn Prompter.give_direction(edit self, place: Place) -> Phrase? {
+  // A story never holds up a direction.
+  claim every id: Int {
+    if (old self).voice.is_telling(id) and (old self).announcer.due(@route, place) is not none {
+      result is some(phrase) and phrase.interrupts
+    }
+  }
+
   now = @filter.now
   if not @voice.can_give_direction(now) { return none }
 

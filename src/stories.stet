@@ -39,8 +39,14 @@ fn check(story: Story) -> Tale? {
   Tale { point: try Point.of(story.position), radius: story.radius, sentences: story.sentences }
 }
 
+pub spec fn Storyteller.sentence_count(self, story: Int) -> Int {
+  if @tales.get(story) is some(tale) { tale.sentences.size } else { 0 }
+}
+
 // Returns the first line of the nearest story that's in range and hasn't been told.
 pub fn Storyteller.opening_near(self, walker: Point) -> Line? {
+  claim if result is some(line) { line.sentence == 0 }
+
   var nearest: Line? = none, least = F64.infinity()
   for story, tale in @tales {
     if tale.has_begun { continue }

@@ -53,6 +53,10 @@ pub fn Voice.finish(edit self, id: Int) -> Topic? {
   playing.topic
 }
 
+pub spec fn Voice.is_telling(self, id: Int) -> Bool {
+  @playing is some(playing) and playing.id == id and playing.topic is :story
+}
+
 pub fn Voice.is_silent(self) -> Bool { @playing is none }
 
 // A direction never waits for a story. It waits for another direction, but only for as long as that
