@@ -41,8 +41,35 @@ pub fn Site.of(landmark: Landmark) -> Site? {
   }
 }
 
+// The only junction within 40 meters of the spot, if there's any, is `corner`.
+spec fn can_only_mean(spot: Point, junctions: [Point], corner: Point) -> Bool {
+  every junction in junctions {
+    if spot.distance(junction) <= 40 { junction.distance(corner) == 0 }
+  }
+}
+
+spec fn is_safe_to_name(site: Site, sites: [Site], junctions: [Point], corner: Point) -> Bool {
+  site.point.distance(corner) <= 20
+    and can_only_mean(site.point, junctions, corner)
+    and every other in sites {
+      if other.key == site.key and other.point.distance(corner) <= 150 {
+        can_only_mean(other.point, junctions, corner)
+      }
+    }
+}
+
 // Returns the most prominent landmark that marks the corner, and that the walker can see.
 pub fn choose(sites: [Site], junctions: [Point], corner: Point, walker: Point) -> Site? {
+  claim if result is some(site) {
+    is_safe_to_name(site, sites, junctions, corner) and site.is_visible_from(walker)
+  }
+
+  claim if result is none {
+    every site in sites {
+      not (is_safe_to_name(site, sites, junctions, corner) and site.is_visible_from(walker))
+    }
+  }
+
   usable = sites.filter(site => {
     site.point.distance(corner) <= beside
       and site.is_visible_from(walker)
