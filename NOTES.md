@@ -14,3 +14,31 @@ SPEC.md is a short brief, so these were decided here.
 4. I hear of each turn before I reach it, even if a story is playing.
 5. An interrupted story goes on from the start of the interrupted sentence, and I miss none of it.
 6. I'm only told to turn at a landmark that I can see, and that can't send me down another street.
+
+## Other rules
+**Fixes**
+- A fix that's vaguer than 50 m is ignored, and so is one that's repeated or overtaken. One that's over a minute older than the last is taken as a change of clock.
+- A fix is only believed if the walker could have jogged there from a recent one. So the first fix, and the first after more than 10 s of silence, wait for the next.
+- After a silence, if two passes of the route fit, no direction is given until the walker's movement shows which they're on.
+
+**Departures**
+- A fix is off the route if it's more than 15 m plus twice its accuracy to the side, or back along it.
+- A new route takes three such positions in a row, over 10 s, or over 30 s if the fix jumped there or was never on the route. A position that's repeated counts once.
+- The walker is told once. The request is repeated every 30 s until they get a route or come back.
+- Skipping up to about 100 m of the route is a shortcut, and needs no new route.
+
+**Directions**
+- They're in English, with meters.
+- A turn gets a preview at 60 m and a reminder at 15 m, each plus the fix's accuracy. If the first chance to speak is within 10 m of the reminder, there's only the reminder.
+- Turns within 15 m plus the accuracy of each other are merged, three at a time.
+- A route opens with compass bearings, and so does a street that the walker reached without hearing of it.
+- A direction waits for the one before to end, but no longer than that should take to say. The notice of a departure waits for nothing.
+- The walker arrives 15 m from the end, once past the last turn. After that there are only stories, until a new route is given.
+
+**Landmarks**
+- One is visible within its range, and from the front if it faces some way. The one that's visible from farthest is chosen, and then the nearest to the corner.
+- Only the first of several merged turns gets one.
+
+**Stories**
+- A story begins while the walker is within its radius, nearest first, and is told once. One that's left behind before there's a gap is skipped. One that has begun is always finished.
+- A sentence is held back if it wouldn't end before the next direction, at 70 ms a character and an ordinary pace, and from a turn's reminder until the turn. A walker who has stopped for 10 s hears it anyway.
