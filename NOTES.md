@@ -11,7 +11,7 @@ SPEC.md is a short brief, so these were decided here.
 1. I'm never told to take a turn that I've already passed.
 2. One stray position never gets me a new route.
 3. If I really leave the route, a new one is asked for.
-4. I hear of each turn before I reach it, even if a story is playing.
+4. While my device has a signal, I hear of each turn before I reach it, even if a story is playing.
 5. An interrupted story goes on from the start of the interrupted sentence, and I miss none of it.
 6. I'm only told to turn at a landmark that I can see, and that can't send me down another street.
 

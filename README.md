@@ -58,9 +58,9 @@ Bad input throws `Refused`, and changes nothing. Text has to be UTF-8, or the co
 
 ## What's proved
 
-- **Passed turns.** A turn is only announced if it's beyond the farthest place that the walker has been put on this route, by more than the fix's accuracy. Putting a fix at the right place on the route is only tested.
+- **Passed turns.** A turn is only announced if it's beyond the farthest place that the walker has been put on this route, by more than the fix's accuracy. Putting a fix at the right place on the route, and the turn into words, is only tested.
 - **Stray positions.** After a fix on the route, a request for a route or a new route, the next two fixes never ask for one, wherever they are.
-- **Stories.** A story never interrupts, and never holds up a direction that's due. It's spoken in whole sentences, and only moves on, by one, when the sentence that's playing is reported finished. So it resumes at the start of an interrupted sentence, even on a new route.
+- **Stories.** A story never interrupts. It's spoken in whole sentences, and only moves on, by one, when the sentence that's playing is reported finished. So it can only resume at the start of the interrupted sentence, even on a new route. That directions do cut in, and that the story does resume, is only tested.
 - **Landmarks.** One that's chosen for a corner is within 20 m of it, and no other junction is within 40 m of the landmark, or of a namesake within 150 m of the corner. If a visible one qualifies, one is chosen. Measuring distances, judging what's visible and listing the route's junctions are only tested.
 - **A refused fix** changes nothing.
 
