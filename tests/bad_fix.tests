@@ -1,0 +1,123 @@
+// Walks in which the device gives one bad fix, and then recovers.
+
+import ./replay { Replay, replay }
+import /src/fixes { Fix }
+import /src/route { Route }
+import /src/town { fix, turn, via }
+
+// Meters a second.
+const pace = 1.4
+
+// Goes up High Street, `east` meters along Mill Lane and then up Gate Walk.
+fn by_gate_walk(east: Int) -> Route {
+  waypoints = [
+    via(0, 0, "High Street"),
+    turn(0, 200, :right, "Mill Lane"),
+    turn(east, 200, :left, "Gate Walk"),
+    via(east, 400),
+  ]
+
+  Route.new(waypoints, "the castle")
+}
+
+fn ending_on_mill_lane() -> Route {
+  Route.new(
+    [via(0, 0, "High Street"), turn(0, 200, :right, "Mill Lane"), via(30, 200)],
+    "the castle",
+  )
+}
+
+// Returns a true fix each second, for a walk of `length` meters that jogs `east` at (0, 200).
+fn walk(east: Int, length: Int, accuracy: Int = 5) -> List<Fix> {
+  List.filled_by(second_at(length) + 1, second => {
+    along = F64(second) * pace
+    aside = (along - 200.0).clamp(0.0, F64(east))
+    position = town.exact_place(aside, along - aside)
+    Fix { time_ms: second * 1000, position, accuracy: F64(accuracy) }
+  })
+}
+
+fn second_at(along: Int) -> Int {
+  (F64(along) / pace).round().to_int() else panic("the walks are short")
+}
+
+// Replaces the fix that's `along` the walk.
+fn spoil(take fixes: List<Fix>, along: Int, east: Int, north: Int, accuracy: Int) -> List<Fix> {
+  fixes[second_at(along)] = fix(second_at(along), east, north, accuracy)
+  fixes
+}
+
+// Returns how far the walker had gone each time that they heard `words`.
+fn heard_at(played: Replay, words: Str) -> List<F64> {
+  played.heard.filter(each => each.phrase.text.contains(words)).map(each => F64(each.second) * pace)
+}
+
+fn is_reminded_of_mill_lane(played: Replay) -> Bool {
+  heard_at(played, "turn right onto Mill Lane").any(along => 14.0 <= 200.0 - along <= 26.0)
+}
+
+test "a stray while waiting at a crossing gets no new route" {
+  whole = walk(20, 420, 15)
+  stop = second_at(190)
+  var waiting = List.filled_by(60, step => fix(stop + step, -2, 189 + step % 2 * 2, 15))
+  waiting[29] = fix(stop + 29, 20, 220, 15)
+  rest = whole[stop..].map(each => Fix { ..each, time_ms: each.time_ms + 60_000 })
+
+  played = replay(by_gate_walk(20), whole[..stop] + waiting + rest)
+  expect played.requests == []
+  expect heard_at(played, "You have arrived").size == 1
+}
+
+test "a vague fix near the end doesn't end the tour" {
+  played = replay(ending_on_mill_lane(), spoil(walk(30, 230), 166, 18, 200, 40))
+  expect is_reminded_of_mill_lane(played)
+  expect heard_at(played, "You have arrived") is [along] and along > 200.0
+}
+
+test "after a vague fix near the end, missing the last turn gets a new route" {
+  played = replay(ending_on_mill_lane(), spoil(walk(0, 400), 166, 18, 200, 40))
+  expect heard_at(played, "You have arrived") == []
+  expect played.requests is [first, ..] and first < second_at(250)
+}
+
+test "a vague fix past the corner doesn't cost the reminder" {
+  played = replay(by_gate_walk(200), spoil(walk(200, 600), 161, 10, 200, 45))
+  expect is_reminded_of_mill_lane(played)
+}
+
+test "a wrong fix that claims to be accurate doesn't cost the reminder" {
+  played = replay(by_gate_walk(200), spoil(walk(200, 600), 179, 0, 195, 5))
+  expect is_reminded_of_mill_lane(played)
+}
+
+test "a vague fix on the next street gives no bearings for it" {
+  played = replay(by_gate_walk(30), spoil(walk(30, 430), 166, 12, 200, 40))
+  expect heard_at(played, "Head east") == []
+  expect is_reminded_of_mill_lane(played)
+}
+
+test "a jump around the corner is believed after a silence" {
+  whole = walk(200, 600)
+  played = replay(by_gate_walk(200), whole[..=second_at(100)] + whole[second_at(230)..])
+  expect played.heard.map(each => each.phrase.text) == [
+    "Head north on High Street.",
+    "Head east on Mill Lane.",
+    "In 70 meters, turn left onto Gate Walk.",
+    "In 20 meters, turn left onto Gate Walk.",
+    "You have arrived at the castle.",
+  ]
+}
+
+test "a device that's vague all the way still gets its directions" {
+  played = replay(by_gate_walk(200), walk(200, 600, 40))
+  expect heard_at(played, "turn right onto Mill Lane") is [_, right] and right < 200.0
+  expect heard_at(played, "turn left onto Gate Walk") is [_, left] and left < 400.0
+  expect played.requests == []
+  expect heard_at(played, "You have arrived").size == 1
+}
+
+test "a stray back on the route doesn't put off a new route" {
+  missed = walk(0, 300)
+  expect replay(by_gate_walk(200), spoil(missed, 236, 0, 205, 30)).requests
+    == replay(by_gate_walk(200), missed).requests
+}
