@@ -125,6 +125,11 @@ export fn Prompter.finished(edit self, id: Int) -> Phrase? {
   @tell_line(try @storyteller.bookmark)
 }
 
+// Whether two prompters have their walkers at the same place, and have told them the same turns.
+pub spec fn Prompter.agrees_with(self, other: Prompter) -> Bool {
+  identical(self, Prompter { ..other, filter: @filter, voice: @voice, storyteller: @storyteller })
+}
+
 // A story never interrupts, and what it says is the whole of the bookmarked sentence.
 spec fn Prompter.is_in_turn(self, phrase: Phrase) -> Bool {
   phrase.topic is not :story

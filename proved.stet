@@ -2,7 +2,8 @@
 // held.
 
 import ./prompter { Prompter, Update }
-import ./src/fixes { Fix }
+import ./src/fixes { Fix, FixFilter }
+import ./src/geo { Point }
 import ./src/route { Route }
 
 // Whatever came before, two fixes can't undo one that was on the route, wherever they are and
@@ -31,4 +32,51 @@ pub fn strays_on_a_new_route(edit walker: Prompter, route: Route, strays: [Fix; 
 
 fn asks_for_route(edit walker: Prompter, fixes: [Fix; 2]) -> Bool {
   walker.update(fixes[0]).needs_route or walker.update(fixes[1]).needs_route
+}
+
+// A fix that the one before contradicts brings no direction, arrival or new route, however vague or
+// accurate it says it is. It isn't remembered as progress or as a departure either.
+pub fn stray_after_a_good_fix(edit walker: Prompter, good: Fix, stray: Fix) -> ProofOnly<Bool> {
+  claim if succeeds { result }
+
+  if not (good.time_ms < stray.time_ms and contradicts(good, stray)) { return proof_only(true) }
+  if walker.update(good).standing is not :on_route { return proof_only(true) }
+
+  spec spared = walker
+  update = walker.update(stray)
+  proof_only(is_uneventful(update) and walker.agrees_with(spared))
+}
+
+// If the fix after it contradicts it too, which fixes are believed is as if it had never come.
+pub fn stray_between_good_fixes(
+  edit filter: FixFilter,
+  before: Fix,
+  stray: Fix,
+  after: Fix,
+) -> ProofOnly<Bool> {
+  claim if succeeds { result }
+
+  is_stray = before.time_ms < stray.time_ms < after.time_ms
+    and contradicts(before, stray)
+    and contradicts(after, stray)
+  if not is_stray or filter.believe(before) is none { return proof_only(true) }
+
+  var spared = copy filter
+  ignored = filter.believe(stray)
+  (got, wanted) = (filter.believe(after), spared.believe(after))
+  proof_only(ignored is none and identical(got, wanted) and identical(filter, spared))
+}
+
+// Within a second, two honest fixes can differ by twice their accuracy, a jog and a little more.
+fn contradicts(good: Fix, stray: Fix) -> Bool {
+  (earlier, later) = if good.time_ms < stray.time_ms { (good, stray) } else { (stray, good) }
+  (some(from), some(to)) = (Point.of(earlier.position), Point.of(later.position)) else return false
+  accuracy = good.accuracy.ceil().to_int(0, 50) else return false
+  i128(later.time_ms) - i128(earlier.time_ms) <= 1000 and from.distance(to) > 2 * accuracy + 5
+}
+
+fn is_uneventful(update: Update) -> Bool {
+  update.standing is :unsure
+    and not update.needs_route
+    and not (update.phrase is some(phrase) and phrase.topic is not :story)
 }

@@ -2,8 +2,10 @@
 // library never sees.
 
 import random
+import ./replay { Heard, replay }
 import /prompter { Prompter }
 import /src/fixes { Fix }
+import /src/geo { Point }
 import /src/route { Route, Waypoint }
 import /src/stories { Line, Story }
 import /src/town
@@ -203,4 +205,78 @@ test "a walker who misses a turn gets a new route within 12 seconds of being cle
       return
     }
   }
+}
+
+// Returns a fix for each second of a walk with rests, which may miss a turn.
+fn Tour.record(self, edit device: Device, edit rng: random.Rng) -> List<Fix> {
+  last_corner = if rng.chance(0.3) { 1 + rng.below(turn_count) } else { turn_count + 1 }
+  pace = 0.8 + rng.float()
+  var fixes = List<Fix>(), along = 0.0, rest_ends = 0
+  while along < F64(@corners[last_corner].at + 150) {
+    if fixes.size >= rest_ends {
+      along += pace
+      if rng.chance(0.005) { rest_ends = fixes.size + rng.below(90) }
+    }
+
+    fixes.push(device.fix(fixes.size, @place(along, last_corner), edit rng))
+  }
+
+  fixes
+}
+
+// Returns a fix of any accuracy, which is up to `meters` east or west and north or south of `good`.
+fn misplace(good: Fix, meters: Int, edit rng: random.Rng) -> Fix {
+  center = town.place(0, 0)
+  shifted = town.place(rng.between(-meters, meters), rng.between(-meters, meters))
+  var bad = Fix { ..good, accuracy: F64(rng.between(0, 50)) }
+  bad.position.latitude += shifted.latitude - center.latitude
+  bad.position.longitude += shifted.longitude - center.longitude
+  bad
+}
+
+fn meters_between(one: Fix, other: Fix) -> F64 {
+  (some(from), some(to)) =
+    (Point.of(one.position), Point.of(other.position)) else panic("the town is on the Earth")
+  from.exact_distance(to)
+}
+
+// Expects the same directions, arrival and stories from both walks, and the same new routes.
+fn expect_same_guidance(tour: Tour, spoiled: [Fix], good: [Fix]) {
+  (got, wanted) =
+    (replay(tour.route, spoiled, tour.stories), replay(tour.route, good, tour.stories))
+  expect guidance(got.heard) == guidance(wanted.heard)
+  expect got.requests == wanted.requests
+  expect got.heard.filter_map(each => each.phrase.line)
+    == wanted.heard.filter_map(each => each.phrase.line)
+}
+
+fn guidance(heard: [Heard]) -> List<Text> {
+  spoken = heard.filter(each => each.phrase.topic is not :story)
+  spoken.map(each => "{each.second}: {each.phrase.text}")
+}
+
+test "a walk goes as if the fixes that their neighbors contradict had never come" (seed: u32) {
+  var rng = random.new(seed)
+  tour = Tour(edit rng)
+  accuracy = rng.between(3, 20)
+  var device = Device { accuracy: F64(accuracy) }
+  fixes = tour.record(edit device, edit rng)
+
+  var spoiled = copy fixes[..3], good = copy fixes[..3]
+  for second in 3..fixes.size - 1 {
+    bad = misplace(fixes[second], 3 * accuracy + 30, edit rng)
+    is_contradicted = [fixes[second - 1], fixes[second + 1]].all(neighbor => {
+      meters_between(neighbor, bad) > 2.0 * neighbor.accuracy + 6.0
+    })
+
+    is_single = good[good.size - 1].time_ms == fixes[second - 1].time_ms
+    if is_contradicted and is_single and rng.chance(0.1) {
+      spoiled.push(bad)
+    } else {
+      spoiled.push(fixes[second])
+      good.push(fixes[second])
+    }
+  }
+
+  expect_same_guidance(tour, spoiled, good)
 }
