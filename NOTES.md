@@ -9,16 +9,17 @@ SPEC.md is a short brief, so these were decided here.
 
 ## Rules that must always hold
 1. I'm never told to take a turn that I've already passed.
-2. One stray position never gets me a new route.
+2. One stray position never gets me a new route, at once or later.
 3. If I really leave the route, a new one is asked for.
 4. While my device has a signal, I hear of each turn before I reach it, even if a story is playing.
 5. An interrupted story goes on from the start of the interrupted sentence, and I miss none of it.
 6. I'm only told to turn at a landmark that I can see, and that can't send me down another street.
+7. One bad fix never ends my tour, or costs me the reminder of a turn.
 
 ## Other rules
 **Fixes**
 - A fix that's vaguer than 50 m is ignored, and so is one that's repeated or overtaken. One that's over a minute older than the last is taken as a change of clock.
-- A fix is only believed if the walker could have jogged there from a recent one. So the first fix, and the first after more than 10 s of silence, wait for the next.
+- A fix is only believed if the walker could have jogged there from a recent one, at 3 m a second, give or take 2 m and twice the accuracy of the sharper of the two. So the first fix, and the first after more than 10 s of silence, wait for the next.
 - After a silence, if two passes of the route fit, no direction is given until the walker's movement shows which they're on.
 
 **Departures**

@@ -33,6 +33,9 @@ const top_speed = 3
 // Devices are often a little more sure of themselves than they should be.
 const spare_meters = 5
 
+// Even a good device's fixes wobble by this many meters from one to the next.
+const wobble = 2
+
 // A longer gap between fixes is a silence, unless the device always reports that seldom.
 const longest_gap = 10s
 
@@ -45,7 +48,8 @@ pub type FixFilter {
   pub readonly now: Duration = 0s,
   device_time: Moment? = none,
   previous: Reading? = none,
-  previous_gap: Duration = 0s,
+  // How long the previous fix can bear out another.
+  previous_lifetime: Duration = longest_gap,
   is_previous_believed: Bool = false,
   believed: Reading? = none,
 }
@@ -69,9 +73,12 @@ pub fn FixFilter.believe(edit self, fix: Fix) -> Reading? fails BadFix {
   reading = Reading { time: @now, point, accuracy, follows_silence }
 
   // The last believed fix counts too, so that a stray doesn't cast doubt on the fix after it.
-  is_borne_out = bears_out(@previous, reading, max(longest_gap, @previous_gap * 2))
-    or bears_out(@believed, reading, longest_gap)
-  if @previous is some(previous) { @previous_gap = @now - previous.time }
+  is_borne_out =
+    bears_out(@previous, reading, @previous_lifetime) or bears_out(@believed, reading, longest_gap)
+  if @previous is some(previous) {
+    @previous_lifetime = max(longest_gap, (@now - previous.time) * 2)
+  }
+
   @previous = reading
   @is_previous_believed = is_borne_out
   if not is_borne_out { return none }
@@ -91,10 +98,12 @@ fn FixFilter.advance_clock(edit self, time: Moment) -> Bool {
   true
 }
 
+// The sharper fix's accuracy counts for both, or a fix could be anywhere just by being vague.
 fn bears_out(witness: Reading?, reading: Reading, max_age: Duration) -> Bool {
   witness is some(earlier)
     and reading.time - earlier.time <= max_age
-    and earlier.can_walk_to(reading)
+    and earlier.point.distance(reading.point)
+      <= earlier.jog_until(reading) + 2 * min(earlier.accuracy, reading.accuracy) + wobble
 }
 
 pub fn Reading.can_walk_to(self, later: Reading) -> Bool {
@@ -103,5 +112,7 @@ pub fn Reading.can_walk_to(self, later: Reading) -> Bool {
 
 // Returns how many meters apart two readings of the same walker can be.
 pub fn Reading.reach(self, later: Reading) -> Int {
-  ((later.time - @time) * top_speed).seconds() + @accuracy + later.accuracy + spare_meters
+  @jog_until(later) + @accuracy + later.accuracy + spare_meters
 }
+
+fn Reading.jog_until(self, later: Reading) -> Int { ((later.time - @time) * top_speed).seconds() }
