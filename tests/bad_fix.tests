@@ -121,3 +121,30 @@ test "a stray back on the route doesn't put off a new route" {
   expect replay(by_gate_walk(200), spoil(missed, 236, 0, 205, 30)).requests
     == replay(by_gate_walk(200), missed).requests
 }
+
+test "a vague fix at the right place doesn't bring the reminder forward" {
+  played = replay(by_gate_walk(200), spoil(walk(200, 600), 147, 0, 147, 45))
+  expect is_reminded_of_mill_lane(played)
+}
+
+test "a stray within twice the accuracy doesn't cost the reminder" {
+  played = replay(by_gate_walk(200), spoil(walk(200, 600, 15), 168, 0, 190, 15))
+  expect heard_at(played, "In 30 meters, turn right onto Mill Lane").size == 1
+}
+
+test "a small stray doesn't announce the arrival" {
+  played = replay(ending_on_mill_lane(), spoil(walk(30, 230), 204, 16, 200, 5))
+  expect heard_at(played, "You have arrived") is [along] and along > 214.0
+}
+
+test "a small stray just after a silence doesn't announce a passed turn" {
+  spoiled = spoil(walk(200, 600), 204, 0, 190, 5)
+  played = replay(by_gate_walk(200), spoiled[..second_at(100)] + spoiled[second_at(203)..])
+  expect heard_at(played, "turn right") == []
+}
+
+test "a small stray doesn't begin a story" {
+  aside = town.story(40, 100, ["Look right."])
+  played = replay(by_gate_walk(200), spoil(walk(200, 600), 100, 12, 100, 5), [aside])
+  expect heard_at(played, "Look right") == []
+}
