@@ -127,7 +127,18 @@ export fn Prompter.finished(edit self, id: Int) -> Phrase? {
 
 // Whether two prompters have their walkers at the same place, and have told them the same turns.
 pub spec fn Prompter.agrees_with(self, other: Prompter) -> Bool {
-  identical(self, Prompter { ..other, filter: @filter, voice: @voice, storyteller: @storyteller })
+  @agrees_on_place(other) and identical(@tracker, other.tracker)
+}
+
+// The same, though one of them may have begun to suspect a departure.
+pub spec fn Prompter.agrees_on_place(self, other: Prompter) -> Bool {
+  @tracker.agrees_on_place(other.tracker) and identical(self, Prompter {
+    ..other,
+    filter: @filter,
+    voice: @voice,
+    storyteller: @storyteller,
+    tracker: @tracker,
+  })
 }
 
 // A story never interrupts, and what it says is the whole of the bookmarked sentence.

@@ -67,13 +67,38 @@ pub fn stray_between_good_fixes(
   proof_only(ignored is none and identical(got, wanted) and identical(filter, spared))
 }
 
+// A nearer fix brings no direction, arrival, new route or progress either, if it's out by more than
+// the good one's accuracy. Being vaguer counts as being out.
+pub fn jump_after_a_good_fix(edit walker: Prompter, good: Fix, stray: Fix) -> ProofOnly<Bool> {
+  claim if succeeds { result }
+
+  if not jumps(good, stray) { return proof_only(true) }
+  if walker.update(good).standing is not :on_route { return proof_only(true) }
+
+  spec spared = walker
+  update = walker.update(stray)
+  proof_only(is_uneventful(update) and walker.agrees_on_place(spared))
+}
+
 // Within a second, two honest fixes can differ by twice their accuracy, a jog and a little more.
 fn contradicts(good: Fix, stray: Fix) -> Bool {
-  (earlier, later) = if good.time_ms < stray.time_ms { (good, stray) } else { (stray, good) }
-  (some(from), some(to)) = (Point.of(earlier.position), Point.of(later.position)) else return false
-  accuracy = good.accuracy.ceil().to_int(0, 50) else return false
-  i128(later.time_ms) - i128(earlier.time_ms) <= 1000 and from.distance(to) > 2 * accuracy + 5
+  meters = if good.time_ms < stray.time_ms { step(good, stray) } else { step(stray, good) }
+  (meters, whole_accuracy(good)) is (some(apart), some(accuracy)) and apart > 2 * accuracy + 5
 }
+
+fn jumps(good: Fix, stray: Fix) -> Bool {
+  (step(good, stray), whole_accuracy(good), whole_accuracy(stray))
+      is (some(apart), some(accuracy), some(claimed))
+    and apart + max(claimed - accuracy, 0) > accuracy + 5
+}
+
+// Returns how many meters apart two fixes are, if the later one follows within a second.
+fn step(earlier: Fix, later: Fix) -> Int? {
+  if not (0 < i128(later.time_ms) - i128(earlier.time_ms) <= 1000) { return none }
+  (try Point.of(earlier.position)).distance(try Point.of(later.position))
+}
+
+fn whole_accuracy(fix: Fix) -> Int? { fix.accuracy.ceil().to_int(0, 50) }
 
 fn is_uneventful(update: Update) -> Bool {
   update.standing is :unsure

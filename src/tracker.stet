@@ -59,6 +59,10 @@ pub spec fn Tracker.strikes(self) -> Int {
   if @off_route is some(streak) { streak.positions } else { 0 }
 }
 
+pub spec fn Tracker.agrees_on_place(self, other: Tracker) -> Bool {
+  identical(self, Tracker { ..other, off_route: @off_route })
+}
+
 pub fn Tracker.track(edit self, route: Route, reading: Reading) -> Sighting {
   claim @strikes() <= (old self).strikes() + 1
   claim if result is :departed { (old self).strikes() >= 2 }

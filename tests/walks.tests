@@ -60,11 +60,11 @@ fn Tour.place(self, along: F64, last_corner: Int) -> (F64, F64) {
   )
 }
 
-// A device whose error drifts, but stays within its stated accuracy.
-type Device { accuracy: F64, east_error: F64 = 0.0, north_error: F64 = 0.0 }
+// A device whose error drifts, but stays within its stated accuracy. With no `drift` it's exact.
+type Device { accuracy: F64, drift: F64 = 0.7, east_error: F64 = 0.0, north_error: F64 = 0.0 }
 
 fn Device.fix(edit self, second: Int, truth: (F64, F64), edit rng: random.Rng) -> Fix {
-  limit = @accuracy * 0.7
+  limit = @accuracy * @drift
   @east_error = (@east_error + rng.normal() * limit / 4.0).clamp(-limit, limit)
   @north_error = (@north_error + rng.normal() * limit / 4.0).clamp(-limit, limit)
   position = town.exact_place(truth.0 + @east_error, truth.1 + @north_error)
@@ -207,9 +207,8 @@ test "a walker who misses a turn gets a new route within 12 seconds of being cle
   }
 }
 
-// Returns a fix for each second of a walk with rests, which may miss a turn.
-fn Tour.record(self, edit device: Device, edit rng: random.Rng) -> List<Fix> {
-  last_corner = if rng.chance(0.3) { 1 + rng.below(turn_count) } else { turn_count + 1 }
+// Returns a fix for each second of a walk with rests, which goes straight on at `last_corner`.
+fn Tour.record(self, last_corner: Int, take device: Device, edit rng: random.Rng) -> List<Fix> {
   pace = 0.8 + rng.float()
   var fixes = List<Fix>(), along = 0.0, rest_ends = 0
   while along < F64(@corners[last_corner].at + 150) {
@@ -240,6 +239,31 @@ fn meters_between(one: Fix, other: Fix) -> F64 {
   from.exact_distance(to)
 }
 
+// Returns a walk with some of its fixes spoiled, never two in a row, and the walk without those.
+// `is_bad` says whether a neighboring fix shows one to be bad.
+fn spoil(
+  fixes: [Fix],
+  is_bad: fn(Fix, Fix) -> Bool,
+  edit rng: random.Rng,
+) -> (List<Fix>, List<Fix>) {
+  var spoiled = copy fixes[..3], good = copy fixes[..3]
+  for second in 3..fixes.size - 1 {
+    bad = misplace(fixes[second], rng.below(90), edit rng)
+    is_single = good[good.size - 1].time_ms == fixes[second - 1].time_ms
+    if is_single
+        and is_bad(fixes[second - 1], bad)
+        and is_bad(fixes[second + 1], bad)
+        and rng.chance(0.1) {
+      spoiled.push(bad)
+    } else {
+      spoiled.push(fixes[second])
+      good.push(fixes[second])
+    }
+  }
+
+  (spoiled, good)
+}
+
 // Expects the same directions, arrival and stories from both walks, and the same new routes.
 fn expect_same_guidance(tour: Tour, spoiled: [Fix], good: [Fix]) {
   (got, wanted) =
@@ -258,25 +282,26 @@ fn guidance(heard: [Heard]) -> List<Text> {
 test "a walk goes as if the fixes that their neighbors contradict had never come" (seed: u32) {
   var rng = random.new(seed)
   tour = Tour(edit rng)
-  accuracy = rng.between(3, 20)
-  var device = Device { accuracy: F64(accuracy) }
-  fixes = tour.record(edit device, edit rng)
+  last_corner = if rng.chance(0.3) { 1 + rng.below(turn_count) } else { turn_count + 1 }
+  fixes = tour.record(last_corner, Device { accuracy: F64(rng.between(3, 20)) }, edit rng)
+  (spoiled, good) = spoil(
+    fixes,
+    (neighbor, bad) => meters_between(neighbor, bad) > 2.0 * neighbor.accuracy + 6.0,
+    edit rng,
+  )
+  expect_same_guidance(tour, spoiled, good)
+}
 
-  var spoiled = copy fixes[..3], good = copy fixes[..3]
-  for second in 3..fixes.size - 1 {
-    bad = misplace(fixes[second], 3 * accuracy + 30, edit rng)
-    is_contradicted = [fixes[second - 1], fixes[second + 1]].all(neighbor => {
-      meters_between(neighbor, bad) > 2.0 * neighbor.accuracy + 6.0
-    })
-
-    is_single = good[good.size - 1].time_ms == fixes[second - 1].time_ms
-    if is_contradicted and is_single and rng.chance(0.1) {
-      spoiled.push(bad)
-    } else {
-      spoiled.push(fixes[second])
-      good.push(fixes[second])
-    }
-  }
-
+test "a steady device's walk goes as if fixes 6 meters off or vaguer had never come" (seed: u32) {
+  var rng = random.new(seed)
+  tour = Tour(edit rng)
+  device = Device { accuracy: F64(rng.between(3, 40)), drift: 0.0 }
+  fixes = tour.record(turn_count + 1, device, edit rng)
+  (spoiled, good) = spoil(
+    fixes,
+    (neighbor, bad) => meters_between(neighbor, bad) >= 6.0
+      or bad.accuracy >= neighbor.accuracy + 6.0,
+    edit rng,
+  )
   expect_same_guidance(tour, spoiled, good)
 }
