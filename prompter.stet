@@ -186,8 +186,11 @@ fn Prompter.report_departure(edit self) -> Phrase {
 // Goes on with the story that's under way, or else begins one.
 fn Prompter.tell_story(edit self, reading: Reading?) -> Phrase? {
   if not @voice.is_silent() { return none }
-  line = @storyteller.bookmark else try @storyteller.opening_near((try reading).point)
-  @tell_line(line)
+  if @storyteller.bookmark is some(line) { return @tell_line(line) }
+
+  believed = try reading
+  if believed.is_jump { return none }
+  @tell_line(try @storyteller.opening_near(believed.point))
 }
 
 fn Prompter.tell_line(edit self, line: Line) -> Phrase? {

@@ -59,7 +59,8 @@ pub fn stray_between_good_fixes(
   is_stray = before.time_ms < stray.time_ms < after.time_ms
     and contradicts(before, stray)
     and contradicts(after, stray)
-  if not is_stray or filter.believe(before) is none { return proof_only(true) }
+  if not is_stray { return proof_only(true) }
+  if not (filter.believe(before) is some(good) and not good.is_jump) { return proof_only(true) }
 
   var spared = copy filter
   ignored = filter.believe(stray)
@@ -82,20 +83,21 @@ pub fn jump_after_a_good_fix(edit walker: Prompter, good: Fix, stray: Fix) -> Pr
 
 // Within a second, two honest fixes can differ by twice their accuracy, a jog and a little more.
 fn contradicts(good: Fix, stray: Fix) -> Bool {
-  meters = if good.time_ms < stray.time_ms { step(good, stray) } else { step(stray, good) }
-  (meters, whole_accuracy(good)) is (some(apart), some(accuracy)) and apart > 2 * accuracy + 5
+  points = if good.time_ms < stray.time_ms { step(good, stray) } else { step(stray, good) }
+  (from, to) = points else return false
+  whole_accuracy(good) is some(accuracy) and from.distance(to) > 2 * accuracy + 5
 }
 
 fn jumps(good: Fix, stray: Fix) -> Bool {
-  (step(good, stray), whole_accuracy(good), whole_accuracy(stray))
-      is (some(apart), some(accuracy), some(claimed))
-    and apart + max(claimed - accuracy, 0) > accuracy + 5
+  (from, to) = step(good, stray) else return false
+  (whole_accuracy(good), whole_accuracy(stray)) is (some(accuracy), some(claimed))
+    and from.floor_distance(to) + max(claimed - accuracy, 0) >= accuracy + 6
 }
 
-// Returns how many meters apart two fixes are, if the later one follows within a second.
-fn step(earlier: Fix, later: Fix) -> Int? {
+// Returns where two fixes are, if the later one follows within a second.
+fn step(earlier: Fix, later: Fix) -> (Point, Point)? {
   if not (0 < i128(later.time_ms) - i128(earlier.time_ms) <= 1000) { return none }
-  (try Point.of(earlier.position)).distance(try Point.of(later.position))
+  (try Point.of(earlier.position), try Point.of(later.position))
 }
 
 fn whole_accuracy(fix: Fix) -> Int? { fix.accuracy.ceil().to_int(0, 50) }

@@ -25,6 +25,9 @@ pub data Reading {
   accuracy: Accuracy,
   // Whether the walker was lost to view for a while before it.
   follows_silence: Bool = false,
+  // Whether it's out of step with the fixes before it. It may be true, but it can't be taken back
+  // once it has moved the walker or been spoken, so that's left to the next one.
+  is_jump: Bool = false,
 }
 
 // A jog, in meters a second.
@@ -50,8 +53,14 @@ pub type FixFilter {
   previous: Reading? = none,
   // How long the previous fix can bear out another.
   previous_lifetime: Duration = longest_gap,
-  is_previous_believed: Bool = false,
+  is_previous_steady: Bool = false,
   believed: Reading? = none,
+  // The last believed fix that was no jump.
+  steady: Reading? = none,
+  // How many meters the device's fixes have lately jumped about. It takes two jumps in a row to
+  // raise it, so a single stray can't make room for itself or for another.
+  scatter: Int = 0,
+  last_jump: Int = 0,
 }
 
 pub fn FixFilter.new() -> FixFilter { FixFilter {} }
@@ -69,41 +78,79 @@ pub fn FixFilter.believe(edit self, fix: Fix) -> Reading? fails BadFix {
   if not @advance_clock(time) { return none }
   accuracy = try fix.accuracy.ceil().to_int(0, worst_accuracy)
   follows_silence =
-    not @is_previous_believed and not (@believed is some(last) and @now - last.time <= longest_gap)
+    not @is_previous_steady and not (@steady is some(last) and @now - last.time <= longest_gap)
   reading = Reading { time: @now, point, accuracy, follows_silence }
 
-  // The last believed fix counts too, so that a stray doesn't cast doubt on the fix after it.
-  is_borne_out =
-    bears_out(@previous, reading, @previous_lifetime) or bears_out(@believed, reading, longest_gap)
+  nearest = @nearest_witness(reading)
   if @previous is some(previous) {
     @previous_lifetime = max(longest_gap, (@now - previous.time) * 2)
   }
 
   @previous = reading
-  @is_previous_believed = is_borne_out
-  if not is_borne_out { return none }
+  @is_previous_steady = false
+  witness = try nearest
 
+  jump = witness.jump_to(reading)
+  @scatter = max(@scatter - 1, min(jump, @last_jump))
+  @last_jump = jump
   @believed = reading
-  reading
+  @is_previous_steady = @is_in_step(witness, reading)
+  if @is_previous_steady { @steady = reading }
+  Reading { ..reading, is_jump: not @is_previous_steady }
+}
+
+// Returns the recent fix that best bears out a reading, if any does. The last believed fix counts
+// too, so that a stray doesn't cast doubt on the fix after it. So does the last steady one, but
+// only for a reading that's back in step with it.
+fn FixFilter.nearest_witness(self, reading: Reading) -> Reading? {
+  latest = nearer(
+    as_witness(@previous, reading, @previous_lifetime),
+    as_witness(@believed, reading, longest_gap),
+    reading,
+  )
+  steady = as_witness(@steady, reading, longest_gap) else return latest
+  if @is_in_step(steady, reading) { nearer(latest, steady, reading) } else { latest }
+}
+
+// A device that always jumps about gets room for that, up to its accuracy.
+fn FixFilter.is_in_step(self, earlier: Reading, reading: Reading) -> Bool {
+  earlier.jump_to(reading) <= wobble + min(2 * @scatter, earlier.accuracy)
 }
 
 // Returns false for a fix that was repeated or overtaken on its way.
 fn FixFilter.advance_clock(edit self, time: Moment) -> Bool {
   if @device_time is some(latest) {
     if latest - longest_delay <= time <= latest { return false }
-    if time > latest { @now += time - latest } else { (@previous, @believed) = (none, none) }
+    if time > latest {
+      @now += time - latest
+    } else {
+      (@previous, @believed, @steady) = (none, none, none)
+    }
   }
 
   @device_time = time
   true
 }
 
-// The sharper fix's accuracy counts for both, or a fix could be anywhere just by being vague.
-fn bears_out(witness: Reading?, reading: Reading, max_age: Duration) -> Bool {
-  witness is some(earlier)
-    and reading.time - earlier.time <= max_age
-    and earlier.point.distance(reading.point)
-      <= earlier.jog_until(reading) + 2 * min(earlier.accuracy, reading.accuracy) + wobble
+// Returns the candidate if it bears out the reading. The sharper one's accuracy counts for both, or
+// a fix could be anywhere just by being vague.
+fn as_witness(candidate: Reading?, reading: Reading, max_age: Duration) -> Reading? {
+  earlier = try candidate
+  if reading.time - earlier.time > max_age { return none }
+  limit = earlier.jog_until(reading) + 2 * min(earlier.accuracy, reading.accuracy) + wobble
+  if earlier.point.distance(reading.point) <= limit { earlier } else { none }
+}
+
+fn nearer(one: Reading?, other: Reading?, reading: Reading) -> Reading? {
+  (some(first), some(second)) = (one, other) else return one else other
+  if first.jump_to(reading) <= second.jump_to(reading) { first } else { second }
+}
+
+// Returns how many meters farther a later reading may put the walker than a jog explains. Being
+// vaguer counts, since it brings directions forward just as moving does.
+fn Reading.jump_to(self, later: Reading) -> Int {
+  blur = max(later.accuracy - @accuracy, 0)
+  max(@point.floor_distance(later.point) + blur - @jog_until(later), 0)
 }
 
 pub fn Reading.can_walk_to(self, later: Reading) -> Bool {

@@ -1,10 +1,13 @@
 import ./town { fix }
 
-// Returns a + for each fix that's believed, and a - for each that isn't.
+// Returns a + for each fix that's believed, a ? if it's a jump, and a - if it isn't believed.
 fn verdicts(fixes: [Fix]) -> Text {
   var filter = FixFilter {}, marks = ""
   for next in fixes {
-    marks.add(if filter.believe(next) is none { "-" } else { "+" })
+    marks.add(match filter.believe(next) {
+      some(reading) => if reading.is_jump { "?" } else { "+" }
+      none => "-"
+    })
   }
 
   marks
@@ -18,6 +21,24 @@ test "a second fix bears out a jump" {
   expect verdicts([fix(0, 0, 0), fix(1, 0, 1), fix(2, 80, 2), fix(3, 80, 4)]) == "-+-+"
 }
 
+// Returns the verdicts on a walker who stands still, while the fixes are this far east of them.
+fn standing_still(errors: [Int], accuracy: Int) -> Text {
+  verdicts(List.filled_by(errors.size, second => fix(second, errors[second], 0, accuracy)))
+}
+
+test "a stray makes no room for the next, but two in a row are acted on" {
+  expect standing_still([0, 0, 12, 0, 12, 0], 10) == "-+?+?+"
+  expect standing_still([0, 0, 12, 12, 0, 0], 10) == "-+?+?+"
+}
+
+test "a device that always jumps about is acted on, as far as its accuracy goes" {
+  expect standing_still([0, 10, -2, 9, -4, 8, 28, 7], 10) == "-?++++?+"
+}
+
+test "a device that turns vague is acted on from its second fix" {
+  expect verdicts([fix(0, 0, 0), fix(1, 0, 1), fix(2, 0, 2, 40), fix(3, 0, 3, 40)]) == "-+?+"
+}
+
 test "the first fix after a silence waits for the next" {
   expect verdicts([fix(0, 0, 0), fix(1, 0, 1), fix(60, 0, 1), fix(61, 0, 2)]) == "-+-+"
 }
@@ -27,7 +48,7 @@ test "a device that seldom reports is still believed" {
 }
 
 test "vague, repeated and overtaken fixes are dropped" {
-  expect verdicts([fix(0, 0, 0), fix(1, 0, 1, 51), fix(2, 0, 2, 50)]) == "--+"
+  expect verdicts([fix(0, 0, 0), fix(1, 0, 1, 51), fix(2, 0, 2, 50)]) == "--?"
   expect verdicts([fix(0, 0, 0), fix(2, 0, 2), fix(2, 0, 2), fix(1, 0, 1), fix(3, 0, 3)]) == "-+--+"
 }
 

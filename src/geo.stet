@@ -43,6 +43,10 @@ pub fn round_meters(length: F64) -> Meters {
 
 pub fn Point.distance(self, other: Point) -> Meters { round_meters(@exact_distance(other)) }
 
+pub fn Point.floor_distance(self, other: Point) -> Meters {
+  round_meters(@exact_distance(other).floor())
+}
+
 pub fn Point.exact_distance(self, other: Point) -> F64 {
   step = other.minus(self)
   step.dot(step).sqrt()

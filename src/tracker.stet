@@ -75,10 +75,18 @@ pub fn Tracker.track(edit self, route: Route, reading: Reading) -> Sighting {
   }
 
   reach = @progress + (@last_on_route.map(last => last.reach(reading)) else longest_shortcut)
-  if reading.follows_silence and @last_on_route is not none { @reappearance = reading }
-
   nearby = @nearby(route, reading, reach)
-  if nearby.is_empty() { return @note_off_route(reading) }
+
+  // A jump only counts toward a departure, which takes other fixes too and mustn't be put off.
+  if reading.is_jump {
+    return if nearby.is_empty() { @note_off_route(reading) } else { :unsure }
+  }
+
+  if reading.follows_silence and @last_on_route is not none { @reappearance = reading }
+  if nearby.is_empty() {
+    @shortcut = none
+    return @note_off_route(reading)
+  }
 
   @off_route = none
   possible = @disambiguate(route, reading, reach, nearby)
@@ -118,7 +126,6 @@ fn Tracker.has_walked_to(self, reading: Reading) -> Bool {
 
 fn Tracker.note_off_route(edit self, reading: Reading) -> Sighting {
   streak = (@off_route else @new_streak(reading)).extended(reading)
-  @shortcut = none
   @off_route = streak
   if not streak.is_convincing(reading.time) { return :unsure }
 

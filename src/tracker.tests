@@ -8,6 +8,16 @@ fn Walk.stand(edit self, east: Int, north: Int, accuracy: Accuracy = 5) -> Sight
   @tracker.track(@route, Reading { time: @now, point: point(east, north), accuracy })
 }
 
+fn Walk.jump(edit self, east: Int, north: Int) -> Sighting {
+  @now += 1s
+  @tracker.track(@route, Reading {
+    time: @now,
+    point: point(east, north),
+    accuracy: 5,
+    is_jump: true,
+  })
+}
+
 // Walks a meter a second along a street, starting one step after `from`.
 fn Walk.go(edit self, from: (Int, Int), to: (Int, Int)) -> List<Sighting> {
   var sightings = List<Sighting>(), east = from.0, north = from.1
@@ -73,6 +83,14 @@ test "missing a turn is a departure, ten seconds after the route is out of range
   _ = walk.go((0, 0), (0, 225))
   expect first_departure(walk.go((0, 225), (0, 240))) == 10
   expect walk.tracker.has_left
+}
+
+test "a jump doesn't put off a departure, whether it's on the route or off it" {
+  var walk = Walk { route: zigzag() }
+  _ = walk.go((0, 0), (0, 225))
+  expect walk.jump(0, 232) is :unsure and walk.jump(0, 220) is :unsure
+  expect first_departure(walk.go((0, 227), (0, 235))) is none
+  expect walk.jump(0, 242) is :departed
 }
 
 test "walking back along the route is a departure" {
