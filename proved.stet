@@ -90,8 +90,9 @@ fn contradicts(good: Fix, stray: Fix) -> Bool {
 
 fn jumps(good: Fix, stray: Fix) -> Bool {
   (from, to) = step(good, stray) else return false
-  (whole_accuracy(good), whole_accuracy(stray)) is (some(accuracy), some(claimed))
-    and from.floor_distance(to) + max(claimed - accuracy, 0) >= accuracy + 6
+  accuracy = whole_accuracy(good) else return false
+  claimed = whole_accuracy(stray) else return true  // It's too vague to use at all.
+  from.floor_distance(to) + max(claimed - accuracy, 0) >= accuracy + 6
 }
 
 // Returns where two fixes are, if the later one follows within a second.
