@@ -56,16 +56,27 @@ The server's part:
 
 Bad input throws `Refused`, and changes nothing. Text has to be UTF-8, or the constructor throws `Stopped`. [NOTES.md](NOTES.md) has the distances and times that the library goes by.
 
+## Bad fixes
+
+A fix that's out of step with the recent ones, or suddenly much vaguer, isn't acted on. If the next fix is back in step, the walk goes on as if that one had never come, so whatever was due is said a second late. The limits are:
+
+- **Two bad fixes in a row that agree are acted on,** since that's also how a real jump looks, or a device that turns vague. They can still cost a reminder or bring the arrival early. A fix that's dated too late also silences the ones that it overtakes, for up to a minute.
+- **An error that a jog could explain isn't noticed.** That's under 6 m from the fix a second before, counting lost accuracy as distance, and 3 m more for each further second between them. A device that has lately been jumping about gets up to its accuracy more.
+- **A small stray off the route still counts toward a departure,** if it's within twice the accuracy and about 5 m of a recent fix. That way a real departure isn't put off. It takes two more positions off the route, and 10 s in which no fix on the route is acted on.
+
 ## What's proved
 
 - **Passed turns.** A turn is only announced if it's beyond the farthest place that the walker has been put on this route, by more than the fix's accuracy. Putting a fix at the right place on the route, and the turn into words, is only tested.
-- **Stray positions.** After a fix on the route, a request for a route or a new route, the next two fixes never ask for one, wherever they are.
+- **Stray positions.** After a fix on the route, a request for a route or a new route, the next two fixes never ask for one, wherever they are. The rest is proved only of a stray that comes within a second after a good fix, which is one that left the standing `on_route`. Accuracies are rounded up to whole meters.
+  - If it's at least 6 m plus the good fix's accuracy away, counting any accuracy that it has lost as distance, it brings no direction, arrival or request. Nor does it change where the walker is thought to be, or which turns they've been told.
+  - If it's at least 6 m plus twice that accuracy away, it doesn't count toward a departure either. If it's also that far from the next fix, by that one's accuracy and within a second, then which later fixes are believed and acted on is just as if the stray had never come.
+  - That a whole walk then sounds the same, with each reminder, the arrival and no later request, is only tested. So are nearer strays, those at the start, after a gap or off the route, that a stray begins no story, that good fixes are acted on, and measuring the distances.
 - **Stories.** A story never interrupts. It's spoken in whole sentences, and only moves on, by one, when the sentence that's playing is reported finished. So it can only resume at the start of the interrupted sentence, even on a new route. That directions do cut in, and that the story does resume, is only tested.
 - **Landmarks.** One that's chosen for a corner is within 20 m of it, and no other junction is within 40 m of the landmark, or of a namesake within 150 m of the corner. If a visible one qualifies, one is chosen. Measuring distances, judging what's visible and listing the route's junctions are only tested.
 - **A refused fix** changes nothing.
 
 ## What's only tested
 
-Everything else, including that a real departure does ask for a route, that each turn is heard of in time, merging, the timing of stories, the wording and the C++ wrapper. [tests/walks.tests](tests/walks.tests) checks the rules against where a simulated walker really is, with drift, strays and lost signal. A device that stays wrong by more than its stated accuracy can still mislead the library, and it hasn't been tried on recordings of real walks.
+Everything else, including that a real departure does ask for a route, that each turn is heard of in time, merging, the timing of stories, the wording and the C++ wrapper. [tests/walks.tests](tests/walks.tests) checks the rules against where a simulated walker really is, with drift, strays and lost signal, and compares walks with and without their bad fixes. A device that stays wrong by more than its stated accuracy can still mislead the library, and it hasn't been tried on recordings of real walks.
 
 Indexes, sums and the order of a route's turns are checked at run time. If one failed, that walker's `Prompter` would throw `Stopped`, and the server would carry on. A 100 km route with 100,000 waypoints and as many fixes takes under a second.
