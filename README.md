@@ -62,6 +62,7 @@ A fix that's out of step with the recent ones, or suddenly much vaguer, isn't ac
 
 - **Two bad fixes in a row that agree are acted on,** since that's also how a real jump looks, or a device that turns vague. They can still cost a reminder or bring the arrival early. A fix that's dated too late also silences the ones that it overtakes, for up to a minute.
 - **An error that a jog could explain isn't noticed.** That's under 6 m from the fix a second before, counting lost accuracy as distance, and 3 m more for each further second between them. A device that has lately been jumping about gets up to its accuracy more.
+- **A bad fix still costs what a lost one does.** On a short street, that second can leave no room for both a preview and a reminder, and then there's only the reminder, 10 m sooner. On a device that jumps about, the next fix to set off a direction may be several seconds later.
 - **A small stray off the route still counts toward a departure,** if it's within twice the accuracy and about 5 m of a recent fix. That way a real departure isn't put off. It takes two more positions off the route, and 10 s in which no fix on the route is acted on.
 
 ## What's proved
