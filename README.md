@@ -78,6 +78,6 @@ A fix that's out of step with the recent ones, or suddenly much vaguer, isn't ac
 
 ## What's only tested
 
-Everything else, including that a real departure does ask for a route, that each turn is heard of in time, merging, the timing of stories, the wording and the C++ wrapper. [tests/walks.tests](tests/walks.tests) checks the rules against where a simulated walker really is, with drift, strays and lost signal, and compares walks with and without their bad fixes. A device that stays wrong by more than its stated accuracy can still mislead the library, and it hasn't been tried on recordings of real walks.
+Everything else, including that a real departure does ask for a route, that each turn is heard of in time, merging, the timing of stories, the wording and the C++ wrapper. [tests/walks.tests](tests/walks.tests) checks the rules against where a simulated walker really is, with drift, strays and lost signal, and [tests/spoiled_walks.tests](tests/spoiled_walks.tests) compares walks with and without their bad fixes. A device that stays wrong by more than its stated accuracy can still mislead the library, and it hasn't been tried on recordings of real walks.
 
 Indexes, sums and the order of a route's turns are checked at run time. If one failed, that walker's `Prompter` would throw `Stopped`, and the server would carry on. A 100 km route with 100,000 waypoints and as many fixes takes under a second.

@@ -1,0 +1,107 @@
+// Random walks with bad fixes, each compared with the same walk without them.
+
+import random
+import ./replay { Heard, replay }
+import ./tours { Device, Tour, turn_count }
+import /src/fixes { Fix }
+import /src/geo { Point }
+import /src/town
+
+// Returns a fix for each second of a walk with rests, which goes straight on at `last_corner`.
+fn record(tour: Tour, last_corner: Int, take device: Device, edit rng: random.Rng) -> List<Fix> {
+  pace = 0.8 + rng.float()
+  var fixes = List<Fix>(), along = 0.0, rest_ends = 0
+  while along < F64(tour.corners[last_corner].at + 150) {
+    if fixes.size >= rest_ends {
+      along += pace
+      if rng.chance(0.005) { rest_ends = fixes.size + rng.below(90) }
+    }
+
+    fixes.push(device.fix(fixes.size, tour.place(along, last_corner), edit rng))
+  }
+
+  fixes
+}
+
+// Returns a fix of any accuracy, which is up to `meters` east or west and north or south of `good`.
+fn misplace(good: Fix, meters: Int, edit rng: random.Rng) -> Fix {
+  center = town.place(0, 0)
+  shifted = town.place(rng.between(-meters, meters), rng.between(-meters, meters))
+  var bad = Fix { ..good, accuracy: F64(rng.between(0, 50)) }
+  bad.position.latitude += shifted.latitude - center.latitude
+  bad.position.longitude += shifted.longitude - center.longitude
+  bad
+}
+
+fn meters_between(one: Fix, other: Fix) -> F64 {
+  (some(from), some(to)) =
+    (Point.of(one.position), Point.of(other.position)) else panic("the town is on the Earth")
+  from.exact_distance(to)
+}
+
+// Returns a walk with some of its fixes spoiled, never two in a row, and the walk without those.
+// `is_bad` says whether a neighboring fix shows one to be bad.
+fn spoil(
+  fixes: [Fix],
+  is_bad: fn(Fix, Fix) -> Bool,
+  edit rng: random.Rng,
+) -> (List<Fix>, List<Fix>) {
+  var spoiled = copy fixes[..3], good = copy fixes[..3]
+  for second in 3..fixes.size - 1 {
+    bad = misplace(fixes[second], rng.below(90), edit rng)
+    is_single = good[good.size - 1].time_ms == fixes[second - 1].time_ms
+    if is_single
+        and is_bad(fixes[second - 1], bad)
+        and is_bad(fixes[second + 1], bad)
+        and rng.chance(0.1) {
+      spoiled.push(bad)
+    } else {
+      spoiled.push(fixes[second])
+      good.push(fixes[second])
+    }
+  }
+
+  (spoiled, good)
+}
+
+// Expects the same directions, arrival and stories from both walks, and the same new routes.
+fn expect_same_guidance(tour: Tour, spoiled: [Fix], good: [Fix]) {
+  (got, wanted) =
+    (replay(tour.route, spoiled, tour.stories), replay(tour.route, good, tour.stories))
+  expect guidance(got.heard) == guidance(wanted.heard)
+  expect got.requests == wanted.requests
+  expect got.heard.filter_map(each => each.phrase.line)
+    == wanted.heard.filter_map(each => each.phrase.line)
+}
+
+fn guidance(heard: [Heard]) -> List<Text> {
+  spoken = heard.filter(each => each.phrase.topic is not :story)
+  spoken.map(each => "{each.second}: {each.phrase.text}")
+}
+
+test "a walk goes as if the fixes that their neighbors contradict had never come" (seed: u32) {
+  var rng = random.new(seed)
+  tour = Tour(edit rng)
+  last_corner = if rng.chance(0.3) { 1 + rng.below(turn_count) } else { turn_count + 1 }
+  fixes = record(tour, last_corner, Device { accuracy: F64(rng.between(3, 20)) }, edit rng)
+  (spoiled, good) = spoil(
+    fixes,
+    (neighbor, bad) => meters_between(neighbor, bad) > 2.0 * neighbor.accuracy + 6.0,
+    edit rng,
+  )
+  expect_same_guidance(tour, spoiled, good)
+}
+
+test "a steady device's walk goes as if fixes 6 meters off or vaguer had never come" (seed: u32) {
+  var rng = random.new(seed)
+  tour = Tour(edit rng)
+  device = Device { accuracy: F64(rng.between(3, 40)), drift: 0.0 }
+  fixes = record(tour, turn_count + 1, device, edit rng)
+  (spoiled, good) = spoil(
+    fixes,
+    (neighbor, bad) => meters_between(neighbor, bad) >= 6.0
+      or bad.accuracy >= neighbor.accuracy + 6.0,
+    edit rng,
+  )
+  expect_same_guidance(tour, spoiled, good)
+}
