@@ -2,6 +2,7 @@
 
 import random
 import /src/fixes { Fix }
+import /src/landmarks { Landmark }
 import /src/route { Route, Waypoint }
 import /src/stories { Story }
 import /src/town
@@ -9,18 +10,36 @@ import /src/town
 pub const turn_count = 12
 pub const sentence_count = 4
 
-// `at` is its distance along the route.
-pub data Corner { east: Int, north: Int, at: Int }
+// Meters east and north of the town's center.
+pub type Spot = (F64, F64)
 
-pub data Tour { corners: List<Corner>, route: Route, stories: List<Story> }
+pub fn meters_apart(one: Spot, other: Spot) -> F64 { (one.0 - other.0).hypot(one.1 - other.1) }
 
-pub fn street(corner: Int) -> Text { "Street {corner.zero_pad(2)}" }
+// `at` is its distance along the route, and `street` is the one that leads on from it.
+pub data Corner { east: Int, north: Int, at: Int, street: Text }
 
-// A route that goes north by jogs to the east or west, with a story at every third corner.
+pub fn Corner.spot(self) -> Spot { (F64(@east), F64(@north)) }
+
+pub data Sight { spot: Spot, landmark: Landmark }
+
+// The first and last corners are the start and the end. A junction is any corner but the start, or
+// a side street.
+pub data Tour {
+  corners: List<Corner>,
+  junctions: List<Spot>,
+  sights: List<Sight>,
+  route: Route,
+  stories: List<Story>,
+}
+
+fn street(corner: Int) -> Text { "Street {corner.zero_pad(2)}" }
+
+// A route that goes north by jogs to the east or west, past side streets and landmarks, with a
+// story at every third corner.
 pub fn Tour.new(edit rng: random.Rng) -> Tour {
-  var corners: List<Corner> = [Corner { east: 0, north: 0, at: 0 }]
+  var corners: List<Corner> = [Corner { east: 0, north: 0, at: 0, street: street(0) }]
   var waypoints: List<Waypoint> = [town.via(0, 0, street(0))]
-  var stories = List<Story>(), side = 1
+  var junctions = List<Spot>(), sights = List<Sight>(), stories = List<Story>(), side = 1
   for index in 1..=turn_count + 1 {
     last = corners[index - 1]
     length = if rng.chance(0.3) { rng.between(10, 30) } else { rng.between(30, 200) }
@@ -29,23 +48,44 @@ pub fn Tour.new(edit rng: random.Rng) -> Tour {
       side = if rng.chance(0.5) { 1 } else { -1 }
     }
 
-    east = last.east + if is_northward { 0 } else { side * length }
-    north = last.north + if is_northward { length } else { 0 }
-    is_right = if is_northward { side == 1 } else { east < last.east }
+    (eastward, northward) = if is_northward { (0, 1) } else { (side, 0) }
+    if rng.chance(0.4) {
+      gone = rng.between(1, length - 1)
+      (east, north) = (last.east + eastward * gone, last.north + northward * gone)
+      waypoints.push(Waypoint { ..town.via(east, north), is_junction: true })
+      junctions.push((F64(east), F64(north)))
+    }
 
-    corners.push(Corner { east, north, at: last.at + length })
-    waypoints.push(town.turn(east, north, if is_right { :right } else { :left }, street(index)))
+    (east, north) = (last.east + eastward * length, last.north + northward * length)
+    is_right = is_northward == (side == 1)
+    corner = Corner { east, north, at: last.at + length, street: street(index) }
+    waypoints.push(town.turn(east, north, if is_right { :right } else { :left }, corner.street))
+    junctions.push(corner.spot())
+    for _ in 0..rng.below(3) { sights.push(Sight.near(corner, edit rng)) }
+    corners.push(corner)
     if index % 3 == 0 {
       sentences = List.filled_by(sentence_count, _ => "Word ".repeat(rng.between(3, 50)))
       stories.push(Story { position: town.place(east, north), radius: 60.0, sentences })
     }
   }
 
-  Tour { corners, route: Route.new(waypoints, ""), stories }
+  route = Route.new(waypoints, "", sights.map(sight => sight.landmark))
+  Tour { corners, junctions, sights, route, stories }
+}
+
+// With so few names, a landmark often has a namesake nearby.
+const sight_names: List<Text> = ["the bank", "the chapel", "the fountain", "the kiosk", "the mill"]
+
+fn Sight.near(corner: Corner, edit rng: random.Rng) -> Sight {
+  (east, north) = (corner.east + rng.between(-22, 22), corner.north + rng.between(-22, 22))
+  name = sight_names[rng.below(sight_names.size)]
+  var landmark = town.landmark(name, east, north, rng.between(10, 150))
+  if rng.chance(0.4) { landmark.facing = rng.float() * 360.0 }
+  Sight { spot: (F64(east), F64(north)), landmark }
 }
 
 // Returns the place that's `along` the route, for a walker who goes straight on at `last_corner`.
-pub fn Tour.place(self, along: F64, last_corner: Int) -> (F64, F64) {
+pub fn Tour.place(self, along: F64, last_corner: Int) -> Spot {
   end = @corners[..last_corner].find_where(corner => F64(corner.at) > along) else last_corner
   (from, to) = (@corners[end - 1], @corners[end])
   fraction = (along - F64(from.at)) / F64(to.at - from.at)
@@ -55,7 +95,7 @@ pub fn Tour.place(self, along: F64, last_corner: Int) -> (F64, F64) {
   )
 }
 
-pub fn Tour.distance_from(self, spot: (F64, F64)) -> F64 {
+pub fn Tour.distance_from(self, spot: Spot) -> F64 {
   var least = F64.infinity()
   for index in 1..@corners.size {
     (from, to) = (@corners[index - 1], @corners[index])
@@ -70,7 +110,7 @@ pub fn Tour.distance_from(self, spot: (F64, F64)) -> F64 {
 // A device whose error drifts, but stays within its stated accuracy. With no `drift` it's exact.
 pub data Device { accuracy: F64, drift: F64 = 0.7, east_error: F64 = 0.0, north_error: F64 = 0.0 }
 
-pub fn Device.fix(edit self, second: Int, truth: (F64, F64), edit rng: random.Rng) -> Fix {
+pub fn Device.fix(edit self, second: Int, truth: Spot, edit rng: random.Rng) -> Fix {
   limit = @accuracy * @drift
   @east_error = (@east_error + rng.normal() * limit / 4.0).clamp(-limit, limit)
   @north_error = (@north_error + rng.normal() * limit / 4.0).clamp(-limit, limit)

@@ -2,7 +2,8 @@
 // library never sees.
 
 import random
-import ./tours { Device, Tour, sentence_count, street, turn_count }
+import ./words { expect_true_words }
+import ./tours { Device, Tour, sentence_count, turn_count }
 import /prompter { Prompter }
 import /src/stories { Line }
 import /src/voice { Phrase }
@@ -71,11 +72,13 @@ test "a walker who keeps to the route is guided to its end" (seed: u32, trouble:
     earpiece.play(update.phrase, second)
     has_arrived = update.standing is :arrived
     expect not update.needs_route
-    if update.phrase is some(phrase) and phrase.turn_at is some(at) { expect F64(at) > along }
+    if update.phrase is some(phrase) and phrase.topic is :directions {
+      expect_true_words(tour, phrase, along, device.accuracy)
+    }
 
     for corner in 1..=turn_count {
       if trouble is not :silences and F64(tour.corners[corner].at) <= along {
-        expect earpiece.directions.contains(street(corner))
+        expect earpiece.directions.contains(tour.corners[corner].street)
       }
     }
   }
