@@ -35,6 +35,7 @@ SPEC.md is a short brief, so these were decided here.
 - A turn gets a preview at 60 m and a reminder at 15 m, each plus the fix's accuracy. If the first chance to speak is within 10 m of the reminder, there's only the reminder.
 - Turns within 15 m plus the accuracy of each other are merged, three at a time.
 - A route opens with compass bearings, and so does a street that the walker reached without hearing of it.
+- A turn that the walker hasn't heard of, and that's up to 60 m on, is also given as bearings once the fix is within 5 m plus its accuracy of the corner, in a straight line.
 - A direction waits for the one before to end, but no longer than that should take to say. The notice of a departure waits for nothing.
 - The walker arrives 15 m from the end, once past the last turn. After that there are only stories, until a new route is given.
 

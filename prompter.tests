@@ -200,6 +200,20 @@ test "a fix that stays on the wrong side of a hairpin still leads to the turn af
   expect stroll.go(0, 62) == ["0,72: Head north, then east, then south, then east on Lane."]
 }
 
+test "a fix that slips back to the street before still leads to a turn that's beside it" {
+  waypoints = [
+    via(0, 0),
+    turn(0, 100, :right),
+    turn(11, 100, :right),
+    turn(11, 60, :left, "Lane"),
+    via(200, 60),
+  ]
+  var stroll = Stroll(Route.new(waypoints, ""))
+  stroll.accuracy = 18
+  _ = stroll.go(0, 105) + stroll.go(13, 105)
+  expect stroll.go(-2, 105) + stroll.go(-2, 72) == ["-2,79: Head south, then east on Lane."]
+}
+
 test "after a silence, nothing is said while two passes that go the same way both fit" {
   waypoints = [
     via(0, 0),

@@ -1,6 +1,6 @@
 // Decides which turns to announce, and when. A turn gets a preview, and then a reminder.
 
-import ./route { Route }
+import ./route { Leg, Route }
 import ./tracker { Place }
 
 // The route's legs from `from` up to but not including `to`.
@@ -14,6 +14,10 @@ pub data Direction {
   is_reminder: Bool,
 }
 
+fn Direction.by_compass(bearings: Span) -> Direction {
+  Direction { bearings, turns: none, is_reminder: false }
+}
+
 // Meters before a turn. The fix's accuracy is added to both, since the walker may be that much
 // nearer.
 const preview_distance = 60
@@ -24,6 +28,9 @@ const least_spacing = 10
 
 // Nobody remembers more steps than this.
 const most_steps = 3
+
+// How many meters a walker may go before the next fix.
+const stride = 5
 
 const arrival_distance = 15
 
@@ -50,7 +57,7 @@ pub fn Announcer.due(self, route: Route, place: Place) -> Direction? {
     if route.legs[next].at <= place.progress + place.accuracy {
       way = Span { from: next - 1, to: end_of_bearings(route, place, next) }
       if @told >= way.to { return none }
-      return Direction { bearings: way, turns: none, is_reminder: false }
+      return Direction.by_compass(way)
     }
 
     turns = close_turns(route, place, next)
@@ -63,7 +70,13 @@ pub fn Announcer.due(self, route: Route, place: Place) -> Direction? {
     }
   }
 
-  Direction { bearings: try bearings, turns: none, is_reminder: false }
+  // Progress can stick on a street that runs beside the walker's, while they go on to a corner.
+  unheard = max(@told, next)
+  if route.legs.get(unheard) is some(leg) and is_beside(place, leg) {
+    return Direction.by_compass(Span { from: next - 1, to: unheard + 1 })
+  }
+
+  Direction.by_compass(try bearings)
 }
 
 // Returns how far the walker can go before the next direction. It's negative from a turn's reminder
@@ -105,6 +118,12 @@ fn end_of_bearings(route: Route, place: Place, next: Size) -> Size {
   }
 
   to
+}
+
+// Whether the walker may be about to reach a leg's turn, whichever street the fix was put on.
+fn is_beside(place: Place, leg: Leg) -> Bool {
+  leg.at - place.progress <= preview_distance
+    and leg.start.distance(place.point) <= place.accuracy + stride
 }
 
 // A turn is merged with the one before if its own reminder would be due before that one is made.

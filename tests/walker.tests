@@ -1,0 +1,138 @@
+// A simulated walker, who listens to the library and judges it by where they really are.
+
+import random
+import ./tours { Device, Spot, Tour, meters_apart, sentence_count, turn_count }
+import ./words { expect_true_words }
+import /prompter { Prompter, Update }
+import /src/stories { Line }
+import /src/voice { Phrase }
+
+pub type Trouble = drift | strays | silences
+
+pub data Walker {
+  prompter: Prompter,
+  device: Device,
+  second: Int = 0,
+  // Phrases play at the earpiece's own pace.
+  playing: Phrase? = none,
+  ends: Int = 0,
+  whole_lines: List<Line> = [],
+}
+
+pub fn Walker.new(tour: Tour, take device: Device) -> Walker {
+  Walker { prompter: Prompter.new(tour.route, tour.stories), device }
+}
+
+fn Walker.play(edit self, next: Phrase?) {
+  phrase = next else return
+  expect phrase.interrupts == (@playing is not none)
+  expect not (phrase.interrupts and phrase.topic is :story)
+  @ends = @second + 1 + phrase.text.size / 15
+  @playing = phrase
+}
+
+// Lets a second pass.
+pub fn Walker.tick(edit self) {
+  @second += 1
+  if @second < @ends { return }
+  phrase = @playing.take() else return
+  if phrase.line is some(line) { @whole_lines.push(line) }
+  @play(@prompter.finished(phrase.id))
+}
+
+// Sends the device's fix of a spot.
+pub fn Walker.report(edit self, spot: Spot, edit rng: random.Rng) -> Update {
+  update = @prompter.update(@device.fix(@second, spot, edit rng))
+  @play(update.phrase)
+  update
+}
+
+// A direction, and how far along the tour the walker was when it began.
+data Heard { along: F64, text: Text }
+
+// Walks a tour from its start to its end, with rests, and expects to be guided all the way.
+pub fn Walker.keep_to(edit self, tour: Tour, trouble: Trouble, edit rng: random.Rng) {
+  end = tour.corners[turn_count + 1]
+  length = F64(end.at)
+  pace = 0.8 + rng.float()
+  settled = @second + 5
+  var along = 0.0, rest_ends = settled, silence_ends = 0, last_stray = settled
+  var heard = List<Heard>(), next_turn = 1, arrivals = 0
+
+  while @second < rest_ends + 120 or along < length {
+    @tick()
+    if @second >= rest_ends and along < length {
+      along = min(along + pace, length)
+      if along == length {
+        rest_ends = @second
+      } else if rng.chance(0.005) {
+        rest_ends = @second + rng.below(90)
+      }
+    }
+
+    if next_turn <= turn_count and F64(tour.corners[next_turn].at) <= along {
+      if trouble is not :silences { expect_warning(tour, next_turn, heard, @device.accuracy) }
+      next_turn += 1
+    }
+
+    if trouble is :silences and @second > settled and along < length and rng.chance(0.01) {
+      silence_ends = @second + rng.below(90)
+    }
+
+    if @second < silence_ends { continue }
+
+    truth = tour.place(along, turn_count + 1)
+    is_stray = trouble is :strays and @second > last_stray + 1 and rng.chance(0.1)
+    if is_stray { last_stray = @second }
+    update =
+      @report(if is_stray { far_from(truth, @device.accuracy, edit rng) } else { truth }, edit rng)
+    expect not update.needs_route
+
+    if update.phrase is some(phrase) {
+      match phrase.topic {
+        :directions => {
+          expect_true_words(tour, phrase, along, @device.accuracy)
+          heard.push(Heard { along, text: phrase.text })
+        }
+        :arrival => {
+          expect meters_apart(truth, end.spot()) <= 16.0 + 2.0 * @device.accuracy
+          arrivals += 1
+        }
+        :departure | :story => expect phrase.topic is :story
+      }
+    }
+
+    expect (update.standing is :arrived) == (arrivals > 0)
+  }
+
+  expect arrivals == 1
+}
+
+fn far_from(spot: Spot, accuracy: F64, edit rng: random.Rng) -> Spot {
+  (angle, miss) = (rng.float() * 6.3, 4.0 * accuracy + 20.0 + rng.float() * 200.0)
+  (spot.0 + miss * angle.cos(), spot.1 + miss * angle.sin())
+}
+
+// Expects a walker who has just reached a turn to have heard of it. At the end of a long street,
+// that takes a preview and then a reminder.
+fn expect_warning(tour: Tour, turn: Int, heard: [Heard], accuracy: F64) {
+  corner = tour.corners[turn]
+  mentions = heard.filter(each => each.text.contains(corner.street))
+  expect not mentions.is_empty()
+  if corner.at - tour.corners[turn - 1].at <= 100 { return }
+
+  // A reminder is due at 15 meters plus the accuracy, and the fix may be ahead by that much again.
+  reminder_range = 16.0 + 2.0 * accuracy
+  expect F64(corner.at) - mentions[mentions.size - 1].along <= reminder_range
+  expect mentions.size >= 2
+}
+
+// Listens to the end, and expects each story that began to be heard whole, in order and once.
+pub fn Walker.hear_out(edit self) {
+  while @playing is not none { @tick() }
+  for lines in @whole_lines.chunks(sentence_count) {
+    expect lines
+      == List.filled_by(sentence_count, sentence => Line { story: lines[0].story, sentence })
+    expect @whole_lines.count(line => line == lines[0]) == 1
+  }
+}
