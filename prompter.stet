@@ -167,7 +167,7 @@ fn Prompter.give_direction(edit self, place: Place) -> Phrase? {
   now = @filter.now
   if not @voice.can_give_direction(now) { return none }
 
-  if directions.is_at_end(@route, place) {
+  if @announcer.is_at_end(@route, place) {
     @has_arrived = true
     return @voice.say(:arrival, wording.arrival(@route), now)
   }

@@ -122,6 +122,28 @@ test "a turn that may be passed is given as bearings" {
   expect stroll.go(0, 12) == ["0,2: Head north on Quay, then west on Bridge."]
 }
 
+// Stops a meter short of the reminder, and is somewhere else at the next fix, 3 seconds later.
+fn leap_to(route: Route, east: Int, north: Int) -> Stroll {
+  var stroll = Stroll(route)
+  stroll.accuracy = 15
+  _ = stroll.go(0, 169)
+  (stroll.second, stroll.east, stroll.north) = (stroll.second + 2, east, north)
+  stroll
+}
+
+test "a reminder that the fixes leap over is given as bearings, once" {
+  (east, north) = each((0, 186), (3, 200))
+  var stroll = leap_to(zigzag(), east, north)
+  expect stroll.wait(20) == ["{east},{north}: Head north on High Street, then east on Mill Lane."]
+  expect stroll.go(0, 200) + stroll.go(100, 200) == []
+}
+
+test "the arrival waits for the last turn's reminder" {
+  route = Route.new([via(0, 0), turn(0, 200, :right), via(15, 200)], "")
+  expect leap_to(route, 3, 200).wait(20)
+    == ["3,200: Head north, then east.", "3,200: You have arrived."]
+}
+
 test "a vague fix brings a direction forward" {
   var stroll = Stroll(zigzag())
   stroll.accuracy = 30

@@ -35,7 +35,12 @@ const stride = 5
 const arrival_distance = 15
 
 // Each field counts legs, from the route's start.
-pub type Announcer { told: Size = 0, reminded: Size = 0 }
+pub type Announcer {
+  told: Size = 0,
+  // Told from close by, in a reminder or as bearings.
+  warned: Size = 0,
+  reminded: Size = 0,
+}
 
 pub fn Announcer.new() -> Announcer { Announcer {} }
 
@@ -49,14 +54,20 @@ pub fn Announcer.due(self, route: Route, place: Place) -> Direction? {
 
   next = route.first_leg_after(place.progress)
 
-  // The walker may be on a leg that they've heard nothing of, at the start or after a silence.
-  bearings: Span? = if @told < next { Span { from: next - 1, to: next } } else { none }
+  bearings: Span? = if @told < next {
+    // The walker may be on a leg that they've heard nothing of, at the start or after a silence.
+    Span { from: next - 1, to: next }
+  } else if @owes_reminder(route, place) {
+    Span { from: next - 2, to: next }
+  } else {
+    none
+  }
 
   if next < route.legs.size {
     // A turn that may be passed can't be announced, but the walker still has to know the way.
     if route.legs[next].at <= place.progress + place.accuracy {
       way = Span { from: next - 1, to: end_of_bearings(route, place, next) }
-      if @told >= way.to { return none }
+      if @warned >= way.to { return none }
       return Direction.by_compass(way)
     }
 
@@ -90,11 +101,25 @@ pub fn Announcer.clear_meters(self, route: Route, place: Place) -> Int {
 
 // Records that a direction was given.
 pub fn Announcer.record(edit self, direction: Direction) {
-  if direction.bearings is some(bearings) { @told = max(@told, bearings.to) }
+  if direction.bearings is some(bearings) {
+    @told = max(@told, bearings.to)
+    @warned = max(@warned, bearings.to)
+  }
+
   if direction.turns is some(turns) {
     @told = max(@told, turns.to)
-    if direction.is_reminder { @reminded = max(@reminded, turns.to) }
+    if direction.is_reminder {
+      @warned = max(@warned, turns.to)
+      @reminded = max(@reminded, turns.to)
+    }
   }
+}
+
+// Fixes that are far apart can leap from before a reminder to just around the corner, while the
+// walker may still be short of it.
+fn Announcer.owes_reminder(self, route: Route, place: Place) -> Bool {
+  leg = route.first_leg_after(place.progress) - 1
+  leg > 0 and @warned <= leg and place.along - place.accuracy < route.legs[leg].at
 }
 
 fn close_turns(route: Route, place: Place, from: Size) -> Span {
@@ -155,7 +180,8 @@ fn sure_distance(route: Route, place: Place, leg: Size) -> Int {
   route.legs[leg].at - place.along - place.accuracy
 }
 
-pub fn is_at_end(route: Route, place: Place) -> Bool {
+pub fn Announcer.is_at_end(self, route: Route, place: Place) -> Bool {
   route.first_leg_after(place.progress) == route.legs.size
     and route.length - place.along <= arrival_distance
+    and not @owes_reminder(route, place)
 }

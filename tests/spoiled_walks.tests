@@ -95,7 +95,7 @@ test "a walk goes as if the fixes that their neighbors contradict had never come
 test "a steady device's walk goes as if fixes 6 meters off or vaguer had never come" (seed: u32) {
   var rng = random.new(seed)
   tour = Tour(edit rng)
-  device = Device { accuracy: F64(rng.between(3, 40)), drift: 0.0 }
+  device = Device { accuracy: F64(rng.between(3, 40)), noise: :exact }
   fixes = record(tour, turn_count + 1, device, edit rng)
   (spoiled, good) = spoil(
     fixes,

@@ -1,5 +1,6 @@
 // Random tours, and devices that report a walker's place on one.
 
+import math { tau }
 import random
 import /src/fixes { Fix }
 import /src/landmarks { Landmark }
@@ -107,13 +108,35 @@ pub fn Tour.distance_from(self, spot: Spot) -> F64 {
   least
 }
 
-// A device whose error drifts, but stays within its stated accuracy. With no `drift` it's exact.
-pub data Device { accuracy: F64, drift: F64 = 0.7, east_error: F64 = 0.0, north_error: F64 = 0.0 }
+// An error either drifts from one second to the next, or is anywhere each time.
+pub type Noise = exact | drifting | jumping
 
+// A device that's never more than its stated accuracy off. It reports every `period` seconds.
+pub data Device {
+  accuracy: F64,
+  noise: Noise = :drifting,
+  period: Period = 1,
+  error: Spot = (0.0, 0.0),
+}
+
+pub type Period = Int where 1 <= it <= 3
+
+// Lets a second pass, and returns where the device puts a walker who is at `truth`.
 pub fn Device.fix(edit self, second: Int, truth: Spot, edit rng: random.Rng) -> Fix {
-  limit = @accuracy * @drift
-  @east_error = (@east_error + rng.normal() * limit / 4.0).clamp(-limit, limit)
-  @north_error = (@north_error + rng.normal() * limit / 4.0).clamp(-limit, limit)
-  position = town.exact_place(truth.0 + @east_error, truth.1 + @north_error)
+  @error = match @noise {
+    :exact => (0.0, 0.0)
+    :drifting => (@drifted(@error.0, edit rng), @drifted(@error.1, edit rng))
+    :jumping => {
+      (angle, miss) = (rng.float() * tau, @accuracy * rng.float().sqrt())
+      (miss * angle.cos(), miss * angle.sin())
+    }
+  }
+
+  position = town.exact_place(truth.0 + @error.0, truth.1 + @error.1)
   Fix { time_ms: second * 1000, position, accuracy: @accuracy }
+}
+
+fn Device.drifted(self, error: F64, edit rng: random.Rng) -> F64 {
+  limit = @accuracy * 0.7
+  (error + rng.normal() * limit / 4.0).clamp(-limit, limit)
 }

@@ -40,9 +40,12 @@ pub fn Walker.tick(edit self) {
   @play(@prompter.finished(phrase.id))
 }
 
-// Sends the device's fix of a spot.
-pub fn Walker.report(edit self, spot: Spot, edit rng: random.Rng) -> Update {
-  update = @prompter.update(@device.fix(@second, spot, edit rng))
+// Sends the device's fix of a spot, if it reports in this second.
+pub fn Walker.report(edit self, spot: Spot, edit rng: random.Rng) -> Update? {
+  fix = @device.fix(@second, spot, edit rng)
+  if @second % @device.period != 0 { return none }
+
+  update = @prompter.update(fix)
   @play(update.phrase)
   update
 }
@@ -55,7 +58,7 @@ pub fn Walker.keep_to(edit self, tour: Tour, trouble: Trouble, edit rng: random.
   end = tour.corners[turn_count + 1]
   length = F64(end.at)
   pace = 0.8 + rng.float()
-  settled = @second + 5
+  settled = @second + 5 * @device.period
   var along = 0.0, rest_ends = settled, silence_ends = 0, last_stray = settled
   var heard = List<Heard>(), next_turn = 1, arrivals = 0
 
@@ -84,8 +87,8 @@ pub fn Walker.keep_to(edit self, tour: Tour, trouble: Trouble, edit rng: random.
     truth = tour.place(along, turn_count + 1)
     is_stray = trouble is :strays and @second > last_stray + 1 and rng.chance(0.1)
     if is_stray { last_stray = @second }
-    update =
-      @report(if is_stray { far_from(truth, @device.accuracy, edit rng) } else { truth }, edit rng)
+    spot = if is_stray { far_from(truth, @device.accuracy, edit rng) } else { truth }
+    update = @report(spot, edit rng) else continue
     expect not update.needs_route
 
     if update.phrase is some(phrase) {

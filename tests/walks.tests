@@ -2,7 +2,7 @@
 // library never sees.
 
 import random
-import ./tours { Device, Tour, turn_count }
+import ./tours { Device, Noise, Period, Tour, turn_count }
 import ./walker { Trouble, Walker }
 import /prompter { Prompter }
 
@@ -11,6 +11,18 @@ test "a walker who keeps to the route is guided to its end" (seed: u32, trouble:
   tour = Tour(edit rng)
   var walker = Walker(tour, Device { accuracy: F64(rng.between(3, 20)) })
   walker.keep_to(tour, trouble, edit rng)
+  walker.hear_out()
+}
+
+test "so is one whose device jumps about, or reports only every few seconds" (
+  seed: u32,
+  noise: Noise,
+  period: Period,
+) {
+  var rng = random.new(seed)
+  tour = Tour(edit rng)
+  var walker = Walker(tour, Device { accuracy: F64(rng.between(4, 15)), noise, period })
+  walker.keep_to(tour, :drift, edit rng)
   walker.hear_out()
 }
 
