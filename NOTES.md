@@ -20,7 +20,7 @@ SPEC.md is a short brief, so these were decided here.
 **Fixes**
 - A fix that's vaguer than 50 m is ignored, and so is one that's repeated or overtaken. One that's over a minute older than the last is taken as a change of clock.
 - A fix is only believed if the walker could have jogged there from a recent one, at 3 m a second, give or take 2 m and twice the accuracy of the sharper of the two. So the first fix, and the first after more than 10 s of silence, wait for the next.
-- A believed fix is a jump if it's 3 m or more beyond a jog from each recent fix, counting any accuracy that it has lost as distance. A jump brings no direction or progress, begins no story, and leaves the standing unsure. Off the route it counts toward a departure, but on the route it doesn't call one off.
+- A believed fix is a jump if it's 3 m or more beyond a jog from each recent fix, counting any accuracy that it has lost as distance. A jump brings no progress and no direction but a route's opening, begins no story, and leaves the standing unsure. Off the route it counts toward a departure, but on the route it doesn't call one off.
 - After two jumps in a row, a fix gets twice the smaller one as extra room, up to the accuracy. That shrinks by 2 m with each fix.
 - After a silence, if two passes of the route fit, no direction is given until the walker's movement shows which they're on.
 
@@ -35,7 +35,7 @@ SPEC.md is a short brief, so these were decided here.
 - A turn gets a preview at 60 m and a reminder at 15 m, each plus the fix's accuracy. If the first chance to speak is within 10 m of the reminder, there's only the reminder.
 - If no fix came in time for the reminder, the turn is given as bearings while the fix is within its accuracy of the corner, on either side. The arrival waits for that.
 - Turns within 15 m plus the accuracy of each other are merged, three at a time.
-- A route opens with compass bearings, and so does a street that the walker reached without hearing of it.
+- A route opens with compass bearings, and so does a street that the walker reached without hearing of it. A jump near the start opens the route too, with the streets that begin within 15 m plus its accuracy.
 - A turn that the walker hasn't heard of, and that's up to 60 m on, is also given as bearings once the fix is within 5 m plus its accuracy of the corner, in a straight line.
 - A direction waits for the one before to end, but no longer than that should take to say. The notice of a departure waits for nothing.
 - The walker arrives 15 m from the end, once past the last turn. After that there are only stories, until a new route is given.

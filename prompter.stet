@@ -1,6 +1,6 @@
 // Decides what to tell a walker, and when.
 
-import ./src/directions { Announcer }
+import ./src/directions { Announcer, Direction }
 import ./src/fixes { BadFix, Fix, FixFilter, Reading }
 import ./src/geo { Meters }
 import ./src/pacing { Pacer }
@@ -98,7 +98,8 @@ export fn Prompter.update(edit self, fix: Fix) -> Update fails BadFix {
   direction: Phrase? = match sighting {
     :on_route(place) => @guide(place)
     :departed if not had_left => @report_departure()
-    :departed | :unsure => none
+    :departed => none
+    :unsure => @open_route(reading)
   }
 
   phrase = direction else @tell_story(reading)
@@ -176,6 +177,18 @@ fn Prompter.give_direction(edit self, place: Place) -> Phrase? {
   @announcer.record(due)
   turn_at = due.turns.map(turns => @route.legs[turns.from].at)
   @voice.say(:directions, wording.direction(@route, place, due), now, turn_at)
+}
+
+// The first turn may be a few steps away, and come before any fix that can be acted on. Bearings
+// from the start are true wherever the walker is near it, so they needn't wait for one.
+fn Prompter.open_route(edit self, reading: Reading?) -> Phrase? {
+  held = try reading
+  now = @filter.now
+  if not (@tracker.is_at_start(@route, held) and @voice.can_give_direction(now)) { return none }
+
+  span = try @announcer.opening(@route, held.accuracy)
+  @announcer.record(Direction.by_compass(span))
+  @voice.say(:directions, wording.bearings(@route, span), now)
 }
 
 fn Prompter.report_departure(edit self) -> Phrase {

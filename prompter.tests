@@ -122,6 +122,24 @@ test "a turn that may be passed is given as bearings" {
   expect stroll.go(0, 12) == ["0,2: Head north on Quay, then west on Bridge."]
 }
 
+// Returns what's said at each fix, on a route whose first turn is 10 meters from its start.
+fn opening(fixes: [Fix]) -> List<Text> {
+  route = Route.new([via(0, 0, "Quay"), turn(0, 10, :left, "Bridge"), via(-90, 10)], "")
+  var prompter = Prompter.new(route)
+  said = fixes.map(each => prompter.update(each).phrase?.text else "")
+  expect prompter.progress() == 0
+  said
+}
+
+test "a route opens on a fix that jumps about near its start, once, and with no progress" {
+  expect opening([fix(0, 8, -5, 12), fix(3, -8, 8, 12), fix(9, 20, -10, 12)])
+    == ["", "Head north on Quay, then west on Bridge.", ""]
+}
+
+test "a route doesn't open on a fix that jumps about somewhere else" {
+  expect opening([fix(0, -60, 0, 12), fix(3, -75, 10, 12)]) == ["", ""]
+}
+
 // Stops a meter short of the reminder, and is somewhere else at the next fix, 3 seconds later.
 fn leap_to(route: Route, east: Int, north: Int) -> Stroll {
   var stroll = Stroll(route)

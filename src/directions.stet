@@ -1,5 +1,6 @@
 // Decides which turns to announce, and when. A turn gets a preview, and then a reminder.
 
+import ./fixes { Accuracy }
 import ./route { Leg, Route }
 import ./tracker { Place }
 
@@ -14,7 +15,7 @@ pub data Direction {
   is_reminder: Bool,
 }
 
-fn Direction.by_compass(bearings: Span) -> Direction {
+pub fn Direction.by_compass(bearings: Span) -> Direction {
   Direction { bearings, turns: none, is_reminder: false }
 }
 
@@ -88,6 +89,13 @@ pub fn Announcer.due(self, route: Route, place: Place) -> Direction? {
   }
 
   Direction.by_compass(try bearings)
+}
+
+// Returns the legs to describe to a walker who is somewhere near the start, unless they've heard of
+// the route already.
+pub fn Announcer.opening(self, route: Route, accuracy: Accuracy) -> Span? {
+  if @told > 0 { return none }
+  Span { from: 0, to: route.first_leg_after(reminder_distance + accuracy) }
 }
 
 // Returns how far the walker can go before the next direction. It's negative from a turn's reminder

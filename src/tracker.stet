@@ -113,6 +113,11 @@ pub fn Tracker.track(edit self, route: Route, reading: Reading) -> Sighting {
   })
 }
 
+// Whether a walker who hasn't been put on the route yet may be at its start.
+pub fn Tracker.is_at_start(self, route: Route, reading: Reading) -> Bool {
+  @last_on_route is none and route.legs[0].start.distance(reading.point) <= tolerance(reading)
+}
+
 // Progress can stick on one side of a hairpin while the walker goes around it. Then a leap is no
 // shortcut, since they've had the time to walk all of it.
 fn Tracker.is_catching_up(self, reading: Reading, approach: Approach) -> Bool {

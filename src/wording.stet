@@ -1,6 +1,6 @@
 // Puts directions into English.
 
-import ./directions { Direction }
+import ./directions { Direction, Span }
 import ./landmarks
 import ./route { Leg, Route }
 import ./tracker { Place }
@@ -20,7 +20,7 @@ pub fn arrival(route: Route) -> Text {
 
 pub fn direction(route: Route, place: Place, due: Direction) -> Text {
   var sentences = List<Text>()
-  if due.bearings is some(span) { sentences.push(bearings(route.legs[span.from..span.to])) }
+  if due.bearings is some(span) { sentences.push(bearings(route, span)) }
   if due.turns is some(span) {
     legs = route.legs[span.from..span.to]
     site = landmarks.choose(route.sites, route.junctions, legs[0].start, place.point)
@@ -30,8 +30,8 @@ pub fn direction(route: Route, place: Place, due: Direction) -> Text {
   sentences.join(" ")
 }
 
-fn bearings(legs: [Leg]) -> Text {
-  steps = legs.map(leg => "{leg.heading.word}{street("on", leg)}")
+pub fn bearings(route: Route, span: Span) -> Text {
+  steps = route.legs[span.from..span.to].map(leg => "{leg.heading.word}{street("on", leg)}")
   "Head {steps.join(", then ")}."
 }
 

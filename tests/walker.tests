@@ -43,7 +43,7 @@ pub fn Walker.tick(edit self) {
 // Sends the device's fix of a spot, if it reports in this second.
 pub fn Walker.report(edit self, spot: Spot, edit rng: random.Rng) -> Update? {
   fix = @device.fix(@second, spot, edit rng)
-  if @second % @device.period != 0 { return none }
+  if (@second - 1) % @device.period != 0 { return none }
 
   update = @prompter.update(fix)
   @play(update.phrase)
@@ -59,10 +59,11 @@ pub fn Walker.keep_to(edit self, tour: Tour, trouble: Trouble, edit rng: random.
   length = F64(end.at)
   pace = 0.8 + rng.float()
   settled = @second + 5 * @device.period
-  var along = 0.0, rest_ends = settled, silence_ends = 0, last_stray = settled
+  var along = 0.0, rest_ends = if rng.chance(0.5) { settled } else { 0 }
+  var silence_ends = 0, last_stray = settled
   var heard = List<Heard>(), next_turn = 1, arrivals = 0
 
-  while @second < rest_ends + 120 or along < length {
+  while along < length or @second < rest_ends + 120 {
     @tick()
     if @second >= rest_ends and along < length {
       along = min(along + pace, length)
