@@ -140,6 +140,21 @@ test "a route doesn't open on a fix that jumps about somewhere else" {
   expect opening([fix(0, -60, 0, 12), fix(3, -75, 10, 12)]) == ["", ""]
 }
 
+test "a route opens with its first street, even if a vague fix is nearer to its third" {
+  waypoints = [via(0, 0), turn(0, 11, :left), turn(-11, 11, :right, "Hill"), via(-11, 200)]
+  var stroll = Stroll(Route.new(waypoints, ""))
+  (stroll.east, stroll.north, stroll.accuracy) = (-12, 12, 17)
+  expect stroll.wait(5) == ["-12,12: Head north, then west, then north on Hill."]
+}
+
+test "a new route opens on a jump if the notice of the departure held up its first fix" {
+  var stroll = Stroll(zigzag())
+  _ = stroll.go(0, 236)
+  stroll.prompter.follow(Route.new([via(0, 236), turn(0, 248, :left), via(-90, 248)], ""))
+  expect stroll.prompter.update(fix(238, 0, 236)).phrase is none
+  expect stroll.prompter.update(fix(241, 8, 248)).phrase?.text == "Head north, then west."
+}
+
 // Stops a meter short of the reminder, and is somewhere else at the next fix, 3 seconds later.
 fn leap_to(route: Route, east: Int, north: Int) -> Stroll {
   var stroll = Stroll(route)
@@ -251,7 +266,7 @@ test "a fix that slips back to the street before still leads to a turn that's be
   var stroll = Stroll(Route.new(waypoints, ""))
   stroll.accuracy = 18
   _ = stroll.go(0, 105) + stroll.go(13, 105)
-  expect stroll.go(-2, 105) + stroll.go(-2, 72) == ["-2,79: Head south, then east on Lane."]
+  expect stroll.go(-2, 105) + stroll.go(-2, 72) == ["-2,73: Head south, then east on Lane."]
 }
 
 test "after a silence, nothing is said while two passes that go the same way both fit" {

@@ -1,7 +1,7 @@
 // Decides which turns to announce, and when. A turn gets a preview, and then a reminder.
 
 import ./fixes { Accuracy }
-import ./route { Leg, Route }
+import ./route { Route }
 import ./tracker { Place }
 
 // The route's legs from `from` up to but not including `to`.
@@ -30,8 +30,8 @@ const least_spacing = 10
 // Nobody remembers more steps than this.
 const most_steps = 3
 
-// How many meters a walker may go before the next fix.
-const stride = 5
+// How many meters a walker may go unseen, if the fixes that are acted on are seconds apart.
+const stride = 10
 
 const arrival_distance = 15
 
@@ -57,7 +57,7 @@ pub fn Announcer.due(self, route: Route, place: Place) -> Direction? {
 
   bearings: Span? = if @told < next {
     // The walker may be on a leg that they've heard nothing of, at the start or after a silence.
-    Span { from: next - 1, to: next }
+    Span { from: @first_bearing(route, place), to: next }
   } else if @owes_reminder(route, place) {
     Span { from: next - 2, to: next }
   } else {
@@ -67,9 +67,9 @@ pub fn Announcer.due(self, route: Route, place: Place) -> Direction? {
   if next < route.legs.size {
     // A turn that may be passed can't be announced, but the walker still has to know the way.
     if route.legs[next].at <= place.progress + place.accuracy {
-      way = Span { from: next - 1, to: end_of_bearings(route, place, next) }
-      if @warned >= way.to { return none }
-      return Direction.by_compass(way)
+      way = Span { from: @first_bearing(route, place), to: end_of_bearings(route, place, next) }
+      if @warned < way.to { return Direction.by_compass(way) }
+      return Direction.by_compass(try @way_beside(route, place))
     }
 
     turns = close_turns(route, place, next)
@@ -82,13 +82,7 @@ pub fn Announcer.due(self, route: Route, place: Place) -> Direction? {
     }
   }
 
-  // Progress can stick on a street that runs beside the walker's, while they go on to a corner.
-  unheard = max(@told, next)
-  if route.legs.get(unheard) is some(leg) and is_beside(place, leg) {
-    return Direction.by_compass(Span { from: next - 1, to: unheard + 1 })
-  }
-
-  Direction.by_compass(try bearings)
+  Direction.by_compass(try (@way_beside(route, place) else bearings))
 }
 
 // Returns the legs to describe to a walker who is somewhere near the start, unless they've heard of
@@ -123,6 +117,16 @@ pub fn Announcer.record(edit self, direction: Direction) {
   }
 }
 
+// Returns the leg that bearings begin with. It's the walker's own, but a route's first fix can be
+// put a street or two on while they're still at the start.
+fn Announcer.first_bearing(self, route: Route, place: Place) -> Size {
+  if @told == 0 and route.legs[0].start.distance(place.point) <= place.accuracy + stride {
+    return 0
+  }
+
+  route.first_leg_after(place.progress) - 1
+}
+
 // Fixes that are far apart can leap from before a reminder to just around the corner, while the
 // walker may still be short of it.
 fn Announcer.owes_reminder(self, route: Route, place: Place) -> Bool {
@@ -153,10 +157,18 @@ fn end_of_bearings(route: Route, place: Place, next: Size) -> Size {
   to
 }
 
-// Whether the walker may be about to reach a leg's turn, whichever street the fix was put on.
-fn is_beside(place: Place, leg: Leg) -> Bool {
-  leg.at - place.progress <= preview_distance
-    and leg.start.distance(place.point) <= place.accuracy + stride
+// Progress can stick on a street that runs beside the walker's, while they go on to a corner. This
+// returns the legs up to the first turn that they haven't heard of, if they may be about to reach
+// it.
+fn Announcer.way_beside(self, route: Route, place: Place) -> Span? {
+  unheard = max(@told, route.first_leg_after(place.progress))
+  leg = try route.legs.get(unheard)
+  reach = place.accuracy + if place.gap >= 2s { stride } else { 0 }
+  if leg.at - place.progress > preview_distance or leg.start.distance(place.point) > reach {
+    return none
+  }
+
+  Span { from: @first_bearing(route, place), to: unheard + 1 }
 }
 
 // A turn is merged with the one before if its own reminder would be due before that one is made.

@@ -14,6 +14,8 @@ pub data Place {
   farthest: Meters,
   point: Point,
   accuracy: Accuracy,
+  // The time since they were last put on the route.
+  gap: Duration,
 }
 
 // `departed` means that it's time to ask for a new route.
@@ -102,6 +104,7 @@ pub fn Tracker.track(edit self, route: Route, reading: Reading) -> Sighting {
   @has_left = false
   if approach.along > @progress { (@progress, @advanced) = (approach.along, reading.time) }
   @sure_progress = max(@sure_progress, approach.along - reading.accuracy)
+  gap = @time_unseen(reading)
   @last_on_route = reading
   farthest = possible.last_where(each => each.offset <= reading.accuracy) else approach
   :on_route(Place {
@@ -110,12 +113,15 @@ pub fn Tracker.track(edit self, route: Route, reading: Reading) -> Sighting {
     farthest: farthest.along,
     point: reading.point,
     accuracy: reading.accuracy,
+    gap,
   })
 }
 
-// Whether a walker who hasn't been put on the route yet may be at its start.
+// Whether a reading that wasn't acted on has the walker at the start. One that comes within a
+// second of a good one is left alone, since waiting for the next then costs little.
 pub fn Tracker.is_at_start(self, route: Route, reading: Reading) -> Bool {
-  @last_on_route is none and route.legs[0].start.distance(reading.point) <= tolerance(reading)
+  if @last_on_route is some(last) and reading.time - last.time <= 1s { return false }
+  route.legs[0].start.distance(reading.point) <= tolerance(reading)
 }
 
 // Progress can stick on one side of a hairpin while the walker goes around it. Then a leap is no
@@ -123,6 +129,10 @@ pub fn Tracker.is_at_start(self, route: Route, reading: Reading) -> Bool {
 fn Tracker.is_catching_up(self, reading: Reading, approach: Approach) -> Bool {
   @has_walked_to(reading)
     and time_per_meter * (approach.along - @progress) <= (reading.time - @advanced) * 2
+}
+
+fn Tracker.time_unseen(self, reading: Reading) -> Duration {
+  @last_on_route.map(last => reading.time - last.time) else 0s
 }
 
 fn Tracker.has_walked_to(self, reading: Reading) -> Bool {
@@ -200,8 +210,7 @@ fn is_ambiguous(passes: [Approach], reading: Reading, reach: Int) -> Bool {
 
 // Where a route doubles back, the nearer pass is likelier until the walker plainly goes backward.
 fn Tracker.unlikeliness(self, approach: Approach, reading: Reading) -> Int {
-  elapsed = @last_on_route.map(last => reading.time - last.time) else 0s
-  ahead = max(approach.along - @progress - elapsed / time_per_meter, 0)
+  ahead = max(approach.along - @progress - @time_unseen(reading) / time_per_meter, 0)
   behind = max(@sure_progress - reading.accuracy - approach.along, 0)
   4 * (approach.offset + behind) + ahead
 }

@@ -33,13 +33,12 @@ pub data Tour {
   stories: List<Story>,
 }
 
-fn street(corner: Int) -> Text { "Street {corner.zero_pad(2)}" }
-
 // A route that goes north by jogs to the east or west, past side streets and landmarks, with a
-// story at every third corner.
-pub fn Tour.new(edit rng: random.Rng) -> Tour {
-  var corners: List<Corner> = [Corner { east: 0, north: 0, at: 0, street: street(0) }]
-  var waypoints: List<Waypoint> = [town.via(0, 0, street(0))]
+// story at every third corner. Its streets have `name` and a number.
+pub fn Tour.new(edit rng: random.Rng, from: (Int, Int) = (0, 0), name: Str = "Street") -> Tour {
+  start = Corner { east: from.0, north: from.1, at: 0, street: "{name} 00" }
+  var waypoints: List<Waypoint> = [town.via(start.east, start.north, start.street)]
+  var corners: List<Corner> = [start]
   var junctions = List<Spot>(), sights = List<Sight>(), stories = List<Story>(), side = 1
   for index in 1..=turn_count + 1 {
     last = corners[index - 1]
@@ -59,7 +58,7 @@ pub fn Tour.new(edit rng: random.Rng) -> Tour {
 
     (east, north) = (last.east + eastward * length, last.north + northward * length)
     is_right = is_northward == (side == 1)
-    corner = Corner { east, north, at: last.at + length, street: street(index) }
+    corner = Corner { east, north, at: last.at + length, street: "{name} {index.zero_pad(2)}" }
     waypoints.push(town.turn(east, north, if is_right { :right } else { :left }, corner.street))
     junctions.push(corner.spot())
     for _ in 0..rng.below(3) { sights.push(Sight.near(corner, edit rng)) }

@@ -75,7 +75,7 @@ pub fn Walker.keep_to(edit self, tour: Tour, trouble: Trouble, edit rng: random.
     }
 
     if next_turn <= turn_count and F64(tour.corners[next_turn].at) <= along {
-      if trouble is not :silences { expect_warning(tour, next_turn, heard, @device.accuracy) }
+      if trouble is not :silences { expect_warning(tour, next_turn, heard, @device) }
       next_turn += 1
     }
 
@@ -112,6 +112,40 @@ pub fn Walker.keep_to(edit self, tour: Tour, trouble: Trouble, edit rng: random.
   expect arrivals == 1
 }
 
+// Goes straight on at a turn, and expects a new route to be asked for within `patience` seconds of
+// being clear of the old. Returns where that was, or none if the walk passed the destination first.
+pub fn Walker.miss_turn(
+  edit self,
+  tour: Tour,
+  missed: Int,
+  patience: Int,
+  edit rng: random.Rng,
+) -> Spot? {
+  var along = 0.0, seconds_clear = 0
+  loop {
+    @tick()
+    along += 1.4
+    truth = tour.place(along, missed)
+    is_clear = tour.distance_from(truth) > 16.0 + 3.0 * @device.accuracy
+    seconds_clear = if is_clear { seconds_clear + 1 } else { 0 }
+    expect seconds_clear <= patience
+
+    update = @report(truth, edit rng) else continue
+    if update.needs_route {
+      expect along > F64(tour.corners[missed].at)
+      expect update.standing is :off_route and update.phrase?.topic == :departure
+      return truth
+    }
+
+    // The walk may happen to pass the destination, as nearly as this device can tell.
+    if update.standing is :arrived {
+      end = tour.corners[turn_count + 1]
+      expect meters_apart(truth, end.spot()) <= 31.0 + 3.0 * @device.accuracy
+      return none
+    }
+  }
+}
+
 fn far_from(spot: Spot, accuracy: F64, edit rng: random.Rng) -> Spot {
   (angle, miss) = (rng.float() * 6.3, 4.0 * accuracy + 20.0 + rng.float() * 200.0)
   (spot.0 + miss * angle.cos(), spot.1 + miss * angle.sin())
@@ -119,16 +153,19 @@ fn far_from(spot: Spot, accuracy: F64, edit rng: random.Rng) -> Spot {
 
 // Expects a walker who has just reached a turn to have heard of it. At the end of a long street,
 // that takes a preview and then a reminder.
-fn expect_warning(tour: Tour, turn: Int, heard: [Heard], accuracy: F64) {
+fn expect_warning(tour: Tour, turn: Int, heard: [Heard], device: Device) {
   corner = tour.corners[turn]
   mentions = heard.filter(each => each.text.contains(corner.street))
   expect not mentions.is_empty()
   if corner.at - tour.corners[turn - 1].at <= 100 { return }
 
+  // Fixes that are far apart can leap over the preview, and then the reminder is 10 meters sooner.
+  has_preview = mentions.size >= 2
+  expect has_preview or device.period > 1
+
   // A reminder is due at 15 meters plus the accuracy, and the fix may be ahead by that much again.
-  reminder_range = 16.0 + 2.0 * accuracy
-  expect F64(corner.at) - mentions[mentions.size - 1].along <= reminder_range
-  expect mentions.size >= 2
+  range = 16.0 + 2.0 * device.accuracy + if has_preview { 0.0 } else { 10.0 }
+  expect F64(corner.at) - mentions[mentions.size - 1].along <= range
 }
 
 // Listens to the end, and expects each story that began to be heard whole, in order and once.

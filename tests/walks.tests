@@ -4,7 +4,6 @@
 import random
 import ./tours { Device, Noise, Period, Tour, turn_count }
 import ./walker { Trouble, Walker }
-import /prompter { Prompter }
 
 test "a walker who keeps to the route is guided to its end" (seed: u32, trouble: Trouble) {
   var rng = random.new(seed)
@@ -26,38 +25,38 @@ test "so is one whose device jumps about, or reports only every few seconds" (
   walker.hear_out()
 }
 
-test "a walker who misses a turn gets a new route within 12 seconds of being clear of the old" (
-  seed: u32,
-) {
+// The new route starts where the walker is, and they wait there for it.
+fn expect_new_route(seed: u32, device: Device, patience: Int) {
   var rng = random.new(seed)
   tour = Tour(edit rng)
-  missed = 1 + rng.below(turn_count - 2)
-  var prompter = Prompter.new(tour.route), device = Device { accuracy: F64(rng.between(3, 20)) }
-  var second = 0, seconds_clear = 0
-  loop {
-    second += 1
-    along = F64(second) * 1.4
-    truth = tour.place(along, missed)
-    seconds_clear = if tour.distance_from(truth) > 16.0 + 3.0 * device.accuracy {
-      seconds_clear + 1
-    } else {
-      0
-    }
-
-    expect seconds_clear <= 12
-
-    update = prompter.update(device.fix(second, truth, edit rng))
-    if update.needs_route {
-      expect along > F64(tour.corners[missed].at)
-      return
-    }
-
-    // The walk may happen to pass the destination, as nearly as this device can tell.
-    if update.standing is :arrived {
-      end = tour.corners[turn_count + 1]
-      expect (truth.0 - F64(end.east)).hypot(truth.1 - F64(end.north))
-        <= 31.0 + 3.0 * device.accuracy
-      return
-    }
+  var walker = Walker(tour, device)
+  spot = walker.miss_turn(tour, 1 + rng.below(turn_count - 2), patience, edit rng) else return
+  for _ in 0..rng.below(8) {
+    walker.tick()
+    if walker.report(spot, edit rng) is some(update) { expect not update.needs_route }
   }
+
+  start = (spot.0.round().to_int_clamped(-9999, 9999), spot.1.round().to_int_clamped(0, 9999))
+  detour = Tour(edit rng, start, "Avenue")
+  walker.prompter.follow(detour.route)
+  walker.keep_to(detour, :drift, edit rng)
+  walker.hear_out()
+}
+
+type Accuracy = Int where 3 <= it <= 20
+
+test "a walker who misses a turn gets a new route within 12 seconds of being clear of the old" (
+  seed: u32,
+  accuracy: Accuracy,
+) {
+  expect_new_route(seed, Device { accuracy: F64(accuracy) }, 12)
+}
+
+// The 10 seconds of patience can begin with a late fix and end with one.
+test "a device that jumps about or seldom reports gets one within 15 seconds" (
+  seed: u32,
+  noise: Noise,
+  period: Period,
+) {
+  expect_new_route(seed, Device { accuracy: F64(4 + seed % 12), noise, period }, 15)
 }
