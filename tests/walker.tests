@@ -60,7 +60,7 @@ pub fn Walker.keep_to(edit self, tour: Tour, trouble: Trouble, edit rng: random.
   pace = 0.8 + rng.float()
   settled = @second + 5 * @device.period
   var along = 0.0, rest_ends = if rng.chance(0.5) { settled } else { 0 }
-  var silence_ends = 0, last_stray = settled
+  var silence_ends = 0, is_lost = false, found_at: F64? = none, last_stray = settled
   var heard = List<Heard>(), next_turn = 1, arrivals = 0
 
   while along < length or @second < rest_ends + 120 {
@@ -75,7 +75,11 @@ pub fn Walker.keep_to(edit self, tour: Tour, trouble: Trouble, edit rng: random.
     }
 
     if next_turn <= turn_count and F64(tour.corners[next_turn].at) <= along {
-      if trouble is not :silences { expect_warning(tour, next_turn, heard, @device) }
+      // After a silence, nothing is owed until the library knows which street this is.
+      if not is_lost and not (found_at is some(found) and along - found < 100.0) {
+        expect_warning(tour, next_turn, heard, @device)
+      }
+
       next_turn += 1
     }
 
@@ -83,7 +87,10 @@ pub fn Walker.keep_to(edit self, tour: Tour, trouble: Trouble, edit rng: random.
       silence_ends = @second + rng.below(90)
     }
 
-    if @second < silence_ends { continue }
+    if @second < silence_ends {
+      is_lost = true
+      continue
+    }
 
     truth = tour.place(along, turn_count + 1)
     is_stray = trouble is :strays and @second > last_stray + 1 and rng.chance(0.1)
@@ -91,6 +98,7 @@ pub fn Walker.keep_to(edit self, tour: Tour, trouble: Trouble, edit rng: random.
     spot = if is_stray { far_from(truth, @device.accuracy, edit rng) } else { truth }
     update = @report(spot, edit rng) else continue
     expect not update.needs_route
+    if is_lost and update.standing is :on_route { (is_lost, found_at) = (false, along) }
 
     if update.phrase is some(phrase) {
       match phrase.topic {
