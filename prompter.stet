@@ -1,8 +1,8 @@
 // Decides what to tell a walker, and when.
 
-import ./src/directions { Announcer, Direction }
+import ./src/directions { Announcer, Direction, Span }
 import ./src/fixes { BadFix, Fix, FixFilter, Reading }
-import ./src/geo { Meters }
+import ./src/geo { Meters, Point }
 import ./src/pacing { Pacer }
 import ./src/route { Route }
 import ./src/stories { BadStory, Line, Story, Storyteller }
@@ -70,6 +70,11 @@ export fn Prompter.update(edit self, fix: Fix) -> Update fails BadFix {
   claim @progress() >= (old self).progress()
   claim if succeeds and result.phrase is some(phrase) and phrase.turn_at is some(at) {
     at > @progress() and F64(at - @progress()) > fix.accuracy
+  }
+
+  // And a direction's words are those of the turns that it's said to be about.
+  claim if succeeds and result.phrase is some(phrase) and phrase.topic is :directions {
+    Point.of(fix.position) is some(point) and @is_true_to_route(phrase, point)
   }
 
   // It takes three fixes off the route to ask for another, with none on it in between.
@@ -142,6 +147,24 @@ pub spec fn Prompter.agrees_on_place(self, other: Prompter) -> Bool {
   })
 }
 
+// A direction either gives bearings alone, or words the next one to three turns, of which the first
+// is at `turn_at`. Any landmark is the one for that turn, as seen from `point`.
+spec fn Prompter.is_true_to_route(self, phrase: Phrase, point: Point) -> Bool {
+  at = phrase.turn_at else return any way: Span {
+    way.is_in(@route) and phrase.text == wording.bearings(@route, way)
+  }
+
+  any place: Place, due: Direction {
+    due.turns is some(span)
+      and identical(place.point, point)
+      and place.along <= @progress()
+      and span.from == @route.first_leg_after(@progress())
+      and span.to <= span.from + 3
+      and wording.says(phrase.text, @route, place, due)
+      and @route.legs[span.from].at == at
+  }
+}
+
 // A story never interrupts, and what it says is the whole of the bookmarked sentence.
 spec fn Prompter.is_in_turn(self, phrase: Phrase) -> Bool {
   phrase.topic is not :story
@@ -158,6 +181,12 @@ fn Prompter.guide(edit self, place: Place) -> Phrase? {
 }
 
 fn Prompter.give_direction(edit self, place: Place) -> Phrase? {
+  claim if result is some(phrase)
+      and phrase.topic is :directions
+      and place.along <= place.progress == @progress() {
+    @is_true_to_route(phrase, place.point)
+  }
+
   // A story never holds up a direction.
   claim every id: Int {
     if (old self).voice.is_telling(id) and (old self).announcer.due(@route, place) is not none {

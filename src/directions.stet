@@ -7,12 +7,21 @@ import ./tracker { Place }
 // The route's legs from `from` up to but not including `to`.
 pub data Span { from: Size, to: Size }
 
+pub spec fn Span.is_in(self, route: Route) -> Bool { @from < @to <= route.legs.size }
+
 pub data Direction {
   // Legs to describe by the compass, because the walker may already be on them.
   bearings: Span?,
   // Legs whose turns to announce.
   turns: Span?,
   is_reminder: Bool,
+}
+
+// Whether it has something to say, and only about legs that the route has.
+pub spec fn Direction.is_in(self, route: Route) -> Bool {
+  (@bearings is not none or @turns is not none)
+    and not (@bearings is some(way) and not way.is_in(route))
+    and not (@turns is some(span) and not span.is_in(route))
 }
 
 pub fn Direction.by_compass(bearings: Span) -> Direction {
@@ -52,6 +61,13 @@ pub fn Announcer.due(self, route: Route, place: Place) -> Direction? {
     span.from < span.to <= route.legs.size
       and every leg in span.from..span.to { route.legs[leg].at > place.progress + place.accuracy }
   }
+
+  // They're the next turns, and no more than three.
+  claim if result is some(direction) and direction.turns is some(span) {
+    span.from == route.first_leg_after(place.progress) and span.to <= span.from + 3
+  }
+
+  claim if result is some(direction) { direction.is_in(route) }
 
   next = route.first_leg_after(place.progress)
 
@@ -147,6 +163,10 @@ fn close_turns(route: Route, place: Place, from: Size) -> Span {
 // In a maze that's tighter than the fix, progress can lag by several turns. So bearings go on past
 // the usual number of steps, to each leg that the walker may already be on.
 fn end_of_bearings(route: Route, place: Place, next: Size) -> Size {
+  require next < route.legs.size
+
+  claim next < result <= route.legs.size
+
   var to = next + 1
   while to < route.legs.size {
     is_merged = to < next - 1 + most_steps and is_close(route, place, to)

@@ -69,7 +69,9 @@ pub fn FixFilter.new() -> FixFilter { FixFilter {} }
 // the first after a silence, wait for the next. Those are often a device's cached position.
 pub fn FixFilter.believe(edit self, fix: Fix) -> Reading? fails BadFix {
   claim if fails { identical(self, old self) }
-  claim if succeeds and result is some(reading) { F64(reading.accuracy) >= fix.accuracy }
+  claim if succeeds and result is some(reading) {
+    F64(reading.accuracy) >= fix.accuracy and identical(Point.of(fix.position), some(reading.point))
+  }
 
   time = Moment.checked_from_ms(fix.time_ms) else fail :bad_time
   point = Point.of(fix.position) else fail :bad_position

@@ -114,6 +114,7 @@ fn leg_from(index: Size, waypoints: [Waypoint], vertices: [Vertex]) -> Leg {
 // Returns the first leg that starts beyond `along`, or the number of legs if none does.
 pub fn Route.first_leg_after(self, along: Int) -> Size {
   claim 1 <= result <= @legs.size
+  claim every leg in 1..@legs.size { (leg < result) == (@legs[leg].at <= along) }
 
   1 + @legs[1..].partition_point(leg => leg.at <= along)
 }

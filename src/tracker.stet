@@ -74,6 +74,7 @@ pub fn Tracker.track(edit self, route: Route, reading: Reading) -> Sighting {
     place.along <= place.progress
       and place.progress == @progress
       and place.accuracy == reading.accuracy
+      and identical(place.point, reading.point)
   }
 
   reach = @progress + (@last_on_route.map(last => last.reach(reading)) else longest_shortcut)

@@ -1,7 +1,7 @@
 // Puts directions into English.
 
 import ./directions { Direction, Span }
-import ./landmarks
+import ./landmarks { Site }
 import ./route { Leg, Route }
 import ./tracker { Place }
 
@@ -18,33 +18,79 @@ pub fn arrival(route: Route) -> Text {
   }
 }
 
+// Whether `text` is exactly the words for a direction. Its only landmark is the one that's chosen
+// for its first turn, as seen from the walker's place.
+pub spec fn says(text: [u8], route: Route, place: Place, due: Direction) -> Bool {
+  if not due.is_in(route) { return false }
+  match due.turns {
+    none => due.bearings is some(way) and text == bearings(route, way)
+    some(span) => {
+      first = route.legs[span.from]
+      site = landmarks.choose(route.sites, route.junctions, first.start, place.point)
+      opening: [u8] = if due.bearings is some(way) { bearings(route, way) + " " } else { "" }
+      text
+        == opening
+          + lead_in(first.at - place.along, site, due.is_reminder)
+          + steps(route.legs[span.from..span.to])
+          + "."
+    }
+  }
+}
+
+spec fn lead_in(meters: Int, site: Site?, is_reminder: Bool) -> [u8] {
+  match site {
+    some(chosen) if is_reminder => "At " + chosen.name + ", "
+    some(chosen) => "In " + distance(meters) + ", at " + chosen.name + ", "
+    none => "In " + distance(meters) + ", "
+  }
+}
+
+// The legs' turns in order, each with its own side and street.
+spec fn steps(legs: [Leg]) -> [u8] {
+  last = legs.last() else return ""
+  turn = last.turn else return ""
+  onto: [u8] = if last.street.is_empty() { "" } else if turn is :around { " on " } else { " onto " }
+  step = turn.words + onto + last.street
+  if legs.size == 1 { return step }
+
+  gap = last.at - legs[legs.size - 2].at
+  link: [u8] = if gap <= 15 { ", then " } else { ", then after " + distance(gap) + " " }
+  steps(legs[..legs.size - 1]) + link + step
+}
+
 pub fn direction(route: Route, place: Place, due: Direction) -> Text {
+  claim if due.is_in(route) { says(result, route, place, due) }
+
   var sentences = List<Text>()
   if due.bearings is some(span) { sentences.push(bearings(route, span)) }
   if due.turns is some(span) {
     legs = route.legs[span.from..span.to]
     site = landmarks.choose(route.sites, route.junctions, legs[0].start, place.point)
-    sentences.push(turns(legs, place, site.map(chosen => chosen.name), due.is_reminder))
+    sentences.push(turns(legs, place, site, due.is_reminder))
   }
 
   sentences.join(" ")
 }
 
 pub fn bearings(route: Route, span: Span) -> Text {
-  steps = route.legs[span.from..span.to].map(leg => "{leg.heading.word}{street("on", leg)}")
-  "Head {steps.join(", then ")}."
+  headings = route.legs[span.from..span.to].map(leg => "{leg.heading.word}{street("on", leg)}")
+  "Head {headings.join(", then ")}."
 }
 
-fn turns(legs: [Leg], place: Place, landmark: Text?, is_reminder: Bool) -> Text {
+fn turns(legs: [Leg], place: Place, site: Site?, is_reminder: Bool) -> Text {
+  claim result == lead_in(legs[0].at - place.along, site, is_reminder) + steps(legs) + "."
+
   first = legs[0]
   ahead = distance(first.at - place.along)
-  var text = match landmark {
-    some(name) if is_reminder => "At {name}, {action(first)}"
-    some(name) => "In {ahead}, at {name}, {action(first)}"
+  var text = match site {
+    some(chosen) if is_reminder => "At {chosen.name}, {action(first)}"
+    some(chosen) => "In {ahead}, at {chosen.name}, {action(first)}"
     none => "In {ahead}, {action(first)}"
   }
 
   for index in 1..legs.size {
+    invariant text == lead_in(first.at - place.along, site, is_reminder) + steps(legs[..index])
+
     gap = legs[index].at - legs[index - 1].at
     text.add(if gap <= immediate { ", then " } else { ", then after {distance(gap)} " })
     text.add(action(legs[index]))
