@@ -18,6 +18,13 @@ pub data Landmark {
 // A landmark that has been checked. Those with the same `key` sound the same to a walker.
 pub data Site { name: Text, key: Text, point: Point, visible_range: F64, facing: F64? }
 
+pub spec fn Site.stands_for(self, landmark: Landmark) -> Bool {
+  @name == landmark.name
+    and @key == unicode.name_key(landmark.name)
+    and identical(some(@point), Point.of(landmark.position))
+    and identical((@visible_range, @facing), (landmark.visible_range, landmark.facing))
+}
+
 // A landmark is at a corner if it's within this many meters.
 const beside = 20
 
@@ -29,6 +36,8 @@ const namesake_range = 150
 
 // Returns none if the landmark makes no sense.
 pub fn Site.of(landmark: Landmark) -> Site? {
+  claim if result is some(site) { site.stands_for(landmark) }
+
   if landmark.name.is_blank() or not (landmark.visible_range >= 0.0) { return none }
   if landmark.facing is some(facing) and not facing.is_finite() { return none }
 
@@ -62,6 +71,11 @@ spec fn is_safe_to_name(site: Site, sites: [Site], junctions: [Point], corner: P
 pub fn choose(sites: [Site], junctions: [Point], corner: Point, walker: Point) -> Site? {
   claim if result is some(site) {
     is_safe_to_name(site, sites, junctions, corner) and site.is_visible_from(walker)
+  }
+
+  claim if result is some(site) {
+    sites.any(each => identical(each, site))
+      and not (site.point.exact_distance(walker) > site.visible_range)
   }
 
   claim if result is none {

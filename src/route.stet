@@ -55,19 +55,64 @@ pub type Route {
 // A leg's heading is taken over this many meters, so that a kink at the curb doesn't decide it.
 const heading_span = 15
 
+spec fn Waypoint.is_at(self, point: Point) -> Bool { identical(Point.of(@position), some(point)) }
+
+// Whether these are the legs that begin at the waypoints before `end`.
+spec fn has_legs_of(legs: [Leg], waypoints: [Waypoint], end: Int) -> Bool {
+  every index, leg in legs {
+    leg.waypoint < min(end, waypoints.size)
+      and waypoints[leg.waypoint].is_at(leg.start)
+      and leg.street == waypoints[leg.waypoint].street
+      and if index == 0 {
+        leg.waypoint == 0
+      } else {
+        leg.waypoint > legs[index - 1].waypoint
+          and leg.turn is not none
+          and leg.turn == waypoints[leg.waypoint].turn
+      }
+  }
+    and every index in 1..min(end, waypoints.size) {
+      if waypoints[index].turn is not none {
+        any leg in legs { leg.waypoint == index }
+      }
+    }
+}
+
+spec fn has_junctions_of(junctions: [Point], waypoints: [Waypoint]) -> Bool {
+  every waypoint in waypoints {
+    if waypoint.is_junction or waypoint.turn is not none {
+      any junction in junctions { waypoint.is_at(junction) }
+    }
+  }
+}
+
 // `destination` is the name that's spoken on arrival, and may be empty.
 export fn Route.new(waypoints: [Waypoint], destination: Str, landmarks: [Landmark] = []) -> Route
     fails BadRoute {
+  // Each leg has its own waypoint's corner, turn and street, in order, and no turn is left out.
+  claim if succeeds { has_legs_of(result.legs, waypoints, waypoints.size - 1) }
+
+  // Every junction and landmark is there for a landmark to be checked against.
+  claim if succeeds { has_junctions_of(result.junctions, waypoints) }
+  claim if succeeds {
+    result.sites.size == landmarks.size
+      and every index, site in result.sites { site.stands_for(landmarks[index]) }
+  }
+
   if waypoints.size < 2 { fail :too_few_waypoints }
 
   vertices = measure(waypoints)
   var legs: List<Leg> = [leg_from(0, waypoints, vertices)]
   for index in 1..waypoints.size - 1 {
+    invariant has_legs_of(legs, waypoints, index)
+
     if waypoints[index].turn is not none { legs.push(leg_from(index, waypoints, vertices)) }
   }
 
   var junctions = List<Point>()
   for index, waypoint in waypoints {
+    invariant has_junctions_of(junctions, waypoints[..index])
+
     if waypoint.is_junction or waypoint.turn is not none { junctions.push(vertices[index].point) }
   }
 
@@ -78,7 +123,10 @@ export fn Route.new(waypoints: [Waypoint], destination: Str, landmarks: [Landmar
 }
 
 fn measure(waypoints: [Waypoint]) -> List<Vertex> fails BadRoute {
-  claim if succeeds { result.size == waypoints.size }
+  claim if succeeds {
+    result.size == waypoints.size
+      and every index, vertex in result { waypoints[index].is_at(vertex.point) }
+  }
 
   var vertices = List<Vertex>(), length = 0.0
   for index, waypoint in waypoints {
