@@ -77,6 +77,15 @@ export fn Prompter.update(edit self, fix: Fix) -> Update fails BadFix {
     Point.of(fix.position) is some(point) and @is_true_to_route(phrase, point)
   }
 
+  // The walker is told that they've arrived just when the tour ends, and only at its end.
+  claim if succeeds {
+    (result.standing is :arrived) == @has_arrived
+      and (result.phrase?.topic == :arrival) == (@has_arrived and not old @has_arrived)
+  }
+
+  claim if old @has_arrived { @has_arrived }
+  claim if @has_arrived and not old @has_arrived { @is_at_destination(fix) }
+
   // It takes three fixes off the route to ask for another, with none on it in between.
   claim @tracker.strikes() <= (old self).tracker.strikes() + 1
   claim if succeeds and result.needs_route { (old self).tracker.strikes() >= 2 }
@@ -162,6 +171,14 @@ spec fn Prompter.is_true_to_route(self, phrase: Phrase, point: Point) -> Bool {
       and span.to <= span.from + 3
       and wording.says(phrase.text, @route, place, due)
       and @route.legs[span.from].at == at
+  }
+}
+
+// Every turn is passed, and the fix is near a spot in the route's last 15 meters.
+spec fn Prompter.is_at_destination(self, fix: Fix) -> Bool {
+  (some(point), some(accuracy)) = (Point.of(fix.position), fix.whole_accuracy()) else return false
+  every leg in 1..@route.legs.size { @route.legs[leg].at <= @progress() } and any along: Meters {
+    @route.length - along <= 15 and tracker.is_near(@route, point, accuracy, along)
   }
 }
 

@@ -11,6 +11,9 @@ pub data Fix {
   accuracy: F64,
 }
 
+// Its accuracy in whole meters, unless it's too vague to use.
+pub spec fn Fix.whole_accuracy(self) -> Int? { @accuracy.ceil().to_int(0, 50) }
+
 pub type BadFix = bad_time | bad_position | bad_accuracy
 
 // A fix that's vaguer than this can't tell one street from the next.
@@ -70,7 +73,9 @@ pub fn FixFilter.new() -> FixFilter { FixFilter {} }
 pub fn FixFilter.believe(edit self, fix: Fix) -> Reading? fails BadFix {
   claim if fails { identical(self, old self) }
   claim if succeeds and result is some(reading) {
-    F64(reading.accuracy) >= fix.accuracy and identical(Point.of(fix.position), some(reading.point))
+    F64(reading.accuracy) >= fix.accuracy
+      and fix.whole_accuracy() == Int(reading.accuracy)
+      and identical(Point.of(fix.position), some(reading.point))
   }
 
   time = Moment.checked_from_ms(fix.time_ms) else fail :bad_time

@@ -57,6 +57,11 @@ const heading_span = 15
 
 spec fn Waypoint.is_at(self, point: Point) -> Bool { identical(Point.of(@position), some(point)) }
 
+spec fn has_points_of(vertices: [Vertex], waypoints: [Waypoint]) -> Bool {
+  vertices.size == waypoints.size
+    and every index, vertex in vertices { waypoints[index].is_at(vertex.point) }
+}
+
 // Whether these are the legs that begin at the waypoints before `end`.
 spec fn has_legs_of(legs: [Leg], waypoints: [Waypoint], end: Int) -> Bool {
   every index, leg in legs {
@@ -92,6 +97,12 @@ export fn Route.new(waypoints: [Waypoint], destination: Str, landmarks: [Landmar
   // Each leg has its own waypoint's corner, turn and street, in order, and no turn is left out.
   claim if succeeds { has_legs_of(result.legs, waypoints, waypoints.size - 1) }
 
+  // Its line goes through the waypoints, and ends at the last.
+  claim if succeeds {
+    has_points_of(result.vertices, waypoints)
+      and result.length == result.vertices[waypoints.size - 1].at
+  }
+
   // Every junction and landmark is there for a landmark to be checked against.
   claim if succeeds { has_junctions_of(result.junctions, waypoints) }
   claim if succeeds {
@@ -123,10 +134,7 @@ export fn Route.new(waypoints: [Waypoint], destination: Str, landmarks: [Landmar
 }
 
 fn measure(waypoints: [Waypoint]) -> List<Vertex> fails BadRoute {
-  claim if succeeds {
-    result.size == waypoints.size
-      and every index, vertex in result { waypoints[index].is_at(vertex.point) }
-  }
+  claim if succeeds { has_points_of(result, waypoints) }
 
   var vertices = List<Vertex>(), length = 0.0
   for index, waypoint in waypoints {
@@ -170,15 +178,31 @@ pub fn Route.first_leg_after(self, along: Int) -> Size {
 // A place where the route comes closer to some point than it does just before or after.
 pub data Approach { along: Meters, offset: Meters }
 
+// Whether `place` is the route's end, or the spot on one of its segments that's nearest to `point`.
+pub spec fn Route.is_measured_from(self, point: Point, place: Approach) -> Bool {
+  is_end = @vertices.last() is some(end)
+    and place.along == end.at
+    and place.offset == point.distance(end.point)
+  is_end or any index in 1..@vertices.size {
+    point.fraction_along(@vertices[index - 1].point, @vertices[index].point) is some(fraction)
+      and fraction < 1.0
+      and place == approach(point, @vertices[index - 1], @vertices[index], max(fraction, 0.0))
+  }
+}
+
 // Returns each approach to `point` that's between `from` and `to` meters along the route. There may
 // be several, since a route can double back or cross itself.
 pub fn Route.approaches(self, point: Point, from: Int, to: Int) -> List<Approach> {
+  claim every place in result { @is_measured_from(point, place) }
+
   var found = List<Approach>()
   first = max(@vertices.partition_point(vertex => vertex.at < from), 1)
 
   // Whether the route was still getting closer to the point at the end of the last segment.
   var is_closing = true
   for index in first..@vertices.size {
+    invariant every place in found { @is_measured_from(point, place) }
+
     (start, end) = (@vertices[index - 1], @vertices[index])
     if start.at > to { break }
     fraction = point.fraction_along(start.point, end.point) else continue

@@ -65,6 +65,14 @@ pub spec fn Tracker.agrees_on_place(self, other: Tracker) -> Bool {
   identical(self, Tracker { ..other, off_route: @off_route })
 }
 
+// Whether a fix is no more than 15 meters plus twice its accuracy from the route, at a spot that's
+// `along` it.
+pub spec fn is_near(route: Route, point: Point, accuracy: Int, along: Int) -> Bool {
+  any spot: Approach {
+    spot.along == along and spot.offset <= 15 + 2 * accuracy and route.is_measured_from(point, spot)
+  }
+}
+
 pub fn Tracker.track(edit self, route: Route, reading: Reading) -> Sighting {
   claim @strikes() <= (old self).strikes() + 1
   claim if result is :departed { (old self).strikes() >= 2 }
@@ -75,6 +83,10 @@ pub fn Tracker.track(edit self, route: Route, reading: Reading) -> Sighting {
       and place.progress == @progress
       and place.accuracy == reading.accuracy
       and identical(place.point, reading.point)
+  }
+
+  claim if result is :on_route(place) {
+    is_near(route, reading.point, reading.accuracy, place.along)
   }
 
   reach = @progress + (@last_on_route.map(last => last.reach(reading)) else longest_shortcut)
@@ -168,6 +180,10 @@ fn Streak.is_convincing(self, now: Duration) -> Bool {
 // Returns the places on the route that fit a reading. There are none if it's off the route or well
 // behind.
 fn Tracker.nearby(self, route: Route, reading: Reading, reach: Int) -> List<Approach> {
+  claim every spot in result {
+    spot.offset <= 15 + 2 * reading.accuracy and route.is_measured_from(reading.point, spot)
+  }
+
   route.approaches(
     reading.point,
     @sure_progress - reading.accuracy - street_width,
@@ -188,6 +204,8 @@ fn Tracker.disambiguate(
   reach: Int,
   take nearby: List<Approach>,
 ) -> List<Approach> {
+  claim every spot in result { (old nearby).has(spot) }
+
   first_seen = @reappearance else return nearby
   closest = nearby.min_by(each => each.offset) else return []
   fitting = nearby.filter(each => each.offset <= closest.offset + reading.accuracy)
