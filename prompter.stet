@@ -1,7 +1,9 @@
 // Decides what to tell a walker, and when.
 
+part proofs/departure
+
 import ./src/directions { Announcer, Direction, Span }
-import ./src/fixes { BadFix, Fix, FixFilter, Reading }
+import ./src/fixes { BadFix, Fix, FixFilter, Reading, far_ms }
 import ./src/geo { Meters, Point }
 import ./src/pacing { Pacer }
 import ./src/route { Route }
@@ -35,6 +37,9 @@ pub type Prompter {
   pacer: Pacer = Pacer(0s),
   has_arrived: Bool = false,
 }
+  // A walker who stays off the route never has more than 30 seconds to wait.
+  claim if @tracker.deadline() is some(ends) { ends <= @filter.now + 30s }
+
   // Only a fix counts toward a departure.
   claim every pub method except [update] { @tracker.strikes() <= (old self).tracker.strikes() }
 

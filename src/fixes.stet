@@ -14,6 +14,31 @@ pub data Fix {
 // Its accuracy in whole meters, unless it's too vague to use.
 pub spec fn Fix.whole_accuracy(self) -> Int? { @accuracy.ceil().to_int(0, 50) }
 
+// Clocks stop at the ends of their range, so claims about time only reach 9,000 years or so.
+pub const far_ms = 1 << 48
+
+// Returns the two fixes' points and the meters of a jog between them, if `later` is up to 10
+// seconds after this one.
+spec fn Fix.step_to(self, later: Fix) -> (Point, Point, Int)? {
+  gap = later.time_ms - @time_ms
+  if not (0 < gap <= 10_000 and @time_ms >= -far_ms and later.time_ms <= far_ms) { return none }
+  (try Point.of(@position), try Point.of(later.position), gap * 3 / 1000)
+}
+
+// Whether `later` could be the same walker's next fix, from a device that's as accurate as it says.
+pub spec fn Fix.leads_to(self, later: Fix) -> Bool {
+  (from, to, jog) = @step_to(later) else return false
+  (some(one), some(other)) = (@whole_accuracy(), later.whole_accuracy()) else return false
+  from.distance(to) <= jog + 2 * min(one, other) + 2
+}
+
+// The same, from a device that hardly wobbles and hasn't got vaguer.
+pub spec fn Fix.leads_steadily_to(self, later: Fix) -> Bool {
+  (from, to, jog) = @step_to(later) else return false
+  (some(one), some(other)) = (@whole_accuracy(), later.whole_accuracy()) else return false
+  other <= one and max(from.distance(to), from.floor_distance(to)) <= jog + 2
+}
+
 pub type BadFix = bad_time | bad_position | bad_accuracy
 
 // A fix that's vaguer than this can't tell one street from the next.
@@ -65,6 +90,27 @@ pub type FixFilter {
   scatter: Int = 0,
   last_jump: Int = 0,
 }
+  claim @previous_lifetime >= 10s and @scatter >= 0 and @last_jump >= 0
+
+// Whether a fix is dated after all that have been taken.
+pub spec fn FixFilter.is_new(self, fix: Fix) -> Bool {
+  not (@device_time is some(latest)
+    and Moment.checked_from_ms(fix.time_ms) is some(time)
+    and time <= latest)
+}
+
+// Whether `fix` is the last one that was taken.
+pub spec fn FixFilter.has_taken(self, fix: Fix) -> Bool {
+  (some(time), some(reading)) = (@device_time, @previous) else return false
+  Moment.checked_from_ms(fix.time_ms) == time
+    and reading.time == @now
+    and identical(Point.of(fix.position), some(reading.point))
+    and fix.whole_accuracy() == Int(reading.accuracy)
+}
+
+pub spec fn FixFilter.can_follow(self, last: Fix) -> Bool {
+  @has_taken(last) and 0s <= @now <= Duration.from_ms(3 * far_ms)
+}
 
 pub fn FixFilter.new() -> FixFilter { FixFilter {} }
 
@@ -77,6 +123,26 @@ pub fn FixFilter.believe(edit self, fix: Fix) -> Reading? fails BadFix {
       and fix.whole_accuracy() == Int(reading.accuracy)
       and identical(Point.of(fix.position), some(reading.point))
   }
+
+  // An honest device's fixes are believed, and a steady one's are acted on.
+  claim if succeeds and fix.whole_accuracy() is not none and (old self).is_new(fix) {
+    @has_taken(fix)
+  }
+
+  claim if succeeds and result is some(reading) { @has_taken(fix) and reading.time == @now }
+  claim every last: Fix {
+    if succeeds and (old self).can_follow(last) and last.leads_to(fix) {
+      result is not none and @now == old @now + Duration.from_ms(fix.time_ms - last.time_ms)
+    }
+  }
+
+  claim every last: Fix {
+    if succeeds and (old self).can_follow(last) and last.leads_steadily_to(fix) {
+      result is some(reading) and not reading.is_jump
+    }
+  }
+
+  claim @now >= old @now
 
   time = Moment.checked_from_ms(fix.time_ms) else fail :bad_time
   point = Point.of(fix.position) else fail :bad_position

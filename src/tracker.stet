@@ -73,6 +73,32 @@ pub spec fn is_near(route: Route, point: Point, accuracy: Int, along: Int) -> Bo
   }
 }
 
+// Whether a fix is more than 15 meters plus twice its accuracy from all of the route.
+pub spec fn is_clear(route: Route, point: Point, accuracy: Int) -> Bool {
+  every spot: Approach {
+    if route.is_measured_from(point, spot) { spot.offset > 15 + 2 * accuracy }
+  }
+}
+
+// When the fixes that have counted toward a departure will have lasted long enough.
+pub spec fn Tracker.deadline(self) -> Duration? { @off_route?.ends }
+
+// The last position that counted toward a departure.
+pub spec fn Tracker.last_strike(self) -> Point? { (try @off_route).latest }
+
+pub spec fn Tracker.is_new_position(self, point: Point) -> Bool {
+  not (@last_strike() is some(last) and last.distance(point) == 0)
+}
+
+// Whether a position has been counted, and it's still too soon to ask for a route.
+pub spec fn Tracker.has_counted(self, before: Tracker, point: Point, now: Duration) -> Bool {
+  ends = @deadline() else return false
+  identical(@last_strike(), some(point))
+    and @strikes() == min(before.strikes() + 1, 3)
+    and (before.deadline() is none or before.deadline() == ends)
+    and (@strikes() < 3 or now < ends)
+}
+
 pub fn Tracker.track(edit self, route: Route, reading: Reading) -> Sighting {
   claim @strikes() <= (old self).strikes() + 1
   claim if result is :departed { (old self).strikes() >= 2 }
@@ -87,6 +113,15 @@ pub fn Tracker.track(edit self, route: Route, reading: Reading) -> Sighting {
 
   claim if result is :on_route(place) {
     is_near(route, reading.point, reading.accuracy, place.along)
+  }
+
+  // A departure is never more than 30 seconds from its deadline, and each new position that's clear
+  // of the route counts toward it.
+  claim if @deadline() is some(ends) { ends <= reading.time + 30s or old @deadline() == ends }
+  claim if is_clear(route, reading.point, reading.accuracy)
+      and (old self).is_new_position(reading.point) {
+    result is :departed
+      or (result is :unsure and @has_counted(old self, reading.point, reading.time))
   }
 
   reach = @progress + (@last_on_route.map(last => last.reach(reading)) else longest_shortcut)

@@ -1,0 +1,55 @@
+// The rule that a real departure asks for a route. It's a part of prompter, so that it can describe
+// the state between one fix and the next.
+
+part of prompter
+
+// Whatever came before, a walker who is clear of the route for three positions and 30 seconds has
+// had a new one asked for. `fixes[0]` is the last fix that was sent, and this sends the rest.
+pub fn walks_away(edit walker: Prompter, fixes: [Fix]) -> Bool {
+  spec start = old walker
+
+  claim if succeeds and start.is_left_by(fixes) { result }
+
+  for index in 1..fixes.size {
+    invariant if start.is_left_by(fixes) { walker.has_waited(start, fixes, index - 1) }
+
+    if walker.update(fixes[index]).needs_route { return true }
+  }
+
+  false
+}
+
+// The fixes are from a device that's as accurate as it says, and reports at least every 10 seconds.
+spec fn Prompter.is_left_by(self, fixes: [Fix]) -> Bool {
+  fixes.size >= 4
+    and not @has_arrived
+    and @filter.has_taken(fixes[0])
+    and 0s <= @filter.now <= Duration.from_ms(far_ms)
+    and fixes[fixes.size - 1].time_ms - fixes[1].time_ms >= 30_000
+    and (Point.of(fixes[1].position) is some(first) and @tracker.is_new_position(first))
+    and every index in 1..fixes.size { is_step_away(@route, fixes[index - 1], fixes[index]) }
+}
+
+spec fn is_step_away(route: Route, last: Fix, fix: Fix) -> Bool {
+  (some(from), some(to)) = (Point.of(last.position), Point.of(fix.position)) else return false
+  accuracy = fix.whole_accuracy() else return false
+  last.leads_to(fix) and from.distance(to) > 0 and tracker.is_clear(route, to, accuracy)
+}
+
+// Each fix up to `fixes[sent]` has counted, and the deadline that the first one set hasn't moved.
+spec fn Prompter.has_waited(self, start: Prompter, fixes: [Fix], sent: Int) -> Bool {
+  if not (0 <= sent < fixes.size and fixes.size > 1) { return false }
+  if sent == 0 { return identical(self, start) }
+
+  ends = @tracker.deadline() else return false
+  (first, time) = (fixes[0].time_ms, fixes[sent].time_ms)
+  identical(@route, start.route)
+    and not @has_arrived
+    and @filter.has_taken(fixes[sent])
+    and -far_ms <= first < fixes[1].time_ms <= time <= far_ms
+    and @filter.now == start.filter.now + Duration.from_ms(time - first)
+    and identical(@tracker.last_strike(), Point.of(fixes[sent].position))
+    and @tracker.strikes() >= min(sent, 3)
+    and ends <= start.filter.now + Duration.from_ms(fixes[1].time_ms - first) + 30s
+    and (@tracker.strikes() < 3 or @filter.now < ends)
+}
