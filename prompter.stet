@@ -91,6 +91,15 @@ export fn Prompter.update(edit self, fix: Fix) -> Update fails BadFix {
   claim if old @has_arrived { @has_arrived }
   claim if @has_arrived and not old @has_arrived { @is_at_destination(fix) }
 
+  // After a good fix, the next is acted on too, if it's in step with that one and beside the route.
+  claim if succeeds and result.standing is :on_route {
+    @filter.has_taken(fix) and @filter.is_steady()
+  }
+
+  claim every last: Fix {
+    if succeeds and (old self).is_next_step(last, fix) { result.standing is :on_route | :arrived }
+  }
+
   // It takes three fixes off the route to ask for another, with none on it in between.
   claim @tracker.strikes() <= (old self).tracker.strikes() + 1
   claim if succeeds and result.needs_route { (old self).tracker.strikes() >= 2 }
@@ -177,6 +186,17 @@ spec fn Prompter.is_true_to_route(self, phrase: Phrase, point: Point) -> Bool {
       and wording.says(phrase.text, @route, place, due)
       and @route.legs[span.from].at == at
   }
+}
+
+// Whether `fix` follows steadily on `last`, which was acted on, and the route has a place for it.
+spec fn Prompter.is_next_step(self, last: Fix, fix: Fix) -> Bool {
+  (some(point), some(accuracy)) = (Point.of(fix.position), fix.whole_accuracy()) else return false
+  if not (@filter.can_follow(last) and @filter.is_steady() and last.leads_steadily_to(fix)) {
+    return false
+  }
+
+  time = @filter.now + Duration.from_ms(fix.time_ms - last.time_ms)
+  @tracker.has_place_for(@route, Reading { time, point, accuracy })
 }
 
 // Every turn is passed, and the fix is near a spot in the route's last 15 meters.

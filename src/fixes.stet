@@ -112,6 +112,9 @@ pub spec fn FixFilter.can_follow(self, last: Fix) -> Bool {
   @has_taken(last) and 0s <= @now <= Duration.from_ms(3 * far_ms)
 }
 
+// Whether the last fix that was taken was believed, and was no jump.
+pub spec fn FixFilter.is_steady(self) -> Bool { @is_previous_steady }
+
 pub fn FixFilter.new() -> FixFilter { FixFilter {} }
 
 // Returns the fix if it's new and accurate, and a recent fix bears it out. So the first fix, and

@@ -99,6 +99,15 @@ pub spec fn Tracker.has_counted(self, before: Tracker, point: Point, now: Durati
     and (@strikes() < 3 or now < ends)
 }
 
+// Whether the walker is being followed, and the route passes near a reading, but nowhere that's
+// farther on than they could have got.
+pub spec fn Tracker.has_place_for(self, route: Route, reading: Reading) -> Bool {
+  last = @last_on_route else return false
+  reach = @progress + last.reach(reading)
+  passes = @nearby(route, reading, reach)
+  @reappearance is none and passes.size > 0 and every pass in passes { pass.along <= reach }
+}
+
 pub fn Tracker.track(edit self, route: Route, reading: Reading) -> Sighting {
   claim @strikes() <= (old self).strikes() + 1
   claim if result is :departed { (old self).strikes() >= 2 }
@@ -113,6 +122,12 @@ pub fn Tracker.track(edit self, route: Route, reading: Reading) -> Sighting {
 
   claim if result is :on_route(place) {
     is_near(route, reading.point, reading.accuracy, place.along)
+  }
+
+  // A fix that's in step, and beside the route, is acted on.
+  claim if not (reading.is_jump or reading.follows_silence)
+      and (old self).has_place_for(route, reading) {
+    result is :on_route(_)
   }
 
   // A departure is never more than 30 seconds from its deadline, and each new position that's clear
