@@ -40,6 +40,13 @@ pub type Prompter {
   // A walker who stays off the route never has more than 30 seconds to wait.
   claim if @tracker.deadline() is some(ends) { ends <= @filter.now + 30s }
 
+  // Only a fix warns of a turn.
+  claim every pub method except [update] {
+    every leg: Size {
+      if @announcer.has_warned_of(leg) { (old self).announcer.has_warned_of(leg) }
+    }
+  }
+
   // Only a fix counts toward a departure.
   claim every pub method except [update] { @tracker.strikes() <= (old self).tracker.strikes() }
 
@@ -55,6 +62,10 @@ export fn Prompter.new(route: Route, stories: [Story] = []) -> Prompter fails Ba
 
 // Changes to a new route, which should start about where the walker is.
 export fn Prompter.follow(edit self, route: Route) {
+  // Nothing that was said of the old route counts for the new one.
+  claim identical(@route, route) and @progress() == 0 and not @has_arrived
+  claim every leg: Size { not @announcer.has_warned_of(leg) }
+
   @route = route
   @tracker = Tracker()
   @announcer = Announcer()
@@ -98,6 +109,26 @@ export fn Prompter.update(edit self, fix: Fix) -> Update fails BadFix {
 
   claim every last: Fix {
     if succeeds and (old self).is_next_step(last, fix) { result.standing is :on_route | :arrived }
+  }
+
+  // A fix that brings the walker near a turn leaves them warned of it, even if a story is playing.
+  // Only words can do that.
+  claim every leg: Int {
+    if succeeds
+        and @progress() > (old self).progress()
+        and (old self).voice.is_free()
+        and fix.whole_accuracy() is some(accuracy)
+        and @is_nearing(leg, accuracy) {
+      @announcer.has_warned_of(leg)
+    }
+  }
+
+  claim every leg in 1..@route.legs.size {
+    if @route.legs[leg].at > @progress()
+        and @announcer.has_warned_of(leg)
+        and not (old self).announcer.has_warned_of(leg) {
+      succeeds and result.phrase is some(phrase) and @tells_of(phrase, leg)
+    }
   }
 
   // It takes three fixes off the route to ask for another, with none on it in between.
@@ -186,6 +217,23 @@ spec fn Prompter.is_true_to_route(self, phrase: Phrase, point: Point) -> Bool {
       and wording.says(phrase.text, @route, place, due)
       and @route.legs[span.from].at == at
   }
+}
+
+// Whether a phrase's words include a leg, as a bearing or as a turn.
+spec fn Prompter.tells_of(self, phrase: Phrase, leg: Int) -> Bool {
+  is_bearing = any way: Span {
+    way.is_in(@route) and way.has(leg) and phrase.text == wording.bearings(@route, way)
+  }
+
+  is_bearing or any place: Place, due: Direction {
+    due.turns is some(span) and span.has(leg) and wording.says(phrase.text, @route, place, due)
+  }
+}
+
+// Whether the walker is on the street before a leg, and near enough to be reminded of its turn.
+spec fn Prompter.is_nearing(self, leg: Int, accuracy: Int) -> Bool {
+  1 <= leg < @route.legs.size
+    and @route.legs[leg - 1].at < @progress() < @route.legs[leg].at <= @progress() + 15 + accuracy
 }
 
 // Whether `fix` follows steadily on `last`, which was acted on, and the route has a place for it.

@@ -9,6 +9,8 @@ pub data Span { from: Size, to: Size }
 
 pub spec fn Span.is_in(self, route: Route) -> Bool { @from < @to <= route.legs.size }
 
+pub spec fn Span.has(self, leg: Int) -> Bool { @from <= leg < @to }
+
 pub data Direction {
   // Legs to describe by the compass, because the walker may already be on them.
   bearings: Span?,
@@ -51,6 +53,9 @@ pub type Announcer {
   warned: Size = 0,
   reminded: Size = 0,
 }
+  claim @reminded <= @warned
+
+pub spec fn Announcer.has_warned_of(self, leg: Int) -> Bool { leg < @warned }
 
 pub fn Announcer.new() -> Announcer { Announcer {} }
 
@@ -68,6 +73,12 @@ pub fn Announcer.due(self, route: Route, place: Place) -> Direction? {
   }
 
   claim if result is some(direction) { direction.is_in(route) }
+
+  // No leg ahead is skipped.
+  claim if result is some(direction) and direction.bearings is some(way) {
+    way.from < route.first_leg_after(place.progress)
+      and (direction.turns is none or way.to <= route.first_leg_after(place.progress))
+  }
 
   next = route.first_leg_after(place.progress)
 

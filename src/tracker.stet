@@ -113,6 +113,7 @@ pub fn Tracker.track(edit self, route: Route, reading: Reading) -> Sighting {
   claim if result is :departed { (old self).strikes() >= 2 }
   claim if result is not :unsure { @strikes() == 0 }
   claim @progress >= old @progress
+  claim if @progress > old @progress { result is :on_route(place) and place.along == @progress }
   claim if result is :on_route(place) {
     place.along <= place.progress
       and place.progress == @progress

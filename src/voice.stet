@@ -57,6 +57,11 @@ pub spec fn Voice.is_telling(self, id: Int) -> Bool {
   @playing is some(playing) and playing.id == id and playing.topic is :story
 }
 
+// Whether nothing is playing but perhaps a story.
+pub spec fn Voice.is_free(self) -> Bool {
+  not (@playing is some(playing) and playing.topic is not :story)
+}
+
 pub fn Voice.is_silent(self) -> Bool { @playing is none }
 
 // A direction never waits for a story. It waits for another direction, but only for as long as that
