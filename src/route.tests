@@ -51,3 +51,41 @@ test "repeated waypoints change nothing" {
   expect found(route, 0, 95) == [(90, 5)]
   expect found(Route.new([via(0, 0), via(0, 0)], ""), 3, 4) == [(0, 5)]
 }
+
+type Coordinate = Int where -100 <= it <= 100
+type Spot = (Coordinate, Coordinate)
+
+// Returns each spot's distance from `point`, and how far along the line it is, every 10 cm or less.
+fn sample(corners: [Spot], point: Spot) -> List<(F64, F64)> {
+  var samples = List<(F64, F64)>(), walked = 0.0
+  for index in 1..corners.size {
+    (from, to) = (corners[index - 1], corners[index])
+    (east, north) = (F64(to.0 - from.0), F64(to.1 - from.1))
+    for step in 0..=3000 {
+      part = F64(step) / 3000.0
+      offset = (F64(from.0 - point.0) + east * part).hypot(F64(from.1 - point.1) + north * part)
+      samples.push((offset, walked + east.hypot(north) * part))
+    }
+
+    walked += east.hypot(north)
+  }
+
+  samples
+}
+
+test "approaches are where they say, and the route's nearest spot is one of them" (
+  corners: [Spot; 5],
+  spot: Spot,
+) {
+  route = Route.new(corners.map(corner => via(corner.0, corner.1)), "")
+  approaches = route.approaches(point(spot.0, spot.1), 0, route.length)
+  samples = sample(corners, spot)
+  for found in approaches {
+    expect samples.any(((offset, along)) => {
+      (offset - F64(found.offset)).abs() <= 0.6 and (along - F64(found.along)).abs() <= 1.1
+    })
+  }
+
+  nearest = samples.map(each => each.0).min() else panic("there are samples")
+  expect approaches.any(found => F64(found.offset) <= nearest + 0.6)
+}

@@ -93,7 +93,7 @@ pub fn Walker.keep_to(edit self, tour: Tour, trouble: Trouble, edit rng: random.
     }
 
     truth = tour.place(along, turn_count + 1)
-    is_stray = trouble is :strays and @second > last_stray + 1 and rng.chance(0.1)
+    is_stray = trouble is :strays and @second >= last_stray + 2 * @device.period and rng.chance(0.1)
     if is_stray { last_stray = @second }
     spot = if is_stray { far_from(truth, @device.accuracy, edit rng) } else { truth }
     update = @report(spot, edit rng) else continue

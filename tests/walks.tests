@@ -25,6 +25,17 @@ test "so is one whose device jumps about, or reports only every few seconds" (
   walker.hear_out()
 }
 
+test "so is one whose steady device seldom reports, and sometimes strays" (
+  seed: u32,
+  period: Period,
+) {
+  var rng = random.new(seed)
+  tour = Tour(edit rng)
+  var walker = Walker(tour, Device { accuracy: F64(rng.between(4, 15)), noise: :exact, period })
+  walker.keep_to(tour, :strays, edit rng)
+  walker.hear_out()
+}
+
 // The new route starts where the walker is, and they wait there for it.
 fn expect_new_route(seed: u32, device: Device, patience: Int) {
   var rng = random.new(seed)
