@@ -13,10 +13,30 @@ pub fn walks_away(edit walker: Prompter, fixes: [Fix]) -> Bool {
   for index in 1..fixes.size {
     invariant if start.is_left_by(fixes) { walker.has_waited(start, fixes, index - 1) }
 
-    if walker.update(fixes[index]).needs_route { return true }
+    if step_away(edit walker, fixes[index - 1], fixes[index]) { return true }
   }
 
   false
+}
+
+// Sends a fix, and returns whether it asked for a route. If it didn't, it has counted toward one.
+fn step_away(edit walker: Prompter, last: Fix, fix: Fix) -> Bool {
+  spec before = old walker
+
+  claim identical(walker.route, before.route)
+  claim if succeeds
+      and not before.has_arrived
+      and before.filter.can_follow(last)
+      and is_step_away(before.route, last, fix)
+      and Point.of(fix.position) is some(point)
+      and before.tracker.is_new_position(point) {
+    not walker.has_arrived
+      and walker.filter.has_taken(fix)
+      and walker.filter.now == before.filter.now + Duration.from_ms(fix.time_ms - last.time_ms)
+      and (result or walker.tracker.has_counted(before.tracker, point, walker.filter.now))
+  }
+
+  walker.update(fix).needs_route
 }
 
 // The fixes are from a device that's as accurate as it says, and reports at least every 10 seconds.

@@ -132,7 +132,10 @@ pub fn FixFilter.believe(edit self, fix: Fix) -> Reading? fails BadFix {
     @has_taken(fix)
   }
 
-  claim if succeeds and result is some(reading) { @has_taken(fix) and reading.time == @now }
+  claim if succeeds and result is some(reading) {
+    @has_taken(fix) and reading.time == @now and @is_steady() != reading.is_jump
+  }
+
   claim every last: Fix {
     if succeeds and (old self).can_follow(last) and last.leads_to(fix) {
       result is not none and @now == old @now + Duration.from_ms(fix.time_ms - last.time_ms)

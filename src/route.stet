@@ -201,8 +201,6 @@ pub fn Route.approaches(self, point: Point, from: Int, to: Int) -> List<Approach
   // Whether the route was still getting closer to the point at the end of the last segment.
   var is_closing = true
   for index in first..@vertices.size {
-    invariant every place in found { @is_measured_from(point, place) }
-
     (start, end) = (@vertices[index - 1], @vertices[index])
     if start.at > to { break }
     fraction = point.fraction_along(start.point, end.point) else continue

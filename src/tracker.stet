@@ -119,6 +119,7 @@ pub fn Tracker.track(edit self, route: Route, reading: Reading) -> Sighting {
       and place.progress == @progress
       and place.accuracy == reading.accuracy
       and identical(place.point, reading.point)
+      and not reading.is_jump
   }
 
   claim if result is :on_route(place) {
