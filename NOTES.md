@@ -3,6 +3,7 @@
 ## Open questions
 SPEC.md is a short brief, so these were decided here.
 - **What if a fix is too vague to say whether a turn is passed?** The turn isn't announced. If the walker hasn't heard of it yet, or only in a preview, they get compass bearings, which are true on either side of the corner.
+- **How seldom may a device report?** Every 3 s at the least, for the rules below to hold. README.md says what's lost beyond that, and where streets are closer together than the fix's accuracy.
 - **Which turns could be confused with a landmark?** Any other turn or junction of the route that's near it, on either side of the street, or near another landmark of the same name. So the server has to mark the junctions that the route goes straight through.
 - **Who splits a story into sentences?** The server, since a guess goes wrong at "St. Anne" and "c. 1400".
 - **How does the library know what was heard?** The server reports each phrase that it has spoken to the end.
@@ -35,7 +36,8 @@ SPEC.md is a short brief, so these were decided here.
 - A turn gets a preview at 60 m and a reminder at 15 m, each plus the fix's accuracy. If the first chance to speak is within 10 m of the reminder, there's only the reminder.
 - If no fix came in time for the reminder, the turn is given as bearings while the fix is within its accuracy of the corner, on either side. The arrival waits for that.
 - Turns within 15 m plus the accuracy of each other are merged, three at a time.
-- A route opens with compass bearings, and so does a street that the walker reached without hearing of it. A jump near the start opens the route too, unless it's within a second of a good fix, with the streets that begin within 15 m plus its accuracy.
+- A route opens with compass bearings, and so does a street that the walker reached without hearing of it. They begin with the route's first street if the fix is within 10 m plus its accuracy of the start.
+- A jump near the start opens a route too, with the streets that begin within 15 m plus its accuracy, unless it's within a second of a good fix.
 - A turn that the walker hasn't heard of, and that's up to 60 m on, is also given as bearings once the fix is within its accuracy of the corner, in a straight line. That's 10 m more if no fix was acted on for 2 s before it.
 - A direction waits for the one before to end, but no longer than that should take to say. The notice of a departure waits for nothing.
 - The walker arrives 15 m from the end, once past the last turn. After that there are only stories, until a new route is given.
