@@ -70,7 +70,7 @@ A fix that's out of step with the recent ones, or suddenly much vaguer, isn't ac
 Devices are tested with a fix every 1, 2 or 3 s, anywhere within its stated accuracy. In 20,000 drawn walks with a fix every 3 s, accurate to between 4 and 15 m, no turn was reached unheard, and one lost its reminder. The limits are:
 
 - **Streets that are closer together than the accuracy can be mistaken for each other.** A distance may then be measured from the wrong one. Very rarely, in about 1 drawn walk in 10,000 or fewer, a turn goes unheard, the arrival never comes, or a route is asked for needlessly. A long search with `stet test --for` may find such a walk.
-- **A fix every 5 s or more is too seldom.** A turn was reached unheard in about 1 walk in 400 at 5 s, and 1 in 13 at 10 s, mostly a first turn close to the start. At 10 s a stray of 30 m can't be told from a jog, so a single one can bring a passed turn or a new route.
+- **A fix every 5 s or more is too seldom.** A turn was reached unheard in about 1 walk in 500 at 5 s, and 1 in 14 at 10 s, mostly a first turn close to the start. At 10 s a stray of 30 m can't be told from a jog, so a single one can bring a passed turn or a new route.
 
 ## What's proved
 
@@ -86,8 +86,8 @@ The proofs are about fixes, since the library never sees where the walker really
   - That a whole walk then sounds the same, with each reminder, the arrival and no later request, is only tested. So are nearer strays, those at the start, after a gap or off the route, and that a stray begins no story.
 - **Departures.** Until the walker has arrived, a route is asked for if three or more fixes in a row, over 30 s, are beyond their leeway from all of the route. Each has to be a new position, within 10 s of the fix before, and no farther from it than a jog, 2 m and twice the sharper accuracy. That it usually takes only 10 s, and that going back along the route counts too, are only tested.
 - **The arrival.** It's spoken once for a route, and only when the walker has been put past every turn, and the fix is within its leeway of a spot in the route's last 15 m. That it does come is only tested.
-- **Stories.** A story never interrupts, and never holds up a direction. It's spoken in whole sentences, and only moves on, by one, when the sentence that's playing is reported finished. So it can only resume at the start of the interrupted sentence, even on a new route. That the story does resume is only tested.
-- **Landmarks.** One that's spoken is one of the server's, within 20 m of the direction's first turn, and within its visible range of the fix. No other turn or marked junction is within 40 m of it, or of a namesake within 150 m of the corner. If a visible one qualifies, one is spoken. Judging whether its front is in view is only tested.
+- **Stories.** A story never interrupts. It's spoken in whole sentences, and only moves on, by one, when the sentence that's playing is reported finished. So it can only resume at the start of the interrupted sentence, even on a new route. That a preview cuts in as a reminder does, and that the story does resume, is only tested.
+- **Landmarks.** One that's spoken is one of the server's, within 20 m of the direction's first turn, and within its visible range of the fix. No other turn or marked junction is within 40 m of it, or of a namesake within 150 m of the corner. If a visible one qualifies when the turn is announced, one is spoken. Judging whether its front is in view is only tested.
 - **A refused fix** changes nothing.
 
 The claims about good fixes and departures hold for dates within 8,000 years of 1970.

@@ -40,6 +40,11 @@ pub type Prompter {
   // A walker who stays off the route never has more than 30 seconds to wait.
   claim if @tracker.deadline() is some(ends) { ends <= @filter.now + 30s }
 
+  // Only a fix or a new route moves the walker, or undoes their arrival.
+  claim every pub method except [update, follow] {
+    identical((@route, @tracker, @has_arrived), (old @route, old @tracker, old @has_arrived))
+  }
+
   // Only a fix warns of a turn.
   claim every pub method except [update] {
     every leg: Size {
@@ -57,14 +62,15 @@ pub type Prompter {
 
 // The stories belong to the whole walk, so a new route neither repeats nor drops one.
 export fn Prompter.new(route: Route, stories: [Story] = []) -> Prompter fails BadStory {
+  claim if succeeds { identical(result.route, route) and result.is_at_outset() }
+
   Prompter { route, storyteller: Storyteller.new(stories) }
 }
 
 // Changes to a new route, which should start about where the walker is.
 export fn Prompter.follow(edit self, route: Route) {
   // Nothing that was said of the old route counts for the new one.
-  claim identical(@route, route) and @progress() == 0 and not @has_arrived
-  claim every leg: Size { not @announcer.has_warned_of(leg) }
+  claim identical(@route, route) and @is_at_outset()
 
   @route = route
   @tracker = Tracker()
@@ -80,6 +86,7 @@ export fn Prompter.progress(self) -> Meters { @tracker.progress }
 // refused changes nothing.
 export fn Prompter.update(edit self, fix: Fix) -> Update fails BadFix {
   claim if fails { identical(self, old self) }
+  claim identical(@route, old @route)
 
   // A turn is only announced if it's beyond all the progress that any fix has shown on this route,
   // by more than this fix may be off.
@@ -168,7 +175,7 @@ export fn Prompter.update(edit self, fix: Fix) -> Update fails BadFix {
 // Reports that a phrase was spoken to its end, and returns the next sentence of a story if there's
 // room for it. A report about a phrase that was interrupted is ignored.
 export fn Prompter.finished(edit self, id: Int) -> Phrase? {
-  claim if result is some(phrase) { @is_in_turn(phrase) }
+  claim if result is some(phrase) { phrase.topic is :story and @is_in_turn(phrase) }
 
   // The place in a story moves on by one sentence if that's what was heard, and otherwise stays.
   claim if (old self).voice.is_telling(id) and old @storyteller.bookmark is some(heard) {
@@ -199,6 +206,10 @@ pub spec fn Prompter.agrees_on_place(self, other: Prompter) -> Bool {
     storyteller: @storyteller,
     tracker: @tracker,
   })
+}
+
+spec fn Prompter.is_at_outset(self) -> Bool {
+  @progress() == 0 and not @has_arrived and every leg: Size { not @announcer.has_warned_of(leg) }
 }
 
 // A direction either gives bearings alone, or words the next one to three turns, of which the first
