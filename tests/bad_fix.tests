@@ -148,3 +148,28 @@ test "a small stray doesn't begin a story" {
   played = replay(by_gate_walk(200), spoil(walk(200, 600), 100, 12, 100, 5), [aside])
   expect heard_at(played, "Look right") == []
 }
+
+// Returns the fixes of a walker who stands `north` of the start for a minute, from `second` on.
+fn standing(second: Int, north: Int) -> List<Fix> {
+  List.filled_by(60, step => fix(second + step, step % 2, north))
+}
+
+test "a stray after a few seconds with no signal gets no new route" {
+  stop = second_at(98)
+  fixes = walk(200, 98) + [fix(stop + 10, 0, 128)] + standing(stop + 11, 98)
+  expect replay(by_gate_walk(200), fixes).requests == []
+}
+
+test "a stray after a few seconds with no signal doesn't end the tour" {
+  stop = second_at(196)
+  fixes = walk(30, 196) + [fix(stop + 10, 25, 200)] + standing(stop + 11, 196)
+  expect heard_at(replay(ending_on_mill_lane(), fixes), "You have arrived") == []
+}
+
+test "a cached position in a patchy signal doesn't announce a passed turn" {
+  whole = walk(200, 600)
+  lone = whole[second_at(182)]
+  cached = Fix { ..lone, time_ms: second_at(238) * 1000 }
+  fixes = whole[..second_at(120)] + [lone, cached] + whole[second_at(238) + 1..]
+  expect heard_at(replay(by_gate_walk(200), fixes), "turn right") == []
+}
