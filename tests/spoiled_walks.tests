@@ -3,6 +3,7 @@
 import random
 import ./replay { Heard, replay }
 import ./tours { Device, Tour, turn_count }
+import /prompter { Prompter }
 import /src/fixes { Fix }
 import /src/geo { Point }
 import /src/town
@@ -104,4 +105,39 @@ test "a steady device's walk goes as if fixes 6 meters off or vaguer had never c
     edit rng,
   )
   expect_same_guidance(tour, spoiled, good)
+}
+
+// After a few seconds, a fix near the last one is taken as it is. After a silence, none is.
+test "the first fix after a gap isn't acted on alone, however patchy the signal is" (seed: u32) {
+  var rng = random.new(seed)
+  tour = Tour(edit rng)
+  device = Device { accuracy: F64(rng.between(3, 20)), noise: :exact }
+  fixes = record(tour, turn_count + 1, device, edit rng)
+  var prompter = Prompter.new(tour.route), second = 0
+  while second < fixes.size - 400 {
+    last = fixes[second]
+    expect not prompter.update(last).needs_route
+    second += 1
+    if second < 3 or not rng.chance(0.05) { continue }
+
+    gap = if rng.chance(0.5) { rng.between(2, 10) } else { rng.between(11, 60) }
+    second += gap
+    var stray = Fix { ..misplace(last, 2 * gap, edit rng), time_ms: fixes[second - 1].time_ms }
+    stray.accuracy = last.accuracy
+    if gap <= 10 and meters_between(last, stray) < 12.0 + last.accuracy { continue }
+
+    progress = prompter.progress()
+    update = prompter.update(stray)
+    expect update.phrase is none and not update.needs_route and prompter.progress() == progress
+
+    // Either the signal comes back, or this was a lone fix between two silences.
+    if rng.chance(0.3) {
+      second += rng.between(11, 60)
+      expect prompter.update(fixes[second]).standing is :unsure
+      second += 1
+    }
+
+    for fix in fixes[second..second + 5] { expect not prompter.update(fix).needs_route }
+    second += 5
+  }
 }
