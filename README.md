@@ -61,7 +61,7 @@ Bad input throws `Refused`, and changes nothing. Text has to be UTF-8, or the co
 A fix that's out of step with the recent ones, or suddenly much vaguer, isn't acted on. If the next fix is back in step, the walk goes on as if that one had never come, so whatever was due is said a second late. At most, one near a route's start gives its opening bearings. The limits are:
 
 - **Two bad fixes in a row that agree are acted on,** since that's also how a real jump looks, or a device that turns vague. They can still cost a reminder or bring the arrival early. A fix that's dated too late also silences the ones that it overtakes, for up to a minute.
-- **An error that a jog could explain isn't noticed.** That's under 6 m from the fix a second before, counting lost accuracy as distance, and 3 m more for each further second between them. A device that has lately been jumping about gets up to its accuracy more.
+- **An error that a jog could explain isn't noticed.** That's under 6 m from the fix a second before, counting lost accuracy as distance, and 3 m more for each further second between them, up to 12 m unless the device keeps reporting less often than every 3 s. A device that has lately been jumping about gets up to its accuracy more.
 - **A bad fix still costs what a lost one does.** On a short street, that second can leave no room for both a preview and a reminder, and then there's only the reminder, 10 m sooner. On a device that jumps about, the next fix to set off a direction may be several seconds later. If that's too late for the reminder, the turn is given as compass bearings.
 - **A small stray off the route still counts toward a departure,** if it's within twice the accuracy and about 5 m of a recent fix. That way a real departure isn't put off. It takes two more positions off the route, and 10 s in which no fix on the route is acted on.
 
@@ -70,7 +70,7 @@ A fix that's out of step with the recent ones, or suddenly much vaguer, isn't ac
 Devices are tested with a fix every 1, 2 or 3 s, anywhere within its stated accuracy. In 20,000 drawn walks with a fix every 3 s, accurate to between 4 and 15 m, no turn was reached unheard, and one lost its reminder. The limits are:
 
 - **Streets that are closer together than the accuracy can be mistaken for each other.** A distance may then be measured from the wrong one. Very rarely, in about 1 drawn walk in 10,000 or fewer, a turn goes unheard, the arrival never comes, or a route is asked for needlessly. A long search with `stet test --for` may find such a walk.
-- **A fix every 5 s or more is too seldom.** A turn was reached unheard in about 1 walk in 500 at 5 s, and 1 in 14 at 10 s, mostly a first turn close to the start. At 10 s a stray of 30 m can't be told from a jog, so a single one can bring a passed turn or a new route.
+- **A fix every 5 s or more is too seldom.** A turn was reached unheard in about 1 walk in 500 at 5 s, and 1 in 14 at 10 s, mostly a first turn close to the start. At 10 s a stray of 30 m can't be told from a jog, so a single one can bring a passed turn or a new route. A device that slows down that much may get no directions until it has done so for five fixes.
 
 ## What's proved
 
@@ -79,7 +79,7 @@ The proofs are about fixes, since the library never sees where the walker really
 - **Passed turns.** A turn is only announced if it's beyond the farthest place that the walker has been put on this route, by more than the fix's accuracy. Putting a fix at the right place on the route is only tested.
 - **The words.** A direction is compass bearings, or the next one to three turns in order, or both. Each turn has the side and street of its own waypoint, and `turn_at` is the first of them. The words for each kind of turn, for distances and for bearings are only tested.
 - **Reminders.** Say that a fix takes the walker farther along the street before a turn, to within 15 m plus its accuracy of it, while nothing but a story is playing. Then a phrase has told them of that turn, at that fix or before. That it came from close by, that such a fix comes before they really reach the turn, and previews, are only tested.
-- **Good fixes.** After a fix that left the standing `on_route`, the next is acted on if it comes within 10 s, is no vaguer, and is within a jog and 2 m. The route also has to pass near it, and nowhere near it that would be a shortcut. Finding those passes is only tested.
+- **Good fixes.** After a fix that left the standing `on_route`, the next is acted on if it comes within 10 s, is no vaguer, and is within 2 m and a jog of up to 3 s. The route also has to pass near it, and nowhere near it that would be a shortcut. Finding those passes is only tested.
 - **Stray positions.** After a fix on the route, a request for a route or a new route, the next two fixes never ask for one, wherever they are. The rest is proved only of a stray that comes within a second after a good fix, which is one that left the standing `on_route`.
   - If it's at least 6 m plus the good fix's accuracy away, counting any accuracy that it has lost as distance, it brings no direction, arrival or request. Nor does it change where the walker is thought to be, or which turns they've been told.
   - If it's at least 6 m plus twice that accuracy away, it doesn't count toward a departure either. If it's also that far from the next fix, by that one's accuracy and within a second, then which later fixes are believed and acted on is just as if the stray had never come.

@@ -1,5 +1,6 @@
 // Decides which position fixes to believe, without looking at the route.
 
+import ./cadence { Cadence }
 import ./geo { Point, Position }
 
 // A position that the walker's device reported.
@@ -32,11 +33,12 @@ pub spec fn Fix.leads_to(self, later: Fix) -> Bool {
   from.distance(to) <= jog + 2 * min(one, other) + 2
 }
 
-// The same, from a device that hardly wobbles and hasn't got vaguer.
+// The same, from a device that hardly wobbles and hasn't got vaguer. However late it is, it's no
+// farther on than a jog of 3 seconds.
 pub spec fn Fix.leads_steadily_to(self, later: Fix) -> Bool {
   (from, to, jog) = @step_to(later) else return false
   (some(one), some(other)) = (@whole_accuracy(), later.whole_accuracy()) else return false
-  other <= one and max(from.distance(to), from.floor_distance(to)) <= jog + 2
+  other <= one and max(from.distance(to), from.floor_distance(to)) <= min(jog, 9) + 2
 }
 
 pub type BadFix = bad_time | bad_position | bad_accuracy
@@ -67,7 +69,7 @@ const spare_meters = 5
 // Even a good device's fixes wobble by this many meters from one to the next.
 const wobble = 2
 
-// A longer gap between fixes is a silence, unless the device always reports that seldom.
+// A longer gap between fixes is a silence, unless the device keeps reporting that seldom.
 const longest_gap = 10s
 
 // A fix that seems this much older than the last one wasn't delayed. One of the two has the wrong
@@ -79,8 +81,7 @@ pub type FixFilter {
   pub readonly now: Duration = 0s,
   device_time: Moment? = none,
   previous: Reading? = none,
-  // How long the previous fix can bear out another.
-  previous_lifetime: Duration = longest_gap,
+  cadence: Cadence = Cadence(),
   is_previous_steady: Bool = false,
   believed: Reading? = none,
   // The last believed fix that was no jump.
@@ -90,7 +91,7 @@ pub type FixFilter {
   scatter: Int = 0,
   last_jump: Int = 0,
 }
-  claim @previous_lifetime >= 10s and @scatter >= 0 and @last_jump >= 0
+  claim @scatter >= 0 and @last_jump >= 0
 
 // Whether a fix is dated after all that have been taken.
 pub spec fn FixFilter.is_new(self, fix: Fix) -> Bool {
@@ -160,16 +161,14 @@ pub fn FixFilter.believe(edit self, fix: Fix) -> Reading? fails BadFix {
     not @is_previous_steady and not (@steady is some(last) and @now - last.time <= longest_gap)
   reading = Reading { time: @now, point, accuracy, follows_silence }
 
-  nearest = @nearest_witness(reading)
-  if @previous is some(previous) {
-    @previous_lifetime = max(longest_gap, (@now - previous.time) * 2)
-  }
-
+  previous_lifetime = max(longest_gap, (@cadence.period() else 0s) * 2)
+  if @previous is some(previous) { @cadence.note(@now - previous.time) }
+  nearest = @nearest_witness(reading, previous_lifetime)
   @previous = reading
   @is_previous_steady = false
   witness = try nearest
 
-  jump = witness.jump_to(reading)
+  jump = @jump(witness, reading)
   @scatter = max(@scatter - 1, min(jump, @last_jump))
   @last_jump = jump
   @believed = reading
@@ -181,19 +180,19 @@ pub fn FixFilter.believe(edit self, fix: Fix) -> Reading? fails BadFix {
 // Returns the recent fix that best bears out a reading, if any does. The last believed fix counts
 // too, so that a stray doesn't cast doubt on the fix after it. So does the last steady one, but
 // only for a reading that's back in step with it.
-fn FixFilter.nearest_witness(self, reading: Reading) -> Reading? {
-  latest = nearer(
-    as_witness(@previous, reading, @previous_lifetime),
+fn FixFilter.nearest_witness(self, reading: Reading, previous_lifetime: Duration) -> Reading? {
+  latest = @nearer(
+    as_witness(@previous, reading, previous_lifetime),
     as_witness(@believed, reading, longest_gap),
     reading,
   )
   steady = as_witness(@steady, reading, longest_gap) else return latest
-  if @is_in_step(steady, reading) { nearer(latest, steady, reading) } else { latest }
+  if @is_in_step(steady, reading) { @nearer(latest, steady, reading) } else { latest }
 }
 
 // A device that always jumps about gets room for that, up to its accuracy.
 fn FixFilter.is_in_step(self, earlier: Reading, reading: Reading) -> Bool {
-  earlier.jump_to(reading) <= wobble + min(2 * @scatter, earlier.accuracy)
+  @jump(earlier, reading) <= wobble + min(2 * @scatter, earlier.accuracy)
 }
 
 // Returns false for a fix that was repeated or overtaken on its way.
@@ -220,16 +219,23 @@ fn as_witness(candidate: Reading?, reading: Reading, max_age: Duration) -> Readi
   if earlier.point.distance(reading.point) <= limit { earlier } else { none }
 }
 
-fn nearer(one: Reading?, other: Reading?, reading: Reading) -> Reading? {
+fn FixFilter.nearer(self, one: Reading?, other: Reading?, reading: Reading) -> Reading? {
   (some(first), some(second)) = (one, other) else return one else other
-  if first.jump_to(reading) <= second.jump_to(reading) { first } else { second }
+  if @jump(first, reading) <= @jump(second, reading) { first } else { second }
 }
 
 // Returns how many meters farther a later reading may put the walker than a jog explains. Being
-// vaguer counts, since it brings directions forward just as moving does.
-fn Reading.jump_to(self, later: Reading) -> Int {
-  blur = max(later.accuracy - @accuracy, 0)
-  max(@point.floor_distance(later.point) + blur - @jog_until(later), 0)
+// vaguer counts, since it brings directions forward just as moving does. The jog only lasts for one
+// period, since the first fix after a gap is often a bad one, and the next will soon tell.
+fn FixFilter.jump(self, earlier: Reading, later: Reading) -> Int {
+  claim if earlier.time <= later.time and later.accuracy <= earlier.accuracy {
+    result <= max(earlier.point.floor_distance(later.point) - min(earlier.jog_until(later), 9), 0)
+  }
+
+  blur = max(later.accuracy - earlier.accuracy, 0)
+  gap = later.time - earlier.time
+  jog = meters_jogged(min(gap, @cadence.period() else gap))
+  max(earlier.point.floor_distance(later.point) + blur - jog, 0)
 }
 
 pub fn Reading.can_walk_to(self, later: Reading) -> Bool {
@@ -241,4 +247,6 @@ pub fn Reading.reach(self, later: Reading) -> Int {
   @jog_until(later) + @accuracy + later.accuracy + spare_meters
 }
 
-fn Reading.jog_until(self, later: Reading) -> Int { ((later.time - @time) * top_speed).seconds() }
+fn Reading.jog_until(self, later: Reading) -> Int { meters_jogged(later.time - @time) }
+
+fn meters_jogged(time: Duration) -> Int { (time * top_speed).seconds() }

@@ -47,6 +47,16 @@ test "a device that seldom reports is still believed" {
   expect verdicts(List.filled_by(5, step => fix(step * 20, 0, step * 28))) == "--+++"
 }
 
+test "so is one that slows down, once it has kept that up" {
+  slow = List.filled_by(7, step => fix(21 + step * 20, 0, 29 + step * 28))
+  expect verdicts([fix(0, 0, 0), fix(1, 0, 1)] + slow) == "-+-----++"
+}
+
+test "after a short gap, a fix that has moved far waits for the next" {
+  expect verdicts([fix(0, 0, 0), fix(1, 0, 1), fix(10, 0, 11)]) == "-++"
+  expect verdicts([fix(0, 0, 0), fix(1, 0, 1), fix(10, 0, 14), fix(11, 0, 15)]) == "-+?+"
+}
+
 test "vague, repeated and overtaken fixes are dropped" {
   expect verdicts([fix(0, 0, 0), fix(1, 0, 1, 51), fix(2, 0, 2, 50)]) == "--?"
   expect verdicts([fix(0, 0, 0), fix(2, 0, 2), fix(2, 0, 2), fix(1, 0, 1), fix(3, 0, 3)]) == "-+--+"
