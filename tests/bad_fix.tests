@@ -173,3 +173,9 @@ test "a cached position in a patchy signal doesn't announce a passed turn" {
   fixes = whole[..second_at(120)] + [lone, cached] + whole[second_at(238) + 1..]
   expect heard_at(replay(by_gate_walk(200), fixes), "turn right") == []
 }
+
+test "a stray position that the device repeats gets no new route" {
+  stop = second_at(98)
+  stuck = List.filled_by(8, step => fix(stop + 1 + step, 0, 133))
+  expect replay(by_gate_walk(200), walk(200, 98) + stuck + standing(stop + 9, 98)).requests == []
+}
