@@ -141,3 +141,21 @@ test "the first fix after a gap isn't acted on alone, however patchy the signal 
     second += 5
   }
 }
+
+test "one stray position gets no new route, wherever it is and however long it's held" (seed: u32) {
+  var rng = random.new(seed)
+  tour = Tour(edit rng)
+  device = Device { accuracy: F64(rng.between(3, 20)), noise: :exact }
+  whole = record(tour, turn_count + 1, device, edit rng)
+  stop = rng.between(3, whole.size - 400)
+  stray = misplace(whole[stop + rng.between(-3, 120)], rng.below(40), edit rng)
+
+  // The walker stands still, while the device sticks and then recovers.
+  held = rng.between(1, 90)
+  rest = List.filled_by(held + 60, step => {
+    given = if step < held { stray } else { misplace(whole[stop], 1, edit rng) }
+    Fix { time_ms: (stop + step) * 1000, position: given.position, accuracy: whole[0].accuracy }
+  })
+
+  expect replay(tour.route, whole[..stop] + rest).requests == []
+}
