@@ -58,6 +58,8 @@ pub data Reading {
   // Whether it's out of step with the fixes before it. It may be true, but it can't be taken back
   // once it has moved the walker or been spoken, so that's left to the next one.
   is_jump: Bool = false,
+  // Whether it's only borne out by the very same position. A device that's stuck repeats a stray.
+  is_repeat: Bool = false,
 }
 
 // A jog, in meters a second.
@@ -174,7 +176,8 @@ pub fn FixFilter.believe(edit self, fix: Fix) -> Reading? fails BadFix {
   @believed = reading
   @is_previous_steady = @is_in_step(witness, reading)
   if @is_previous_steady { @steady = reading }
-  Reading { ..reading, is_jump: not @is_previous_steady }
+  is_repeat = witness.point.exact_distance(point) == 0.0
+  Reading { ..reading, is_jump: not @is_previous_steady, is_repeat }
 }
 
 // Returns the recent fix that best bears out a reading, if any does. The last believed fix counts

@@ -45,7 +45,8 @@ pub type Tracker {
   advanced: Duration = 0s,
   // Whether the walker has departed, and not come back.
   pub readonly has_left: Bool = false,
-  // How far the walker has got even if every reading erred forward.
+  // How far the walker has got even if every reading erred forward. Falling well behind it is a
+  // departure, so a position can't raise it just by being repeated.
   sure_progress: Int = 0,
   last_on_route: Reading? = none,
   // Where the walker was seen after a silence, until they're placed on the route again.
@@ -168,7 +169,10 @@ pub fn Tracker.track(edit self, route: Route, reading: Reading) -> Sighting {
   @reappearance = none
   @has_left = false
   if approach.along > @progress { (@progress, @advanced) = (approach.along, reading.time) }
-  @sure_progress = max(@sure_progress, approach.along - reading.accuracy)
+  if not reading.is_repeat {
+    @sure_progress = max(@sure_progress, approach.along - reading.accuracy)
+  }
+
   gap = @time_unseen(reading)
   @last_on_route = reading
   farthest = possible.last_where(each => each.offset <= reading.accuracy) else approach
