@@ -107,14 +107,23 @@ test "a steady device's walk goes as if fixes 6 meters off or vaguer had never c
   expect_same_guidance(tour, spoiled, good)
 }
 
+// Returns how many of a walk's fixes come before the walker is within 60 meters of the destination.
+fn count_on_the_way(tour: Tour, fixes: [Fix]) -> Int {
+  end = tour.corners[turn_count + 1]
+  destination = town.fix(0, end.east, end.north)
+  fixes.find_where(fix => meters_between(fix, destination) <= 60.0)
+    else panic("the walk gets there")
+}
+
 // After a few seconds, a fix near the last one is taken as it is. After a silence, none is.
 test "the first fix after a gap isn't acted on alone, however patchy the signal is" (seed: u32) {
   var rng = random.new(seed)
   tour = Tour(edit rng)
   device = Device { accuracy: F64(rng.between(3, 20)), noise: :exact }
   fixes = record(tour, turn_count + 1, device, edit rng)
+  end = count_on_the_way(tour, fixes) - 130  // That leaves time for two silences.
   var prompter = Prompter.new(tour.route), second = 0
-  while second < fixes.size - 400 {
+  while second < end {
     last = fixes[second]
     expect not prompter.update(last).needs_route
     second += 1
@@ -147,8 +156,8 @@ test "one stray position gets no new route, wherever it is and however long it's
   tour = Tour(edit rng)
   device = Device { accuracy: F64(rng.between(3, 20)), noise: :exact }
   whole = record(tour, turn_count + 1, device, edit rng)
-  stop = rng.between(3, whole.size - 400)
-  stray = misplace(whole[stop + rng.between(-3, 120)], rng.below(40), edit rng)
+  stop = rng.between(3, count_on_the_way(tour, whole) - 1)
+  stray = misplace(whole[stop + rng.between(-3, 100)], rng.below(40), edit rng)
 
   // The walker stands still, while the device sticks and then recovers.
   held = rng.between(1, 90)
