@@ -179,3 +179,33 @@ test "a stray position that the device repeats gets no new route" {
   stuck = List.filled_by(8, step => fix(stop + 1 + step, 0, 133))
   expect replay(by_gate_walk(200), walk(200, 98) + stuck + standing(stop + 9, 98)).requests == []
 }
+
+fn misdate(take fixes: List<Fix>, second: Int, error_ms: Int) -> List<Fix> {
+  fixes[second].time_ms += error_ms
+  fixes
+}
+
+test "a fix that's dated too late doesn't cost a turn" {
+  played = replay(by_gate_walk(200), misdate(walk(200, 600), second_at(130), 55_000))
+  expect is_reminded_of_mill_lane(played)
+}
+
+test "a fix that's dated an hour out doesn't end a round tour" {
+  square = [
+    via(0, 0),
+    turn(0, 300, :right),
+    turn(300, 300, :right),
+    turn(300, 0, :right),
+    via(0, 0),
+  ]
+  at_the_desk = List.filled_by(20, second => fix(second, 10, second % 2))
+  played = replay(Route.new(square, ""), misdate(at_the_desk, 5, each(3_600_000, -3_600_000)))
+  expect heard_at(played, "You have arrived") == []
+}
+
+test "fixes that were held up in a silence don't announce a passed turn" {
+  whole = walk(200, 600)
+  (lost, found) = (second_at(170), second_at(230))
+  fixes = whole[..lost] + [whole[found]] + whole[lost..found] + whole[found + 1..]
+  expect heard_at(replay(by_gate_walk(200), fixes), "turn right") is [preview] and preview < 170.0
+}
