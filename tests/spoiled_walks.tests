@@ -4,7 +4,7 @@ import random
 import ./replay { Heard, replay }
 import ./tours { Device, Tour, turn_count }
 import /prompter { Prompter }
-import /src/fixes { Fix }
+import /src/fixes { Fix, FixFilter }
 import /src/geo { Point }
 import /src/town
 
@@ -167,4 +167,27 @@ test "one stray position gets no new route, wherever it is and however long it's
   })
 
   expect replay(tour.route, whole[..stop] + rest).requests == []
+}
+
+test "two seconds after a fix with the wrong date, the rest are acted on at their true times" (
+  seed: u32,
+) {
+  var rng = random.new(seed)
+  tour = Tour(edit rng)
+  device = Device { accuracy: F64(rng.between(3, 20)), noise: :exact }
+  var filter = FixFilter(), last_bad = 0
+  for second, fix in record(tour, turn_count + 1, device, edit rng) {
+    if second > last_bad + 2 and rng.chance(0.05) {
+      error = rng.between(11_000, 11_000 << rng.below(25)) * if rng.chance(0.5) { 1 } else { -1 }
+      accuracy = if rng.chance(0.5) { fix.accuracy } else { F64(rng.between(3, 200)) }
+      expect filter.believe(Fix { ..fix, time_ms: fix.time_ms + error, accuracy }) is none
+      last_bad = second
+      continue
+    }
+
+    reading = filter.believe(fix)
+    if second >= last_bad + 2 {
+      expect reading is some(good) and not good.is_jump and good.time == 1s * second
+    }
+  }
 }
