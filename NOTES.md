@@ -20,6 +20,7 @@ SPEC.md is a short brief, so these were decided here.
 ## Other rules
 **Fixes**
 - A fix that's vaguer than 50 m is ignored, and so is one that's repeated or overtaken. One that's over a minute older than the last is taken as a change of clock.
+- A fix that's dated over 10 s ahead, or over a minute back, is forgotten if the next goes on by the old clock. If the two are within a minute of each other, they also have to be within its accuracy and 2 m, or the second is taken as overtaken.
 - A fix is only believed if the walker could have jogged there from a recent one, at 3 m a second, give or take 2 m and twice the accuracy of the sharper of the two. So the first fix, and the first after more than 10 s of silence, wait for the next.
 - A believed fix is a jump if it's 3 m or more beyond a jog from each recent fix, counting any accuracy that it has lost as distance. A jump brings no progress and no direction but a route's opening, begins no story, and leaves the standing unsure. Off the route it counts toward a departure, but on the route it doesn't call one off.
 - That jog lasts no longer than the device's period, or 3 s if that's more. The period is its shortest gap between fixes, and only grows after five longer gaps in a row. So the first fix after a gap is a jump if it's 12 m on. Where the period is over 5 s, a silence takes two periods.

@@ -60,7 +60,8 @@ Bad input throws `Refused`, and changes nothing. Text has to be UTF-8, or the co
 
 A fix that's out of step with the recent ones, or suddenly much vaguer, isn't acted on. If the next fix is back in step, the walk goes on as if that one had never come, so whatever was due is said a second late. At most, one near a route's start gives its opening bearings. The limits are:
 
-- **Two bad fixes in a row that agree are acted on,** since that's also how a real jump looks, or a device that turns vague. They can still cost a reminder or bring the arrival early. A fix that's dated too late also silences the ones that it overtakes, for up to a minute.
+- **Two bad fixes in a row that agree are acted on,** since that's also how a real jump looks, or a device that turns vague. They can still cost a reminder or bring the arrival early.
+- **A fix with the wrong date costs the next one too.** If it's up to 10 s late, it silences the ones that it overtakes. So does one that's up to a minute late and in the wrong place, since that's just how a backlog looks.
 - **An error that a jog could explain isn't noticed.** That's under 6 m from the fix a second before, counting lost accuracy as distance, and 3 m more for each further second between them, up to 12 m unless the device keeps reporting less often than every 3 s. A device that has lately been jumping about gets up to its accuracy more.
 - **A bad fix still costs what a lost one does.** On a short street, that second can leave no room for both a preview and a reminder, and then there's only the reminder, 10 m sooner. On a device that jumps about, the next fix to set off a direction may be several seconds later. If that's too late for the reminder, the turn is given as compass bearings.
 - **A small stray off the route still counts toward a departure,** if it's within twice the accuracy and about 5 m of a recent fix. That way a real departure isn't put off. It takes two more positions off the route, and 10 s in which no fix on the route is acted on.

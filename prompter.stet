@@ -38,7 +38,7 @@ pub type Prompter {
   has_arrived: Bool = false,
 }
   // A walker who stays off the route never has more than 30 seconds to wait.
-  claim if @tracker.deadline() is some(ends) { ends <= @filter.now + 30s }
+  claim if @tracker.deadline() is some(ends) { ends <= @filter.sure_time() + 30s }
 
   // Only a fix or a new route moves the walker, or undoes their arrival.
   claim every pub method except [update, follow] {

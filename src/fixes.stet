@@ -78,10 +78,15 @@ const longest_gap = 10s
 // time, and dropping all fixes until the clock had caught up could leave the walker with no guide.
 const longest_delay = 60s
 
+// A fix whose date is far from the one before, and the clocks as they were until it came. It's
+// either the end of a silence, a change of clock or a mistake, and the next fix shows which.
+type Leap { point: Point, accuracy: F64, device_time: Moment, now: Duration }
+
 pub type FixFilter {
-  // The time since the first fix. Unlike a device's clock, it never goes back.
+  // The time since the first fix. It only goes back to undo a leap.
   pub readonly now: Duration = 0s,
   device_time: Moment? = none,
+  leap: Leap? = none,
   previous: Reading? = none,
   cadence: Cadence = Cadence(),
   is_previous_steady: Bool = false,
@@ -93,7 +98,10 @@ pub type FixFilter {
   scatter: Int = 0,
   last_jump: Int = 0,
 }
-  claim @scatter >= 0 and @last_jump >= 0
+  claim @scatter >= 0 and @last_jump >= 0 and @sure_time() <= @now
+
+// The time that no later fix can take back.
+pub spec fn FixFilter.sure_time(self) -> Duration { @leap?.now else @now }
 
 // Whether a fix is dated after all that have been taken.
 pub spec fn FixFilter.is_new(self, fix: Fix) -> Bool {
@@ -151,13 +159,14 @@ pub fn FixFilter.believe(edit self, fix: Fix) -> Reading? fails BadFix {
     }
   }
 
-  claim @now >= old @now
+  claim @sure_time() >= (old self).sure_time()
+  claim if succeeds and result is not none { @sure_time() == @now }
 
   time = Moment.checked_from_ms(fix.time_ms) else fail :bad_time
   point = Point.of(fix.position) else fail :bad_position
   if not (fix.accuracy >= 0.0) { fail :bad_accuracy }
 
-  if not @advance_clock(time) { return none }
+  if not @advance_clock(time, point, fix.accuracy) { return none }
   accuracy = try fix.accuracy.ceil().to_int(0, worst_accuracy)
   follows_silence =
     not @is_previous_steady and not (@steady is some(last) and @now - last.time <= longest_gap)
@@ -169,6 +178,7 @@ pub fn FixFilter.believe(edit self, fix: Fix) -> Reading? fails BadFix {
   @previous = reading
   @is_previous_steady = false
   witness = try nearest
+  @leap = none
 
   jump = @jump(witness, reading)
   @scatter = max(@scatter - 1, min(jump, @last_jump))
@@ -199,18 +209,33 @@ fn FixFilter.is_in_step(self, earlier: Reading, reading: Reading) -> Bool {
 }
 
 // Returns false for a fix that was repeated or overtaken on its way.
-fn FixFilter.advance_clock(edit self, time: Moment) -> Bool {
+fn FixFilter.advance_clock(edit self, time: Moment, point: Point, accuracy: F64) -> Bool {
+  if (@leap, @device_time) is (some(leap), some(dated)) and leap.is_belied(dated, time, point) {
+    (@device_time, @now, @leap) = (leap.device_time, leap.now, none)
+    @forget_witnesses()
+  }
+
   if @device_time is some(latest) {
     if latest - longest_delay <= time <= latest { return false }
-    if time > latest {
-      @now += time - latest
-    } else {
-      (@previous, @believed, @steady) = (none, none, none)
-    }
+
+    is_leap = time < latest or time - latest > longest_gap
+    @leap = if is_leap { Leap { point, accuracy, device_time: latest, now: @now } } else { none }
+    if time > latest { @now += time - latest } else { @forget_witnesses() }
   }
 
   @device_time = time
   true
+}
+
+fn FixFilter.forget_witnesses(edit self) { (@previous, @believed, @steady) = (none, none, none) }
+
+// Whether a fix goes on by the old clock, and so shows that the leap to `dated` was a mistake. One
+// that was only overtaken looks the same, unless the walker was already where the leap put them.
+fn Leap.is_belied(self, dated: Moment, time: Moment, point: Point) -> Bool {
+  if time <= @device_time { return false }
+  if dated < @device_time { return time - dated > longest_delay }
+  time < dated - longest_delay
+    or (time < dated and @point.exact_distance(point) <= @accuracy + F64(wobble))
 }
 
 // Returns the candidate if it bears out the reading. The sharper one's accuracy counts for both, or
