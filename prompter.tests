@@ -229,6 +229,21 @@ test "after a silence, the way out isn't mistaken for the way back" {
   expect stroll.go(0, 150) == ["0,143: In 60 meters, turn right, then turn right."]
 }
 
+test "a round tour doesn't end when the walker comes out of the shop where it starts" {
+  square = [
+    via(0, 0),
+    turn(0, 300, :right),
+    turn(300, 300, :right),
+    turn(300, 0, :right),
+    via(0, 0),
+  ]
+  var stroll = Stroll(Route.new(square, "the shop"))
+  _ = stroll.wait(5)
+  stroll.second += 360
+  stroll.reappear(each(10, 40), 0)
+  expect stroll.go(0, 0) + stroll.go(0, 240) == ["0,235: In 70 meters, turn right."]
+}
+
 test "a vague fix in a narrow hairpin doesn't announce it" {
   var stroll =
     Stroll(Route.new([via(0, 0), turn(0, 200, :left), turn(-10, 200, :left), via(-10, 0)], ""))
