@@ -26,6 +26,7 @@ SPEC.md is a short brief, so these were decided here.
 - That jog lasts no longer than the device's period, or 3 s if that's more. The period is its shortest gap between fixes, and only grows after five longer gaps in a row. So the first fix after a gap is a jump if it's 12 m on. Where the period is over 5 s, a silence takes two periods.
 - After two jumps in a row, a fix gets twice the smaller one as extra room, up to the accuracy. That shrinks by 2 m with each fix.
 - After a silence, if two passes of the route fit, no direction is given until the walker's movement shows which they're on.
+- A walker who was lost at the start, and turns up within 100 m of it, is taken to be in the route's first half. So a round tour doesn't end because they went indoors before setting out.
 
 **Departures**
 - A fix is off the route if it's more than 15 m plus twice its accuracy to the side, or back along it.

@@ -240,8 +240,12 @@ test "a round tour doesn't end when the walker comes out of the shop where it st
   var stroll = Stroll(Route.new(square, "the shop"))
   _ = stroll.wait(5)
   stroll.second += 360
-  stroll.reappear(each(10, 40), 0)
-  expect stroll.go(0, 0) + stroll.go(0, 240) == ["0,235: In 70 meters, turn right."]
+  east = each(10, 40)
+  stroll.reappear(east, 0)
+
+  // 40 meters from the start is off the route, as it would be with no silence.
+  expect stroll.go(0, 0) == if east == 40 { ["28,0: {wording.departure}"] } else { [] }
+  expect stroll.go(0, 240) == ["0,235: In 70 meters, turn right."]
 }
 
 test "a vague fix in a narrow hairpin doesn't announce it" {

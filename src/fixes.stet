@@ -72,7 +72,7 @@ const spare_meters = 5
 const wobble = 2
 
 // A longer gap between fixes is a silence, unless the device keeps reporting that seldom.
-const longest_gap = 10s
+pub const longest_gap = 10s
 
 // A fix that seems this much older than the last one wasn't delayed. One of the two has the wrong
 // time, and dropping all fixes until the clock had caught up could leave the walker with no guide.

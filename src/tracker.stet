@@ -1,6 +1,6 @@
 // Follows a walker along one route, and tells a real departure from a wandering fix.
 
-import ./fixes { Accuracy, Reading }
+import ./fixes { Accuracy, Reading, longest_gap }
 import ./geo { Meters, Point }
 import ./pacing { time_per_meter }
 import ./route { Approach, Route }
@@ -104,6 +104,8 @@ pub spec fn Tracker.has_counted(self, before: Tracker, point: Point, now: Durati
 // farther on than they could have got.
 pub spec fn Tracker.has_place_for(self, route: Route, reading: Reading) -> Bool {
   last = @last_on_route else return false
+  if reading.time - last.time > 10s { return false }
+
   reach = @progress + last.reach(reading)
   passes = @nearby(route, reading, reach)
   @reappearance is none and passes.size > 0 and every pass in passes { pass.along <= reach }
@@ -142,7 +144,7 @@ pub fn Tracker.track(edit self, route: Route, reading: Reading) -> Sighting {
       or (result is :unsure and @has_counted(old self, reading.point, reading.time))
   }
 
-  reach = @progress + (@last_on_route.map(last => last.reach(reading)) else longest_shortcut)
+  reach = @reach(route, reading)
   nearby = @nearby(route, reading, reach)
 
   // A jump only counts toward a departure, which takes other fixes too and mustn't be put off.
@@ -184,6 +186,22 @@ pub fn Tracker.track(edit self, route: Route, reading: Reading) -> Sighting {
     accuracy: reading.accuracy,
     gap,
   })
+}
+
+// Returns how far along the route the walker could have got, without a shortcut.
+fn Tracker.reach(self, route: Route, reading: Reading) -> Int {
+  last = @last_on_route else return @progress + longest_shortcut
+
+  // Someone who was lost at the start and turns up near it has been indoors. They may have had the
+  // time to go all around a tour that ends there, but to guess so would end it.
+  has_stayed = reading.time - last.time > longest_gap
+    and @sure_progress <= street_width
+    and route.legs[0].start.distance(reading.point) <= longest_shortcut
+  meters = last.reach(reading)
+  if not has_stayed { return @progress + meters }
+
+  // Even a shortcut from there leaves them in the first half, unless the route is very short.
+  @progress + min(meters, max(route.length / 2 - longest_shortcut, longest_shortcut))
 }
 
 // Whether a reading that wasn't acted on has the walker at the start. One that comes within a
