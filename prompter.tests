@@ -98,6 +98,21 @@ test "a turn that was passed without a signal isn't announced" {
   expect stroll.go(30, 200) == ["12,200: Head east on Mill Lane."]
 }
 
+test "bearings on a winding street are for the part that the walker is on" {
+  crescent = [turn(0, 100, :right, "Crescent"), via(60, 100), via(80, 120), via(60, 140)]
+  var stroll = Stroll(Route.new([via(0, 0)] + crescent + [via(-200, 140)], ""))
+  _ = stroll.go(0, 30)
+  stroll.second += 120
+  stroll.reappear(30, 140)
+  expect stroll.go(20, 140) == ["28,140: Head west on Crescent."]
+}
+
+test "a step of no length gets no bearing" {
+  route = Route.new([via(0, 0, "Quay"), turn(0, 0, :left, "Bridge"), via(0, -200)], "")
+  var stroll = Stroll(route)
+  expect stroll.go(0, -10) == ["0,-2: Head south on Bridge."]
+}
+
 test "a passed turn isn't announced to someone who steps back" {
   var stroll = Stroll(zigzag())
   _ = stroll.go(0, 120)
