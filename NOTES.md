@@ -40,6 +40,7 @@ SPEC.md is a short brief, so these were decided here.
 - If no fix came in time for the reminder, the turn is given as bearings while the fix is within its accuracy of the corner, on either side. The arrival waits for that.
 - Turns within 15 m plus the accuracy of each other are merged, three at a time.
 - A route opens with compass bearings, and so does a street that the walker reached without hearing of it. They begin with the route's first street if the fix is within 10 m plus its accuracy of the start.
+- A bearing is the way that the next 15 m of a street run, from where the walker is on it. A step of no length gets none.
 - A jump near the start opens a route too, with the streets that begin within 15 m plus its accuracy, unless it's within a second of a good fix.
 - A turn that the walker hasn't heard of, and that's up to 60 m on, is also given as bearings once the fix is within its accuracy of the corner, in a straight line. That's 10 m more if no fix was acted on for 2 s before it.
 - A direction waits for the one before to end, but no longer than that should take to say. The notice of a departure waits for nothing.

@@ -215,8 +215,10 @@ spec fn Prompter.is_at_outset(self) -> Bool {
 // A direction either gives bearings alone, or words the next one to three turns, of which the first
 // is at `turn_at`. Any landmark is the one for that turn, as seen from `point`.
 spec fn Prompter.is_true_to_route(self, phrase: Phrase, point: Point) -> Bool {
-  at = phrase.turn_at else return any way: Span {
-    way.is_in(@route) and phrase.text == wording.bearings(@route, way)
+  at = phrase.turn_at else return any way: Span, along: Meters {
+    way.is_in(@route)
+      and along <= @progress()
+      and phrase.text == wording.bearings(@route, way, along)
   }
 
   any place: Place, due: Direction {
@@ -232,8 +234,8 @@ spec fn Prompter.is_true_to_route(self, phrase: Phrase, point: Point) -> Bool {
 
 // Whether a phrase's words include a leg, as a bearing or as a turn.
 spec fn Prompter.tells_of(self, phrase: Phrase, leg: Int) -> Bool {
-  is_bearing = any way: Span {
-    way.is_in(@route) and way.has(leg) and phrase.text == wording.bearings(@route, way)
+  is_bearing = any way: Span, along: Meters {
+    way.is_in(@route) and way.has(leg) and phrase.text == wording.bearings(@route, way, along)
   }
 
   is_bearing or any place: Place, due: Direction {
@@ -318,7 +320,7 @@ fn Prompter.open_route(edit self, reading: Reading?) -> Phrase? {
 
   span = try @announcer.opening(@route, held.accuracy)
   @announcer.record(Direction.by_compass(span))
-  @voice.say(:directions, wording.bearings(@route, span), now)
+  @voice.say(:directions, wording.bearings(@route, span, 0), now)
 }
 
 fn Prompter.report_departure(edit self) -> Phrase {

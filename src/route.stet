@@ -30,14 +30,7 @@ pub data Waypoint {
 pub type BadRoute = too_few_waypoints | bad_waypoint(Size) | bad_landmark(Size)
 
 // The stretch from the start or a turn to the next turn or the end. Only the first has no turn.
-pub data Leg {
-  at: Meters,
-  start: Point,
-  waypoint: Size,
-  turn: Turn?,
-  street: Text,
-  heading: Compass,
-}
+pub data Leg { at: Meters, start: Point, waypoint: Size, turn: Turn?, street: Text }
 
 type Vertex { point: Point, at: Meters }
 
@@ -52,7 +45,7 @@ pub type Route {
   pub readonly destination: Text,
 } where legs.size >= 1, every index in 1..legs.size { legs[index - 1].at <= legs[index].at }
 
-// A leg's heading is taken over this many meters, so that a kink at the curb doesn't decide it.
+// A heading is taken over this many meters, so that a kink at the curb doesn't decide it.
 const heading_span = 15
 
 spec fn Waypoint.is_at(self, point: Point) -> Bool { identical(Point.of(@position), some(point)) }
@@ -150,21 +143,31 @@ fn leg_from(index: Size, waypoints: [Waypoint], vertices: [Vertex]) -> Leg {
   require index + 1 < waypoints.size, vertices.size == waypoints.size
 
   start = vertices[index]
-  var end = index + 1
-  while end + 1 < vertices.size
-      and waypoints[end].turn is none
-      and vertices[end].at < start.at + heading_span {
-    end += 1
-  }
-
   Leg {
     at: start.at,
     start: start.point,
     waypoint: index,
     turn: if index == 0 { none } else { waypoints[index].turn },
     street: waypoints[index].street,
-    heading: start.point.compass(vertices[end].point),
   }
+}
+
+// Returns the way that a leg leads on from `along`, or from its nearer end if that's not on it. A
+// leg of no length leads nowhere.
+pub fn Route.heading(self, leg: Size, along: Int) -> Compass? {
+  (start, end) = (@legs[leg].at, @legs.get(leg + 1)?.at else @length)
+  if start == end { return none }
+
+  from = max(min(along, end - heading_span), start)
+  @point_at(from).compass(@point_at(min(from + heading_span, end)))
+}
+
+fn Route.point_at(self, along: Int) -> Point {
+  index = @vertices.partition_point(vertex => vertex.at < along)
+  if index == 0 { return @vertices[0].point }
+
+  (start, end) = (@vertices[index - 1], @vertices[index])
+  start.point.toward(end.point, F64(along - start.at) / F64(end.at - start.at))
 }
 
 // Returns the first leg that starts beyond `along`, or the number of legs if none does.

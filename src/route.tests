@@ -4,7 +4,8 @@ test "a route is cut into legs at its turns" {
   route = zigzag()
   expect route.length == 600
   expect route.legs.map(leg => leg.at) == [0, 200, 400]
-  expect route.legs.map(leg => leg.heading) == [Compass.north, :east, :north]
+  expect List.filled_by(3, leg => route.heading(leg, 0))
+    == [some(Compass.north), some(:east), some(:north)]
 }
 
 test "rounding doesn't add up over many short segments" {
@@ -13,7 +14,7 @@ test "rounding doesn't add up over many short segments" {
 }
 
 test "a kink at the curb doesn't decide a heading" {
-  expect Route.new([via(0, 0), via(2, 0), via(2, 50)], "").legs[0].heading == :north
+  expect Route.new([via(0, 0), via(2, 0), via(2, 50)], "").heading(0, 0) == :north
 }
 
 test "a turn at either end starts no leg" {

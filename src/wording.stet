@@ -1,6 +1,7 @@
 // Puts directions into English.
 
 import ./directions { Direction, Span }
+import ./geo { Meters }
 import ./landmarks { Site }
 import ./route { Leg, Route }
 import ./tracker { Place }
@@ -23,11 +24,16 @@ pub fn arrival(route: Route) -> Text {
 pub spec fn says(text: [u8], route: Route, place: Place, due: Direction) -> Bool {
   if not due.is_in(route) { return false }
   match due.turns {
-    none => due.bearings is some(way) and text == bearings(route, way)
+    none => due.bearings is some(way) and text == bearings(route, way, place.along)
     some(span) => {
       first = route.legs[span.from]
       site = landmarks.choose(route.sites, route.junctions, first.start, place.point)
-      opening: [u8] = if due.bearings is some(way) { bearings(route, way) + " " } else { "" }
+      opening: [u8] = if due.bearings is some(way) {
+        bearings(route, way, place.along) + " "
+      } else {
+        ""
+      }
+
       text
         == opening
           + lead_in(first.at - place.along, site, due.is_reminder)
@@ -62,7 +68,7 @@ pub fn direction(route: Route, place: Place, due: Direction) -> Text {
   claim if due.is_in(route) { says(result, route, place, due) }
 
   var sentences = List<Text>()
-  if due.bearings is some(span) { sentences.push(bearings(route, span)) }
+  if due.bearings is some(span) { sentences.push(bearings(route, span, place.along)) }
   if due.turns is some(span) {
     legs = route.legs[span.from..span.to]
     site = landmarks.choose(route.sites, route.junctions, legs[0].start, place.point)
@@ -72,9 +78,16 @@ pub fn direction(route: Route, place: Place, due: Direction) -> Text {
   sentences.join(" ")
 }
 
-pub fn bearings(route: Route, span: Span) -> Text {
-  headings = route.legs[span.from..span.to].map(leg => "{leg.heading.word}{street("on", leg)}")
-  "Head {headings.join(", then ")}."
+// Describes legs by the compass, for a walker who is `along` the route.
+pub fn bearings(route: Route, span: Span, along: Meters) -> Text {
+  var headings = List<Text>()
+  for leg in span.from..span.to {
+    heading = route.heading(leg, along) else continue
+    headings.push("{heading.word}{street("on", route.legs[leg])}")
+  }
+
+  // The walker's own leg can only have no length if it's the last.
+  if headings.is_empty() { "You're almost there." } else { "Head {headings.join(", then ")}." }
 }
 
 fn turns(legs: [Leg], place: Place, site: Site?, is_reminder: Bool) -> Text {

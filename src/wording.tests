@@ -31,3 +31,8 @@ test "each compass point is spoken by its own name" {
   heading = each(Compass.all)
   expect heading.word == heading.name
 }
+
+test "a route of no length has no bearings to give" {
+  route = Route.new([via(0, 0), via(0, 0)], "")
+  expect bearings(route, Span { from: 0, to: 1 }, 0) == "You're almost there."
+}
