@@ -192,6 +192,11 @@ test "the arrival waits for the last turn's reminder" {
     == ["3,200: Head north, then east.", "3,200: You have arrived."]
 }
 
+test "a route that's over at its first fix doesn't open afterward" {
+  var stroll = Stroll(Route.new([via(0, 0, "Quay"), via(0, 14)], "the castle"))
+  expect stroll.wait(20) == ["0,0: You have arrived at the castle."]
+}
+
 test "a vague fix brings a direction forward" {
   var stroll = Stroll(zigzag())
   stroll.accuracy = 30
