@@ -109,6 +109,11 @@ export fn Prompter.update(edit self, fix: Fix) -> Update fails BadFix {
   claim if old @has_arrived { @has_arrived }
   claim if @has_arrived and not old @has_arrived { @is_at_destination(fix) }
 
+  // After that there are only stories.
+  claim if succeeds and old @has_arrived {
+    not result.needs_route and not (result.phrase is some(phrase) and phrase.topic is not :story)
+  }
+
   // After a good fix, the next is acted on too, if it's in step with that one and beside the route.
   claim if succeeds and result.standing is :on_route {
     @filter.has_taken(fix) and @filter.is_steady()
