@@ -86,7 +86,7 @@ The proofs are about fixes, since the library never sees where the walker really
   - If it's at least 6 m plus twice that accuracy away, it doesn't count toward a departure either. If it's also that far from the next fix, by that one's accuracy and within a second, then which later fixes are believed and acted on is just as if the stray had never come.
   - That a whole walk then sounds the same, with each reminder, the arrival and no later request, is only tested. So are nearer strays, those at the start, after a gap or off the route, and that a stray begins no story.
 - **Departures.** Until the walker has arrived, a route is asked for if three or more fixes in a row, over 30 s, are beyond their leeway from all of the route. Each has to be a new position, within 10 s of the fix before, and no farther from it than a jog, 2 m and twice the sharper accuracy. That it usually takes only 10 s, and that going back along the route counts too, are only tested.
-- **The arrival.** It's spoken once for a route, and only when the walker has been put past every turn, and the fix is within its leeway of a spot in the route's last 15 m. That it does come is only tested.
+- **The arrival.** It's spoken once for a route, and only when the walker has been put past every turn, and the fix is within its leeway of a spot in the route's last 15 m. Only stories follow it, until a new route is given. That it does come is only tested.
 - **Stories.** A story never interrupts. It's spoken in whole sentences, and only moves on, by one, when the sentence that's playing is reported finished. So it can only resume at the start of the interrupted sentence, even on a new route. That a preview cuts in as a reminder does, and that the story does resume, is only tested.
 - **Landmarks.** One that's spoken is one of the server's, within 20 m of the direction's first turn, and within its visible range of the fix. No other turn or marked junction is within 40 m of it, or of a namesake within 150 m of the corner. If a visible one qualifies when the turn is announced, one is spoken. Judging whether its front is in view is only tested.
 - **A refused fix** changes nothing.

@@ -170,6 +170,7 @@ export fn Prompter.update(edit self, fix: Fix) -> Update fails BadFix {
     :on_route(place) => @guide(place)
     :departed if not had_left => @report_departure()
     :departed => none
+    :unsure if @has_arrived => none
     :unsure => @open_route(reading)
   }
 
