@@ -91,6 +91,12 @@ test "a wrong turn asks for a route, and the new route is followed" {
   expect stroll.go(0, 280) == ["0,271: Head north. In 50 meters, turn right."]
 }
 
+test "a walker who stands waiting for a new route has it asked for again" {
+  var stroll = Stroll(zigzag())
+  _ = stroll.go(0, 236)
+  expect stroll.wait(90) == [] and stroll.requests == 4
+}
+
 test "a turn that was passed without a signal isn't announced" {
   var stroll = Stroll(zigzag())
   _ = stroll.go(0, 120)
