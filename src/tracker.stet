@@ -136,10 +136,10 @@ pub fn Tracker.track(edit self, route: Route, reading: Reading) -> Sighting {
   }
 
   // A departure is never more than 30 seconds from its deadline, and each new position that's clear
-  // of the route counts toward it.
+  // of the route counts toward it. So does any such position, once the walker has left.
   claim if @deadline() is some(ends) { ends <= reading.time + 30s or old @deadline() == ends }
   claim if is_clear(route, reading.point, reading.accuracy)
-      and (old self).is_new_position(reading.point) {
+      and (old @has_left or (old self).is_new_position(reading.point)) {
     result is :departed
       or (result is :unsure and @has_counted(old self, reading.point, reading.time))
   }
