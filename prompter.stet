@@ -19,7 +19,7 @@ pub type Standing = on_route | unsure | off_route | arrived
 pub data Update {
   standing: Standing,
   // If true, find a route from the walker's position, and pass it to `follow`. It's true again
-  // every 30 seconds for as long as they wander without one.
+  // every 30 seconds for as long as they're without one.
   needs_route: Bool,
   phrase: Phrase?,
 }

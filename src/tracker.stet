@@ -227,7 +227,11 @@ fn Tracker.has_walked_to(self, reading: Reading) -> Bool {
 }
 
 fn Tracker.note_off_route(edit self, reading: Reading) -> Sighting {
-  streak = (@off_route else @new_streak(reading)).extended(reading)
+  begun = @off_route else @new_streak(reading)
+
+  // A walker who has left may well stand still to wait for their route, so a repeat counts too.
+  latest: Point? = if @has_left { none } else { begun.latest }
+  streak = Streak { ..begun, latest }.extended(reading)
   @off_route = streak
   if not streak.is_convincing(reading.time) { return :unsure }
 
