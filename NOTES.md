@@ -30,7 +30,7 @@ SPEC.md is a short brief, so these were decided here.
 
 **Departures**
 - A fix is off the route if it's more than 15 m plus twice its accuracy to the side, or back along it.
-- A new route takes three such positions in a row, over 10 s, or over 30 s if the fix jumped there or was never on the route. A position that's repeated counts once, and isn't a place that the walker can be said to go back from.
+- A new route takes three such positions in a row, over 10 s, or over 30 s if the fix jumped there or was never on the route. A position that's repeated counts once, and the walker can't be said to go back from it until another bears it out.
 - The walker is told once. The request is repeated every 30 s, even if they stand still, until they get a route or come back.
 - Skipping up to about 100 m of the route is a shortcut, and needs no new route.
 

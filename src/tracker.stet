@@ -49,6 +49,7 @@ pub type Tracker {
   // departure, so a position can't raise it just by being repeated.
   sure_progress: Int = 0,
   last_on_route: Reading? = none,
+  last_along: Meters = 0,
   // Where the walker was seen after a silence, until they're placed on the route again.
   reappearance: Reading? = none,
   off_route: Streak? = none,
@@ -171,10 +172,8 @@ pub fn Tracker.track(edit self, route: Route, reading: Reading) -> Sighting {
   @reappearance = none
   @has_left = false
   if approach.along > @progress { (@progress, @advanced) = (approach.along, reading.time) }
-  if not reading.is_repeat {
-    @sure_progress = max(@sure_progress, approach.along - reading.accuracy)
-  }
-
+  @sure_progress = max(@sure_progress, @confirmed(reading, approach.along) - reading.accuracy)
+  @last_along = approach.along
   gap = @time_unseen(reading)
   @last_on_route = reading
   farthest = possible.last_where(each => each.offset <= reading.accuracy) else approach
@@ -186,6 +185,14 @@ pub fn Tracker.track(edit self, route: Route, reading: Reading) -> Sighting {
     accuracy: reading.accuracy,
     gap,
   })
+}
+
+// Returns how far the walker is shown to have got by a reading that's `along` the route. A repeated
+// position may be a stray, so it only goes as far as the different one before it.
+fn Tracker.confirmed(self, reading: Reading, along: Meters) -> Meters {
+  if not reading.is_repeat { return along }
+  is_new = @last_on_route is some(last) and last.point.exact_distance(reading.point) > 0.0
+  if is_new { min(along, @last_along) } else { 0 }
 }
 
 // Returns how far along the route the walker could have got, without a shortcut.

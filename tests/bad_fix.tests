@@ -180,6 +180,11 @@ test "a stray position that the device repeats gets no new route" {
   expect replay(by_gate_walk(200), walk(200, 98) + stuck + standing(stop + 9, 98)).requests == []
 }
 
+test "going back is still a departure if every position is repeated for 5 seconds" {
+  fixes = List.filled_by(180, second => fix(second, 0, 140 - (second / 5 * 7 - 140).abs()))
+  expect replay(by_gate_walk(200), fixes).requests is [first, ..] and 100 < first <= 135
+}
+
 fn misdate(take fixes: List<Fix>, second: Int, error_ms: Int) -> List<Fix> {
   fixes[second].time_ms += error_ms
   fixes
