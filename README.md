@@ -53,6 +53,7 @@ The server's part:
 - **Speak each phrase at once,** in place of whatever is playing. Never queue one.
 - **Call `finished(id)` when a phrase has been spoken to its end,** or to skip one that can't be spoken. Stories wait for that.
 - **Mark every junction** that the route goes straight through. A landmark can't be checked against a street that the library doesn't know of.
+- **Give landmarks that look alike the same name,** since that's all that the library compares.
 
 Bad input throws `Refused`, and changes nothing. Text has to be UTF-8, or the constructor throws `Stopped`. [NOTES.md](NOTES.md) has the distances and times that the library goes by.
 
@@ -60,17 +61,19 @@ Bad input throws `Refused`, and changes nothing. Text has to be UTF-8, or the co
 
 A fix that's out of step with the recent ones, or suddenly much vaguer, isn't acted on. If the next fix is back in step, the walk goes on as if that one had never come, so whatever was due is said a second late. At most, one near a route's start gives its opening bearings. The limits are:
 
-- **Two bad fixes in a row that agree are acted on,** since that's also how a real jump looks, or a device that turns vague. They can still cost a reminder or bring the arrival early.
+- **Two bad fixes in a row that agree are acted on,** since that's also how a real jump looks, or a device that turns vague. They can still cost a reminder or bring the arrival early. That includes one position sent twice, so a cached one can announce a passed turn. A device that's stuck for over two minutes while the walker goes on can get them a new route.
 - **A fix with the wrong date costs the next one too.** If it's up to 10 s late, it silences the ones that it overtakes. So does one that's up to a minute late and in the wrong place, since that's just how a backlog looks.
 - **An error that a jog could explain isn't noticed.** That's under 6 m from the fix a second before, counting lost accuracy as distance, and 3 m more for each further second between them, up to 12 m unless the device keeps reporting less often than every 3 s. A device that has lately been jumping about gets up to its accuracy more.
 - **A bad fix still costs what a lost one does.** On a short street, that second can leave no room for both a preview and a reminder, and then there's only the reminder, 10 m sooner. On a device that jumps about, the next fix to set off a direction may be several seconds later. If that's too late for the reminder, the turn is given as compass bearings.
 - **A small stray off the route still counts toward a departure,** if it's within twice the accuracy and about 5 m of a recent fix. That way a real departure isn't put off. It takes two more positions off the route, and 10 s in which no fix on the route is acted on.
 
-## Seldom fixes and tight streets
+## Seldom fixes, tight streets and long rests
 
 Devices are tested with a fix every 1, 2 or 3 s, anywhere within its stated accuracy. In 20,000 drawn walks with a fix every 3 s, accurate to between 4 and 15 m, no turn was reached unheard, and one lost its reminder. The limits are:
 
 - **Streets that are closer together than the accuracy can be mistaken for each other.** A distance may then be measured from the wrong one. Very rarely, in about 1 drawn walk in 10,000 or fewer, a turn goes unheard, the arrival never comes, or a route is asked for needlessly. A long search with `stet test --for` may find such a walk.
+- **That's far more common if the route goes out and back along one street, or the walker keeps to a sidewalk.** On simulated tours with three such spurs, a passed turn was announced in about 3 walks in 1,000. With the walker also up to 10 m off the line and cutting corners, it was 14, and a turn went unheard in 37. Off the line and with no spurs, up to 12 in 1,000 never arrived, where the last street was very short.
+- **A long rest can bring a needless new route,** if the device is beyond its stated accuracy a third of the time, as many are. On simulated tours with several rests of up to 10 minutes, that was 3 walks in 1,000 at an accuracy of 5 m, 1 in 8 at 10 m, and half at 20 m.
 - **A fix every 5 s or more is too seldom.** A turn was reached unheard in about 1 walk in 500 at 5 s, and 1 in 14 at 10 s, mostly a first turn close to the start. At 10 s a stray of 30 m can't be told from a jog, so a single one can bring a passed turn or a new route. A device that slows down that much may get no directions until it has done so for five fixes.
 
 ## What's proved
@@ -78,17 +81,17 @@ Devices are tested with a fix every 1, 2 or 3 s, anywhere within its stated accu
 The proofs are about fixes, since the library never sees where the walker really is. They take the measuring of distances on trust, and that's only tested. A fix's accuracy is rounded up to whole meters, and its *leeway* is 15 m plus twice that.
 
 - **Passed turns.** A turn is only announced if it's beyond the farthest place that the walker has been put on this route, by more than the fix's accuracy. Putting a fix at the right place on the route is only tested.
-- **The words.** A direction is compass bearings, or the next one to three turns in order, or both. Each turn has the side and street of its own waypoint, and `turn_at` is the first of them. The words for each kind of turn, for distances and for bearings are only tested.
+- **The words.** A direction is compass bearings, or the next one to three turns in order, or both. Each turn has the side and street of its own waypoint, and `turn_at` is the first of them. Which streets the bearings are for, and the words for each kind of turn, for distances and for bearings, are only tested.
 - **Reminders.** Say that a fix takes the walker farther along the street before a turn, to within 15 m plus its accuracy of it, while nothing but a story is playing. Then a phrase has told them of that turn, at that fix or before. That it came from close by, that such a fix comes before they really reach the turn, and previews, are only tested.
 - **Good fixes.** After a fix that left the standing `on_route`, the next is acted on if it comes within 10 s, is no vaguer, and is within 2 m and a jog of up to 3 s. The route also has to pass near it, and nowhere near it that would be a shortcut. Finding those passes is only tested.
 - **Stray positions.** After a fix on the route, a request for a route or a new route, the next two fixes never ask for one, wherever they are. The rest is proved only of a stray that comes within a second after a good fix, which is one that left the standing `on_route`.
   - If it's at least 6 m plus the good fix's accuracy away, counting any accuracy that it has lost as distance, it brings no direction, arrival or request. Nor does it change where the walker is thought to be, or which turns they've been told.
   - If it's at least 6 m plus twice that accuracy away, it doesn't count toward a departure either. If it's also that far from the next fix, by that one's accuracy and within a second, then which later fixes are believed and acted on is just as if the stray had never come.
   - That a whole walk then sounds the same, with each reminder, the arrival and no later request, is only tested. So are nearer strays, those at the start, after a gap or off the route, and that a stray begins no story.
-- **Departures.** Until the walker has arrived, a route is asked for if three or more fixes in a row, over 30 s, are beyond their leeway from all of the route. Each has to be a new position, within 10 s of the fix before, and no farther from it than a jog, 2 m and twice the sharper accuracy. That it usually takes only 10 s, and that going back along the route counts too, are only tested.
+- **Departures.** Until the walker has arrived, a route is asked for if three or more fixes in a row, over 30 s, are beyond their leeway from all of the route. Each has to be a new position, within 10 s of the fix before, and no farther from it than a jog, 2 m and twice the sharper accuracy. That it usually takes only 10 s, that going back along the route counts too, and that the request is repeated, are only tested.
 - **The arrival.** It's spoken once for a route, and only when the walker has been put past every turn, and the fix is within its leeway of a spot in the route's last 15 m. Only stories follow it, until a new route is given. That it does come is only tested.
 - **Stories.** A story never interrupts. It's spoken in whole sentences, and only moves on, by one, when the sentence that's playing is reported finished. So it can only resume at the start of the interrupted sentence, even on a new route. That a preview cuts in as a reminder does, and that the story does resume, is only tested.
-- **Landmarks.** One that's spoken is one of the server's, within 20 m of the direction's first turn, and within its visible range of the fix. No other turn or marked junction is within 40 m of it, or of a namesake within 150 m of the corner. If a visible one qualifies when the turn is announced, one is spoken. Judging whether its front is in view is only tested.
+- **Landmarks.** One that's spoken is one of the server's, within 20 m of the direction's first turn, and within its visible range of the fix. No other turn or marked junction is within 40 m of it, or of a namesake within 150 m of the corner. The same corner doesn't count as another, even if the route loops through it first. If a visible one qualifies when the turn is announced, one is spoken. Judging whether its front is in view is only tested.
 - **A refused fix** changes nothing.
 
 The claims about good fixes and departures hold for dates within 8,000 years of 1970.
@@ -98,6 +101,7 @@ The claims about good fixes and departures hold for dates within 8,000 years of 
 Everything else, including merging, the timing of stories and the C++ wrapper. A device that stays wrong by more than its stated accuracy can still mislead the library, and it hasn't been tried on recordings of real walks.
 
 - [tests/walks.tests](tests/walks.tests) judges drawn tours by where a simulated walker really is: left against right, landmarks, reminders, the arrival, a missed turn and the route that follows it. Its devices drift, jump about, stray, lose their signal or report seldom. The tours only have right angles.
-- [tests/spoiled_walks.tests](tests/spoiled_walks.tests) compares walks with and without their bad fixes.
+- [tests/spoiled_walks.tests](tests/spoiled_walks.tests) compares walks with and without their bad fixes, and draws strays after gaps, stuck positions and wrong dates.
+- [tests/winding.tests](tests/winding.tests) judges bearings on streets that bend, and [tests/round_tours.tests](tests/round_tours.tests) has tours that end where they begin.
 
 Indexes, sums and the order of a route's turns are checked at run time. If one failed, that walker's `Prompter` would throw `Stopped`, and the server would carry on. A 100 km route with 100,000 waypoints and as many fixes takes under a second.
