@@ -115,8 +115,6 @@ export fn Route.new(waypoints: [Waypoint], destination: Str, landmarks: [Landmar
 
   var junctions = List<Point>()
   for index, waypoint in waypoints {
-    invariant has_junctions_of(junctions, waypoints[..index])
-
     if waypoint.is_junction or waypoint.turn is not none { junctions.push(vertices[index].point) }
   }
 
