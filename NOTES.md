@@ -3,14 +3,10 @@
 ## Open questions
 These are for the owner. In each, a rule below can fail today, and README.md says how often.
 - **May a walker who turns back wait about 10 s longer for a new route?** A fix that wanders during a long rest is often taken for going back. Measuring from where the fixes have stayed for 20 s, and not from the farthest one, was tried, and stops about nine in ten of those. It isn't built, since a real departure was to be noticed no later than it is.
-- **Do tours go out and back along one street?** If the way out is under about three times the accuracy, the library can lose track of which way the walker is going. Mending that means following several guesses at once, which is a new tracker.
 - **Should the walker arrive near the door, even if no fix has put them past the last turn?** They don't today, so a last street of about 10 m can leave them with no arrival. The alternative can end a tour just before its last turn.
-- **Can the server drop positions that a device has cached or is stuck on?** The library can't tell those from a walker who stands still. It could wait for a position to change, but then someone who stands at the start would get no directions.
 - **Are "the fountain" and "the stone fountain" the same name?** Not today, so one may be named while the other stands at an earlier junction. The alternative is for the server to give each landmark a kind.
 
 SPEC.md is a short brief, so these were decided here.
-- **What if a fix is too vague to say whether a turn is passed?** The turn isn't announced. If the walker hasn't heard of it yet, or only in a preview, they get compass bearings, which are true on either side of the corner.
-- **How seldom may a device report?** Every 3 s at the least, for the rules below to hold. README.md says what's lost beyond that, and where streets are closer together than the fix's accuracy.
 - **Which turns could be confused with a landmark?** Any other turn or junction of the route that's near it, on either side of the street, or near another landmark of the same name. So the server has to mark the junctions that the route goes straight through.
 - **Who splits a story into sentences?** The server, since a guess goes wrong at "St. Anne" and "c. 1400".
 - **How does the library know what was heard?** The server reports each phrase that it has spoken to the end.
@@ -44,6 +40,7 @@ SPEC.md is a short brief, so these were decided here.
 **Directions**
 - They're in English, with meters.
 - A turn gets a preview at 60 m and a reminder at 15 m, each plus the fix's accuracy. If the first chance to speak is within 10 m of the reminder, there's only the reminder.
+- A turn isn't announced if the fix is too vague to say whether it's passed. If the walker hasn't heard of it yet, or only in a preview, they get compass bearings, which are true on either side of the corner.
 - If no fix came in time for the reminder, the turn is given as bearings while the fix is within its accuracy of the corner, on either side. The arrival waits for that.
 - Turns within 15 m plus the accuracy of each other are merged, three at a time.
 - A route opens with compass bearings, and so does a street that the walker reached without hearing of it. They begin with the route's first street if the fix is within 10 m plus its accuracy of the start.

@@ -50,9 +50,11 @@ int main() {
 The server's part:
 - **Keep a `Prompter` for each walker,** and use it from one thread at a time. Threads may share a `Route`.
 - **Send a fix about once a second,** even while the walker stands still. Only a fix brings a direction.
+- **Drop positions that a device has cached or is stuck on.** The library can't tell those from a walker who stands still.
 - **Speak each phrase at once,** in place of whatever is playing. Never queue one.
 - **Call `finished(id)` when a phrase has been spoken to its end,** or to skip one that can't be spoken. Stories wait for that.
 - **Mark every junction** that the route goes straight through. A landmark can't be checked against a street that the library doesn't know of.
+- **Leave a spur out of the route** if it goes out and back along one street, and is under three times the usual accuracy long. The library can lose track of which way the walker is going there.
 - **Give landmarks that look alike the same name,** since that's all that the library compares.
 
 Bad input throws `Refused`, and changes nothing. Text has to be UTF-8, or the constructor throws `Stopped`. [NOTES.md](NOTES.md) has the distances and times that the library goes by.
