@@ -180,6 +180,12 @@ test "a stray position that the device repeats gets no new route" {
   expect replay(by_gate_walk(200), walk(200, 98) + stuck + standing(stop + 9, 98)).requests == []
 }
 
+test "a stray from a device that reports every 10 seconds gets no new route" {
+  walking = List.filled_by(8, step => fix(10 * step, 0, 14 * step))
+  stopped = List.filled_by(18, step => fix(90 + 10 * step, 2 - step % 2 * 2, 98))
+  expect replay(by_gate_walk(200), walking + [fix(80, 0, 128)] + stopped).requests == []
+}
+
 test "going back is still a departure if every position is repeated for 5 seconds" {
   fixes = List.filled_by(180, second => fix(second, 0, 140 - (second / 5 * 7 - 140).abs()))
   expect replay(by_gate_walk(200), fixes).requests is [first, ..] and 100 < first <= 135
