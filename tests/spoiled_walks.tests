@@ -169,6 +169,28 @@ test "one stray position gets no new route, wherever it is and however long it's
   expect replay(tour.route, whole[..stop] + rest).requests == []
 }
 
+test "one stray position gets no new route, however seldom the device reports" (seed: u32) {
+  var rng = random.new(seed)
+  tour = Tour(edit rng)
+  device = Device { accuracy: F64(rng.between(3, 20)), noise: :exact }
+  whole = record(tour, turn_count + 1, device, edit rng)
+  on_the_way = whole[..count_on_the_way(tour, whole)]
+  period = rng.between(1, 4 << rng.below(6))
+  sent = on_the_way.filter(fix => fix.time_ms / 1000 % period == 0)
+
+  // The stray is near a place that they could have jogged to. They may stand a while, and go on.
+  stop = rng.below(sent.size)
+  near = (stop * period + rng.between(-period, 3 * period)).clamp(0, whole.size - 1)
+  stray = misplace(whole[near], rng.below(20), edit rng)
+  rest = List.filled_by(rng.below(20), _ => {
+    Fix { ..misplace(sent[stop], 2, edit rng), accuracy: whole[0].accuracy }
+  })
+
+  var fixes = sent[..=stop] + [stray] + rest + sent[stop..]
+  for index in 0..fixes.size { fixes[index].time_ms = index * period * 1000 }
+  expect replay(tour.route, fixes).requests == []
+}
+
 test "two seconds after a fix with the wrong date, the rest are acted on at their true times" (
   seed: u32,
 ) {
