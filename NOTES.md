@@ -13,7 +13,7 @@ SPEC.md is a short brief, so these were decided here.
 
 ## Rules that must always hold
 1. I'm never told to take a turn that I've already passed.
-2. One stray position never gets me a new route, at once or later.
+2. One stray position never gets me a new route, at once or later, however seldom my device reports.
 3. If I really leave the route, a new one is asked for.
 4. While my device has a signal, I hear of each turn before I reach it, even if a story is playing.
 5. An interrupted story goes on from the start of the interrupted sentence, and I miss none of it.
@@ -33,7 +33,8 @@ SPEC.md is a short brief, so these were decided here.
 
 **Departures**
 - A fix is off the route if it's more than 15 m plus twice its accuracy to the side, or back along it.
-- A new route takes three such positions in a row, over 10 s, or over 30 s if the fix jumped there or was never on the route. A position that's repeated counts once, and the walker can't be said to go back from it until another bears it out.
+- A new route takes three such positions in a row, over 10 s, or over 30 s if the fix jumped there or was never on the route. A position that's repeated counts once.
+- A walker can't be said to have gone back from a place that only one position has shown. Another has to be under 6 m from it, or farther along the route.
 - The walker is told once. The request is repeated every 30 s, even if they stand still, until they get a route or come back.
 - Skipping up to about 100 m of the route is a shortcut, and needs no new route.
 

@@ -76,7 +76,7 @@ Devices are tested with a fix every 1, 2 or 3 s, anywhere within its stated accu
 - **Streets that are closer together than the accuracy can be mistaken for each other.** A distance may then be measured from the wrong one. Very rarely, in about 1 drawn walk in 10,000 or fewer, a turn goes unheard, the arrival never comes, or a route is asked for needlessly. A long search with `stet test --for` may find such a walk.
 - **That's far more common if the route goes out and back along one street, or the walker keeps to a sidewalk.** On simulated tours with three such spurs, a passed turn was announced in about 3 walks in 1,000. With the walker also up to 10 m off the line and cutting corners, it was 14, and a turn went unheard in 37. Off the line and with no spurs, up to 12 in 1,000 never arrived, where the last street was very short.
 - **A long rest can bring a needless new route,** if the device is beyond its stated accuracy a third of the time, as many are. On simulated tours with several rests of up to 10 minutes, that was 3 walks in 1,000 at an accuracy of 5 m, 1 in 8 at 10 m, and half at 20 m.
-- **A fix every 5 s or more is too seldom.** A turn was reached unheard in about 1 walk in 500 at 5 s, and 1 in 14 at 10 s, mostly a first turn close to the start. At 10 s a stray of 30 m can't be told from a jog, so a single one can bring a passed turn or a new route. A device that slows down that much may get no directions until it has done so for five fixes.
+- **A fix every 5 s or more is too seldom.** A turn was reached unheard in about 1 walk in 500 at 5 s, and 1 in 14 at 10 s, mostly a first turn close to the start. At 10 s a stray of 30 m can't be told from a jog, so a single one can bring a passed turn, though not a new route. A device that slows down that much may get no directions until it has done so for five fixes.
 
 ## What's proved
 
@@ -103,7 +103,7 @@ The claims about good fixes and departures hold for dates within 8,000 years of 
 Everything else, including merging, the timing of stories and the C++ wrapper. A device that stays wrong by more than its stated accuracy can still mislead the library, and it hasn't been tried on recordings of real walks.
 
 - [tests/walks.tests](tests/walks.tests) judges drawn tours by where a simulated walker really is: left against right, landmarks, reminders, the arrival, a missed turn and the route that follows it. Its devices drift, jump about, stray, lose their signal or report seldom. The tours only have right angles.
-- [tests/spoiled_walks.tests](tests/spoiled_walks.tests) compares walks with and without their bad fixes, and draws strays after gaps, stuck positions and wrong dates.
+- [tests/spoiled_walks.tests](tests/spoiled_walks.tests) compares walks with and without their bad fixes, and draws strays after gaps and from devices that report up to two minutes apart, stuck positions and wrong dates.
 - [tests/winding.tests](tests/winding.tests) judges bearings on streets that bend, and [tests/round_tours.tests](tests/round_tours.tests) has tours that end where they begin.
 
 Indexes, sums and the order of a route's turns are checked at run time. If one failed, that walker's `Prompter` would throw `Stopped`, and the server would carry on. A 100 km route with 100,000 waypoints and as many fixes takes under a second.

@@ -58,8 +58,9 @@ pub data Reading {
   // Whether it's out of step with the fixes before it. It may be true, but it can't be taken back
   // once it has moved the walker or been spoken, so that's left to the next one.
   is_jump: Bool = false,
-  // Whether it's only borne out by the very same position. A device that's stuck repeats a stray.
-  is_repeat: Bool = false,
+  // Whether no other position is close to it. If fixes are far apart, a stray looks like a jog, and
+  // a device that's stuck repeats one.
+  is_lone: Bool = false,
 }
 
 // A jog, in meters a second.
@@ -70,6 +71,9 @@ const spare_meters = 5
 
 // Even a good device's fixes wobble by this many meters from one to the next.
 const wobble = 2
+
+// Two fixes show the same place if they're under this many meters apart.
+const same_place = 6.0
 
 // A longer gap between fixes is a silence, unless the device keeps reporting that seldom.
 pub const longest_gap = 10s
@@ -186,8 +190,8 @@ pub fn FixFilter.believe(edit self, fix: Fix) -> Reading? fails BadFix {
   @believed = reading
   @is_previous_steady = @is_in_step(witness, reading)
   if @is_previous_steady { @steady = reading }
-  is_repeat = witness.point.exact_distance(point) == 0.0
-  Reading { ..reading, is_jump: not @is_previous_steady, is_repeat }
+  is_lone = not (0.0 < witness.point.exact_distance(point) < same_place)
+  Reading { ..reading, is_jump: not @is_previous_steady, is_lone }
 }
 
 // Returns the recent fix that best bears out a reading, if any does. The last believed fix counts

@@ -46,7 +46,7 @@ pub type Tracker {
   // Whether the walker has departed, and not come back.
   pub readonly has_left: Bool = false,
   // How far the walker has got even if every reading erred forward. Falling well behind it is a
-  // departure, so a position can't raise it just by being repeated.
+  // departure, so it takes two different positions to raise it.
   sure_progress: Int = 0,
   last_on_route: Reading? = none,
   last_along: Meters = 0,
@@ -172,7 +172,7 @@ pub fn Tracker.track(edit self, route: Route, reading: Reading) -> Sighting {
   @reappearance = none
   @has_left = false
   if approach.along > @progress { (@progress, @advanced) = (approach.along, reading.time) }
-  @sure_progress = max(@sure_progress, @confirmed(reading, approach.along) - reading.accuracy)
+  @sure_progress = max(@sure_progress, @confirmed(reading, approach.along))
   @last_along = approach.along
   gap = @time_unseen(reading)
   @last_on_route = reading
@@ -187,12 +187,15 @@ pub fn Tracker.track(edit self, route: Route, reading: Reading) -> Sighting {
   })
 }
 
-// Returns how far the walker is shown to have got by a reading that's `along` the route. A repeated
+// Returns how far the walker is shown to have got by a reading that's `along` the route. A lone
 // position may be a stray, so it only goes as far as the different one before it.
-fn Tracker.confirmed(self, reading: Reading, along: Meters) -> Meters {
-  if not reading.is_repeat { return along }
-  is_new = @last_on_route is some(last) and last.point.exact_distance(reading.point) > 0.0
-  if is_new { min(along, @last_along) } else { 0 }
+fn Tracker.confirmed(self, reading: Reading, along: Meters) -> Int {
+  sure = along - reading.accuracy
+  if not reading.is_lone { return sure }
+
+  last = @last_on_route else return 0
+  is_new = last.point.exact_distance(reading.point) > 0.0
+  if is_new { min(sure, @last_along - last.accuracy) } else { 0 }
 }
 
 // Returns how far along the route the walker could have got, without a shortcut.
