@@ -186,6 +186,12 @@ test "a stray from a device that reports every 10 seconds gets no new route" {
   expect replay(by_gate_walk(200), walking + [fix(80, 0, 128)] + stopped).requests == []
 }
 
+test "a stray at the outset gets no new route, with a fix every 40 seconds" {
+  var fixes = walk(200, 600).filter(each => each.time_ms % 40_000 == 0)
+  fixes[1] = fix(40, 500, 0)
+  expect replay(by_gate_walk(200), fixes).requests == []
+}
+
 test "going back is still a departure if every position is repeated for 5 seconds" {
   fixes = List.filled_by(180, second => fix(second, 0, 140 - (second / 5 * 7 - 140).abs()))
   expect replay(by_gate_walk(200), fixes).requests is [first, ..] and 100 < first <= 135
