@@ -36,7 +36,7 @@ SPEC.md is a short brief, so these were decided here.
 - A new route takes three such positions in a row, over 10 s, or over 30 s if the fix jumped there or was never on the route. A position that's repeated counts once.
 - A walker can't be said to have gone back from a place that only one position has shown. Another has to be under 6 m from it, or farther along the route.
 - The walker is told once. The request is repeated every 30 s, even if they stand still, until they get a route or come back.
-- Skipping up to about 100 m of the route is a shortcut, and needs no new route.
+- Skipping up to about 100 m of the route is a shortcut, and needs no new route. A walker is first looked for in its first 100 m, or as far as they could jog in three of their device's periods.
 
 **Directions**
 - They're in English, with meters.

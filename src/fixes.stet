@@ -61,6 +61,8 @@ pub data Reading {
   // Whether no other position is close to it. If fixes are far apart, a stray looks like a jog, and
   // a device that's stuck repeats one.
   is_lone: Bool = false,
+  // How many meters a walker could jog from one of this device's fixes to the next.
+  usual_jog: Int = 0,
 }
 
 // A jog, in meters a second.
@@ -191,7 +193,8 @@ pub fn FixFilter.believe(edit self, fix: Fix) -> Reading? fails BadFix {
   @is_previous_steady = @is_in_step(witness, reading)
   if @is_previous_steady { @steady = reading }
   is_lone = not (0.0 < witness.point.exact_distance(point) < same_place)
-  Reading { ..reading, is_jump: not @is_previous_steady, is_lone }
+  usual_jog = meters_jogged(@cadence.period() else 0s)
+  Reading { ..reading, is_jump: not @is_previous_steady, is_lone, usual_jog }
 }
 
 // Returns the recent fix that best bears out a reading, if any does. The last believed fix counts

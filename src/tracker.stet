@@ -28,6 +28,10 @@ const street_width = 15
 // setting out the wrong way around a loop would count as finishing it.
 const longest_shortcut = 100
 
+// A stray costs its own fix and the next, so a walker's first place on a route can be this many of
+// their device's periods in coming.
+const periods_to_place = 3
+
 // It takes this many different positions in a row to show that the walker isn't where we expected.
 const positions_needed = 3
 
@@ -200,14 +204,16 @@ fn Tracker.confirmed(self, reading: Reading, along: Meters) -> Int {
 
 // Returns how far along the route the walker could have got, without a shortcut.
 fn Tracker.reach(self, route: Route, reading: Reading) -> Int {
-  last = @last_on_route else return @progress + longest_shortcut
+  meters = match @last_on_route {
+    some(last) => last.reach(reading)
+    none => max(longest_shortcut, periods_to_place * reading.usual_jog)
+  }
 
   // Someone who was lost at the start and turns up near it has been indoors. They may have had the
   // time to go all around a tour that ends there, but to guess so would end it.
-  has_stayed = reading.time - last.time > longest_gap
+  has_stayed = (@last_on_route is none or @time_unseen(reading) > longest_gap)
     and @sure_progress <= street_width
     and route.legs[0].start.distance(reading.point) <= longest_shortcut
-  meters = last.reach(reading)
   if not has_stayed { return @progress + meters }
 
   // Even a shortcut from there leaves them in the first half, unless the route is very short.
