@@ -1,7 +1,11 @@
 // Walkers who rest while their fix wanders, and those who really leave.
 
+import random
 import ./replay { replay }
+import ./tours { Spot }
 import ./tracks { Track, to_the_castle }
+import /src/fixes { Fix }
+import /src/town
 
 // Where the fixes go for someone who sits down 100 meters up High Street.
 fn drifting_rest() -> Track {
@@ -23,4 +27,85 @@ fn north_at_request(track: Track) -> F64 {
 test "turning back gets a new route, and so does missing the turn" {
   expect 58.0 <= north_at_request(Track {}.to(0, 120).to(0, 0)) < 95.0
   expect 225.0 < north_at_request(Track {}.to(0, 300)) <= 242.0
+}
+
+// Returns the fixes of a device that's beyond its stated accuracy a third of the time. Its error
+// takes about `memory` seconds to change.
+fn overconfident(track: Track, accuracy: Int, memory: Int, edit rng: random.Rng) -> List<Fix> {
+  spread = F64(accuracy) / (2.0 * 3.0.ln()).sqrt()
+  kept = (-1.0 / F64(memory)).exp()
+  step = spread * (1.0 - kept * kept).sqrt()
+  var error = (spread * rng.normal(), spread * rng.normal()), spots = List<Spot>()
+  for (east, north) in track.spots {
+    error = (kept * error.0 + step * rng.normal(), kept * error.1 + step * rng.normal())
+    spots.push((east + error.0, north + error.1))
+  }
+
+  Track { spots }.fixes(accuracy)
+}
+
+// Returns how many of 1,000 rests of ten minutes bring a new route.
+fn needless_routes(accuracy: Int) -> Int {
+  var rng = random.new(1), count = 0
+  for _ in 0..1000 {
+    track = Track {}.to(0, rng.between(80, 200)).rest(600).to(0, 200).to(40, 200)
+    fixes = overconfident(track, accuracy, rng.between(5, 60), edit rng)
+    if not replay(to_the_castle(), fixes).requests.is_empty() { count += 1 }
+  }
+
+  count
+}
+
+// README.md quotes these counts.
+test "long rests hardly ever bring a new route" {
+  set_time_limit(120s)
+  expect [5, 10, 20].map(needless_routes) == [0, 0, 0]
+}
+
+type Accuracy = Int where 3 <= it <= 20
+
+fn pace(edit rng: random.Rng) -> F64 { 0.5 + 1.5 * rng.float() }
+
+// Goes to a spot on High Street, perhaps with a rest there or a little before.
+fn set_out(north: Int, edit rng: random.Rng) -> Track {
+  stop = north - if rng.chance(0.5) { 0 } else { rng.below(50) }
+  rest = if rng.chance(0.5) { 0 } else { rng.below(600) }
+  Track {}.to(0, stop, pace(edit rng)).rest(rest).to(0, north, pace(edit rng))
+}
+
+// Expects the first request to come `seconds` after the walker is beyond their leeway, at most.
+fn expect_request(track: Track, accuracy: Int, seconds: Int, meters_gone: fn(Spot) -> F64) {
+  leeway = F64(15 + 2 * accuracy)
+  left = track.spots.find_last_where(spot => meters_gone(spot) <= leeway) else panic("it sets out")
+  expect replay(to_the_castle(), track.fixes(accuracy)).requests is [first, ..]
+    and left < first <= left + 1 + seconds
+}
+
+test "on exact fixes, going back takes 25 seconds at most, even if the walker then stands" (
+  seed: u32,
+  accuracy: Accuracy,
+) {
+  var rng = random.new(seed)
+  north = rng.between(60, 195)
+  back = 15 + 2 * accuracy + rng.between(10, 100)
+  track = set_out(north, edit rng).to(0, north - back, pace(edit rng)).rest(60)
+  farthest = track.spots.map(spot => spot.1).max_by(each => each) else panic("it sets out")
+  expect_request(track, accuracy, 25, spot => farthest.round() - spot.1.round())
+}
+
+test "on exact fixes, leaving to the side takes 10 seconds, even after a rest" (
+  seed: u32,
+  accuracy: Accuracy,
+) {
+  var rng = random.new(seed)
+  north = rng.between(60, 120)
+  track = set_out(north, edit rng).to(-100, north + rng.between(-90, 90), pace(edit rng))
+  expect_request(track, accuracy, 10, spot => -spot.0.round())
+}
+
+test "going back gets a new route, however the fix wanders" (seed: u32, accuracy: Accuracy) {
+  var rng = random.new(seed)
+  track = set_out(190, edit rng).to(0, 150 - 7 * accuracy, pace(edit rng))
+  fixes = overconfident(track, accuracy, rng.between(5, 60), edit rng)
+  expect not replay(to_the_castle(), fixes).requests.is_empty()
 }
