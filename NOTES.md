@@ -2,7 +2,6 @@
 
 ## Open questions
 These are for the owner. In each, a rule below can fail today, and README.md says how often.
-- **May a walker who turns back wait about 10 s longer for a new route?** A fix that wanders during a long rest is often taken for going back. Measuring from where the fixes have stayed for 20 s, and not from the farthest one, was tried, and stops about nine in ten of those. It isn't built, since a real departure was to be noticed no later than it is.
 - **Should the walker arrive near the door, even if no fix has put them past the last turn?** They don't today, so a last street of about 10 m can leave them with no arrival. The alternative can end a tour just before its last turn.
 - **Are "the fountain" and "the stone fountain" the same name?** Not today, so one may be named while the other stands at an earlier junction. The alternative is for the server to give each landmark a kind.
 
@@ -14,7 +13,7 @@ SPEC.md is a short brief, so these were decided here.
 ## Rules that must always hold
 1. I'm never told to take a turn that I've already passed.
 2. One stray position never gets me a new route, at once or later, however seldom my device reports.
-3. If I really leave the route, a new one is asked for.
+3. If I really leave the route or turn back, a new one is asked for.
 4. While my device has a signal, I hear of each turn before I reach it, even if a story is playing.
 5. An interrupted story goes on from the start of the interrupted sentence, and I miss none of it.
 6. I'm only told to turn at a landmark that I can see, and that can't send me down another street.
@@ -35,6 +34,7 @@ SPEC.md is a short brief, so these were decided here.
 - A fix is off the route if it's more than 15 m plus twice its accuracy to the side, or back along it.
 - A new route takes three such positions in a row, over 10 s, or over 30 s if the fix jumped there or was never on the route. A position that's repeated counts once.
 - A walker can't be said to have gone back from a place that only one position has shown. Another has to be under 6 m from it, or farther along the route.
+- Going back takes 14 s longer while the fix is no more than 15 m plus four times its accuracy back, since it may only be wandering during a rest. The wait starts again whenever the fix comes forward by over 2 m. Three positions that are farther back, or off to the side, end the extra wait. There's none for a fix that's already over 15 m plus its accuracy aside as it falls behind.
 - The walker is told once. The request is repeated every 30 s, even if they stand still, until they get a route or come back.
 - Skipping up to about 100 m of the route is a shortcut, and needs no new route. A walker is first looked for in its first 100 m, or as far as they could jog in three of their device's periods.
 

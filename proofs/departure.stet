@@ -69,7 +69,7 @@ spec fn Prompter.has_waited(self, start: Prompter, fixes: [Fix], sent: Int) -> B
     and -far_ms <= first < fixes[1].time_ms <= time <= far_ms
     and @filter.now == start.filter.now + Duration.from_ms(time - first)
     and identical(@tracker.last_strike(), Point.of(fixes[sent].position))
-    and @tracker.strikes() >= min(sent, 3)
+    and @tracker.far_strikes() >= min(sent, 3)
     and ends <= start.filter.now + Duration.from_ms(fixes[1].time_ms - first) + 30s
-    and (@tracker.strikes() < 3 or @filter.now < ends)
+    and (@tracker.far_strikes() < 3 or @filter.now < ends)
 }

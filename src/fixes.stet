@@ -72,7 +72,7 @@ const top_speed = 3
 const spare_meters = 5
 
 // Even a good device's fixes wobble by this many meters from one to the next.
-const wobble = 2
+pub const wobble = 2
 
 // Two fixes show the same place if they're under this many meters apart.
 const same_place = 6.0

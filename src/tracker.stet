@@ -1,6 +1,6 @@
 // Follows a walker along one route, and tells a real departure from a wandering fix.
 
-import ./fixes { Accuracy, Reading, longest_gap }
+import ./fixes { Accuracy, Reading, longest_gap, wobble }
 import ./geo { Meters, Point }
 import ./pacing { time_per_meter }
 import ./route { Approach, Route }
@@ -40,8 +40,14 @@ const positions_needed = 3
 const patience = 10s
 const long_patience = 30s
 
+// Going back gets this much longer, since a resting walker's fix can drift that way for a while.
+const extra_patience = 14s
+
 // Readings in a row that disagree with the walker's progress.
 type Streak { ends: Duration, positions: Size = 0, latest: Point? = none }
+
+// Readings that have fallen behind the walker's progress, and haven't come forward again.
+type Retreat { streak: Streak, rearmost: Meters }
 
 pub type Tracker {
   pub readonly progress: Meters = 0,
@@ -57,13 +63,17 @@ pub type Tracker {
   // Where the walker was seen after a silence, until they're placed on the route again.
   reappearance: Reading? = none,
   off_route: Streak? = none,
+  retreat: Retreat? = none,
   shortcut: Streak? = none,
 }
 
 pub fn Tracker.new() -> Tracker { Tracker {} }
 
 // How many fixes in a row have counted toward a departure.
-pub spec fn Tracker.strikes(self) -> Int {
+pub spec fn Tracker.strikes(self) -> Int { max(@far_strikes(), @retreat?.streak.positions else 0) }
+
+// How many of them were farther off than a fix wanders.
+pub spec fn Tracker.far_strikes(self) -> Int {
   if @off_route is some(streak) { streak.positions } else { 0 }
 }
 
@@ -100,9 +110,9 @@ pub spec fn Tracker.is_new_position(self, point: Point) -> Bool {
 pub spec fn Tracker.has_counted(self, before: Tracker, point: Point, now: Duration) -> Bool {
   ends = @deadline() else return false
   identical(@last_strike(), some(point))
-    and @strikes() == min(before.strikes() + 1, 3)
+    and @far_strikes() == min(before.far_strikes() + 1, 3)
     and (before.deadline() is none or before.deadline() == ends)
-    and (@strikes() < 3 or now < ends)
+    and (@far_strikes() < 3 or now < ends)
 }
 
 // Whether the walker is being followed, and the route passes near a reading, but nowhere that's
@@ -110,6 +120,7 @@ pub spec fn Tracker.has_counted(self, before: Tracker, point: Point, now: Durati
 pub spec fn Tracker.has_place_for(self, route: Route, reading: Reading) -> Bool {
   last = @last_on_route else return false
   if reading.time - last.time > 10s { return false }
+  if @retreat is some(retreat) and retreat.streak.is_convincing(reading.time) { return false }
 
   reach = @progress + last.reach(reading)
   passes = @nearby(route, reading, reach)
@@ -154,16 +165,16 @@ pub fn Tracker.track(edit self, route: Route, reading: Reading) -> Sighting {
 
   // A jump only counts toward a departure, which takes other fixes too and mustn't be put off.
   if reading.is_jump {
-    return if nearby.is_empty() { @note_off_route(reading) } else { :unsure }
+    return if nearby.is_empty() { @note_astray(route, reading) } else { :unsure }
   }
 
   if reading.follows_silence and @last_on_route is not none { @reappearance = reading }
-  if nearby.is_empty() {
+  if nearby.is_empty() or @keeps_going_back(route, reading) {
     @shortcut = none
-    return @note_off_route(reading)
+    return @note_astray(route, reading)
   }
 
-  @off_route = none
+  (@off_route, @retreat) = (none, none)
   possible = @disambiguate(route, reading, reach, nearby)
   approach = possible.min_by(each => @unlikeliness(each, reading)) else return :unsure
   if approach.along > reach and not @is_catching_up(reading, approach) {
@@ -242,19 +253,83 @@ fn Tracker.has_walked_to(self, reading: Reading) -> Bool {
   @last_on_route is some(last) and last.can_walk_to(reading)
 }
 
-fn Tracker.note_off_route(edit self, reading: Reading) -> Sighting {
-  begun = @off_route else @new_streak(reading)
+// Counts a reading that's off the route, or well behind, toward a departure.
+fn Tracker.note_astray(edit self, route: Route, reading: Reading) -> Sighting {
+  if @spot_behind(route, reading) is some(along) and along >= @wander_limit(reading) {
+    if reading.is_jump { return :unsure }
+    @note_wander(reading, along)
+  } else {
+    @note_off_route(reading)
+  }
 
-  // A walker who has left may well stand still to wait for their route, so a repeat counts too.
-  latest: Point? = if @has_left { none } else { begun.latest }
-  streak = Streak { ..begun, latest }.extended(reading)
-  @off_route = streak
-  if not streak.is_convincing(reading.time) { return :unsure }
+  if edit @retreat is some(retreat) { retreat.streak = retreat.streak.extended(reading) }
+  if not @has_departed(reading.time) { return :unsure }
 
   // If no route comes, this new streak asks again.
   @off_route = Streak { ends: reading.time + long_patience }
+  @retreat = none
   @has_left = true
   :departed
+}
+
+fn Tracker.has_departed(self, now: Duration) -> Bool {
+  (@off_route is some(streak) and streak.is_convincing(now))
+    or (@retreat is some(retreat) and retreat.streak.is_convincing(now - extra_patience))
+}
+
+// Someone who has turned back keeps going or stands, while a wandering fix soon comes forward.
+fn Tracker.note_wander(edit self, reading: Reading, along: Meters) {
+  @off_route = none
+  @retreat = if @retreat is some(retreat) and retreat.goes_on_to(along) {
+    Retreat { ..retreat, rearmost: min(retreat.rearmost, along) }
+  } else {
+    Retreat { streak: @new_streak(reading), rearmost: along }
+  }
+}
+
+fn Retreat.goes_on_to(self, along: Meters) -> Bool { along <= @rearmost + wobble }
+
+fn Tracker.note_off_route(edit self, reading: Reading) {
+  // Any time that they spent going back counts too.
+  ends = @new_streak(reading).ends
+  begun = @off_route else Streak { ends: min(ends, @retreat?.streak.ends else ends) }
+
+  // A walker who has left may well stand still to wait for their route, so a repeat counts too.
+  latest: Point? = if @has_left { none } else { begun.latest }
+  @off_route = Streak { ..begun, latest }.extended(reading)
+}
+
+// In the extra time that they get, someone who's going back may pass a later part of the route.
+// That's no return to it.
+fn Tracker.keeps_going_back(self, route: Route, reading: Reading) -> Bool {
+  @retreat is some(retreat)
+    and retreat.streak.is_convincing(reading.time)
+    and @spot_behind(route, reading) is some(along)
+    and retreat.goes_on_to(along)
+}
+
+// Returns how far along the route a reading is, if it's too far back to place the walker. They have
+// to have been seen going back, or a wrong turn that leads past an earlier street would count.
+fn Tracker.spot_behind(self, route: Route, reading: Reading) -> Meters? {
+  if @has_left or @last_along >= @progress - wobble { return none }
+
+  from = @wander_limit(reading) - street_width
+  passes = route.approaches(reading.point, from, @rear_limit(reading) - 1)
+  nearest = try passes.min_by(each => each.offset)
+
+  // Someone who's about as far aside by the time that they fall behind is on a side street.
+  aside = if @retreat is none { street_width + reading.accuracy } else { tolerance(reading) }
+  if nearest.offset <= aside { nearest.along } else { none }
+}
+
+// A reading that's farther back along the route than this doesn't place the walker on it.
+fn Tracker.rear_limit(self, reading: Reading) -> Int {
+  @sure_progress - reading.accuracy - street_width
+}
+
+// A resting walker's fix may get back to here, since in time it errs far both ways.
+fn Tracker.wander_limit(self, reading: Reading) -> Int {
+  @rear_limit(reading) - 2 * reading.accuracy
 }
 
 fn Tracker.new_streak(self, reading: Reading) -> Streak {
@@ -278,11 +353,8 @@ fn Tracker.nearby(self, route: Route, reading: Reading, reach: Int) -> List<Appr
     spot.offset <= 15 + 2 * reading.accuracy and route.is_measured_from(reading.point, spot)
   }
 
-  route.approaches(
-    reading.point,
-    @sure_progress - reading.accuracy - street_width,
-    reach + longest_shortcut,
-  ).filter(approach => approach.offset <= tolerance(reading))
+  route.approaches(reading.point, @rear_limit(reading), reach + longest_shortcut)
+    .filter(approach => approach.offset <= tolerance(reading))
 }
 
 // A device's true error is over its stated accuracy about a third of the time, but seldom double.

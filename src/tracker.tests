@@ -96,14 +96,14 @@ test "a jump doesn't put off a departure, whether it's on the route or off it" {
 test "walking back along the route is a departure" {
   var walk = Walk { route: zigzag() }
   _ = walk.go((0, 0), (0, 150))
-  expect first_departure(walk.go((0, 150), (0, 100))) == 35
+  expect first_departure(walk.go((0, 150), (0, 100))) == 37
 }
 
 test "going back alongside the route is a departure, even with vague readings" {
   var walk = Walk { route: zigzag() }
   for north in 0..=150 { _ = walk.stand(0, north, 20) }
-  sightings = List.filled_by(70, step => walk.stand(12, 150 - step, 20))
-  expect first_departure(sightings) is not none
+  sightings = List.filled_by(85, step => walk.stand(12, 150 - step, 20))
+  expect first_departure(sightings) == 80
 }
 
 test "a departure is reported again every 30 seconds, until the walker comes back" {

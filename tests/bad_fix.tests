@@ -194,7 +194,7 @@ test "a stray at the outset gets no new route, with a fix every 40 seconds" {
 
 test "going back is still a departure if every position is repeated for 5 seconds" {
   fixes = List.filled_by(180, second => fix(second, 0, 140 - (second / 5 * 7 - 140).abs()))
-  expect replay(by_gate_walk(200), fixes).requests is [first, ..] and 100 < first <= 135
+  expect replay(by_gate_walk(200), fixes).requests is [first, ..] and 100 < first <= 145
 }
 
 fn misdate(take fixes: List<Fix>, second: Int, error_ms: Int) -> List<Fix> {

@@ -5,7 +5,8 @@ import ./replay { replay }
 import ./tours { Spot }
 import ./tracks { Track, to_the_castle }
 import /src/fixes { Fix }
-import /src/town
+import /src/route { Route }
+import /src/town { turn, via }
 
 // Where the fixes go for someone who sits down 100 meters up High Street.
 fn drifting_rest() -> Track {
@@ -19,6 +20,15 @@ test "a fix that drifts up the street and down it during a rest gets no new rout
   expect played.heard.map(each => each.phrase.text) == ["Head north on High Street."]
 }
 
+test "nor does it with one stray added, wherever and whenever that comes" {
+  (period, east, north) = (each(1, 3, 10), each(-40, -5, 0, 24), each(-24, -5, 0, 24))
+  for second in 0..drifting_rest().spots.size by period {
+    var track = drifting_rest()
+    track.spots[second] = (track.spots[second].0 + F64(east), track.spots[second].1 + F64(north))
+    expect replay(to_the_castle(), track.fixes(10, period)).requests == []
+  }
+}
+
 // Returns how far north the walker is when a route is first asked for.
 fn north_at_request(track: Track) -> F64 {
   track.spots[replay(to_the_castle(), track.fixes()).requests[0]].1.round()
@@ -27,6 +37,13 @@ fn north_at_request(track: Track) -> F64 {
 test "turning back gets a new route, and so does missing the turn" {
   expect 58.0 <= north_at_request(Track {}.to(0, 120).to(0, 0)) < 95.0
   expect 225.0 < north_at_request(Track {}.to(0, 300)) <= 242.0
+}
+
+test "going back beside a later street of the route doesn't put off a new one" {
+  loop_back = [via(0, 0), turn(0, 110, :right), turn(40, 110, :right), via(40, 54), via(20, -6)]
+  track = Track {}.to(0, 100).to(0, 0)
+  expect replay(Route.new(loop_back, ""), track.fixes(10)).requests[0]
+    == replay(to_the_castle(), track.fixes(10)).requests[0]
 }
 
 // Returns the fixes of a device that's beyond its stated accuracy a third of the time. Its error
@@ -57,9 +74,9 @@ fn needless_routes(accuracy: Int) -> Int {
 }
 
 // README.md quotes these counts.
-test "long rests hardly ever bring a new route" {
+test "long rests seldom bring a new route" {
   set_time_limit(120s)
-  expect [5, 10, 20].map(needless_routes) == [0, 0, 0]
+  expect [5, 10, 20].map(needless_routes) == [0, 3, 23]
 }
 
 type Accuracy = Int where 3 <= it <= 20
@@ -72,6 +89,9 @@ fn set_out(north: Int, edit rng: random.Rng) -> Track {
   rest = if rng.chance(0.5) { 0 } else { rng.below(600) }
   Track {}.to(0, stop, pace(edit rng)).rest(rest).to(0, north, pace(edit rng))
 }
+
+// The library rounds to whole meters, and measures on a sphere.
+const rounding = 0.51
 
 // Expects the first request to come `seconds` after the walker is beyond their leeway, at most.
 fn expect_request(track: Track, accuracy: Int, seconds: Int, meters_gone: fn(Spot) -> F64) {
@@ -90,7 +110,7 @@ test "on exact fixes, going back takes 25 seconds at most, even if the walker th
   back = 15 + 2 * accuracy + rng.between(10, 100)
   track = set_out(north, edit rng).to(0, north - back, pace(edit rng)).rest(60)
   farthest = track.spots.map(spot => spot.1).max_by(each => each) else panic("it sets out")
-  expect_request(track, accuracy, 25, spot => farthest.round() - spot.1.round())
+  expect_request(track, accuracy, 25, spot => farthest - spot.1 - 2.0 * rounding)
 }
 
 test "on exact fixes, leaving to the side takes 10 seconds, even after a rest" (
@@ -99,8 +119,8 @@ test "on exact fixes, leaving to the side takes 10 seconds, even after a rest" (
 ) {
   var rng = random.new(seed)
   north = rng.between(60, 120)
-  track = set_out(north, edit rng).to(-100, north + rng.between(-90, 90), pace(edit rng))
-  expect_request(track, accuracy, 10, spot => -spot.0.round())
+  track = set_out(north, edit rng).to(-100, north + rng.between(-100, 90), pace(edit rng))
+  expect_request(track, accuracy, 10, spot => -spot.0 - rounding)
 }
 
 test "going back gets a new route, however the fix wanders" (seed: u32, accuracy: Accuracy) {

@@ -7,7 +7,10 @@ import /src/town { turn, via }
 
 // Goes 200 meters up High Street, and then `east` meters along Mill Lane.
 pub fn to_the_castle(east: Int = 200) -> Route {
-  Route.new([via(0, 0, "High Street"), turn(0, 200, :right, "Mill Lane"), via(east, 200)], "the castle")
+  Route.new(
+    [via(0, 0, "High Street"), turn(0, 200, :right, "Mill Lane"), via(east, 200)],
+    "the castle",
+  )
 }
 
 // It starts at the town's center. `spots` has where the walker is at each whole second.
@@ -34,6 +37,10 @@ fn Track.moved(take self, end: Spot, seconds: F64) -> Track {
 pub fn Track.fixes(self, accuracy: Int = 5, period: Int = 1) -> List<Fix> {
   List.filled_by(@spots.size.ceil_div(period), index => {
     (east, north) = @spots[index * period]
-    Fix { time_ms: index * period * 1000, position: town.exact_place(east, north), accuracy: F64(accuracy) }
+    Fix {
+      time_ms: index * period * 1000,
+      position: town.exact_place(east, north),
+      accuracy: F64(accuracy),
+    }
   })
 }
