@@ -2,7 +2,6 @@
 
 ## Open questions
 These are for the owner. In each, a rule below can fail today, and README.md says how often.
-- **Should the walker arrive near the door, even if no fix has put them past the last turn?** They don't today, so a last street of about 10 m can leave them with no arrival. The alternative can end a tour just before its last turn.
 - **Are "the fountain" and "the stone fountain" the same name?** Not today, so one may be named while the other stands at an earlier junction. The alternative is for the server to give each landmark a kind.
 
 SPEC.md is a short brief, so these were decided here.
@@ -17,7 +16,7 @@ SPEC.md is a short brief, so these were decided here.
 4. While my device has a signal, I hear of each turn before I reach it, even if a story is playing.
 5. An interrupted story goes on from the start of the interrupted sentence, and I miss none of it.
 6. I'm only told to turn at a landmark that I can see, and that can't send me down another street.
-7. One bad fix never ends my tour, or costs me the reminder of a turn.
+7. One bad fix never ends my tour, or costs me the reminder of a turn. However seldom my device reports, one stray isn't taken for waiting at the door.
 
 ## Other rules
 **Fixes**
@@ -50,6 +49,8 @@ SPEC.md is a short brief, so these were decided here.
 - A turn that the walker hasn't heard of, and that's up to 60 m on, is also given as bearings once the fix is within its accuracy of the corner, in a straight line. That's 10 m more if no fix was acted on for 2 s before it.
 - A direction waits for the one before to end, but no longer than that should take to say. The notice of a departure waits for nothing.
 - The walker arrives 15 m from the end, once past the last turn. After that there are only stories, until a new route is given.
+- Where the last street is 20 m or shorter, they also arrive once they've had its turn's reminder, or bearings for it, and every fix acted on for 10 s, three at the least, has been within 15 m of the end in a straight line.
+- That reminder only counts once a later fix bears it out, since a stray may have set it off. That's a fix in the reminder's range of the last turn, or under 6 m behind the farthest one.
 
 **Landmarks**
 - One is visible within its range, and from the front if it faces some way. The one that's visible from farthest is chosen, and then the nearest to the corner.

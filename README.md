@@ -74,7 +74,7 @@ A fix that's out of step with the recent ones, or suddenly much vaguer, isn't ac
 Devices are tested with a fix every 1, 2 or 3 s, anywhere within its stated accuracy. In 20,000 drawn walks with a fix every 3 s, accurate to between 4 and 15 m, no turn was reached unheard, and one lost its reminder. The limits are:
 
 - **Streets that are closer together than the accuracy can be mistaken for each other.** A distance may then be measured from the wrong one. Very rarely, in about 1 drawn walk in 10,000 or fewer, a turn goes unheard, the arrival never comes, or a route is asked for needlessly. A long search with `stet test --for` may find such a walk.
-- **That's far more common if the route goes out and back along one street, or the walker keeps to a sidewalk.** On simulated tours with three such spurs, a passed turn was announced in about 3 walks in 1,000. With the walker also up to 10 m off the line and cutting corners, it was 14, and a turn went unheard in 37. Off the line and with no spurs, up to 12 in 1,000 never arrived, where the last street was very short.
+- **That's far more common if the route goes out and back along one street, or the walker keeps to a sidewalk.** On simulated tours with three such spurs, a passed turn was announced in about 3 walks in 1,000. With the walker also up to 10 m off the line and cutting corners, it was 14, and a turn went unheard in 37.
 - **A long rest can still bring a needless new route,** if the device is beyond its stated accuracy a third of the time, as many are. Of 1,000 ten-minute rests within 120 m of a corner, that's none at an accuracy of 5 m, 3 at 10 m and 23 at 20 m. `stet test tests/rests.tests` counts them again.
 - **Turning back takes longer to notice than leaving to the side,** since it looks like such a rest. On exact fixes that's up to 14 s longer, and so is a wrong turn that leads back beside the street before. It can be more where the route winds close to itself. If the fix keeps wandering forward, the walker may have to go back 15 m plus four times its accuracy.
 - **A fix every 5 s or more is too seldom.** A turn was reached unheard in about 1 walk in 500 at 5 s, and 1 in 14 at 10 s, mostly a first turn close to the start. At 10 s a stray of 30 m can't be told from a jog, so a single one can bring a passed turn, though not a new route. A device that slows down that much may get no directions until it has done so for five fixes.
@@ -92,7 +92,9 @@ The proofs are about fixes, since the library never sees where the walker really
   - If it's at least 6 m plus twice that accuracy away, it doesn't count toward a departure either. If it's also that far from the next fix, by that one's accuracy and within a second, then which later fixes are believed and acted on is just as if the stray had never come.
   - That a whole walk then sounds the same, with each reminder, the arrival and no later request, is only tested. So are nearer strays, those at the start, after a gap or off the route, and that a stray begins no story.
 - **Departures.** Until the walker has arrived, a route is asked for if three or more fixes in a row, over 30 s, are beyond their leeway from all of the route. Each has to be a new position, within 10 s of the fix before, and no farther from it than a jog, 2 m and twice the sharper accuracy. That it usually takes only 10 s, that going back along the route counts too, and that the request is repeated, are only tested.
-- **The arrival.** It's spoken once for a route, and only when the walker has been put past every turn, and the fix is within its leeway of a spot in the route's last 15 m. Only stories follow it, until a new route is given. That it does come is only tested.
+- **The arrival.** It's spoken once for a route, and only stories follow it, until a new route is given. That it does come is only tested. It's only spoken in one of two cases:
+  - The walker has been put past every turn, and the fix is within its leeway of a spot in the route's last 15 m.
+  - The last street is 20 m or shorter, the walker has been told of its turn, and this fix and two earlier ones are within 15 m of the route's end. No fix in between has put them on the route anywhere else. That those fixes span 10 s, and that a reminder which a stray set off doesn't count, are only tested.
 - **Stories.** A story never interrupts. It's spoken in whole sentences, and only moves on, by one, when the sentence that's playing is reported finished. So it can only resume at the start of the interrupted sentence, even on a new route. That a preview cuts in as a reminder does, and that the story does resume, is only tested.
 - **Landmarks.** One that's spoken is one of the server's, within 20 m of the direction's first turn, and within its visible range of the fix. No other turn or marked junction is within 40 m of it, or of a namesake within 150 m of the corner. The same corner doesn't count as another, even if the route loops through it first. If a visible one qualifies when the turn is announced, one is spoken. Judging whether its front is in view is only tested.
 - **A refused fix** changes nothing.
@@ -105,6 +107,7 @@ Everything else, including merging, the timing of stories and the C++ wrapper. A
 
 - [tests/walks.tests](tests/walks.tests) judges drawn tours by where a simulated walker really is: left against right, landmarks, reminders, the arrival, a missed turn and the route that follows it. Its devices drift, jump about, stray, lose their signal or report seldom. The tours only have right angles.
 - [tests/spoiled_walks.tests](tests/spoiled_walks.tests) compares walks with and without their bad fixes, and draws strays after gaps and from devices that report up to two minutes apart, stuck positions and wrong dates.
+- [tests/rests.tests](tests/rests.tests) draws long rests and real departures, and [tests/short_last_street.tests](tests/short_last_street.tests) draws walkers who cut the last corner.
 - [tests/winding.tests](tests/winding.tests) judges bearings on streets that bend, and [tests/round_tours.tests](tests/round_tours.tests) has tours that end where they begin.
 
 Indexes, sums and the order of a route's turns are checked at run time. If one failed, that walker's `Prompter` would throw `Stopped`, and the server would carry on. A 100 km route with 100,000 waypoints and as many fixes takes under a second.

@@ -3,6 +3,7 @@
 part proofs/departure
 
 import ./src/directions { Announcer, Direction, Span }
+import ./src/doorstep { Doorstep }
 import ./src/fixes { BadFix, Fix, FixFilter, Reading, far_ms }
 import ./src/geo { Meters, Point }
 import ./src/pacing { Pacer }
@@ -35,6 +36,7 @@ pub type Prompter {
   tracker: Tracker = Tracker(),
   announcer: Announcer = Announcer(),
   pacer: Pacer = Pacer(0s),
+  doorstep: Doorstep = Doorstep(),
   has_arrived: Bool = false,
 }
   // A walker who stays off the route never has more than 30 seconds to wait.
@@ -43,6 +45,7 @@ pub type Prompter {
   // Only a fix or a new route moves the walker, or undoes their arrival.
   claim every pub method except [update, follow] {
     identical((@route, @tracker, @has_arrived), (old @route, old @tracker, old @has_arrived))
+      and identical(@doorstep, old @doorstep)
   }
 
   // Only a fix warns of a turn.
@@ -76,6 +79,7 @@ export fn Prompter.follow(edit self, route: Route) {
   @tracker = Tracker()
   @announcer = Announcer()
   @pacer = Pacer(@filter.now)
+  @doorstep = Doorstep()
   @has_arrived = false
 }
 
@@ -107,7 +111,15 @@ export fn Prompter.update(edit self, fix: Fix) -> Update fails BadFix {
   }
 
   claim if old @has_arrived { @has_arrived }
-  claim if @has_arrived and not old @has_arrived { @is_at_destination(fix) }
+  claim if @has_arrived and not old @has_arrived {
+    @is_at_destination(fix) or ((old self).is_at_door(fix) and old @doorstep.fixes >= 2)
+  }
+
+  // Those fixes were at the door too, with none in between that put the walker anywhere else.
+  claim @doorstep.fixes <= old @doorstep.fixes + if @is_near_end(fix) { 1 } else { 0 }
+  claim if succeeds and result.standing is :on_route and not @is_near_end(fix) {
+    @doorstep.fixes == 0
+  }
 
   // After that there are only stories.
   claim if succeeds and old @has_arrived {
@@ -166,7 +178,9 @@ export fn Prompter.update(edit self, fix: Fix) -> Update fails BadFix {
     else => :unsure
   }
 
+  has_waited = @watch_door(reading, sighting)
   direction: Phrase? = match sighting {
+    :on_route(_) | :unsure if has_waited and @voice.can_give_direction(@filter.now) => @arrive()
     :on_route(place) => @guide(place)
     :departed if not had_left => @report_departure()
     :departed => none
@@ -215,7 +229,10 @@ pub spec fn Prompter.agrees_on_place(self, other: Prompter) -> Bool {
 }
 
 spec fn Prompter.is_at_outset(self) -> Bool {
-  @progress() == 0 and not @has_arrived and every leg: Size { not @announcer.has_warned_of(leg) }
+  @progress() == 0
+    and @doorstep.fixes == 0
+    and not @has_arrived
+    and every leg: Size { not @announcer.has_warned_of(leg) }
 }
 
 // A direction either gives bearings alone, or words the next one to three turns, of which the first
@@ -274,6 +291,19 @@ spec fn Prompter.is_at_destination(self, fix: Fix) -> Bool {
   }
 }
 
+// The last street is short, the walker has been warned of its turn, and the fix is by its end.
+spec fn Prompter.is_at_door(self, fix: Fix) -> Bool {
+  last = @route.legs.size - 1
+  last > 0
+    and @route.length - @route.legs[last].at <= 20
+    and @announcer.has_warned_of(last)
+    and @is_near_end(fix)
+}
+
+spec fn Prompter.is_near_end(self, fix: Fix) -> Bool {
+  Point.of(fix.position) is some(point) and point.distance(@route.end) <= 15
+}
+
 // A story never interrupts, and what it says is the whole of the bookmarked sentence.
 spec fn Prompter.is_in_turn(self, phrase: Phrase) -> Bool {
   phrase.topic is not :story
@@ -281,6 +311,21 @@ spec fn Prompter.is_in_turn(self, phrase: Phrase) -> Bool {
       and phrase.line is some(line)
       and @storyteller.bookmark == line
       and phrase.text == @storyteller.text(line))
+}
+
+// Returns whether the walker has now waited at the door for long enough to have arrived.
+fn Prompter.watch_door(edit self, reading: Reading?, sighting: Sighting) -> Bool {
+  believed = reading else return false
+  if believed.is_jump or @has_arrived { return false }
+
+  is_warned = @announcer.has_warned_of(@route.legs.size - 1)
+  if is_warned and sighting is :on_route(place) { @doorstep.note_approach(@route, place) }
+  @doorstep.note(@route, believed) and is_warned
+}
+
+fn Prompter.arrive(edit self) -> Phrase {
+  @has_arrived = true
+  @voice.say(:arrival, wording.arrival(@route), @filter.now)
 }
 
 fn Prompter.guide(edit self, place: Place) -> Phrase? {
@@ -306,10 +351,7 @@ fn Prompter.give_direction(edit self, place: Place) -> Phrase? {
   now = @filter.now
   if not @voice.can_give_direction(now) { return none }
 
-  if @announcer.is_at_end(@route, place) {
-    @has_arrived = true
-    return @voice.say(:arrival, wording.arrival(@route), now)
-  }
+  if @announcer.is_at_end(@route, place) { return @arrive() }
 
   due = try @announcer.due(@route, place)
   @announcer.record(due)

@@ -33,7 +33,7 @@ pub fn Direction.by_compass(bearings: Span) -> Direction {
 // Meters before a turn. The fix's accuracy is added to both, since the walker may be that much
 // nearer.
 const preview_distance = 60
-const reminder_distance = 15
+pub const reminder_distance = 15
 
 // A preview that would come this close before the reminder is left out.
 const least_spacing = 10
@@ -55,7 +55,7 @@ pub type Announcer {
 }
   claim @reminded <= @warned
 
-pub spec fn Announcer.has_warned_of(self, leg: Int) -> Bool { leg < @warned }
+pub fn Announcer.has_warned_of(self, leg: Int) -> Bool { leg < @warned }
 
 pub fn Announcer.new() -> Announcer { Announcer {} }
 

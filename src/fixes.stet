@@ -75,7 +75,7 @@ const spare_meters = 5
 pub const wobble = 2
 
 // Two fixes show the same place if they're under this many meters apart.
-const same_place = 6.0
+pub const same_place = 6.0
 
 // A longer gap between fixes is a silence, unless the device keeps reporting that seldom.
 pub const longest_gap = 10s

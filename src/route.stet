@@ -42,6 +42,7 @@ pub type Route {
   pub readonly junctions: List<Point>,
   pub readonly sites: List<Site>,
   pub readonly length: Meters,
+  pub readonly end: Point,
   pub readonly destination: Text,
 } where legs.size >= 1, every index in 1..legs.size { legs[index - 1].at <= legs[index].at }
 
@@ -94,6 +95,7 @@ export fn Route.new(waypoints: [Waypoint], destination: Str, landmarks: [Landmar
   claim if succeeds {
     has_points_of(result.vertices, waypoints)
       and result.length == result.vertices[waypoints.size - 1].at
+      and waypoints[waypoints.size - 1].is_at(result.end)
   }
 
   // Every junction and landmark is there for a landmark to be checked against.
@@ -121,7 +123,8 @@ export fn Route.new(waypoints: [Waypoint], destination: Str, landmarks: [Landmar
   var sites = List<Site>()
   for index, landmark in landmarks { sites.push(Site.of(landmark) else fail :bad_landmark(index)) }
 
-  Route { vertices, legs, junctions, sites, length: vertices[vertices.size - 1].at, destination }
+  last = vertices[vertices.size - 1]
+  Route { vertices, legs, junctions, sites, length: last.at, end: last.point, destination }
 }
 
 fn measure(waypoints: [Waypoint]) -> List<Vertex> fails BadRoute {
