@@ -1,0 +1,46 @@
+// Landmarks that could have the walker turn too soon.
+
+import ./replay { replay }
+import ./tracks { Track }
+import /src/route { Route, Waypoint }
+import /src/town { landmark, turn, via }
+
+fn junction(east: Int, north: Int) -> Waypoint {
+  Waypoint { ..via(east, north), is_junction: true }
+}
+
+fn turns_heard(route: Route, track: Track) -> List<Text> {
+  turns = replay(route, track.fixes()).heard.filter(each => each.phrase.turn_at is not none)
+  turns.map(each => each.phrase.text)
+}
+
+// Returns what's said of a turn with one landmark beside it, and another at the junction before.
+fn heard_between(earlier: Str, at_corner: Str) -> List<Text> {
+  waypoints = [
+    via(0, 0, "High Street"),
+    junction(0, 150),
+    turn(0, 200, :right, "Mill Lane"),
+    via(200, 200),
+  ]
+  landmarks = [landmark(earlier, 5, 150, 80), landmark(at_corner, 5, 200, 80)]
+  turns_heard(Route.new(waypoints, "the castle", landmarks), Track {}.to(0, 200))
+}
+
+test "a landmark isn't named if one with a name that's alike is at an earlier junction" {
+  (one, other) = each(
+    ("the stone fountain", "the fountain"),
+    ("The Fountain", "stone fountain"),
+    ("the drinking-fountain", "the  fountain"),
+    ("the church,St. Anne's", "St. Anne's Church"),
+    ("the CAFÉ\u{a0}Roma", "the cafe\u{301}"),
+  )
+  for heard in [heard_between(one, other), heard_between(other, one)] {
+    expect heard
+      == ["In 60 meters, turn right onto Mill Lane.", "In 20 meters, turn right onto Mill Lane."]
+  }
+}
+
+test "names aren't alike just for sharing a word, or part of one" {
+  (earlier, at_corner) = each(("the red house", "the blue house"), ("the barracks", "the bar"))
+  expect heard_between(earlier, at_corner)[1] == "At {at_corner}, turn right onto Mill Lane."
+}
