@@ -106,12 +106,19 @@ fn expect_true_landmark(tour: Tour, named: Text?, corner: Spot, walker: Spot, ac
 // street. It gets `slack` meters of the benefit of the doubt.
 fn marks_only(tour: Tour, sight: Sight, corner: Spot, slack: F64) -> Bool {
   namesakes = tour.sights.filter(other => {
-    other.landmark.name == sight.landmark.name and meters_apart(other.spot, corner) <= 150.0 - slack
+    are_alike(other.landmark.name, sight.landmark.name) and meters_apart(other.spot, corner) <= 150.0 - slack
   })
 
   meters_apart(sight.spot, corner) <= 20.0 + slack and tour.junctions.all(junction => {
     junction == corner or namesakes.all(other => meters_apart(other.spot, junction) > 40.0 - slack)
   })
+}
+
+fn are_alike(one: Str, other: Str) -> Bool { has_words_of(one, other) or has_words_of(other, one) }
+
+fn has_words_of(name: Str, other: Str) -> Bool {
+  spaced = " the {name.replace("-", " ")} "
+  other.replace("-", " ").words().all(word => spaced.contains(" {word} "))
 }
 
 fn is_in_view(sight: Sight, walker: Spot, slack: F64) -> Bool {
