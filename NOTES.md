@@ -2,7 +2,6 @@
 
 ## Open questions
 These are for the owner. In each, a rule below can fail today, and README.md says how often.
-- **Are "the fountain" and "the stone fountain" the same name?** Not today, so one may be named while the other stands at an earlier junction. The alternative is for the server to give each landmark a kind.
 
 SPEC.md is a short brief, so these were decided here.
 - **Which turns could be confused with a landmark?** Any other turn or junction of the route that's near it, on either side of the street, or near another landmark of the same name. So the server has to mark the junctions that the route goes straight through.
@@ -54,6 +53,7 @@ SPEC.md is a short brief, so these were decided here.
 
 **Landmarks**
 - One is visible within its range, and from the front if it faces some way. The one that's visible from farthest is chosen, and then the nearest to the corner.
+- Two names count as the same if every word of one, leaving out "the", is a word of the other. Words are split at spaces, hyphens and commas. Their case doesn't count, but their accents do.
 - Only the first of several merged turns gets one.
 
 **Stories**

@@ -55,7 +55,7 @@ The server's part:
 - **Call `finished(id)` when a phrase has been spoken to its end,** or to skip one that can't be spoken. Stories wait for that.
 - **Mark every junction** that the route goes straight through. A landmark can't be checked against a street that the library doesn't know of.
 - **Leave a spur out of the route** if it goes out and back along one street, and is under three times the usual accuracy long. The library can lose track of which way the walker is going there.
-- **Give landmarks that look alike the same name,** since that's all that the library compares.
+- **Give landmarks that look alike one name,** such as a fountain and a well. The library only knows that two names are alike if every word of one, but for "the", is in the other, as with "the fountain" and "the stone fountain".
 
 Bad input throws `Refused`, and changes nothing. Text has to be UTF-8, or the constructor throws `Stopped`. [NOTES.md](NOTES.md) has the distances and times that the library goes by.
 
@@ -96,7 +96,7 @@ The proofs are about fixes, since the library never sees where the walker really
   - The walker has been put past every turn, and the fix is within its leeway of a spot in the route's last 15 m.
   - The last street is 20 m or shorter, the walker has been told of its turn, and this fix and two earlier ones are within 15 m of the route's end. No fix in between has put them on the route anywhere else. That those fixes span 10 s, and that a reminder which a stray set off doesn't count, are only tested.
 - **Stories.** A story never interrupts. It's spoken in whole sentences, and only moves on, by one, when the sentence that's playing is reported finished. So it can only resume at the start of the interrupted sentence, even on a new route. That a preview cuts in as a reminder does, and that the story does resume, is only tested.
-- **Landmarks.** One that's spoken is one of the server's, within 20 m of the direction's first turn, and within its visible range of the fix. No other turn or marked junction is within 40 m of it, or of a namesake within 150 m of the corner. The same corner doesn't count as another, even if the route loops through it first. If a visible one qualifies when the turn is announced, one is spoken. Judging whether its front is in view is only tested.
+- **Landmarks.** One that's spoken is one of the server's, within 20 m of the direction's first turn, and within its visible range of the fix. No other turn or marked junction is within 40 m of it, or of one within 150 m of the corner whose name is alike. The same corner doesn't count as another, even if the route loops through it first. If a visible one qualifies when the turn is announced, one is spoken. Splitting a name into words, and judging whether its front is in view, are only tested.
 - **A refused fix** changes nothing.
 
 The claims about good fixes and departures hold for dates within 8,000 years of 1970.

@@ -15,12 +15,12 @@ pub data Landmark {
   facing: F64? = none,
 }
 
-// A landmark that has been checked. Those with the same `key` sound the same to a walker.
-pub data Site { name: Text, key: Text, point: Point, visible_range: F64, facing: F64? }
+// A landmark that has been checked.
+pub data Site { name: Text, words: List<Text>, point: Point, visible_range: F64, facing: F64? }
 
 pub spec fn Site.stands_for(self, landmark: Landmark) -> Bool {
   @name == landmark.name
-    and @key == unicode.name_key(landmark.name)
+    and @words == words_of(landmark.name)
     and identical(some(@point), Point.of(landmark.position))
     and identical((@visible_range, @facing), (landmark.visible_range, landmark.facing))
 }
@@ -31,7 +31,7 @@ const beside = 20
 // Any other junction has to be more than twice as far.
 const confusable = 40
 
-// A landmark of the same name matters if the walker could meet it after hearing the direction.
+// A landmark with a like name matters if the walker could meet it after hearing the direction.
 const namesake_range = 150
 
 // Returns none if the landmark makes no sense.
@@ -43,11 +43,26 @@ pub fn Site.of(landmark: Landmark) -> Site? {
 
   Site {
     name: landmark.name,
-    key: unicode.name_key(landmark.name),
+    words: words_of(landmark.name),
     point: try Point.of(landmark.position),
     visible_range: landmark.visible_range,
     facing: landmark.facing,
   }
+}
+
+// Returns the words that tell a name from others.
+fn words_of(name: Str) -> List<Text> {
+  parts = unicode.split_where(
+    name,
+    each => each.is_space() or each is ',' | '-' | '\u{2010}' | '\u{2011}',
+  )
+  parts.map(part => unicode.name_key(part)).filter(word => not word.is_empty() and word != "the")
+}
+
+// Every word of one name is a word of the other.
+spec fn are_alike(one: Site, other: Site) -> Bool {
+  every word in one.words { other.words.has(word) }
+    or every word in other.words { one.words.has(word) }
 }
 
 // The only junction within 40 meters of the spot, if there's any, is `corner`.
@@ -61,7 +76,7 @@ spec fn is_safe_to_name(site: Site, sites: [Site], junctions: [Point], corner: P
   site.point.distance(corner) <= 20
     and can_only_mean(site.point, junctions, corner)
     and every other in sites {
-      if other.key == site.key and other.point.distance(corner) <= 150 {
+      if are_alike(other, site) and other.point.distance(corner) <= 150 {
         can_only_mean(other.point, junctions, corner)
       }
     }
@@ -99,11 +114,13 @@ fn Site.is_visible_from(self, walker: Point) -> Bool {
   (@point.bearing(walker) - facing).to_radians().cos() > 0.0
 }
 
+fn Site.has_words_of(self, other: Site) -> Bool { other.words.all(word => @words.has(word)) }
+
 // Returns whether "at the …" could also mean a junction other than `corner`.
 fn is_confusable(site: Site, sites: [Site], junctions: [Point], corner: Point) -> Bool {
   sites.any(other => {
-    other.key == site.key
-      and other.point.distance(corner) <= namesake_range
+    other.point.distance(corner) <= namesake_range
+      and (other.has_words_of(site) or site.has_words_of(other))
       and junctions.any(
         junction => junction.distance(corner) > 0 and other.point.distance(junction) <= confusable
       )

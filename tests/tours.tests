@@ -74,7 +74,10 @@ pub fn Tour.new(edit rng: random.Rng, from: (Int, Int) = (0, 0), name: Str = "St
 }
 
 // With so few names, a landmark often has a namesake nearby.
-const sight_names: List<Text> = ["the bank", "the chapel", "the fountain", "the kiosk", "the mill", "the stone fountain", "the stone mill", "the river-bank", "the millpond"]
+const sight_names: List<Text> = [
+  "the bank", "the chapel", "the fountain", "the kiosk", "the mill", "the stone fountain",
+  "the stone mill", "the river-bank", "the millpond",
+]
 
 fn Sight.near(corner: Corner, edit rng: random.Rng) -> Sight {
   (east, north) = (corner.east + rng.between(-22, 22), corner.north + rng.between(-22, 22))

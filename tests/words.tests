@@ -106,7 +106,8 @@ fn expect_true_landmark(tour: Tour, named: Text?, corner: Spot, walker: Spot, ac
 // street. It gets `slack` meters of the benefit of the doubt.
 fn marks_only(tour: Tour, sight: Sight, corner: Spot, slack: F64) -> Bool {
   namesakes = tour.sights.filter(other => {
-    are_alike(other.landmark.name, sight.landmark.name) and meters_apart(other.spot, corner) <= 150.0 - slack
+    are_alike(other.landmark.name, sight.landmark.name)
+      and meters_apart(other.spot, corner) <= 150.0 - slack
   })
 
   meters_apart(sight.spot, corner) <= 20.0 + slack and tour.junctions.all(junction => {
