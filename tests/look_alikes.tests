@@ -44,3 +44,20 @@ test "names aren't alike just for sharing a word, or part of one" {
   (earlier, at_corner) = each(("the red house", "the blue house"), ("the barracks", "the bar"))
   expect heard_between(earlier, at_corner)[1] == "At {at_corner}, turn right onto Mill Lane."
 }
+
+// Goes through (0, 200) by way of `first_pass`, and around a block to turn there.
+fn looping(first_pass: [Waypoint], west: Int, north: Int) -> Route {
+  block = [via(0, 200 + north), via(-west, 200 + north), via(-west, 200)]
+  onward = [turn(0, 200, :bear_right, "Mill Lane"), via(150, 100)]
+  waypoints = [via(0, 0, "High Street")] + first_pass + block + onward
+  Route.new(waypoints, "the castle", [landmark("the fountain", 5, 200, 80)])
+}
+
+fn around_the_block(west: Int, north: Int) -> Track {
+  Track {}.to(0, 200 + north).to(-west, 200 + north).to(-west, 200).to(0, 200)
+}
+
+test "a corner that the route goes through first gets its landmark only after that" {
+  expect turns_heard(looping([junction(0, 200)], 10, 10), around_the_block(10, 10))
+    == ["In 70 meters, bear right onto Mill Lane.", "At the fountain, bear right onto Mill Lane."]
+}
