@@ -1,7 +1,10 @@
 // Landmarks that could have the walker turn too soon.
 
+import random
 import ./replay { replay }
+import ./tours { Device, Noise }
 import ./tracks { Track }
+import /src/fixes { Fix }
 import /src/route { Route, Waypoint }
 import /src/town { landmark, turn, via }
 
@@ -60,4 +63,27 @@ fn around_the_block(west: Int, north: Int) -> Track {
 test "a corner that the route goes through first gets its landmark only after that" {
   expect turns_heard(looping([junction(0, 200)], 10, 10), around_the_block(10, 10))
     == ["In 70 meters, bear right onto Mill Lane.", "At the fountain, bear right onto Mill Lane."]
+}
+
+test "on any loop, the landmark is named only once the walker is really through" (
+  seed: u32,
+  noise: Noise,
+  is_marked: Bool,
+) {
+  var rng = random.new(seed)
+  (west, north) = (rng.between(5, 40), rng.between(5, 40))
+  route = looping(if is_marked { [junction(0, 200)] } else { [] }, west, north)
+  var device = Device { accuracy: F64(rng.between(3, 20)), noise }, fixes = List<Fix>()
+  for second, spot in around_the_block(west, north).spots {
+    fixes.push(device.fix(second, spot, edit rng))
+  }
+
+  for heard in replay(route, fixes).heard.filter(each => each.phrase.turn_at is not none) {
+    beyond = F64(heard.second) * 1.4 - 200.0
+    if heard.phrase.text.contains("fountain") {
+      expect beyond > 0.0
+    } else if noise is :exact and F64(min(west, north)) > device.accuracy {
+      expect beyond <= device.accuracy + 1.0
+    }
+  }
 }
