@@ -1,7 +1,8 @@
 # Notes
 
 ## Open questions
-These are for the owner. In each, a rule below can fail today, and README.md says how often.
+This is for the owner.
+- **Should someone at the start of a very small round tour arrive, if all its turns are told there?** They've had the last turn's reminder, and they're at the door. But they don't arrive until they've been put in the tour's second half.
 
 SPEC.md is a short brief, so these were decided here.
 - **Which turns could be confused with a landmark?** Any other turn or junction of the route that's near it, on either side of the street, or near another landmark of the same name. So the server has to mark the junctions that the route goes straight through.
@@ -54,6 +55,7 @@ SPEC.md is a short brief, so these were decided here.
 **Landmarks**
 - One is visible within its range, and from the front if it faces some way. The one that's visible from farthest is chosen, and then the nearest to the corner.
 - Two names count as the same if every word of one, leaving out "the", is a word of the other. Words are split at spaces, hyphens and commas. Their case doesn't count, but their accents do.
+- If the route first goes through a turn's corner, or within 2 m of it, none is named until that pass is surely behind. That takes a fix that's more than its accuracy from the corner, and from the way up to it.
 - Only the first of several merged turns gets one.
 
 **Stories**

@@ -96,7 +96,7 @@ The proofs are about fixes, since the library never sees where the walker really
   - The walker has been put past every turn, and the fix is within its leeway of a spot in the route's last 15 m.
   - The last street is 20 m or shorter, the walker has been told of its turn, and this fix and two earlier ones are within 15 m of the route's end. No fix in between has put them on the route anywhere else. That those fixes span 10 s, and that a reminder which a stray set off doesn't count, are only tested.
 - **Stories.** A story never interrupts. It's spoken in whole sentences, and only moves on, by one, when the sentence that's playing is reported finished. So it can only resume at the start of the interrupted sentence, even on a new route. That a preview cuts in as a reminder does, and that the story does resume, is only tested.
-- **Landmarks.** One that's spoken is one of the server's, within 20 m of the direction's first turn, and within its visible range of the fix. No other turn or marked junction is within 40 m of it, or of one within 150 m of the corner whose name is alike. The same corner doesn't count as another, even if the route loops through it first. If a visible one qualifies when the turn is announced, one is spoken. Splitting a name into words, and judging whether its front is in view, are only tested.
+- **Landmarks.** One that's spoken is one of the server's, within 20 m of the direction's first turn, and within its visible range of the fix. No other turn or marked junction is within 40 m of it, or of one within 150 m of the corner whose name is alike. None is spoken while an earlier pass through the same corner may still be ahead, though judging that is only tested. Otherwise, if a visible one qualifies when the turn is announced, one is spoken. Splitting a name into words, and judging whether its front is in view, are only tested.
 - **A refused fix** changes nothing.
 
 The claims about good fixes and departures hold for dates within 8,000 years of 1970.
@@ -107,7 +107,7 @@ Everything else, including merging, the timing of stories and the C++ wrapper. A
 
 - [tests/walks.tests](tests/walks.tests) judges drawn tours by where a simulated walker really is: left against right, landmarks, reminders, the arrival, a missed turn and the route that follows it. Its devices drift, jump about, stray, lose their signal or report seldom. The tours only have right angles.
 - [tests/spoiled_walks.tests](tests/spoiled_walks.tests) compares walks with and without their bad fixes, and draws strays after gaps and from devices that report up to two minutes apart, stuck positions and wrong dates.
-- [tests/rests.tests](tests/rests.tests) draws long rests and real departures, and [tests/short_last_street.tests](tests/short_last_street.tests) draws walkers who cut the last corner.
+- [tests/rests.tests](tests/rests.tests) draws long rests and real departures, and [tests/short_last_street.tests](tests/short_last_street.tests) draws walkers who cut the last corner. [tests/look_alikes.tests](tests/look_alikes.tests) draws loops through a corner.
 - [tests/winding.tests](tests/winding.tests) judges bearings on streets that bend, and [tests/round_tours.tests](tests/round_tours.tests) has tours that end where they begin.
 
 Indexes, sums and the order of a route's turns are checked at run time. If one failed, that walker's `Prompter` would throw `Stopped`, and the server would carry on. A 100 km route with 100,000 waypoints and as many fixes takes under a second.

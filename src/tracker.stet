@@ -3,7 +3,7 @@
 import ./fixes { Accuracy, Reading, longest_gap, wobble }
 import ./geo { Meters, Point }
 import ./pacing { time_per_meter }
-import ./route { Approach, Route }
+import ./route { Approach, Leg, Route }
 
 // Where a reading puts the walker.
 pub data Place {
@@ -23,6 +23,9 @@ pub type Sighting = on_route(Place) | unsure | departed
 
 // A route is a line down the middle of a street, and the walker may be this far to one side.
 const street_width = 15
+
+// The route goes through a corner if it comes this near, since a straight line needs no waypoint.
+const corner_radius = 2
 
 // How many meters of the route a walker may skip without leaving it. If there were no limit,
 // setting out the wrong way around a loop would count as finishing it.
@@ -355,6 +358,17 @@ fn Tracker.nearby(self, route: Route, reading: Reading, reach: Int) -> List<Appr
 
   route.approaches(reading.point, @rear_limit(reading), reach + longest_shortcut)
     .filter(approach => approach.offset <= tolerance(reading))
+}
+
+// Whether the walker may still have to go through a leg's corner, before the route comes back to
+// turn there. On a tight loop, a fix from before the corner can be put on the far side.
+pub fn Place.may_precede_loop(self, route: Route, leg: Leg) -> Bool {
+  from = @along - longest_shortcut
+  passes = route.approaches(leg.start, from, leg.at - 2 * corner_radius)
+  through = passes.last_where(pass => pass.offset <= corner_radius) else return false
+  @along - @accuracy <= through.along
+    or @point.distance(leg.start) <= @accuracy
+    or route.approaches(@point, from, through.along).any(spot => spot.offset <= @accuracy)
 }
 
 // A device's true error is over its stated accuracy about a third of the time, but seldom double.

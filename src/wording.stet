@@ -20,14 +20,19 @@ pub fn arrival(route: Route) -> Text {
 }
 
 // Whether `text` is exactly the words for a direction. Its only landmark is the one that's chosen
-// for its first turn, as seen from the walker's place.
+// for its first turn, as seen from the walker's place. Before a loop through there, it has none.
 pub spec fn says(text: [u8], route: Route, place: Place, due: Direction) -> Bool {
   if not due.is_in(route) { return false }
   match due.turns {
     none => due.bearings is some(way) and text == bearings(route, way, place.along)
     some(span) => {
       first = route.legs[span.from]
-      site = landmarks.choose(route.sites, route.junctions, first.start, place.point)
+      site: Site? = if place.may_precede_loop(route, first) {
+        none
+      } else {
+        landmarks.choose(route.sites, route.junctions, first.start, place.point)
+      }
+
       opening: [u8] = if due.bearings is some(way) {
         bearings(route, way, place.along) + " "
       } else {
@@ -71,11 +76,17 @@ pub fn direction(route: Route, place: Place, due: Direction) -> Text {
   if due.bearings is some(span) { sentences.push(bearings(route, span, place.along)) }
   if due.turns is some(span) {
     legs = route.legs[span.from..span.to]
-    site = landmarks.choose(route.sites, route.junctions, legs[0].start, place.point)
+    site = landmark_at(route, legs[0], place)
     sentences.push(turns(legs, place, site, due.is_reminder))
   }
 
   sentences.join(" ")
+}
+
+// A walker who still has to go straight through the corner would turn at its landmark then.
+fn landmark_at(route: Route, leg: Leg, place: Place) -> Site? {
+  if place.may_precede_loop(route, leg) { return none }
+  landmarks.choose(route.sites, route.junctions, leg.start, place.point)
 }
 
 // Describes legs by the compass, for a walker who is `along` the route.
