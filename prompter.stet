@@ -301,7 +301,7 @@ spec fn Prompter.is_at_door(self, fix: Fix) -> Bool {
 }
 
 spec fn Prompter.is_near_end(self, fix: Fix) -> Bool {
-  Point.of(fix.position) is some(point) and point.distance(@route.end) <= 15
+  Point.of(fix.position) is some(point) and @route.distance_to_end(point) <= 15
 }
 
 // A story never interrupts, and what it says is the whole of the bookmarked sentence.
@@ -339,6 +339,14 @@ fn Prompter.give_direction(edit self, place: Place) -> Phrase? {
       and phrase.topic is :directions
       and place.along <= place.progress == @progress() {
     @is_true_to_route(phrase, place.point)
+  }
+
+  claim every leg in 1..@route.legs.size {
+    if @route.legs[leg].at > place.progress
+        and @announcer.has_warned_of(leg)
+        and not (old self).announcer.has_warned_of(leg) {
+      result is some(phrase) and @tells_of(phrase, leg)
+    }
   }
 
   // A story never holds up a direction.

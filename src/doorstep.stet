@@ -26,7 +26,7 @@ pub fn Doorstep.new() -> Doorstep { Doorstep {} }
 // Takes each reading that's acted on, and returns whether the walker has waited long enough.
 pub fn Doorstep.note(edit self, route: Route, reading: Reading) -> Bool {
   is_short = route.legs.size > 1 and route.length - last_turn(route) <= short_street
-  if not (is_short and reading.point.distance(route.end) <= door_range) {
+  if not (is_short and route.distance_to_end(reading.point) <= door_range) {
     @fixes = 0
     return false
   }
@@ -39,7 +39,8 @@ pub fn Doorstep.note(edit self, route: Route, reading: Reading) -> Bool {
 // Takes each place that the walker is put at after the last turn's reminder.
 pub fn Doorstep.note_approach(edit self, route: Route, place: Place) {
   // All the turns of a very small round tour can be told at its start.
-  is_setting_out = route.legs[0].start.distance(route.end) == 0 and place.along < route.length / 2
+  is_setting_out =
+    route.distance_to_end(route.legs[0].start) == 0 and place.along < route.length / 2
   is_borne_out = last_turn(route) - place.along <= reminder_distance + place.accuracy
     or F64(place.progress - place.along) < same_place
   @is_expected = not is_setting_out and (@is_expected or is_borne_out)

@@ -42,7 +42,6 @@ pub type Route {
   pub readonly junctions: List<Point>,
   pub readonly sites: List<Site>,
   pub readonly length: Meters,
-  pub readonly end: Point,
   pub readonly destination: Text,
 } where legs.size >= 1, every index in 1..legs.size { legs[index - 1].at <= legs[index].at }
 
@@ -95,7 +94,6 @@ export fn Route.new(waypoints: [Waypoint], destination: Str, landmarks: [Landmar
   claim if succeeds {
     has_points_of(result.vertices, waypoints)
       and result.length == result.vertices[waypoints.size - 1].at
-      and waypoints[waypoints.size - 1].is_at(result.end)
   }
 
   // Every junction and landmark is there for a landmark to be checked against.
@@ -123,8 +121,7 @@ export fn Route.new(waypoints: [Waypoint], destination: Str, landmarks: [Landmar
   var sites = List<Site>()
   for index, landmark in landmarks { sites.push(Site.of(landmark) else fail :bad_landmark(index)) }
 
-  last = vertices[vertices.size - 1]
-  Route { vertices, legs, junctions, sites, length: last.at, end: last.point, destination }
+  Route { vertices, legs, junctions, sites, length: vertices[vertices.size - 1].at, destination }
 }
 
 fn measure(waypoints: [Waypoint]) -> List<Vertex> fails BadRoute {
@@ -192,6 +189,15 @@ pub spec fn Route.is_measured_from(self, point: Point, place: Approach) -> Bool 
       and fraction < 1.0
       and place == approach(point, @vertices[index - 1], @vertices[index], max(fraction, 0.0))
   }
+}
+
+// In a straight line.
+pub fn Route.distance_to_end(self, point: Point) -> Meters {
+  claim any spot: Approach { spot.offset == result and @is_measured_from(point, spot) }
+
+  end = @vertices[@vertices.size - 1]
+  prove @is_measured_from(point, Approach { along: end.at, offset: point.distance(end.point) })
+  point.distance(end.point)
 }
 
 // Returns each approach to `point` that's between `from` and `to` meters along the route. There may
