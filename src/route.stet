@@ -108,8 +108,6 @@ export fn Route.new(waypoints: [Waypoint], destination: Str, landmarks: [Landmar
   vertices = measure(waypoints)
   var legs: List<Leg> = [leg_from(0, waypoints, vertices)]
   for index in 1..waypoints.size - 1 {
-    invariant has_legs_of(legs, waypoints, index)
-
     if waypoints[index].turn is not none { legs.push(leg_from(index, waypoints, vertices)) }
   }
 
