@@ -76,7 +76,7 @@ Devices are tested with a fix every 1, 2 or 3 s, anywhere within its stated accu
 - **Streets that are closer together than the accuracy can be mistaken for each other.** A distance may then be measured from the wrong one. Very rarely, in about 1 drawn walk in 10,000 or fewer, a turn goes unheard, the arrival never comes, or a route is asked for needlessly. A long search with `stet test --for` may find such a walk.
 - **That's far more common if the route goes out and back along one street, or the walker keeps to a sidewalk.** On simulated tours with three such spurs, a passed turn was announced in about 3 walks in 1,000. With the walker also up to 10 m off the line and cutting corners, it was 14, and a turn went unheard in 37.
 - **A long rest can still bring a needless new route,** if the device is beyond its stated accuracy a third of the time, as many are. Of 1,000 ten-minute rests within 120 m of a corner, that's none at an accuracy of 5 m, 3 at 10 m and 23 at 20 m. `stet test tests/rests.tests` counts them again.
-- **Turning back takes longer to notice than leaving to the side,** since it looks like such a rest. On exact fixes that's up to 14 s longer, and so is a wrong turn that leads back beside the street before. It can be more where the route winds close to itself. If the fix keeps wandering forward, the walker may have to go back 15 m plus four times its accuracy.
+- **Turning back takes longer to notice than leaving to the side,** since it looks like such a rest. On exact fixes a second apart that's up to 14 s longer, and so is a wrong turn that leads back beside the street before. It can be more where the route winds close to itself. If the fix keeps wandering forward, the walker may have to go back 15 m plus four times its accuracy.
 - **A fix every 5 s or more is too seldom.** A turn was reached unheard in about 1 walk in 500 at 5 s, and 1 in 14 at 10 s, mostly a first turn close to the start. At 10 s a stray of 30 m can't be told from a jog, so a single one can bring a passed turn, though not a new route. A device that slows down that much may get no directions until it has done so for five fixes.
 
 ## What's proved
