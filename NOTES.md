@@ -1,8 +1,9 @@
 # Notes
 
 ## Open questions
-This is for the owner.
-- **Should someone at the start of a very small round tour arrive, if all its turns are told there?** They've had the last turn's reminder, and they're at the door. But they don't arrive until they've been put in the tour's second half.
+These are for the owner.
+- **What if a walker goes from one stop straight into the next, away from the route?** That begins a visit, but it's none of the ways that end one. The new visit takes over, with no bearings and no departure, once two fixes in its circle are outside the old one by more than their accuracy.
+- **Is a position that's sent twice one stray, or two fixes in a row?** It's two fixes, as at the door, since a walker who stands still may repeat one. So a device that's stuck on a stray can begin or end a visit, unless the server drops its repeats.
 
 SPEC.md is a short brief, so these were decided here.
 - **Which turns could be confused with a landmark?** Any other turn or junction of the route that's near it, on either side of the street, or near another landmark of the same name. So the server has to mark the junctions that the route goes straight through.
@@ -13,10 +14,13 @@ SPEC.md is a short brief, so these were decided here.
 1. I'm never told to take a turn that I've already passed.
 2. One stray position never gets me a new route, at once or later, however seldom my device reports.
 3. If I really leave the route or turn back, a new one is asked for.
-4. While my device has a signal, I hear of each turn before I reach it, even if a story is playing.
+4. While my device has a signal, I hear of each turn before I reach it, even if a story is playing. At a stop, the way on stands in for the turns up to the way out.
 5. An interrupted story goes on from the start of the interrupted sentence, and I miss none of it.
 6. I'm only told to turn at a landmark that I can see, and that can't send me down another street.
 7. One bad fix never ends my tour, or costs me the reminder of a turn. However seldom my device reports, one stray isn't taken for waiting at the door.
+8. While I stay within a stop that I'm visiting, I'm never told that I've left the route, and no new one is asked for, however long I stay.
+9. One stray position never begins or ends a visit.
+10. Stops change nothing in a walk that has none.
 
 ## Other rules
 **Fixes**
@@ -51,6 +55,7 @@ SPEC.md is a short brief, so these were decided here.
 - The walker arrives 15 m from the end, once past the last turn. After that there are only stories, until a new route is given.
 - Where the last street is 20 m or shorter, they also arrive once they've had its turn's reminder, or bearings for it, and every fix acted on for 10 s, three at the least, has been within 15 m of the end in a straight line.
 - That reminder only counts once a later fix bears it out, since a stray may have set it off. That's a fix in the reminder's range of the last turn, or under 6 m behind the farthest one.
+- Nobody arrives that way at the start of a round tour. They have to have been put in its second half.
 
 **Landmarks**
 - One is visible within its range, and from the front if it faces some way. The one that's visible from farthest is chosen, and then the nearest to the corner.
@@ -61,3 +66,14 @@ SPEC.md is a short brief, so these were decided here.
 **Stories**
 - A story begins while the walker is within its radius, nearest first, and is told once. One that's left behind before there's a gap is skipped. One that has begun is always finished.
 - A sentence is held back if it wouldn't end before the next direction, at 70 ms a character and an ordinary pace, and from a turn's reminder until the turn. A walker who has stopped for 10 s hears it anyway.
+
+**Stops**
+- A stop is refused for a blank name or sentence, a bad position, a radius that isn't from 10 to 200 m, or a circle that overlaps an earlier one. Circles may touch, give or take 10 cm.
+- A visit begins with two fixes in a row within the circle, if the route is inside it within 30 m of the walker's progress, ahead or behind. Of two such stretches, the nearer counts. The *way out* is where it leaves the circle. There's no visit if the route ends first, or after the arrival.
+- A fix that isn't believed, or is a jump, neither counts toward two in a row nor breaks the row.
+- A visit opens with the stop's name and the *way on*, which is the street and bearing at the way out. That's a direction. The name is said once in a walk. A later visit opens with the way on, and ends with bearings, only if its route or its way out is new.
+- Then come the stop's sentences, from the first that wasn't heard to its end, and the way on again after the last. Stories wait for those. No sentence is held back during a visit, and none of the stop's begins after it.
+- The standing is `visiting` throughout, even after a bad fix. Progress doesn't grow beyond the way out.
+- The turns up to the way out aren't announced, and none gets a preview. One beyond it gets its reminder at 15 m plus the accuracy, measured by way of the way out.
+- A visit ends with bearings after two fixes in a row that are outside the circle by more than their accuracy, and on the route beyond the way out. Any length of route inside the circle may be skipped, and about 100 m beyond it.
+- It also ends with the arrival, a new route or a departure. That's one to the side, from the circle and the route beyond the way out, so going back gets no extra wait.
