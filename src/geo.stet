@@ -80,6 +80,26 @@ pub fn Point.toward(self, to: Point, fraction: F64) -> Point {
   Point { x: @x + line.x * fraction, y: @y + line.y * fraction, z: @z + line.z * fraction }
 }
 
+// Its radius is in meters.
+pub data Circle { center: Point, radius: F64 }
+
+// Returns how many meters outside the circle a point is, which is negative if it's inside.
+pub fn Circle.gap(self, point: Point) -> F64 { @center.exact_distance(point) - @radius }
+
+// Whether a point is in the circle, or no more than `margin` meters outside it.
+pub fn Circle.has(self, point: Point, margin: Int = 0) -> Bool { @gap(point) <= F64(margin) }
+
+// Returns the part of the way from one point to another that's in the circle, as two fractions.
+pub fn Circle.part_of(self, from: Point, to: Point) -> (F64, F64)? {
+  middle = try @center.fraction_along(from, to)
+  offset = @center.exact_distance(from.toward(to, middle))
+  if offset > @radius { return none }
+
+  half = (@radius * @radius - offset * offset).sqrt() / from.exact_distance(to)
+  (first, last) = (max(middle - half, 0.0), min(middle + half, 1.0))
+  if first <= last { (first, last) } else { none }
+}
+
 fn Point.minus(self, other: Point) -> Point {
   Point { x: @x - other.x, y: @y - other.y, z: @z - other.z }
 }

@@ -1,6 +1,6 @@
 // A route, measured so that each place on it is a number of meters from its start.
 
-import ./geo { Compass, Meters, Point, Position }
+import ./geo { Circle, Compass, Meters, Point, Position }
 import ./landmarks { Landmark, Site }
 
 pub table Turn | words: Str {
@@ -229,7 +229,48 @@ pub fn Route.approaches(self, point: Point, from: Int, to: Int) -> List<Approach
 
 fn approach(point: Point, start: Vertex, end: Vertex, fraction: F64) -> Approach {
   Approach {
-    along: geo.round_meters(F64(start.at) + F64(end.at - start.at) * fraction),
+    along: along_segment(start, end, fraction),
     offset: point.distance(start.point.toward(end.point, fraction)),
   }
+}
+
+fn along_segment(start: Vertex, end: Vertex, fraction: F64) -> Meters {
+  geo.round_meters(F64(start.at) + F64(end.at - start.at) * fraction)
+}
+
+// A part of the route that's inside a circle.
+data Stretch { from: Meters, to: Meters }
+
+// Returns where the route leaves a circle that it's inside within `range` meters of `along`, unless
+// it ends first. If it's inside more than once, the nearest stretch counts.
+pub fn Route.way_out(self, circle: Circle, along: Meters, range: Meters) -> Meters? {
+  stretches = @stretches_in(circle, along - range, along + range)
+  nearest = try stretches.min_by(each => each.distance(along))
+  if nearest.distance(along) <= range and nearest.to < @length { nearest.to } else { none }
+}
+
+fn Stretch.distance(self, along: Meters) -> Int { max(max(@from - along, along - @to), 0) }
+
+// Returns the stretches on the segments between `from` and `to`, each followed to its end.
+fn Route.stretches_in(self, circle: Circle, from: Int, to: Int) -> List<Stretch> {
+  var found = List<Stretch>()
+  first = max(@vertices.partition_point(vertex => vertex.at < from), 1)
+  for index in first..@vertices.size {
+    (start, end) = (@vertices[index - 1], @vertices[index])
+    if start.at > max(to, found.last()?.to else 0) { break }
+
+    (enters, leaves) = circle.part_of(start.point, end.point) else continue
+    inside = Stretch {
+      from: along_segment(start, end, enters),
+      to: along_segment(start, end, leaves),
+    }
+
+    if found.last()?.to == inside.from {
+      found[found.size - 1].to = inside.to
+    } else {
+      found.push(inside)
+    }
+  }
+
+  found
 }

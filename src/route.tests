@@ -90,3 +90,29 @@ test "approaches are where they say, and the route's nearest spot is one of them
   nearest = samples.map(each => each.0).min() else panic("there are samples")
   expect approaches.any(found => F64(found.offset) <= nearest + 0.6)
 }
+
+fn circle(east: Int, north: Int) -> Circle { Circle { center: point(east, north), radius: 40.0 } }
+
+test "the way out is where the route leaves a circle, between waypoints or after a corner" {
+  expect zigzag().way_out(circle(24, 100), 70, 30) == 132
+  expect zigzag().way_out(circle(0, 200), each(130, 200, 270), 30) == 240
+  expect zigzag().way_out(circle(0, 0), 0, 30) == 40
+  expect zigzag().way_out(circle(0, 160), 130, 30) == 200
+}
+
+test "there's none if the route is outside the circle nearby, or ends in it" {
+  expect zigzag().way_out(circle(0, 200), each(129, 271), 30) is none
+  expect zigzag().way_out(circle(60, 100), 100, 30) is none
+  expect zigzag().way_out(circle(200, each(360, 400)), 560, 30) is none
+}
+
+test "a repeated waypoint doesn't end a stretch" {
+  route = Route.new([via(0, 0), via(0, 200), via(0, 200), via(0, 400)], "")
+  expect route.way_out(circle(0, 200), 160, 30) == 240
+}
+
+test "a route that's in a circle twice has the way out of the nearer stretch" {
+  route = Route.new([via(0, 0), via(0, 250), via(0, 0)], "")
+  expect route.way_out(circle(0, 200), each(160, 235, 249), 30) == 240
+  expect route.way_out(circle(0, 200), each(251, 265), 30) == 340
+}
