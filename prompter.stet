@@ -8,6 +8,7 @@ import ./src/fixes { BadFix, Fix, FixFilter, Reading, far_ms }
 import ./src/geo { Meters, Point }
 import ./src/pacing { Pacer }
 import ./src/route { Route }
+import ./src/stops { BadStop, Itinerary, Stop }
 import ./src/stories { BadStory, Line, Story, Storyteller }
 import ./src/tracker { Place, Sighting, Tracker }
 import ./src/voice { Phrase, Voice }
@@ -30,6 +31,7 @@ pub type Prompter {
   filter: FixFilter = FixFilter(),
   voice: Voice = Voice(),
   storyteller: Storyteller,
+  itinerary: Itinerary = Itinerary(),
 
   // These start again with each route.
   route: Route,
@@ -68,6 +70,14 @@ export fn Prompter.new(route: Route, stories: [Story] = []) -> Prompter fails Ba
   claim if succeeds { identical(result.route, route) and result.is_at_outset() }
 
   Prompter { route, storyteller: Storyteller.new(stories) }
+}
+
+// The same, with stops where the walker may wander. They last through new routes too.
+export fn Prompter.with_stops(route: Route, stories: [Story], stops: [Stop]) -> Prompter
+    fails BadStory | BadStop {
+  claim if succeeds { identical(result.route, route) and result.is_at_outset() }
+
+  Prompter { route, storyteller: Storyteller.new(stories), itinerary: Itinerary.of(stops) }
 }
 
 // Changes to a new route, which should start about where the walker is.

@@ -4,6 +4,7 @@ import ./fixes { Fix }
 import ./geo { Point, Position }
 import ./landmarks { Landmark }
 import ./route { Route, Turn, Waypoint }
+import ./stops { Stop }
 import ./stories { Story }
 
 const meters_per_degree = 111_194.93
@@ -35,6 +36,10 @@ pub fn landmark(name: Str, east: Int, north: Int, visible_range: Int = 100) -> L
 
 pub fn story(east: Int, north: Int, sentences: [Str]) -> Story {
   Story { position: place(east, north), radius: 30.5, sentences: sentences.map(each => "{each}") }
+}
+
+pub fn stop(name: Str, east: Int, north: Int, radius: Int = 40) -> Stop {
+  Stop { name, position: place(east, north), radius: F64(radius) }
 }
 
 // Goes 200 meters north, 200 east and 200 north.

@@ -1,0 +1,46 @@
+// The open places where a walker may wander, and what they've heard of each.
+
+import ./geo { Circle, Point, Position }
+
+pub data Stop {
+  // As it's spoken after "This is", such as "Market Square".
+  name: Text,
+  // The circle should be open ground that the route enters. Its radius is from 10 to 200 meters.
+  position: Position,
+  radius: F64,
+  sentences: List<Text> = [],
+}
+
+// The stop's position in the list that was passed in.
+pub data BadStop { stop: Size }
+
+const least_radius = 10.0
+const greatest_radius = 200.0
+
+// Circles that are meant to touch may overlap by this many meters, since positions are rounded.
+const touching = 0.1
+
+type Script { name: Text, sentences: List<Text> }
+
+pub type Itinerary { pub readonly circles: List<Circle> = [], scripts: List<Script> = [] }
+
+pub fn Itinerary.new() -> Itinerary { Itinerary {} }
+
+pub fn Itinerary.of(stops: [Stop]) -> Itinerary fails BadStop {
+  var circles = List<Circle>()
+  for index, stop in stops {
+    circles.push(check(stop, circles) else fail BadStop { stop: index })
+  }
+
+  scripts = stops.map(stop => Script { name: stop.name, sentences: stop.sentences })
+  Itinerary { circles, scripts }
+}
+
+fn check(stop: Stop, earlier: [Circle]) -> Circle? {
+  if stop.name.is_blank() or stop.sentences.any(sentence => sentence.is_blank()) { return none }
+  if not (least_radius <= stop.radius <= greatest_radius) { return none }
+
+  center = try Point.of(stop.position)
+  if earlier.any(other => other.gap(center) < stop.radius - touching) { return none }
+  Circle { center, radius: stop.radius }
+}
