@@ -11,12 +11,14 @@ import ./src/route { Route }
 import ./src/stops { BadStop, Itinerary, Stop }
 import ./src/stories { BadStory, Line, Story, Storyteller }
 import ./src/tracker { Place, Sighting, Tracker }
+import ./src/visits { Ground, Visit }
 import ./src/voice { Phrase, Voice }
 import ./src/wording
 
 // What the fixes so far say about the walker. It's `unsure` while the latest one is in doubt, and
-// `off_route` from a departure until they come back or get a new route.
-pub type Standing = on_route | unsure | off_route | arrived
+// `off_route` from a departure until they come back or get a new route. It's `visiting` for the
+// whole of a visit to a stop.
+pub type Standing = on_route | unsure | off_route | arrived | visiting
 
 pub data Update {
   standing: Standing,
@@ -40,6 +42,9 @@ pub type Prompter {
   pacer: Pacer = Pacer(0s),
   doorstep: Doorstep = Doorstep(),
   has_arrived: Bool = false,
+  visit: Visit? = none,
+  // The stop that the last fix to be acted on was in, unless it was being visited.
+  entered: Size? = none,
 }
   // A walker who stays off the route never has more than 30 seconds to wait.
   claim if @tracker.deadline() is some(ends) { ends <= @filter.sure_time() + 30s }
@@ -91,10 +96,15 @@ export fn Prompter.follow(edit self, route: Route) {
   @pacer = Pacer(@filter.now)
   @doorstep = Doorstep()
   @has_arrived = false
+  (@visit, @entered) = (none, none)
+  @itinerary.forget_route()
 }
 
 // Returns how many meters of the current route are behind the walker.
 export fn Prompter.progress(self) -> Meters { @tracker.progress }
+
+// Returns the stop that's being visited, by its position in the list that was passed in.
+export fn Prompter.visited_stop(self) -> Size? { @visit?.stop }
 
 // Takes the walker's next fix. Send about one a second, even while they stand still. A fix that's
 // refused changes nothing.
@@ -184,7 +194,7 @@ export fn Prompter.update(edit self, fix: Fix) -> Update fails BadFix {
   reading = @filter.believe(fix)
   had_left = @tracker.has_left
   sighting: Sighting = match reading {
-    some(believed) if not @has_arrived => @tracker.track(@route, believed)
+    some(believed) if not @has_arrived => @locate(believed)
     else => :unsure
   }
 
@@ -323,6 +333,62 @@ spec fn Prompter.is_in_turn(self, phrase: Phrase) -> Bool {
       and phrase.text == @storyteller.text(line))
 }
 
+// Follows the walker along the route or around a stop, and begins and ends their visits.
+fn Prompter.locate(edit self, reading: Reading) -> Sighting {
+  if not reading.is_jump { @watch_stops(reading) }
+
+  if @visit is some(visit) { return @roam(visit, reading) }
+  if not @may_be_lost_in_stop(reading) { return @tracker.track(@route, reading) }
+
+  @tracker.note_silence(reading)
+  :unsure
+}
+
+fn Prompter.watch_stops(edit self, reading: Reading) {
+  is_staying = @visit is some(visit) and visit.ground.circle.has(reading.point, reading.accuracy)
+  before = @entered
+  @entered = if is_staying { none } else { @itinerary.stop_at(reading.point) }
+
+  // Someone who follows the route from one stop into the next ends the first visit as usual.
+  stop = @entered else return
+  if before != stop or (@visit?.fixes_out else 0) > 0 { return }
+
+  ground = @ground_of(stop) else return
+  @visit = Visit(stop, ground, not @itinerary.has_told(stop, ground.way_out))
+}
+
+fn Prompter.ground_of(self, stop: Size) -> Ground? {
+  circle = @itinerary.circles[stop]
+  if Ground.of(@route, circle, @progress()) is some(ground) { return ground }
+
+  // Someone who comes straight from another stop is as good as at its way out.
+  Ground.of(@route, circle, (try @visit).ground.way_out)
+}
+
+// After a silence, the first fix in a stop's circle could be put far beyond its way out. So it
+// waits for the second, which begins the visit.
+fn Prompter.may_be_lost_in_stop(self, reading: Reading) -> Bool {
+  reading.follows_silence
+    and not reading.is_jump
+    and @entered is some(stop)
+    and @ground_of(stop) is some(ground)
+    and @progress() <= ground.way_out
+}
+
+fn Prompter.roam(edit self, take visit: Visit, reading: Reading) -> Sighting {
+  sighting = @tracker.roam(@route, visit.ground, reading)
+  if not reading.is_jump { visit.note(sighting) }
+
+  @visit = if sighting is :departed { none } else { visit }
+  if sighting is :on_route(place) and visit.is_over() {
+    @visit = none
+    @tracker.rejoin(visit.ground, place)
+    if visit.is_new { @announcer.owe_bearings() }
+  }
+
+  sighting
+}
+
 // Returns whether the walker has now waited at the door for long enough to have arrived.
 fn Prompter.watch_door(edit self, reading: Reading?, sighting: Sighting) -> Bool {
   believed = reading else return false
@@ -335,10 +401,13 @@ fn Prompter.watch_door(edit self, reading: Reading?, sighting: Sighting) -> Bool
 
 fn Prompter.arrive(edit self) -> Phrase {
   @has_arrived = true
+  @visit = none
   @voice.say(:arrival, wording.arrival(@route), @filter.now)
 }
 
 fn Prompter.guide(edit self, place: Place) -> Phrase? {
+  if @visit is some(visit) { return @guide_visitor(visit) }
+
   phrase = @give_direction(place)
   @pacer.note(place.progress, @announcer.clear_meters(@route, place), @filter.now)
   phrase
@@ -375,6 +444,15 @@ fn Prompter.give_direction(edit self, place: Place) -> Phrase? {
   @announcer.record(due)
   turn_at = due.turns.map(turns => @route.legs[turns.from].at)
   @voice.say(:directions, wording.direction(@route, place, due), now, turn_at)
+}
+
+fn Prompter.guide_visitor(edit self, visit: Visit) -> Phrase? {
+  (now, way_out) = (@filter.now, visit.ground.way_out)
+  @announcer.skip_to(@route, way_out)
+  if not @voice.can_give_direction(now) or @itinerary.has_told(visit.stop, way_out) { return none }
+
+  name = @itinerary.open(visit.stop, way_out)
+  @voice.say(:directions, wording.welcome(@route, way_out, name), now)
 }
 
 // The first turn may be a few steps away, and come before any fix that can be acted on. Bearings
@@ -416,6 +494,7 @@ fn Prompter.tell_line(edit self, line: Line) -> Phrase? {
 
 fn Prompter.standing(self, sighting: Sighting) -> Standing {
   if @has_arrived { return :arrived }
+  if @visit is not none { return :visiting }
   if @tracker.has_left { return :off_route }
   if sighting is :on_route(_) { :on_route } else { :unsure }
 }

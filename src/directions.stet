@@ -1,6 +1,7 @@
 // Decides which turns to announce, and when. A turn gets a preview, and then a reminder.
 
 import ./fixes { Accuracy }
+import ./geo { Meters }
 import ./route { Route }
 import ./tracker { Place }
 
@@ -46,12 +47,14 @@ const stride = 10
 
 const arrival_distance = 15
 
-// Each field counts legs, from the route's start.
+// Each number counts legs, from the route's start.
 pub type Announcer {
   told: Size = 0,
   // Told from close by, in a reminder or as bearings.
   warned: Size = 0,
   reminded: Size = 0,
+  // Whether a visit has ended, and the walker is still to get their bearings.
+  owes_bearings: Bool = false,
 }
   claim @reminded <= @warned
 
@@ -87,6 +90,8 @@ pub fn Announcer.due(self, route: Route, place: Place) -> Direction? {
     Span { from: @first_bearing(route, place), to: next }
   } else if @owes_reminder(route, place) {
     Span { from: next - 2, to: next }
+  } else if @owes_bearings {
+    Span { from: next - 1, to: next }
   } else {
     none
   }
@@ -95,7 +100,7 @@ pub fn Announcer.due(self, route: Route, place: Place) -> Direction? {
     // A turn that may be passed can't be announced, but the walker still has to know the way.
     if route.legs[next].at <= place.progress + place.accuracy {
       way = Span { from: @first_bearing(route, place), to: end_of_bearings(route, place, next) }
-      if @warned < way.to { return Direction.by_compass(way) }
+      if @warned < way.to or @owes_bearings { return Direction.by_compass(way) }
       return Direction.by_compass(try @way_beside(route, place))
     }
 
@@ -133,6 +138,7 @@ pub fn Announcer.record(edit self, direction: Direction) {
   if direction.bearings is some(bearings) {
     @told = max(@told, bearings.to)
     @warned = max(@warned, bearings.to)
+    @owes_bearings = false
   }
 
   if direction.turns is some(turns) {
@@ -143,6 +149,14 @@ pub fn Announcer.record(edit self, direction: Direction) {
     }
   }
 }
+
+// Counts the turns up to a stop's way out as told, since the way on stands in for them.
+pub fn Announcer.skip_to(edit self, route: Route, way_out: Meters) {
+  skipped = Span { from: 0, to: route.first_leg_after(way_out) }
+  @record(Direction { bearings: skipped, turns: skipped, is_reminder: true })
+}
+
+pub fn Announcer.owe_bearings(edit self) { @owes_bearings = true }
 
 // Returns the leg that bearings begin with. It's the walker's own, but a route's first fix can be
 // put a street or two on while they're still at the start.

@@ -158,7 +158,7 @@ pub fn Route.heading(self, leg: Size, along: Int) -> Compass? {
   @point_at(from).compass(@point_at(min(from + heading_span, end)))
 }
 
-fn Route.point_at(self, along: Int) -> Point {
+pub fn Route.point_at(self, along: Int) -> Point {
   index = @vertices.partition_point(vertex => vertex.at < along)
   if index == 0 { return @vertices[0].point }
 
@@ -204,7 +204,7 @@ pub fn Route.approaches(self, point: Point, from: Int, to: Int) -> List<Approach
   claim every place in result { @is_measured_from(point, place) }
 
   var found = List<Approach>()
-  first = max(@vertices.partition_point(vertex => vertex.at < from), 1)
+  first = @first_segment(from)
 
   // Whether the route was still getting closer to the point at the end of the last segment.
   var is_closing = true
@@ -254,17 +254,10 @@ fn Stretch.distance(self, along: Meters) -> Int { max(max(@from - along, along -
 // Returns the stretches on the segments between `from` and `to`, each followed to its end.
 fn Route.stretches_in(self, circle: Circle, from: Int, to: Int) -> List<Stretch> {
   var found = List<Stretch>()
-  first = max(@vertices.partition_point(vertex => vertex.at < from), 1)
-  for index in first..@vertices.size {
-    (start, end) = (@vertices[index - 1], @vertices[index])
-    if start.at > max(to, found.last()?.to else 0) { break }
+  for index in @first_segment(from)..@vertices.size {
+    if @vertices[index - 1].at > max(to, found.last()?.to else 0) { break }
 
-    (enters, leaves) = circle.part_of(start.point, end.point) else continue
-    inside = Stretch {
-      from: along_segment(start, end, enters),
-      to: along_segment(start, end, leaves),
-    }
-
+    inside = @segment_in(circle, index) else continue
     if found.last()?.to == inside.from {
       found[found.size - 1].to = inside.to
     } else {
@@ -273,4 +266,31 @@ fn Route.stretches_in(self, circle: Circle, from: Int, to: Int) -> List<Stretch>
   }
 
   found
+}
+
+// Returns how many meters of the route after `from` are in a circle, until it has gone `outside`
+// meters that aren't.
+pub fn Route.meters_in(self, circle: Circle, from: Meters, outside: Int) -> Int {
+  var meters = 0
+  for index in @first_segment(from)..@vertices.size {
+    if @vertices[index - 1].at > from + outside + meters { break }
+
+    inside = @segment_in(circle, index) else continue
+    if inside.from <= from + outside + meters {
+      meters += max(inside.to - max(inside.from, from), 0)
+    }
+  }
+
+  meters
+}
+
+// A segment is known by the vertex that it ends at.
+fn Route.first_segment(self, from: Int) -> Size {
+  max(@vertices.partition_point(vertex => vertex.at < from), 1)
+}
+
+fn Route.segment_in(self, circle: Circle, index: Size) -> Stretch? {
+  (start, end) = (@vertices[index - 1], @vertices[index])
+  (enters, leaves) = try circle.part_of(start.point, end.point)
+  Stretch { from: along_segment(start, end, enters), to: along_segment(start, end, leaves) }
 }

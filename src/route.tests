@@ -116,3 +116,9 @@ test "a route that's in a circle twice has the way out of the nearer stretch" {
   expect route.way_out(circle(0, 200), each(160, 235, 249), 30) == 240
   expect route.way_out(circle(0, 200), each(251, 265), 30) == 340
 }
+
+test "a later stretch in a circle is only counted if the route soon gets to it" {
+  route = Route.new([via(0, 0), via(0, 250), via(0, 0)], "")
+  expect route.meters_in(circle(0, 200), 240, 19) == 0
+  expect route.meters_in(circle(0, 200), 240, 20) == 80
+}

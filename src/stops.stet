@@ -1,6 +1,6 @@
 // The open places where a walker may wander, and what they've heard of each.
 
-import ./geo { Circle, Point, Position }
+import ./geo { Circle, Meters, Point, Position }
 
 pub data Stop {
   // As it's spoken after "This is", such as "Market Square".
@@ -20,7 +20,13 @@ const greatest_radius = 200.0
 // Circles that are meant to touch may overlap by this many meters, since positions are rounded.
 const touching = 0.1
 
-type Script { name: Text, sentences: List<Text> }
+type Script {
+  name: Text,
+  sentences: List<Text>,
+  is_named: Bool = false,
+  // The way out that the walker was last told of, on this route.
+  way_out: Meters? = none,
+}
 
 pub type Itinerary { pub readonly circles: List<Circle> = [], scripts: List<Script> = [] }
 
@@ -43,4 +49,23 @@ fn check(stop: Stop, earlier: [Circle]) -> Circle? {
   center = try Point.of(stop.position)
   if earlier.any(other => other.gap(center) < stop.radius - touching) { return none }
   Circle { center, radius: stop.radius }
+}
+
+pub fn Itinerary.stop_at(self, point: Point) -> Size? {
+  @circles.find_where(circle => circle.has(point))
+}
+
+pub fn Itinerary.has_told(self, stop: Size, way_out: Meters) -> Bool {
+  @scripts[stop].way_out == way_out
+}
+
+// Records that a way out is being told, and returns the stop's name unless that has been said.
+pub fn Itinerary.open(edit self, stop: Size, way_out: Meters) -> Text? {
+  edit script = @scripts[stop]
+  script.way_out = way_out
+  if replace(edit script.is_named, true) { none } else { script.name }
+}
+
+pub fn Itinerary.forget_route(edit self) {
+  for edit script in @scripts { script.way_out = none }
 }

@@ -4,6 +4,7 @@ import ./fixes { Accuracy, Reading, longest_gap, wobble }
 import ./geo { Meters, Point }
 import ./pacing { time_per_meter }
 import ./route { Approach, Leg, Route }
+import ./visits { Ground }
 
 // Where a reading puts the walker.
 pub data Place {
@@ -171,7 +172,7 @@ pub fn Tracker.track(edit self, route: Route, reading: Reading) -> Sighting {
     return if nearby.is_empty() { @note_astray(route, reading) } else { :unsure }
   }
 
-  if reading.follows_silence and @last_on_route is not none { @reappearance = reading }
+  @note_silence(reading)
   if nearby.is_empty() or @keeps_going_back(route, reading) {
     @shortcut = none
     return @note_astray(route, reading)
@@ -203,6 +204,95 @@ pub fn Tracker.track(edit self, route: Route, reading: Reading) -> Sighting {
     accuracy: reading.accuracy,
     gap,
   })
+}
+
+pub fn Tracker.note_silence(edit self, reading: Reading) {
+  if reading.follows_silence and @last_on_route is not none { @reappearance = reading }
+}
+
+// Takes the place of `track` during a visit, when the route is the stop's circle and what's beyond
+// its way out. A place that's beyond isn't kept as progress, since the walker may only be looking
+// around at the edge. Any other is as far along as it's near the way out.
+pub fn Tracker.roam(edit self, route: Route, ground: Ground, reading: Reading) -> Sighting {
+  reach = @reach_beyond(route, ground, reading)
+  nearby = @nearby(route, reading, reach)
+  before = nearby.filter(each => each.along <= ground.way_out)
+  if before.size == nearby.size and not ground.circle.has(reading.point, tolerance(reading)) {
+    @note_off_route(reading)
+    return @judge_departure(reading)
+  }
+
+  if reading.is_jump { return :unsure }
+
+  (@off_route, @retreat, @shortcut, @has_left) = (none, none, none, false)
+  @sure_progress = min(@sure_progress, ground.way_out)
+  @note_silence(reading)
+  if ground.circle.has(reading.point, reading.accuracy) { @reappearance = none }
+
+  beyond = nearby.filter(each => @may_have_left_by(each, ground, before, reading))
+  possible = @disambiguate(route, reading, reach, beyond)
+  if possible.is_empty() and not beyond.is_empty() { return :unsure }
+
+  onward = possible.min_by(each => @unlikeliness(each, reading))
+  along = onward?.along else max(ground.way_out - ground.exit.distance(reading.point), 0)
+  if (onward else before.min_by(each => @unlikeliness(each, reading))) is some(approach) {
+    // It takes two readings, or a stray by the way out would make the turn there seem passed.
+    passed = min(min(approach.along, ground.way_out), min(along, @last_along))
+    @progress = max(@progress, passed)
+  }
+
+  gap = @time_unseen(reading)
+  (@last_on_route, @last_along, @reappearance) = (reading, along, none)
+  :on_route(Place {
+    along,
+    progress: max(@progress, along),
+    farthest: along,
+    point: reading.point,
+    accuracy: reading.accuracy,
+    gap,
+  })
+}
+
+// Goes on from the place where a visit ended.
+pub fn Tracker.rejoin(edit self, ground: Ground, place: Place) {
+  @progress = max(@progress, place.progress)
+  @sure_progress = ground.way_out
+  if @last_on_route is some(last) { @advanced = last.time }
+}
+
+// A visitor is as good as at the way out, and skips any later part of the route that's in the
+// circle.
+fn Tracker.reach_beyond(self, route: Route, ground: Ground, reading: Reading) -> Int {
+  from = max(ground.way_out, @last_along)
+  meters = @reach(route, reading) - @progress
+  from + meters + route.meters_in(ground.circle, from, meters + longest_shortcut)
+}
+
+// Whether a visitor may be at a spot on the route beyond the way out. `before` has the spots up to
+// there that fit the reading too.
+fn Tracker.may_have_left_by(
+  self,
+  spot: Approach,
+  ground: Ground,
+  before: [Approach],
+  reading: Reading,
+) -> Bool {
+  if spot.along <= ground.way_out { return false }
+
+  is_nearest = before.all(other => spot.offset <= other.offset)
+  if not ground.circle.has(reading.point, reading.accuracy) {
+    return is_nearest or spot.offset <= reading.accuracy
+  }
+
+  // The route may keep so close to the circle that no fix on it is clear, or even go back in.
+  gap = ground.circle.gap(reading.point)
+  has_cut_across =
+    F64(spot.offset) < gap and spot.along <= max(ground.way_out, @last_along) + longest_shortcut
+  has_followed = (gap > 0.0 or @last_along > ground.way_out)
+    and spot.offset <= reading.accuracy + wobble
+    and @last_on_route is some(last)
+    and spot.along <= @last_along + min(last.reach(reading), longest_shortcut)
+  is_nearest and (has_cut_across or has_followed)
 }
 
 // Returns how far the walker is shown to have got by a reading that's `along` the route. A lone
@@ -266,6 +356,10 @@ fn Tracker.note_astray(edit self, route: Route, reading: Reading) -> Sighting {
   }
 
   if edit @retreat is some(retreat) { retreat.streak = retreat.streak.extended(reading) }
+  @judge_departure(reading)
+}
+
+fn Tracker.judge_departure(edit self, reading: Reading) -> Sighting {
   if not @has_departed(reading.time) { return :unsure }
 
   // If no route comes, this new streak asks again.

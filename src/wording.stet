@@ -19,6 +19,22 @@ pub fn arrival(route: Route) -> Text {
   }
 }
 
+// Opens a visit, with the stop's name if that's still to be said.
+pub fn welcome(route: Route, way_out: Meters, name: Text?) -> Text {
+  if name is some(said) {
+    "This is {said}. {way_on(route, way_out)}"
+  } else {
+    way_on(route, way_out)
+  }
+}
+
+pub fn way_on(route: Route, way_out: Meters) -> Text {
+  leg = route.first_leg_after(way_out) - 1
+  heading = route.heading(leg, way_out) else panic("a route goes on beyond a way out")
+  name = route.legs[leg].street
+  "When you're ready, leave{if name.is_empty() { "" } else { " by {name}," }} heading {heading.word}."
+}
+
 // Whether `text` is exactly the words for a direction. Its only landmark is the one that's chosen
 // for its first turn, as seen from the walker's place. Before a loop through there, it has none.
 pub spec fn says(text: [u8], route: Route, place: Place, due: Direction) -> Bool {

@@ -1,11 +1,15 @@
 // Walks through stops, laid out by hand.
 
-import ./tracks { to_the_castle }
+import ./outings { Outing }
+import ./tracks { Track, to_the_castle }
 import /prompter { Prompter }
+import /src/route { Route }
 import /src/stops { BadStop, Stop }
 import /src/stories { BadStory }
-import /src/town { stop }
+import /src/town { stop, turn, via }
 
+const way_on = "When you're ready, leave by Mill Lane, heading east."
+const welcome = "This is Market Square. When you're ready, leave by Mill Lane, heading east."
 const laid_out = "It was laid out in 1250."
 const fridays = "The market is on Fridays."
 
@@ -40,4 +44,130 @@ test "a bad story is still refused beside stops" {
   expect Prompter.with_stops(to_the_castle(), [town.story(0, 0, [])], [market()]) fails BadStory {
     story: 0,
   }
+}
+
+fn outing(stop: Stop = market()) -> Outing { Outing(to_the_castle(), [stop]) }
+
+fn straight_through() -> Track { Track {}.to(0, 200).to(200, 200) }
+
+test "a walker who keeps to the route is welcomed, and gets bearings as they leave" {
+  expect outing().walk(straight_through()).log() == [
+    "0,1: Head north on High Street.",
+    "0,136: In 60 meters, turn right onto Mill Lane.",
+    "0,162: {welcome}",
+    "48,200: Head east on Mill Lane.",
+    "185,200: You have arrived at the castle.",
+  ]
+}
+
+test "one who wanders about the square hears the same, and is visiting throughout" {
+  track = Track {}.to(0, 170).to(-35, 200).rest(600).to(0, 238).to(0, 165).to(40, 200).to(200, 200)
+  walked = outing().walk(track)
+  expect walked.texts() == outing().walk(straight_through()).texts()
+  expect walked.stages() == [:on_route, :visiting, :on_route, :arrived] and walked.requests == []
+  expect Outing(to_the_castle(), []).walk(track).requests != []
+}
+
+test "leaving by another street is a departure to the side, even by the way in" {
+  (north, least) = each((290, 275.0), (110, 117.0))
+  walked = outing().walk(Track {}.to(0, 200).to(0, north))
+  expect walked.requests is [spot] and least <= spot.1 <= least + 8.0
+  expect walked.said.last() is some(last)
+    and last.phrase.topic is :departure
+    and last.spot == walked.requests[0]
+  expect walked.stages() == [:on_route, :visiting, :off_route]
+}
+
+test "a visit on a new route opens with the way on alone" {
+  away = Track {}.to(0, 282)
+  var walked = outing().walk(away)
+  heard = walked.said.size
+  back = [via(0, 282, "North Street"), turn(0, 200, :left, "Mill Lane"), via(200, 200)]
+  walked.prompter.follow(Route.new(back, ""))
+  expect walked.walk(away.to(0, 200).to(60, 200)).log()[heard + 2..]
+    == ["0,238: {way_on}", "48,200: Head east on Mill Lane."]
+}
+
+test "a new route ends a visit, and another begins if it leads out of the circle" {
+  sitting = Track {}.to(0, 200).rest(30)
+  var walked = outing().walk(sitting)
+  heard = walked.said.size
+  walked.prompter.follow(Route.new([via(0, 200), via(-200, 200)], ""))
+  expect walked.prompter.visited_stop() is none
+  expect walked.walk(sitting.to(35, 200).rest(60).to(-60, 200)).texts()[heard..]
+    == ["Head west.", "When you're ready, leave heading west.", "Head west."]
+}
+
+test "one stray neither begins nor ends a visit" {
+  period = each(1, 10)
+  var outside = Track {}.to(0, 150).rest(120)
+  outside.spots[180] = (0.0, 170.0)
+  expect outing().walk(outside, 5, period).stages().all(each => each is :on_route)
+
+  var inside = outside.to(0, 200).to(20, 200).rest(200)
+  inside.spots[400] = (50.0, 200.0)
+  walked = outing().walk(inside, 5, period)
+  expect walked.standings[300 / period..].all(each => each is :visiting)
+  expect not walked.texts().has("Head east on Mill Lane.") and walked.prompter.progress() == 220
+}
+
+test "a stray between two fixes doesn't break the row" {
+  var track = Track {}.to(0, 170)
+  track.spots[116] = (90.0, 160.0)
+  expect outing().walk(track).standings[115..118] == [:on_route, :unsure, :visiting]
+}
+
+test "a walker who comes back on the same route visits again, with no welcome or bearings" {
+  walked = outing().walk(Track {}.to(0, 200).to(each(55, 69), 200).to(-30, 200).to(200, 200))
+  expect walked.texts() == outing().walk(straight_through()).texts()
+  expect walked.stages() == [:on_route, :visiting, :on_route, :visiting, :on_route, :arrived]
+}
+
+test "a stop beside a street is left by that street" {
+  expect outing(stop("the rose garden", 30, 100)).walk(Track {}.to(0, 150)).log()[1..] == [
+    "0,76: This is the rose garden. When you're ready, leave by High Street, heading north.",
+    "0,136: Head north on High Street. In 60 meters, turn right onto Mill Lane.",
+  ]
+}
+
+test "there's no visit where the route doesn't enter, or where it ends" {
+  (garden, track) = each(
+    (stop("the rose garden", 60, 100), Track {}.to(0, 100).to(60, 100)),
+    (stop("the rose garden", 200, 200), straight_through().rest(60)),
+  )
+  (walked, plain) = (outing(garden).walk(track), Outing(to_the_castle(), []).walk(track))
+  expect walked.log() == plain.log() and walked.standings == plain.standings
+  expect walked.stages().last() is some(:off_route | :arrived)
+}
+
+test "any length of route in the circle may be skipped, even if it steps outside on the way" {
+  north = each(650, 720)
+  paths = [turn(0, north, :around), turn(0, 500, :right), turn(-150, 500, :around, "Avenue")]
+  park =
+    Outing(Route.new([via(0, 0)] + paths + [via(400, 500)], ""), [stop("the park", 0, 500, 200)])
+  walked = park.walk(Track {}.to(0, 310).to(190, 500).to(400, 500))
+  expect walked.log()[2..] == ["208,500: Head east on Avenue.", "385,500: You have arrived."]
+}
+
+test "a long loop outside the circle can't be skipped" {
+  loop_east = [turn(0, 200, :right), turn(300, 200, :around), via(-300, 200)]
+  walked = Outing(Route.new([via(0, 0)] + loop_east, ""), [market()])
+  expect walked.walk(Track {}.to(0, 200).to(-90, 200)).stages()
+    == [:on_route, :visiting, :off_route]
+
+  // Someone who walks it is told the new way out.
+  texts = walked.walk(Track {}.to(0, 200).to(300, 200).to(-90, 200)).texts()
+  expect texts.last_items(2) == ["When you're ready, leave heading west.", "Head west."]
+}
+
+test "a walker goes from one stop into the next, by the route or across the grass" {
+  stops = [stop("the green", 140, 200, 100), market()]
+  route = Route.new([via(0, 0), turn(0, 200, :right), via(400, 200)], "")
+  square = Track {}.to(0, 200)
+  walked = Outing(route, stops).walk(square)
+  expect walked.prompter.visited_stop() == 1
+
+  onward = walked.walk(each(square.to(140, 200), square.to(25, 230).to(140, 280)))
+  expect onward.prompter.visited_stop() == 0 and onward.requests == []
+  expect onward.texts().last() == "This is the green. When you're ready, leave heading east."
 }

@@ -1,0 +1,70 @@
+// Plays fixes to a prompter that has stops, for a server whose speech takes 70 ms a character.
+
+import ./tours { Spot }
+import ./tracks { Track }
+import /prompter { Prompter, Standing }
+import /src/fixes { Fix }
+import /src/route { Route }
+import /src/stops { Stop }
+import /src/stories { Story }
+import /src/voice { Phrase }
+
+// A phrase, where the walker was when it began, and whether they heard it to its end.
+pub data Said { spot: Spot, phrase: Phrase, is_whole: Bool = false }
+
+pub data Outing {
+  prompter: Prompter,
+  said: List<Said> = [],
+  // When the last phrase will end, if it's still playing.
+  ends_ms: Int? = none,
+  // Where the walker was at each request for a route, and their standing after each fix.
+  requests: List<Spot> = [],
+  standings: List<Standing> = [],
+}
+
+pub fn Outing.new(route: Route, stops: [Stop], stories: [Story] = []) -> Outing {
+  Outing { prompter: Prompter.with_stops(route, stories, stops) }
+}
+
+// Sends the fixes of a track, apart from as many as have been sent already.
+pub fn Outing.walk(take self, track: Track, accuracy: Int = 5, period: Int = 1) -> Outing {
+  fixes = track.fixes(accuracy, period)
+  for index in @standings.size..fixes.size { @send(fixes[index], track.spots[index * period]) }
+  self
+}
+
+// Sends a fix of a walker who is really at `spot`.
+pub fn Outing.send(edit self, fix: Fix, spot: Spot) {
+  while @ends_ms is some(ends) and ends <= fix.time_ms {
+    last = @said.size - 1
+    (@said[last].is_whole, @ends_ms) = (true, none)
+    @play(@prompter.finished(@said[last].phrase.id), ends, spot)
+  }
+
+  update = @prompter.update(fix)
+  expect (update.standing is :visiting) == (@prompter.visited_stop() is not none)
+  if update.needs_route { @requests.push(spot) }
+  @standings.push(update.standing)
+  @play(update.phrase, fix.time_ms, spot)
+}
+
+fn Outing.play(edit self, next: Phrase?, now_ms: Int, spot: Spot) {
+  phrase = next else return
+  expect phrase.interrupts == (@ends_ms is not none)
+  @ends_ms = now_ms + 70 * phrase.text.size
+  @said.push(Said { spot, phrase })
+}
+
+pub fn Outing.texts(self) -> List<Text> { @said.map(each => each.phrase.text) }
+
+// Each phrase after its place, to the nearest meter.
+pub fn Outing.log(self) -> List<Text> {
+  @said.map(each => "{each.spot.0.round()},{each.spot.1.round()}: {each.phrase.text}")
+}
+
+// The standings in order, each once for as long as it lasted, leaving out `unsure`.
+pub fn Outing.stages(self) -> List<Standing> {
+  var stages = copy @standings
+  stages.dedup()
+  stages.filter(each => each is not :unsure)
+}
