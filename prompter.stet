@@ -354,7 +354,8 @@ fn Prompter.watch_stops(edit self, reading: Reading) {
   if before != stop or (@visit?.fixes_out else 0) > 0 { return }
 
   ground = @ground_of(stop) else return
-  @visit = Visit(stop, ground, not @itinerary.has_told(stop, ground.way_out))
+  is_new = not @itinerary.has_told(stop, ground.way_out)
+  @visit = Visit(stop, ground, is_new, ground.doubles_back(@route, @progress(), reading.accuracy))
 }
 
 fn Prompter.ground_of(self, stop: Size) -> Ground? {
@@ -406,7 +407,7 @@ fn Prompter.arrive(edit self) -> Phrase {
 }
 
 fn Prompter.guide(edit self, place: Place) -> Phrase? {
-  if @visit is some(visit) { return @guide_visitor(visit) }
+  if @visit is some(visit) { return @guide_visitor(visit, place) }
 
   phrase = @give_direction(place)
   @pacer.note(place.progress, @announcer.clear_meters(@route, place), @filter.now)
@@ -440,19 +441,31 @@ fn Prompter.give_direction(edit self, place: Place) -> Phrase? {
 
   if @announcer.is_at_end(@route, place) { return @arrive() }
 
-  due = try @announcer.due(@route, place)
-  @announcer.record(due)
-  turn_at = due.turns.map(turns => @route.legs[turns.from].at)
-  @voice.say(:directions, wording.direction(@route, place, due), now, turn_at)
+  @announce(place, try @announcer.due(@route, place))
 }
 
-fn Prompter.guide_visitor(edit self, visit: Visit) -> Phrase? {
-  (now, way_out) = (@filter.now, visit.ground.way_out)
-  @announcer.skip_to(@route, way_out)
-  if not @voice.can_give_direction(now) or @itinerary.has_told(visit.stop, way_out) { return none }
+fn Prompter.announce(edit self, place: Place, due: Direction) -> Phrase {
+  @announcer.record(due)
+  turn_at = due.turns.map(turns => @route.legs[turns.from].at)
+  @voice.say(:directions, wording.direction(@route, place, due), @filter.now, turn_at)
+}
 
-  name = @itinerary.open(visit.stop, way_out)
-  @voice.say(:directions, wording.welcome(@route, way_out, name), now)
+fn Prompter.guide_visitor(edit self, take visit: Visit, place: Place) -> Phrase? {
+  (now, ground) = (@filter.now, visit.ground)
+  @announcer.skip_to(@route, ground.way_out)
+  if visit.has_drawn_back(place) { @announcer.forget_beyond(@route, ground, place) }
+  if not @voice.can_give_direction(now) { return none }
+
+  // The welcome can wait, and a turn can't.
+  if not visit.is_going_in and @announcer.due_beyond(@route, ground, place) is some(due) {
+    visit.note_warning(place)
+    @visit = visit
+    return @announce(place, due)
+  }
+
+  if @itinerary.has_told(visit.stop, ground.way_out) { return none }
+  name = @itinerary.open(visit.stop, ground.way_out)
+  @voice.say(:directions, wording.welcome(@route, ground.way_out, name), now)
 }
 
 // The first turn may be a few steps away, and come before any fix that can be acted on. Bearings

@@ -2,8 +2,9 @@
 
 import ./fixes { Accuracy }
 import ./geo { Meters }
-import ./route { Route }
+import ./route { Leg, Route }
 import ./tracker { Place }
+import ./visits { Ground }
 
 // The route's legs from `from` up to but not including `to`.
 pub data Span { from: Size, to: Size }
@@ -117,6 +118,35 @@ pub fn Announcer.due(self, route: Route, place: Place) -> Direction? {
   Direction.by_compass(try (@way_beside(route, place) else bearings))
 }
 
+// Takes the place of `due` during a visit, when there's only a turn that's beyond the way out, and
+// near, to tell of.
+pub fn Announcer.due_beyond(self, route: Route, ground: Ground, place: Place) -> Direction? {
+  passed = max(place.progress, ground.way_out)
+  next = route.first_leg_after(passed)
+  along = ground.along(place)
+
+  // A visitor who has cut across to a later street may yet be in the circle, so bearings begin with
+  // the last street that they know of.
+  from = max(min(@warned, next) - 1, 0)
+  unheard = max(@warned, next)
+  if is_in_range(route, unheard, along, place.accuracy) {
+    turns = close_turns(route, place, unheard)
+    is_surely_ahead = route.legs[next].at > place.progress + place.accuracy
+    if @warned == next and is_surely_ahead and along == place.along {
+      return Direction { bearings: none, turns, is_reminder: true }
+    }
+
+    return Direction.by_compass(Span { from, to: turns.to })
+  }
+
+  if not is_beside(try route.legs.get(@warned), passed, place) { return none }
+  Direction.by_compass(Span { from, to: @warned + 1 })
+}
+
+fn is_in_range(route: Route, leg: Size, along: Int, accuracy: Accuracy) -> Bool {
+  leg < route.legs.size and route.legs[leg].at - along - accuracy <= reminder_distance
+}
+
 // Returns the legs to describe to a walker who is somewhere near the start, unless they've heard of
 // the route already.
 pub fn Announcer.opening(self, route: Route, accuracy: Accuracy) -> Span? {
@@ -154,6 +184,14 @@ pub fn Announcer.record(edit self, direction: Direction) {
 pub fn Announcer.skip_to(edit self, route: Route, way_out: Meters) {
   skipped = Span { from: 0, to: route.first_leg_after(way_out) }
   @record(Direction { bearings: skipped, turns: skipped, is_reminder: true })
+}
+
+// Has a visitor told again of the turns beyond the way out, unless they're still near the first.
+pub fn Announcer.forget_beyond(edit self, route: Route, ground: Ground, place: Place) {
+  next = route.first_leg_after(max(place.progress, ground.way_out))
+  if @warned > next and not is_in_range(route, next, ground.along(place), place.accuracy) {
+    (@told, @warned, @reminded) = (next, next, next)
+  }
 }
 
 pub fn Announcer.owe_bearings(edit self) { @owes_bearings = true }
@@ -207,13 +245,13 @@ fn end_of_bearings(route: Route, place: Place, next: Size) -> Size {
 // it.
 fn Announcer.way_beside(self, route: Route, place: Place) -> Span? {
   unheard = max(@told, route.first_leg_after(place.progress))
-  leg = try route.legs.get(unheard)
-  reach = place.accuracy + if place.gap >= 2s { stride } else { 0 }
-  if leg.at - place.progress > preview_distance or leg.start.distance(place.point) > reach {
-    return none
-  }
-
+  if not is_beside(try route.legs.get(unheard), place.progress, place) { return none }
   Span { from: @first_bearing(route, place), to: unheard + 1 }
+}
+
+fn is_beside(leg: Leg, progress: Meters, place: Place) -> Bool {
+  reach = place.accuracy + if place.gap >= 2s { stride } else { 0 }
+  leg.at - progress <= preview_distance and leg.start.distance(place.point) <= reach
 }
 
 // A turn is merged with the one before if its own reminder would be due before that one is made.

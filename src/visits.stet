@@ -1,5 +1,6 @@
 // One visit to a stop, from the walker's stepping into its circle until they leave.
 
+import ./fixes { Accuracy, wobble }
 import ./geo { Circle, Meters, Point }
 import ./route { Route }
 import ./tracker { Place, Sighting }
@@ -8,6 +9,9 @@ import ./tracker { Place, Sighting }
 const stretch_range = 30
 
 const fixes_needed = 2
+
+// A walker has gone elsewhere if their fix has moved this many meters more than it can err.
+const elsewhere = 10
 
 // A stop's circle, and where the route leaves it.
 pub data Ground { circle: Circle, way_out: Meters, exit: Point }
@@ -18,6 +22,17 @@ pub fn Ground.of(route: Route, circle: Circle, progress: Meters) -> Ground? {
   Ground { circle, way_out, exit: route.point_at(way_out) }
 }
 
+// Returns how far along the route a visitor is, by the meters that they have to go to the way out.
+// Unlike a place's own, this can be before the route's start.
+pub fn Ground.along(self, place: Place) -> Int {
+  if place.along > @way_out { place.along } else { @way_out - @exit.distance(place.point) }
+}
+
+// Whether the route goes well into the circle, and comes back out near the walker's progress.
+pub fn Ground.doubles_back(self, route: Route, progress: Meters, accuracy: Accuracy) -> Bool {
+  @way_out - progress > 2 * @exit.distance(route.point_at(progress)) + 4 * (accuracy + wobble)
+}
+
 pub type Visit {
   pub readonly stop: Size,
   pub readonly ground: Ground,
@@ -25,18 +40,40 @@ pub type Visit {
   pub readonly is_new: Bool,
   // How many fixes in a row have been clear of the circle, on the route beyond the way out.
   pub readonly fixes_out: Size = 0,
+  // Whether the walker came in by the way out, and hasn't yet turned toward it again.
+  pub readonly is_going_in: Bool,
+  rearmost: Int,
+  // Where they were last told of a turn, on this visit.
+  warned_at: Place? = none,
 }
 
-pub fn Visit.new(stop: Size, ground: Ground, is_new: Bool) -> Visit {
-  Visit { stop, ground, is_new }
+pub fn Visit.new(stop: Size, ground: Ground, is_new: Bool, is_going_in: Bool) -> Visit {
+  Visit { stop, ground, is_new, is_going_in, rearmost: ground.way_out }
 }
 
 // Takes the sighting of each reading that's no jump.
 pub fn Visit.note(edit self, sighting: Sighting) {
-  is_out = sighting is :on_route(place)
-    and place.along > @ground.way_out
-    and not @ground.circle.has(place.point, place.accuracy)
+  :on_route(place) = sighting else {
+    @fixes_out = 0
+    return
+  }
+
+  along = @ground.along(place)
+  @rearmost = min(@rearmost, along)
+  if along - @rearmost > place.accuracy + wobble { @is_going_in = false }
+
+  is_out = along > @ground.way_out and not @ground.circle.has(place.point, place.accuracy)
   @fixes_out = if is_out { @fixes_out + 1 } else { 0 }
 }
 
 pub fn Visit.is_over(self) -> Bool { @fixes_out >= fixes_needed }
+
+pub fn Visit.note_warning(edit self, place: Place) { @warned_at = place }
+
+// Whether any turn that the walker has been told of was before the visit, or they've since gone
+// back to look around. A stray may also have set it off.
+pub fn Visit.has_drawn_back(self, place: Place) -> Bool {
+  warned = @warned_at else return true
+  @ground.along(place) < @ground.along(warned)
+    and warned.point.distance(place.point) > warned.accuracy + place.accuracy + elsewhere
+}

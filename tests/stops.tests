@@ -3,7 +3,7 @@
 import ./outings { Outing }
 import ./tracks { Track, to_the_castle }
 import /prompter { Prompter }
-import /src/route { Route }
+import /src/route { Route, Waypoint }
 import /src/stops { BadStop, Stop }
 import /src/stories { BadStory }
 import /src/town { stop, turn, via }
@@ -170,4 +170,82 @@ test "a walker goes from one stop into the next, by the route or across the gras
   onward = walked.walk(each(square.to(140, 200), square.to(25, 230).to(140, 280)))
   expect onward.prompter.visited_stop() == 0 and onward.requests == []
   expect onward.texts().last() == "This is the green. When you're ready, leave heading east."
+}
+
+// It turns left `east` meters along Mill Lane, and goes up Gate Walk as far as `north`.
+fn by_gate_walk(east: Int = 44, north: Int = 400, rest: [Waypoint] = []) -> Outing {
+  corners = [turn(0, 200, :right, "Mill Lane"), turn(east, 200, :left, "Gate Walk")]
+  end = turn(east, north, :right, "Quay")
+  Outing(Route.new([via(0, 0, "High Street")] + corners + [end] + rest, ""), [market()])
+}
+
+fn mentions(walked: Outing, street: Str) -> List<Text> {
+  walked.log().filter(line => line.contains(street))
+}
+
+test "a turn just beyond the way out is told near it, and not beside its street" {
+  looking = Track {}.to(0, 200).to(25, 228).rest(60)
+  looked = by_gate_walk().walk(looking)
+  expect mentions(looked, "Gate Walk") == [] and looked.prompter.progress() <= 240
+
+  walked = looked.walk(looking.to(10, 200).to(44, 200).to(44, 400))
+  expect mentions(walked, "Gate Walk")
+    == ["25,200: In 20 meters, turn left onto Gate Walk.", "44,212: Head north on Gate Walk."]
+  expect walked.requests == [] and walked.stages().last() == :arrived
+}
+
+test "it's told again to a walker who went back to look around" {
+  track = Track {}.to(0, 200).to(28, 200).to(-30, 200).rest(600).to(43, 200)
+  expect mentions(by_gate_walk().walk(track), "turn left onto Gate Walk").size == 2
+}
+
+test "a stray by the way out doesn't cost its reminder" {
+  var sitting = Track {}.to(0, 200).to(15, 200).rest(200)
+  sitting.spots[250] = (each(39.0, 45.0), 200.0)
+  sat = by_gate_walk().walk(sitting, 5, 10)
+  expect sat.walk(sitting.to(43, 200), 5, 10).texts()[sat.said.size..] is [text]
+    and text.ends_with("turn left onto Gate Walk.")
+}
+
+test "a turn that was passed isn't told on a later visit" {
+  out = Track {}.to(0, 200).to(44, 200).to(44, 215)
+  left = by_gate_walk().walk(out)
+  again = left.walk(out.to(0, 200).rest(60).to(44, 200).to(44, 250))
+  expect again.log() == left.log() and again.stages().count(each => each is :visiting) == 2
+}
+
+test "a second turn is told before a vague fix is clear of the circle, even across the square" {
+  square = Track {}.to(0, 200)
+  track = each(square.to(44, 200), square.to(0, 230).to(44, 230)).to(44, 239)
+  walked = by_gate_walk(44, 240, [via(300, 240)]).walk(track, 20)
+  expect mentions(walked, "Quay").size == 1 and walked.stages().last() == :visiting
+}
+
+test "the bearings after a visit come even if a turn that has been told is a step away" {
+  expect by_gate_walk(52).walk(Track {}.to(0, 200).to(52, 200)).log().last()
+    == "48,200: Head east on Mill Lane, then north on Gate Walk."
+}
+
+test "a turn at the very way out is part of the way on" {
+  expect mentions(by_gate_walk(40).walk(Track {}.to(0, 200).to(40, 200)), "Gate Walk")
+    == ["0,162: This is Market Square. When you're ready, leave by Gate Walk, heading north."]
+}
+
+test "a walker whose signal comes back in the square hasn't passed the turn beyond it" {
+  var walked = by_gate_walk().walk(Track {}.to(0, 150))
+  for second in 200..210 { walked.send(town.fix(second, 25, 228), (25.0, 228.0)) }
+  expect walked.stages().last() == :visiting and mentions(walked, "Gate Walk") == []
+}
+
+// It goes to the middle of the square and back, and ends with `rest`.
+fn in_and_out(rest: [Waypoint]) -> Outing {
+  Outing(Route.new([via(0, 0), turn(0, 200, :around)] + rest, ""), [market()])
+}
+
+test "a turn beside the way in is told on the way out" {
+  going_in = Track {}.to(0, 200)
+  walked = in_and_out([turn(0, 152, :left, "Quay"), via(200, 152)]).walk(going_in)
+  expect mentions(walked, "Quay") == []
+  expect mentions(walked.walk(going_in.to(0, 160)), "Quay")
+    == ["0,172: In 20 meters, turn left onto Quay."]
 }
