@@ -378,7 +378,7 @@ fn Prompter.may_be_lost_in_stop(self, reading: Reading) -> Bool {
 
 fn Prompter.roam(edit self, take visit: Visit, reading: Reading) -> Sighting {
   sighting = @tracker.roam(@route, visit.ground, reading)
-  if not reading.is_jump { visit.note(sighting) }
+  if not reading.is_jump { visit.note(@route, sighting) }
 
   @visit = if sighting is :departed { none } else { visit }
   if sighting is :on_route(place) and visit.is_over() {
@@ -395,7 +395,9 @@ fn Prompter.watch_door(edit self, reading: Reading?, sighting: Sighting) -> Bool
   believed = reading else return false
   if believed.is_jump or @has_arrived { return false }
 
-  is_warned = @announcer.has_warned_of(@route.legs.size - 1)
+  // The way on may stand in for the last turn, but not while the walker goes in past the door.
+  is_going_in = @visit is some(visit) and visit.is_going_in
+  is_warned = @announcer.has_warned_of(@route.legs.size - 1) and not is_going_in
   if is_warned and sighting is :on_route(place) { @doorstep.note_approach(@route, place) }
   @doorstep.note(@route, believed) and is_warned
 }
@@ -455,6 +457,11 @@ fn Prompter.guide_visitor(edit self, take visit: Visit, place: Place) -> Phrase?
   @announcer.skip_to(@route, ground.way_out)
   if visit.has_drawn_back(place) { @announcer.forget_beyond(@route, ground, place) }
   if not @voice.can_give_direction(now) { return none }
+
+  if visit.has_reached_end() {
+    @tracker.rejoin(ground, place)
+    return @arrive()
+  }
 
   // The welcome can wait, and a turn can't.
   if not visit.is_going_in and @announcer.due_beyond(@route, ground, place) is some(due) {

@@ -46,7 +46,7 @@ const most_steps = 3
 // How many meters a walker may go unseen, if the fixes that are acted on are seconds apart.
 const stride = 10
 
-const arrival_distance = 15
+pub const arrival_distance = 15
 
 // Each number counts legs, from the route's start.
 pub type Announcer {

@@ -1,5 +1,6 @@
 // One visit to a stop, from the walker's stepping into its circle until they leave.
 
+import ./directions { arrival_distance }
 import ./fixes { Accuracy, wobble }
 import ./geo { Circle, Meters, Point }
 import ./route { Route }
@@ -33,6 +34,21 @@ pub fn Ground.doubles_back(self, route: Route, progress: Meters, accuracy: Accur
   @way_out - progress > 2 * @exit.distance(route.point_at(progress)) + 4 * (accuracy + wobble)
 }
 
+// A fix in the circle isn't around a corner beyond the way out, unless the route comes back in to
+// end.
+fn Ground.is_at_end(self, route: Route, place: Place) -> Bool {
+  last_turn = route.legs[route.legs.size - 1].at
+  if last_turn > @way_out
+      and @circle.has(place.point)
+      and not @circle.has(route.point_at(route.length)) {
+    return false
+  }
+
+  last_turn <= place.progress
+    and route.length - @along(place) <= arrival_distance
+    and route.distance_to_end(place.point) <= arrival_distance + place.accuracy
+}
+
 pub type Visit {
   pub readonly stop: Size,
   pub readonly ground: Ground,
@@ -40,6 +56,8 @@ pub type Visit {
   pub readonly is_new: Bool,
   // How many fixes in a row have been clear of the circle, on the route beyond the way out.
   pub readonly fixes_out: Size = 0,
+  // And how many have been at the route's end, which may be too near for any to be clear.
+  pub readonly fixes_at_end: Size = 0,
   // Whether the walker came in by the way out, and hasn't yet turned toward it again.
   pub readonly is_going_in: Bool,
   rearmost: Int,
@@ -52,9 +70,9 @@ pub fn Visit.new(stop: Size, ground: Ground, is_new: Bool, is_going_in: Bool) ->
 }
 
 // Takes the sighting of each reading that's no jump.
-pub fn Visit.note(edit self, sighting: Sighting) {
+pub fn Visit.note(edit self, route: Route, sighting: Sighting) {
   :on_route(place) = sighting else {
-    @fixes_out = 0
+    (@fixes_out, @fixes_at_end) = (0, 0)
     return
   }
 
@@ -64,9 +82,14 @@ pub fn Visit.note(edit self, sighting: Sighting) {
 
   is_out = along > @ground.way_out and not @ground.circle.has(place.point, place.accuracy)
   @fixes_out = if is_out { @fixes_out + 1 } else { 0 }
+
+  is_at_end = not @is_going_in and @ground.is_at_end(route, place)
+  @fixes_at_end = if is_at_end { @fixes_at_end + 1 } else { 0 }
 }
 
 pub fn Visit.is_over(self) -> Bool { @fixes_out >= fixes_needed }
+
+pub fn Visit.has_reached_end(self) -> Bool { @fixes_at_end >= fixes_needed }
 
 pub fn Visit.note_warning(edit self, place: Place) { @warned_at = place }
 

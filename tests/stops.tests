@@ -249,3 +249,38 @@ test "a turn beside the way in is told on the way out" {
   expect mentions(walked.walk(going_in.to(0, 160)), "Quay")
     == ["0,172: In 20 meters, turn left onto Quay."]
 }
+
+test "a visitor arrives at a door that's just beyond the way out, but not by one stray" {
+  var sitting = Track {}.to(0, 200).to(15, 200).rest(200)
+  sitting.spots[250] = (43.0, 200.0)
+  period = each(1, 10)
+  sat = Outing(to_the_castle(43), [market()]).walk(sitting, 5, period)
+  expect sat.stages() == [:on_route, :visiting]
+
+  walked = sat.walk(sitting.to(30, 200).rest(60), 5, period)
+  expect walked.stages() == [:on_route, :visiting, :arrived]
+  expect walked.texts().last() == "You have arrived at the castle."
+}
+
+test "one who crosses the square to a door arrives, though no fix is clear of the circle" {
+  looking = Track {}.to(0, 200).to(25, 228).rest(60)
+  looked = by_gate_walk(44, 235).walk(looking, 20)
+  expect looked.stages().last() == :visiting
+  expect looked.walk(looking.to(44, 235).rest(5), 20).stages().last() == :arrived
+}
+
+test "a door beside the way in doesn't end the tour on the way in" {
+  going_in = Track {}.to(0, 165, 0.7).rest(30).to(0, 200)
+  last_turn = each(via(0, 170), turn(0, 170, :straight_on))
+  walked = in_and_out([last_turn, via(0, 156)]).walk(going_in)
+  expect walked.stages().last() == :visiting
+  expect walked.walk(going_in.to(0, 156)).stages().last() == :arrived
+}
+
+test "a route that barely steps out of the circle is followed back in, to its end" {
+  corners = [turn(0, 243, :right), turn(10, 243, :right), turn(10, 200, :left, "Arcade")]
+  route = Route.new([via(0, 0)] + corners + [via(38, 200)], "")
+  walked = Outing(route, [market()]).walk(Track {}.to(0, 243).to(10, 243).to(10, 200).to(38, 200))
+  expect walked.texts().last_items(2)
+    == ["In 20 meters, turn left onto Arcade.", "You have arrived."]
+}
