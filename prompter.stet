@@ -212,8 +212,8 @@ export fn Prompter.update(edit self, fix: Fix) -> Update fails BadFix {
   Update { standing: @standing(sighting), needs_route: sighting is :departed, phrase }
 }
 
-// Reports that a phrase was spoken to its end, and returns the next sentence of a story if there's
-// room for it. A report about a phrase that was interrupted is ignored.
+// Reports that a phrase was spoken to its end, and returns the next sentence if there's room for
+// it, or the way on after a stop's last. A report about a phrase that was interrupted is ignored.
 export fn Prompter.finished(edit self, id: Int) -> Phrase? {
   claim if result is some(phrase) { phrase.topic is :story and @is_in_turn(phrase) }
 
@@ -227,9 +227,19 @@ export fn Prompter.finished(edit self, id: Int) -> Phrase? {
     @storyteller.bookmark == old @storyteller.bookmark
   }
 
+  stop_line = @voice.stop_line()
   topic = try @voice.finish(id)
   if topic is :story { @storyteller.advance() }
-  @tell_line(try @storyteller.bookmark)
+  if stop_line is some(line) {
+    @itinerary.advance(line)
+    if @visit is some(visit)
+        and visit.stop == line.stop
+        and @itinerary.next_line(line.stop) is none {
+      return @voice.say(:directions, wording.way_on(@route, visit.ground.way_out), @filter.now)
+    }
+  }
+
+  @tell_story(none)
 }
 
 // Whether two prompters have their walkers at the same place, and have told them the same turns.
@@ -492,9 +502,16 @@ fn Prompter.report_departure(edit self) -> Phrase {
   @voice.say(:departure, wording.departure, @filter.now)
 }
 
-// Goes on with the story that's under way, or else begins one.
+// Goes on with the stop that's being visited, or the story that's under way, or else begins one.
 fn Prompter.tell_story(edit self, reading: Reading?) -> Phrase? {
   if not @voice.is_silent() { return none }
+  if @visit is some(visit) {
+    if not @itinerary.has_told(visit.stop, visit.ground.way_out) { return none }
+    if @itinerary.next_line(visit.stop) is some(line) {
+      return @voice.say(:stop, @itinerary.text(line), @filter.now, stop_line: line)
+    }
+  }
+
   if @storyteller.bookmark is some(line) { return @tell_line(line) }
 
   believed = try reading
@@ -504,7 +521,8 @@ fn Prompter.tell_story(edit self, reading: Reading?) -> Phrase? {
 
 fn Prompter.tell_line(edit self, line: Line) -> Phrase? {
   text = @storyteller.text(line)
-  if not (@has_arrived or @pacer.has_room_for(voice.speaking_time(text), @filter.now)) {
+  is_at_leisure = @has_arrived or @visit is not none
+  if not (is_at_leisure or @pacer.has_room_for(voice.speaking_time(text), @filter.now)) {
     return none
   }
 

@@ -14,6 +14,9 @@ pub data Stop {
 // The stop's position in the list that was passed in.
 pub data BadStop { stop: Size }
 
+// One sentence, by its position in the list of stops and in its stop.
+pub data StopLine { stop: Size, sentence: Size }
+
 const least_radius = 10.0
 const greatest_radius = 200.0
 
@@ -23,6 +26,8 @@ const touching = 0.1
 type Script {
   name: Text,
   sentences: List<Text>,
+  // How many of them have been heard to their end.
+  heard: Size = 0,
   is_named: Bool = false,
   // The way out that the walker was last told of, on this route.
   way_out: Meters? = none,
@@ -68,4 +73,21 @@ pub fn Itinerary.open(edit self, stop: Size, way_out: Meters) -> Text? {
 
 pub fn Itinerary.forget_route(edit self) {
   for edit script in @scripts { script.way_out = none }
+}
+
+// Returns the first of a stop's sentences that hasn't been heard to its end.
+pub fn Itinerary.next_line(self, stop: Size) -> StopLine? {
+  script = @scripts[stop]
+  if script.heard < script.sentences.size {
+    StopLine { stop, sentence: script.heard }
+  } else {
+    none
+  }
+}
+
+pub fn Itinerary.text(self, line: StopLine) -> Text { @scripts[line.stop].sentences[line.sentence] }
+
+// Records that a line was heard to its end.
+pub fn Itinerary.advance(edit self, line: StopLine) {
+  @scripts[line.stop].heard = line.sentence + 1
 }

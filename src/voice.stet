@@ -1,9 +1,11 @@
 // Keeps track of the one phrase that the walker is hearing.
 
 import ./geo { Meters }
+import ./stops { StopLine }
 import ./stories { Line }
 
-pub type Topic = directions | departure | arrival | story
+// `stop` is for a stop's sentences. Its welcome and its way on are directions.
+pub type Topic = directions | departure | arrival | story | stop
 
 // Something to say to the walker at once. Don't queue it, since a late direction is a wrong one.
 pub data Phrase {
@@ -17,9 +19,11 @@ pub data Phrase {
   turn_at: Meters?,
   // If it's from a story, which sentence it is.
   line: Line?,
+  // The same, if it's from a stop.
+  stop_line: StopLine? = none,
 }
 
-type Playing { id: Int, topic: Topic, ends: Duration }
+type Playing { id: Int, topic: Topic, ends: Duration, stop_line: StopLine? }
 
 pub type Voice { playing: Playing? = none, last_id: Int = 0 }
 
@@ -38,11 +42,12 @@ pub fn Voice.say(
   now: Duration,
   turn_at: Meters? = none,
   line: Line? = none,
+  stop_line: StopLine? = none,
 ) -> Phrase {
   interrupts = @playing is not none
   @last_id += 1
-  @playing = Playing { id: @last_id, topic, ends: now + speaking_time(text) }
-  Phrase { id: @last_id, topic, text, interrupts, turn_at, line }
+  @playing = Playing { id: @last_id, topic, ends: now + speaking_time(text), stop_line }
+  Phrase { id: @last_id, topic, text, interrupts, turn_at, line, stop_line }
 }
 
 // Returns the topic of the phrase that ended, or none if `id` isn't the one that's playing.
@@ -57,16 +62,18 @@ pub spec fn Voice.is_telling(self, id: Int) -> Bool {
   @playing is some(playing) and playing.id == id and playing.topic is :story
 }
 
-// Whether nothing is playing but perhaps a story.
+// Whether nothing is playing but perhaps a story or a stop's sentence.
 pub spec fn Voice.is_free(self) -> Bool {
-  not (@playing is some(playing) and playing.topic is not :story)
+  not (@playing is some(playing) and playing.topic is not :story | :stop)
 }
+
+pub fn Voice.stop_line(self) -> StopLine? { (try @playing).stop_line }
 
 pub fn Voice.is_silent(self) -> Bool { @playing is none }
 
-// A direction never waits for a story. It waits for another direction, but only for as long as that
-// should take, so that a lost report can't leave the walker without directions.
+// A direction never waits for a sentence. It waits for another direction, but only for as long as
+// that should take, so that a lost report can't leave the walker without directions.
 pub fn Voice.can_give_direction(self, now: Duration) -> Bool {
   playing = @playing else return true
-  playing.topic is :story or now >= playing.ends
+  playing.topic is :story | :stop or now >= playing.ends
 }

@@ -51,6 +51,9 @@ pub fn Outing.send(edit self, fix: Fix, spot: Spot) {
 fn Outing.play(edit self, next: Phrase?, now_ms: Int, spot: Spot) {
   phrase = next else return
   expect phrase.interrupts == (@ends_ms is not none)
+  expect not (phrase.interrupts and phrase.topic is :story | :stop)
+  expect (phrase.topic is :stop) == (phrase.stop_line is not none)
+  if phrase.stop_line is some(line) { expect @prompter.visited_stop() == line.stop }
   @ends_ms = now_ms + 70 * phrase.text.size
   @said.push(Said { spot, phrase })
 }

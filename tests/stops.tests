@@ -4,8 +4,8 @@ import ./outings { Outing }
 import ./tracks { Track, to_the_castle }
 import /prompter { Prompter }
 import /src/route { Route, Waypoint }
-import /src/stops { BadStop, Stop }
-import /src/stories { BadStory }
+import /src/stops { BadStop, Stop, StopLine }
+import /src/stories { BadStory, Story }
 import /src/town { stop, turn, via }
 
 const way_on = "When you're ready, leave by Mill Lane, heading east."
@@ -55,6 +55,9 @@ test "a walker who keeps to the route is welcomed, and gets bearings as they lea
     "0,1: Head north on High Street.",
     "0,136: In 60 meters, turn right onto Mill Lane.",
     "0,162: {welcome}",
+    "0,171: {laid_out}",
+    "0,172: {fridays}",
+    "0,175: {way_on}",
     "48,200: Head east on Mill Lane.",
     "185,200: You have arrived at the castle.",
   ]
@@ -227,8 +230,9 @@ test "the bearings after a visit come even if a turn that has been told is a ste
 }
 
 test "a turn at the very way out is part of the way on" {
+  by_gate = "When you're ready, leave by Gate Walk, heading north."
   expect mentions(by_gate_walk(40).walk(Track {}.to(0, 200).to(40, 200)), "Gate Walk")
-    == ["0,162: This is Market Square. When you're ready, leave by Gate Walk, heading north."]
+    == ["0,162: This is Market Square. {by_gate}", "0,175: {by_gate}"]
 }
 
 test "a walker whose signal comes back in the square hasn't passed the turn beyond it" {
@@ -283,4 +287,56 @@ test "a route that barely steps out of the circle is followed back in, to its en
   walked = Outing(route, [market()]).walk(Track {}.to(0, 243).to(10, 243).to(10, 200).to(38, 200))
   expect walked.texts().last_items(2)
     == ["In 20 meters, turn left onto Arcade.", "You have arrived."]
+}
+
+// Each is 100 characters long.
+fn sentences(count: Size) -> List<Text> {
+  List.filled_by(count, index => "{index}".pad_end(100, '.'))
+}
+
+test "a story waits for the stop, and resumes at the start of its interrupted sentence" {
+  tale = sentences(10)
+  story = Story { position: town.place(0, 140), radius: 30.0, sentences: tale }
+  stories = [story, town.story(0, 200, ["Another."])]
+  walked = Outing(to_the_castle(), [market()], stories).walk(Track {}.to(0, 200).rest(90))
+
+  at = walked.texts().find(welcome) else panic("there's no welcome")
+  cut = walked.said[at - 1].phrase.line else panic("no story was playing")
+  expect walked.said[at].phrase.interrupts
+  expect walked.texts()[at + 1..]
+    == [laid_out, fridays, way_on] + tale[cut.sentence..] + ["Another."]
+
+  second = walked.said[at + 2].phrase
+  expect second.stop_line == StopLine { stop: 0, sentence: 1 } and second.line is none
+}
+
+test "a stop's sentences end with the visit, and go on at the next" {
+  out = Track {}.to(0, 200).to(55, 200).rest(60)
+  left = outing(Stop { ..market(), sentences: sentences(20) }).walk(out)
+  expect left.texts().last() == "Head east on Mill Lane."
+
+  // A visit that ends with no bearings lets its sentence end.
+  again = left.walk(each(out, out.to(30, 200).to(55, 200).rest(60)).to(30, 200).rest(150))
+  cut = left.said[left.said.size - 2]
+  expect not cut.is_whole and again.texts()[left.said.size] == cut.phrase.text
+  expect again.stages().last() == :visiting and again.texts().last() == way_on
+
+  whole = again.said.filter(each => each.is_whole and each.phrase.topic is :stop)
+  expect whole.map(each => each.phrase.text) == sentences(20)
+}
+
+test "a welcome waits for a direction to end, and no sentence comes between them" {
+  stops = [Stop { ..market(), radius: 62.0 }]
+  walked = Outing(to_the_castle(), stops, [town.story(0, 168, ["Look."])]).walk(Track {}.to(0, 180))
+  expect walked.texts()[1..]
+    == ["In 60 meters, turn right onto Mill Lane.", welcome, laid_out, fridays, way_on, "Look."]
+  expect walked.said.all(each => each.is_whole)
+}
+
+test "a turn cuts into a stop's sentence, which wasn't held back for it" {
+  route = Route.new([via(0, 0), turn(0, 244, :left), via(-200, 244)], "")
+  walked = Outing(route, [Stop { ..market(), sentences: sentences(20) }])
+  expect walked.walk(Track {}.to(0, 232)).texts().last_items(3) is [cut, direction, resumed]
+    and direction == "In 20 meters, turn left."
+    and resumed == cut
 }

@@ -110,7 +110,7 @@ pub fn Walker.keep_to(edit self, tour: Tour, trouble: Trouble, edit rng: random.
           expect meters_apart(truth, end.spot()) <= 16.0 + 2.0 * @device.accuracy
           arrivals += 1
         }
-        :departure | :story => expect phrase.topic is :story
+        :departure | :story | :stop => expect phrase.topic is :story
       }
     }
 
