@@ -22,6 +22,7 @@ namespace walking {
 
 using Position = prompter_Position;  // {latitude, longitude}, in degrees
 using Line = prompter_Line;          // {story, sentence}
+using StopLine = prompter_StopLine;  // {stop, sentence}
 
 enum class Turn : uint8_t {
   straight_on = prompter_Turn_straight_on,
@@ -39,6 +40,7 @@ enum class Standing : uint8_t {
   unsure = prompter_Standing_unsure,
   off_route = prompter_Standing_off_route,
   arrived = prompter_Standing_arrived,
+  visiting = prompter_Standing_visiting,
 };
 
 enum class Topic : uint8_t {
@@ -46,6 +48,7 @@ enum class Topic : uint8_t {
   departure = prompter_Topic_departure,
   arrival = prompter_Topic_arrival,
   story = prompter_Topic_story,
+  stop = prompter_Topic_stop,
 };
 
 struct Waypoint {
@@ -68,6 +71,14 @@ struct Story {
   std::vector<std::string> sentences;
 };
 
+// It isn't called Stop, since callers that use this namespace have types of that name.
+struct TourStop {
+  std::string name;
+  Position position;
+  double radius;
+  std::vector<std::string> sentences = {};
+};
+
 struct Fix {
   std::chrono::milliseconds time;
   Position position;
@@ -81,6 +92,7 @@ struct Phrase {
   bool interrupts;
   std::optional<int64_t> turn_at;
   std::optional<Line> line;
+  std::optional<StopLine> stop_line = {};
 };
 
 struct Update {
@@ -120,6 +132,12 @@ inline void check(prompter_TryStatus status) {
 
 inline prompter_Text lend(const std::string &text) { return {text.data(), text.size(), 0}; }
 
+// The list's items are kept in `room`.
+inline prompter_TextList lend(const std::vector<std::string> &texts, std::vector<prompter_Text> &room) {
+  for (const std::string &text : texts) room.push_back(lend(text));
+  return {room.data(), room.size(), 0};
+}
+
 // Copies a phrase out of the library, and frees the original.
 inline std::optional<Phrase> take(prompter_Heap &heap, prompter_PhraseOrNone &maybe) {
   if (!maybe.is_some) return std::nullopt;
@@ -127,6 +145,7 @@ inline std::optional<Phrase> take(prompter_Heap &heap, prompter_PhraseOrNone &ma
   Phrase phrase{raw.id, Topic(raw.topic), {raw.text.data, raw.text.size}, raw.interrupts, {}, {}};
   if (raw.turn_at.is_some) phrase.turn_at = raw.turn_at.value;
   if (raw.line.is_some) phrase.line = raw.line.value;
+  if (raw.stop_line.is_some) phrase.stop_line = raw.stop_line.value;
   check(prompter_try_drop_PhraseOrNone(&heap, &maybe));
   return phrase;
 }
@@ -135,6 +154,11 @@ inline std::string describe(const prompter_BadRoute &problem) {
   if (problem.kind == prompter_BadRoute_too_few_waypoints) return "a route needs two waypoints";
   if (problem.kind == prompter_BadRoute_bad_waypoint) return "bad waypoint " + std::to_string(problem.bad_waypoint);
   return "bad landmark " + std::to_string(problem.bad_landmark);
+}
+
+inline std::string describe(const prompter_BadStopOrBadStory &problem) {
+  if (problem.kind == prompter_BadStopOrBadStory_BadStop) return "bad stop " + std::to_string(problem.BadStop.stop);
+  return "bad story " + std::to_string(problem.BadStory.story);
 }
 
 inline std::string describe(prompter_BadFix problem) {
@@ -180,22 +204,31 @@ class Route {
   std::unique_ptr<Owned> owned_ = std::make_unique<Owned>();
 };
 
-// Guides one walker. It keeps its own copy of the route and the stories.
+// Guides one walker. It keeps its own copy of the route, the stories and the stops.
 class Prompter {
  public:
-  explicit Prompter(const Route &route, const std::vector<Story> &stories = {}) {
+  explicit Prompter(const Route &route, const std::vector<Story> &stories = {}, const std::vector<TourStop> &stops = {}) {
     std::vector<std::vector<prompter_Text>> texts(stories.size());
     std::vector<prompter_Story> lent(stories.size());
     for (size_t i = 0; i < stories.size(); i++) {
-      for (const std::string &sentence : stories[i].sentences) texts[i].push_back(detail::lend(sentence));
       lent[i].position = stories[i].position;
       lent[i].radius = stories[i].radius;
-      lent[i].sentences = {texts[i].data(), texts[i].size(), 0};
+      lent[i].sentences = detail::lend(stories[i].sentences, texts[i]);
     }
 
-    prompter_PrompterOrBadStory made;
-    detail::check(prompter_try_Prompter_new(&owned_->heap, &route.owned_->handle, {lent.data(), lent.size()}, &made));
-    if (made.kind == prompter_PrompterOrBadStory_failed) throw Refused("bad story " + std::to_string(made.failed.story));
+    std::vector<std::vector<prompter_Text>> stop_texts(stops.size());
+    std::vector<prompter_Stop> lent_stops(stops.size());
+    for (size_t i = 0; i < stops.size(); i++) {
+      lent_stops[i].name = detail::lend(stops[i].name);
+      lent_stops[i].position = stops[i].position;
+      lent_stops[i].radius = stops[i].radius;
+      lent_stops[i].sentences = detail::lend(stops[i].sentences, stop_texts[i]);
+    }
+
+    prompter_PrompterOrBadStopOrBadStory made;
+    detail::check(prompter_try_Prompter_with_stops(&owned_->heap, &route.owned_->handle, {lent.data(), lent.size()},
+                                                   {lent_stops.data(), lent_stops.size()}, &made));
+    if (made.kind == prompter_PrompterOrBadStopOrBadStory_failed) throw Refused(detail::describe(made.failed));
     owned_->handle = made.ok;
   }
 
@@ -229,6 +262,13 @@ class Prompter {
     int64_t meters;
     detail::check(prompter_try_Prompter_progress(&owned_->heap, &owned_->handle, &meters));
     return meters;
+  }
+
+  // Returns the stop that's being visited, by its position in the list that was passed in.
+  std::optional<int64_t> visited_stop() {
+    prompter_IntOrNone stop;
+    detail::check(prompter_try_Prompter_visited_stop(&owned_->heap, &owned_->handle, &stop));
+    return stop.is_some ? std::optional(stop.value) : std::nullopt;
   }
 
  private:

@@ -56,6 +56,21 @@ static void a_walk_is_guided() {
   EXPECT(prompter.progress() == 285 && prompter.update(fix(301, 100, 200)).standing == Standing::arrived);
 }
 
+static void a_stop_is_visited() {
+  const std::vector<TourStop> stops = {{"the green", place(300, 0), 10}, {"Staroměstské", place(0, 200), 40, {"One.", "Two."}}};
+  Prompter prompter(corner(), {{place(0, 60), 20, {"Look."}}}, stops);
+  auto heard = walk(prompter);
+  EXPECT(heard.size() == 9 && heard[1].topic == Topic::story && !heard[1].stop_line);
+  EXPECT(heard[3].text == "This is Staroměstské. When you're ready, leave by Ovocný trh, heading east.");
+  EXPECT(heard[4].text == "One." && heard[4].topic == Topic::stop && !heard[4].line);
+  EXPECT(heard[4].stop_line->stop == 1 && heard[4].stop_line->sentence == 0);
+  EXPECT(heard[7].text == "Head east on Ovocný trh." && !prompter.visited_stop());
+
+  Prompter visitor(corner(), {}, stops);
+  for (int second = 0; second < 170; second++) (void)visitor.update(fix(second, 0, second));
+  EXPECT(visitor.update(fix(170, 0, 170)).standing == Standing::visiting && visitor.visited_stop() == 1);
+}
+
 static void a_junction_rules_out_a_landmark() {
   Route route({{place(0, 0)}, {place(0, 170), "", {}, true}, {place(0, 200), "", Turn::right}, {place(100, 200)}}, "",
               {{"the café", place(5, 195), 40}});
@@ -82,6 +97,7 @@ static void bad_input_throws_and_the_walk_goes_on() {
   EXPECT(thrown<Refused>([] { Route({{place(0, 0)}, {{91, 0}}}, ""); }) == "bad waypoint 1");
   EXPECT(thrown<Refused>([&] { Route(line, "", {{"", place(0, 0), 9}}); }) == "bad landmark 0");
   EXPECT(thrown<Refused>([] { Prompter(corner(), {{place(0, 0), 9, {}}}); }) == "bad story 0");
+  EXPECT(thrown<Refused>([] { Prompter(corner(), {}, {{"A", place(0, 0), 40}, {"B", place(70, 0), 40}}); }) == "bad stop 1");
   EXPECT(thrown<Refused>([&] { (void)prompter.update({{}, {NAN, 0}, 5}); }) == "bad position");
   EXPECT(thrown<Refused>([&] { (void)prompter.update({{}, place(0, 0), -1}); }) == "bad accuracy");
   EXPECT(thrown<Refused>([&] { (void)prompter.update({std::chrono::milliseconds::max(), place(0, 0), 5}); }) == "bad time");
@@ -146,6 +162,7 @@ static void a_very_long_tour_is_guided_to_its_end() {
 
 int main() {
   a_walk_is_guided();
+  a_stop_is_visited();
   a_junction_rules_out_a_landmark();
   a_wrong_turn_gets_a_new_route();
   bad_input_throws_and_the_walk_goes_on();
