@@ -1,4 +1,5 @@
-// Plays the guide company's server for one tourist, whose fix wanders and who misses a turn.
+// Plays the guide company's server for one tourist, whose fix wanders, and who misses a turn and
+// looks around a square.
 #include <cstdio>
 #include <random>
 
@@ -39,6 +40,8 @@ static const Story church = {
     },
 };
 
+static const TourStop square = {"Market Square", place(80, 400), 40, {"It was laid out in 1250.", "The market is on Fridays."}};
+
 // Stands in for speech synthesis. A new phrase replaces the one that's playing.
 struct Earpiece {
   std::optional<Phrase> playing;
@@ -52,12 +55,13 @@ struct Earpiece {
   }
 };
 
-// The tourist walks to each stop, and stays for a while.
-struct Stop { double east, north; int seconds; };
-static const Stop stops[] = {{0, 84, 0}, {0, 126, 14}, {0, 150, 0}, {15, 150, 0}, {15, 400, 0}, {160, 400, 5}};
+// The tourist walks to each spot, and stays for a while.
+struct Spot { double east, north; int seconds; };
+static const Spot spots[] = {{0, 84, 0}, {0, 126, 14}, {0, 150, 0}, {15, 150, 0}, {15, 400, 0},
+                             {50, 400, 0}, {80, 435, 90}, {120, 400, 0}, {160, 400, 5}};
 
 int main() {
-  Prompter prompter(first_route(), {church});
+  Prompter prompter(first_route(), {church}, {square});
   Earpiece earpiece;
   std::mt19937 random(7);
   auto noise = [&] { return double(random() % 41) / 10 - 2; };
@@ -79,12 +83,12 @@ int main() {
     if (update.needs_route) prompter.follow(route_from(fix.position));
   };
 
-  for (const Stop &stop : stops) {
-    while (double left = std::hypot(stop.east - east, stop.north - north)) {
-      east = left > 1.4 ? east + (stop.east - east) * 1.4 / left : stop.east;
-      north = left > 1.4 ? north + (stop.north - north) * 1.4 / left : stop.north;
+  for (const Spot &spot : spots) {
+    while (double left = std::hypot(spot.east - east, spot.north - north)) {
+      east = left > 1.4 ? east + (spot.east - east) * 1.4 / left : spot.east;
+      north = left > 1.4 ? north + (spot.north - north) * 1.4 / left : spot.north;
       tick();
     }
-    for (int i = 0; i < stop.seconds; i++) tick();
+    for (int i = 0; i < spot.seconds; i++) tick();
   }
 }

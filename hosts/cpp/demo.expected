@@ -11,4 +11,9 @@
 4:30  You've left the route. I'm finding a new one.
 4:34  Head north on Mill Lane. In 50 meters, turn right onto Rampart Road.
 4:58  In 20 meters, turn right onto Rampart Road.
-6:45  You have arrived at the castle.
+5:31  This is Market Square. When you're ready, leave by Rampart Road, heading east.
+5:37  It was laid out in 1250.
+5:39  The market is on Fridays.
+5:41  When you're ready, leave by Rampart Road, heading east.
+8:25  Head east on Rampart Road.
+8:36  You have arrived at the castle.
