@@ -131,7 +131,7 @@ pub fn Announcer.due_beyond(self, route: Route, ground: Ground, place: Place) ->
   unheard = max(@warned, next)
   if is_in_range(route, unheard, along, place.accuracy) {
     turns = close_turns(route, place, unheard)
-    is_surely_ahead = route.legs[next].at > place.progress + place.accuracy
+    is_surely_ahead = route.legs[next].at > max(place.progress + place.accuracy, place.farthest)
     if @warned == next and is_surely_ahead and along == place.along {
       return Direction { bearings: none, turns, is_reminder: true }
     }

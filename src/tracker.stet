@@ -12,6 +12,7 @@ pub data Place {
   // The farthest that any reading has put them on this route. All turns up to there are passed.
   progress: Meters,
   // How far along they'd be on the last pass of the route that's within the reading's accuracy.
+  // During a visit, it's how far they may have been.
   farthest: Meters,
   point: Point,
   accuracy: Accuracy,
@@ -64,6 +65,8 @@ pub type Tracker {
   sure_progress: Int = 0,
   last_on_route: Reading? = none,
   last_along: Meters = 0,
+  // The farthest that two readings in a row have put a visitor, though it's no progress.
+  ventured: Meters = 0,
   // Where the walker was seen after a silence, until they're placed on the route again.
   reappearance: Reading? = none,
   off_route: Streak? = none,
@@ -233,7 +236,7 @@ pub fn Tracker.roam(edit self, route: Route, ground: Ground, reading: Reading) -
   possible = @disambiguate(route, reading, reach, beyond)
   if possible.is_empty() and not beyond.is_empty() { return :unsure }
 
-  onward = possible.min_by(each => @unlikeliness(each, reading))
+  onward = @likeliest_beyond(ground, possible, reading)
   along = onward?.along else max(ground.way_out - ground.exit.distance(reading.point), 0)
   if (onward else before.min_by(each => @unlikeliness(each, reading))) is some(approach) {
     // It takes two readings, or a stray by the way out would make the turn there seem passed.
@@ -241,12 +244,13 @@ pub fn Tracker.roam(edit self, route: Route, ground: Ground, reading: Reading) -
     @progress = max(@progress, passed)
   }
 
+  @ventured = max(@ventured, min(along, @last_along))
   gap = @time_unseen(reading)
   (@last_on_route, @last_along, @reappearance) = (reading, along, none)
   :on_route(Place {
     along,
     progress: max(@progress, along),
-    farthest: along,
+    farthest: max(@ventured, along),
     point: reading.point,
     accuracy: reading.accuracy,
     gap,
@@ -268,6 +272,18 @@ fn Tracker.reach_beyond(self, route: Route, ground: Ground, reading: Reading) ->
   from + meters + route.meters_in(ground.circle, from, meters + longest_shortcut)
 }
 
+// Chooses as `track` would, if the visitor's last place had been kept.
+fn Tracker.likeliest_beyond(
+  self,
+  ground: Ground,
+  spots: [Approach],
+  reading: Reading,
+) -> Approach? {
+  progress = max(ground.way_out, @last_along)
+  scout = Tracker { ..self, progress, sure_progress: progress - reading.accuracy }
+  spots.min_by(each => scout.unlikeliness(each, reading))
+}
+
 // Whether a visitor may be at a spot on the route beyond the way out. `before` has the spots up to
 // there that fit the reading too.
 fn Tracker.may_have_left_by(
@@ -285,14 +301,15 @@ fn Tracker.may_have_left_by(
   }
 
   // The route may keep so close to the circle that no fix on it is clear, or even go back in.
-  gap = ground.circle.gap(reading.point)
-  has_cut_across =
-    F64(spot.offset) < gap and spot.along <= max(ground.way_out, @last_along) + longest_shortcut
-  has_followed = (gap > 0.0 or @last_along > ground.way_out)
-    and spot.offset <= reading.accuracy + wobble
+  is_in_step = spot.offset <= reading.accuracy + wobble
     and @last_on_route is some(last)
     and spot.along <= @last_along + min(last.reach(reading), longest_shortcut)
-  is_nearest and (has_cut_across or has_followed)
+  if is_in_step and @last_along > ground.way_out { return true }
+
+  gap = ground.circle.gap(reading.point)
+  has_stepped_out = is_in_step and gap > F64(-reading.accuracy)
+  has_cut_across = F64(spot.offset) < gap and not reading.follows_silence
+  is_nearest and (has_stepped_out or has_cut_across)
 }
 
 // Returns how far the walker is shown to have got by a reading that's `along` the route. A lone
