@@ -1,11 +1,11 @@
 // Decides what to tell a walker, and when.
 
-part proofs/departure
+part proofs/departure, proofs/visits
 
 import ./src/directions { Announcer, Direction, Span }
 import ./src/doorstep { Doorstep }
-import ./src/fixes { BadFix, Fix, FixFilter, Reading, far_ms }
-import ./src/geo { Meters, Point }
+import ./src/fixes { Accuracy, BadFix, Fix, FixFilter, Reading, far_ms }
+import ./src/geo { Circle, Meters, Point }
 import ./src/pacing { Pacer }
 import ./src/route { Route }
 import ./src/stops { BadStop, Itinerary, Stop }
@@ -49,10 +49,19 @@ pub type Prompter {
   // A walker who stays off the route never has more than 30 seconds to wait.
   claim if @tracker.deadline() is some(ends) { ends <= @filter.sure_time() + 30s }
 
+  // A visit is to one of the server's stops, and comes before the arrival.
+  claim if @visit is some(visit) {
+    not @has_arrived
+      and visit.stop < @itinerary.circles.size
+      and identical(visit.ground.circle, @itinerary.circles[visit.stop])
+  }
+
+  claim every pub method { identical(@itinerary.circles, old @itinerary.circles) }
+
   // Only a fix or a new route moves the walker, or undoes their arrival.
   claim every pub method except [update, follow] {
     identical((@route, @tracker, @has_arrived), (old @route, old @tracker, old @has_arrived))
-      and identical(@doorstep, old @doorstep)
+      and identical((@doorstep, @visit, @entered), (old @doorstep, old @visit, old @entered))
   }
 
   // Only a fix warns of a turn.
@@ -121,7 +130,10 @@ export fn Prompter.update(edit self, fix: Fix) -> Update fails BadFix {
 
   // And a direction's words are those of the turns that it's said to be about.
   claim if succeeds and result.phrase is some(phrase) and phrase.topic is :directions {
-    Point.of(fix.position) is some(point) and @is_true_to_route(phrase, point)
+    Point.of(fix.position) is some(point) and match @visit {
+      none => @is_true_to_route(phrase, point)
+      some(visit) => @is_true_to_visit(visit.ground, phrase, point)
+    }
   }
 
   // The walker is told that they've arrived just when the tour ends, and only at its end.
@@ -152,13 +164,16 @@ export fn Prompter.update(edit self, fix: Fix) -> Update fails BadFix {
   }
 
   claim every last: Fix {
-    if succeeds and (old self).is_next_step(last, fix) { result.standing is :on_route | :arrived }
+    if succeeds and (old self).is_next_step(last, fix) {
+      result.standing is :on_route | :arrived | :visiting
+    }
   }
 
   // A fix that brings the walker near a turn leaves them warned of it, even if a story is playing.
-  // Only words can do that.
+  // Only words can do that, or a visit whose way on stands in for the turn.
   claim every leg: Int {
     if succeeds
+        and @visit is none
         and @progress() > (old self).progress()
         and (old self).voice.is_free()
         and fix.whole_accuracy() is some(accuracy)
@@ -168,7 +183,7 @@ export fn Prompter.update(edit self, fix: Fix) -> Update fails BadFix {
   }
 
   claim every leg in 1..@route.legs.size {
-    if @route.legs[leg].at > @progress()
+    if @route.legs[leg].at > max(@progress(), @visit?.ground.way_out else 0)
         and @announcer.has_warned_of(leg)
         and not (old self).announcer.has_warned_of(leg) {
       succeeds and result.phrase is some(phrase) and @tells_of(phrase, leg)
@@ -180,6 +195,39 @@ export fn Prompter.update(edit self, fix: Fix) -> Update fails BadFix {
   claim if succeeds and result.needs_route { (old self).tracker.strikes() >= 2 }
   claim if succeeds and (result.needs_route or result.standing is :on_route) {
     @tracker.strikes() == 0
+  }
+
+  claim if succeeds and result.standing is :on_route {
+    @tracker.has_no_doubt() and not @tracker.has_left and @tracker.last_seen() == @filter.now
+  }
+
+  // A fix in the stop that's being visited is no departure, and only an arrival ends the visit.
+  claim if succeeds { (result.standing is :visiting) == (@visit is not none) }
+  claim if succeeds and old @visit is some(visit) and is_within(fix, visit.ground.circle) {
+    not result.needs_route
+      and result.phrase?.topic != :departure
+      and (@has_arrived or identical(@visit?.ground, some(visit.ground)))
+  }
+
+  // Nothing beyond the way out is passed during a visit.
+  claim if @visit is some(visit) {
+    @progress() <= max((old self).progress(), visit.ground.way_out)
+  }
+
+  // A visit begins with a fix in the circle, and an earlier one, with none on the route in between.
+  claim if @visit is some(visit) and (old self).visited_stop() != visit.stop {
+    is_within(fix, visit.ground.circle) and old @entered == visit.stop
+  }
+
+  claim if @entered is some(stop)
+      and (old @entered != stop or (succeeds and result.standing is :on_route)) {
+    stop < @itinerary.circles.size and is_within(fix, @itinerary.circles[stop])
+  }
+
+  // It only ends if an earlier fix has begun to end it, and one fix in the circle undoes that.
+  claim if (old self).is_settled() { @visited_stop() == (old self).visited_stop() }
+  claim every last: Fix {
+    if succeeds and (old self).is_step_in_stop(last, fix) { @is_settled() }
   }
 
   claim if succeeds and result.phrase is some(phrase) { @is_in_turn(phrase) }
@@ -215,7 +263,13 @@ export fn Prompter.update(edit self, fix: Fix) -> Update fails BadFix {
 // Reports that a phrase was spoken to its end, and returns the next sentence if there's room for
 // it, or the way on after a stop's last. A report about a phrase that was interrupted is ignored.
 export fn Prompter.finished(edit self, id: Int) -> Phrase? {
-  claim if result is some(phrase) { phrase.topic is :story and @is_in_turn(phrase) }
+  claim if result is some(phrase) { @is_in_turn(phrase) }
+  claim if result is some(phrase) and phrase.topic is not :story | :stop {
+    @visit is some(visit)
+      and phrase.topic is :directions
+      and phrase.turn_at is none
+      and phrase.text == wording.way_on(@route, visit.ground.way_out)
+  }
 
   // The place in a story moves on by one sentence if that's what was heard, and otherwise stays.
   claim if (old self).voice.is_telling(id) and old @storyteller.bookmark is some(heard) {
@@ -262,6 +316,8 @@ spec fn Prompter.is_at_outset(self) -> Bool {
   @progress() == 0
     and @doorstep.fixes == 0
     and not @has_arrived
+    and @visit is none
+    and @entered is none
     and every leg: Size { not @announcer.has_warned_of(leg) }
 }
 
@@ -285,6 +341,48 @@ spec fn Prompter.is_true_to_route(self, phrase: Phrase, point: Point) -> Bool {
   }
 }
 
+// During a visit it's the welcome, bearings alone, or one to three turns beyond the way out.
+spec fn Prompter.is_true_to_visit(self, ground: Ground, phrase: Phrase, point: Point) -> Bool {
+  if phrase.turn_at is some(at) {
+    return at > ground.way_out and any place: Place, due: Direction {
+      due.turns is some(span)
+        and identical(place.point, point)
+        and span.to <= span.from + 3
+        and wording.says(phrase.text, @route, place, due)
+        and @route.legs[span.from].at == at
+    }
+  }
+
+  is_welcome = any name: Text? { phrase.text == wording.welcome(@route, ground.way_out, name) }
+  is_welcome or any way: Span, along: Meters {
+    way.is_in(@route) and phrase.text == wording.bearings(@route, way, along)
+  }
+}
+
+pub spec fn is_within(fix: Fix, circle: Circle) -> Bool {
+  Point.of(fix.position) is some(point) and circle.has(point)
+}
+
+// The walker is visiting, and no fix has begun to show them leaving or arriving.
+spec fn Prompter.is_settled(self) -> Bool { @is_staying() and @doorstep.fixes == 0 }
+
+spec fn Prompter.is_staying(self) -> Bool {
+  visit = @visit else return false
+  visit.fixes_out == 0 and visit.fixes_at_end == 0 and @tracker.strikes() == 0 and @entered is none
+}
+
+// Whether `fix` follows steadily on `last`, in the visited stop and away from the route's end.
+spec fn Prompter.is_step_in_stop(self, last: Fix, fix: Fix) -> Bool {
+  (some(point), some(accuracy)) = (Point.of(fix.position), fix.whole_accuracy()) else return false
+  @filter.can_follow(last) and last.leads_steadily_to(fix) and @is_amid_stop(point, accuracy)
+}
+
+spec fn Prompter.is_amid_stop(self, point: Point, accuracy: Int) -> Bool {
+  @visit is some(visit)
+    and visit.ground.circle.has(point)
+    and @route.distance_to_end(point) > 15 + accuracy
+}
+
 // Whether a phrase's words include a leg, as a bearing or as a turn.
 spec fn Prompter.tells_of(self, phrase: Phrase, leg: Int) -> Bool {
   is_bearing = any way: Span, along: Meters {
@@ -305,6 +403,7 @@ spec fn Prompter.is_nearing(self, leg: Int, accuracy: Int) -> Bool {
 // Whether `fix` follows steadily on `last`, which was acted on, and the route has a place for it.
 spec fn Prompter.is_next_step(self, last: Fix, fix: Fix) -> Bool {
   (some(point), some(accuracy)) = (Point.of(fix.position), fix.whole_accuracy()) else return false
+  if @visit is not none { return false }
   if not (@filter.can_follow(last) and @filter.is_steady() and last.leads_steadily_to(fix)) {
     return false
   }
@@ -334,8 +433,17 @@ spec fn Prompter.is_near_end(self, fix: Fix) -> Bool {
   Point.of(fix.position) is some(point) and @route.distance_to_end(point) <= 15
 }
 
-// A story never interrupts, and what it says is the whole of the bookmarked sentence.
+// A story never interrupts, and what it says is the whole of the bookmarked sentence. A stop is the
+// same, and only speaks while it's being visited.
 spec fn Prompter.is_in_turn(self, phrase: Phrase) -> Bool {
+  if phrase.topic is :stop {
+    return not phrase.interrupts
+      and phrase.stop_line is some(line)
+      and @visited_stop() == line.stop
+      and @itinerary.next_line(line.stop) == line
+      and phrase.text == @itinerary.text(line)
+  }
+
   phrase.topic is not :story
     or (not phrase.interrupts
       and phrase.line is some(line)
@@ -345,6 +453,40 @@ spec fn Prompter.is_in_turn(self, phrase: Phrase) -> Bool {
 
 // Follows the walker along the route or around a stop, and begins and ends their visits.
 fn Prompter.locate(edit self, reading: Reading) -> Sighting {
+  proved require reading.time <= @filter.sure_time() and not @has_arrived
+
+  claim @has_placed(old self, reading, result)
+  claim @has_watched(old self, reading)
+  claim if old @visit is none and reading.is_jump and (old self).tracker.has_no_doubt() {
+    identical(self, Prompter { ..old self, tracker: @tracker })
+      and @tracker.agrees_on_place(old @tracker)
+      and result is :unsure
+  }
+
+  claim if old @visit is none
+      and not (reading.is_jump or reading.follows_silence)
+      and (old self).tracker.has_place_for(@route, reading) {
+    result is :on_route(_) or @visit is not none
+  }
+
+  claim if (old self).is_clear_of(reading.point, reading.accuracy)
+      and (old self).tracker.is_new_position(reading.point) {
+    result is :departed
+      or (result is :unsure and @tracker.has_counted(old @tracker, reading.point, reading.time))
+  }
+
+  claim if old @visit is some(visit) and visit.ground.circle.has(reading.point) {
+    identical(@visit?.ground, some(visit.ground))
+  }
+
+  claim if (old self).is_settled() {
+    @visit is some(visit) and (old self).visited_stop() == visit.stop and visit.fixes_at_end <= 1
+  }
+
+  claim if not reading.is_jump and (old self).is_amid_stop(reading.point, reading.accuracy) {
+    @is_staying()
+  }
+
   if not reading.is_jump { @watch_stops(reading) }
 
   if @visit is some(visit) { return @roam(visit, reading) }
@@ -355,6 +497,18 @@ fn Prompter.locate(edit self, reading: Reading) -> Sighting {
 }
 
 fn Prompter.watch_stops(edit self, reading: Reading) {
+  proved require not @has_arrived
+
+  claim identical(self, Prompter { ..old self, visit: @visit, entered: @entered })
+  claim reading.is_jump or @has_watched(old self, reading)
+  claim identical(@visit, old @visit)
+    or (old @entered is not none
+      and not (old @visit is some(left) and left.ground.circle.has(reading.point))
+      and @visit is some(begun)
+      and begun.ground.circle.has(reading.point))
+
+  claim if old @visit is some(visit) and visit.ground.circle.has(reading.point) { @entered is none }
+
   is_staying = @visit is some(visit) and visit.ground.circle.has(reading.point, reading.accuracy)
   before = @entered
   @entered = if is_staying { none } else { @itinerary.stop_at(reading.point) }
@@ -387,6 +541,31 @@ fn Prompter.may_be_lost_in_stop(self, reading: Reading) -> Bool {
 }
 
 fn Prompter.roam(edit self, take visit: Visit, reading: Reading) -> Sighting {
+  proved require reading.time <= @filter.sure_time() and identical(@visit, some(visit))
+
+  spec before = old visit
+
+  claim @has_placed(old self, reading, result) and @entered == old @entered
+  claim match @visit {
+    some(after) => after.stop == before.stop
+      and identical(after.ground, before.ground)
+      and after.fixes_at_end <= before.fixes_at_end + 1
+    none =>
+      not before.ground.circle.has(reading.point) and (result is :departed or before.fixes_out > 0)
+  }
+
+  claim if (old self).is_clear_of(reading.point, reading.accuracy)
+      and (old self).tracker.is_new_position(reading.point) {
+    result is :departed
+      or (result is :unsure and @tracker.has_counted(old @tracker, reading.point, reading.time))
+  }
+
+  claim if not reading.is_jump
+      and @entered is none
+      and (old self).is_amid_stop(reading.point, reading.accuracy) {
+    @is_staying()
+  }
+
   sighting = @tracker.roam(@route, visit.ground, reading)
   if not reading.is_jump { visit.note(@route, sighting) }
 
@@ -463,6 +642,44 @@ fn Prompter.announce(edit self, place: Place, due: Direction) -> Phrase {
 }
 
 fn Prompter.guide_visitor(edit self, take visit: Visit, place: Place) -> Phrase? {
+  proved require identical(@visit, some(visit))
+
+  claim if result is some(phrase) and phrase.topic is :directions {
+    @is_true_to_visit((old visit).ground, phrase, place.point)
+  }
+
+  claim every leg in 1..@route.legs.size {
+    if @route.legs[leg].at > (old visit).ground.way_out
+        and @announcer.has_warned_of(leg)
+        and not (old self).announcer.has_warned_of(leg) {
+      result is some(phrase) and @tells_of(phrase, leg)
+    }
+  }
+
+  claim identical(
+    (@route, @filter, @doorstep, @entered),
+    (old @route, old @filter, old @doorstep, old @entered),
+  )
+  claim identical(@itinerary.circles, old @itinerary.circles)
+  claim @tracker.strikes() == (old self).tracker.strikes()
+  claim if @has_arrived {
+    (old visit).fixes_at_end >= 2
+      and result?.topic == :arrival
+      and @progress() == max((old self).progress(), place.progress)
+  } else {
+    @progress() == (old self).progress()
+      and @visited_stop() == (old visit).stop
+      and identical(@visit?.ground, some((old visit).ground))
+      and (result is none or result?.topic == :directions)
+  }
+
+  claim if result is some(phrase) {
+    every id: Int { not @voice.is_telling(id) }
+      and not (phrase.turn_at is some(at) and at <= place.progress + place.accuracy)
+  }
+
+  claim if result is some(phrase) and @has_arrived { phrase.turn_at is none }
+
   (now, ground) = (@filter.now, visit.ground)
   @announcer.skip_to(@route, ground.way_out)
   if visit.has_drawn_back(place) { @announcer.forget_beyond(@route, ground, place) }
@@ -504,6 +721,20 @@ fn Prompter.report_departure(edit self) -> Phrase {
 
 // Goes on with the stop that's being visited, or the story that's under way, or else begins one.
 fn Prompter.tell_story(edit self, reading: Reading?) -> Phrase? {
+  claim identical(self, Prompter { ..old self, voice: @voice, storyteller: @storyteller })
+  claim if reading is none or old @storyteller.bookmark is not none {
+    @storyteller.bookmark == old @storyteller.bookmark
+  }
+
+  claim if result is some(phrase) {
+    phrase.topic is :story | :stop
+      and phrase.turn_at is none
+      and @is_in_turn(phrase)
+      and every id: Int {
+        if @voice.is_telling(id) { id == phrase.id and phrase.topic is :story }
+      }
+  }
+
   if not @voice.is_silent() { return none }
   if @visit is some(visit) {
     if not @itinerary.has_told(visit.stop, visit.ground.way_out) { return none }

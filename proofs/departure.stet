@@ -3,8 +3,9 @@
 
 part of prompter
 
-// Whatever came before, a walker who is clear of the route for three positions and 30 seconds has
-// had a new one asked for. `fixes[0]` is the last fix that was sent, and this sends the rest.
+// Whatever came before, a walker who is clear of the route and its stops for three positions and 30
+// seconds has had a new one asked for. `fixes[0]` is the last fix that was sent, and this sends the
+// rest.
 pub fn walks_away(edit walker: Prompter, fixes: [Fix]) -> Bool {
   spec start = old walker
 
@@ -23,11 +24,14 @@ pub fn walks_away(edit walker: Prompter, fixes: [Fix]) -> Bool {
 fn step_away(edit walker: Prompter, last: Fix, fix: Fix) -> Bool {
   spec before = old walker
 
-  claim identical(walker.route, before.route)
+  claim identical(
+    (walker.route, walker.itinerary.circles),
+    (before.route, before.itinerary.circles),
+  )
   claim if succeeds
       and not before.has_arrived
       and before.filter.can_follow(last)
-      and is_step_away(before.route, last, fix)
+      and before.is_step_away(last, fix)
       and Point.of(fix.position) is some(point)
       and before.tracker.is_new_position(point) {
     not walker.has_arrived
@@ -47,13 +51,16 @@ spec fn Prompter.is_left_by(self, fixes: [Fix]) -> Bool {
     and 0s <= @filter.now <= Duration.from_ms(far_ms)
     and fixes[fixes.size - 1].time_ms - fixes[1].time_ms >= 30_000
     and (Point.of(fixes[1].position) is some(first) and @tracker.is_new_position(first))
-    and every index in 1..fixes.size { is_step_away(@route, fixes[index - 1], fixes[index]) }
+    and every index in 1..fixes.size { @is_step_away(fixes[index - 1], fixes[index]) }
 }
 
-spec fn is_step_away(route: Route, last: Fix, fix: Fix) -> Bool {
+spec fn Prompter.is_step_away(self, last: Fix, fix: Fix) -> Bool {
   (some(from), some(to)) = (Point.of(last.position), Point.of(fix.position)) else return false
   accuracy = fix.whole_accuracy() else return false
-  last.leads_to(fix) and from.distance(to) > 0 and tracker.is_clear(route, to, accuracy)
+  last.leads_to(fix)
+    and from.distance(to) > 0
+    and tracker.is_clear(@route, to, accuracy)
+    and every circle in @itinerary.circles { not circle.has(to, 15 + 2 * accuracy) }
 }
 
 // Each fix up to `fixes[sent]` has counted, and the deadline that the first one set hasn't moved.
@@ -64,6 +71,7 @@ spec fn Prompter.has_waited(self, start: Prompter, fixes: [Fix], sent: Int) -> B
   ends = @tracker.deadline() else return false
   (first, time) = (fixes[0].time_ms, fixes[sent].time_ms)
   identical(@route, start.route)
+    and identical(@itinerary.circles, start.itinerary.circles)
     and not @has_arrived
     and @filter.has_taken(fixes[sent])
     and -far_ms <= first < fixes[1].time_ms <= time <= far_ms

@@ -61,6 +61,10 @@ pub type Announcer {
 
 pub fn Announcer.has_warned_of(self, leg: Int) -> Bool { leg < @warned }
 
+pub spec fn Announcer.agrees_on_turns(self, other: Announcer) -> Bool {
+  identical(self, Announcer { ..other, owes_bearings: @owes_bearings })
+}
+
 pub fn Announcer.new() -> Announcer { Announcer {} }
 
 // Returns what the walker should be told now, if anything.
@@ -121,6 +125,20 @@ pub fn Announcer.due(self, route: Route, place: Place) -> Direction? {
 // Takes the place of `due` during a visit, when there's only a turn that's beyond the way out, and
 // near, to tell of.
 pub fn Announcer.due_beyond(self, route: Route, ground: Ground, place: Place) -> Direction? {
+  // The turns are the next beyond the way out, and ahead by more than the fix may be off.
+  claim if result is some(direction) and direction.turns is some(span) {
+    direction.bearings is none
+      and span.from == @warned
+      and span.from == route.first_leg_after(max(place.progress, ground.way_out))
+      and span.from < span.to <= min(route.legs.size, span.from + 3)
+      and route.legs[span.from].at > place.progress + place.accuracy
+  }
+
+  claim if result is some(direction) { direction.is_in(route) }
+
+  // No leg is skipped.
+  claim if result is some(direction) and direction.bearings is some(way) { way.from <= @warned }
+
   passed = max(place.progress, ground.way_out)
   next = route.first_leg_after(passed)
   along = ground.along(place)

@@ -44,6 +44,7 @@ pub type Route {
   pub readonly length: Meters,
   pub readonly destination: Text,
 } where legs.size >= 1, every index in 1..legs.size { legs[index - 1].at <= legs[index].at }
+  claim @vertices.last()?.at == @length
 
 // A heading is taken over this many meters, so that a kink at the curb doesn't decide it.
 const heading_span = 15
@@ -191,7 +192,9 @@ pub spec fn Route.is_measured_from(self, point: Point, place: Approach) -> Bool 
 
 // In a straight line.
 pub fn Route.distance_to_end(self, point: Point) -> Meters {
-  claim any spot: Approach { spot.offset == result and @is_measured_from(point, spot) }
+  claim any spot: Approach {
+    spot.along == @length and spot.offset == result and @is_measured_from(point, spot)
+  }
 
   end = @vertices[@vertices.size - 1]
   prove @is_measured_from(point, Approach { along: end.at, offset: point.distance(end.point) })

@@ -84,6 +84,11 @@ pub spec fn Tracker.far_strikes(self) -> Int {
   if @off_route is some(streak) { streak.positions } else { 0 }
 }
 
+pub spec fn Tracker.has_no_doubt(self) -> Bool { @off_route is none and @retreat is none }
+
+// When the walker was last put on the route.
+pub spec fn Tracker.last_seen(self) -> Duration? { @last_on_route?.time }
+
 pub spec fn Tracker.agrees_on_place(self, other: Tracker) -> Bool {
   identical(self, Tracker { ..other, off_route: @off_route })
 }
@@ -138,6 +143,7 @@ pub fn Tracker.track(edit self, route: Route, reading: Reading) -> Sighting {
   claim @strikes() <= (old self).strikes() + 1
   claim if result is :departed { (old self).strikes() >= 2 }
   claim if result is not :unsure { @strikes() == 0 }
+  claim if result is :on_route(_) { @has_no_doubt() and @last_seen() == reading.time }
   claim @progress >= old @progress
   claim if @progress > old @progress { result is :on_route(place) and place.along == @progress }
   claim if result is :on_route(place) {
@@ -217,6 +223,34 @@ pub fn Tracker.note_silence(edit self, reading: Reading) {
 // its way out. A place that's beyond isn't kept as progress, since the walker may only be looking
 // around at the edge. Any other is as far along as it's near the way out.
 pub fn Tracker.roam(edit self, route: Route, ground: Ground, reading: Reading) -> Sighting {
+  claim @strikes() <= (old self).strikes() + 1
+  claim if result is :departed { (old self).strikes() >= 2 }
+  claim if result is not :unsure { @strikes() == 0 }
+  claim if result is :on_route(_) { @has_no_doubt() and @last_seen() == reading.time }
+  claim old @progress <= @progress <= max(old @progress, ground.way_out)
+  claim if @progress > old @progress { result is :on_route(_) }
+  claim if result is :on_route(place) {
+    place.progress == max(@progress, place.along)
+      and (@progress == old @progress or @progress <= place.along)
+      and place.accuracy == reading.accuracy
+      and identical(place.point, reading.point)
+      and not reading.is_jump
+  }
+
+  claim if result is :on_route(place) and place.along > ground.way_out {
+    is_near(route, reading.point, reading.accuracy, place.along)
+  }
+
+  // A departure is as it is in `track`, with the circle as part of the route.
+  claim if @deadline() is some(ends) { ends <= reading.time + 30s or old @deadline() == ends }
+  claim if ground.circle.has(reading.point, 15 + 2 * reading.accuracy) {
+    result is not :departed and (reading.is_jump or @has_no_doubt())
+  } else if is_clear(route, reading.point, reading.accuracy)
+      and (old @has_left or (old self).is_new_position(reading.point)) {
+    result is :departed
+      or (result is :unsure and @has_counted(old self, reading.point, reading.time))
+  }
+
   reach = @reach_beyond(route, ground, reading)
   nearby = @nearby(route, reading, reach)
   before = nearby.filter(each => each.along <= ground.way_out)

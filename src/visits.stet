@@ -37,6 +37,8 @@ pub fn Ground.doubles_back(self, route: Route, progress: Meters, accuracy: Accur
 // A fix in the circle isn't around a corner beyond the way out, unless the route comes back in to
 // end.
 fn Ground.is_at_end(self, route: Route, place: Place) -> Bool {
+  claim if result { is_by_end(route, place) }
+
   last_turn = route.legs[route.legs.size - 1].at
   if last_turn > @way_out
       and @circle.has(place.point)
@@ -47,6 +49,11 @@ fn Ground.is_at_end(self, route: Route, place: Place) -> Bool {
   last_turn <= place.progress
     and route.length - @along(place) <= arrival_distance
     and route.distance_to_end(place.point) <= arrival_distance + place.accuracy
+}
+
+pub spec fn is_by_end(route: Route, place: Place) -> Bool {
+  route.legs[route.legs.size - 1].at <= place.progress
+    and tracker.is_near(route, place.point, place.accuracy, route.length)
 }
 
 pub type Visit {

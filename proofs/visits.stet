@@ -1,0 +1,61 @@
+// What the steps of an update say about visits, and the rule that one stray neither begins nor ends
+// one.
+
+part of prompter
+
+// Whether a reading has moved the walker as its sighting says, and changed nothing that's spoken.
+spec fn Prompter.has_placed(self, before: Prompter, reading: Reading, sighting: Sighting) -> Bool {
+  identical(self, Prompter {
+    ..before,
+    tracker: @tracker,
+    announcer: @announcer,
+    visit: @visit,
+    entered: @entered,
+  })
+    and @announcer.agrees_on_turns(before.announcer)
+    and @tracker.strikes() <= before.tracker.strikes() + 1
+    and match sighting {
+      :unsure => @progress() == before.progress()
+      :departed => @progress() == before.progress()
+        and @visit is none
+        and @tracker.strikes() == 0
+        and before.tracker.strikes() >= 2
+      :on_route(place) => @tracker.has_no_doubt()
+        and @tracker.last_seen() == reading.time
+        and not reading.is_jump
+        and place.accuracy == reading.accuracy
+        and identical(place.point, reading.point)
+        and @has_moved_to(place, before.progress())
+    }
+}
+
+spec fn Prompter.has_moved_to(self, place: Place, from: Int) -> Bool {
+  visit = @visit
+    else return @progress() == place.progress == max(from, place.along)
+      and tracker.is_near(@route, place.point, place.accuracy, place.along)
+
+  from <= @progress() <= min(place.progress, max(from, visit.ground.way_out))
+    and (visit.fixes_at_end == 0 or visits.is_by_end(@route, place))
+}
+
+// Whether a visit has only begun with two readings in a row in its circle.
+spec fn Prompter.has_watched(self, before: Prompter, reading: Reading) -> Bool {
+  is_entered = if reading.is_jump {
+    @entered == before.entered
+  } else if @entered is some(stop) {
+    stop < @itinerary.circles.size and @itinerary.circles[stop].has(reading.point)
+  } else {
+    true
+  }
+
+  stop = @visited_stop() else return is_entered
+  is_entered
+    and (before.visited_stop() == stop
+      or (not reading.is_jump and before.entered == stop and @entered == stop))
+}
+
+// Whether a reading is beyond its leeway from the route and from every stop.
+spec fn Prompter.is_clear_of(self, point: Point, accuracy: Accuracy) -> Bool {
+  tracker.is_clear(@route, point, accuracy)
+    and every circle in @itinerary.circles { not circle.has(point, 15 + 2 * accuracy) }
+}
