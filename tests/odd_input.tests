@@ -40,7 +40,11 @@ test "no order of calls panics, or announces a turn that's behind" (
   stops: List<Stop>,
   steps: List<Step>,
 ) {
-  var prompter = Prompter.new(tangle(stops), [town.story(0, 0, ["One.", "Two."])])
+  var yard = town.stop("the yard", 18, 18, 20)
+  yard.sentences = ["One.", "Two."]
+  squares = [yard, town.stop("the green", 48, 18, 10)]
+  stories = [town.story(0, 0, ["One.", "Two."])]
+  var prompter = Prompter.with_stops(tangle(stops), stories, squares[..each(0, 2)])
   var second = 0, latest = 0
   for step in steps {
     match step {

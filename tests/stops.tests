@@ -340,3 +340,25 @@ test "a turn cuts into a stop's sentence, which wasn't held back for it" {
     and direction == "In 20 meters, turn left."
     and resumed == cut
 }
+
+test "nor is a story's sentence held back during a visit" {
+  long = "Word ".repeat(100)
+  story = Story { position: town.place(0, 195), radius: 5.0, sentences: [long] }
+  expect Outing(to_the_castle(), [market()], [story]).walk(Track {}.to(0, 195)).texts().last()
+    == long
+}
+
+test "a visitor whose signal comes back far along the route is found there" {
+  var walked = by_gate_walk().walk(Track {}.to(0, 200))
+  for second in 400..403 { walked.send(town.fix(second, 44, 370), (44.0, 370.0)) }
+  expect walked.standings.last_items(3) == [:visiting, :visiting, :on_route]
+  expect walked.texts().last() == "Head north on Gate Walk."
+}
+
+test "a walk may start in a stop, and go farther from its way out than the route has come" {
+  route = Route.new([via(0, 0), turn(0, 30, :left), via(-200, 30)], "")
+  looking = Track {}.rest(20).to(0, -50).rest(60)
+  looked = Outing(route, [stop("the yard", 0, -20)]).walk(looking)
+  expect looked.texts()[1..] == ["This is the yard. When you're ready, leave heading north."]
+  expect looked.walk(looking.to(0, 15)).texts()[2..] == ["In 20 meters, turn left."]
+}

@@ -146,3 +146,18 @@ test "one stray, anywhere, begins and ends no visit, however seldom the device r
   walked = Outing(route, [square.stop(2)]).walk(track, rng.between(3, 20), period)
   expect walked.standings[stray - 5..].all(each => (each is :visiting) == is_inside)
 }
+
+test "a visitor who leaves away from the route gets a new one after 10 seconds beyond the leeway" (
+  seed: u32,
+) {
+  var rng = random.new(seed)
+  (radius, accuracy) = (F64(rng.between(10, 150)), rng.between(3, 50))
+  angle = tau * (0.26 + 0.49 * rng.float())
+  far = (400.0 * angle.cos(), 200.0 + 400.0 * angle.sin())
+  track = Track {}.to(0, 200).to(far.0.to_int_clamped(-400, 0), far.1.to_int_clamped(-200, 600))
+
+  square = Square { center: (0.0, 200.0), radius }
+  walked = Outing(to_the_castle(400), [square.stop(2)]).walk(track, accuracy)
+  beyond = meters_apart(walked.requests[0], square.center) - radius - F64(15 + 2 * accuracy)
+  expect 13.9 <= beyond <= 15.5
+}
