@@ -2,6 +2,7 @@
 
 ## Open questions
 These are for the owner.
+- **Should the way out be the first place that the route leaves the circle, if it comes straight back in?** It is, even if the route only clips the edge. The way on then names that first street, and the turns after it are told only to a walker who follows the route from there, or who steps out of the circle near one.
 - **What if a walker goes from one stop straight into the next, away from the route?** That begins a visit, but it's none of the ways that end one. The new visit takes over, with no bearings and no departure, once two fixes in its circle are outside the old one by more than their accuracy.
 - **Is a position that's sent twice one stray, or two fixes in a row?** It's two fixes, as at the door, since a walker who stands still may repeat one. So a device that's stuck on a stray can begin or end a visit, unless the server drops its repeats.
 
@@ -74,6 +75,10 @@ SPEC.md is a short brief, so these were decided here.
 - A visit opens with the stop's name and the *way on*, which is the street and bearing at the way out. That's a direction. The name is said once in a walk. A later visit opens with the way on, and ends with bearings, only if its route or its way out is new.
 - Then come the stop's sentences, from the first that wasn't heard to its end, and the way on again after the last. Stories wait for those. No sentence is held back during a visit, and none of the stop's begins after it.
 - The standing is `visiting` throughout, even after a bad fix. Progress doesn't grow beyond the way out.
-- The turns up to the way out aren't announced, and none gets a preview. One beyond it gets its reminder at 15 m plus the accuracy, measured by way of the way out.
-- A visit ends with bearings after two fixes in a row that are outside the circle by more than their accuracy, and on the route beyond the way out. Any length of route inside the circle may be skipped, and about 100 m beyond it.
+- The turns up to the way out aren't announced, and none gets a preview. One beyond it gets its reminder at 15 m plus the accuracy, measured by way of the way out, and comes before a welcome that's still waiting.
+- That turn is told again to a walker who has gone back by over 10 m plus twice the accuracy, and nears it again. It's given as bearings if they may have been around it. So is a later turn that they cut across to.
+- Where the route keeps too close to the circle for a fix to be clear of it, the visit goes on, and a walker who follows the route is told each turn as they near it.
+- Where the route comes back out beside its way in, there's no turn and no arrival until the walker has come back toward the way out, by more than the accuracy and 2 m.
+- A visitor arrives by waiting at the door, or with two fixes in a row within 15 m of the end. After a silence, the first fix in a circle that's about to be visited isn't acted on.
+- A visit ends with bearings after two fixes in a row that are outside the circle by more than their accuracy, and on the route beyond the way out. Any length of route inside the circle may be skipped, and about 100 m outside it. A fix that's nearer to the route before the way out only counts if it's within its accuracy of the route beyond.
 - It also ends with the arrival, a new route or a departure. That's one to the side, from the circle and the route beyond the way out, so going back gets no extra wait.

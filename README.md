@@ -1,6 +1,6 @@
 # Walking Directions Prompter
 
-A library that decides what to tell a walker, and when. Your C++ server gives it a route, landmarks, stories and a stream of position fixes. It returns phrases to speak, and says when a new route is needed. It has no clock, files or network of its own.
+A library that decides what to tell a walker, and when. Your C++ server gives it a route, landmarks, stories, stops and a stream of position fixes. It returns phrases to speak, and says when a new route is needed. It has no clock, files or network of its own.
 
     0:54  Its tower burned down twice, and each time the town sold the bells to pay for a new one.
     1:00  (cutting in) In 60 meters, turn right onto the Arcade, then turn left onto Mill Lane.
@@ -8,6 +8,8 @@ A library that decides what to tell a walker, and when. Your C++ server gives it
     ...
     3:46  At the stone fountain, turn right onto Castle Hill.
     4:30  You've left the route. I'm finding a new one.
+    ...
+    5:31  This is Market Square. When you're ready, leave by Rampart Road, heading east.
 
 ## Build it, and run the demo
 
@@ -49,15 +51,31 @@ int main() {
 
 The server's part:
 - **Keep a `Prompter` for each walker,** and use it from one thread at a time. Threads may share a `Route`.
-- **Send a fix about once a second,** even while the walker stands still. Only a fix brings a direction.
+- **Send a fix about once a second,** even while the walker stands still. Only a fix brings a direction, apart from the way on after a stop's last sentence.
 - **Drop positions that a device has cached or is stuck on.** The library can't tell those from a walker who stands still.
 - **Speak each phrase at once,** in place of whatever is playing. Never queue one.
-- **Call `finished(id)` when a phrase has been spoken to its end,** or to skip one that can't be spoken. Stories wait for that.
+- **Call `finished(id)` when a phrase has been spoken to its end,** or to skip one that can't be spoken. Stories and stops wait for that.
 - **Mark every junction** that the route goes straight through. A landmark can't be checked against a street that the library doesn't know of.
 - **Leave a spur out of the route** if it goes out and back along one street, and is under three times the usual accuracy long. The library can lose track of which way the walker is going there.
 - **Give landmarks that look alike one name,** such as a fountain and a well. The library only knows that two names are alike if every word of one, but for "the", is in the other, as with "the fountain" and "the stone fountain".
 
 Bad input throws `Refused`, and changes nothing. Text has to be UTF-8, or the constructor throws `Stopped`. [NOTES.md](NOTES.md) has the distances and times that the library goes by.
+
+## Stops
+
+A stop is an open place where the walker may wander, without being told that they've left the route. It has a name, a position, a radius of 10 to 200 m and any number of sentences. Stops mustn't overlap, and they last through new routes.
+
+```cpp
+TourStop square = {"Market Square", {50.0018, 14.0000}, 40, {"It was laid out in 1250."}};
+Prompter prompter(route, stories, {square});
+```
+
+A walker who comes into the circle hears its name and the *way on*, which is the street and bearing at the *way out*, where the route leaves it. Then come its sentences, the way on again, and any story that was waiting. They get bearings when they go on, or a new route if they leave some other way.
+
+During a visit the standing is `visiting`, and `visited_stop()` says which stop it is. A stop's sentence has the topic `stop` and a `stop_line`. From C, give stops to `prompter_Prompter_with_stops`.
+
+- **A stop's circle should be open ground that the route enters,** since the library knows nothing of walls. There's no visit where the route doesn't enter, or where it ends.
+- **Have the route cross the edge cleanly.** If it clips the circle, or steps out and straight back in, the way on is for that first way out. In about 1 of 20,000 drawn walks with a stop, a turn went unheard on such a route.
 
 ## Bad fixes
 
@@ -84,19 +102,24 @@ Devices are tested with a fix every 1, 2 or 3 s, anywhere within its stated accu
 The proofs are about fixes, since the library never sees where the walker really is. They take the measuring of distances on trust, and that's only tested. A fix's accuracy is rounded up to whole meters, and its *leeway* is 15 m plus twice that.
 
 - **Passed turns.** A turn is only announced if it's beyond the farthest place that the walker has been put on this route, by more than the fix's accuracy. Putting a fix at the right place on the route is only tested.
-- **The words.** A direction is compass bearings, or the next one to three turns in order, or both. Each turn has the side and street of its own waypoint, and `turn_at` is the first of them. Which streets the bearings are for, and the words for each kind of turn, for distances and for bearings, are only tested.
-- **Reminders.** Say that a fix takes the walker farther along the street before a turn, to within 15 m plus its accuracy of it, while nothing but a story is playing. Then a phrase has told them of that turn, at that fix or before. That it came from close by, that such a fix comes before they really reach the turn, and previews, are only tested.
+- **The words.** A direction is compass bearings, or the next one to three turns in order, or both. During a visit it's the way on, with or without a name, or bearings, or one to three turns in order beyond the way out. Each turn has the side and street of its own waypoint, and `turn_at` is the first of them. Which streets the bearings are for, and the words for each kind of turn, for distances, for bearings and for the way on, are only tested.
+- **Reminders.** Say that a fix takes the walker farther along the street before a turn, to within 15 m plus its accuracy of it, while nothing but a sentence is playing and they aren't visiting a stop. Then a phrase has told them of that turn, at that fix or before, unless it's no farther on than the way out of an earlier visit. That it came from close by, that such a fix comes before they really reach the turn, reminders during a visit, and previews, are only tested.
 - **Good fixes.** After a fix that left the standing `on_route`, the next is acted on if it comes within 10 s, is no vaguer, and is within 2 m and a jog of up to 3 s. The route also has to pass near it, and nowhere near it that would be a shortcut. Finding those passes is only tested.
 - **Stray positions.** After a fix on the route, a request for a route or a new route, the next two fixes never ask for one, wherever they are. The rest is proved only of a stray that comes within a second after a good fix, which is one that left the standing `on_route`.
   - If it's at least 6 m plus the good fix's accuracy away, counting any accuracy that it has lost as distance, it brings no direction, arrival or request. Nor does it change where the walker is thought to be, or which turns they've been told.
   - If it's at least 6 m plus twice that accuracy away, it doesn't count toward a departure either. If it's also that far from the next fix, by that one's accuracy and within a second, then which later fixes are believed and acted on is just as if the stray had never come.
   - That a whole walk then sounds the same, with each reminder, the arrival and no later request, is only tested. So are nearer strays, those at the start, after a gap or off the route, and that a stray begins no story.
-- **Departures.** Until the walker has arrived, a route is asked for if three or more fixes in a row, over 30 s, are beyond their leeway from all of the route. Each has to be a new position, within 10 s of the fix before, and no farther from it than a jog, 2 m and twice the sharper accuracy. That it usually takes only 10 s, that going back along the route counts too, and that the request is repeated, are only tested.
+- **Departures.** Until the walker has arrived, a route is asked for if three or more fixes in a row, over 30 s, are beyond their leeway from all of the route, and from every stop's circle. Each has to be a new position, within 10 s of the fix before, and no farther from it than a jog, 2 m and twice the sharper accuracy. That it usually takes only 10 s, that going back along the route counts too, and that the request is repeated, are only tested.
 - **The arrival.** It's spoken once for a route, and only stories follow it, until a new route is given. That it does come is only tested. It's only spoken in one of two cases:
   - The walker has been put past every turn, and the fix is within its leeway of a spot in the route's last 15 m.
-  - The last street is 20 m or shorter, the walker has been told of its turn, and this fix and two earlier ones are within 15 m of the route's end. No fix in between has put them on the route anywhere else. That those fixes span 10 s, and that a reminder which a stray set off doesn't count, are only tested.
+  - The last street is 20 m or shorter, the walker has been told of its turn or a visit has skipped it, and this fix and two earlier ones are within 15 m of the route's end. No fix in between has left them `on_route` anywhere else. That those fixes span 10 s, and that a reminder which a stray set off doesn't count, are only tested.
 - **Stories.** A story never interrupts. It's spoken in whole sentences, and only moves on, by one, when the sentence that's playing is reported finished. So it can only resume at the start of the interrupted sentence, even on a new route. That a preview cuts in as a reminder does, and that the story does resume, is only tested.
 - **Landmarks.** One that's spoken is one of the server's, within 20 m of the direction's first turn, and within its visible range of the fix. No other turn or marked junction is within 40 m of it, or of one within 150 m of the corner whose name is alike. None is spoken while an earlier pass through the same corner may still be ahead, though judging that is only tested. Otherwise, if a visible one qualifies when the turn is announced, one is spoken. Splitting a name into words, and judging whether its front is in view, are only tested.
+- **Stops.** A fix in the circle that's being visited never brings a departure or a request, and only an arrival ends the visit there. Progress doesn't grow beyond the way out during a visit. A walk with no stops has no visits, though that it's otherwise as it was before there were stops is only tested.
+  - A visit only begins on a fix in the circle, after an earlier one there, with none in between that left the walker `on_route` outside it.
+  - Say that a visitor's fix is in the circle, over 15 m plus its accuracy from the route's end, and in step with the one before, as under *Good fixes*. Then the next fix doesn't end the visit, wherever it is and however late.
+  - A stop's sentence only begins during a visit to that stop. It's spoken whole, and never interrupts.
+  - That visits do begin and end, where the way out is, the order of what's said, and which stops are refused, are only tested.
 - **A refused fix** changes nothing.
 
 The claims about good fixes and departures hold for dates within 8,000 years of 1970.
@@ -108,6 +131,7 @@ Everything else, including merging, the timing of stories and the C++ wrapper. A
 - [tests/walks.tests](tests/walks.tests) judges drawn tours by where a simulated walker really is: left against right, landmarks, reminders, the arrival, a missed turn and the route that follows it. Its devices drift, jump about, stray, lose their signal or report seldom. The tours only have right angles.
 - [tests/spoiled_walks.tests](tests/spoiled_walks.tests) compares walks with and without their bad fixes, and draws strays after gaps and from devices that report up to two minutes apart, stuck positions and wrong dates.
 - [tests/rests.tests](tests/rests.tests) draws long rests and real departures, and [tests/short_last_street.tests](tests/short_last_street.tests) draws walkers who cut the last corner. [tests/look_alikes.tests](tests/look_alikes.tests) draws loops through a corner.
+- [tests/visits.tests](tests/visits.tests) draws walkers who wander about a stop, stray or leave it, and [tests/stops.tests](tests/stops.tests) has walks that are laid out by hand.
 - [tests/winding.tests](tests/winding.tests) judges bearings on streets that bend, and [tests/round_tours.tests](tests/round_tours.tests) has tours that end where they begin.
 
-Indexes, sums and the order of a route's turns are checked at run time. If one failed, that walker's `Prompter` would throw `Stopped`, and the server would carry on. A 100 km route with 100,000 waypoints and as many fixes takes under a second.
+Indexes, sums and the order of a route's turns are checked at run time. If one failed, that walker's `Prompter` would throw `Stopped`, and the server would carry on. A 100 km route with 100,000 waypoints and as many fixes takes under a second, even with 5,000 stops.
