@@ -2,9 +2,8 @@
 
 ## Open questions
 These are for the owner.
-- **Should the way out be the first place that the route leaves the circle, if it comes straight back in?** It is, even if the route only clips the edge. The way on then names that first street, and the turns after it are told only to a walker who follows the route from there, or who steps out of the circle near one.
-- **What if a walker goes from one stop straight into the next, away from the route?** That begins a visit, but it's none of the ways that end one. The new visit takes over, with no bearings and no departure, once two fixes in its circle are outside the old one by more than their accuracy.
-- **Is a position that's sent twice one stray, or two fixes in a row?** It's two fixes, as at the door, since a walker who stands still may repeat one. So a device that's stuck on a stray can begin or end a visit, unless the server drops its repeats.
+- **May a direction come a few seconds sooner, after a press during a stop's sentences?** The press puts off the way on that follows them. So that this can't make a direction late, a new one then cuts into that way on. But one that would have waited for it now comes as soon as it's due, since the library can't know when the sentences would have ended. The two walks would be the same if no direction ever waited for that way on, but that would change walks with no presses.
+- **What should a press give when no fix has been acted on for a while?** The walker may be in a cafe, or around the corner. Rule 1 comes first, so once they could have jogged to the turn, it's repeated as bearings. That's why a press has a time.
 
 SPEC.md is a short brief, so these were decided here.
 - **Which turns could be confused with a landmark?** Any other turn or junction of the route that's near it, on either side of the street, or near another landmark of the same name. So the server has to mark the junctions that the route goes straight through.
@@ -22,10 +21,13 @@ SPEC.md is a short brief, so these were decided here.
 8. While I stay within a stop that I'm visiting, I'm never told that I've left the route, and no new one is asked for, however long I stay.
 9. One stray position never begins or ends a visit.
 10. Stops change nothing in a walk that has none.
+11. However often I press "say again", each preview, reminder, arrival and request for a route comes just when it would have. The first open question has the one exception.
+12. The button changes nothing in a walk with no presses.
 
 ## Other rules
 **Fixes**
 - A fix that's vaguer than 50 m is ignored, and so is one that's repeated or overtaken. One that's over a minute older than the last is taken as a change of clock.
+- A position that's sent twice, with two dates, is two fixes in a row at a stop or at the door, since a walker who stands still may repeat one. So a device that's stuck on a stray can begin or end a visit, unless the server drops its repeats.
 - A fix that's dated over 10 s ahead, or over a minute back, is forgotten if the next goes on by the old clock. If the two are within a minute of each other, they also have to be within its accuracy and 2 m, or the second is taken as overtaken.
 - A fix is only believed if the walker could have jogged there from a recent one, at 3 m a second, give or take 2 m and twice the accuracy of the sharper of the two. So the first fix, and the first after more than 10 s of silence, wait for the next.
 - A believed fix is a jump if it's 3 m or more beyond a jog from each recent fix, counting any accuracy that it has lost as distance. A jump brings no progress and no direction but a route's opening, begins no story, and leaves the standing unsure. Off the route it counts toward a departure, but on the route it doesn't call one off.
@@ -71,6 +73,7 @@ SPEC.md is a short brief, so these were decided here.
 **Stops**
 - A stop is refused for a blank name or sentence, a bad position, a radius that isn't from 10 to 200 m, or a circle that overlaps an earlier one. Circles may touch, give or take 10 cm.
 - A visit begins with two fixes in a row within the circle, if the route is inside it within 30 m of the walker's progress, ahead or behind. Of two such stretches, the nearer counts. The *way out* is where it leaves the circle. There's no visit if the route ends first, or after the arrival.
+- The way out is the first place that the route leaves the circle, even if it only clips the edge and comes straight back in. The turns after it are told only to a walker who follows the route from there, or who steps out of the circle near one.
 - A fix that isn't believed, or is a jump, neither counts toward two in a row nor breaks the row.
 - A visit opens with the stop's name and the *way on*, which is the street and bearing at the way out. That's a direction. The name is said once in a walk. A later visit opens with the way on, and ends with bearings, only if its route or its way out is new.
 - Then come the stop's sentences, from the first that wasn't heard to its end, and the way on again after the last. Stories wait for those. No sentence is held back during a visit, and none of the stop's begins after it.
@@ -82,3 +85,14 @@ SPEC.md is a short brief, so these were decided here.
 - A visitor arrives by waiting at the door, or with two fixes in a row within 15 m of the end. After a silence, the first fix in a circle that's about to be visited isn't acted on.
 - A visit ends with bearings after two fixes in a row that are outside the circle by more than their accuracy, and on the route beyond the way out. Any length of route inside the circle may be skipped, and about 100 m outside it. A fix that's nearer to the route before the way out only counts if it's within its accuracy of the route beyond.
 - It also ends with the arrival, a new route or a departure. That's one to the side, from the circle and the route beyond the way out, so going back gets no extra wait.
+- If a walker goes from one stop straight into the next, away from the route, the new visit takes over with no bearings and no departure. That takes two fixes in its circle that are outside the old one by more than their accuracy.
+
+**Say again**
+- A press repeats this route's latest direction, with the distance, bearing and landmark for the last fix that was acted on. Turns that are passed are left out. If that leaves nothing, it's bearings for the walker's street.
+- The turns are given as bearings if the next may be passed, or the one before it in the same direction may not be made yet. One may be passed if it's within the fix's accuracy and a jog since that fix, or while a shortcut is suspected.
+- Bearings begin with the street that the fix is on, even if the walker has been farther. A street that the direction gave a bearing for stays until the fix is its accuracy beyond it.
+- During a visit it's the way on, without the name. Within a reminder's range of a turn that was told on this visit, before or after it, it's as on the route. Once the visit is over, the way on is never repeated.
+- After a departure it's the notice, until the walker comes back or gets a route. After the arrival it's the arrival, until they get a route.
+- A repeat cuts into a repeat or a sentence, and no direction waits for it. A press gives nothing during a new direction, notice or arrival, for as long as that should take to say.
+- A sentence that a repeat cut into resumes as after any direction. So a story's may be held back for a turn, and a stop's waits for a visit.
+- A press that's dated before the last fix counts as made at that fix.
