@@ -7,6 +7,7 @@ import ./src/doorstep { Doorstep }
 import ./src/fixes { Accuracy, BadFix, Fix, FixFilter, Reading, far_ms }
 import ./src/geo { Circle, Meters, Point }
 import ./src/pacing { Pacer }
+import ./src/repeats
 import ./src/route { Route }
 import ./src/stops { BadStop, Itinerary, Stop }
 import ./src/stories { BadStory, Line, Story, Storyteller }
@@ -294,6 +295,27 @@ export fn Prompter.finished(edit self, id: Int) -> Phrase? {
   }
 
   @tell_story(none)
+}
+
+// Reports that the walker pressed "say again", at a time on the clock of their fixes. Returns the
+// phrase to repeat, or none while a new direction would have to wait.
+export fn Prompter.say_again(edit self, time_ms: Int) -> Phrase? {
+  now = @filter.time_at(time_ms)
+  if not @voice.can_give_direction(now) { return none }
+
+  if @has_arrived { return @voice.repeat(:arrival, wording.arrival(@route), now) }
+  if @visit is some(visit) {
+    return @voice.repeat(:directions, wording.way_on(@route, visit.ground.way_out), now)
+  }
+
+  if @tracker.has_left { return @voice.repeat(:departure, wording.departure, now) }
+
+  place = @tracker.last_place(now) else {
+    way = repeats.at_start(@route, @announcer.latest)
+    return @voice.repeat(:directions, wording.bearings(@route, way, 0), now)
+  }
+
+  @repeat(place, repeats.on_route(@route, @announcer.latest, place), now)
 }
 
 // Whether two prompters have their walkers at the same place, and have told them the same turns.
@@ -639,6 +661,11 @@ fn Prompter.announce(edit self, place: Place, due: Direction) -> Phrase {
   @announcer.record(due)
   turn_at = due.turns.map(turns => @route.legs[turns.from].at)
   @voice.say(:directions, wording.direction(@route, place, due), @filter.now, turn_at)
+}
+
+fn Prompter.repeat(edit self, place: Place, again: Direction, now: Duration) -> Phrase {
+  turn_at = again.turns.map(turns => @route.legs[turns.from].at)
+  @voice.repeat(:directions, wording.direction(@route, place, again), now, turn_at)
 }
 
 fn Prompter.guide_visitor(edit self, take visit: Visit, place: Place) -> Phrase? {

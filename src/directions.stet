@@ -56,6 +56,8 @@ pub type Announcer {
   reminded: Size = 0,
   // Whether a visit has ended, and the walker is still to get their bearings.
   owes_bearings: Bool = false,
+  // The last direction that was given, apart from a stop's welcome and way on.
+  pub readonly latest: Direction? = none,
 }
   claim @reminded <= @warned
 
@@ -183,6 +185,11 @@ pub fn Announcer.clear_meters(self, route: Route, place: Place) -> Int {
 
 // Records that a direction was given.
 pub fn Announcer.record(edit self, direction: Direction) {
+  @latest = direction
+  @count_as_told(direction)
+}
+
+fn Announcer.count_as_told(edit self, direction: Direction) {
   if direction.bearings is some(bearings) {
     @told = max(@told, bearings.to)
     @warned = max(@warned, bearings.to)
@@ -201,7 +208,7 @@ pub fn Announcer.record(edit self, direction: Direction) {
 // Counts the turns up to a stop's way out as told, since the way on stands in for them.
 pub fn Announcer.skip_to(edit self, route: Route, way_out: Meters) {
   skipped = Span { from: 0, to: route.first_leg_after(way_out) }
-  @record(Direction { bearings: skipped, turns: skipped, is_reminder: true })
+  @count_as_told(Direction { bearings: skipped, turns: skipped, is_reminder: true })
 }
 
 // Has a visitor told again of the turns beyond the way out, unless they're still near the first.

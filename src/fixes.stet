@@ -134,6 +134,12 @@ pub spec fn FixFilter.is_steady(self) -> Bool { @is_previous_steady }
 
 pub fn FixFilter.new() -> FixFilter { FixFilter {} }
 
+// Returns the time on this clock of a date on the device's, or now if that's later.
+pub fn FixFilter.time_at(self, time_ms: Int) -> Duration {
+  latest = @device_time else return @now
+  @now + max(Duration.from_ms(time_ms) - Duration.from_ms(latest.ms()), 0s)
+}
+
 // Returns the fix if it's new and accurate, and a recent fix bears it out. So the first fix, and
 // the first after a silence, wait for the next. Those are often a device's cached position.
 pub fn FixFilter.believe(edit self, fix: Fix) -> Reading? fails BadFix {
@@ -284,4 +290,4 @@ pub fn Reading.reach(self, later: Reading) -> Int {
 
 fn Reading.jog_until(self, later: Reading) -> Int { meters_jogged(later.time - @time) }
 
-fn meters_jogged(time: Duration) -> Int { (time * top_speed).seconds() }
+pub fn meters_jogged(time: Duration) -> Int { (time * top_speed).seconds() }

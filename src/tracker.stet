@@ -215,6 +215,21 @@ pub fn Tracker.track(edit self, route: Route, reading: Reading) -> Sighting {
   })
 }
 
+// Returns where the last reading that was acted on put the walker. Its `gap` runs from then until
+// `now`, and its `farthest` is how far they may have been, on a visit or by a suspected shortcut.
+pub fn Tracker.last_place(self, now: Duration) -> Place? {
+  last = try @last_on_route
+  skipped = if @shortcut is none { 0 } else { longest_shortcut }
+  Place {
+    along: @last_along,
+    progress: max(@progress, @last_along),
+    farthest: max(@ventured, @last_along + skipped),
+    point: last.point,
+    accuracy: last.accuracy,
+    gap: now - last.time,
+  }
+}
+
 pub fn Tracker.note_silence(edit self, reading: Reading) {
   if reading.follows_silence and @last_on_route is not none { @reappearance = reading }
 }

@@ -21,9 +21,17 @@ pub data Phrase {
   line: Line?,
   // The same, if it's from a stop.
   stop_line: StopLine? = none,
+  // Whether it answers a press of "say again".
+  is_repeat: Bool = false,
 }
 
-type Playing { id: Int, topic: Topic, ends: Duration, stop_line: StopLine? }
+type Playing {
+  id: Int,
+  topic: Topic,
+  ends: Duration,
+  stop_line: StopLine?,
+  is_repeat: Bool = false,
+}
 
 pub type Voice { playing: Playing? = none, last_id: Int = 0 }
 
@@ -50,6 +58,19 @@ pub fn Voice.say(
   Phrase { id: @last_id, topic, text, interrupts, turn_at, line, stop_line }
 }
 
+// The same, for a phrase that the walker has asked to hear again.
+pub fn Voice.repeat(
+  edit self,
+  topic: Topic,
+  take text: Text,
+  now: Duration,
+  turn_at: Meters? = none,
+) -> Phrase {
+  phrase = @say(topic, text, now, turn_at)
+  if edit @playing is some(playing) { playing.is_repeat = true }
+  Phrase { ..phrase, is_repeat: true }
+}
+
 // Returns the topic of the phrase that ended, or none if `id` isn't the one that's playing.
 pub fn Voice.finish(edit self, id: Int) -> Topic? {
   playing = try @playing
@@ -62,18 +83,18 @@ pub spec fn Voice.is_telling(self, id: Int) -> Bool {
   @playing is some(playing) and playing.id == id and playing.topic is :story
 }
 
-// Whether nothing is playing but perhaps a story or a stop's sentence.
+// Whether nothing is playing but perhaps a story, a stop's sentence or a repeat.
 pub spec fn Voice.is_free(self) -> Bool {
-  not (@playing is some(playing) and playing.topic is not :story | :stop)
+  not (@playing is some(playing) and playing.topic is not :story | :stop and not playing.is_repeat)
 }
 
 pub fn Voice.stop_line(self) -> StopLine? { (try @playing).stop_line }
 
 pub fn Voice.is_silent(self) -> Bool { @playing is none }
 
-// A direction never waits for a sentence. It waits for another direction, but only for as long as
-// that should take, so that a lost report can't leave the walker without directions.
+// A direction never waits for a sentence or a repeat. It waits for another direction, but only for
+// as long as that should take, so that a lost report can't leave the walker without directions.
 pub fn Voice.can_give_direction(self, now: Duration) -> Bool {
   playing = @playing else return true
-  playing.topic is :story | :stop or now >= playing.ends
+  playing.topic is :story | :stop or playing.is_repeat or now >= playing.ends
 }

@@ -20,6 +20,9 @@ pub data Outing {
   // Where the walker was at each request for a route, and their standing after each fix.
   requests: List<Spot> = [],
   standings: List<Standing> = [],
+  // The time, and where the walker really is.
+  now_ms: Int = 0,
+  spot: Spot = (0.0, 0.0),
 }
 
 pub fn Outing.new(route: Route, stops: [Stop], stories: [Story] = []) -> Outing {
@@ -35,17 +38,30 @@ pub fn Outing.walk(take self, track: Track, accuracy: Int = 5, period: Int = 1) 
 
 // Sends a fix of a walker who is really at `spot`.
 pub fn Outing.send(edit self, fix: Fix, spot: Spot) {
-  while @ends_ms is some(ends) and ends <= fix.time_ms {
-    last = @said.size - 1
-    (@said[last].is_whole, @ends_ms) = (true, none)
-    @play(@prompter.finished(@said[last].phrase.id), ends, spot)
-  }
-
+  @listen_until(fix.time_ms, spot)
   update = @prompter.update(fix)
   expect (update.standing is :visiting) == (@prompter.visited_stop() is not none)
   if update.needs_route { @requests.push(spot) }
   @standings.push(update.standing)
   @play(update.phrase, fix.time_ms, spot)
+}
+
+// Lets time pass, in which the walker gets to `spot`.
+pub fn Outing.listen_until(edit self, time_ms: Int, spot: Spot) {
+  (@now_ms, @spot) = (time_ms, spot)
+  while @ends_ms is some(ends) and ends <= time_ms {
+    last = @said.size - 1
+    (@said[last].is_whole, @ends_ms) = (true, none)
+    @play(@prompter.finished(@said[last].phrase.id), ends, spot)
+  }
+}
+
+// Presses "say again", and returns the words that it brings.
+pub fn Outing.press(edit self) -> Text? {
+  phrase = try @prompter.say_again(@now_ms)
+  expect phrase.is_repeat
+  @play(phrase, @now_ms, @spot)
+  phrase.text
 }
 
 fn Outing.play(edit self, next: Phrase?, now_ms: Int, spot: Spot) {
