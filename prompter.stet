@@ -305,6 +305,11 @@ export fn Prompter.say_again(edit self, time_ms: Int) -> Phrase? {
 
   if @has_arrived { return @voice.repeat(:arrival, wording.arrival(@route), now) }
   if @visit is some(visit) {
+    if @tracker.last_place(now) is some(place)
+        and repeats.at_stop(@route, visit, @announcer.latest, place) is some(again) {
+      return @repeat(place, again, now)
+    }
+
     return @voice.repeat(:directions, wording.way_on(@route, visit.ground.way_out), now)
   }
 

@@ -274,7 +274,7 @@ fn Announcer.way_beside(self, route: Route, place: Place) -> Span? {
   Span { from: @first_bearing(route, place), to: unheard + 1 }
 }
 
-fn is_beside(leg: Leg, progress: Meters, place: Place) -> Bool {
+pub fn is_beside(leg: Leg, progress: Meters, place: Place) -> Bool {
   reach = place.accuracy + if place.gap >= 2s { stride } else { 0 }
   leg.at - progress <= preview_distance and leg.start.distance(place.point) <= reach
 }

@@ -1,9 +1,10 @@
 // Brings the latest direction up to date, for a walker who asks to hear it again.
 
-import ./directions { Direction, Span }
+import ./directions { Direction, Span, is_beside, reminder_distance }
 import ./fixes { meters_jogged }
 import ./route { Route }
 import ./tracker { Place }
+import ./visits { Visit }
 
 // Returns the legs to describe to a walker who hasn't been put on the route yet.
 pub fn at_start(route: Route, latest: Direction?) -> Span {
@@ -26,6 +27,33 @@ pub fn on_route(route: Route, latest: Direction?, place: Place) -> Direction {
   }
 
   Direction.by_compass(Span { from, to: max(next, end_of(told)) })
+}
+
+// Takes the place of `on_route` during a visit. Returns none unless the walker is near a turn that
+// they've been told of on it.
+pub fn at_stop(route: Route, visit: Visit, latest: Direction?, place: Place) -> Direction? {
+  if not visit.has_told_a_turn() { return none }
+
+  told = try latest
+  (way_out, along) = (visit.ground.way_out, visit.ground.along(place))
+  passed = max(place.progress, way_out)
+  is_near = route.legs[..end_of(told)].any(leg => {
+    leg.at > way_out
+      and ((leg.at - along).abs() <= reminder_distance + place.accuracy
+        or is_beside(leg, passed, place))
+  })
+
+  if not is_near { return none }
+
+  next = route.first_leg_after(passed)
+  own = route.first_leg_after(max(along, way_out)) - 1
+  if own == next - 1
+      and along == place.along
+      and turns_left(route, told, place, next) is some(turns) {
+    return Direction { ..told, turns }
+  }
+
+  Direction.by_compass(Span { from: own, to: max(next, end_of(told)) })
 }
 
 // Returns a direction's turns from `next` on, if that one is surely ahead, and any that it had

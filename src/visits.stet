@@ -100,6 +100,8 @@ pub fn Visit.has_reached_end(self) -> Bool { @fixes_at_end >= fixes_needed }
 
 pub fn Visit.note_warning(edit self, place: Place) { @warned_at = place }
 
+pub fn Visit.has_told_a_turn(self) -> Bool { @warned_at is not none }
+
 // Whether any turn that the walker has been told of was before the visit, or they've since gone
 // back to look around. A stray may also have set it off.
 pub fn Visit.has_drawn_back(self, place: Place) -> Bool {

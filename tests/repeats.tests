@@ -5,6 +5,7 @@ import ./tracks { Track, to_the_castle }
 import /prompter { Prompter }
 import /src/landmarks { Landmark }
 import /src/route { Route }
+import /src/stops { Stop }
 import /src/stories { Story }
 import /src/town { fix, landmark, turn, via }
 import /src/voice { Phrase }
@@ -194,4 +195,60 @@ test "a lost report only silences the button for as long as the direction should
   ends = 1000 + 70 * up_high_street.size
   expect prompter.say_again(each(Int.min_value(), ends - 1)) is none
   expect prompter.say_again(each(ends, Int.max_value()))?.text == up_high_street
+}
+
+const way_on = "When you're ready, leave by Mill Lane, heading east."
+
+// It crosses Market Square, and turns left `east` meters along Mill Lane.
+fn by_gate_walk(east: Int = 44, sentence_count: Size = 0) -> Outing {
+  corners = [turn(0, 200, :right, "Mill Lane"), turn(east, 200, :left, "Gate Walk")]
+  market = Stop { ..town.stop("Market Square", 0, 200), sentences: sentences(sentence_count) }
+  Outing(Route.new([via(0, 0, "High Street")] + corners + [via(east, 400)], ""), [market])
+}
+
+test "during a visit it's the way on, or a turn that has been told and is near" {
+  sitting = up_to(200).to(-35, 200).rest(600)
+  var walked = by_gate_walk().walk(sitting)
+  expect walked.press() == way_on
+
+  standing = sitting.to(34, 200).rest(10)
+  walked = walked.walk(standing)
+  expect walked.texts().last() == "In 20 meters, turn left onto Gate Walk."
+  expect walked.press() == "In 10 meters, turn left onto Gate Walk."
+  expect press_after(walked, standing.to(24, 200).rest(1))
+    == "In 20 meters, turn left onto Gate Walk."
+  expect press_after(walked, standing.to(23, 200).rest(1)) == way_on
+}
+
+test "a visitor who is at that turn, or has been around it, gets bearings" {
+  corner = up_to(200).to(44, 200)
+  (track, words) = each(
+    (up_to(200).to(40, 200), "Head east on Mill Lane, then north on Gate Walk."),
+    (corner.to(44, 205), "Head north on Gate Walk."),
+    (corner.to(44, 205).to(34, 200), "Head east on Mill Lane, then north on Gate Walk."),
+  )
+  var walked = by_gate_walk().walk(track.rest(1))
+  expect walked.standings.last() == :visiting and walked.press() == words
+}
+
+test "a turn that was only told before the visit isn't repeated during it" {
+  route = Route.new([via(0, 0), turn(0, 214, :left), via(-200, 214)], "")
+  var walked = Outing(route, [town.stop("the well", 0, 200, 10)]).walk(up_to(200).rest(20), 12)
+  expect walked.texts().last_items(2)
+    == ["In 30 meters, turn left.", "This is the well. When you're ready, leave heading north."]
+  expect walked.press() == "When you're ready, leave heading north."
+}
+
+test "after a visit it's no longer the way on" {
+  expect press_after(by_gate_walk(200), up_to(200).to(70, 200)) == along_mill_lane
+}
+
+test "a press gives nothing during the welcome, and cuts into a stop's sentence" {
+  (lines, welcomed) = (sentences(2), by_gate_walk(200, 2).walk(up_to(163)))
+  expect press_after(welcomed, up_to(163)) is none
+
+  var walked = welcomed.walk(up_to(163).rest(14))
+  expect walked.press() == way_on and last_phrase(walked).interrupts
+  expect walked.walk(up_to(163).rest(60)).texts()[welcomed.said.size..]
+    == [lines[0], lines[1], way_on, lines[1], way_on]
 }
