@@ -290,7 +290,9 @@ export fn Prompter.finished(edit self, id: Int) -> Phrase? {
     if @visit is some(visit)
         and visit.stop == line.stop
         and @itinerary.next_line(line.stop) is none {
-      return @voice.say(:directions, wording.way_on(@route, visit.ground.way_out), @filter.now)
+      way_on = @voice.say(:directions, wording.way_on(@route, visit.ground.way_out), @filter.now)
+      if @itinerary.is_put_off(line.stop) { @voice.note_put_off() }
+      return way_on
     }
   }
 
@@ -301,8 +303,9 @@ export fn Prompter.finished(edit self, id: Int) -> Phrase? {
 // phrase to repeat, or none while a new direction would have to wait.
 export fn Prompter.say_again(edit self, time_ms: Int) -> Phrase? {
   now = @filter.time_at(time_ms)
-  if not @voice.can_give_direction(now) { return none }
+  if not @voice.can_cut_in(now) { return none }
 
+  @itinerary.note_repeat()
   if @has_arrived { return @voice.repeat(:arrival, wording.arrival(@route), now) }
   if @visit is some(visit) {
     if @tracker.last_place(now) is some(place)

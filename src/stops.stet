@@ -29,6 +29,8 @@ type Script {
   // How many of them have been heard to their end.
   heard: Size = 0,
   is_named: Bool = false,
+  // Whether a repeat may have put off the end of its sentences.
+  is_put_off: Bool = false,
   // The way out that the walker was last told of, on this route.
   way_out: Meters? = none,
 }
@@ -70,6 +72,13 @@ pub fn Itinerary.open(edit self, stop: Size, way_out: Meters) -> Text? {
   script.way_out = way_out
   if replace(edit script.is_named, true) { none } else { script.name }
 }
+
+// A repeat can hold up any stop that has been opened, since a later visit goes on with no welcome.
+pub fn Itinerary.note_repeat(edit self) {
+  for edit script in @scripts { script.is_put_off = script.is_named }
+}
+
+pub fn Itinerary.is_put_off(self, stop: Size) -> Bool { @scripts[stop].is_put_off }
 
 pub fn Itinerary.forget_route(edit self) {
   for edit script in @scripts { script.way_out = none }

@@ -31,6 +31,8 @@ type Playing {
   ends: Duration,
   stop_line: StopLine?,
   is_repeat: Bool = false,
+  // Whether it's a direction that would have come sooner, but for a repeat.
+  is_put_off: Bool = false,
 }
 
 pub type Voice { playing: Playing? = none, last_id: Int = 0 }
@@ -71,6 +73,11 @@ pub fn Voice.repeat(
   Phrase { ..phrase, is_repeat: true }
 }
 
+// Records that a repeat has put off the direction that's playing.
+pub fn Voice.note_put_off(edit self) {
+  if edit @playing is some(playing) { playing.is_put_off = true }
+}
+
 // Returns the topic of the phrase that ended, or none if `id` isn't the one that's playing.
 pub fn Voice.finish(edit self, id: Int) -> Topic? {
   playing = try @playing
@@ -92,9 +99,14 @@ pub fn Voice.stop_line(self) -> StopLine? { (try @playing).stop_line }
 
 pub fn Voice.is_silent(self) -> Bool { @playing is none }
 
-// A direction never waits for a sentence or a repeat. It waits for another direction, but only for
-// as long as that should take, so that a lost report can't leave the walker without directions.
-pub fn Voice.can_give_direction(self, now: Duration) -> Bool {
+// A sentence or a repeat may always be cut into. So may a direction that has had as long as it
+// should take, so that a lost report can't leave the walker without directions.
+pub fn Voice.can_cut_in(self, now: Duration) -> Bool {
   playing = @playing else return true
   playing.topic is :story | :stop or playing.is_repeat or now >= playing.ends
+}
+
+// A new direction doesn't wait for one that a repeat has put in its way, either.
+pub fn Voice.can_give_direction(self, now: Duration) -> Bool {
+  @can_cut_in(now) or (@playing is some(playing) and playing.is_put_off)
 }

@@ -252,3 +252,29 @@ test "a press gives nothing during the welcome, and cuts into a stop's sentence"
   expect walked.walk(up_to(163).rest(60)).texts()[welcomed.said.size..]
     == [lines[0], lines[1], way_on, lines[1], way_on]
 }
+
+test "a way on that a press has put off doesn't hold up a reminder" {
+  track = Track {}.to(0, 200).to(35, 200)
+  reminder = "24,200: In 20 meters, turn left onto Gate Walk."
+  expect by_gate_walk(44, 4).walk(track).log().has(reminder)
+
+  var walked = by_gate_walk(44, 4).walk(Track { ..track, spots: track.spots[..each(115..161)] })
+  _ = walked.press()
+  expect walked.walk(track).log().has(reminder)
+}
+
+test "but a press doesn't cut into it" {
+  var walked = by_gate_walk(44, 1).walk(up_to(163).rest(7))
+  expect walked.press() == way_on
+
+  walked = walked.walk(up_to(163).rest(19))
+  expect last_phrase(walked).text == way_on and not last_phrase(walked).is_repeat
+  expect walked.press() is none
+}
+
+test "a way on that no press has put off holds up a reminder as ever" {
+  track = Track {}.to(0, 200).rest(5).to(35, 200)
+  var walked = by_gate_walk(44, 6).walk(Track {}.to(0, each(100, 160, 165)))
+  if each(false, true) { _ = walked.press() }
+  expect walked.walk(track).log().last() == "27,200: In 15 meters, turn left onto Gate Walk."
+}
