@@ -18,6 +18,8 @@ type Step =
   | send(Fix)
   | finish_latest
   | finish(Int)
+  | press(Gap)
+  | press_at(Int)
   | follow(List<Stop>)
 
 const block = 18
@@ -63,6 +65,11 @@ test "no order of calls panics, or announces a turn that's behind" (
       }
       :finish_latest => if prompter.finished(latest) is some(phrase) { latest = phrase.id }
       :finish(id) => _ = prompter.finished(id)
+      :press(gap) => if prompter.say_again((second + gap) * 1000) is some(phrase) {
+        latest = phrase.id
+        if phrase.turn_at is some(at) { expect at > prompter.progress() }
+      }
+      :press_at(time_ms) => _ = prompter.say_again(time_ms)
       :follow(others) => prompter.follow(tangle(others))
     }
   }

@@ -9,8 +9,14 @@ import /src/stops { Stop }
 import /src/stories { Story }
 import /src/voice { Phrase }
 
-// A phrase, where the walker was when it began, and whether they heard it to its end.
-pub data Said { spot: Spot, phrase: Phrase, is_whole: Bool = false }
+// A phrase, when it began and where the walker was, and whether they heard it to its end.
+pub data Said {
+  time_ms: Int,
+  spot: Spot,
+  phrase: Phrase,
+  is_from_fix: Bool,
+  is_whole: Bool = false,
+}
 
 pub data Outing {
   prompter: Prompter,
@@ -43,7 +49,7 @@ pub fn Outing.send(edit self, fix: Fix, spot: Spot) {
   expect (update.standing is :visiting) == (@prompter.visited_stop() is not none)
   if update.needs_route { @requests.push(spot) }
   @standings.push(update.standing)
-  @play(update.phrase, fix.time_ms, spot)
+  @play(update.phrase, fix.time_ms, spot, is_from_fix: true)
 }
 
 // Lets time pass, in which the walker gets to `spot`.
@@ -64,14 +70,14 @@ pub fn Outing.press(edit self) -> Text? {
   phrase.text
 }
 
-fn Outing.play(edit self, next: Phrase?, now_ms: Int, spot: Spot) {
+fn Outing.play(edit self, next: Phrase?, now_ms: Int, spot: Spot, is_from_fix: Bool = false) {
   phrase = next else return
   expect phrase.interrupts == (@ends_ms is not none)
   expect not (phrase.interrupts and phrase.topic is :story | :stop)
   expect (phrase.topic is :stop) == (phrase.stop_line is not none)
   if phrase.stop_line is some(line) { expect @prompter.visited_stop() == line.stop }
   @ends_ms = now_ms + 70 * phrase.text.size
-  @said.push(Said { spot, phrase })
+  @said.push(Said { time_ms: now_ms, spot, phrase, is_from_fix })
 }
 
 pub fn Outing.texts(self) -> List<Text> { @said.map(each => each.phrase.text) }
