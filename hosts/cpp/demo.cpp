@@ -1,5 +1,5 @@
-// Plays the guide company's server for one tourist, whose fix wanders, and who misses a turn and
-// looks around a square.
+// Plays the guide company's server for one tourist, whose fix wanders, and who asks to hear a
+// direction again, misses a turn and looks around a square.
 #include <cstdio>
 #include <random>
 
@@ -49,7 +49,8 @@ struct Earpiece {
 
   void play(const std::optional<Phrase> &phrase, int second) {
     if (!phrase) return;
-    std::printf("%d:%02d  %s%s\n", second / 60, second % 60, phrase->interrupts ? "(cutting in) " : "", phrase->text.c_str());
+    std::printf("%d:%02d  %s%s%s\n", second / 60, second % 60, phrase->interrupts ? "(cutting in) " : "",
+                phrase->is_repeat ? "(again) " : "", phrase->text.c_str());
     playing = phrase;
     ends = second + 1 + int(phrase->text.size()) / 14;
   }
@@ -81,6 +82,7 @@ int main() {
     Update update = prompter.update(fix);
     earpiece.play(update.phrase, second);
     if (update.needs_route) prompter.follow(route_from(fix.position));
+    if (second == 210) earpiece.play(prompter.say_again(fix.time), second);  // A tram has gone by.
   };
 
   for (const Spot &spot : spots) {

@@ -7,6 +7,7 @@
 1:21  The tower has been silent ever since.
 1:47  In 20 meters, turn right onto the Arcade, then turn left onto Mill Lane.
 3:14  In 70 meters, at the stone fountain, turn right onto Castle Hill.
+3:30  (again) In 40 meters, at the stone fountain, turn right onto Castle Hill.
 3:46  At the stone fountain, turn right onto Castle Hill.
 4:30  You've left the route. I'm finding a new one.
 4:34  Head north on Mill Lane. In 50 meters, turn right onto Rampart Road.

@@ -93,6 +93,7 @@ struct Phrase {
   std::optional<int64_t> turn_at;
   std::optional<Line> line;
   std::optional<StopLine> stop_line = {};
+  bool is_repeat = false;
 };
 
 struct Update {
@@ -146,6 +147,7 @@ inline std::optional<Phrase> take(prompter_Heap &heap, prompter_PhraseOrNone &ma
   if (raw.turn_at.is_some) phrase.turn_at = raw.turn_at.value;
   if (raw.line.is_some) phrase.line = raw.line.value;
   if (raw.stop_line.is_some) phrase.stop_line = raw.stop_line.value;
+  phrase.is_repeat = raw.is_repeat;
   check(prompter_try_drop_PhraseOrNone(&heap, &maybe));
   return phrase;
 }
@@ -250,6 +252,13 @@ class Prompter {
     prompter_PhraseOrNone next;
     detail::check(prompter_try_Prompter_finished(&owned_->heap, &owned_->handle, id, &next));
     return detail::take(owned_->heap, next);
+  }
+
+  // Reports a press of "say again", at a time on the fixes' clock, and returns the repeat, if any.
+  [[nodiscard]] std::optional<Phrase> say_again(std::chrono::milliseconds time) {
+    prompter_PhraseOrNone repeat;
+    detail::check(prompter_try_Prompter_say_again(&owned_->heap, &owned_->handle, time.count(), &repeat));
+    return detail::take(owned_->heap, repeat);
   }
 
   // Changes to a new route.

@@ -71,6 +71,23 @@ static void a_stop_is_visited() {
   EXPECT(visitor.update(fix(170, 0, 170)).standing == Standing::visiting && visitor.visited_stop() == 1);
 }
 
+static void a_press_gets_a_repeat() {
+  using std::chrono::seconds;
+  Prompter prompter(corner());
+  for (int second = 0; second <= 136; second++) (void)prompter.update(fix(second, 0, second));
+  EXPECT(!prompter.say_again(seconds(136)));
+
+  auto repeat = prompter.say_again(seconds(140));
+  EXPECT(repeat && repeat->is_repeat && repeat->topic == Topic::directions && repeat->turn_at == 200);
+  EXPECT(repeat->text == "In 60 meters, turn right onto Ovocný trh." && !prompter.finished(repeat->id));
+
+  repeat = prompter.say_again(std::chrono::milliseconds::max());
+  EXPECT(repeat && repeat->text == "Head north on High Street, then east on Ovocný trh." && !repeat->interrupts);
+
+  Prompter unpressed(corner());
+  for (const Phrase &phrase : walk(unpressed)) EXPECT(!phrase.is_repeat);
+}
+
 static void a_junction_rules_out_a_landmark() {
   Route route({{place(0, 0)}, {place(0, 170), "", {}, true}, {place(0, 200), "", Turn::right}, {place(100, 200)}}, "",
               {{"the café", place(5, 195), 40}});
@@ -124,7 +141,7 @@ static void walkers_on_many_threads_share_a_route() {
 
 // 100 km, with a waypoint every meter, and a turn, a landmark and a story every 100. The device
 // errs as real ones do: it drifts, and is beyond its stated accuracy a third of the time.
-static void a_very_long_tour_is_guided_to_its_end() {
+static void a_very_long_tour_is_guided_to_its_end(bool keeps_pressing) {
   const int length = 100000;
   auto stairs = [](int along, double east_error = 0, double north_error = 0) {
     int flights = along / 200, rest = along % 200;
@@ -156,6 +173,7 @@ static void a_very_long_tour_is_guided_to_its_end() {
     for (auto phrase = update.phrase; phrase; phrase = prompter.finished(phrase->id)) {
       if (phrase->turn_at && *phrase->turn_at > prompter.progress()) turns.insert(*phrase->turn_at);
     }
+    if (keeps_pressing) EXPECT(prompter.say_again(std::chrono::seconds(second)));
   }
   EXPECT(update.standing == Standing::arrived && turns.size() == 999);
 }
@@ -163,10 +181,11 @@ static void a_very_long_tour_is_guided_to_its_end() {
 int main() {
   a_walk_is_guided();
   a_stop_is_visited();
+  a_press_gets_a_repeat();
   a_junction_rules_out_a_landmark();
   a_wrong_turn_gets_a_new_route();
   bad_input_throws_and_the_walk_goes_on();
   walkers_on_many_threads_share_a_route();
-  a_very_long_tour_is_guided_to_its_end();
+  for (bool keeps_pressing : {false, true}) a_very_long_tour_is_guided_to_its_end(keeps_pressing);
   std::puts("The C++ tests passed.");
 }
