@@ -302,6 +302,51 @@ export fn Prompter.finished(edit self, id: Int) -> Phrase? {
 // Reports that the walker pressed "say again", at a time on the clock of their fixes. Returns the
 // phrase to repeat, or none while a new direction would have to wait.
 export fn Prompter.say_again(edit self, time_ms: Int) -> Phrase? {
+  spec pressed = (old @filter).time_at(time_ms)
+
+  // A press moves nobody, and counts as no direction, arrival or sentence.
+  claim identical(self, Prompter { ..old self, voice: @voice, itinerary: @itinerary })
+  claim if result is none { identical(self, old self) }
+
+  // From then on, a new direction can be given just when it could have been.
+  claim every time: Duration {
+    if time >= pressed {
+      @voice.can_give_direction(time) == (old self).voice.can_give_direction(time)
+    }
+  }
+
+  // It cuts into a sentence or a repeat, which can then no longer be reported as heard.
+  claim if (old self).voice.is_free() { result is not none }
+  claim if result is some(phrase) {
+    phrase.is_repeat
+      and phrase.interrupts != (old self).voice.is_silent()
+      and @voice.is_free()
+      and every id: Int { not @voice.is_telling(id) }
+  }
+
+  claim if result is some(phrase) {
+    if @has_arrived {
+      phrase.topic is :arrival and phrase.text == wording.arrival(@route)
+    } else if @tracker.has_left and @visit is none {
+      phrase.topic is :departure and phrase.text == wording.departure
+    } else {
+      phrase.topic is :directions and @is_true_repeat(phrase, pressed)
+    }
+  }
+
+  claim if result is some(phrase) and @visit is some(visit) and not visit.has_told_a_turn() {
+    phrase.text == wording.way_on(@route, visit.ground.way_out)
+  }
+
+  // A turn is only repeated if it's beyond all the progress, and beyond a jog since the last fix
+  // that was acted on, by more than that fix may be off.
+  claim if result is some(phrase) and phrase.turn_at is some(at) {
+    @tracker.last_place(pressed) is some(place)
+      and at > @progress() + place.accuracy
+      and at > place.along + (place.gap * 3).seconds() + place.accuracy
+      and at > (@visit?.ground.way_out else 0)
+  }
+
   now = @filter.time_at(time_ms)
   if not @voice.can_cut_in(now) { return none }
 
@@ -385,6 +430,24 @@ spec fn Prompter.is_true_to_visit(self, ground: Ground, phrase: Phrase, point: P
 
   is_welcome = any name: Text? { phrase.text == wording.welcome(@route, ground.way_out, name) }
   is_welcome or any way: Span, along: Meters {
+    way.is_in(@route) and phrase.text == wording.bearings(@route, way, along)
+  }
+}
+
+// A repeat is the way on, bearings alone, or the words for turns, of which the first is at
+// `turn_at`. Their distance and their landmark are those for the walker's last place.
+spec fn Prompter.is_true_repeat(self, phrase: Phrase, now: Duration) -> Bool {
+  if phrase.turn_at is some(at) {
+    place = @tracker.last_place(now) else return false
+    return any again: Direction {
+      again.turns is some(span)
+        and wording.says(phrase.text, @route, place, again)
+        and @route.legs[span.from].at == at
+    }
+  }
+
+  is_way_on = @visit is some(visit) and phrase.text == wording.way_on(@route, visit.ground.way_out)
+  is_way_on or any way: Span, along: Meters {
     way.is_in(@route) and phrase.text == wording.bearings(@route, way, along)
   }
 }

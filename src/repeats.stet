@@ -50,7 +50,7 @@ pub fn at_stop(route: Route, visit: Visit, latest: Direction?, place: Place) -> 
   if own == next - 1
       and along == place.along
       and turns_left(route, told, place, next) is some(turns) {
-    return Direction { ..told, turns }
+    return Direction { ..told, bearings: none, turns }
   }
 
   Direction.by_compass(Span { from: own, to: max(next, end_of(told)) })

@@ -107,6 +107,8 @@ fn landmark_at(route: Route, leg: Leg, place: Place) -> Site? {
 
 // Describes legs by the compass, for a walker who is `along` the route.
 pub fn bearings(route: Route, span: Span, along: Meters) -> Text {
+  require span.from < span.to <= route.legs.size
+
   var headings = List<Text>()
   for leg in span.from..span.to {
     heading = route.heading(leg, along) else continue
