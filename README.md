@@ -6,6 +6,7 @@ A library that decides what to tell a walker, and when. Your C++ server gives it
     1:00  (cutting in) In 60 meters, turn right onto the Arcade, then turn left onto Mill Lane.
     1:06  Its tower burned down twice, and each time the town sold the bells to pay for a new one.
     ...
+    3:30  (again) In 40 meters, at the stone fountain, turn right onto Castle Hill.
     3:46  At the stone fountain, turn right onto Castle Hill.
     4:30  You've left the route. I'm finding a new one.
     ...
@@ -51,7 +52,7 @@ int main() {
 
 The server's part:
 - **Keep a `Prompter` for each walker,** and use it from one thread at a time. Threads may share a `Route`.
-- **Send a fix about once a second,** even while the walker stands still. Only a fix brings a direction, apart from the way on after a stop's last sentence.
+- **Send a fix about once a second,** even while the walker stands still. Only a fix brings a new direction, apart from the way on after a stop's last sentence.
 - **Drop positions that a device has cached or is stuck on.** The library can't tell those from a walker who stands still.
 - **Speak each phrase at once,** in place of whatever is playing. Never queue one.
 - **Call `finished(id)` when a phrase has been spoken to its end,** or to skip one that can't be spoken. Stories and stops wait for that.
@@ -77,6 +78,25 @@ During a visit the standing is `visiting`, and `visited_stop()` says which stop 
 - **A stop's circle should be open ground that the route enters,** since the library knows nothing of walls. There's no visit where the route doesn't enter, or where it ends.
 - **Have the route cross the edge cleanly.** If it clips the circle, or steps out and straight back in, the way on is for that first way out. In about 1 of 20,000 drawn walks with a stop, a turn went unheard on such a route.
 
+## Say again
+
+When the walker presses the button, report it with its time, on the same clock as their fixes. Speak the phrase at once, and report it finished as usual.
+
+```cpp
+if (auto phrase = prompter.say_again(time)) speak(*phrase);
+```
+
+They hear this route's latest direction, brought up to date by the last fix that was acted on. So "In 60 meters, turn right onto Mill Lane." may come back as "In 40 meters, turn right onto Mill Lane." If there's none, or its turns are passed, they get bearings for their street. There are three exceptions:
+
+- **During a visit** it's the way on, unless they're within a reminder's range of a turn that they've been told of on this visit.
+- **After a departure** it's "You've left the route. I'm finding a new one.", until they come back or get a route.
+- **After the arrival** it's the arrival, until they get a route.
+
+A repeat has `is_repeat` set, and its topic is `directions`, `departure` or `arrival`. So look at that flag before you act on a topic. It cuts into an earlier repeat, or into a sentence, which then resumes from its start. A new direction never waits for it, and while one would have to wait, a press gives nothing.
+
+- **A turn that may be passed is repeated as bearings,** such as "Head north on High Street, then east on Mill Lane." That includes one that the walker could have jogged to since the last fix that was acted on, so it's what they hear in a cafe with no signal.
+- **Presses don't move a preview, reminder, arrival or request, except in one case.** A press during a stop's sentences puts off the way on that follows them. A direction that would have waited for that way on then comes a few seconds sooner, and one that's due during it cuts in.
+
 ## Bad fixes
 
 A fix that's out of step with the recent ones, or suddenly much vaguer, isn't acted on. If the next fix is back in step, the walk goes on as if that one had never come, so whatever was due is said a second late. At most, one near a route's start gives its opening bearings. The limits are:
@@ -93,6 +113,7 @@ Devices are tested with a fix every 1, 2 or 3 s, anywhere within its stated accu
 
 - **Streets that are closer together than the accuracy can be mistaken for each other.** A distance may then be measured from the wrong one. Very rarely, in about 1 drawn walk in 10,000 or fewer, a turn goes unheard, the arrival never comes, or a route is asked for needlessly. A long search with `stet test --for` may find such a walk.
 - **That's far more common if the route goes out and back along one street, or the walker keeps to a sidewalk.** On simulated tours with three such spurs, a passed turn was announced in about 3 walks in 1,000. With the walker also up to 10 m off the line and cutting corners, it was 14, and a turn went unheard in 37.
+- **A walker who goes around a hairpin with no signal can be found on the street before it,** mostly if they then miss a turn. A direction or a repeat may then name a turn that they've passed. A repeat did in about 1 of 1,000 drawn walks that had many silences and a missed turn.
 - **A long rest can still bring a needless new route,** if the device is beyond its stated accuracy a third of the time, as many are. Of 1,000 ten-minute rests within 120 m of a corner, that's none at an accuracy of 5 m, 3 at 10 m and 23 at 20 m. `stet test tests/rests.tests` counts them again.
 - **Turning back takes longer to notice than leaving to the side,** since it looks like such a rest. On exact fixes a second apart that's up to 14 s longer, and so is a wrong turn that leads back beside the street before. It can be more where the route winds close to itself. If the fix keeps wandering forward, the walker may have to go back 15 m plus four times its accuracy.
 - **A fix every 5 s or more is too seldom.** A turn was reached unheard in about 1 walk in 500 at 5 s, and 1 in 14 at 10 s, mostly a first turn close to the start. At 10 s a stray of 30 m can't be told from a jog, so a single one can bring a passed turn, though not a new route. A device that slows down that much may get no directions until it has done so for five fixes.
@@ -102,15 +123,15 @@ Devices are tested with a fix every 1, 2 or 3 s, anywhere within its stated accu
 The proofs are about fixes, since the library never sees where the walker really is. They take the measuring of distances on trust, and that's only tested. A fix's accuracy is rounded up to whole meters, and its *leeway* is 15 m plus twice that.
 
 - **Passed turns.** A turn is only announced if it's beyond the farthest place that the walker has been put on this route, by more than the fix's accuracy. Putting a fix at the right place on the route is only tested.
-- **The words.** A direction is compass bearings, or the next one to three turns in order, or both. During a visit it's the way on, with or without a name, or bearings, or one to three turns in order beyond the way out. Each turn has the side and street of its own waypoint, and `turn_at` is the first of them. Which streets the bearings are for, and the words for each kind of turn, for distances, for bearings and for the way on, are only tested.
-- **Reminders.** Say that a fix takes the walker farther along the street before a turn, to within 15 m plus its accuracy of it, while nothing but a sentence is playing and they aren't visiting a stop. Then a phrase has told them of that turn, at that fix or before, unless it's no farther on than the way out of an earlier visit. That it came from close by, that such a fix comes before they really reach the turn, reminders during a visit, and previews, are only tested.
+- **The words.** A new direction is compass bearings, or the next one to three turns in order, or both. During a visit it's the way on, with or without a name, or bearings, or one to three turns in order beyond the way out. Each turn has the side and street of its own waypoint, and `turn_at` is the first of them. Which streets the bearings are for, and the words for each kind of turn, for distances, for bearings and for the way on, are only tested.
+- **Reminders.** Say that a fix takes the walker farther along the street before a turn, to within 15 m plus its accuracy of it, while nothing but a sentence or a repeat is playing and they aren't visiting a stop. Then a phrase has told them of that turn, at that fix or before, unless it's no farther on than the way out of an earlier visit. That it came from close by, that such a fix comes before they really reach the turn, reminders during a visit, and previews, are only tested.
 - **Good fixes.** After a fix that left the standing `on_route`, the next is acted on if it comes within 10 s, is no vaguer, and is within 2 m and a jog of up to 3 s. The route also has to pass near it, and nowhere near it that would be a shortcut. Finding those passes is only tested.
 - **Stray positions.** After a fix on the route, a request for a route or a new route, the next two fixes never ask for one, wherever they are. The rest is proved only of a stray that comes within a second after a good fix, which is one that left the standing `on_route`.
   - If it's at least 6 m plus the good fix's accuracy away, counting any accuracy that it has lost as distance, it brings no direction, arrival or request. Nor does it change where the walker is thought to be, or which turns they've been told.
   - If it's at least 6 m plus twice that accuracy away, it doesn't count toward a departure either. If it's also that far from the next fix, by that one's accuracy and within a second, then which later fixes are believed and acted on is just as if the stray had never come.
   - That a whole walk then sounds the same, with each reminder, the arrival and no later request, is only tested. So are nearer strays, those at the start, after a gap or off the route, and that a stray begins no story.
 - **Departures.** Until the walker has arrived, a route is asked for if three or more fixes in a row, over 30 s, are beyond their leeway from all of the route, and from every stop's circle. Each has to be a new position, within 10 s of the fix before, and no farther from it than a jog, 2 m and twice the sharper accuracy. That it usually takes only 10 s, that going back along the route counts too, and that the request is repeated, are only tested.
-- **The arrival.** It's spoken once for a route, and only stories follow it, until a new route is given. That it does come is only tested. It's only spoken in one of two cases:
+- **The arrival.** Apart from repeats, it's spoken once for a route, and only stories follow it, until a new route is given. That it does come is only tested. It's only spoken in one of two cases:
   - The walker has been put past every turn, and the fix is within its leeway of a spot in the route's last 15 m.
   - The last street is 20 m or shorter, the walker has been told of its turn or a visit has skipped it, and this fix and two earlier ones are within 15 m of the route's end. No fix in between has left them `on_route` anywhere else. That those fixes span 10 s, and that a reminder which a stray set off doesn't count, are only tested.
 - **Stories.** A story never interrupts. It's spoken in whole sentences, and only moves on, by one, when the sentence that's playing is reported finished. So it can only resume at the start of the interrupted sentence, even on a new route. That a preview cuts in as a reminder does, and that the story does resume, is only tested.
@@ -120,6 +141,10 @@ The proofs are about fixes, since the library never sees where the walker really
   - Say that a visitor's fix is in the circle, over 15 m plus its accuracy from the route's end, and in step with the one before, as under *Good fixes*. Then the next fix doesn't end the visit, wherever it is and however late.
   - A stop's sentence only begins during a visit to that stop. It's spoken whole, and never interrupts.
   - That visits do begin and end, where the way out is, the order of what's said, and which stops are refused, are only tested.
+- **Say again.** A press doesn't change where the walker is thought to be, which turns they've been told, their place in a story, or what counts toward a departure or the arrival. It's always answered if nothing but a sentence or a repeat is playing. The answer is marked as a repeat, and holds up no direction.
+  - A turn is only repeated if it's beyond the farthest place that the walker has been put, and beyond a jog since the last fix that was acted on, by more than that fix's accuracy. Its distance and its landmark are those for that fix. Keeping that fix, and timing the press, are only tested.
+  - After the arrival it's the arrival, and after a departure it's the notice. During a visit on which no turn has been told, it's the way on.
+  - That it's the latest direction that's repeated, which streets get bearings, when a visitor hears a turn, and that a whole walk's directions and requests come when they would have, are only tested.
 - **A refused fix** changes nothing.
 
 The claims about good fixes and departures hold for dates within 8,000 years of 1970.
@@ -132,6 +157,7 @@ Everything else, including merging, the timing of stories and the C++ wrapper. A
 - [tests/spoiled_walks.tests](tests/spoiled_walks.tests) compares walks with and without their bad fixes, and draws strays after gaps and from devices that report up to two minutes apart, stuck positions and wrong dates.
 - [tests/rests.tests](tests/rests.tests) draws long rests and real departures, and [tests/short_last_street.tests](tests/short_last_street.tests) draws walkers who cut the last corner. [tests/look_alikes.tests](tests/look_alikes.tests) draws loops through a corner.
 - [tests/visits.tests](tests/visits.tests) draws walkers who wander about a stop, stray or leave it, and [tests/stops.tests](tests/stops.tests) has walks that are laid out by hand.
+- [tests/presses.tests](tests/presses.tests) walks drawn tours with and without presses of "say again", and [tests/repeats.tests](tests/repeats.tests) has presses that are laid out by hand.
 - [tests/winding.tests](tests/winding.tests) judges bearings on streets that bend, and [tests/round_tours.tests](tests/round_tours.tests) has tours that end where they begin.
 
 Indexes, sums and the order of a route's turns are checked at run time. If one failed, that walker's `Prompter` would throw `Stopped`, and the server would carry on. A 100 km route with 100,000 waypoints and as many fixes takes under a second, even with 5,000 stops.
