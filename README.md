@@ -120,34 +120,52 @@ Devices are tested with a fix every 1, 2 or 3 s, anywhere within its stated accu
 
 ## What's proved
 
-The proofs are about fixes, since the library never sees where the walker really is. They take the measuring of distances on trust, and that's only tested. A fix's accuracy is rounded up to whole meters, and its *leeway* is 15 m plus twice that.
+The proofs are about fixes, since the library never sees where the walker really is. They use these words:
 
-- **Passed turns.** A turn is only announced if it's beyond the farthest place that the walker has been put on this route, by more than the fix's accuracy. Putting a fix at the right place on the route is only tested.
-- **The words.** A new direction is compass bearings, or the next one to three turns in order, or both. During a visit it's the way on, with or without a name, or bearings, or one to three turns in order beyond the way out. Each turn has the side and street of its own waypoint, and `turn_at` is the first of them. Which streets the bearings are for, and the words for each kind of turn, for distances, for bearings and for the way on, are only tested.
-- **Reminders.** Say that a fix takes the walker farther along the street before a turn, to within 15 m plus its accuracy of it, while nothing but a sentence or a repeat is playing and they aren't visiting a stop. Then a phrase has told them of that turn, at that fix or before, unless it's no farther on than the way out of an earlier visit. That it came from close by, that such a fix comes before they really reach the turn, reminders during a visit, and previews, are only tested.
-- **Good fixes.** After a fix that left the standing `on_route`, the next is acted on if it comes within 10 s, is no vaguer, and is within 2 m and a jog of up to 3 s. The route also has to pass near it, and nowhere near it that would be a shortcut. Finding those passes is only tested.
-- **Stray positions.** After a fix on the route, a request for a route or a new route, the next two fixes never ask for one, wherever they are. The rest is proved only of a stray that comes within a second after a good fix, which is one that left the standing `on_route`.
+- *Progress* is how much of the route the library counts as walked. It never goes back on one route.
+- A fix's *accuracy* is rounded up to whole meters, and its *leeway* is 15 m plus twice that.
+- A *good fix* is one that left the standing `on_route`, so none is good during a visit.
+- A *jog* is 3 m a second.
+
+All the rules below share three gaps:
+
+- **Measuring distances, and putting a fix at the right place on the route, are only tested.** After a silence, a walker can be put on a later part of the route, and even arrive. See [REVIEWS.md](REVIEWS.md).
+- **That valid input is accepted is only tested.** The rules are about the fixes, routes, stories and stops that aren't refused. A refused fix is proved to change nothing.
+- **That bearings and the way on are for the right street is only tested.** They don't count as announcing a turn, and the way on can name a street that a visitor has already left.
+
+The rules:
+
+- **Passed turns.** A turn is only announced if it's beyond the walker's progress, by more than the fix's accuracy. During a visit, progress stops at the way out. So it's only tested that a visitor isn't told a turn beyond it that they've already made.
+- **The words.** A new direction is compass bearings, or the next one to three turns in order, or both. During a visit it's the way on, bearings, or one to three turns in order beyond the way out. Each turn has the side and street of its own waypoint, and `turn_at` is the first of them. The distances that are spoken, and the English for turns, bearings and the way on, are only tested.
+- **Reminders.** When a fix takes the walker's progress along a street to within 15 m plus its accuracy of the next turn, they're told of that turn, unless they have been already. That may be as bearings.
+  - This holds while nothing but a sentence or a repeat is playing. It leaves out visits, and the turns up to a visit's way out.
+  - That the words come from close by, and before they really reach the turn, is only tested. So are previews.
+- **Good fixes.** After a good fix, the next is acted on if it's *in step* and near the route, with no part of the route near it that would be a shortcut. In step means that it comes within 10 s, is no vaguer, and is within 2 m plus a jog of up to 3 s.
+- **Stray positions.** After a good fix, a request for a route or a new route, the next two fixes never ask for one, wherever they are. More is proved of a stray that comes within a second after a good fix:
   - If it's at least 6 m plus the good fix's accuracy away, counting any accuracy that it has lost as distance, it brings no direction, arrival or request. Nor does it change where the walker is thought to be, or which turns they've been told.
-  - If it's at least 6 m plus twice that accuracy away, it doesn't count toward a departure either. If it's also that far from the next fix, by that one's accuracy and within a second, then which later fixes are believed and acted on is just as if the stray had never come.
+  - If it's at least 6 m plus twice that accuracy away, it doesn't count toward a departure either. If the next fix contradicts it in the same way, later fixes are believed just as if it had never come.
   - That a whole walk then sounds the same, with each reminder, the arrival and no later request, is only tested. So are nearer strays, those at the start, after a gap or off the route, and that a stray begins no story.
-- **Departures.** Until the walker has arrived, a route is asked for if three or more fixes in a row, over 30 s, are beyond their leeway from all of the route, and from every stop's circle. Each has to be a new position, within 10 s of the fix before, and no farther from it than a jog, 2 m and twice the sharper accuracy. That it usually takes only 10 s, that going back along the route counts too, and that the request is repeated, are only tested.
-- **The arrival.** Apart from repeats, it's spoken once for a route, and only stories follow it, until a new route is given. That it does come is only tested. It's only spoken in one of two cases:
-  - The walker has been put past every turn, and the fix is within its leeway of a spot in the route's last 15 m.
-  - The last street is 20 m or shorter, the walker has been told of its turn or a visit has skipped it, and this fix and two earlier ones are within 15 m of the route's end. No fix in between has left them `on_route` anywhere else. That those fixes span 10 s, and that a reminder which a stray set off doesn't count, are only tested.
-- **Stories.** A story never interrupts. It's spoken in whole sentences, and only moves on, by one, when the sentence that's playing is reported finished. So it can only resume at the start of the interrupted sentence, even on a new route. That a preview cuts in as a reminder does, and that the story does resume, is only tested.
-- **Landmarks.** One that's spoken is one of the server's, within 20 m of the direction's first turn, and within its visible range of the fix. No other turn or marked junction is within 40 m of it, or of one within 150 m of the corner whose name is alike. None is spoken while an earlier pass through the same corner may still be ahead, though judging that is only tested. Otherwise, if a visible one qualifies when the turn is announced, one is spoken. Splitting a name into words, and judging whether its front is in view, are only tested.
-- **Stops.** A fix in the circle that's being visited never brings a departure or a request, and only an arrival ends the visit there. Progress doesn't grow beyond the way out during a visit. A walk with no stops has no visits, though that it's otherwise as it was before there were stops is only tested.
-  - A visit only begins on a fix in the circle, after an earlier one there, with none in between that left the walker `on_route` outside it.
-  - Say that a visitor's fix is in the circle, over 15 m plus its accuracy from the route's end, and in step with the one before, as under *Good fixes*. Then the next fix doesn't end the visit, wherever it is and however late.
-  - A stop's sentence only begins during a visit to that stop. It's spoken whole, and never interrupts.
-  - That visits do begin and end, where the way out is, the order of what's said, and which stops are refused, are only tested.
+- **Departures.** Until the walker has arrived, a route is asked for if three or more fixes in a row, over 30 s, are beyond their leeway from all of the route, and from every stop's circle.
+  - Each has to be a new position, accurate to 50 m, and within 10 s of the fix before. It can be no farther from that one than a jog, 2 m and twice the sharper accuracy.
+  - That it usually takes only 10 s, that going back along the route counts too, that the walker is told, and that the request is repeated, are only tested.
+- **The arrival.** Apart from repeats, it's spoken at most once for a route, and only stories follow it, until a new route is given. That it does come is only tested. It's only spoken in one of two cases:
+  - The walker's progress has reached every turn, and the fix is within its leeway of a spot in the route's last 15 m.
+  - The last street is 20 m or shorter, the walker has been told of its turn or a visit has skipped it, and this fix and two earlier ones are within 15 m of the route's end, with no good fix elsewhere in between. That those fixes span 10 s, and that a reminder which a stray set off doesn't count, are only tested.
+- **Stories.** A story never interrupts. Each of its phrases is a whole sentence, and it only moves on, by one, when that sentence is reported finished. So it can only resume at the start of the interrupted sentence, even on a new route. That a preview cuts in as a reminder does, and that the story does resume, are only tested.
+- **Landmarks.** One that's spoken is one of the server's, within 20 m of the direction's first turn, and within its visible range of the fix. No other turn or marked junction is within 40 m of it. The same goes for any landmark with a like name within 150 m of the corner.
+  - If a visible one qualifies, one is spoken, unless the walker may still have to go straight through that corner first.
+  - Judging that, judging whether a landmark's front is in view, and splitting its name into words, are only tested.
+- **Stops.** While a visit lasts, a fix in its circle never brings a departure or a request, and doesn't end the visit unless the walker arrives. That doesn't cover a fix that drifts out of the circle, which can end the visit and then bring a request, though the walker stays inside.
+  - A visit only begins on a fix in the circle, after an earlier one there, with no good fix outside it in between. A walk with no stops has no visits.
+  - One stray doesn't end a visit, wherever it is and however late, if the fix before it was in step, in the circle, and over 15 m plus its accuracy from the route's end.
+  - A stop's sentence only begins during a visit to that stop, always from its start, and never interrupts.
+  - That visits do begin and end, where the way out is, the order of what's said, and that stops change nothing in a walk that has none, are only tested.
 - **Say again.** A press doesn't change where the walker is thought to be, which turns they've been told, their place in a story, or what counts toward a departure or the arrival. It's always answered if nothing but a sentence or a repeat is playing. The answer is marked as a repeat, and holds up no direction.
-  - A turn is only repeated if it's beyond the farthest place that the walker has been put, and beyond a jog since the last fix that was acted on, by more than that fix's accuracy. Its distance and its landmark are those for that fix. Keeping that fix, and timing the press, are only tested.
-  - After the arrival it's the arrival, and after a departure it's the notice. During a visit on which no turn has been told, it's the way on.
-  - That it's the latest direction that's repeated, which streets get bearings, when a visitor hears a turn, and that a whole walk's directions and requests come when they would have, are only tested.
-- **A refused fix** changes nothing.
+  - A turn is only repeated if it's beyond the walker's progress, and beyond a jog since the last fix that was acted on, by more than that fix's accuracy. Its distance and its landmark are those for that fix. Keeping that fix, and timing the press, are only tested.
+  - After the arrival, the answer is the arrival. That it's the notice after a departure, the way on during a visit, and otherwise the latest direction, is only tested.
+  - That a press keeps the walker's place in a stop's sentences isn't proved. That a whole walk's directions and requests come when they would have is only tested.
 
-The claims about good fixes and departures hold for dates within 8,000 years of 1970.
+The rules about departures, and about fixes that are in step, hold for dates within 8,000 years of 1970.
 
 ## What's only tested
 
