@@ -55,3 +55,48 @@ Each of these follows from a rule or a limit in README.md or NOTES.md, was seen,
 - **A passed turn can still be announced.** That was seen after a hairpin with no signal, after a cached position sent twice, and after one stray from a device that reports every 10 s.
 - **Punctuation hides a look-alike.** With "St. Anne's church" at a junction 50 m earlier, the walker still hears "At St Anne’s church, turn right".
 - **Long rests on a street** brought a needless route 22 times in 1,000 at an accuracy of 20 m, much as README.md says.
+
+## 2027-01-08, of 9ff9bf0
+
+Three more bugs were seen, and the first leaves a walker at the door, never told that they've arrived. The code is as it was for the review above, so its four are still open.
+
+**What was tried,** through the C++ interface, with callers that aren't committed:
+- About 40 walks laid out by hand, with new routes that come at once or late, stories across a departure, late starts, trams, backlogs, clocks that are set back, and routes that step out of a stop and back in.
+- 650,000 walks of drawn tours, changing one thing at a time: the pace, the accuracy, ten fixes a second, waypoints every 40 cm, long street names, rests, stories, and up to eight stops that may touch. No route was asked for, and no sentence was heard out of order. Four walkers never arrived, which led to bug 1.
+- 2.4 million walks with one stray or one wrong date, each compared with the same walk without it. None brought a request or a passed turn. With true dates and a fix each second, none cost a reminder or ended a tour early.
+- 50,000 walkers at once, 20,000 new routes for one walker, 100,000 refused arguments, and walkers who move between threads and outlive their `Route`. A walker on a short route takes about 4 KB, and memory didn't grow.
+
+The places, the walker, the castle route, Market Square and the drifting device are as in the review above.
+
+### Bugs
+
+**1. If the route steps out of a stop and back in, a walker may never arrive, or never hear of a turn.**
+- *Input.* The route goes up High Street, and turns right in Market Square, at (0, 200). It turns sharp left onto Gate Walk at (42, 200), and ends at the castle at (10, 230), in the circle. The walker cuts that corner by 5 m. They go by (0, 200) and (37, 200) to (10, 230), and stand there for ten minutes.
+- *Right answer.* "You have arrived at the castle.", as they hear with no stop. NOTES.md says that a visitor arrives with two fixes in a row within 15 m of the end.
+- *What happened.* Nothing was said after the reminder of Gate Walk. A press at the door gave "When you're ready, leave by Mill Lane, heading east." When they went home down High Street, they were told that they'd left the route. A walker who keeps exactly to the route, and has no signal from (33, 200) to (34, 208), doesn't arrive either.
+- *With another turn.* Let the route turn right at (10, 230) onto Castle Hill, to (10, 400). They reach that corner without having heard of it, against rule 4, and a press there sends them back to Mill Lane. With no stop, they're told of it.
+- *How often.* Of 1,000 walkers who kept exactly to the route, on a drifting device with an accuracy of 5 m, 210 never arrived, and 199 didn't hear of Castle Hill. With no stop, none failed. With the corner 10, 20 and 30 m outside the circle, 174, 25 and 1 never arrived. On a device that stays within its accuracy, 40 didn't, or 71 with the corner 10 m outside. README.md advises against such a route, but only warns of an unheard turn, in 1 of 20,000 drawn walks.
+
+**2. A walker who has missed a turn, and presses "say again", is told to keep going the wrong way.**
+- *Input.* The route goes up High Street from (0, 0), and turns right at (0, 20) onto Mill Lane, to (200, 20). The walker hears "Head north on High Street. In 15 meters, turn right onto Mill Lane.", misses it and keeps north. They press at (0, 40).
+- *Right answer.* Nothing that sends them north, since the corner is 20 m behind them. NOTES.md says that passed turns are left out, and that a street's bearing stays only until the fix is its accuracy beyond it. On the castle route, a press 20 m past the corner gives "Head east on Mill Lane."
+- *What happened.* They heard "Head north on High Street, then east on Mill Lane.", and the same at (0, 58), 38 m past the corner. It's so on a new route whose first turn is near its start, too.
+
+**3. A story starts up for under a second, between "You've left the route" and the new route's first direction.** It's slight, and nothing is lost.
+- *Input.* It's the castle route, with a story at (0, 60), of radius 30 m, that has 12 sentences of 100 characters. The walker goes west from (0, 60). A route is asked for at (-41, 60), and the server gives one at once, as the demo does, north on Back Lane to (-41, 300).
+- *Right answer.* The notice, then "Head north on Back Lane.", and then the interrupted sentence. NOTES.md says that a sentence is held back if it wouldn't end before the next direction. That's the order if the route takes 5 s to come.
+- *What happened.* The sentence began again when the notice ended, was cut off 0.8 s later by the direction, and then began a third time.
+
+### Gaps for the owner to decide
+
+Each of these follows from a rule or a limit in README.md or NOTES.md, was seen, and could hurt a walker. Unless it says otherwise, it's on the castle route.
+- **A new route's first turn can be passed before it's told.** The walker misses Mill Lane, and at (0, 241) is at once given a route that turns right at (0, 243), onto Top Lane. Its opening waits for the notice, so at (0, 246) they hear "Head north on High Street, then east on Top Lane." If the router takes 8 s, they hear that 10 m past the corner.
+- **A slow router leaves the walker beyond the new route's start.** If it takes 13 s to send that walker back, they hear "In 10 meters, turn left" 29 m from the corner. If it always takes 20 s, and they keep walking, they hear "You've left the route" every 51 s, and never a direction. README.md doesn't say how soon a route has to come.
+- **A walker who sets out before their device has a fix is told that they've left the route.** One whose first usable fix came 250 m along a straight first street heard that, and was never put on the route.
+- **A landmark beyond the corner can stand at a side street that the server can't mark,** since only junctions on the route can be. With "the fountain" at (5, 219), the reminder is "At the fountain, turn right onto Mill Lane.", with no distance, though Mill Lane comes 19 m before it.
+- **The rule for waiting at the door also takes someone who's walking past.** On a route that turns right at (0, 200) and (12, 200), and ends at (12, 182), they arrive at (0, 189), with two turns and 41 m to go. They get no route after that.
+- **A wrong clock can cost a turn.** One fix at (0, 130) that's dated 55 s ahead, and is 60 m off, cost both the preview and the reminder, against rule 7. So did a clock that was set back by 55 s there.
+- **Fixes that come in a late batch announce passed turns.** After a minute with no connection, a walker at (40, 200) heard "In 20 meters, turn right onto Mill Lane." README.md doesn't tell the server to drop late fixes.
+- **A walker who stands still far from the route gets no new one,** if their fix moves by under half a meter. One came up from a metro 2 km away, and after ten minutes a press still gave "Head north on High Street."
+- **A small stop that touches a larger one may be silent.** With a stop of radius 10 m at (50, 200), beside Market Square, and an accuracy of 10 m, a walker sat at its center for ten minutes. They only heard of it as they left.
+- **Long street names can hold up a direction until after its turn.** With names of 12 to 38 characters and turns as little as 3 m apart, a street's name came over 3 m past its corner in 1 of 200 drawn walks. At 2 m a second, a turn went unheard in 1 of 3,000.
