@@ -1,15 +1,5 @@
 # Notes
 
-## Open questions
-These are for the owner.
-- **May a direction come a few seconds sooner, after a press during a stop's sentences?** The press puts off the way on that follows them. So that this can't make a direction late, a new one then cuts into that way on. But one that would have waited for it now comes as soon as it's due, since the library can't know when the sentences would have ended. The two walks would be the same if no direction ever waited for that way on, but that would change walks with no presses.
-- **What should a press give when no fix has been acted on for a while?** The walker may be in a cafe, or around the corner. Rule 1 comes first, so once they could have jogged to the turn, it's repeated as bearings. That's why a press has a time.
-
-SPEC.md is a short brief, so these were decided here.
-- **Which turns could be confused with a landmark?** Any other turn or junction of the route that's near it, on either side of the street, or near another landmark of the same name. So the server has to mark the junctions that the route goes straight through.
-- **Who splits a story into sentences?** The server, since a guess goes wrong at "St. Anne" and "c. 1400".
-- **How does the library know what was heard?** The server reports each phrase that it has spoken to the end.
-
 ## Rules that must always hold
 1. I'm never told to take a turn that I've already passed.
 2. One stray position never gets me a new route, at once or later, however seldom my device reports.
@@ -21,7 +11,7 @@ SPEC.md is a short brief, so these were decided here.
 8. While I stay within a stop that I'm visiting, I'm never told that I've left the route, and no new one is asked for, however long I stay.
 9. One stray position never begins or ends a visit.
 10. Stops change nothing in a walk that has none.
-11. However often I press "say again", each preview, reminder, arrival and request for a route comes just when it would have. The first open question has the one exception.
+11. However often I press "say again", each preview, reminder, arrival and request for a route comes just when it would have. The one exception is under "Say again".
 12. The button changes nothing in a walk with no presses.
 
 ## Other rules
@@ -61,12 +51,14 @@ SPEC.md is a short brief, so these were decided here.
 - Nobody arrives that way at the start of a round tour. They have to have been put in its second half.
 
 **Landmarks**
+- One could be confused with any other turn or junction of the route that's near it, on either side of the street, or near another landmark of the same name.
 - One is visible within its range, and from the front if it faces some way. The one that's visible from farthest is chosen, and then the nearest to the corner.
 - Two names count as the same if every word of one, leaving out "the", is a word of the other. Words are split at spaces, hyphens and commas. Their case doesn't count, but their accents do.
 - If the route first goes through a turn's corner, or within 2 m of it, none is named until that pass is surely behind. That takes a fix that's more than its accuracy from the corner, and from the way up to it.
 - Only the first of several merged turns gets one.
 
 **Stories**
+- The server splits a story into sentences, since a guess goes wrong at "St. Anne" and "c. 1400". A sentence counts as heard once the server reports that it was spoken to its end.
 - A story begins while the walker is within its radius, nearest first, and is told once. One that's left behind before there's a gap is skipped. One that has begun is always finished.
 - A sentence is held back if it wouldn't end before the next direction, at 70 ms a character and an ordinary pace, and from a turn's reminder until the turn. A walker who has stopped for 10 s hears it anyway.
 
@@ -95,4 +87,6 @@ SPEC.md is a short brief, so these were decided here.
 - After a departure it's the notice, until the walker comes back or gets a route. After the arrival it's the arrival, until they get a route.
 - A repeat cuts into a repeat or a sentence, and no direction waits for it. A press gives nothing during a new direction, notice or arrival, for as long as that should take to say.
 - A sentence that a repeat cut into resumes as after any direction. So a story's may be held back for a turn, and a stop's waits for a visit.
+- If no fix has been acted on for a while, rule 1 comes first. Once the walker could have jogged to the turn, it's repeated as bearings.
+- A press during a stop's sentences puts off the way on that follows them. A new direction then cuts into that way on, and one that would have waited for it comes as soon as it's due, a few seconds sooner than with no press.
 - A press that's dated before the last fix counts as made at that fix.
