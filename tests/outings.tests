@@ -37,8 +37,12 @@ pub fn Outing.new(route: Route, stops: [Stop], stories: [Story] = []) -> Outing 
 
 // Sends the fixes of a track, apart from as many as have been sent already.
 pub fn Outing.walk(take self, track: Track, accuracy: Int = 5, period: Int = 1) -> Outing {
-  fixes = track.fixes(accuracy, period)
-  for index in @standings.size..fixes.size { @send(fixes[index], track.spots[index * period]) }
+  @walk_with(track, track.fixes(accuracy, period))
+}
+
+// The same, for fixes that needn't be exact.
+pub fn Outing.walk_with(take self, track: Track, fixes: [Fix]) -> Outing {
+  for fix in fixes[@standings.size..] { @send(fix, track.spots[fix.time_ms / 1000]) }
   self
 }
 
@@ -92,4 +96,9 @@ pub fn Outing.stages(self) -> List<Standing> {
   var stages = copy @standings
   stages.dedup()
   stages.filter(each => each is not :unsure)
+}
+
+// Where the walker was when they were told that they'd arrived.
+pub fn Outing.arrival(self) -> Spot? {
+  @said.first_where(each => each.phrase.topic is :arrival)?.spot
 }

@@ -46,27 +46,12 @@ test "going back beside a later street of the route doesn't put off a new one" {
     == replay(to_the_castle(), track.fixes(10)).requests[0]
 }
 
-// Returns the fixes of a device that's beyond its stated accuracy a third of the time. Its error
-// takes about `memory` seconds to change.
-fn overconfident(track: Track, accuracy: Int, memory: Int, edit rng: random.Rng) -> List<Fix> {
-  spread = F64(accuracy) / (2.0 * 3.0.ln()).sqrt()
-  kept = (-1.0 / F64(memory)).exp()
-  step = spread * (1.0 - kept * kept).sqrt()
-  var error = (spread * rng.normal(), spread * rng.normal()), spots = List<Spot>()
-  for (east, north) in track.spots {
-    error = (kept * error.0 + step * rng.normal(), kept * error.1 + step * rng.normal())
-    spots.push((east + error.0, north + error.1))
-  }
-
-  Track { spots }.fixes(accuracy)
-}
-
 // Returns how many of 1,000 rests of ten minutes bring a new route.
 fn needless_routes(accuracy: Int) -> Int {
   var rng = random.new(1), count = 0
   for _ in 0..1000 {
     track = Track {}.to(0, rng.between(80, 200)).rest(600).to(0, 200).to(40, 200)
-    fixes = overconfident(track, accuracy, rng.between(5, 60), edit rng)
+    fixes = track.drifting_fixes(accuracy, edit rng)
     if not replay(to_the_castle(), fixes).requests.is_empty() { count += 1 }
   }
 
@@ -126,6 +111,6 @@ test "on exact fixes, leaving to the side takes 10 seconds, even after a rest" (
 test "going back gets a new route, however the fix wanders" (seed: u32, accuracy: Accuracy) {
   var rng = random.new(seed)
   track = set_out(190, edit rng).to(0, 150 - 7 * accuracy, pace(edit rng))
-  fixes = overconfident(track, accuracy, rng.between(5, 60), edit rng)
+  fixes = track.drifting_fixes(accuracy, edit rng)
   expect not replay(to_the_castle(), fixes).requests.is_empty()
 }
