@@ -148,9 +148,14 @@ export fn Prompter.update(edit self, fix: Fix) -> Update fails BadFix {
     @is_at_destination(fix) or ((old self).is_at_door(fix) and old @doorstep.fixes >= 2)
   }
 
-  // Those fixes were at the door too, with none in between that put the walker anywhere else.
-  claim @doorstep.fixes <= old @doorstep.fixes + if @is_near_end(fix) { 1 } else { 0 }
-  claim if succeeds and result.standing is :on_route and not @is_near_end(fix) {
+  // Either way, the fix is within 15 meters plus its accuracy of the door, in a straight line.
+  claim if @has_arrived and not old @has_arrived {
+    fix.whole_accuracy() is some(accuracy) and @is_near_end(fix, accuracy)
+  }
+
+  // Each fix of a wait was at the door, with none in between that put the walker anywhere else.
+  claim @doorstep.fixes <= old @doorstep.fixes + if @is_near_end(fix, 0) { 1 } else { 0 }
+  claim if succeeds and result.standing is :on_route and not @is_near_end(fix, 0) {
     @doorstep.fixes == 0
   }
 
@@ -519,11 +524,11 @@ spec fn Prompter.is_at_door(self, fix: Fix) -> Bool {
   last > 0
     and @route.length - @route.legs[last].at <= 20
     and @announcer.has_warned_of(last)
-    and @is_near_end(fix)
+    and @is_near_end(fix, 0)
 }
 
-spec fn Prompter.is_near_end(self, fix: Fix) -> Bool {
-  Point.of(fix.position) is some(point) and @route.distance_to_end(point) <= 15
+spec fn Prompter.is_near_end(self, fix: Fix, margin: Int) -> Bool {
+  Point.of(fix.position) is some(point) and @route.distance_to_end(point) <= 15 + margin
 }
 
 // A story never interrupts, and what it says is the whole of the bookmarked sentence. A stop is the

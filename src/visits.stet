@@ -54,6 +54,7 @@ fn Ground.is_at_end(self, route: Route, place: Place) -> Bool {
 pub spec fn is_by_end(route: Route, place: Place) -> Bool {
   route.legs[route.legs.size - 1].at <= place.progress
     and tracker.is_near(route, place.point, place.accuracy, route.length)
+    and route.distance_to_end(place.point) <= 15 + place.accuracy
 }
 
 pub type Visit {

@@ -12,3 +12,10 @@ test "a walker on a parallel street doesn't arrive, and gets a new route" {
   expect Outing(to_the_castle(), []).walk(halfway.to(200, 200), 20).log().last()
     == "185,200: You have arrived at the castle."
 }
+
+test "one who passes within 15 meters plus the accuracy of the door does arrive" {
+  (accuracy, spare) = (each(3, 5, 20, 50), each(0, 1))
+  north = 215 + accuracy + spare
+  track = Track {}.to(0, 200).to(50, 200).to(50, north).to(300, north)
+  expect (Outing(to_the_castle(), []).walk(track, accuracy).arrival() is none) == (spare > 0)
+}
