@@ -45,7 +45,7 @@
 - A jump near the start opens a route too, with the streets that begin within 15 m plus its accuracy, unless it's within a second of a good fix.
 - A turn that the walker hasn't heard of, and that's up to 60 m on, is also given as bearings once the fix is within its accuracy of the corner, in a straight line. That's 10 m more if no fix was acted on for 2 s before it.
 - A direction waits for the one before to end, but no longer than that should take to say. The notice of a departure waits for nothing.
-- The walker arrives 15 m from the end, once past the last turn. After that there are only stories, until a new route is given.
+- The walker arrives 15 m from the end, once past the last turn, if the fix is within 15 m plus its accuracy of the end in a straight line. After that there are only stories, until a new route is given.
 - Where the last street is 20 m or shorter, they also arrive once they've had its turn's reminder, or bearings for it, and every fix acted on for 10 s, three at the least, has been within 15 m of the end in a straight line.
 - That reminder only counts once a later fix bears it out, since a stray may have set it off. That's a fix in the reminder's range of the last turn, or under 6 m behind the farthest one.
 - Nobody arrives that way at the start of a round tour. They have to have been put in its second half.

@@ -311,5 +311,11 @@ fn sure_distance(route: Route, place: Place, leg: Size) -> Int {
 pub fn Announcer.is_at_end(self, route: Route, place: Place) -> Bool {
   route.first_leg_after(place.progress) == route.legs.size
     and route.length - place.along <= arrival_distance
+    and is_near_door(route, place)
     and not @owes_reminder(route, place)
+}
+
+// A fix that's level with the route's end may still be on another street.
+pub fn is_near_door(route: Route, place: Place) -> Bool {
+  route.distance_to_end(place.point) <= arrival_distance + place.accuracy
 }

@@ -1,6 +1,6 @@
 // One visit to a stop, from the walker's stepping into its circle until they leave.
 
-import ./directions { arrival_distance }
+import ./directions { arrival_distance, is_near_door }
 import ./fixes { Accuracy, wobble }
 import ./geo { Circle, Meters, Point }
 import ./route { Route }
@@ -48,7 +48,7 @@ fn Ground.is_at_end(self, route: Route, place: Place) -> Bool {
 
   last_turn <= place.progress
     and route.length - @along(place) <= arrival_distance
-    and route.distance_to_end(place.point) <= arrival_distance + place.accuracy
+    and is_near_door(route, place)
 }
 
 pub spec fn is_by_end(route: Route, place: Place) -> Bool {
