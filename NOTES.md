@@ -83,6 +83,7 @@
 - A press repeats this route's latest direction, with the distance, bearing and landmark for the last fix that was acted on. Turns that are passed are left out. If that leaves nothing, it's bearings for the walker's street.
 - The turns are given as bearings if the next may be passed, or the one before it in the same direction may not be made yet. One may be passed if it's within the fix's accuracy and a jog since that fix, or while a shortcut is suspected.
 - Bearings begin with the street that the fix is on, even if the walker has been farther. A street that the direction gave a bearing for stays until the fix is its accuracy beyond it.
+- A street is left out once the last fix is more than its accuracy beyond its end, the way that its last 15 m run. That fix may be off the route, but it can't be a jump. If no street is left, it's "You're almost there."
 - During a visit it's the way on, without the name. Within a reminder's range of a turn that was told on this visit, before or after it, it's as on the route. Once the visit is over, the way on is never repeated.
 - After a departure it's the notice, until the walker comes back or gets a route. After the arrival it's the arrival, until they get a route.
 - A repeat cuts into a repeat or a sentence, and no direction waits for it. A press gives nothing during a new direction, notice or arrival, for as long as that should take to say.

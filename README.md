@@ -95,6 +95,7 @@ They hear this route's latest direction, brought up to date by the last fix that
 A repeat has `is_repeat` set, and its topic is `directions`, `departure` or `arrival`. So look at that flag before you act on a topic. It cuts into an earlier repeat, or into a sentence, which then resumes from its start. A new direction never waits for it, and while one would have to wait, a press gives nothing.
 
 - **A turn that may be passed is repeated as bearings,** such as "Head north on High Street, then east on Mill Lane." That includes one that the walker could have jogged to since the last fix that was acted on, so it's what they hear in a cafe with no signal.
+- **After a missed turn, a press speaks as if the turn had been made,** until the departure is confirmed. It leaves out a street once the fix is more than its accuracy beyond that street's end. Beyond the last street, it's "You're almost there."
 - **Presses don't move a preview, reminder, arrival or request, except in one case.** A press during a stop's sentences puts off the way on that follows them. A direction that would have waited for that way on then comes a few seconds sooner, and one that's due during it cuts in.
 
 ## Bad fixes

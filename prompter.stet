@@ -368,12 +368,15 @@ export fn Prompter.say_again(edit self, time_ms: Int) -> Phrase? {
 
   if @tracker.has_left { return @voice.repeat(:departure, wording.departure, now) }
 
-  place = @tracker.last_place(now) else {
-    way = repeats.at_start(@route, @announcer.latest)
+  if @tracker.last_place(now) is some(place) {
+    if repeats.on_route(@route, @announcer.latest, place, @tracker.latest) is some(again) {
+      return @repeat(place, again, now)
+    }
+  } else if repeats.at_start(@route, @announcer.latest, @tracker.latest) is some(way) {
     return @voice.repeat(:directions, wording.bearings(@route, way, 0), now)
   }
 
-  @repeat(place, repeats.on_route(@route, @announcer.latest, place), now)
+  @voice.repeat(:directions, wording.almost_there, now)
 }
 
 // Whether two prompters have their walkers at the same place, and have told them the same turns.
@@ -452,7 +455,7 @@ spec fn Prompter.is_true_repeat(self, phrase: Phrase, now: Duration) -> Bool {
   }
 
   is_way_on = @visit is some(visit) and phrase.text == wording.way_on(@route, visit.ground.way_out)
-  is_way_on or any way: Span, along: Meters {
+  is_way_on or phrase.text == wording.almost_there or any way: Span, along: Meters {
     way.is_in(@route) and phrase.text == wording.bearings(@route, way, along)
   }
 }
@@ -590,7 +593,7 @@ fn Prompter.locate(edit self, reading: Reading) -> Sighting {
   if @visit is some(visit) { return @roam(visit, reading) }
   if not @may_be_lost_in_stop(reading) { return @tracker.track(@route, reading) }
 
-  @tracker.note_silence(reading)
+  @tracker.note(reading)
   :unsure
 }
 

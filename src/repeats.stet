@@ -1,32 +1,48 @@
 // Brings the latest direction up to date, for a walker who asks to hear it again.
 
 import ./directions { Direction, Span, is_beside, reminder_distance }
-import ./fixes { meters_jogged }
+import ./fixes { Reading, meters_jogged }
 import ./route { Route }
 import ./tracker { Place }
 import ./visits { Visit }
 
-// Returns the legs to describe to a walker who hasn't been put on the route yet.
-pub fn at_start(route: Route, latest: Direction?) -> Span {
-  if latest is some(told) and told.bearings is some(way) { return way }
-  Span { from: 0, to: route.first_leg_after(0) }
+// Returns the legs to describe to a walker who hasn't been put on the route yet. `seen` is their
+// last reading. Returns none if it's beyond the route's end.
+pub fn at_start(route: Route, latest: Direction?, seen: Reading?) -> Span? {
+  way = latest?.bearings else Span { from: 0, to: route.first_leg_after(0) }
+  without_passed(route, way, way.from, seen)
 }
 
 // Returns what's left of the latest direction, which is at least the bearing of the walker's
-// street.
-pub fn on_route(route: Route, latest: Direction?, place: Place) -> Direction {
+// street, unless they were `seen` beyond the route's end.
+pub fn on_route(route: Route, latest: Direction?, place: Place, seen: Reading?) -> Direction? {
   next = route.first_leg_after(place.progress)
   own = route.first_leg_after(place.along) - 1
-  told = latest else return Direction.by_compass(Span { from: own, to: next })
+  told = latest else Direction.by_compass(Span { from: own, to: next })
 
   // A street keeps its bearing for as long as the walker may still be on it.
   rearmost = route.first_leg_after(place.along - place.accuracy) - 1
   from = min(max(told.bearings?.from else own, rearmost), own)
-  if own == next - 1 and turns_left(route, told, place, next) is some(turns) {
-    return Direction { ..told, bearings: told.bearings.map(_ => Span { from, to: next }), turns }
+  way = try without_passed(route, Span { from, to: max(next, end_of(told)) }, own, seen)
+  if way.from <= own and own == next - 1 and turns_left(route, told, place, next) is some(turns) {
+    return Direction { ..told, bearings: told.bearings.map(_ => Span { ..way, to: next }), turns }
   }
 
-  Direction.by_compass(Span { from, to: max(next, end_of(told)) })
+  Direction.by_compass(way)
+}
+
+// Someone who misses a turn stays at its corner, as far as the route goes. So this goes by their
+// reading to leave out the streets that they're beyond. They were last put on the leg `own`.
+fn without_passed(route: Route, way: Span, own: Size, seen: Reading?) -> Span? {
+  reading = seen else return way
+  var from = way.from
+  for leg in way.from..route.legs.size {
+    if leg > max(own, from) { break }
+    leads_nowhere = leg == from and route.legs[leg].at == route.end_of(leg)
+    if leads_nowhere or route.is_beyond(leg, reading.point, reading.accuracy) { from = leg + 1 }
+  }
+
+  if from < route.legs.size { Span { from, to: max(way.to, from + 1) } } else { none }
 }
 
 // Takes the place of `on_route` during a visit. Returns none unless the walker is near a turn that

@@ -149,10 +149,12 @@ fn leg_from(index: Size, waypoints: [Waypoint], vertices: [Vertex]) -> Leg {
   }
 }
 
+pub fn Route.end_of(self, leg: Size) -> Meters { @legs.get(leg + 1)?.at else @length }
+
 // Returns the way that a leg leads on from `along`, or from its nearer end if that's not on it. A
 // leg of no length leads nowhere.
 pub fn Route.heading(self, leg: Size, along: Int) -> Compass? {
-  (start, end) = (@legs[leg].at, @legs.get(leg + 1)?.at else @length)
+  (start, end) = (@legs[leg].at, @end_of(leg))
   if start == end { return none }
 
   from = max(min(along, end - heading_span), start)
@@ -228,6 +230,26 @@ pub fn Route.approaches(self, point: Point, from: Int, to: Int) -> List<Approach
   }
 
   found.filter(each => from <= each.along <= to)
+}
+
+// Returns the first of the spots from `from` to `to` meters along that are nearest to `point`.
+pub fn Route.nearest(self, point: Point, from: Meters, to: Meters) -> Approach {
+  var best = Approach { along: from, offset: point.distance(@point_at(from)) }
+  end = Approach { along: to, offset: point.distance(@point_at(to)) }
+  for spot in @approaches(point, from, to) + [end] {
+    if spot.offset < best.offset { best = spot }
+  }
+
+  best
+}
+
+// Whether a point is nearest to a leg at its end, and more than `margin` meters on from there.
+pub fn Route.is_beyond(self, leg: Size, point: Point, margin: Int) -> Bool {
+  (start, end) = (@legs[leg].at, @end_of(leg))
+  (from, to) = (@point_at(max(end - heading_span, start)), @point_at(end))
+  fraction = point.fraction_along(from, to) else return false
+  (fraction - 1.0) * from.exact_distance(to) > F64(margin)
+    and @nearest(point, start, end).offset == point.distance(to)
 }
 
 fn approach(point: Point, start: Vertex, end: Vertex, fraction: F64) -> Approach {

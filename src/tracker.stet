@@ -63,6 +63,8 @@ pub type Tracker {
   // How far the walker has got even if every reading erred forward. Falling well behind it is a
   // departure, so it takes two different positions to raise it.
   sure_progress: Int = 0,
+  // The last reading that was no jump, on the route or off it.
+  pub readonly latest: Reading? = none,
   last_on_route: Reading? = none,
   last_along: Meters = 0,
   // The farthest that two readings in a row have put a visitor, though it's no progress.
@@ -181,7 +183,7 @@ pub fn Tracker.track(edit self, route: Route, reading: Reading) -> Sighting {
     return if nearby.is_empty() { @note_astray(route, reading) } else { :unsure }
   }
 
-  @note_silence(reading)
+  @note(reading)
   if nearby.is_empty() or @keeps_going_back(route, reading) {
     @shortcut = none
     return @note_astray(route, reading)
@@ -230,7 +232,9 @@ pub fn Tracker.last_place(self, now: Duration) -> Place? {
   }
 }
 
-pub fn Tracker.note_silence(edit self, reading: Reading) {
+// Records a reading that's no jump, and any silence before it.
+pub fn Tracker.note(edit self, reading: Reading) {
+  @latest = reading
   if reading.follows_silence and @last_on_route is not none { @reappearance = reading }
 }
 
@@ -278,7 +282,7 @@ pub fn Tracker.roam(edit self, route: Route, ground: Ground, reading: Reading) -
 
   (@off_route, @retreat, @shortcut, @has_left) = (none, none, none, false)
   @sure_progress = min(@sure_progress, ground.way_out)
-  @note_silence(reading)
+  @note(reading)
   if ground.circle.has(reading.point, reading.accuracy) { @reappearance = none }
 
   beyond = nearby.filter(each => @may_have_left_by(each, ground, before, reading))

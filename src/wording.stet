@@ -7,6 +7,7 @@ import ./route { Leg, Route }
 import ./tracker { Place }
 
 pub const departure = "You've left the route. I'm finding a new one."
+pub const almost_there = "You're almost there."
 
 // A turn that's this many meters after another needs no distance.
 const immediate = 15
@@ -116,7 +117,7 @@ pub fn bearings(route: Route, span: Span, along: Meters) -> Text {
   }
 
   // The walker's own leg can only have no length if it's the last.
-  if headings.is_empty() { "You're almost there." } else { "Head {headings.join(", then ")}." }
+  if headings.is_empty() { almost_there } else { "Head {headings.join(", then ")}." }
 }
 
 fn turns(legs: [Leg], place: Place, site: Site?, is_reminder: Bool) -> Text {

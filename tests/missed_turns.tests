@@ -18,7 +18,7 @@ test "a press after a missed turn near the start speaks as if the turn had been 
     expect walked.press() == "Head east on Mill Lane."
   }
 
-  expect walked.walk(Track {}.to(0, 70)).requests is [spot] and spot.1.round() == 59.0
+  expect walked.walk(Track {}.to(0, 70)).requests is [spot] and spot.1.round() == 60.0
 }
 
 test "so does one after any missed turn, even if the corner went by unseen" (
@@ -61,4 +61,11 @@ test "a street that curls back isn't left out while the walker is on it" {
   crescent = [via(0, 0, "Crescent"), via(0, 20), via(20, 20), turn(20, 12, :left), via(200, 12)]
   var walked = Outing(Route.new(crescent, ""), []).walk(Track {}.rest(10))
   expect walked.press() == "Head north on Crescent. In 50 meters, turn left."
+}
+
+test "a step of no length isn't all that's left" {
+  corners = [turn(0, 200, :right), turn(0, 200, :right, "Mill Lane")]
+  var walked = Outing(Route.new([via(0, 0)] + corners + [via(200, 200)], ""), [])
+  walked = walked.walk(Track {}.to(0, 100).lose_signal().to(0, 240).regain_signal().rest(5))
+  expect walked.press() == "Head east on Mill Lane."
 }
