@@ -69,6 +69,7 @@
 - A fix that isn't believed, or is a jump, neither counts toward two in a row nor breaks the row.
 - A visit opens with the stop's name and the *way on*, which is the street and bearing at the way out. That's a direction. The name is said once in a walk. A later visit opens with the way on, and ends with bearings, only if its route or its way out is new.
 - Then come the stop's sentences, from the first that wasn't heard to its end, and the way on again after the last. Stories wait for those. No sentence is held back during a visit, and none of the stop's begins after it.
+- While the last fix acted on is outside the circle, and nearer to a later street than to the way on's, bearings for the nearest such street take the way on's place, in a welcome and a repeat too. That street has to be within a shortcut. A fix that's more than its accuracy beyond the end of the way on's street gets the next one.
 - The standing is `visiting` throughout, even after a bad fix. Progress doesn't grow beyond the way out.
 - The turns up to the way out aren't announced, and none gets a preview. One beyond it gets its reminder at 15 m plus the accuracy, measured by way of the way out, and comes before a welcome that's still waiting.
 - That turn is told again to a walker who has gone back by over 10 m plus twice the accuracy, and nears it again. It's given as bearings if they may have been around it. So is a later turn that they cut across to.

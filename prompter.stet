@@ -274,7 +274,7 @@ export fn Prompter.finished(edit self, id: Int) -> Phrase? {
     @visit is some(visit)
       and phrase.topic is :directions
       and phrase.turn_at is none
-      and phrase.text == wording.way_on(@route, visit.ground.way_out)
+      and phrase.text == @way_on(visit.ground)
   }
 
   // The place in a story moves on by one sentence if that's what was heard, and otherwise stays.
@@ -295,7 +295,7 @@ export fn Prompter.finished(edit self, id: Int) -> Phrase? {
     if @visit is some(visit)
         and visit.stop == line.stop
         and @itinerary.next_line(line.stop) is none {
-      way_on = @voice.say(:directions, wording.way_on(@route, visit.ground.way_out), @filter.now)
+      way_on = @voice.say(:directions, @way_on(visit.ground), @filter.now)
       if @itinerary.is_put_off(line.stop) { @voice.note_put_off() }
       return way_on
     }
@@ -340,7 +340,7 @@ export fn Prompter.say_again(edit self, time_ms: Int) -> Phrase? {
   }
 
   claim if result is some(phrase) and @visit is some(visit) and not visit.has_told_a_turn() {
-    phrase.text == wording.way_on(@route, visit.ground.way_out)
+    phrase.text == @way_on(visit.ground)
   }
 
   // A turn is only repeated if it's beyond all the progress, and beyond a jog since the last fix
@@ -363,7 +363,7 @@ export fn Prompter.say_again(edit self, time_ms: Int) -> Phrase? {
       return @repeat(place, again, now)
     }
 
-    return @voice.repeat(:directions, wording.way_on(@route, visit.ground.way_out), now)
+    return @voice.repeat(:directions, @way_on(visit.ground), now)
   }
 
   if @tracker.has_left { return @voice.repeat(:departure, wording.departure, now) }
@@ -436,7 +436,10 @@ spec fn Prompter.is_true_to_visit(self, ground: Ground, phrase: Phrase, point: P
     }
   }
 
-  is_welcome = any name: Text? { phrase.text == wording.welcome(@route, ground.way_out, name) }
+  is_welcome = any later: Meters?, name: Text? {
+    phrase.text == wording.welcome(@route, ground.way_out, later, name)
+  }
+
   is_welcome or any way: Span, along: Meters {
     way.is_in(@route) and phrase.text == wording.bearings(@route, way, along)
   }
@@ -454,7 +457,7 @@ spec fn Prompter.is_true_repeat(self, phrase: Phrase, now: Duration) -> Bool {
     }
   }
 
-  is_way_on = @visit is some(visit) and phrase.text == wording.way_on(@route, visit.ground.way_out)
+  is_way_on = @visit is some(visit) and phrase.text == @way_on(visit.ground)
   is_way_on or phrase.text == wording.almost_there or any way: Span, along: Meters {
     way.is_in(@route) and phrase.text == wording.bearings(@route, way, along)
   }
@@ -805,7 +808,14 @@ fn Prompter.guide_visitor(edit self, take visit: Visit, place: Place) -> Phrase?
 
   if @itinerary.has_told(visit.stop, ground.way_out) { return none }
   name = @itinerary.open(visit.stop, ground.way_out)
-  @voice.say(:directions, wording.welcome(@route, ground.way_out, name), now)
+  later = ground.later_street(@route, place)
+  @voice.say(:directions, wording.welcome(@route, ground.way_out, later, name), now)
+}
+
+// Returns the way on, as it is for the last fix that was acted on.
+fn Prompter.way_on(self, ground: Ground) -> Text {
+  place = @tracker.last_place(@filter.now) else panic("a visitor has been placed")
+  wording.way_on(@route, ground.way_out, ground.later_street(@route, place))
 }
 
 // The first turn may be a few steps away, and come before any fix that can be acted on. Bearings

@@ -46,7 +46,7 @@ fn without_passed(route: Route, way: Span, own: Size, seen: Reading?) -> Span? {
 }
 
 // Takes the place of `on_route` during a visit. Returns none unless the walker is near a turn that
-// they've been told of on it.
+// they've been told of on it, and hasn't cut across to a later street.
 pub fn at_stop(route: Route, visit: Visit, latest: Direction?, place: Place) -> Direction? {
   if not visit.has_told_a_turn() { return none }
 
@@ -63,6 +63,10 @@ pub fn at_stop(route: Route, visit: Visit, latest: Direction?, place: Place) -> 
 
   next = route.first_leg_after(passed)
   own = route.first_leg_after(max(along, way_out)) - 1
+  if route.legs[own].at <= way_out and visit.ground.later_street(route, place) is not none {
+    return none
+  }
+
   if own == next - 1
       and along == place.along
       and turns_left(route, told, place, next) is some(turns) {

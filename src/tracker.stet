@@ -31,7 +31,7 @@ const corner_radius = 2
 
 // How many meters of the route a walker may skip without leaving it. If there were no limit,
 // setting out the wrong way around a loop would count as finishing it.
-const longest_shortcut = 100
+pub const longest_shortcut = 100
 
 // A stray costs its own fix and the next, so a walker's first place on a route can be this many of
 // their device's periods in coming.

@@ -4,7 +4,7 @@ import ./directions { arrival_distance, is_near_door }
 import ./fixes { Accuracy, wobble }
 import ./geo { Circle, Meters, Point }
 import ./route { Route }
-import ./tracker { Place, Sighting }
+import ./tracker { Place, Sighting, longest_shortcut }
 
 // The route has to be in the circle within this many meters of the walker's progress.
 const stretch_range = 30
@@ -27,6 +27,20 @@ pub fn Ground.of(route: Route, circle: Circle, progress: Meters) -> Ground? {
 // Unlike a place's own, this can be before the route's start.
 pub fn Ground.along(self, place: Place) -> Int {
   if place.along > @way_out { place.along } else { @way_out - @exit.distance(place.point) }
+}
+
+// Returns a visitor's spot on a later street than the way on's, if their fix shows that they've
+// left that one behind. A street that's more than a shortcut away doesn't count.
+pub fn Ground.later_street(self, route: Route, place: Place) -> Meters? {
+  leg = route.first_leg_after(@way_out) - 1
+  corner = (try route.legs.get(leg + 1)).at
+  if @circle.has(place.point) { return none }
+
+  from = max(place.along, @way_out)
+  to = from + longest_shortcut + route.meters_in(@circle, from, longest_shortcut)
+  nearest = route.nearest(place.point, route.legs[leg].at, min(to, route.length))
+  if nearest.along > corner { return nearest.along }
+  if route.is_beyond(leg, place.point, place.accuracy) { corner } else { none }
 }
 
 // Whether the route goes well into the circle, and comes back out near the walker's progress.

@@ -21,15 +21,18 @@ pub fn arrival(route: Route) -> Text {
 }
 
 // Opens a visit, with the stop's name if that's still to be said.
-pub fn welcome(route: Route, way_out: Meters, name: Text?) -> Text {
-  if name is some(said) {
-    "This is {said}. {way_on(route, way_out)}"
-  } else {
-    way_on(route, way_out)
-  }
+pub fn welcome(route: Route, way_out: Meters, later: Meters?, name: Text?) -> Text {
+  words = way_on(route, way_out, later)
+  if name is some(said) { "This is {said}. {words}" } else { words }
 }
 
-pub fn way_on(route: Route, way_out: Meters) -> Text {
+// A visitor who is at a spot on a `later` street gets bearings from there instead.
+pub fn way_on(route: Route, way_out: Meters, later: Meters?) -> Text {
+  if later is some(along) {
+    next = route.first_leg_after(along)
+    return bearings(route, Span { from: next - 1, to: next }, along)
+  }
+
   leg = route.first_leg_after(way_out) - 1
   heading = route.heading(leg, way_out) else panic("a route goes on beyond a way out")
   name = route.legs[leg].street
