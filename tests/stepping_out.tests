@@ -1,0 +1,64 @@
+// Routes that step out of a stop and back in.
+
+import random
+import ./outings { Outing }
+import ./tracks { Track }
+import /src/route { Route, Waypoint }
+import /src/town { stop, turn, via }
+
+fn by_mill_lane(rest: [Waypoint]) -> Route {
+  Route.new([via(0, 0, "High Street"), turn(0, 200, :right, "Mill Lane")] + rest, "the castle")
+}
+
+fn through_square(route: Route) -> Outing { Outing(route, [stop("Market Square", 0, 200)]) }
+
+fn to_the_door(east: Int = 42) -> Route {
+  by_mill_lane([turn(east, 200, :sharp_left, "Gate Walk"), via(10, 230)])
+}
+
+fn up_castle_hill(east: Int = 42) -> Route {
+  corners = [turn(east, 200, :sharp_left, "Gate Walk"), turn(10, 230, :right, "Castle Hill")]
+  by_mill_lane(corners + [via(10, 400)])
+}
+
+fn cutting_the_corner() -> Track { Track {}.to(0, 200).to(37, 200).to(10, 230) }
+
+test "a visitor who isn't seen going around the corner outside still arrives" {
+  unseen = Track {}.to(0, 200).to(33, 200).lose_signal().to(42, 200).to(34, 208).regain_signal()
+  walked = through_square(to_the_door()).walk(each(cutting_the_corner(), unseen.to(10, 230)))
+  expect walked.texts().last() == "You have arrived at the castle."
+}
+
+test "they hear of the next turn before it, and a press doesn't send them back" {
+  var walked = through_square(up_castle_hill()).walk(cutting_the_corner())
+  expect walked.texts().last() == "In 20 meters, turn right onto Castle Hill."
+  walked = walked.walk(cutting_the_corner().rest(1))
+  expect walked.press() == "Head north on Castle Hill."
+}
+
+test "walkers whose fix drifts arrive, and hear of the next turn" {
+  set_time_limit(120s)
+  var rng = random.new(1)
+  east = each(42, 50, 60)
+  track = Track {}.to(0, 200).to(east, 200).to(10, 230)
+  for _ in 0..300 {
+    fixes = track.rest(60).drifting_fixes(5, edit rng)
+    arrived = through_square(to_the_door(east)).walk_with(track.rest(60), fixes)
+    expect arrived.arrival() is not none
+
+    told = through_square(up_castle_hill(east)).walk_with(track, fixes[..track.spots.size])
+    expect told.texts().any(text => text.contains("Castle Hill"))
+  }
+}
+
+test "a stretch outside that's longer than a shortcut has to be walked" {
+  loop_east = [turn(300, 200, :left), turn(300, 500, :left), turn(0, 500, :left), via(0, 230)]
+  loop_north = [turn(42, 200, :left), turn(42, 260, :left), turn(0, 260, :left), via(0, 230)]
+  track = Track {}.to(0, 200).to(37, 200).to(0, 230).rest(600)
+  expect through_square(by_mill_lane(each(loop_east, loop_north))).walk(track).arrival() is none
+}
+
+test "so does one whose corner the visitor hasn't been told of" {
+  track = Track {}.to(0, 200).to(10, 230).rest(600)
+  expect through_square(to_the_door()).walk(track).arrival() is none
+}
