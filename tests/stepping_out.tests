@@ -62,3 +62,31 @@ test "so does one whose corner the visitor hasn't been told of" {
   track = Track {}.to(0, 200).to(10, 230).rest(600)
   expect through_square(to_the_door()).walk(track).arrival() is none
 }
+
+// The corner is just outside the circle, and the route comes back to a door or a turn anywhere in
+// the square's north. The walker may cut the corner or go around it unseen, and then look around.
+test "a visitor who was told of the corner hears of the next turn, and arrives" (seed: u32) {
+  var rng = random.new(seed)
+  accuracy = rng.between(3, 15)
+  corner = 40 + rng.between(1, accuracy)
+  (east, north) = (rng.between(-22, 22), rng.between(205, 232))
+
+  var track = Track {}.to(0, 200).to(corner - rng.between(1, 12), 200)
+  if rng.chance(0.5) {
+    if rng.chance(0.5) { track = track.lose_signal() }
+    track = track.to(corner, 200).to((3 * corner + east) / 4, (600 + north) / 4).regain_signal()
+  }
+
+  for _ in 0..rng.below(3) {
+    track = track.to(rng.between(-28, 28), rng.between(172, 228)).rest(rng.below(60))
+  }
+
+  track = track.to(east, north)
+  rest = [turn(corner, 200, :sharp_left), turn(east, north, :right, "Castle Hill")]
+  expect through_square(by_mill_lane(rest)).walk(track, accuracy).arrival() is not none
+
+  told = through_square(by_mill_lane(rest + [via(east, 400)])).walk(track, accuracy)
+  expect told.texts().any(text => text.contains("Castle Hill"))
+  walked = told.walk(track.to(east, 400), accuracy)
+  expect walked.arrival() is not none and walked.requests == []
+}
