@@ -65,7 +65,9 @@
 **Stops**
 - A stop is refused for a blank name or sentence, a bad position, a radius that isn't from 10 to 200 m, or a circle that overlaps an earlier one. Circles may touch, give or take 10 cm.
 - A visit begins with two fixes in a row within the circle, if the route is inside it within 30 m of the walker's progress, ahead or behind. Of two such stretches, the nearer counts. The *way out* is where it leaves the circle. There's no visit if the route ends first, or after the arrival.
-- The way out is the first place that the route leaves the circle, even if it only clips the edge and comes straight back in. The turns after it are told only to a walker who follows the route from there, or who steps out of the circle near one.
+- The way out is the first place that the route leaves the circle, even if it only clips the edge and comes straight back in. The turns after it are told to a walker who follows the route from there, steps out of the circle near one, or skips the stretch outside.
+- A stretch outside may be skipped if it's up to 100 m long, and the visitor has been told of its first corner. If it has none, they have to have come within a reminder's range of it. They're then put on the part that comes back in, if it's nearer than the route up to the way out, or within the accuracy.
+- For that, the meters by which it's nearer, and those that they've gone back from the way out, have to add up to more than the accuracy and 2 m. One who then goes to that corner after all is told of it again, at the latest within the accuracy of it.
 - A fix that isn't believed, or is a jump, neither counts toward two in a row nor breaks the row.
 - A visit opens with the stop's name and the *way on*, which is the street and bearing at the way out. That's a direction. The name is said once in a walk. A later visit opens with the way on, and ends with bearings, only if its route or its way out is new.
 - Then come the stop's sentences, from the first that wasn't heard to its end, and the way on again after the last. Stories wait for those. No sentence is held back during a visit, and none of the stop's begins after it.

@@ -176,7 +176,7 @@ export fn Prompter.update(edit self, fix: Fix) -> Update fails BadFix {
   }
 
   // A fix that brings the walker near a turn leaves them warned of it, even if a story is playing.
-  // Only words can do that, or a visit whose way on stands in for the turn.
+  // Only words can do that, or a visit that lets them skip the turn.
   claim every leg: Int {
     if succeeds
         and @visit is none
@@ -189,7 +189,7 @@ export fn Prompter.update(edit self, fix: Fix) -> Update fails BadFix {
   }
 
   claim every leg in 1..@route.legs.size {
-    if @route.legs[leg].at > max(@progress(), @visit?.ground.way_out else 0)
+    if @route.legs[leg].at > max(@progress(), @visit?.skippable() else 0)
         and @announcer.has_warned_of(leg)
         and not (old self).announcer.has_warned_of(leg) {
       succeeds and result.phrase is some(phrase) and @tells_of(phrase, leg)
@@ -670,8 +670,9 @@ fn Prompter.roam(edit self, take visit: Visit, reading: Reading) -> Sighting {
     @is_staying()
   }
 
-  sighting = @tracker.roam(@route, visit.ground, reading)
+  sighting = @tracker.roam(@route, visit, reading)
   if not reading.is_jump { visit.note(@route, sighting) }
+  if sighting is :on_route(place) { visit.note_told(@route, @announcer.told, place) }
 
   @visit = if sighting is :departed { none } else { visit }
   if sighting is :on_route(place) and visit.is_over() {
@@ -758,7 +759,7 @@ fn Prompter.guide_visitor(edit self, take visit: Visit, place: Place) -> Phrase?
   }
 
   claim every leg in 1..@route.legs.size {
-    if @route.legs[leg].at > (old visit).ground.way_out
+    if @route.legs[leg].at > (old visit).skippable()
         and @announcer.has_warned_of(leg)
         and not (old self).announcer.has_warned_of(leg) {
       result is some(phrase) and @tells_of(phrase, leg)
@@ -791,7 +792,7 @@ fn Prompter.guide_visitor(edit self, take visit: Visit, place: Place) -> Phrase?
 
   (now, ground) = (@filter.now, visit.ground)
   @announcer.skip_to(@route, ground.way_out)
-  if visit.has_drawn_back(place) { @announcer.forget_beyond(@route, ground, place) }
+  if visit.has_drawn_back(place) { @announcer.forget_beyond(@route, visit, place) }
   if not @voice.can_give_direction(now) { return none }
 
   if visit.has_reached_end() {
@@ -800,7 +801,7 @@ fn Prompter.guide_visitor(edit self, take visit: Visit, place: Place) -> Phrase?
   }
 
   // The welcome can wait, and a turn can't.
-  if not visit.is_going_in and @announcer.due_beyond(@route, ground, place) is some(due) {
+  if not visit.is_going_in and @announcer.due_beyond(@route, visit, place) is some(due) {
     visit.note_warning(place)
     @visit = visit
     return @announce(place, due)

@@ -4,7 +4,7 @@ import ./fixes { Accuracy }
 import ./geo { Meters }
 import ./route { Leg, Route }
 import ./tracker { Place }
-import ./visits { Ground }
+import ./visits { Visit }
 
 // The route's legs from `from` up to but not including `to`.
 pub data Span { from: Size, to: Size }
@@ -50,7 +50,7 @@ pub const arrival_distance = 15
 
 // Each number counts legs, from the route's start.
 pub type Announcer {
-  told: Size = 0,
+  pub readonly told: Size = 0,
   // Told from close by, in a reminder or as bearings.
   warned: Size = 0,
   reminded: Size = 0,
@@ -126,41 +126,51 @@ pub fn Announcer.due(self, route: Route, place: Place) -> Direction? {
 
 // Takes the place of `due` during a visit, when there's only a turn that's beyond the way out, and
 // near, to tell of.
-pub fn Announcer.due_beyond(self, route: Route, ground: Ground, place: Place) -> Direction? {
+pub fn Announcer.due_beyond(self, route: Route, visit: Visit, place: Place) -> Direction? {
   // The turns are the next beyond the way out, and ahead by more than the fix may be off.
   claim if result is some(direction) and direction.turns is some(span) {
     direction.bearings is none
-      and span.from == @warned
-      and span.from == route.first_leg_after(max(place.progress, ground.way_out))
+      and span.from == @known_to(route, visit, place)
+      and span.from == route.first_leg_after(max(place.progress, visit.ground.way_out))
       and span.from < span.to <= min(route.legs.size, span.from + 3)
       and route.legs[span.from].at > place.progress + place.accuracy
   }
 
   claim if result is some(direction) { direction.is_in(route) }
 
-  // No leg is skipped.
-  claim if result is some(direction) and direction.bearings is some(way) { way.from <= @warned }
+  // No leg is left out, unless the visitor has skipped it.
+  claim if result is some(direction) and direction.bearings is some(way) {
+    way.from <= @known_to(route, visit, place)
+  }
 
-  passed = max(place.progress, ground.way_out)
+  known = @known_to(route, visit, place)
+  passed = max(place.progress, visit.ground.way_out)
   next = route.first_leg_after(passed)
-  along = ground.along(place)
+  along = visit.ground.along(place)
 
   // A visitor who has cut across to a later street may yet be in the circle, so bearings begin with
   // the last street that they know of.
-  from = max(min(@warned, next) - 1, 0)
-  unheard = max(@warned, next)
+  from = max(min(known, next) - 1, 0)
+  unheard = max(known, next)
   if is_in_range(route, unheard, along, place.accuracy) {
     turns = close_turns(route, place, unheard)
     is_surely_ahead = route.legs[next].at > max(place.progress + place.accuracy, place.farthest)
-    if @warned == next and is_surely_ahead and along == place.along {
+    if known == next and is_surely_ahead and along == place.along {
       return Direction { bearings: none, turns, is_reminder: true }
     }
 
     return Direction.by_compass(Span { from, to: turns.to })
   }
 
-  if not is_beside(try route.legs.get(@warned), passed, place) { return none }
-  Direction.by_compass(Span { from, to: @warned + 1 })
+  beside = try [known, @warned].first_where(
+    leg => leg < route.legs.size and is_beside(route.legs[leg], passed, place)
+  )
+  Direction.by_compass(Span { from: min(from, max(beside - 1, 0)), to: beside + 1 })
+}
+
+// Returns how many legs a visitor has been warned of, or has skipped.
+fn Announcer.known_to(self, route: Route, visit: Visit, place: Place) -> Size {
+  max(@warned, route.first_leg_after(visit.skipped(route, place)))
 }
 
 fn is_in_range(route: Route, leg: Size, along: Int, accuracy: Accuracy) -> Bool {
@@ -212,10 +222,19 @@ pub fn Announcer.skip_to(edit self, route: Route, way_out: Meters) {
 }
 
 // Has a visitor told again of the turns beyond the way out, unless they're still near the first.
-pub fn Announcer.forget_beyond(edit self, route: Route, ground: Ground, place: Place) {
+pub fn Announcer.forget_beyond(edit self, route: Route, visit: Visit, place: Place) {
+  ground = visit.ground
   next = route.first_leg_after(max(place.progress, ground.way_out))
-  if @warned > next and not is_in_range(route, next, ground.along(place), place.accuracy) {
-    (@told, @warned, @reminded) = (next, next, next)
+
+  // Someone who has skipped a stretch outside may yet go and walk it.
+  first = if visit.may_skip_to(route, place.along) {
+    route.first_leg_after(ground.way_out)
+  } else {
+    next
+  }
+
+  if @warned > first and not is_in_range(route, next, ground.along(place), place.accuracy) {
+    (@told, @warned, @reminded) = (first, first, first)
   }
 }
 

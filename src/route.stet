@@ -264,7 +264,7 @@ fn along_segment(start: Vertex, end: Vertex, fraction: F64) -> Meters {
 }
 
 // A part of the route that's inside a circle.
-data Stretch { from: Meters, to: Meters }
+pub data Stretch { from: Meters, to: Meters }
 
 // Returns where the route leaves a circle that it's inside within `range` meters of `along`, unless
 // it ends first. If it's inside more than once, the nearest stretch counts.
@@ -272,6 +272,12 @@ pub fn Route.way_out(self, circle: Circle, along: Meters, range: Meters) -> Mete
   stretches = @stretches_in(circle, along - range, along + range)
   nearest = try stretches.min_by(each => each.distance(along))
   if nearest.distance(along) <= range and nearest.to < @length { nearest.to } else { none }
+}
+
+// Returns the next stretch in a circle, if the route is back in `range` meters after `way_out`.
+pub fn Route.way_back(self, circle: Circle, way_out: Meters, range: Meters) -> Stretch? {
+  stretches = @stretches_in(circle, way_out, way_out + range)
+  stretches.first_where(each => way_out < each.from <= way_out + range)
 }
 
 fn Stretch.distance(self, along: Meters) -> Int { max(max(@from - along, along - @to), 0) }

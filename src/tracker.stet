@@ -4,7 +4,7 @@ import ./fixes { Accuracy, Reading, longest_gap, wobble }
 import ./geo { Meters, Point }
 import ./pacing { time_per_meter }
 import ./route { Approach, Leg, Route }
-import ./visits { Ground }
+import ./visits { Ground, Visit }
 
 // Where a reading puts the walker.
 pub data Place {
@@ -241,12 +241,12 @@ pub fn Tracker.note(edit self, reading: Reading) {
 // Takes the place of `track` during a visit, when the route is the stop's circle and what's beyond
 // its way out. A place that's beyond isn't kept as progress, since the walker may only be looking
 // around at the edge. Any other is as far along as it's near the way out.
-pub fn Tracker.roam(edit self, route: Route, ground: Ground, reading: Reading) -> Sighting {
+pub fn Tracker.roam(edit self, route: Route, visit: Visit, reading: Reading) -> Sighting {
   claim @strikes() <= (old self).strikes() + 1
   claim if result is :departed { (old self).strikes() >= 2 }
   claim if result is not :unsure { @strikes() == 0 }
   claim if result is :on_route(_) { @has_no_doubt() and @last_seen() == reading.time }
-  claim old @progress <= @progress <= max(old @progress, ground.way_out)
+  claim old @progress <= @progress <= max(old @progress, visit.ground.way_out)
   claim if @progress > old @progress { result is :on_route(_) }
   claim if result is :on_route(place) {
     place.progress == max(@progress, place.along)
@@ -256,13 +256,13 @@ pub fn Tracker.roam(edit self, route: Route, ground: Ground, reading: Reading) -
       and not reading.is_jump
   }
 
-  claim if result is :on_route(place) and place.along > ground.way_out {
+  claim if result is :on_route(place) and place.along > visit.ground.way_out {
     is_near(route, reading.point, reading.accuracy, place.along)
   }
 
   // A departure is as it is in `track`, with the circle as part of the route.
   claim if @deadline() is some(ends) { ends <= reading.time + 30s or old @deadline() == ends }
-  claim if ground.circle.has(reading.point, 15 + 2 * reading.accuracy) {
+  claim if visit.ground.circle.has(reading.point, 15 + 2 * reading.accuracy) {
     result is not :departed and (reading.is_jump or @has_no_doubt())
   } else if is_clear(route, reading.point, reading.accuracy)
       and (old @has_left or (old self).is_new_position(reading.point)) {
@@ -270,6 +270,7 @@ pub fn Tracker.roam(edit self, route: Route, ground: Ground, reading: Reading) -
       or (result is :unsure and @has_counted(old self, reading.point, reading.time))
   }
 
+  ground = visit.ground
   reach = @reach_beyond(route, ground, reading)
   nearby = @nearby(route, reading, reach)
   before = nearby.filter(each => each.along <= ground.way_out)
@@ -285,7 +286,7 @@ pub fn Tracker.roam(edit self, route: Route, ground: Ground, reading: Reading) -
   @note(reading)
   if ground.circle.has(reading.point, reading.accuracy) { @reappearance = none }
 
-  beyond = nearby.filter(each => @may_have_left_by(each, ground, before, reading))
+  beyond = nearby.filter(each => @may_have_left_by(route, each, visit, before, reading))
   possible = @disambiguate(route, reading, reach, beyond)
   if possible.is_empty() and not beyond.is_empty() { return :unsure }
 
@@ -341,28 +342,38 @@ fn Tracker.likeliest_beyond(
 // there that fit the reading too.
 fn Tracker.may_have_left_by(
   self,
+  route: Route,
   spot: Approach,
-  ground: Ground,
+  visit: Visit,
   before: [Approach],
   reading: Reading,
 ) -> Bool {
+  ground = visit.ground
   if spot.along <= ground.way_out { return false }
 
   is_nearest = before.all(other => spot.offset <= other.offset)
-  if not ground.circle.has(reading.point, reading.accuracy) {
-    return is_nearest or spot.offset <= reading.accuracy
-  }
+  fits = is_nearest or spot.offset <= reading.accuracy
+  if not ground.circle.has(reading.point, reading.accuracy) { return fits }
+
+  // The route may come back in beside the street that the visitor is still going out by. So they
+  // have to have turned back, or be plainly nearer to it.
+  lead = reading.accuracy + wobble - visit.meters_back
+  has_turned = before.all(other => other.offset - spot.offset > lead)
+  if fits and has_turned and visit.may_skip_to(route, spot.along) { return true }
 
   // The route may keep so close to the circle that no fix on it is clear, or even go back in.
-  is_in_step = spot.offset <= reading.accuracy + wobble
-    and @last_on_route is some(last)
-    and spot.along <= @last_along + min(last.reach(reading), longest_shortcut)
+  is_in_step = spot.offset <= reading.accuracy + wobble and @can_step_to(spot, reading)
   if is_in_step and @last_along > ground.way_out { return true }
 
   gap = ground.circle.gap(reading.point)
   has_stepped_out = is_in_step and gap > F64(-reading.accuracy)
   has_cut_across = F64(spot.offset) < gap and not reading.follows_silence
   is_nearest and (has_stepped_out or has_cut_across)
+}
+
+fn Tracker.can_step_to(self, spot: Approach, reading: Reading) -> Bool {
+  @last_on_route is some(last)
+    and spot.along <= @last_along + min(last.reach(reading), longest_shortcut)
 }
 
 // Returns how far the walker is shown to have got by a reading that's `along` the route. A lone

@@ -1,9 +1,9 @@
 // One visit to a stop, from the walker's stepping into its circle until they leave.
 
-import ./directions { arrival_distance, is_near_door }
+import ./directions { arrival_distance, is_near_door, reminder_distance }
 import ./fixes { Accuracy, wobble }
 import ./geo { Circle, Meters, Point }
-import ./route { Route }
+import ./route { Route, Stretch }
 import ./tracker { Place, Sighting, longest_shortcut }
 
 // The route has to be in the circle within this many meters of the walker's progress.
@@ -34,13 +34,21 @@ pub fn Ground.along(self, place: Place) -> Int {
 pub fn Ground.later_street(self, route: Route, place: Place) -> Meters? {
   leg = route.first_leg_after(@way_out) - 1
   corner = (try route.legs.get(leg + 1)).at
-  if @circle.has(place.point) { return none }
+  if @circle.has(place.point) and not @is_back_in(route, place) { return none }
 
   from = max(place.along, @way_out)
   to = from + longest_shortcut + route.meters_in(@circle, from, longest_shortcut)
   nearest = route.nearest(place.point, route.legs[leg].at, min(to, route.length))
   if nearest.along > corner { return nearest.along }
   if route.is_beyond(leg, place.point, place.accuracy) { corner } else { none }
+}
+
+// Whether a visitor is on a part of the route that has come back into the circle.
+fn Ground.is_back_in(self, route: Route, place: Place) -> Bool {
+  spot = route.point_at(place.along)
+  place.along > @way_out
+    and @circle.has(spot)
+    and spot.distance(place.point) <= place.accuracy + wobble
 }
 
 // Whether the route goes well into the circle, and comes back out near the walker's progress.
@@ -83,6 +91,11 @@ pub type Visit {
   // Whether the walker came in by the way out, and hasn't yet turned toward it again.
   pub readonly is_going_in: Bool,
   rearmost: Int,
+  // The last stretch that's back in the circle, of those that they may go straight to.
+  way_back: Stretch? = none,
+  // The most that they've gone away from the way out, since there was one.
+  pub readonly meters_back: Meters = 0,
+  least_to_exit: Meters? = none,
   // Where they were last told of a turn, on this visit.
   warned_at: Place? = none,
 }
@@ -102,12 +115,51 @@ pub fn Visit.note(edit self, route: Route, sighting: Sighting) {
   @rearmost = min(@rearmost, along)
   if along - @rearmost > place.accuracy + wobble { @is_going_in = false }
 
+  if @way_back is not none {
+    to_exit = @ground.exit.distance(place.point)
+    least = min(@least_to_exit else to_exit, to_exit)
+    (@least_to_exit, @meters_back) = (least, max(@meters_back, to_exit - least))
+  }
+
   is_out = along > @ground.way_out and not @ground.circle.has(place.point, place.accuracy)
   @fixes_out = if is_out { @fixes_out + 1 } else { 0 }
 
   is_at_end = not @is_going_in and @ground.is_at_end(route, place)
   @fixes_at_end = if is_at_end { @fixes_at_end + 1 } else { 0 }
 }
+
+// Lets the walker skip the next short stretch outside, if its first corner is among the `told`
+// legs. If it has no corner, they have to come as near to it as for a reminder.
+pub fn Visit.note_told(edit self, route: Route, told: Size, place: Place) {
+  way_out = @way_back?.to else @ground.way_out
+  back = route.way_back(@ground.circle, way_out, longest_shortcut) else return
+  corner = route.first_leg_after(way_out)
+  is_known = if corner < route.first_leg_after(back.from) {
+    corner < told
+  } else {
+    way_out - @ground.along(place) <= reminder_distance + place.accuracy
+  }
+
+  if is_known { @way_back = back }
+}
+
+// Whether a spot beyond the way out is in the circle, and the walker may go straight there.
+pub fn Visit.may_skip_to(self, route: Route, along: Meters) -> Bool {
+  back = @way_back else return false
+  @ground.way_out < along <= back.to and @ground.circle.has(route.point_at(along), wobble)
+}
+
+// Returns how much of the route a visitor needn't hear of, from where they are.
+pub fn Visit.skipped(self, route: Route, place: Place) -> Meters {
+  if @way_back is some(back) and @may_skip_to(route, place.along) {
+    min(place.along, back.from)
+  } else {
+    @ground.way_out
+  }
+}
+
+// The most that can be.
+pub spec fn Visit.skippable(self) -> Int { max(@ground.way_out, @way_back?.from else 0) }
 
 pub fn Visit.is_over(self) -> Bool { @fixes_out >= fixes_needed }
 

@@ -83,10 +83,33 @@ test "a visitor who was told of the corner hears of the next turn, and arrives" 
 
   track = track.to(east, north)
   rest = [turn(corner, 200, :sharp_left), turn(east, north, :right, "Castle Hill")]
-  expect through_square(by_mill_lane(rest)).walk(track, accuracy).arrival() is not none
+  expect through_square(by_mill_lane(rest)).walk(track.rest(2), accuracy).arrival() is not none
 
   told = through_square(by_mill_lane(rest + [via(east, 400)])).walk(track, accuracy)
   expect told.texts().any(text => text.contains("Castle Hill"))
   walked = told.walk(track.to(east, 400), accuracy)
   expect walked.arrival() is not none and walked.requests == []
+}
+
+test "one who looks around, and then goes to the corner after all, hears of both turns again" {
+  (east, north) = each((-30, 200), (-1, 223), (1, 216))
+  looking = Track {}.to(0, 200).to(30, 200).to(east, north).rest(600)
+  looked = through_square(up_castle_hill()).walk(looking)
+  at_corner = looked.walk(looking.to(42, 200))
+  expect at_corner.texts()[looked.said.size..].any(text => text.contains("Gate Walk"))
+
+  walked = at_corner.walk(looking.to(42, 200).to(10, 230))
+  expect walked.texts()[at_corner.said.size..].any(text => text.contains("Castle Hill"))
+}
+
+test "a bend outside, which has no turn to tell of, may be cut too" {
+  walked = through_square(by_mill_lane([via(42, 200), via(10, 230)]))
+  expect walked.walk(cutting_the_corner()).arrival() is not none
+}
+
+test "a visitor doesn't arrive on their way out past the door" {
+  walked = through_square(by_mill_lane([turn(44, 200, :around), via(20, 200)]))
+  going_out = Track {}.to(0, 200).to(37, 200)
+  expect walked.walk(going_out).arrival() is none
+  expect walked.walk(going_out.to(20, 200)).arrival() is not none
 }
