@@ -79,7 +79,11 @@
 - Where the route comes back out beside its way in, there's no turn and no arrival until the walker has come back toward the way out, by more than the accuracy and 2 m.
 - A visitor arrives by waiting at the door, or with two fixes in a row within 15 m of the end. After a silence, the first fix in a circle that's about to be visited isn't acted on.
 - A visit ends with bearings after two fixes in a row that are outside the circle by more than their accuracy, and on the route beyond the way out. Any length of route inside the circle may be skipped, and about 100 m outside it. A fix that's nearer to the route before the way out only counts if it's within its accuracy of the route beyond.
-- It also ends with the arrival, a new route or a departure. That's one to the side, from the circle and the route beyond the way out, so going back gets no extra wait.
+- Two fixes in a row in the circle then resume it, with no welcome, unless the walker has a new route, or has been over 15 m plus twice the accuracy from the circle. That takes two fixes, or one with another under 6 m from it. Until then, a fix within twice its accuracy of the circle doesn't begin a departure.
+- A walker who follows the route back into the circle begins a new visit instead, if it has another way out.
+- A resumed visit tells the turns beyond the way out again. One that the walker has been around is given as bearings, by rule 1, and the visit lasts until they're past it or too far off to resume.
+- A cut across to a street beyond the way out may only be drift. It's no progress until the walker makes a turn there, or can no longer resume the visit. Only a visit that resumes after such a cut ends with bearings again.
+- A visit also ends with the arrival, a new route or a departure. That's one to the side, from the circle and the route beyond the way out, so going back gets no extra wait.
 - If a walker goes from one stop straight into the next, away from the route, the new visit takes over with no bearings and no departure. That takes two fixes in its circle that are outside the old one by more than their accuracy.
 
 **Say again**

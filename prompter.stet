@@ -7,6 +7,7 @@ import ./src/doorstep { Doorstep }
 import ./src/fixes { Accuracy, BadFix, Fix, FixFilter, Reading, far_ms }
 import ./src/geo { Circle, Meters, Point }
 import ./src/pacing { Pacer }
+import ./src/partings { Parting }
 import ./src/repeats
 import ./src/route { Route }
 import ./src/stops { BadStop, Itinerary, Stop }
@@ -44,6 +45,7 @@ pub type Prompter {
   doorstep: Doorstep = Doorstep(),
   has_arrived: Bool = false,
   visit: Visit? = none,
+  parting: Parting? = none,
   // The stop that the last fix to be acted on was in, unless it was being visited.
   entered: Size? = none,
 }
@@ -106,12 +108,13 @@ export fn Prompter.follow(edit self, route: Route) {
   @pacer = Pacer(@filter.now)
   @doorstep = Doorstep()
   @has_arrived = false
-  (@visit, @entered) = (none, none)
+  (@visit, @parting, @entered) = (none, none, none)
   @itinerary.forget_route()
 }
 
-// Returns how many meters of the current route are behind the walker.
-export fn Prompter.progress(self) -> Meters { @tracker.progress }
+// Returns how many meters of the current route are behind the walker. A cut across from a stop to a
+// later street doesn't count while it can still be taken back.
+export fn Prompter.progress(self) -> Meters { @parting?.cut?.progress else @tracker.progress }
 
 // Returns the stop that's being visited, by its position in the list that was passed in.
 export fn Prompter.visited_stop(self) -> Size? { @visit?.stop }
@@ -124,9 +127,9 @@ export fn Prompter.update(edit self, fix: Fix) -> Update fails BadFix {
 
   // A turn is only announced if it's beyond all the progress that any fix has shown on this route,
   // by more than this fix may be off.
-  claim @progress() >= (old self).progress()
+  claim (old self).progress() <= @progress() <= @tracker.progress
   claim if succeeds and result.phrase is some(phrase) and phrase.turn_at is some(at) {
-    at > @progress() and F64(at - @progress()) > fix.accuracy
+    at > @tracker.progress and F64(at - @tracker.progress) > fix.accuracy
   }
 
   // And a direction's words are those of the turns that it's said to be about.
@@ -180,7 +183,7 @@ export fn Prompter.update(edit self, fix: Fix) -> Update fails BadFix {
   claim every leg: Int {
     if succeeds
         and @visit is none
-        and @progress() > (old self).progress()
+        and @tracker.progress > old @tracker.progress
         and (old self).voice.is_free()
         and fix.whole_accuracy() is some(accuracy)
         and @is_nearing(leg, accuracy) {
@@ -189,7 +192,7 @@ export fn Prompter.update(edit self, fix: Fix) -> Update fails BadFix {
   }
 
   claim every leg in 1..@route.legs.size {
-    if @route.legs[leg].at > max(@progress(), @visit?.skippable() else 0)
+    if @route.legs[leg].at > max(@tracker.progress, @visit?.skippable() else 0)
         and @announcer.has_warned_of(leg)
         and not (old self).announcer.has_warned_of(leg) {
       succeeds and result.phrase is some(phrase) and @tells_of(phrase, leg)
@@ -217,7 +220,7 @@ export fn Prompter.update(edit self, fix: Fix) -> Update fails BadFix {
 
   // Nothing beyond the way out is passed during a visit.
   claim if @visit is some(visit) {
-    @progress() <= max((old self).progress(), visit.ground.way_out)
+    @tracker.progress <= max(old @tracker.progress, visit.ground.way_out)
   }
 
   // A visit begins with a fix in the circle, and an earlier one, with none on the route in between.
@@ -347,7 +350,7 @@ export fn Prompter.say_again(edit self, time_ms: Int) -> Phrase? {
   // that was acted on, by more than that fix may be off.
   claim if result is some(phrase) and phrase.turn_at is some(at) {
     @tracker.last_place(pressed) is some(place)
-      and at > @progress() + place.accuracy
+      and at > @tracker.progress + place.accuracy
       and at > place.along + (place.gap * 3).seconds() + place.accuracy
       and at > (@visit?.ground.way_out else 0)
   }
@@ -396,7 +399,7 @@ pub spec fn Prompter.agrees_on_place(self, other: Prompter) -> Bool {
 }
 
 spec fn Prompter.is_at_outset(self) -> Bool {
-  @progress() == 0
+  @tracker.progress == 0
     and @doorstep.fixes == 0
     and not @has_arrived
     and @visit is none
@@ -409,15 +412,15 @@ spec fn Prompter.is_at_outset(self) -> Bool {
 spec fn Prompter.is_true_to_route(self, phrase: Phrase, point: Point) -> Bool {
   at = phrase.turn_at else return any way: Span, along: Meters {
     way.is_in(@route)
-      and along <= @progress()
+      and along <= @tracker.progress
       and phrase.text == wording.bearings(@route, way, along)
   }
 
   any place: Place, due: Direction {
     due.turns is some(span)
       and identical(place.point, point)
-      and place.along <= @progress()
-      and span.from == @route.first_leg_after(@progress())
+      and place.along <= @tracker.progress
+      and span.from == @route.first_leg_after(@tracker.progress)
       and span.to <= span.from + 3
       and wording.says(phrase.text, @route, place, due)
       and @route.legs[span.from].at == at
@@ -501,7 +504,10 @@ spec fn Prompter.tells_of(self, phrase: Phrase, leg: Int) -> Bool {
 // Whether the walker is on the street before a leg, and near enough to be reminded of its turn.
 spec fn Prompter.is_nearing(self, leg: Int, accuracy: Int) -> Bool {
   1 <= leg < @route.legs.size
-    and @route.legs[leg - 1].at < @progress() < @route.legs[leg].at <= @progress() + 15 + accuracy
+    and @route.legs[leg - 1].at
+      < @tracker.progress
+      < @route.legs[leg].at
+      <= @tracker.progress + 15 + accuracy
 }
 
 // Whether `fix` follows steadily on `last`, which was acted on, and the route has a place for it.
@@ -519,9 +525,10 @@ spec fn Prompter.is_next_step(self, last: Fix, fix: Fix) -> Bool {
 // Every turn is passed, and the fix is near a spot in the route's last 15 meters.
 spec fn Prompter.is_at_destination(self, fix: Fix) -> Bool {
   (some(point), some(accuracy)) = (Point.of(fix.position), fix.whole_accuracy()) else return false
-  every leg in 1..@route.legs.size { @route.legs[leg].at <= @progress() } and any along: Meters {
-    @route.length - along <= 15 and tracker.is_near(@route, point, accuracy, along)
-  }
+  every leg in 1..@route.legs.size { @route.legs[leg].at <= @tracker.progress }
+    and any along: Meters {
+      @route.length - along <= 15 and tracker.is_near(@route, point, accuracy, along)
+    }
 }
 
 // The last street is short, the walker has been warned of its turn, and the fix is by its end.
@@ -594,10 +601,20 @@ fn Prompter.locate(edit self, reading: Reading) -> Sighting {
   if not reading.is_jump { @watch_stops(reading) }
 
   if @visit is some(visit) { return @roam(visit, reading) }
-  if not @may_be_lost_in_stop(reading) { return @tracker.track(@route, reading) }
+  if @may_be_lost_in_stop(reading) {
+    @tracker.note(reading)
+    return :unsure
+  }
 
-  @tracker.note(reading)
-  :unsure
+  may_be_inside = @parting is some(parting) and parting.may_be_inside(reading)
+  if may_be_inside and @tracker.excuse(@route, reading) { return :unsure }
+
+  sighting = @tracker.track(@route, reading)
+  if sighting is :on_route(place) and edit @parting is some(parting) {
+    parting.cut = parting.cut?.lasting_to(@route, place.along)
+  }
+
+  sighting
 }
 
 fn Prompter.watch_stops(edit self, reading: Reading) {
@@ -613,6 +630,7 @@ fn Prompter.watch_stops(edit self, reading: Reading) {
 
   claim if old @visit is some(visit) and visit.ground.circle.has(reading.point) { @entered is none }
 
+  @parting = @parting?.after(reading)
   is_staying = @visit is some(visit) and visit.ground.circle.has(reading.point, reading.accuracy)
   before = @entered
   @entered = if is_staying { none } else { @itinerary.stop_at(reading.point) }
@@ -621,14 +639,32 @@ fn Prompter.watch_stops(edit self, reading: Reading) {
   stop = @entered else return
   if before != stop or (@visit?.fixes_out else 0) > 0 { return }
 
+  if @parting is some(parting)
+      and parting.visit.stop == stop
+      and not @has_new_way_out(parting.visit, reading) {
+    @visit = parting.visit.resumed(@route, @tracker.progress, parting.cut is not none)
+    if parting.cut is some(cut) { @tracker.take_back(cut) }
+    @parting = none
+    return
+  }
+
   ground = @ground_of(stop) else return
+  if edit @parting is some(parting) { parting.cut = none }
   is_new = not @itinerary.has_told(stop, ground.way_out)
-  @visit = Visit(stop, ground, is_new, ground.doubles_back(@route, @progress(), reading.accuracy))
+  @visit =
+    Visit(stop, ground, is_new, ground.doubles_back(@route, @tracker.progress, reading.accuracy))
+}
+
+// Whether the walker has followed the route back into a stop, which it then leaves again.
+fn Prompter.has_new_way_out(self, ended: Visit, reading: Reading) -> Bool {
+  @ground_of(ended.stop) is some(ground)
+    and ground.way_out > ended.ground.way_out
+    and ground.circle.has(@route.point_at(@tracker.progress), reading.accuracy)
 }
 
 fn Prompter.ground_of(self, stop: Size) -> Ground? {
   circle = @itinerary.circles[stop]
-  if Ground.of(@route, circle, @progress()) is some(ground) { return ground }
+  if Ground.of(@route, circle, @tracker.progress) is some(ground) { return ground }
 
   // Someone who comes straight from another stop is as good as at its way out.
   Ground.of(@route, circle, (try @visit).ground.way_out)
@@ -641,7 +677,7 @@ fn Prompter.may_be_lost_in_stop(self, reading: Reading) -> Bool {
     and not reading.is_jump
     and @entered is some(stop)
     and @ground_of(stop) is some(ground)
-    and @progress() <= ground.way_out
+    and @tracker.progress <= ground.way_out
 }
 
 fn Prompter.roam(edit self, take visit: Visit, reading: Reading) -> Sighting {
@@ -676,7 +712,7 @@ fn Prompter.roam(edit self, take visit: Visit, reading: Reading) -> Sighting {
 
   @visit = if sighting is :departed { none } else { visit }
   if sighting is :on_route(place) and visit.is_over() {
-    @visit = none
+    (@visit, @parting) = (none, Parting { visit, cut: @tracker.cut })
     @tracker.rejoin(visit.ground, place)
     if visit.is_new { @announcer.owe_bearings() }
   }
@@ -698,7 +734,7 @@ fn Prompter.watch_door(edit self, reading: Reading?, sighting: Sighting) -> Bool
 
 fn Prompter.arrive(edit self) -> Phrase {
   @has_arrived = true
-  @visit = none
+  (@visit, @parting) = (none, none)
   @voice.say(:arrival, wording.arrival(@route), @filter.now)
 }
 
@@ -713,7 +749,7 @@ fn Prompter.guide(edit self, place: Place) -> Phrase? {
 fn Prompter.give_direction(edit self, place: Place) -> Phrase? {
   claim if result is some(phrase)
       and phrase.topic is :directions
-      and place.along <= place.progress == @progress() {
+      and place.along <= place.progress == @tracker.progress {
     @is_true_to_route(phrase, place.point)
   }
 
@@ -775,9 +811,9 @@ fn Prompter.guide_visitor(edit self, take visit: Visit, place: Place) -> Phrase?
   claim if @has_arrived {
     (old visit).fixes_at_end >= 2
       and result?.topic == :arrival
-      and @progress() == max((old self).progress(), place.progress)
+      and @tracker.progress == max(old @tracker.progress, place.progress)
   } else {
-    @progress() == (old self).progress()
+    @tracker.progress == old @tracker.progress
       and @visited_stop() == (old visit).stop
       and identical(@visit?.ground, some((old visit).ground))
       and (result is none or result?.topic == :directions)

@@ -15,8 +15,8 @@ spec fn Prompter.has_placed(self, before: Prompter, reading: Reading, sighting: 
     and @announcer.agrees_on_turns(before.announcer)
     and @tracker.strikes() <= before.tracker.strikes() + 1
     and match sighting {
-      :unsure => @progress() == before.progress()
-      :departed => @progress() == before.progress()
+      :unsure => @tracker.progress == before.tracker.progress
+      :departed => @tracker.progress == before.tracker.progress
         and @visit is none
         and @tracker.strikes() == 0
         and before.tracker.strikes() >= 2
@@ -25,16 +25,16 @@ spec fn Prompter.has_placed(self, before: Prompter, reading: Reading, sighting: 
         and not reading.is_jump
         and place.accuracy == reading.accuracy
         and identical(place.point, reading.point)
-        and @has_moved_to(place, before.progress())
+        and @has_moved_to(place, before.tracker.progress)
     }
 }
 
 spec fn Prompter.has_moved_to(self, place: Place, from: Int) -> Bool {
   visit = @visit
-    else return @progress() == place.progress == max(from, place.along)
+    else return @tracker.progress == place.progress == max(from, place.along)
       and tracker.is_near(@route, place.point, place.accuracy, place.along)
 
-  from <= @progress() <= min(place.progress, max(from, visit.ground.way_out))
+  from <= @tracker.progress <= min(place.progress, max(from, visit.ground.way_out))
     and (visit.fixes_at_end == 0 or visits.is_by_end(@route, place))
 }
 

@@ -131,7 +131,7 @@ pub fn Announcer.due_beyond(self, route: Route, visit: Visit, place: Place) -> D
   claim if result is some(direction) and direction.turns is some(span) {
     direction.bearings is none
       and span.from == @known_to(route, visit, place)
-      and span.from == route.first_leg_after(max(place.progress, visit.ground.way_out))
+      and span.from == route.first_leg_after(visit.ground.behind(place))
       and span.from < span.to <= min(route.legs.size, span.from + 3)
       and route.legs[span.from].at > place.progress + place.accuracy
   }
@@ -144,7 +144,7 @@ pub fn Announcer.due_beyond(self, route: Route, visit: Visit, place: Place) -> D
   }
 
   known = @known_to(route, visit, place)
-  passed = max(place.progress, visit.ground.way_out)
+  passed = visit.ground.behind(place)
   next = route.first_leg_after(passed)
   along = visit.ground.along(place)
 
@@ -224,11 +224,11 @@ pub fn Announcer.skip_to(edit self, route: Route, way_out: Meters) {
 // Has a visitor told again of the turns beyond the way out, unless they're still near the first.
 pub fn Announcer.forget_beyond(edit self, route: Route, visit: Visit, place: Place) {
   ground = visit.ground
-  next = route.first_leg_after(max(place.progress, ground.way_out))
+  next = route.first_leg_after(ground.behind(place))
 
   // Someone who has skipped a stretch outside may yet go and walk it.
   first = if visit.may_skip_to(route, place.along) {
-    route.first_leg_after(ground.way_out)
+    route.first_leg_after(ground.passed)
   } else {
     next
   }

@@ -52,7 +52,7 @@ pub fn at_stop(route: Route, visit: Visit, latest: Direction?, place: Place) -> 
 
   told = try latest
   (way_out, along) = (visit.ground.way_out, visit.ground.along(place))
-  passed = max(place.progress, way_out)
+  passed = visit.ground.behind(place)
   is_near = route.legs[..end_of(told)].any(leg => {
     leg.at > way_out
       and ((leg.at - along).abs() <= reminder_distance + place.accuracy

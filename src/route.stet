@@ -274,10 +274,9 @@ pub fn Route.way_out(self, circle: Circle, along: Meters, range: Meters) -> Mete
   if nearest.distance(along) <= range and nearest.to < @length { nearest.to } else { none }
 }
 
-// Returns the next stretch in a circle, if the route is back in `range` meters after `way_out`.
-pub fn Route.way_back(self, circle: Circle, way_out: Meters, range: Meters) -> Stretch? {
-  stretches = @stretches_in(circle, way_out, way_out + range)
-  stretches.first_where(each => way_out < each.from <= way_out + range)
+// Returns the first stretch that enters a circle after `from` meters along, and by `to`.
+pub fn Route.way_back(self, circle: Circle, from: Int, to: Int) -> Stretch? {
+  @stretches_in(circle, from, to).first_where(each => from < each.from <= to)
 }
 
 fn Stretch.distance(self, along: Meters) -> Int { max(max(@from - along, along - @to), 0) }

@@ -3,6 +3,7 @@
 import ./fixes { Accuracy, Reading, longest_gap, wobble }
 import ./geo { Meters, Point }
 import ./pacing { time_per_meter }
+import ./partings { Cut }
 import ./route { Approach, Leg, Route }
 import ./visits { Ground, Visit }
 
@@ -69,6 +70,8 @@ pub type Tracker {
   last_along: Meters = 0,
   // The farthest that two readings in a row have put a visitor, though it's no progress.
   ventured: Meters = 0,
+  // How a visitor got beyond the way out, if they didn't use it.
+  pub readonly cut: Cut? = none,
   // Where the walker was seen after a silence, until they're placed on the route again.
   reappearance: Reading? = none,
   off_route: Streak? = none,
@@ -238,6 +241,17 @@ pub fn Tracker.note(edit self, reading: Reading) {
   if reading.follows_silence and @last_on_route is not none { @reappearance = reading }
 }
 
+// Takes the place of `track` for a reading that mustn't count toward a departure. Returns false,
+// and does nothing, if it fits the route or the walker has left already.
+pub fn Tracker.excuse(edit self, route: Route, reading: Reading) -> Bool {
+  if @has_left or not @nearby(route, reading, @reach(route, reading)).is_empty() { return false }
+  if reading.is_jump { return true }
+
+  @note(reading)
+  (@off_route, @retreat, @shortcut) = (none, none, none)
+  true
+}
+
 // Takes the place of `track` during a visit, when the route is the stop's circle and what's beyond
 // its way out. A place that's beyond isn't kept as progress, since the walker may only be looking
 // around at the edge. Any other is as far along as it's near the way out.
@@ -271,10 +285,10 @@ pub fn Tracker.roam(edit self, route: Route, visit: Visit, reading: Reading) -> 
   }
 
   ground = visit.ground
-  reach = @reach_beyond(route, ground, reading)
+  reach = @reach_beyond(route, visit, reading)
   nearby = @nearby(route, reading, reach)
   before = nearby.filter(each => each.along <= ground.way_out)
-  if before.size == nearby.size and not ground.circle.has(reading.point, tolerance(reading)) {
+  if before.size == nearby.size and not ground.circle.has(reading.point, leeway(reading.accuracy)) {
     @note_off_route(reading)
     return @judge_departure(reading)
   }
@@ -292,13 +306,16 @@ pub fn Tracker.roam(edit self, route: Route, visit: Visit, reading: Reading) -> 
 
   onward = @likeliest_beyond(ground, possible, reading)
   along = onward?.along else max(ground.way_out - ground.exit.distance(reading.point), 0)
-  if (onward else before.min_by(each => @unlikeliness(each, reading))) is some(approach) {
+  @cut = @cut_to(route, onward, reading)
+  if @cut is none {
     // It takes two readings, or a stray by the way out would make the turn there seem passed.
-    passed = min(min(approach.along, ground.way_out), min(along, @last_along))
-    @progress = max(@progress, passed)
+    twice = min(along, @last_along)
+    @ventured = max(@ventured, twice)
+    if (onward else before.min_by(each => @unlikeliness(each, reading))) is some(approach) {
+      @progress = max(@progress, min(min(approach.along, ground.way_out), twice))
+    }
   }
 
-  @ventured = max(@ventured, min(along, @last_along))
   gap = @time_unseen(reading)
   (@last_on_route, @last_along, @reappearance) = (reading, along, none)
   :on_route(Place {
@@ -311,19 +328,35 @@ pub fn Tracker.roam(edit self, route: Route, visit: Visit, reading: Reading) -> 
   })
 }
 
+// Returns the cut that has taken a visitor to a spot beyond the way out, if any has.
+fn Tracker.cut_to(self, route: Route, onward: Approach?, reading: Reading) -> Cut? {
+  spot = try onward
+  if @cut is some(cut) { return cut.lasting_to(route, spot.along) }
+
+  last = try @last_on_route
+  if spot.along <= @last_along + last.reach(reading) { return none }
+  Cut { leg: route.first_leg_after(spot.along) - 1, progress: @progress }
+}
+
 // Goes on from the place where a visit ended.
 pub fn Tracker.rejoin(edit self, ground: Ground, place: Place) {
   @progress = max(@progress, place.progress)
-  @sure_progress = ground.way_out
+  (@sure_progress, @cut) = (ground.way_out, none)
   if @last_on_route is some(last) { @advanced = last.time }
 }
 
-// A visitor is as good as at the way out, and skips any later part of the route that's in the
-// circle.
-fn Tracker.reach_beyond(self, route: Route, ground: Ground, reading: Reading) -> Int {
-  from = max(ground.way_out, @last_along)
+// Takes back the progress since a cut, for a visit that resumes.
+pub fn Tracker.take_back(edit self, cut: Cut) {
+  (@progress, @cut) = (cut.progress, cut)
+  @sure_progress = min(@sure_progress, cut.progress)
+}
+
+// A visitor is as good as at the way out, or as far as they've been, and skips any later part of
+// the route that's in the circle.
+fn Tracker.reach_beyond(self, route: Route, visit: Visit, reading: Reading) -> Int {
+  from = max(visit.reached, @last_along)
   meters = @reach(route, reading) - @progress
-  from + meters + route.meters_in(ground.circle, from, meters + longest_shortcut)
+  from + meters + route.meters_in(visit.ground.circle, from, meters + longest_shortcut)
 }
 
 // Chooses as `track` would, if the visitor's last place had been kept.
@@ -409,7 +442,7 @@ fn Tracker.reach(self, route: Route, reading: Reading) -> Int {
 // second of a good one is left alone, since waiting for the next then costs little.
 pub fn Tracker.is_at_start(self, route: Route, reading: Reading) -> Bool {
   if @last_on_route is some(last) and reading.time - last.time <= 1s { return false }
-  route.legs[0].start.distance(reading.point) <= tolerance(reading)
+  route.legs[0].start.distance(reading.point) <= leeway(reading.accuracy)
 }
 
 // Progress can stick on one side of a hairpin while the walker goes around it. Then a leap is no
@@ -496,7 +529,7 @@ fn Tracker.spot_behind(self, route: Route, reading: Reading) -> Meters? {
   nearest = try passes.min_by(each => each.offset)
 
   // Someone who's about as far aside by the time that they fall behind is on a side street.
-  aside = if @retreat is none { street_width + reading.accuracy } else { tolerance(reading) }
+  aside = if @retreat is none { street_width + reading.accuracy } else { leeway(reading.accuracy) }
   if nearest.offset <= aside { nearest.along } else { none }
 }
 
@@ -532,7 +565,7 @@ fn Tracker.nearby(self, route: Route, reading: Reading, reach: Int) -> List<Appr
   }
 
   route.approaches(reading.point, @rear_limit(reading), reach + longest_shortcut)
-    .filter(approach => approach.offset <= tolerance(reading))
+    .filter(approach => approach.offset <= leeway(reading.accuracy))
 }
 
 // Whether the walker may still have to go through a leg's corner, before the route comes back to
@@ -547,7 +580,7 @@ pub fn Place.may_precede_loop(self, route: Route, leg: Leg) -> Bool {
 }
 
 // A device's true error is over its stated accuracy about a third of the time, but seldom double.
-fn tolerance(reading: Reading) -> Int { street_width + 2 * reading.accuracy }
+pub fn leeway(accuracy: Accuracy) -> Int { street_width + 2 * accuracy }
 
 // After a silence, a walker beside two passes of the route could be on either, and a wrong guess
 // would announce turns that are behind them. So this returns no passes until the way that the

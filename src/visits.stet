@@ -4,7 +4,7 @@ import ./directions { arrival_distance, is_near_door, reminder_distance }
 import ./fixes { Accuracy, wobble }
 import ./geo { Circle, Meters, Point }
 import ./route { Route, Stretch }
-import ./tracker { Place, Sighting, longest_shortcut }
+import ./tracker { Place, Sighting, leeway, longest_shortcut }
 
 // The route has to be in the circle within this many meters of the walker's progress.
 const stretch_range = 30
@@ -15,12 +15,18 @@ const fixes_needed = 2
 const elsewhere = 10
 
 // A stop's circle, and where the route leaves it.
-pub data Ground { circle: Circle, way_out: Meters, exit: Point }
+pub data Ground {
+  circle: Circle,
+  way_out: Meters,
+  exit: Point,
+  // The turns up to here aren't told. It's the way out, unless the visit began beyond that.
+  passed: Meters,
+} where way_out <= passed
 
 // Returns none if a walker who has got this far can't visit the circle.
 pub fn Ground.of(route: Route, circle: Circle, progress: Meters) -> Ground? {
   way_out = try route.way_out(circle, progress, stretch_range)
-  Ground { circle, way_out, exit: route.point_at(way_out) }
+  Ground { circle, way_out, exit: route.point_at(way_out), passed: max(way_out, progress) }
 }
 
 // Returns how far along the route a visitor is, by the meters that they have to go to the way out.
@@ -28,6 +34,9 @@ pub fn Ground.of(route: Route, circle: Circle, progress: Meters) -> Ground? {
 pub fn Ground.along(self, place: Place) -> Int {
   if place.along > @way_out { place.along } else { @way_out - @exit.distance(place.point) }
 }
+
+// Returns how much of the route has no turn that's still ahead of a visitor.
+pub fn Ground.behind(self, place: Place) -> Meters { max(@passed, place.along) }
 
 // Returns a visitor's spot on a later street than the way on's, if their fix shows that they've
 // left that one behind. A street that's more than a shortcut away doesn't count.
@@ -91,6 +100,8 @@ pub type Visit {
   // Whether the walker came in by the way out, and hasn't yet turned toward it again.
   pub readonly is_going_in: Bool,
   rearmost: Int,
+  // The way out, or the farthest that they've come back from to resume the visit.
+  pub readonly reached: Meters,
   // The last stretch that's back in the circle, of those that they may go straight to.
   way_back: Stretch? = none,
   // The most that they've gone away from the way out, since there was one.
@@ -101,8 +112,26 @@ pub type Visit {
 }
 
 pub fn Visit.new(stop: Size, ground: Ground, is_new: Bool, is_going_in: Bool) -> Visit {
-  Visit { stop, ground, is_new, is_going_in, rearmost: ground.way_out }
+  Visit { stop, ground, is_new, is_going_in, rearmost: ground.way_out, reached: ground.way_out }
 }
+
+// Returns a visit that had ended, for a walker who has come back from `progress`. If it was only
+// `cut_short`, its bearings are still to come.
+pub fn Visit.resumed(self, route: Route, progress: Meters, cut_short: Bool) -> Visit {
+  // The route itself may have led them back in.
+  from = max(progress - stretch_range, @last_way_out())
+  Visit {
+    ..self,
+    is_new: @is_new and cut_short,
+    fixes_out: 0,
+    fixes_at_end: 0,
+    reached: max(@reached, progress),
+    way_back: route.way_back(@ground.circle, from, progress + stretch_range) else @way_back,
+    warned_at: none,
+  }
+}
+
+fn Visit.last_way_out(self) -> Meters { @way_back?.to else @ground.way_out }
 
 // Takes the sighting of each reading that's no jump.
 pub fn Visit.note(edit self, route: Route, sighting: Sighting) {
@@ -121,7 +150,11 @@ pub fn Visit.note(edit self, route: Route, sighting: Sighting) {
     (@least_to_exit, @meters_back) = (least, max(@meters_back, to_exit - least))
   }
 
-  is_out = along > @ground.way_out and not @ground.circle.has(place.point, place.accuracy)
+  // Only a visit tells a turn that has been made before, so one that resumed lasts until after it.
+  is_retracing =
+    route.first_leg_after(@ground.behind(place)) < route.first_leg_after(place.progress)
+  margin = if is_retracing { leeway(place.accuracy) } else { place.accuracy }
+  is_out = along > @ground.way_out and not @ground.circle.has(place.point, margin)
   @fixes_out = if is_out { @fixes_out + 1 } else { 0 }
 
   is_at_end = not @is_going_in and @ground.is_at_end(route, place)
@@ -131,8 +164,8 @@ pub fn Visit.note(edit self, route: Route, sighting: Sighting) {
 // Lets the walker skip the next short stretch outside, if its first corner is among the `told`
 // legs. If it has no corner, they have to come as near to it as for a reminder.
 pub fn Visit.note_told(edit self, route: Route, told: Size, place: Place) {
-  way_out = @way_back?.to else @ground.way_out
-  back = route.way_back(@ground.circle, way_out, longest_shortcut) else return
+  way_out = @last_way_out()
+  back = route.way_back(@ground.circle, way_out, way_out + longest_shortcut) else return
   corner = route.first_leg_after(way_out)
   is_known = if corner < route.first_leg_after(back.from) {
     corner < told
@@ -151,15 +184,14 @@ pub fn Visit.may_skip_to(self, route: Route, along: Meters) -> Bool {
 
 // Returns how much of the route a visitor needn't hear of, from where they are.
 pub fn Visit.skipped(self, route: Route, place: Place) -> Meters {
-  if @way_back is some(back) and @may_skip_to(route, place.along) {
-    min(place.along, back.from)
-  } else {
-    @ground.way_out
-  }
+  back = if @may_skip_to(route, place.along) { @way_back?.from else 0 } else { 0 }
+  max(@ground.way_out, min(place.along, max(@reached, back)))
 }
 
 // The most that can be.
-pub spec fn Visit.skippable(self) -> Int { max(@ground.way_out, @way_back?.from else 0) }
+pub spec fn Visit.skippable(self) -> Int {
+  max(max(@ground.way_out, @reached), @way_back?.from else 0)
+}
 
 pub fn Visit.is_over(self) -> Bool { @fixes_out >= fixes_needed }
 

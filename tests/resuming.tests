@@ -34,10 +34,10 @@ test "a visit resumes after the fix, or the walker, has been out by a later stre
   ]
 }
 
-// Returns how many of 300 rests of ten minutes on the bench bring a new route.
-fn needless_routes(accuracy: Int) -> Int {
+// Returns how many of 300 rests of ten minutes on a bench bring a new route.
+fn needless_routes(east: Int, north: Int, accuracy: Int) -> Int {
   var rng = random.new(1), count = 0
-  track = to_the_bench().rest(600).to(0, 200).rest(70)
+  track = Track {}.to(0, 200).to(east, north).rest(600).to(0, 200).rest(70)
   for _ in 0..300 {
     walked = outing().walk_with(track, track.drifting_fixes(accuracy, edit rng))
     if not walked.requests.is_empty() { count += 1 }
@@ -46,12 +46,17 @@ fn needless_routes(accuracy: Int) -> Int {
   count
 }
 
+// README.md quotes these counts.
 test "a rest by the edge brings a new route as seldom as one on a street" {
   set_time_limit(120s)
-  expect [5, 10, 20].map(needless_routes) == [0, 0, 0]
+  expect [5, 10, 20].map(accuracy => needless_routes(25, 228, accuracy)) == [0, 0, 0]
+
+  // From here, the fix can drift out of range of Gate Walk while it's still outside the circle.
+  expect [5, 10, 20].map(accuracy => needless_routes(18, 234, accuracy)) == [0, 0, 1]
 }
 
-// The walker may step out beside Gate Walk or around its corner, several times.
+// The walker may step out beside Gate Walk or around its corner, several times. In the end they
+// set out from the far side, since a turn is only told again to someone who has gone well back.
 test "looking around costs no turn and no arrival, and no turn that was made is announced" (
   seed: u32,
 ) {
@@ -76,7 +81,7 @@ test "looking around costs no turn and no arrival, and no turn that was made is 
 
   var walked = looked
   for (north, street) in [(200, "Gate Walk"), (quay, "Quay")] {
-    track = if north == 200 { track.to(0, 200).to(east, north) } else { track.to(east, north) }
+    track = if north == 200 { track.to(-35, 200).to(east, north) } else { track.to(east, north) }
     walked = walked.walk(track, accuracy)
     expect walked.texts()[looked.said.size..].any(text => text.contains(street))
   }
@@ -105,4 +110,36 @@ test "but one stray doesn't keep it from resuming" {
   track.spots[240] = (44.0, 255.0)
   walked = outing().walk(track, 5, each(1, 10))
   expect walked.requests == [] and walked.standings.last() == :visiting
+}
+
+test "progress never goes back, so a cut across only counts once the visit can't resume" {
+  out = to_the_bench().to(44, 235)
+  var walked = outing().walk(out)
+  expect walked.standings.last() == :on_route and walked.prompter.progress() < 240
+  expect walked.walk(out.to(44, 260).rest(1)).prompter.progress() == 304
+
+  track = out.to(0, 200).to(44, 200).to(44, 220).to(0, 200).to(44, 200).to(44, 400)
+  for fix in track.fixes()[out.spots.size..] {
+    before = walked.prompter.progress()
+    walked.send(fix, walked.spot)
+    expect walked.prompter.progress() >= before
+  }
+}
+
+test "a walker who steps into a park from the road around it is found on that road again" {
+  ring = List.filled_by(10, step => {
+    angle = F64(10 * step).to_radians()
+    (
+      (210.0 * angle.cos()).to_int_clamped(0, 210),
+      300 + (210.0 * angle.sin()).to_int_clamped(0, 210),
+    )
+  })
+
+  var track = Track {}.to(0, 300)
+  for (east, north) in ring { track = track.to(east, north) }
+
+  road = ring.map(((east, north)) => via(east, north))
+  route = Route.new([via(0, 0), turn(0, 300, :right)] + road + [via(0, 700)], "")
+  walked = Outing(route, [stop("the park", 0, 300, 200)]).walk(track.to(0, 450).to(0, 700))
+  expect walked.stages() == [:on_route, :visiting, :on_route, :visiting, :on_route, :arrived]
 }

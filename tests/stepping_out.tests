@@ -63,12 +63,12 @@ test "so does one whose corner the visitor hasn't been told of" {
   expect through_square(to_the_door()).walk(track).arrival() is none
 }
 
-// The corner is just outside the circle, and the route comes back to a door or a turn anywhere in
+// The corner is up to 15 meters outside, and the route comes back to a door or a turn anywhere in
 // the square's north. The walker may cut the corner or go around it unseen, and then look around.
 test "a visitor who was told of the corner hears of the next turn, and arrives" (seed: u32) {
   var rng = random.new(seed)
   accuracy = rng.between(3, 15)
-  corner = 40 + rng.between(1, accuracy)
+  corner = rng.between(41, 55)
   (east, north) = (rng.between(-22, 22), rng.between(205, 232))
 
   var track = Track {}.to(0, 200).to(corner - rng.between(1, 12), 200)
@@ -112,4 +112,9 @@ test "a visitor doesn't arrive on their way out past the door" {
   going_out = Track {}.to(0, 200).to(37, 200)
   expect walked.walk(going_out).arrival() is none
   expect walked.walk(going_out.to(20, 200)).arrival() is not none
+}
+
+test "a walker who follows the route out and back in is told its new way out" {
+  walked = through_square(up_castle_hill(55)).walk(Track {}.to(0, 200).to(55, 200).to(10, 230))
+  expect walked.texts().last() == "When you're ready, leave by Castle Hill, heading north."
 }

@@ -210,11 +210,12 @@ test "a stray by the way out doesn't cost its reminder" {
     and text.ends_with("turn left onto Gate Walk.")
 }
 
-test "a turn that was passed isn't told on a later visit" {
+test "a turn that was passed is only given as bearings when the visit resumes" {
   out = Track {}.to(0, 200).to(44, 200).to(44, 215)
   left = by_gate_walk().walk(out)
   again = left.walk(out.to(0, 200).rest(60).to(44, 200).to(44, 250))
-  expect again.log() == left.log() and again.stages().count(each => each is :visiting) == 2
+  expect again.log() == left.log() + ["24,200: Head east on Mill Lane, then north on Gate Walk."]
+  expect again.stages().count(each => each is :visiting) == 2
 }
 
 test "a second turn is told before a vague fix is clear of the circle, even across the square" {
