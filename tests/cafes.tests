@@ -85,3 +85,86 @@ test "a walker who really goes around unseen is guided on, once only the later p
   expect around_the_block(200, [via(-200, 200)]).walk(across.to(-200, 200)).texts()[1..]
     == ["Head west on Mill Lane.", "You have arrived at the castle."]
 }
+
+type Corners = List<(Int, Int)>
+
+// After a block, it comes by (0, 200) again in any direction, up to 20 meters to either side.
+fn later_pass(edit rng: random.Rng) -> Corners {
+  (east, north) = (rng.between(-20, 20), rng.between(180, 220))
+  (eastward, northward) = [(0, 1), (0, -1), (-1, 0), (-1, 1), (-1, -1)][rng.below(5)]
+  from = (east - 100 * eastward, north - 100 * northward)
+  to = (east + 150 * eastward, north + 150 * northward)
+  [(0, 400), (200, 400), (200, from.1), from, if rng.chance(0.3) { (east, north) } else { to }]
+}
+
+fn by_corners(corners: Corners, has_stop: Bool) -> Outing {
+  route =
+    up_high_street(corners.map(((east, north)) => turn(east, north, :right, "{east}/{north}")))
+  if has_stop { Outing(route, [stop("Market Square", 0, 200, 30)]) } else { Outing(route, []) }
+}
+
+fn through(take track: Track, corners: [(Int, Int)]) -> Track {
+  for (east, north) in corners { track = track.to(east, north) }
+  track
+}
+
+test "whatever passes the cafe later, a walker hears every turn and arrives at the end" (
+  seed: u32,
+  has_stop: Bool,
+) {
+  var rng = random.new(seed)
+  (corners, accuracy) = (later_pass(edit rng), rng.between(3, 20))
+  lost = Track {}.to(0, 200).rest(5).lose_signal().to(rng.between(-20, 20), rng.between(190, 210))
+  var track = lost.rest(rng.between(20, 1200)).regain_signal().rest(rng.below(60)).to(0, 210)
+
+  var walked = by_corners(corners, has_stop)
+  for (east, north) in corners[..4] {
+    track = track.to(east, north)
+    walked = walked.walk(track, accuracy)
+    expect walked.texts().any(text => text.contains("onto {east}/{north}"))
+  }
+
+  expect walked.arrival() is none
+  walked = walked.walk(through(track, corners[4..]), accuracy)
+  expect walked.arrival() is not none and walked.requests == []
+}
+
+test "one who was really on that pass, and goes on along it, arrives with no new route" (
+  seed: u32,
+  has_stop: Bool,
+) {
+  var rng = random.new(seed)
+  corners = later_pass(edit rng)
+  (from, end) = (corners[3], corners[4])
+  if end.0.abs() <= 20 and (end.1 - 200).abs() <= 20 { return }
+
+  unseen = through(Track {}.to(0, 200).lose_signal(), corners[..4])
+  found = unseen.to((3 * from.0 + 2 * end.0) / 5, (3 * from.1 + 2 * end.1) / 5).regain_signal()
+  track = found.rest(rng.below(60)).to(end.0, end.1)
+  walked = by_corners(corners, has_stop).walk(track, rng.between(3, 20))
+  expect walked.requests == []
+
+  // A pass that ends beside High Street, going the same way, can't be told from it.
+  expect walked.arrival() is not none or (end.0 == from.0 and end.1 > from.1)
+}
+
+test "where both passes go the same way, the walker gets bearings for the turn that parts them" {
+  lap = [turn(0, 300, :right, "Top Lane"), turn(100, 300, :right), turn(100, 100, :right)]
+  route = up_high_street(lap + [turn(0, 100, :right, "High Street"), via(0, 500)])
+  walked = Outing(route, []).walk(in_a_cafe(0, 200).to(0, 300).to(20, 300))
+  expect walked.texts()[1..] == ["Head north on High Street, then east on Top Lane."]
+  expect walked.standings.last() == :on_route
+}
+
+test "one stray after the rest doesn't end the tour, however seldom the device reports" {
+  var track = in_a_cafe(16, 200).rest(200)
+  track.spots[900] = (each(27.0, 35.0), 200.0)
+  walked = around_the_block(200, [via(25, 200)]).walk(track, 5, each(1, 3, 10, 30))
+  expect walked.arrival() is none and walked.prompter.progress() <= 200
+}
+
+test "a visitor who rests by the edge isn't put on the last street, just outside" {
+  route = up_high_street([turn(0, 200, :right), turn(44, 200, :left), via(44, 235)])
+  walked = Outing(route, [stop("Market Square", 0, 200)]).walk(in_a_cafe(25, 228).rest(60), 20)
+  expect walked.stages().last() == :visiting
+}
