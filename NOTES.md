@@ -13,6 +13,9 @@
 10. Stops change nothing in a walk that has none.
 11. However often I press "say again", each preview, reminder, arrival and request for a route comes just when it would have. The one exception is under "Say again".
 12. The button changes nothing in a walk with no presses.
+13. Resting where I was last seen never skips any of my tour, however long I have no signal.
+14. Looking around a square never costs me a later turn or my arrival.
+15. Neither the way on nor a repeat sends me along a street that my fix shows I've left behind.
 
 ## Other rules
 **Fixes**
@@ -23,7 +26,11 @@
 - A believed fix is a jump if it's 3 m or more beyond a jog from each recent fix, counting any accuracy that it has lost as distance. A jump brings no progress and no direction but a route's opening, begins no story, and leaves the standing unsure. Off the route it counts toward a departure, but on the route it doesn't call one off.
 - That jog lasts no longer than the device's period, or 3 s if that's more. The period is its shortest gap between fixes, and only grows after five longer gaps in a row. So the first fix after a gap is a jump if it's 12 m on. Where the period is over 5 s, a silence takes two periods.
 - After two jumps in a row, a fix gets twice the smaller one as extra room, up to the accuracy. That shrinks by 2 m with each fix.
-- After a silence, if two passes of the route fit, no direction is given until the walker's movement shows which they're on.
+- After a silence, if two passes of the route fit, no direction is given until the walker's movement shows which they're on. Even then they aren't put on a later pass, while their fixes fit the route within 15 m plus twice the accuracy of where they were lost, or lead on from there. The street around a corner is no later pass, unless it doubles back.
+- If they go on along their own pass by more than the accuracy, with no other over 2 m nearer, they get its turns as bearings in the meantime. That's for a later pass that runs the same way.
+- They're put on the later pass after two fixes that fit only it, with no new route. While the fix is out by no more than its accuracy to the side, that takes 10 s. While it's out by no more than twice that going back, it takes 24 s.
+- That's no longer so once two fixes in a row haven't fit the later pass, or are over 15 m plus four times their accuracy back along it.
+- A visitor's own pass is the stop, up to 15 m plus twice the accuracy from its circle. A later one is any that leaves that area first, unless they may skip to it, or that's more than a shortcut on.
 - A walker who was lost at the start, and turns up within 100 m of it, is taken to be in the route's first half. So a round tour doesn't end because they went indoors before setting out.
 
 **Departures**

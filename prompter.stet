@@ -262,7 +262,7 @@ export fn Prompter.update(edit self, fix: Fix) -> Update fails BadFix {
     :departed if not had_left => @report_departure()
     :departed => none
     :unsure if @has_arrived => none
-    :unsure => @open_route(reading)
+    :unsure => @orient(reading)
   }
 
   phrase = direction else @tell_story(reading)
@@ -412,7 +412,7 @@ spec fn Prompter.is_at_outset(self) -> Bool {
 spec fn Prompter.is_true_to_route(self, phrase: Phrase, point: Point) -> Bool {
   at = phrase.turn_at else return any way: Span, along: Meters {
     way.is_in(@route)
-      and along <= @tracker.progress
+      and (along <= @tracker.progress or @tracker.likely_along() == along)
       and phrase.text == wording.bearings(@route, way, along)
   }
 
@@ -676,8 +676,8 @@ fn Prompter.may_be_lost_in_stop(self, reading: Reading) -> Bool {
   reading.follows_silence
     and not reading.is_jump
     and @entered is some(stop)
-    and @ground_of(stop) is some(ground)
-    and @tracker.progress <= ground.way_out
+    and (@parting?.visit.stop == stop
+      or (@ground_of(stop) is some(ground) and @tracker.progress <= ground.way_out))
 }
 
 fn Prompter.roam(edit self, take visit: Visit, reading: Reading) -> Sighting {
@@ -855,16 +855,24 @@ fn Prompter.way_on(self, ground: Ground) -> Text {
   wording.way_on(@route, ground.way_out, ground.later_street(@route, place))
 }
 
-// The first turn may be a few steps away, and come before any fix that can be acted on. Bearings
-// from the start are true wherever the walker is near it, so they needn't wait for one.
-fn Prompter.open_route(edit self, reading: Reading?) -> Phrase? {
+// A turn may come before any fix can be acted on, near the start or while two passes fit after a
+// rest. Bearings announce no turn, so they needn't wait for one.
+fn Prompter.orient(edit self, reading: Reading?) -> Phrase? {
   held = try reading
-  now = @filter.now
-  if not (@tracker.is_at_start(@route, held) and @voice.can_give_direction(now)) { return none }
+  if not @voice.can_give_direction(@filter.now) { return none }
 
-  span = try @announcer.opening(@route, held.accuracy)
-  @announcer.record(Direction.by_compass(span))
-  @voice.say(:directions, wording.bearings(@route, span, 0), now)
+  if @tracker.is_at_start(@route, held) and @announcer.opening(@route, held.accuracy) is some(way) {
+    return @give_bearings(way, 0)
+  }
+
+  if held.is_jump or @visit is not none { return none }
+  along = try @tracker.likely_along()
+  @give_bearings(try @announcer.way_ahead(@route, along, held.accuracy), along)
+}
+
+fn Prompter.give_bearings(edit self, way: Span, along: Meters) -> Phrase {
+  @announcer.record(Direction.by_compass(way))
+  @voice.say(:directions, wording.bearings(@route, way, along), @filter.now)
 }
 
 fn Prompter.report_departure(edit self) -> Phrase {

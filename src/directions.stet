@@ -184,6 +184,14 @@ pub fn Announcer.opening(self, route: Route, accuracy: Accuracy) -> Span? {
   Span { from: 0, to: route.first_leg_after(reminder_distance + accuracy) }
 }
 
+// Returns the legs to describe to a walker who is only likely to be `along` the route, if they're
+// near a turn that they haven't been warned of.
+pub fn Announcer.way_ahead(self, route: Route, along: Meters, accuracy: Accuracy) -> Span? {
+  next = route.first_leg_after(along)
+  to = route.first_leg_after(along + reminder_distance + accuracy)
+  if max(@warned, next) < to { Span { from: next - 1, to } } else { none }
+}
+
 // Returns how far the walker can go before the next direction. It's negative from a turn's reminder
 // until the turn, which is no time for a story either.
 pub fn Announcer.clear_meters(self, route: Route, place: Place) -> Int {

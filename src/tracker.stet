@@ -4,6 +4,7 @@ import ./fixes { Accuracy, Reading, longest_gap, wobble }
 import ./geo { Meters, Point }
 import ./pacing { time_per_meter }
 import ./partings { Cut }
+import ./rests { Rest }
 import ./route { Approach, Leg, Route }
 import ./visits { Ground, Visit }
 
@@ -74,6 +75,8 @@ pub type Tracker {
   pub readonly cut: Cut? = none,
   // Where the walker was seen after a silence, until they're placed on the route again.
   reappearance: Reading? = none,
+  // It lasts for as long as a later pass of the route may be the true one.
+  rest: Rest? = none,
   off_route: Streak? = none,
   retreat: Retreat? = none,
   shortcut: Streak? = none,
@@ -178,6 +181,11 @@ pub fn Tracker.track(edit self, route: Route, reading: Reading) -> Sighting {
       or (result is :unsure and @has_counted(old self, reading.point, reading.time))
   }
 
+  if not reading.is_jump {
+    @note(reading)
+    if @is_between_passes(route, reading) { return :unsure }
+  }
+
   reach = @reach(route, reading)
   nearby = @nearby(route, reading, reach)
 
@@ -186,14 +194,13 @@ pub fn Tracker.track(edit self, route: Route, reading: Reading) -> Sighting {
     return if nearby.is_empty() { @note_astray(route, reading) } else { :unsure }
   }
 
-  @note(reading)
   if nearby.is_empty() or @keeps_going_back(route, reading) {
     @shortcut = none
     return @note_astray(route, reading)
   }
 
   (@off_route, @retreat) = (none, none)
-  possible = @disambiguate(route, reading, reach, nearby)
+  possible = @possible_passes(route, reading, reach, nearby)
   approach = possible.min_by(each => @unlikeliness(each, reading)) else return :unsure
   if approach.along > reach and not @is_catching_up(reading, approach) {
     streak = (@shortcut else @new_streak(reading)).extended(reading)
@@ -238,7 +245,9 @@ pub fn Tracker.last_place(self, now: Duration) -> Place? {
 // Records a reading that's no jump, and any silence before it.
 pub fn Tracker.note(edit self, reading: Reading) {
   @latest = reading
-  if reading.follows_silence and @last_on_route is not none { @reappearance = reading }
+  if reading.follows_silence and @as_lost().last_on_route is some(lost) {
+    (@reappearance, @rest) = (reading, Rest(lost, @progress))
+  }
 }
 
 // Takes the place of `track` for a reading that mustn't count toward a departure. Returns false,
@@ -284,6 +293,11 @@ pub fn Tracker.roam(edit self, route: Route, visit: Visit, reading: Reading) -> 
       or (result is :unsure and @has_counted(old self, reading.point, reading.time))
   }
 
+  if not reading.is_jump {
+    @note(reading)
+    if @is_between_stop_and_pass(route, visit, reading) { return :unsure }
+  }
+
   ground = visit.ground
   reach = @reach_beyond(route, visit, reading)
   nearby = @nearby(route, reading, reach)
@@ -297,11 +311,9 @@ pub fn Tracker.roam(edit self, route: Route, visit: Visit, reading: Reading) -> 
 
   (@off_route, @retreat, @shortcut, @has_left) = (none, none, none, false)
   @sure_progress = min(@sure_progress, ground.way_out)
-  @note(reading)
-  if ground.circle.has(reading.point, reading.accuracy) { @reappearance = none }
-
   beyond = nearby.filter(each => @may_have_left_by(route, each, visit, before, reading))
-  possible = @disambiguate(route, reading, reach, beyond)
+  if ground.circle.has(reading.point, reading.accuracy) { @reappearance = none }
+  possible = @possible_passes(route, reading, reach, beyond)
   if possible.is_empty() and not beyond.is_empty() { return :unsure }
 
   onward = @likeliest_beyond(ground, possible, reading)
@@ -316,12 +328,16 @@ pub fn Tracker.roam(edit self, route: Route, visit: Visit, reading: Reading) -> 
     }
   }
 
+  // In a silence they may have gone around a corner, though they aren't put beyond it.
+  unseen = @rest?.farthest else 0
+  if @rest is some(rest) and unseen <= rest.along { @ventured = max(@ventured, unseen) }
+
   gap = @time_unseen(reading)
   (@last_on_route, @last_along, @reappearance) = (reading, along, none)
   :on_route(Place {
     along,
     progress: max(@progress, along),
-    farthest: max(@ventured, along),
+    farthest: max(max(@ventured, unseen), along),
     point: reading.point,
     accuracy: reading.accuracy,
     gap,
@@ -368,7 +384,8 @@ fn Tracker.likeliest_beyond(
 ) -> Approach? {
   progress = max(ground.way_out, @last_along)
   scout = Tracker { ..self, progress, sure_progress: progress - reading.accuracy }
-  spots.min_by(each => scout.unlikeliness(each, reading))
+  likeliest = try spots.min_by(each => scout.unlikeliness(each, reading))
+  if @rest is some(rest) and rest.is_later(likeliest) { none } else { likeliest }
 }
 
 // Whether a visitor may be at a spot on the route beyond the way out. `before` has the spots up to
@@ -405,8 +422,13 @@ fn Tracker.may_have_left_by(
 }
 
 fn Tracker.can_step_to(self, spot: Approach, reading: Reading) -> Bool {
-  @last_on_route is some(last)
-    and spot.along <= @last_along + min(last.reach(reading), longest_shortcut)
+  spot.along <= @last_along + min(@meters_seen(reading), longest_shortcut)
+}
+
+// Returns how far the walker could have got since they were last placed, leaving out any silence.
+fn Tracker.meters_seen(self, reading: Reading) -> Int {
+  last = (@reappearance else @last_on_route) else return 0
+  last.reach(reading)
 }
 
 // Returns how far the walker is shown to have got by a reading that's `along` the route. A lone
@@ -581,6 +603,132 @@ pub fn Place.may_precede_loop(self, route: Route, leg: Leg) -> Bool {
 
 // A device's true error is over its stated accuracy about a third of the time, but seldom double.
 pub fn leeway(accuracy: Accuracy) -> Int { street_width + 2 * accuracy }
+
+// Follows a rest on a street. Returns true while a reading only fits a later pass, and it's too
+// soon to put the walker there.
+fn Tracker.is_between_passes(edit self, route: Route, reading: Reading) -> Bool {
+  claim if is_clear(route, reading.point, reading.accuracy) {
+    not result and identical(self, Tracker { ..old self, rest: @rest })
+  }
+
+  if @rest is none { return false }
+
+  unseen = @as_lost()
+  passes = unseen.nearby(route, reading, unseen.reach(route, reading))
+  if @resting_spot(passes, reading) is some(own) {
+    @note_rest(reading, own, passes)
+    return false
+  }
+
+  if @reappearance is none and not @nearby(route, reading, @reach(route, reading)).is_empty() {
+    return false
+  }
+
+  // A fix that's only just off their own pass gets as long to come back as before a departure.
+  to = (@rest?.along else @progress) + leeway(reading.accuracy)
+  grace = match route.approaches(reading.point, @wander_limit(reading), to)
+      .last_where(each => each.offset <= leeway(reading.accuracy) + reading.accuracy) {
+    some(spot) if spot.along < @rear_limit(reading) => patience + extra_patience
+    some(_) => patience
+    none => 0s
+  }
+
+  @waits_for_later_pass(reading, passes, grace)
+}
+
+// The same for a rest at a stop.
+fn Tracker.is_between_stop_and_pass(
+  edit self,
+  route: Route,
+  visit: Visit,
+  reading: Reading,
+) -> Bool {
+  if @rest is none { return false }
+
+  unseen = @as_lost()
+  passes = unseen.nearby(route, reading, unseen.reach_beyond(route, visit, reading))
+  (circle, margin) = (visit.ground.circle, leeway(reading.accuracy))
+  if circle.has(reading.point, margin) {
+    along = visit.end_of_pass(route, @last_along, reading)
+    @note_rest(reading, Approach { along, offset: 0 }, passes)
+    return false
+  }
+
+  grace = if circle.has(reading.point, margin + reading.accuracy) { patience } else { 0s }
+  @waits_for_later_pass(reading, passes, grace)
+}
+
+// Returns this tracker as it would be if nothing had placed the walker since their rest.
+fn Tracker.as_lost(self) -> Tracker {
+  Tracker { ..self, last_on_route: @rest?.lost else @last_on_route, rest: none }
+}
+
+// Returns the spot that the walker is at if they haven't moved unseen, if one of `passes` fits.
+fn Tracker.resting_spot(self, passes: [Approach], reading: Reading) -> Approach? {
+  progress = max(@progress, @rest?.along else 0)
+  limit = progress + leeway(reading.accuracy)
+  near = try passes.last_where(each => each.along <= limit)
+
+  // The next street is no later pass, unless the route doubles back to it.
+  own = passes.filter(each => each.along - near.along <= near.offset + each.offset + wobble)
+  scout = Tracker { ..self, progress, last_on_route: reading }
+  own.min_by(each => scout.unlikeliness(each, reading))
+}
+
+fn Tracker.note_rest(edit self, reading: Reading, own: Approach, passes: [Approach]) {
+  edit rest = @rest else return
+  rest.note_own_pass(reading, own, passes)
+  if rest.is_certain() and @reappearance is none { @rest = none }
+}
+
+// Takes a reading that doesn't fit the pass where the walker rested. Once a later one has fit for
+// over `grace`, this has them looked for as if they'd only now turned up.
+fn Tracker.waits_for_later_pass(
+  edit self,
+  reading: Reading,
+  passes: [Approach],
+  grace: Duration,
+) -> Bool {
+  edit rest = @rest else return false
+  later = passes.filter(each => rest.is_later(each))
+  if later.is_empty() { return false }
+
+  (@off_route, @retreat) = (none, none)
+  if not rest.note_later_pass(reading, grace) { return true }
+
+  if not later.all(each => rest.rules_out(each, reading)) {
+    (@last_on_route, @reappearance) = (rest.lost, reading)
+  }
+
+  @rest = none
+  false
+}
+
+// Returns how far along their own pass a walker is going, while a later one still fits as well.
+pub fn Tracker.likely_along(self) -> Meters? {
+  rest = try @rest
+  if @reappearance is not none and rest.is_going_on { rest.along } else { none }
+}
+
+// Returns the passes that the walker may be put on. While they may only have rested, that's none
+// beyond their own, even if it's likelier.
+fn Tracker.possible_passes(
+  edit self,
+  route: Route,
+  reading: Reading,
+  reach: Int,
+  nearby: [Approach],
+) -> List<Approach> {
+  claim every spot in result { nearby.has(spot) }
+
+  if @reappearance is none { return nearby }
+  rest = @rest else return @disambiguate(route, reading, reach, nearby)
+
+  allowed = nearby.filter(each => not rest.rules_out(each, reading))
+  possible = @disambiguate(route, reading, reach, allowed)
+  likeliest = possible.min_by(each => @unlikeliness(each, reading)) else return []
+  if rest.is_later(likeliest) { [] } else { possible }
+}
 
 // After a silence, a walker beside two passes of the route could be on either, and a wrong guess
 // would announce turns that are behind them. So this returns no passes until the way that the

@@ -1,7 +1,7 @@
 // One visit to a stop, from the walker's stepping into its circle until they leave.
 
 import ./directions { arrival_distance, is_near_door, reminder_distance }
-import ./fixes { Accuracy, wobble }
+import ./fixes { Accuracy, Reading, wobble }
 import ./geo { Circle, Meters, Point }
 import ./route { Route, Stretch }
 import ./tracker { Place, Sighting, leeway, longest_shortcut }
@@ -45,11 +45,15 @@ pub fn Ground.later_street(self, route: Route, place: Place) -> Meters? {
   corner = (try route.legs.get(leg + 1)).at
   if @circle.has(place.point) and not @is_back_in(route, place) { return none }
 
-  from = max(place.along, @way_out)
-  to = from + longest_shortcut + route.meters_in(@circle, from, longest_shortcut)
-  nearest = route.nearest(place.point, route.legs[leg].at, min(to, route.length))
+  to = @after_shortcut(route, max(place.along, @way_out))
+  nearest = route.nearest(place.point, route.legs[leg].at, to)
   if nearest.along > corner { return nearest.along }
   if route.is_beyond(leg, place.point, place.accuracy) { corner } else { none }
+}
+
+// Returns how far the longest shortcut leads, since the route in the circle doesn't count.
+fn Ground.after_shortcut(self, route: Route, from: Meters) -> Meters {
+  min(from + longest_shortcut + route.meters_in(@circle, from, longest_shortcut), route.length)
 }
 
 // Whether a visitor is on a part of the route that has come back into the circle.
@@ -191,6 +195,14 @@ pub fn Visit.skipped(self, route: Route, place: Place) -> Meters {
 // The most that can be.
 pub spec fn Visit.skippable(self) -> Int {
   max(max(@ground.way_out, @reached), @way_back?.from else 0)
+}
+
+// Returns where the pass of the route ends that a visitor is on, `along` it. That's where it goes
+// beyond a reading's leeway from the circle, or after a shortcut if it keeps near.
+pub fn Visit.end_of_pass(self, route: Route, along: Meters, reading: Reading) -> Meters {
+  (circle, from) = (@ground.circle, max(max(@reached, @last_way_out()), along))
+  surroundings = Circle { ..circle, radius: circle.radius + F64(leeway(reading.accuracy)) }
+  min(route.way_out(surroundings, from, 0) else route.length, @ground.after_shortcut(route, from))
 }
 
 pub fn Visit.is_over(self) -> Bool { @fixes_out >= fixes_needed }

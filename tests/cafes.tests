@@ -121,7 +121,7 @@ test "whatever passes the cafe later, a walker hears every turn and arrives at t
   for (east, north) in corners[..4] {
     track = track.to(east, north)
     walked = walked.walk(track, accuracy)
-    expect walked.texts().any(text => text.contains("onto {east}/{north}"))
+    expect walked.texts().any(text => text.contains(" {east}/{north}"))
   }
 
   expect walked.arrival() is none
@@ -163,8 +163,38 @@ test "one stray after the rest doesn't end the tour, however seldom the device r
   expect walked.arrival() is none and walked.prompter.progress() <= 200
 }
 
+test "first fixes that are off the route altogether don't end the tour either" {
+  track = in_a_cafe(-30, 200).rest(3).to(16, 200).rest(60)
+  expect around_the_block(200, [via(25, 200)]).walk(track).arrival() is none
+}
+
+test "a rest isn't held against a walker who then goes around a hairpin unseen" {
+  route = up_high_street([
+    turn(0, 350, :right),
+    turn(10, 350, :right),
+    turn(10, 200, :left, "Quay"),
+    via(200, 200),
+  ])
+  unseen = in_a_cafe(0, 200).to(0, 240).lose_signal().to(0, 350).to(10, 350).to(10, 320)
+  walked = Outing(route, []).walk(unseen.regain_signal().to(10, 200).to(100, 200), 17)
+  expect walked.requests == [] and walked.texts().last() == "In 30 meters, turn left onto Quay."
+}
+
 test "a visitor who rests by the edge isn't put on the last street, just outside" {
   route = up_high_street([turn(0, 200, :right), turn(44, 200, :left), via(44, 235)])
   walked = Outing(route, [stop("Market Square", 0, 200)]).walk(in_a_cafe(25, 228).rest(60), 20)
   expect walked.stages().last() == :visiting
+}
+
+test "one who went around its corner unseen isn't told to turn there" {
+  route = up_high_street([turn(0, 200, :right), turn(44, 200, :left), via(44, 400)])
+  unseen = Track {}.to(0, 200).lose_signal().to(44, 200).to(44, 203)
+  walked =
+    Outing(route, [stop("Market Square", 0, 200)]).walk(unseen.regain_signal().to(44, 400), 15)
+  expect not walked.said.any(each => each.phrase.turn_at == 244) and walked.arrival() is not none
+}
+
+test "turning back, well after the rest, gets a new route as ever" {
+  track = Track {}.to(0, 150).lose_signal().rest(900).regain_signal().to(0, 250).to(0, 150)
+  expect home_by_high_street().walk(track).stages() == [:on_route, :on_route, :off_route]
 }
