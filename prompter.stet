@@ -7,7 +7,7 @@ import ./src/doorstep { Doorstep }
 import ./src/fixes { Accuracy, BadFix, Fix, FixFilter, Reading, far_ms }
 import ./src/geo { Circle, Meters, Point }
 import ./src/pacing { Pacer }
-import ./src/partings { Parting }
+import ./src/partings { Cut, Parting }
 import ./src/repeats
 import ./src/route { Route }
 import ./src/stops { BadStop, Itinerary, Stop }
@@ -610,10 +610,7 @@ fn Prompter.locate(edit self, reading: Reading) -> Sighting {
   if may_be_inside and @tracker.excuse(@route, reading) { return :unsure }
 
   sighting = @tracker.track(@route, reading)
-  if sighting is :on_route(place) and edit @parting is some(parting) {
-    parting.cut = parting.cut?.lasting_to(@route, place.along)
-  }
-
+  if edit @parting is some(parting) { parting.note_progress(@route, @tracker.progress) }
   sighting
 }
 
@@ -712,7 +709,8 @@ fn Prompter.roam(edit self, take visit: Visit, reading: Reading) -> Sighting {
 
   @visit = if sighting is :departed { none } else { visit }
   if sighting is :on_route(place) and visit.is_over() {
-    (@visit, @parting) = (none, Parting { visit, cut: @tracker.cut })
+    cut = @tracker.cut_to.map(leg => Cut { leg, progress: @tracker.progress })
+    (@visit, @parting) = (none, Parting { visit, cut })
     @tracker.rejoin(visit.ground, place)
     if visit.is_new { @announcer.owe_bearings() }
   }

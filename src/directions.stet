@@ -162,9 +162,11 @@ pub fn Announcer.due_beyond(self, route: Route, visit: Visit, place: Place) -> D
     return Direction.by_compass(Span { from, to: turns.to })
   }
 
-  beside = try [known, @warned].first_where(
-    leg => leg < route.legs.size and is_beside(route.legs[leg], passed, place)
-  )
+  // They may also have come to a corner that they could have skipped.
+  beside = try [known, @warned].first_where(leg => {
+    leg < route.legs.size and is_beside(route.legs[leg], passed, place)
+  })
+
   Direction.by_compass(Span { from: min(from, max(beside - 1, 0)), to: beside + 1 })
 }
 

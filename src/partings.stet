@@ -11,11 +11,6 @@ import ./visits { Visit }
 // It may only have been their fix that drifted there.
 pub data Cut { leg: Size, progress: Meters }
 
-// Returns none once the walker has made a turn since.
-pub fn Cut.lasting_to(self, route: Route, along: Meters) -> Cut? {
-  if route.first_leg_after(along) > @leg + 1 { none } else { self }
-}
-
 pub data Parting {
   visit: Visit,
   // A cut that ended it, which counts for nothing if it resumes.
@@ -34,4 +29,9 @@ pub fn Parting.after(self, reading: Reading) -> Parting? {
 // Whether the walker may really be in the circle. A device seldom errs by twice its accuracy.
 pub fn Parting.may_be_inside(self, reading: Reading) -> Bool {
   @visit.ground.circle.has(reading.point, 2 * reading.accuracy)
+}
+
+// A cut stands once the walker has made a turn since.
+pub fn Parting.note_progress(edit self, route: Route, progress: Meters) {
+  if @cut is some(cut) and progress >= route.end_of(cut.leg) { @cut = none }
 }

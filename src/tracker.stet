@@ -1,10 +1,11 @@
 // Follows a walker along one route, and tells a real departure from a wandering fix.
 
+part rests
+
 import ./fixes { Accuracy, Reading, longest_gap, wobble }
 import ./geo { Meters, Point }
 import ./pacing { time_per_meter }
 import ./partings { Cut }
-import ./rests { Rest }
 import ./route { Approach, Leg, Route }
 import ./visits { Ground, Visit }
 
@@ -71,8 +72,8 @@ pub type Tracker {
   last_along: Meters = 0,
   // The farthest that two readings in a row have put a visitor, though it's no progress.
   ventured: Meters = 0,
-  // How a visitor got beyond the way out, if they didn't use it.
-  pub readonly cut: Cut? = none,
+  // The leg that a visitor went straight to, if they're beyond the way out and didn't use it.
+  pub readonly cut_to: Size? = none,
   // Where the walker was seen after a silence, until they're placed on the route again.
   reappearance: Reading? = none,
   // It lasts for as long as a later pass of the route may be the true one.
@@ -246,7 +247,7 @@ pub fn Tracker.last_place(self, now: Duration) -> Place? {
 pub fn Tracker.note(edit self, reading: Reading) {
   @latest = reading
   if reading.follows_silence and @as_lost().last_on_route is some(lost) {
-    (@reappearance, @rest) = (reading, Rest(lost, @progress))
+    (@reappearance, @rest) = (reading, Rest(lost, @rested_along()))
   }
 }
 
@@ -318,8 +319,8 @@ pub fn Tracker.roam(edit self, route: Route, visit: Visit, reading: Reading) -> 
 
   onward = @likeliest_beyond(ground, possible, reading)
   along = onward?.along else max(ground.way_out - ground.exit.distance(reading.point), 0)
-  @cut = @cut_to(route, onward, reading)
-  if @cut is none {
+  @cut_to = @leg_cut_to(route, onward, reading)
+  if @cut_to is none {
     // It takes two readings, or a stray by the way out would make the turn there seem passed.
     twice = min(along, @last_along)
     @ventured = max(@ventured, twice)
@@ -330,7 +331,7 @@ pub fn Tracker.roam(edit self, route: Route, visit: Visit, reading: Reading) -> 
 
   // In a silence they may have gone around a corner, though they aren't put beyond it.
   unseen = @rest?.farthest else 0
-  if @rest is some(rest) and unseen <= rest.along { @ventured = max(@ventured, unseen) }
+  if unseen <= @rested_along() { @ventured = max(@ventured, unseen) }
 
   gap = @time_unseen(reading)
   (@last_on_route, @last_along, @reappearance) = (reading, along, none)
@@ -344,26 +345,27 @@ pub fn Tracker.roam(edit self, route: Route, visit: Visit, reading: Reading) -> 
   })
 }
 
-// Returns the cut that has taken a visitor to a spot beyond the way out, if any has.
-fn Tracker.cut_to(self, route: Route, onward: Approach?, reading: Reading) -> Cut? {
-  spot = try onward
-  if @cut is some(cut) { return cut.lasting_to(route, spot.along) }
+// A cut begins with a leap to a spot beyond the way out, and lasts until a turn is made there.
+fn Tracker.leg_cut_to(self, route: Route, onward: Approach?, reading: Reading) -> Size? {
+  (spot, last) = (try onward, try @last_on_route)
+  if @cut_to is some(leg) {
+    return if spot.along < route.end_of(leg) { leg } else { none }
+  }
 
-  last = try @last_on_route
   if spot.along <= @last_along + last.reach(reading) { return none }
-  Cut { leg: route.first_leg_after(spot.along) - 1, progress: @progress }
+  route.first_leg_after(spot.along) - 1
 }
 
 // Goes on from the place where a visit ended.
 pub fn Tracker.rejoin(edit self, ground: Ground, place: Place) {
   @progress = max(@progress, place.progress)
-  (@sure_progress, @cut) = (ground.way_out, none)
+  (@sure_progress, @cut_to) = (ground.way_out, none)
   if @last_on_route is some(last) { @advanced = last.time }
 }
 
 // Takes back the progress since a cut, for a visit that resumes.
 pub fn Tracker.take_back(edit self, cut: Cut) {
-  (@progress, @cut) = (cut.progress, cut)
+  (@progress, @cut_to) = (cut.progress, cut.leg)
   @sure_progress = min(@sure_progress, cut.progress)
 }
 
@@ -421,14 +423,10 @@ fn Tracker.may_have_left_by(
   is_nearest and (has_stepped_out or has_cut_across)
 }
 
+// Whether a visitor could have got to a spot since they were last placed, leaving out any silence.
 fn Tracker.can_step_to(self, spot: Approach, reading: Reading) -> Bool {
-  spot.along <= @last_along + min(@meters_seen(reading), longest_shortcut)
-}
-
-// Returns how far the walker could have got since they were last placed, leaving out any silence.
-fn Tracker.meters_seen(self, reading: Reading) -> Int {
-  last = (@reappearance else @last_on_route) else return 0
-  last.reach(reading)
+  last = (@reappearance else @last_on_route) else return false
+  spot.along <= @last_along + min(last.reach(reading), longest_shortcut)
 }
 
 // Returns how far the walker is shown to have got by a reading that's `along` the route. A lone
@@ -501,7 +499,7 @@ fn Tracker.judge_departure(edit self, reading: Reading) -> Sighting {
   // If no route comes, this new streak asks again.
   @off_route = Streak { ends: reading.time + long_patience }
   @retreat = none
-  @has_left = true
+  (@has_left, @cut_to) = (true, none)
   :departed
 }
 
@@ -603,132 +601,6 @@ pub fn Place.may_precede_loop(self, route: Route, leg: Leg) -> Bool {
 
 // A device's true error is over its stated accuracy about a third of the time, but seldom double.
 pub fn leeway(accuracy: Accuracy) -> Int { street_width + 2 * accuracy }
-
-// Follows a rest on a street. Returns true while a reading only fits a later pass, and it's too
-// soon to put the walker there.
-fn Tracker.is_between_passes(edit self, route: Route, reading: Reading) -> Bool {
-  claim if is_clear(route, reading.point, reading.accuracy) {
-    not result and identical(self, Tracker { ..old self, rest: @rest })
-  }
-
-  if @rest is none { return false }
-
-  unseen = @as_lost()
-  passes = unseen.nearby(route, reading, unseen.reach(route, reading))
-  if @resting_spot(passes, reading) is some(own) {
-    @note_rest(reading, own, passes)
-    return false
-  }
-
-  if @reappearance is none and not @nearby(route, reading, @reach(route, reading)).is_empty() {
-    return false
-  }
-
-  // A fix that's only just off their own pass gets as long to come back as before a departure.
-  to = (@rest?.along else @progress) + leeway(reading.accuracy)
-  grace = match route.approaches(reading.point, @wander_limit(reading), to)
-      .last_where(each => each.offset <= leeway(reading.accuracy) + reading.accuracy) {
-    some(spot) if spot.along < @rear_limit(reading) => patience + extra_patience
-    some(_) => patience
-    none => 0s
-  }
-
-  @waits_for_later_pass(reading, passes, grace)
-}
-
-// The same for a rest at a stop.
-fn Tracker.is_between_stop_and_pass(
-  edit self,
-  route: Route,
-  visit: Visit,
-  reading: Reading,
-) -> Bool {
-  if @rest is none { return false }
-
-  unseen = @as_lost()
-  passes = unseen.nearby(route, reading, unseen.reach_beyond(route, visit, reading))
-  (circle, margin) = (visit.ground.circle, leeway(reading.accuracy))
-  if circle.has(reading.point, margin) {
-    along = visit.end_of_pass(route, @last_along, reading)
-    @note_rest(reading, Approach { along, offset: 0 }, passes)
-    return false
-  }
-
-  grace = if circle.has(reading.point, margin + reading.accuracy) { patience } else { 0s }
-  @waits_for_later_pass(reading, passes, grace)
-}
-
-// Returns this tracker as it would be if nothing had placed the walker since their rest.
-fn Tracker.as_lost(self) -> Tracker {
-  Tracker { ..self, last_on_route: @rest?.lost else @last_on_route, rest: none }
-}
-
-// Returns the spot that the walker is at if they haven't moved unseen, if one of `passes` fits.
-fn Tracker.resting_spot(self, passes: [Approach], reading: Reading) -> Approach? {
-  progress = max(@progress, @rest?.along else 0)
-  limit = progress + leeway(reading.accuracy)
-  near = try passes.last_where(each => each.along <= limit)
-
-  // The next street is no later pass, unless the route doubles back to it.
-  own = passes.filter(each => each.along - near.along <= near.offset + each.offset + wobble)
-  scout = Tracker { ..self, progress, last_on_route: reading }
-  own.min_by(each => scout.unlikeliness(each, reading))
-}
-
-fn Tracker.note_rest(edit self, reading: Reading, own: Approach, passes: [Approach]) {
-  edit rest = @rest else return
-  rest.note_own_pass(reading, own, passes)
-  if rest.is_certain() and @reappearance is none { @rest = none }
-}
-
-// Takes a reading that doesn't fit the pass where the walker rested. Once a later one has fit for
-// over `grace`, this has them looked for as if they'd only now turned up.
-fn Tracker.waits_for_later_pass(
-  edit self,
-  reading: Reading,
-  passes: [Approach],
-  grace: Duration,
-) -> Bool {
-  edit rest = @rest else return false
-  later = passes.filter(each => rest.is_later(each))
-  if later.is_empty() { return false }
-
-  (@off_route, @retreat) = (none, none)
-  if not rest.note_later_pass(reading, grace) { return true }
-
-  if not later.all(each => rest.rules_out(each, reading)) {
-    (@last_on_route, @reappearance) = (rest.lost, reading)
-  }
-
-  @rest = none
-  false
-}
-
-// Returns how far along their own pass a walker is going, while a later one still fits as well.
-pub fn Tracker.likely_along(self) -> Meters? {
-  rest = try @rest
-  if @reappearance is not none and rest.is_going_on { rest.along } else { none }
-}
-
-// Returns the passes that the walker may be put on. While they may only have rested, that's none
-// beyond their own, even if it's likelier.
-fn Tracker.possible_passes(
-  edit self,
-  route: Route,
-  reading: Reading,
-  reach: Int,
-  nearby: [Approach],
-) -> List<Approach> {
-  claim every spot in result { nearby.has(spot) }
-
-  if @reappearance is none { return nearby }
-  rest = @rest else return @disambiguate(route, reading, reach, nearby)
-
-  allowed = nearby.filter(each => not rest.rules_out(each, reading))
-  possible = @disambiguate(route, reading, reach, allowed)
-  likeliest = possible.min_by(each => @unlikeliness(each, reading)) else return []
-  if rest.is_later(likeliest) { [] } else { possible }
-}
 
 // After a silence, a walker beside two passes of the route could be on either, and a wrong guess
 // would announce turns that are behind them. So this returns no passes until the way that the

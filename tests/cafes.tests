@@ -151,7 +151,8 @@ test "one who was really on that pass, and goes on along it, arrives with no new
 test "where both passes go the same way, the walker gets bearings for the turn that parts them" {
   lap = [turn(0, 300, :right, "Top Lane"), turn(100, 300, :right), turn(100, 100, :right)]
   route = up_high_street(lap + [turn(0, 100, :right, "High Street"), via(0, 500)])
-  walked = Outing(route, []).walk(in_a_cafe(0, 200).to(0, 300).to(20, 300))
+  track = in_a_cafe(0, 200).to(0, 250).lose_signal().rest(each(0, 60)).regain_signal()
+  walked = Outing(route, []).walk(track.to(0, 300).to(20, 300))
   expect walked.texts()[1..] == ["Head north on High Street, then east on Top Lane."]
   expect walked.standings.last() == :on_route
 }
