@@ -59,12 +59,20 @@ pub type Prompter {
       and identical(visit.ground.circle, @itinerary.circles[visit.stop])
   }
 
+  // So is one that may resume. What it would take back is progress since it ended.
+  claim if @parting is some(parting) {
+    parting.visit.stop < @itinerary.circles.size
+      and identical(parting.visit.ground.circle, @itinerary.circles[parting.visit.stop])
+      and if parting.cut is some(cut) { @visit is none and cut.progress <= @tracker.progress }
+  }
+
   claim every pub method { identical(@itinerary.circles, old @itinerary.circles) }
 
   // Only a fix or a new route moves the walker, or undoes their arrival.
   claim every pub method except [update, follow] {
     identical((@route, @tracker, @has_arrived), (old @route, old @tracker, old @has_arrived))
       and identical((@doorstep, @visit, @entered), (old @doorstep, old @visit, old @entered))
+      and identical(@parting, old @parting)
   }
 
   // Only a fix warns of a turn.
@@ -125,19 +133,20 @@ export fn Prompter.update(edit self, fix: Fix) -> Update fails BadFix {
   claim if fails { identical(self, old self) }
   claim identical(@route, old @route)
 
-  // A turn is only announced if it's beyond all the progress that any fix has shown on this route,
-  // by more than this fix may be off.
+  // Progress never goes back. The tracker's may be ahead of it, by a cut that a visit takes back.
   claim (old self).progress() <= @progress() <= @tracker.progress
+  claim if @tracker.progress < old @tracker.progress {
+    old @visit is none and (@visit is not none or @has_arrived)
+  }
+
+  // A turn is only announced if it's beyond both, by more than this fix may be off.
   claim if succeeds and result.phrase is some(phrase) and phrase.turn_at is some(at) {
     at > @tracker.progress and F64(at - @tracker.progress) > fix.accuracy
   }
 
   // And a direction's words are those of the turns that it's said to be about.
   claim if succeeds and result.phrase is some(phrase) and phrase.topic is :directions {
-    Point.of(fix.position) is some(point) and match @visit {
-      none => @is_true_to_route(phrase, point)
-      some(visit) => @is_true_to_visit(visit.ground, phrase, point)
-    }
+    Point.of(fix.position) is some(point) and @is_true_direction(phrase, point)
   }
 
   // The walker is told that they've arrived just when the tour ends, and only at its end.
@@ -403,8 +412,16 @@ spec fn Prompter.is_at_outset(self) -> Bool {
     and @doorstep.fixes == 0
     and not @has_arrived
     and @visit is none
+    and @parting is none
     and @entered is none
     and every leg: Size { not @announcer.has_warned_of(leg) }
+}
+
+spec fn Prompter.is_true_direction(self, phrase: Phrase, point: Point) -> Bool {
+  match @visit {
+    none => @is_true_to_route(phrase, point)
+    some(visit) => @is_true_to_visit(visit.ground, phrase, point)
+  }
 }
 
 // A direction either gives bearings alone, or words the next one to three turns, of which the first
@@ -439,8 +456,10 @@ spec fn Prompter.is_true_to_visit(self, ground: Ground, phrase: Phrase, point: P
     }
   }
 
-  is_welcome = any later: Meters?, name: Text? {
-    phrase.text == wording.welcome(@route, ground.way_out, later, name)
+  is_welcome = any place: Place, name: Text? {
+    identical(place.point, point)
+      and phrase.text
+        == wording.welcome(@route, ground.way_out, ground.later_street(@route, place), name)
   }
 
   is_welcome or any way: Span, along: Meters {
@@ -610,14 +629,27 @@ fn Prompter.locate(edit self, reading: Reading) -> Sighting {
   if may_be_inside and @tracker.excuse(@route, reading) { return :unsure }
 
   sighting = @tracker.track(@route, reading)
-  if edit @parting is some(parting) { parting.note_progress(@route, @tracker.progress) }
+  if sighting is :on_route(place) and edit @parting is some(parting) {
+    parting.note_progress(@route, place.progress)
+  }
+
   sighting
 }
 
 fn Prompter.watch_stops(edit self, reading: Reading) {
   proved require not @has_arrived
 
-  claim identical(self, Prompter { ..old self, visit: @visit, entered: @entered })
+  claim identical(self, Prompter {
+    ..old self,
+    tracker: @tracker,
+    visit: @visit,
+    parting: @parting,
+    entered: @entered,
+  })
+
+  claim @progress() >= (old self).progress() and @tracker.agrees_on_doubts(old @tracker)
+  claim identical(@tracker, old @tracker)
+    or (old @visit is none and @visit is not none and @tracker.progress <= old @tracker.progress)
   claim reading.is_jump or @has_watched(old self, reading)
   claim identical(@visit, old @visit)
     or (old @entered is not none
@@ -745,6 +777,7 @@ fn Prompter.guide(edit self, place: Place) -> Phrase? {
 }
 
 fn Prompter.give_direction(edit self, place: Place) -> Phrase? {
+  claim @progress() >= (old self).progress()
   claim if result is some(phrase)
       and phrase.topic is :directions
       and place.along <= place.progress == @tracker.progress {
@@ -756,6 +789,14 @@ fn Prompter.give_direction(edit self, place: Place) -> Phrase? {
         and @announcer.has_warned_of(leg)
         and not (old self).announcer.has_warned_of(leg) {
       result is some(phrase) and @tells_of(phrase, leg)
+    }
+  }
+
+  claim every leg: Int {
+    if place.along == place.progress == @tracker.progress
+        and (old self).voice.is_free()
+        and @is_nearing(leg, place.accuracy) {
+      @announcer.has_warned_of(leg)
     }
   }
 
@@ -805,15 +846,17 @@ fn Prompter.guide_visitor(edit self, take visit: Visit, place: Place) -> Phrase?
     (old @route, old @filter, old @doorstep, old @entered),
   )
   claim identical(@itinerary.circles, old @itinerary.circles)
-  claim @tracker.strikes() == (old self).tracker.strikes()
+  claim @tracker.strikes() == (old self).tracker.strikes() and @progress() >= (old self).progress()
   claim if @has_arrived {
     (old visit).fixes_at_end >= 2
+      and @parting is none
       and result?.topic == :arrival
       and @tracker.progress == max(old @tracker.progress, place.progress)
   } else {
     @tracker.progress == old @tracker.progress
       and @visited_stop() == (old visit).stop
-      and identical(@visit?.ground, some((old visit).ground))
+      and identical((@visit?.ground, @parting), (some((old visit).ground), old @parting))
+      and @visit?.skippable() == (old visit).skippable()
       and (result is none or result?.topic == :directions)
   }
 
@@ -856,6 +899,23 @@ fn Prompter.way_on(self, ground: Ground) -> Text {
 // A turn may come before any fix can be acted on, near the start or while two passes fit after a
 // rest. Bearings announce no turn, so they needn't wait for one.
 fn Prompter.orient(edit self, reading: Reading?) -> Phrase? {
+  claim identical(self, Prompter { ..old self, voice: @voice, announcer: @announcer })
+  claim if result is none { identical(self, old self) }
+  claim if result is some(phrase) {
+    reading is some(held)
+      and (not held.is_jump or @tracker.is_at_start(@route, held))
+      and phrase.topic is :directions
+      and phrase.turn_at is none
+      and @is_true_direction(phrase, held.point)
+      and every id: Int { not @voice.is_telling(id) }
+  }
+
+  claim every leg in 1..@route.legs.size {
+    if @announcer.has_warned_of(leg) and not (old self).announcer.has_warned_of(leg) {
+      result is some(phrase) and @tells_of(phrase, leg)
+    }
+  }
+
   held = try reading
   if not @voice.can_give_direction(@filter.now) { return none }
 

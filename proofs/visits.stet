@@ -10,12 +10,16 @@ spec fn Prompter.has_placed(self, before: Prompter, reading: Reading, sighting: 
     tracker: @tracker,
     announcer: @announcer,
     visit: @visit,
+    parting: @parting,
     entered: @entered,
   })
     and @announcer.agrees_on_turns(before.announcer)
     and @tracker.strikes() <= before.tracker.strikes() + 1
+    and @progress() >= before.progress()
+    and (@tracker.progress >= before.tracker.progress
+      or (before.visit is none and @visit is not none))
     and match sighting {
-      :unsure => @tracker.progress == before.tracker.progress
+      :unsure => @tracker.progress <= before.tracker.progress
       :departed => @tracker.progress == before.tracker.progress
         and @visit is none
         and @tracker.strikes() == 0
@@ -34,7 +38,7 @@ spec fn Prompter.has_moved_to(self, place: Place, from: Int) -> Bool {
     else return @tracker.progress == place.progress == max(from, place.along)
       and tracker.is_near(@route, place.point, place.accuracy, place.along)
 
-  from <= @tracker.progress <= min(place.progress, max(from, visit.ground.way_out))
+  @tracker.progress <= min(place.progress, max(from, visit.ground.way_out))
     and (visit.fixes_at_end == 0 or visits.is_by_end(@route, place))
 }
 

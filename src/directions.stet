@@ -191,7 +191,7 @@ pub fn Announcer.opening(self, route: Route, accuracy: Accuracy) -> Span? {
 pub fn Announcer.way_ahead(self, route: Route, along: Meters, accuracy: Accuracy) -> Span? {
   next = route.first_leg_after(along)
   to = route.first_leg_after(along + reminder_distance + accuracy)
-  if max(@warned, next) < to { Span { from: next - 1, to } } else { none }
+  if max(@warned, next) < to { Span { from: min(@warned, next - 1), to } } else { none }
 }
 
 // Returns how far the walker can go before the next direction. It's negative from a turn's reminder

@@ -102,6 +102,10 @@ pub spec fn Tracker.agrees_on_place(self, other: Tracker) -> Bool {
   identical(self, Tracker { ..other, off_route: @off_route })
 }
 
+pub spec fn Tracker.agrees_on_doubts(self, other: Tracker) -> Bool {
+  identical((@off_route, @retreat, @has_left), (other.off_route, other.retreat, other.has_left))
+}
+
 // Whether a fix is no more than 15 meters plus twice its accuracy from the route, at a spot that's
 // `along` it.
 pub spec fn is_near(route: Route, point: Point, accuracy: Int, along: Int) -> Bool {

@@ -41,6 +41,11 @@ pub fn Ground.behind(self, place: Place) -> Meters { max(@passed, place.along) }
 // Returns a visitor's spot on a later street than the way on's, if their fix shows that they've
 // left that one behind. A street that's more than a shortcut away doesn't count.
 pub fn Ground.later_street(self, route: Route, place: Place) -> Meters? {
+  claim if place.along <= @way_out and @circle.has(place.point) { result is none }
+  claim if result is some(along) {
+    route.first_leg_after(along) > route.first_leg_after(@way_out)
+  }
+
   leg = route.first_leg_after(@way_out) - 1
   corner = (try route.legs.get(leg + 1)).at
   if @circle.has(place.point) and not @is_back_in(route, place) { return none }
