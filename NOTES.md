@@ -1,5 +1,9 @@
 # Notes
 
+## Open questions
+These are for the owner.
+- **Should a later street have to be near the fix, to take the way on's place?** Today it only has to be nearer than the way on's street. So a visitor who's just outside the circle can get bearings for a street that's 40 m away.
+
 ## Rules that must always hold
 1. I'm never told to take a turn that I've already passed.
 2. One stray position never gets me a new route, at once or later, however seldom my device reports.
@@ -28,8 +32,8 @@
 - After two jumps in a row, a fix gets twice the smaller one as extra room, up to the accuracy. That shrinks by 2 m with each fix.
 - After a silence, if two passes of the route fit, no direction is given until the walker's movement shows which they're on. Even then they aren't put on a later pass, while their fixes fit the route within 15 m plus twice the accuracy of where they were lost, or lead on from there. The street around a corner is no later pass, unless it doubles back.
 - If they go on along their own pass by more than the accuracy, with no other over 2 m nearer, they get its turns as bearings in the meantime. That's for a later pass that runs the same way.
-- They're put on the later pass after two fixes that fit only it, with no new route. While the fix is out by no more than its accuracy to the side, that takes 10 s. While it's out by no more than twice that going back, it takes 24 s.
-- That's no longer so once two fixes in a row haven't fit the later pass, or are over 15 m plus four times their accuracy back along it.
+- They're put on the later pass after two fixes that fit only it, with no new route. While the fix is out by no more than its accuracy to the side, that takes 10 s. While it's out by no more than twice that going back, it takes 24 s. There's no wait for a walker who turns up there, over three times the accuracy from their last fix.
+- A later pass is ruled out once two fixes in a row haven't fit it, or are over 15 m plus four times their accuracy back along it.
 - A visitor's own pass is the stop, up to 15 m plus twice the accuracy from its circle. A later one is any that leaves that area first, unless they may skip to it, or that's more than a shortcut on.
 - A walker who was lost at the start, and turns up within 100 m of it, is taken to be in the route's first half. So a round tour doesn't end because they went indoors before setting out.
 
@@ -78,7 +82,7 @@
 - A fix that isn't believed, or is a jump, neither counts toward two in a row nor breaks the row.
 - A visit opens with the stop's name and the *way on*, which is the street and bearing at the way out. That's a direction. The name is said once in a walk. A later visit opens with the way on, and ends with bearings, only if its route or its way out is new.
 - Then come the stop's sentences, from the first that wasn't heard to its end, and the way on again after the last. Stories wait for those. No sentence is held back during a visit, and none of the stop's begins after it.
-- While the last fix acted on is outside the circle, and nearer to a later street than to the way on's, bearings for the nearest such street take the way on's place, in a welcome and a repeat too. That street has to be within a shortcut. A fix that's more than its accuracy beyond the end of the way on's street gets the next one.
+- While the last fix acted on is outside the circle, and nearer to a later street than to the way on's, bearings for the nearest such street take the way on's place, in a welcome and a repeat too. That street has to be within a shortcut. A fix that's more than its accuracy beyond the end of the way on's street gets the next one. The same goes inside the circle, for a visitor who has been put on a street that comes back in, and is within the accuracy and 2 m of it.
 - The standing is `visiting` throughout, even after a bad fix. Progress doesn't grow beyond the way out.
 - The turns up to the way out aren't announced, and none gets a preview. One beyond it gets its reminder at 15 m plus the accuracy, measured by way of the way out, and comes before a welcome that's still waiting.
 - That turn is told again to a walker who has gone back by over 10 m plus twice the accuracy, and nears it again. It's given as bearings if they may have been around it. So is a later turn that they cut across to.

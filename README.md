@@ -73,10 +73,14 @@ Prompter prompter(route, stories, {square});
 
 A walker who comes into the circle hears its name and the *way on*, which is the street and bearing at the *way out*, where the route leaves it. Then come its sentences, the way on again, and any story that was waiting. They get bearings when they go on, or a new route if they leave some other way.
 
+- **A visitor who's outside the circle, and nearer to a later street, gets bearings for that street** in place of the way on.
+- **A visit resumes if the walker comes back into the circle,** unless they've been over 15 m plus twice the accuracy from it, or have a new route. They then hear the turns beyond the way out again, as bearings if they've already been around one.
+- **A fix that drifts out of the circle can bring needless bearings,** but seldom a new route. Of 600 ten-minute rests by the edge, on a device that's beyond its accuracy a third of the time, none brought one at an accuracy of 5 or 10 m, and one did at 20 m.
+
 During a visit the standing is `visiting`, and `visited_stop()` says which stop it is. A stop's sentence has the topic `stop` and a `stop_line`. From C, give stops to `prompter_Prompter_with_stops`.
 
 - **A stop's circle should be open ground that the route enters,** since the library knows nothing of walls. There's no visit where the route doesn't enter, or where it ends.
-- **Have the route cross the edge cleanly.** If it clips the circle, or steps out and straight back in, the way on is for that first way out. In about 1 of 20,000 drawn walks with a stop, a turn went unheard on such a route.
+- **Have the route cross the edge cleanly.** If it clips the circle, or steps out and straight back in, the way on is for that first way out. A visitor may skip a stretch outside of up to 100 m, once they've been told of its corner. A longer one has to be walked. They may still miss a door that's within the accuracy of the street that they'd have gone out by.
 
 ## Say again
 
@@ -88,7 +92,7 @@ if (auto phrase = prompter.say_again(time)) speak(*phrase);
 
 They hear this route's latest direction, brought up to date by the last fix that was acted on. So "In 60 meters, turn right onto Mill Lane." may come back as "In 40 meters, turn right onto Mill Lane." If there's none, or its turns are passed, they get bearings for their street. There are three exceptions:
 
-- **During a visit** it's the way on, unless they're within a reminder's range of a turn that they've been told of on this visit.
+- **During a visit** it's the way on, or the bearings that take its place, unless they're within a reminder's range of a turn that they've been told of on this visit.
 - **After a departure** it's "You've left the route. I'm finding a new one.", until they come back or get a route.
 - **After the arrival** it's the arrival, until they get a route.
 
@@ -108,6 +112,14 @@ A fix that's out of step with the recent ones, or suddenly much vaguer, isn't ac
 - **A bad fix still costs what a lost one does.** On a short street, that second can leave no room for both a preview and a reminder, and then there's only the reminder, 10 m sooner. On a device that jumps about, the next fix to set off a direction may be several seconds later. If that's too late for the reminder, the turn is given as compass bearings.
 - **A small stray off the route still counts toward a departure,** if it's within twice the accuracy and about 5 m of a recent fix. That way a real departure isn't put off. It takes two more positions off the route, and 10 s in which no fix on the route is acted on.
 
+## Rests with no signal
+
+After a silence, a walker isn't put on a later pass of the route while their fixes still fit where they were last seen, or the stop that they were visiting. Once the fixes fit only the later pass, they go on from there, with no new route. The limits are:
+
+- **Someone who really walked the whole loop unseen may miss their arrival,** if the door is that near to where they were last seen. They can miss a turn there too, even after a short silence around a hairpin.
+- **If both passes run the same way, the turns come as bearings** until the two part. There are none while the later pass is plainly the nearer.
+- **A fix that drifts off the walker's own street can still put them on the later pass.** That's where it would otherwise have brought a needless new route, or if it's the first after the silence. With a cafe 16 m from the street, and a device that's beyond its accuracy a third of the time, it happened in up to 5 of 1,000 simulated rests.
+
 ## Seldom fixes, tight streets and long rests
 
 Devices are tested with a fix every 1, 2 or 3 s, anywhere within its stated accuracy. In 20,000 drawn walks with a fix every 3 s, accurate to between 4 and 15 m, no turn was reached unheard, and one lost its reminder. The limits are:
@@ -123,23 +135,23 @@ Devices are tested with a fix every 1, 2 or 3 s, anywhere within its stated accu
 
 The proofs are about fixes, since the library never sees where the walker really is. They use these words:
 
-- *Progress* is how much of the route the library counts as walked. It never goes back on one route.
+- *Progress* is how much of the route the library counts as walked. It never goes back on one route. A cut across from a stop to a later street isn't counted while a resumed visit could take it back, though the rules for the words and for reminders go by it.
 - A fix's *accuracy* is rounded up to whole meters, and its *leeway* is 15 m plus twice that.
 - A *good fix* is one that left the standing `on_route`, so none is good during a visit.
 - A *jog* is 3 m a second.
 
 All the rules below share three gaps:
 
-- **Measuring distances, and putting a fix at the right place on the route, are only tested.** After a silence, a walker can be put on a later part of the route, and even arrive. See [REVIEWS.md](REVIEWS.md).
+- **Measuring distances, and putting a fix at the right place on the route, are only tested.** That includes keeping a walker on their own pass after a rest.
 - **That valid input is accepted is only tested.** The rules are about the fixes, routes, stories and stops that aren't refused. A refused fix is proved to change nothing.
-- **That bearings and the way on are for the right street is only tested.** They don't count as announcing a turn, and the way on can name a street that a visitor has already left.
+- **That bearings and the way on are for the right street is only tested.** They don't count as announcing a turn. So it's only tested that the way on and a repeat leave out a street that's behind the walker.
 
 The rules:
 
 - **Passed turns.** A turn is only announced if it's beyond the walker's progress, by more than the fix's accuracy. During a visit, progress stops at the way out. So it's only tested that a visitor isn't told a turn beyond it that they've already made.
 - **The words.** A new direction is compass bearings, or the next one to three turns in order, or both. During a visit it's the way on, bearings, or one to three turns in order beyond the way out. Each turn has the side and street of its own waypoint, and `turn_at` is the first of them. The distances that are spoken, and the English for turns, bearings and the way on, are only tested.
 - **Reminders.** When a fix takes the walker's progress along a street to within 15 m plus its accuracy of the next turn, they're told of that turn, unless they have been already. That may be as bearings.
-  - This holds while nothing but a sentence or a repeat is playing. It leaves out visits, and the turns up to a visit's way out.
+  - This holds while nothing but a sentence or a repeat is playing. It leaves out visits, and the turns that a visitor may skip.
   - That the words come from close by, and before they really reach the turn, is only tested. So are previews.
 - **Good fixes.** After a good fix, the next is acted on if it's *in step* and near the route, with no part of the route near it that would be a shortcut. In step means that it comes within 10 s, is no vaguer, and is within 2 m plus a jog of up to 3 s.
 - **Stray positions.** After a good fix, a request for a route or a new route, the next two fixes never ask for one, wherever they are. More is proved of a stray that comes within a second after a good fix:
@@ -149,18 +161,18 @@ The rules:
 - **Departures.** Until the walker has arrived, a route is asked for if three or more fixes in a row, over 30 s, are beyond their leeway from all of the route, and from every stop's circle.
   - Each has to be a new position, accurate to 50 m, and within 10 s of the fix before. It can be no farther from that one than a jog, 2 m and twice the sharper accuracy.
   - That it usually takes only 10 s, that going back along the route counts too, that the walker is told, and that the request is repeated, are only tested.
-- **The arrival.** Apart from repeats, it's spoken at most once for a route, and only stories follow it, until a new route is given. That it does come is only tested. It's only spoken in one of two cases:
+- **The arrival.** Apart from repeats, it's spoken at most once for a route, and only stories follow it, until a new route is given. That it does come is only tested. It's only spoken on a fix that's within 15 m plus its accuracy of the route's end, in a straight line, and in one of two cases:
   - The walker's progress has reached every turn, and the fix is within its leeway of a spot in the route's last 15 m.
   - The last street is 20 m or shorter, the walker has been told of its turn or a visit has skipped it, and this fix and two earlier ones are within 15 m of the route's end, with no good fix elsewhere in between. That those fixes span 10 s, and that a reminder which a stray set off doesn't count, are only tested.
 - **Stories.** A story never interrupts. Each of its phrases is a whole sentence, and it only moves on, by one, when that sentence is reported finished. So it can only resume at the start of the interrupted sentence, even on a new route. That a preview cuts in as a reminder does, and that the story does resume, are only tested.
 - **Landmarks.** One that's spoken is one of the server's, within 20 m of the direction's first turn, and within its visible range of the fix. No other turn or marked junction is within 40 m of it. The same goes for any landmark with a like name within 150 m of the corner.
   - If a visible one qualifies, one is spoken, unless the walker may still have to go straight through that corner first.
   - Judging that, judging whether a landmark's front is in view, and splitting its name into words, are only tested.
-- **Stops.** While a visit lasts, a fix in its circle never brings a departure or a request, and doesn't end the visit unless the walker arrives. That doesn't cover a fix that drifts out of the circle, which can end the visit and then bring a request, though the walker stays inside.
-  - A visit only begins on a fix in the circle, after an earlier one there, with no good fix outside it in between. A walk with no stops has no visits.
+- **Stops.** While a visit lasts, a fix in its circle never brings a departure or a request, and doesn't end the visit unless the walker arrives. That doesn't cover a fix that drifts out of the circle, which can end the visit. That it then resumes, with no request, is only tested.
+  - A visit only begins or resumes on a fix in the circle, after an earlier one there, with no good fix outside it in between. A walk with no stops has no visits.
   - One stray doesn't end a visit, wherever it is and however late, if the fix before it was in step, in the circle, and over 15 m plus its accuracy from the route's end.
   - A stop's sentence only begins during a visit to that stop, always from its start, and never interrupts.
-  - That visits do begin and end, where the way out is, the order of what's said, and that stops change nothing in a walk that has none, are only tested.
+  - That visits do begin and end, where the way out is, skipping a stretch outside, the order of what's said, and that stops change nothing in a walk that has none, are only tested.
 - **Say again.** A press doesn't change where the walker is thought to be, which turns they've been told, their place in a story, or what counts toward a departure or the arrival. It's always answered if nothing but a sentence or a repeat is playing. The answer is marked as a repeat, and holds up no direction.
   - A turn is only repeated if it's beyond the walker's progress, and beyond a jog since the last fix that was acted on, by more than that fix's accuracy. Its distance and its landmark are those for that fix. Keeping that fix, and timing the press, are only tested.
   - After the arrival, the answer is the arrival. That it's the notice after a departure, the way on during a visit, and otherwise the latest direction, is only tested.
@@ -176,6 +188,9 @@ Everything else, including merging, the timing of stories and the C++ wrapper. A
 - [tests/spoiled_walks.tests](tests/spoiled_walks.tests) compares walks with and without their bad fixes, and draws strays after gaps and from devices that report up to two minutes apart, stuck positions and wrong dates.
 - [tests/rests.tests](tests/rests.tests) draws long rests and real departures, and [tests/short_last_street.tests](tests/short_last_street.tests) draws walkers who cut the last corner. [tests/look_alikes.tests](tests/look_alikes.tests) draws loops through a corner.
 - [tests/visits.tests](tests/visits.tests) draws walkers who wander about a stop, stray or leave it, and [tests/stops.tests](tests/stops.tests) has walks that are laid out by hand.
+- [tests/cafes.tests](tests/cafes.tests) draws rests with no signal beside a later pass, and [tests/arrivals.tests](tests/arrivals.tests) has walkers who pass the door on another street.
+- [tests/stepping_out.tests](tests/stepping_out.tests) draws routes that step out of a stop and back in, and [tests/resuming.tests](tests/resuming.tests) draws visitors who do.
+- [tests/ways_on.tests](tests/ways_on.tests) and [tests/missed_turns.tests](tests/missed_turns.tests) draw walkers who have left a street behind.
 - [tests/presses.tests](tests/presses.tests) walks drawn tours with and without presses of "say again", and [tests/repeats.tests](tests/repeats.tests) has presses that are laid out by hand.
 - [tests/winding.tests](tests/winding.tests) judges bearings on streets that bend, and [tests/round_tours.tests](tests/round_tours.tests) has tours that end where they begin.
 
