@@ -1,9 +1,5 @@
 # Notes
 
-## Open questions
-These are for the owner.
-- **Should a later street have to be near the fix, to take the way on's place?** Today it only has to be nearer than the way on's street. So a visitor who's just outside the circle can get bearings for a street that's 40 m away.
-
 ## Rules that must always hold
 1. I'm never told to take a turn that I've already passed.
 2. One stray position never gets me a new route, at once or later, however seldom my device reports.
@@ -107,5 +103,5 @@ These are for the owner.
 - A repeat cuts into a repeat or a sentence, and no direction waits for it. A press gives nothing during a new direction, notice or arrival, for as long as that should take to say.
 - A sentence that a repeat cut into resumes as after any direction. So a story's may be held back for a turn, and a stop's waits for a visit.
 - If no fix has been acted on for a while, rule 1 comes first. Once the walker could have jogged to the turn, it's repeated as bearings.
-- A press during a stop's sentences puts off the way on that follows them. A new direction then cuts into that way on, and one that would have waited for it comes as soon as it's due, a few seconds sooner than with no press.
+- A press during a stop's sentences, or between two visits to it, can put off the way on that follows them. A new direction then cuts into that way on, and one that would have waited for it comes as soon as it's due, a few seconds sooner than with no press.
 - A press that's dated before the last fix counts as made at that fix.

@@ -73,7 +73,7 @@ Prompter prompter(route, stories, {square});
 
 A walker who comes into the circle hears its name and the *way on*, which is the street and bearing at the *way out*, where the route leaves it. Then come its sentences, the way on again, and any story that was waiting. They get bearings when they go on, or a new route if they leave some other way.
 
-- **A visitor who's outside the circle, and nearer to a later street, gets bearings for that street** in place of the way on.
+- **A visitor who's outside the circle, and nearer to a later street, gets bearings for that street** in place of the way on. It needn't be near them, so it may be a street that they aren't on.
 - **A visit resumes if the walker comes back into the circle,** unless they've been over 15 m plus twice the accuracy from it, or have a new route. They then hear the turns beyond the way out again, as bearings if they've already been around one.
 - **A fix that drifts out of the circle can bring needless bearings,** but seldom a new route. Of 600 ten-minute rests by the edge, on a device that's beyond its accuracy a third of the time, none brought one at an accuracy of 5 or 10 m, and one did at 20 m.
 
@@ -100,7 +100,7 @@ A repeat has `is_repeat` set, and its topic is `directions`, `departure` or `arr
 
 - **A turn that may be passed is repeated as bearings,** such as "Head north on High Street, then east on Mill Lane." That includes one that the walker could have jogged to since the last fix that was acted on, so it's what they hear in a cafe with no signal.
 - **After a missed turn, a press speaks as if the turn had been made,** until the departure is confirmed. It leaves out a street once the fix is more than its accuracy beyond that street's end. Beyond the last street, it's "You're almost there."
-- **Presses don't move a preview, reminder, arrival or request, except in one case.** A press during a stop's sentences puts off the way on that follows them. A direction that would have waited for that way on then comes a few seconds sooner, and one that's due during it cuts in.
+- **Presses don't move a preview, reminder, arrival or request, except in one case.** A press during a stop's sentences, or between two visits to it, can put off the way on that follows them. A direction that would have waited for that way on then comes a few seconds sooner, and one that's due during it cuts in.
 
 ## Bad fixes
 
