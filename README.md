@@ -127,7 +127,7 @@ Devices are tested with a fix every 1, 2 or 3 s, anywhere within its stated accu
 - **Streets that are closer together than the accuracy can be mistaken for each other.** A distance may then be measured from the wrong one. Very rarely, in about 1 drawn walk in 10,000 or fewer, a turn goes unheard, the arrival never comes, or a route is asked for needlessly. A long search with `stet test --for` may find such a walk.
 - **That's far more common if the route goes out and back along one street, or the walker keeps to a sidewalk.** On simulated tours with three such spurs, a passed turn was announced in about 3 walks in 1,000. With the walker also up to 10 m off the line and cutting corners, it was 14, and a turn went unheard in 37.
 - **A walker who goes around a hairpin with no signal can be found on the street before it,** mostly if they then miss a turn. A direction or a repeat may then name a turn that they've passed. A repeat did in about 1 of 1,000 drawn walks that had many silences and a missed turn.
-- **A long rest can still bring a needless new route,** if the device is beyond its stated accuracy a third of the time, as many are. Of 1,000 ten-minute rests within 120 m of a corner, that's none at an accuracy of 5 m, 3 at 10 m and 23 at 20 m. `stet test tests/rests.tests` counts them again.
+- **A long rest can still bring a needless new route,** if the device is beyond its stated accuracy a third of the time, as many are. Of 1,000 ten-minute rests within 120 m of a corner, that's none at an accuracy of 5 m, 3 at 10 m and 23 at 20 m. `stet test tests/rests_with_signal.tests` counts them again.
 - **Turning back takes longer to notice than leaving to the side,** since it looks like such a rest. On exact fixes a second apart that's up to 14 s longer, and so is a wrong turn that leads back beside the street before. It can be more where the route winds close to itself. If the fix keeps wandering forward, the walker may have to go back 15 m plus four times its accuracy.
 - **A fix every 5 s or more is too seldom.** A turn was reached unheard in about 1 walk in 500 at 5 s, and 1 in 14 at 10 s, mostly a first turn close to the start. At 10 s a stray of 30 m can't be told from a jog, so a single one can bring a passed turn, though not a new route. A device that slows down that much may get no directions until it has done so for five fixes.
 
@@ -184,14 +184,14 @@ The rules about departures, and about fixes that are in step, hold for dates wit
 
 Everything else, including merging, the timing of stories and the C++ wrapper. A device that stays wrong by more than its stated accuracy can still mislead the library, and it hasn't been tried on recordings of real walks.
 
-- [tests/walks.tests](tests/walks.tests) judges drawn tours by where a simulated walker really is: left against right, landmarks, reminders, the arrival, a missed turn and the route that follows it. Its devices drift, jump about, stray, lose their signal or report seldom. The tours only have right angles.
-- [tests/spoiled_walks.tests](tests/spoiled_walks.tests) compares walks with and without their bad fixes, and draws strays after gaps and from devices that report up to two minutes apart, stuck positions and wrong dates.
-- [tests/rests.tests](tests/rests.tests) draws long rests and real departures, and [tests/short_last_street.tests](tests/short_last_street.tests) draws walkers who cut the last corner. [tests/look_alikes.tests](tests/look_alikes.tests) draws loops through a corner.
-- [tests/visits.tests](tests/visits.tests) draws walkers who wander about a stop, stray or leave it, and [tests/stops.tests](tests/stops.tests) has walks that are laid out by hand.
-- [tests/cafes.tests](tests/cafes.tests) draws rests with no signal beside a later pass, and [tests/arrivals.tests](tests/arrivals.tests) has walkers who pass the door on another street.
-- [tests/stepping_out.tests](tests/stepping_out.tests) draws routes that step out of a stop and back in, and [tests/resuming.tests](tests/resuming.tests) draws visitors who do.
-- [tests/ways_on.tests](tests/ways_on.tests) and [tests/missed_turns.tests](tests/missed_turns.tests) draw walkers who have left a street behind.
-- [tests/presses.tests](tests/presses.tests) walks drawn tours with and without presses of "say again", and [tests/repeats.tests](tests/repeats.tests) has presses that are laid out by hand.
+- [tests/tours_drawn.tests](tests/tours_drawn.tests) judges drawn tours by where a simulated walker really is: left against right, landmarks, reminders, the arrival, a missed turn and the route that follows it. Its devices drift, jump about, stray, lose their signal or report seldom. The tours only have right angles.
+- [tests/bad_fixes_drawn.tests](tests/bad_fixes_drawn.tests) compares walks with and without their bad fixes, and draws strays after gaps and from devices that report up to two minutes apart, stuck positions and wrong dates.
+- [tests/rests_with_signal.tests](tests/rests_with_signal.tests) draws long rests and real departures, and [tests/arrivals_waiting_at_the_door.tests](tests/arrivals_waiting_at_the_door.tests) draws walkers who cut the last corner. [tests/look_alikes.tests](tests/look_alikes.tests) draws loops through a corner.
+- [tests/visits_drawn.tests](tests/visits_drawn.tests) draws walkers who wander about a stop, stray or leave it, and [tests/visits_by_hand.tests](tests/visits_by_hand.tests) has walks that are laid out by hand.
+- [tests/rests_without_signal.tests](tests/rests_without_signal.tests) draws rests with no signal beside a later pass, and [tests/arrivals_passing_the_door.tests](tests/arrivals_passing_the_door.tests) has walkers who pass the door on another street.
+- [tests/visits_with_stretch_outside.tests](tests/visits_with_stretch_outside.tests) draws routes that step out of a stop and back in, and [tests/visits_that_resume.tests](tests/visits_that_resume.tests) draws visitors who do.
+- [tests/visits_beside_later_street.tests](tests/visits_beside_later_street.tests) and [tests/say_again_after_missed_turns.tests](tests/say_again_after_missed_turns.tests) draw walkers who have left a street behind.
+- [tests/say_again_drawn.tests](tests/say_again_drawn.tests) walks drawn tours with and without presses of "say again", and [tests/say_again_by_hand.tests](tests/say_again_by_hand.tests) has presses that are laid out by hand.
 - [tests/winding.tests](tests/winding.tests) judges bearings on streets that bend, and [tests/round_tours.tests](tests/round_tours.tests) has tours that end where they begin.
 
 Indexes, sums and the order of a route's turns are checked at run time. If one failed, that walker's `Prompter` would throw `Stopped`, and the server would carry on. A 100 km route with 100,000 waypoints and as many fixes takes under a second, even with 5,000 stops.

@@ -1,5 +1,5 @@
 import ./src/route { Waypoint }
-import ./src/town { fix, landmark, story, turn, via, zigzag }
+import ./tests/helpers/town { fix, landmark, story, turn, via, zigzag }
 
 // A walker whose device sends a fix each second, and whose server speaks at the usual pace.
 type Stroll {

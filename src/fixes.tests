@@ -1,4 +1,4 @@
-import ./town { fix }
+import /tests/helpers/town { fix }
 
 // Returns a + for each fix that's believed, a ? if it's a jump, and a - if it isn't believed.
 fn verdicts(fixes: [Fix]) -> Text {

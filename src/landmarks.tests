@@ -1,4 +1,4 @@
-import ./town { landmark, point }
+import /tests/helpers/town { landmark, point }
 
 // The walker is 30 meters south of a corner at the town's center.
 fn chosen(landmarks: [Landmark], others: [Point] = []) -> Text? {

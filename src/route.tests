@@ -1,4 +1,4 @@
-import ./town { landmark, point, turn, via, zigzag }
+import /tests/helpers/town { landmark, point, turn, via, zigzag }
 
 test "a route is cut into legs at its turns" {
   route = zigzag()

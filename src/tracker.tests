@@ -1,4 +1,4 @@
-import ./town { point, turn, via, zigzag }
+import /tests/helpers/town { point, turn, via, zigzag }
 
 // Gives a tracker one reading a second.
 type Walk { route: Route, tracker: Tracker = Tracker {}, now: Duration = 0s }

@@ -3,7 +3,7 @@
 
 import ./geo { Compass }
 import ./route { Turn }
-import ./town { point, turn, via }
+import /tests/helpers/town { point, turn, via }
 
 fn reminder(way: Turn, street: Str) -> Text {
   route = Route.new([via(0, 0), turn(0, 100, way, street), via(50, 100)], "")

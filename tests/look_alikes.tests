@@ -1,12 +1,12 @@
 // Landmarks that could have the walker turn too soon.
 
 import random
-import ./replay { replay }
-import ./tours { Device, Noise }
-import ./tracks { Track }
+import ./helpers/replay { replay }
+import ./helpers/tours { Device, Noise }
+import ./helpers/tracks { Track }
 import /src/fixes { Fix }
 import /src/route { Route, Waypoint }
-import /src/town { landmark, turn, via }
+import /tests/helpers/town { landmark, turn, via }
 
 fn junction(east: Int, north: Int) -> Waypoint {
   Waypoint { ..via(east, north), is_junction: true }

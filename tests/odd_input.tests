@@ -4,7 +4,7 @@ import /prompter { Prompter }
 import /src/fixes { Fix }
 import /src/geo { Position }
 import /src/route { Route, Turn, Waypoint }
-import /src/town
+import /tests/helpers/town
 
 // With so few places, routes often repeat a point, double back and cross themselves.
 type Block = Int where 0 <= it <= 3

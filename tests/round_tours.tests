@@ -2,10 +2,10 @@
 
 import math { tau }
 import random
-import ./replay { replay }
+import ./helpers/replay { replay }
 import /src/fixes { Fix }
 import /src/route { Route, Waypoint }
-import /src/town
+import /tests/helpers/town
 
 // Goes clockwise from the town's center, by the corners of a ring that's over 400 meters around.
 fn ring(edit rng: random.Rng) -> Route {

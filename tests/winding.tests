@@ -2,11 +2,11 @@
 
 import math { tau }
 import random
-import ./replay { replay }
-import ./tours { Spot, meters_apart }
+import ./helpers/replay { replay }
+import ./helpers/tours { Spot, meters_apart }
 import /src/fixes { Fix }
 import /src/route { Route, Waypoint }
-import /src/town
+import /tests/helpers/town
 
 // A meter of a street. `heading` is in turns clockwise from north.
 data Step { from: Spot, heading: F64, street: Text }

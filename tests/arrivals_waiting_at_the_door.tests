@@ -1,12 +1,12 @@
 // Walkers who reach the door without going around the last corner.
 
 import random
-import ./replay { replay }
-import ./tours { meters_apart }
-import ./tracks { Track, to_the_castle }
+import ./helpers/replay { replay }
+import ./helpers/tours { meters_apart }
+import ./helpers/tracks { Track, to_the_castle }
 import /src/fixes { Fix }
 import /src/route { Route }
-import /src/town { turn, via }
+import /tests/helpers/town { turn, via }
 
 fn arrivals(route: Route, fixes: [Fix]) -> List<Int> {
   replay(route, fixes).heard.filter(each => each.phrase.topic is :arrival).map(each => each.second)

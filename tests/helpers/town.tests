@@ -1,11 +1,11 @@
 // A town for the tests, in which a place is so many meters east and north of its center.
 
-import ./fixes { Fix }
-import ./geo { Point, Position }
-import ./landmarks { Landmark }
-import ./route { Route, Turn, Waypoint }
-import ./stops { Stop }
-import ./stories { Story }
+import ../../src/fixes { Fix }
+import ../../src/geo { Point, Position }
+import ../../src/landmarks { Landmark }
+import ../../src/route { Route, Turn, Waypoint }
+import ../../src/stops { Stop }
+import ../../src/stories { Story }
 
 const meters_per_degree = 111_194.93
 

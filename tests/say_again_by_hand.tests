@@ -1,13 +1,13 @@
 // Presses of "say again", on walks that are laid out by hand.
 
-import ./outings { Outing }
-import ./tracks { Track, to_the_castle }
+import ./helpers/outings { Outing }
+import ./helpers/tracks { Track, to_the_castle }
 import /prompter { Prompter }
 import /src/landmarks { Landmark }
 import /src/route { Route }
 import /src/stops { Stop }
 import /src/stories { Story }
-import /src/town { fix, landmark, turn, via }
+import /tests/helpers/town { fix, landmark, turn, via }
 import /src/voice { Phrase }
 
 const up_high_street = "Head north on High Street."

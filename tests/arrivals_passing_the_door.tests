@@ -1,7 +1,7 @@
 // Walkers who pass the door on another street.
 
-import ./outings { Outing }
-import ./tracks { Track, to_the_castle }
+import ./helpers/outings { Outing }
+import ./helpers/tracks { Track, to_the_castle }
 
 test "a walker on a parallel street doesn't arrive, and gets a new route" {
   halfway = Track {}.to(0, 200).to(100, 200)

@@ -1,12 +1,12 @@
 // Visitors who are already on a later street when the way on is due.
 
 import random
-import ./outings { Outing }
-import ./tours { meters_apart }
-import ./tracks { Track }
+import ./helpers/outings { Outing }
+import ./helpers/tours { meters_apart }
+import ./helpers/tracks { Track }
 import /src/route { Route }
 import /src/stops { Stop }
-import /src/town { turn, via }
+import /tests/helpers/town { turn, via }
 
 const way_on = "When you're ready, leave by Mill Lane, heading east."
 const up_gate_walk = "Head north on Gate Walk."

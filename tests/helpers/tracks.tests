@@ -4,7 +4,7 @@ import random
 import ./tours { Spot, meters_apart }
 import /src/fixes { Fix }
 import /src/route { Route }
-import /src/town { turn, via }
+import /tests/helpers/town { turn, via }
 
 // Goes 200 meters up High Street, and then `east` meters along Mill Lane.
 pub fn to_the_castle(east: Int = 200) -> Route {

@@ -6,7 +6,7 @@ import /src/fixes { Fix }
 import /src/landmarks { Landmark }
 import /src/route { Route, Waypoint }
 import /src/stories { Story }
-import /src/town
+import /tests/helpers/town
 
 pub const turn_count = 12
 pub const sentence_count = 4

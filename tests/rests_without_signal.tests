@@ -1,10 +1,10 @@
 // Walkers who rest with no signal near a later pass of the route, and those who really walk to it.
 
 import random
-import ./outings { Outing }
-import ./tracks { Track }
+import ./helpers/outings { Outing }
+import ./helpers/tracks { Track }
 import /src/route { Route, Waypoint }
-import /src/town { stop, turn, via }
+import /tests/helpers/town { stop, turn, via }
 
 fn up_high_street(rest: [Waypoint]) -> Route {
   Route.new([via(0, 0, "High Street")] + rest, "the castle")

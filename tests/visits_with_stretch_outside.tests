@@ -1,10 +1,10 @@
 // Routes that step out of a stop and back in.
 
 import random
-import ./outings { Outing }
-import ./tracks { Track }
+import ./helpers/outings { Outing }
+import ./helpers/tracks { Track }
 import /src/route { Route, Waypoint }
-import /src/town { stop, turn, via }
+import /tests/helpers/town { stop, turn, via }
 
 fn by_mill_lane(rest: [Waypoint]) -> Route {
   Route.new([via(0, 0, "High Street"), turn(0, 200, :right, "Mill Lane")] + rest, "the castle")

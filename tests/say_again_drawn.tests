@@ -1,12 +1,12 @@
 // Random tours that are walked twice on the same fixes, once with presses of "say again".
 
 import random
-import ./outings { Outing, Said }
-import ./tours { Device, Noise, Period, Spot, Tour, turn_count }
-import ./words { expect_true_words }
+import ./helpers/outings { Outing, Said }
+import ./helpers/tours { Device, Noise, Period, Spot, Tour, turn_count }
+import ./helpers/words { expect_true_words }
 import /src/fixes { Fix }
 import /src/stops { Stop }
-import /src/town
+import /tests/helpers/town
 import /src/voice { Phrase }
 
 // `eagerness` is the chance of a press in each second.

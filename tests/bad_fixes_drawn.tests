@@ -1,12 +1,12 @@
 // Random walks with bad fixes, each compared with the same walk without them.
 
 import random
-import ./replay { Heard, replay }
-import ./tours { Device, Tour, turn_count }
+import ./helpers/replay { Heard, replay }
+import ./helpers/tours { Device, Tour, turn_count }
 import /prompter { Prompter }
 import /src/fixes { Fix, FixFilter }
 import /src/geo { Point }
-import /src/town
+import /tests/helpers/town
 
 // Returns a fix for each second of a walk with rests, which goes straight on at `last_corner`.
 fn record(tour: Tour, last_corner: Int, take device: Device, edit rng: random.Rng) -> List<Fix> {

@@ -2,11 +2,11 @@
 
 import math { tau }
 import random
-import ./outings { Outing }
-import ./tours { Device, Noise, Period, Spot, Tour, meters_apart, turn_count }
-import ./tracks { Track, to_the_castle }
+import ./helpers/outings { Outing }
+import ./helpers/tours { Device, Noise, Period, Spot, Tour, meters_apart, turn_count }
+import ./helpers/tracks { Track, to_the_castle }
 import /src/stops { Stop }
-import /src/town
+import /tests/helpers/town
 
 data Square { center: Spot, radius: F64 }
 

@@ -1,10 +1,10 @@
 // Visitors whose visit ends at the square's edge, and who go on looking around.
 
 import random
-import ./outings { Outing }
-import ./tracks { Track }
+import ./helpers/outings { Outing }
+import ./helpers/tracks { Track }
 import /src/route { Route, Waypoint }
-import /src/town { stop, turn, via }
+import /tests/helpers/town { stop, turn, via }
 
 const way_on = "When you're ready, leave by Mill Lane, heading east."
 

@@ -2,8 +2,8 @@
 // library never sees.
 
 import random
-import ./tours { Device, Noise, Period, Tour, turn_count }
-import ./walker { Trouble, Walker }
+import ./helpers/tours { Device, Noise, Period, Tour, turn_count }
+import ./helpers/walker { Trouble, Walker }
 
 test "a walker who keeps to the route is guided to its end" (seed: u32, trouble: Trouble) {
   var rng = random.new(seed)

@@ -1,9 +1,9 @@
 // Walks in which the device gives one bad fix, and then recovers.
 
-import ./replay { Replay, replay }
+import ./helpers/replay { Replay, replay }
 import /src/fixes { Fix }
 import /src/route { Route }
-import /src/town { fix, turn, via }
+import /tests/helpers/town { fix, turn, via }
 
 // Meters a second.
 const pace = 1.4

@@ -1,10 +1,10 @@
 // Walkers who go on beyond the end of a street, and press "say again".
 
 import random
-import ./outings { Outing }
-import ./tracks { Track, to_the_castle }
+import ./helpers/outings { Outing }
+import ./helpers/tracks { Track, to_the_castle }
 import /src/route { Route }
-import /src/town { turn, via }
+import /tests/helpers/town { turn, via }
 
 fn early_turn() -> Outing {
   waypoints = [via(0, 0, "High Street"), turn(0, 20, :right, "Mill Lane"), via(200, 20)]

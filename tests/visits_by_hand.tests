@@ -1,12 +1,12 @@
 // Walks through stops, laid out by hand.
 
-import ./outings { Outing }
-import ./tracks { Track, to_the_castle }
+import ./helpers/outings { Outing }
+import ./helpers/tracks { Track, to_the_castle }
 import /prompter { Prompter }
 import /src/route { Route, Waypoint }
 import /src/stops { BadStop, Stop, StopLine }
 import /src/stories { BadStory, Story }
-import /src/town { stop, turn, via }
+import /tests/helpers/town { stop, turn, via }
 
 const way_on = "When you're ready, leave by Mill Lane, heading east."
 const welcome = "This is Market Square. When you're ready, leave by Mill Lane, heading east."
