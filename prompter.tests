@@ -1,39 +1,31 @@
 import ./src/route { Waypoint }
+import ./tests/helpers/outings { Outing }
 import ./tests/helpers/town { fix, landmark, story, turn, via, zigzag }
 
-// A walker whose device sends a fix each second, and whose server speaks at the usual pace.
+// A walker who is on a whole meter at each second, so that a test can say just where a phrase
+// comes.
 type Stroll {
-  prompter: Prompter,
+  outing: Outing,
   second: Int = 0,
   east: Int = 0,
   north: Int = 0,
   accuracy: Int = 5,
-  requests: Int = 0,
-  heard: List<Text> = [],
-  playing: Phrase? = none,
-  seconds_left: Int = 0,
+  // How many phrases the test has been given.
+  heard: Size = 0,
 }
 
 fn Stroll.new(route: Route, stories: [Story] = []) -> Stroll {
-  Stroll { prompter: Prompter.new(route, stories) }
+  Stroll { outing: Outing(route, [], stories, :whole_seconds) }
 }
 
 fn Stroll.tick(edit self) {
   @second += 1
-  @seconds_left -= 1
-  if @seconds_left <= 0 and @playing.take() is some(phrase) { @hear(@prompter.finished(phrase.id)) }
-
-  update = @prompter.update(fix(@second, @east, @north, @accuracy))
-  if update.needs_route { @requests += 1 }
-  @hear(update.phrase)
+  @outing.send(fix(@second, @east, @north, @accuracy), (F64(@east), F64(@north)))
 }
 
-fn Stroll.hear(edit self, next: Phrase?) {
-  phrase = next else return
-  expect phrase.interrupts == (@playing is not none)
-  @heard.push("{@east},{@north}: {phrase.text}")
-  @seconds_left = voice.speaking_time(phrase.text).seconds()
-  @playing = phrase
+fn Stroll.newly_heard(edit self) -> List<Text> {
+  from = replace(edit @heard, @outing.said.size)
+  @outing.log()[from..]
 }
 
 // Walks there at a meter a second, and returns what was heard on the way, and where.
@@ -44,12 +36,12 @@ fn Stroll.go(edit self, east: Int, north: Int) -> List<Text> {
     @tick()
   }
 
-  replace(edit @heard, [])
+  @newly_heard()
 }
 
 fn Stroll.wait(edit self, seconds: Int) -> List<Text> {
   for _ in 0..seconds { @tick() }
-  replace(edit @heard, [])
+  @newly_heard()
 }
 
 // Gets there in a minute, with no signal on the way.
@@ -78,23 +70,23 @@ test "each turn gets a preview and a reminder" {
     "180,200: In 20 meters, turn left onto Castle Hill.",
   ]
   expect stroll.go(200, 500) == ["200,385: You have arrived at the castle."]
-  expect stroll.requests == 0
+  expect stroll.outing.requests.size == 0
 }
 
 test "a wrong turn asks for a route, and the new route is followed" {
   var stroll = Stroll(zigzag())
   _ = stroll.go(0, 200)
   expect stroll.go(0, 240) == ["0,236: You've left the route. I'm finding a new one."]
-  expect stroll.go(0, 270) == [] and stroll.requests == 2
+  expect stroll.go(0, 270) == [] and stroll.outing.requests.size == 2
 
-  stroll.prompter.follow(Route.new([via(0, 270), turn(0, 320, :right), via(90, 320)], ""))
+  stroll.outing.prompter.follow(Route.new([via(0, 270), turn(0, 320, :right), via(90, 320)], ""))
   expect stroll.go(0, 280) == ["0,271: Head north. In 50 meters, turn right."]
 }
 
 test "a walker who stands waiting for a new route has it asked for again" {
   var stroll = Stroll(zigzag())
   _ = stroll.go(0, 236)
-  expect stroll.wait(90) == [] and stroll.requests == 4
+  expect stroll.wait(90) == [] and stroll.outing.requests.size == 4
 }
 
 test "a turn that was passed without a signal isn't announced" {
@@ -171,9 +163,9 @@ test "a route opens with its first street, even if a vague fix is nearer to its 
 test "a new route opens on a jump if the notice of the departure held up its first fix" {
   var stroll = Stroll(zigzag())
   _ = stroll.go(0, 236)
-  stroll.prompter.follow(Route.new([via(0, 236), turn(0, 248, :left), via(-90, 248)], ""))
-  expect stroll.prompter.update(fix(238, 0, 236)).phrase is none
-  expect stroll.prompter.update(fix(241, 8, 248)).phrase?.text == "Head north, then west."
+  stroll.outing.prompter.follow(Route.new([via(0, 236), turn(0, 248, :left), via(-90, 248)], ""))
+  expect stroll.outing.prompter.update(fix(238, 0, 236)).phrase is none
+  expect stroll.outing.prompter.update(fix(241, 8, 248)).phrase?.text == "Head north, then west."
 }
 
 // Stops a meter short of the reminder, and is somewhere else at the next fix, 3 seconds later.
@@ -246,7 +238,7 @@ test "after a silence, the way back isn't mistaken for the way out" {
   stroll.reappear(apart, 160)
   expect stroll.go(apart, 100)
     == ["{apart},{known_at}: Head south.", "{apart},125: In 70 meters, turn left."]
-  expect stroll.requests == 0
+  expect stroll.outing.requests.size == 0
 }
 
 test "after a silence, the way out isn't mistaken for the way back" {
@@ -451,16 +443,16 @@ test "someone who stops short of a turn hears the story, and the direction inter
 test "a late report about an interrupted sentence doesn't skip it" {
   var stroll = Stroll(zigzag(), [church(0, 200)])
   _ = stroll.go(0, 178) + stroll.wait(10)
-  interrupted = stroll.playing else panic("nothing is playing")
+  interrupted = stroll.outing.playing() else panic("nothing is playing")
   _ = stroll.go(0, 180)
-  expect stroll.prompter.finished(interrupted.id) is none
+  expect stroll.outing.prompter.finished(interrupted.id) is none
   expect stroll.go(0, 200) == ["0,200: {fire}"]
 }
 
 test "a story goes on across a new route, and after the arrival" {
   var stroll = Stroll(zigzag(), [church(0, 60)])
   _ = stroll.go(0, 35)
-  stroll.prompter.follow(Route.new([via(0, 35), via(0, 55)], ""))
+  stroll.outing.prompter.follow(Route.new([via(0, 35), via(0, 55)], ""))
   expect stroll.go(0, 55)
     == ["0,36: Head north.", "0,40: You have arrived.", "0,41: {fire}", "0,50: {silence}"]
 }

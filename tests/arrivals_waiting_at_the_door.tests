@@ -1,7 +1,7 @@
 // Walkers who reach the door without going around the last corner.
 
 import random
-import ./helpers/replay { replay }
+import ./helpers/outings { replay }
 import ./helpers/tours { meters_apart }
 import ./helpers/tracks { Track, to_the_castle }
 import /src/fixes { Fix }
@@ -9,15 +9,15 @@ import /src/route { Route }
 import /tests/helpers/town { turn, via }
 
 fn arrivals(route: Route, fixes: [Fix]) -> List<Int> {
-  replay(route, fixes).heard.filter(each => each.phrase.topic is :arrival).map(each => each.second)
+  replay(route, fixes).said.filter(each => each.phrase.topic is :arrival).map(each => each.second())
 }
 
 // It comes within 15 meters of (10, 200) after 135 seconds.
 fn cutting_the_corner() -> Track { Track {}.to(0, 192).to(7, 192).rest(120) }
 
 test "a walker who cuts the last corner arrives after 10 seconds at the door" {
-  heard = replay(to_the_castle(10), cutting_the_corner().fixes()).heard
-  expect heard[2..].map(each => "{each.second}: {each.phrase.text}")
+  heard = replay(to_the_castle(10), cutting_the_corner().fixes()).said
+  expect heard[2..].map(each => "{each.second()}: {each.phrase.text}")
     == ["129: In 20 meters, turn right onto Mill Lane.", "145: You have arrived at the castle."]
 }
 

@@ -1,6 +1,6 @@
 // Walks in which the device gives one bad fix, and then recovers.
 
-import ./helpers/replay { Replay, replay }
+import ./helpers/outings { Outing, replay }
 import /src/fixes { Fix }
 import /src/route { Route }
 import /tests/helpers/town { fix, turn, via }
@@ -48,11 +48,13 @@ fn spoil(take fixes: List<Fix>, along: Int, east: Int, north: Int, accuracy: Int
 }
 
 // Returns how far the walker had gone each time that they heard `words`.
-fn heard_at(played: Replay, words: Str) -> List<F64> {
-  played.heard.filter(each => each.phrase.text.contains(words)).map(each => F64(each.second) * pace)
+fn heard_at(played: Outing, words: Str) -> List<F64> {
+  played.said
+    .filter(each => each.phrase.text.contains(words))
+    .map(each => F64(each.second()) * pace)
 }
 
-fn is_reminded_of_mill_lane(played: Replay) -> Bool {
+fn is_reminded_of_mill_lane(played: Outing) -> Bool {
   heard_at(played, "turn right onto Mill Lane").any(along => 14.0 <= 200.0 - along <= 26.0)
 }
 
@@ -77,7 +79,7 @@ test "a vague fix near the end doesn't end the tour" {
 test "after a vague fix near the end, missing the last turn gets a new route" {
   played = replay(ending_on_mill_lane(), spoil(walk(0, 400), 166, 18, 200, 40))
   expect heard_at(played, "You have arrived") == []
-  expect played.requests is [first, ..] and first < second_at(250)
+  expect played.requests is [first, ..] and first.second < second_at(250)
 }
 
 test "a vague fix past the corner doesn't cost the reminder" {
@@ -99,7 +101,7 @@ test "a vague fix on the next street gives no bearings for it" {
 test "a jump around the corner is believed after a silence" {
   whole = walk(200, 600)
   played = replay(by_gate_walk(200), whole[..=second_at(100)] + whole[second_at(230)..])
-  expect played.heard.map(each => each.phrase.text) == [
+  expect played.said.map(each => each.phrase.text) == [
     "Head north on High Street.",
     "Head east on Mill Lane.",
     "In 70 meters, turn left onto Gate Walk.",
@@ -194,7 +196,7 @@ test "a stray at the outset gets no new route, with a fix every 40 seconds" {
 
 test "going back is still a departure if every position is repeated for 5 seconds" {
   fixes = List.filled_by(180, second => fix(second, 0, 140 - (second / 5 * 7 - 140).abs()))
-  expect replay(by_gate_walk(200), fixes).requests is [first, ..] and 100 < first <= 145
+  expect replay(by_gate_walk(200), fixes).requests is [first, ..] and 100 < first.second <= 145
 }
 
 fn misdate(take fixes: List<Fix>, second: Int, error_ms: Int) -> List<Fix> {

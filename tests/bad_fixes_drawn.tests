@@ -1,7 +1,7 @@
 // Random walks with bad fixes, each compared with the same walk without them.
 
 import random
-import ./helpers/replay { Heard, replay }
+import ./helpers/outings { Said, replay }
 import ./helpers/tours { Device, Tour, turn_count }
 import /prompter { Prompter }
 import /src/fixes { Fix, FixFilter }
@@ -69,15 +69,15 @@ fn spoil(
 fn expect_same_guidance(tour: Tour, spoiled: [Fix], good: [Fix]) {
   (got, wanted) =
     (replay(tour.route, spoiled, tour.stories), replay(tour.route, good, tour.stories))
-  expect guidance(got.heard) == guidance(wanted.heard)
+  expect guidance(got.said) == guidance(wanted.said)
   expect got.requests == wanted.requests
-  expect got.heard.filter_map(each => each.phrase.line)
-    == wanted.heard.filter_map(each => each.phrase.line)
+  expect got.said.filter_map(each => each.phrase.line)
+    == wanted.said.filter_map(each => each.phrase.line)
 }
 
-fn guidance(heard: [Heard]) -> List<Text> {
+fn guidance(heard: [Said]) -> List<Text> {
   spoken = heard.filter(each => each.phrase.topic is not :story)
-  spoken.map(each => "{each.second}: {each.phrase.text}")
+  spoken.map(each => "{each.second()}: {each.phrase.text}")
 }
 
 test "a walk goes as if the fixes that their neighbors contradict had never come" (seed: u32) {

@@ -1,7 +1,7 @@
 // Landmarks that could have the walker turn too soon.
 
 import random
-import ./helpers/replay { replay }
+import ./helpers/outings { replay }
 import ./helpers/tours { Device, Noise }
 import ./helpers/tracks { Track }
 import /src/fixes { Fix }
@@ -13,7 +13,7 @@ fn junction(east: Int, north: Int) -> Waypoint {
 }
 
 fn turns_heard(route: Route, track: Track) -> List<Text> {
-  turns = replay(route, track.fixes()).heard.filter(each => each.phrase.turn_at is not none)
+  turns = replay(route, track.fixes()).said.filter(each => each.phrase.turn_at is not none)
   turns.map(each => each.phrase.text)
 }
 
@@ -78,8 +78,8 @@ test "on any loop, the landmark is named only once the walker is really through"
     fixes.push(device.fix(second, spot, edit rng))
   }
 
-  for heard in replay(route, fixes).heard.filter(each => each.phrase.turn_at is not none) {
-    beyond = F64(heard.second) * 1.4 - 200.0
+  for heard in replay(route, fixes).said.filter(each => each.phrase.turn_at is not none) {
+    beyond = F64(heard.second()) * 1.4 - 200.0
     if heard.phrase.text.contains("fountain") {
       expect beyond > 0.0
     } else if noise is :exact and F64(min(west, north)) > device.accuracy {

@@ -1,7 +1,7 @@
 // Walkers who rest while their fix wanders, and those who really leave.
 
 import random
-import ./helpers/replay { replay }
+import ./helpers/outings { replay }
 import ./helpers/tours { Spot }
 import ./helpers/tracks { Track, to_the_castle }
 import /src/fixes { Fix }
@@ -17,7 +17,7 @@ fn drifting_rest() -> Track {
 test "a fix that drifts up the street and down it during a rest gets no new route" {
   played = replay(to_the_castle(), drifting_rest().fixes(10))
   expect played.requests == []
-  expect played.heard.map(each => each.phrase.text) == ["Head north on High Street."]
+  expect played.said.map(each => each.phrase.text) == ["Head north on High Street."]
 }
 
 test "nor does it with one stray added, wherever and whenever that comes" {
@@ -31,7 +31,7 @@ test "nor does it with one stray added, wherever and whenever that comes" {
 
 // Returns how far north the walker is when a route is first asked for.
 fn north_at_request(track: Track) -> F64 {
-  track.spots[replay(to_the_castle(), track.fixes()).requests[0]].1.round()
+  track.spots[replay(to_the_castle(), track.fixes()).requests[0].second].1.round()
 }
 
 test "turning back gets a new route, and so does missing the turn" {
@@ -83,7 +83,7 @@ fn expect_request(track: Track, accuracy: Int, seconds: Int, meters_gone: fn(Spo
   leeway = F64(15 + 2 * accuracy)
   left = track.spots.find_last_where(spot => meters_gone(spot) <= leeway) else panic("it sets out")
   expect replay(to_the_castle(), track.fixes(accuracy)).requests is [first, ..]
-    and left < first <= left + 1 + seconds
+    and left < first.second <= left + 1 + seconds
 }
 
 test "on exact fixes, going back takes 25 seconds at most, even if the walker then stands" (

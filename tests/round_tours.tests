@@ -2,7 +2,7 @@
 
 import math { tau }
 import random
-import ./helpers/replay { replay }
+import ./helpers/outings { replay }
 import /src/fixes { Fix }
 import /src/route { Route, Waypoint }
 import /tests/helpers/town
@@ -33,5 +33,5 @@ test "a walker who hasn't set out never arrives, however long their signal is lo
     fixes.push(Fix { time_ms: (back + step) * 1000, position, accuracy: F64(accuracy) })
   }
 
-  expect not replay(route, fixes).heard.any(each => each.phrase.topic is :arrival)
+  expect not replay(route, fixes).said.any(each => each.phrase.topic is :arrival)
 }

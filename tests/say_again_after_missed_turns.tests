@@ -18,7 +18,7 @@ test "a press after a missed turn near the start speaks as if the turn had been 
     expect walked.press() == "Head east on Mill Lane."
   }
 
-  expect walked.walk(Track {}.to(0, 70)).requests is [spot] and spot.1.round() == 60.0
+  expect walked.walk(Track {}.to(0, 70)).requests is [request] and request.spot.1.round() == 60.0
 }
 
 test "so does one after any missed turn, even if the corner went by unseen" (

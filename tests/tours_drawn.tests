@@ -49,7 +49,7 @@ fn expect_new_route(seed: u32, device: Device, patience: Int) {
 
   start = (spot.0.round().to_int_clamped(-9999, 9999), spot.1.round().to_int_clamped(0, 9999))
   detour = Tour(edit rng, start, "Avenue")
-  walker.prompter.follow(detour.route)
+  walker.outing.prompter.follow(detour.route)
   walker.keep_to(detour, :drift, edit rng)
   walker.hear_out()
 }

@@ -74,10 +74,10 @@ test "one who wanders about the square hears the same, and is visiting throughou
 test "leaving by another street is a departure to the side, even by the way in" {
   (north, least) = each((290, 275.0), (110, 117.0))
   walked = outing().walk(Track {}.to(0, 200).to(0, north))
-  expect walked.requests is [spot] and least <= spot.1 <= least + 8.0
+  expect walked.requests is [request] and least <= request.spot.1 <= least + 8.0
   expect walked.said.last() is some(last)
     and last.phrase.topic is :departure
-    and last.spot == walked.requests[0]
+    and last.spot == walked.requests[0].spot
   expect walked.stages() == [:on_route, :visiting, :off_route]
 }
 

@@ -158,6 +158,6 @@ test "a visitor who leaves away from the route gets a new one after 10 seconds b
 
   square = Square { center: (0.0, 200.0), radius }
   walked = Outing(to_the_castle(400), [square.stop(2)]).walk(track, accuracy)
-  beyond = meters_apart(walked.requests[0], square.center) - radius - F64(15 + 2 * accuracy)
+  beyond = meters_apart(walked.requests[0].spot, square.center) - radius - F64(15 + 2 * accuracy)
   expect 13.9 <= beyond <= 15.5
 }

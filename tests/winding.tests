@@ -2,7 +2,7 @@
 
 import math { tau }
 import random
-import ./helpers/replay { replay }
+import ./helpers/outings { replay }
 import ./helpers/tours { Spot, meters_apart }
 import /src/fixes { Fix }
 import /src/route { Route, Waypoint }
@@ -74,10 +74,10 @@ test "bearings point the way that the street runs, wherever the signal comes bac
     fixes.push(Fix { time_ms: second * 1000, position, accuracy: 4.0 })
   }
 
-  heard = replay(Route.new(path.waypoints, ""), fixes).heard
+  heard = replay(Route.new(path.waypoints, ""), fixes).said
   expect heard[0].phrase.text.starts_with("Head ")
   for each in heard {
     bearings = each.phrase.text.cut('.').0.strip_prefix("Head ") else continue
-    for words in bearings.split_text(", then ") { expect_true_bearing(path, words, each.second) }
+    for words in bearings.split_text(", then ") { expect_true_bearing(path, words, each.second()) }
   }
 }

@@ -1,8 +1,10 @@
-// Plays fixes to a prompter that has stops, for a server whose speech takes 70 ms a character.
+// Plays the server for the tests. It sends fixes and presses, speaks each phrase, reports it
+// finished, and keeps a record of the walk.
 
 import ./tours { Spot }
+import ./town
 import ./tracks { Track }
-import /prompter { Prompter, Standing }
+import /prompter { Prompter, Standing, Update }
 import /src/fixes { Fix }
 import /src/route { Route }
 import /src/stops { Stop }
@@ -18,21 +20,51 @@ pub data Said {
   is_whole: Bool = false,
 }
 
+pub fn Said.second(self) -> Int { @time_ms / 1000 }
+
+// When a route was asked for, and where the walker was.
+pub data Request { second: Int, spot: Spot }
+
+// How long the server takes over a phrase.
+pub type Speech = as_expected | whole_seconds | own_pace | instant
+
+fn Speech.ms(self, text: Str) -> Int {
+  match self {
+    :as_expected => 70 * text.size
+    :whole_seconds => 1000 * max(70 * text.size / 1000, 1)
+    :own_pace => 1000 * (1 + text.size / 15)
+    :instant => 0
+  }
+}
+
 pub data Outing {
   prompter: Prompter,
+  speech: Speech,
   said: List<Said> = [],
   // When the last phrase will end, if it's still playing.
   ends_ms: Int? = none,
-  // Where the walker was at each request for a route, and their standing after each fix.
-  requests: List<Spot> = [],
+  requests: List<Request> = [],
+  // The walker's standing after each fix.
   standings: List<Standing> = [],
   // The time, and where the walker really is.
   now_ms: Int = 0,
   spot: Spot = (0.0, 0.0),
 }
 
-pub fn Outing.new(route: Route, stops: [Stop], stories: [Story] = []) -> Outing {
-  Outing { prompter: Prompter.with_stops(route, stories, stops) }
+pub fn Outing.new(
+  route: Route,
+  stops: [Stop] = [],
+  stories: [Story] = [],
+  speech: Speech = :as_expected,
+) -> Outing {
+  Outing { prompter: Prompter.with_stops(route, stories, stops), speech }
+}
+
+// Sends a list of fixes, with speech that takes no time. The walker is wherever a fix says.
+pub fn replay(route: Route, fixes: [Fix], stories: [Story] = []) -> Outing {
+  var outing = Outing(route, [], stories, :instant)
+  for fix in fixes { outing.send(fix, town.spot_of(fix.position)) }
+  outing
 }
 
 // Sends the fixes of a track, apart from as many as have been sent already.
@@ -47,13 +79,18 @@ pub fn Outing.walk_with(take self, track: Track, fixes: [Fix]) -> Outing {
 }
 
 // Sends a fix of a walker who is really at `spot`.
-pub fn Outing.send(edit self, fix: Fix, spot: Spot) {
+pub fn Outing.send(edit self, fix: Fix, spot: Spot) { _ = @answer_to(fix, spot) }
+
+// The same, for a test that looks at the answer itself.
+pub fn Outing.answer_to(edit self, fix: Fix, spot: Spot) -> Update {
   @listen_until(fix.time_ms, spot)
   update = @prompter.update(fix)
   expect (update.standing is :visiting) == (@prompter.visited_stop() is not none)
-  if update.needs_route { @requests.push(spot) }
+  if update.needs_route { @requests.push(Request { second: fix.time_ms / 1000, spot }) }
   @standings.push(update.standing)
   @play(update.phrase, fix.time_ms, spot, is_from_fix: true)
+  if @speech is :instant { @listen_until(fix.time_ms, spot) }
+  update
 }
 
 // Lets time pass, in which the walker gets to `spot`.
@@ -80,8 +117,12 @@ fn Outing.play(edit self, next: Phrase?, now_ms: Int, spot: Spot, is_from_fix: B
   expect not (phrase.interrupts and phrase.topic is :story | :stop)
   expect (phrase.topic is :stop) == (phrase.stop_line is not none)
   if phrase.stop_line is some(line) { expect @prompter.visited_stop() == line.stop }
-  @ends_ms = now_ms + 70 * phrase.text.size
+  @ends_ms = now_ms + @speech.ms(phrase.text)
   @said.push(Said { time_ms: now_ms, spot, phrase, is_from_fix })
+}
+
+pub fn Outing.playing(self) -> Phrase? {
+  if @ends_ms is none { none } else { @said.last()?.phrase }
 }
 
 pub fn Outing.texts(self) -> List<Text> { @said.map(each => each.phrase.text) }

@@ -16,6 +16,13 @@ pub fn exact_place(east: F64, north: F64) -> Position {
   }
 }
 
+pub fn spot_of(position: Position) -> (F64, F64) {
+  (
+    (position.longitude - 14.0) * meters_per_degree * 50.0.to_radians().cos(),
+    (position.latitude - 50.0) * meters_per_degree,
+  )
+}
+
 pub fn place(east: Int, north: Int) -> Position { exact_place(F64(east), F64(north)) }
 
 pub fn point(east: Int, north: Int) -> Point {

@@ -1,53 +1,31 @@
 // A simulated walker, who listens to the library and judges it by where they really are.
 
 import random
+import ./outings { Outing }
 import ./tours { Device, Spot, Tour, meters_apart, sentence_count, turn_count }
 import ./words { expect_true_words }
-import /prompter { Prompter, Update }
+import /prompter { Update }
 import /src/stories { Line }
-import /src/voice { Phrase }
 
 pub type Trouble = drift | strays | silences
 
-pub data Walker {
-  prompter: Prompter,
-  device: Device,
-  second: Int = 0,
-  // Phrases play at the earpiece's own pace.
-  playing: Phrase? = none,
-  ends: Int = 0,
-  whole_lines: List<Line> = [],
-}
+pub data Walker { outing: Outing, device: Device, second: Int = 0 }
 
 pub fn Walker.new(tour: Tour, take device: Device) -> Walker {
-  Walker { prompter: Prompter.new(tour.route, tour.stories), device }
-}
-
-fn Walker.play(edit self, next: Phrase?) {
-  phrase = next else return
-  expect phrase.interrupts == (@playing is not none)
-  expect not (phrase.interrupts and phrase.topic is :story)
-  @ends = @second + 1 + phrase.text.size / 15
-  @playing = phrase
+  Walker { outing: Outing(tour.route, [], tour.stories, :own_pace), device }
 }
 
 // Lets a second pass.
 pub fn Walker.tick(edit self) {
   @second += 1
-  if @second < @ends { return }
-  phrase = @playing.take() else return
-  if phrase.line is some(line) { @whole_lines.push(line) }
-  @play(@prompter.finished(phrase.id))
+  @outing.listen_until(@second * 1000, @outing.spot)
 }
 
 // Sends the device's fix of a spot, if it reports in this second.
 pub fn Walker.report(edit self, spot: Spot, edit rng: random.Rng) -> Update? {
   fix = @device.fix(@second, spot, edit rng)
   if (@second - 1) % @device.period != 0 { return none }
-
-  update = @prompter.update(fix)
-  @play(update.phrase)
-  update
+  @outing.answer_to(fix, spot)
 }
 
 // A direction, and how far along the tour the walker was when it began.
@@ -178,10 +156,11 @@ fn expect_warning(tour: Tour, turn: Int, heard: [Heard], device: Device) {
 
 // Listens to the end, and expects each story that began to be heard whole, in order and once.
 pub fn Walker.hear_out(edit self) {
-  while @playing is not none { @tick() }
-  for lines in @whole_lines.chunks(sentence_count) {
+  while @outing.playing() is not none { @tick() }
+  whole_lines = @outing.said.filter(each => each.is_whole).filter_map(each => each.phrase.line)
+  for lines in whole_lines.chunks(sentence_count) {
     expect lines
       == List.filled_by(sentence_count, sentence => Line { story: lines[0].story, sentence })
-    expect @whole_lines.count(line => line == lines[0]) == 1
+    expect whole_lines.count(line => line == lines[0]) == 1
   }
 }
