@@ -1,6 +1,6 @@
 import ./src/route { Waypoint }
 import ./tests/helpers/outings { Outing }
-import ./tests/helpers/town { fix, landmark, story, turn, via, zigzag }
+import ./tests/helpers/town { fix, junction, landmark, round_block, story, turn, via, zigzag }
 
 // A walker who is on a whole meter at each second, so that a test can say just where a phrase
 // comes.
@@ -248,14 +248,7 @@ test "after a silence, the way out isn't mistaken for the way back" {
 }
 
 test "a round tour doesn't end when the walker comes out of the shop where it starts" {
-  square = [
-    via(0, 0),
-    turn(0, 300, :right),
-    turn(300, 300, :right),
-    turn(300, 0, :right),
-    via(0, 0),
-  ]
-  var stroll = Stroll(Route.new(square, "the shop"))
+  var stroll = Stroll(round_block())
   _ = stroll.wait(5)
   stroll.second += 360
   east = each(10, 40)
@@ -396,7 +389,7 @@ test "a landmark is named once it's in sight" {
 }
 
 test "a side street or another turn near a landmark keeps it out of the directions" {
-  before = each(Waypoint { ..via(0, 170), is_junction: true }, turn(0, 170, :straight_on))
+  before = each(junction(0, 170), turn(0, 170, :straight_on))
   heard = directions_at_pump(before, 100)
   expect heard.any(line => line.contains("turn left"))
     and not heard.any(line => line.contains("pump"))

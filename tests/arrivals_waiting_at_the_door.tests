@@ -1,12 +1,13 @@
 // Walkers who reach the door without going around the last corner.
 
 import random
+import ./helpers/castle { to_the_castle }
 import ./helpers/outings { replay }
 import ./helpers/tours { meters_apart }
-import ./helpers/tracks { Track, to_the_castle }
+import ./helpers/town { turn, via }
+import ./helpers/tracks { Track }
 import /src/fixes { Fix }
 import /src/route { Route }
-import /tests/helpers/town { turn, via }
 
 fn arrivals(route: Route, fixes: [Fix]) -> List<Int> {
   replay(route, fixes).said.filter(each => each.phrase.topic is :arrival).map(each => each.second())

@@ -1,44 +1,18 @@
 // Walks in which the device gives one bad fix, and then recovers.
 
+import ./helpers/castle { by_gate_walk, to_the_castle }
 import ./helpers/outings { Outing, replay }
+import ./helpers/town { fix }
+import ./helpers/tracks { Track, usual_pace }
 import /src/fixes { Fix }
-import /src/route { Route }
-import /tests/helpers/town { fix, turn, via }
-
-// Meters a second.
-const pace = 1.4
-
-// Goes up High Street, `east` meters along Mill Lane and then up Gate Walk.
-fn by_gate_walk(east: Int) -> Route {
-  waypoints = [
-    via(0, 0, "High Street"),
-    turn(0, 200, :right, "Mill Lane"),
-    turn(east, 200, :left, "Gate Walk"),
-    via(east, 400),
-  ]
-
-  Route.new(waypoints, "the castle")
-}
-
-fn ending_on_mill_lane() -> Route {
-  Route.new(
-    [via(0, 0, "High Street"), turn(0, 200, :right, "Mill Lane"), via(30, 200)],
-    "the castle",
-  )
-}
 
 // Returns a true fix each second, for a walk of `length` meters that jogs `east` at (0, 200).
 fn walk(east: Int, length: Int, accuracy: Int = 5) -> List<Fix> {
-  List.filled_by(second_at(length) + 1, second => {
-    along = F64(second) * pace
-    aside = (along - 200.0).clamp(0.0, F64(east))
-    position = town.exact_place(aside, along - aside)
-    Fix { time_ms: second * 1000, position, accuracy: F64(accuracy) }
-  })
+  Track {}.to(0, 200).to(east, 200).to(east, 500).fixes(accuracy)[..=second_at(length)]
 }
 
 fn second_at(along: Int) -> Int {
-  (F64(along) / pace).round().to_int() else panic("the walks are short")
+  (F64(along) / usual_pace).round().to_int() else panic("the walks are short")
 }
 
 // Replaces the fix that's `along` the walk.
@@ -51,7 +25,7 @@ fn spoil(take fixes: List<Fix>, along: Int, east: Int, north: Int, accuracy: Int
 fn heard_at(played: Outing, words: Str) -> List<F64> {
   played.said
     .filter(each => each.phrase.text.contains(words))
-    .map(each => F64(each.second()) * pace)
+    .map(each => F64(each.second()) * usual_pace)
 }
 
 fn is_reminded_of_mill_lane(played: Outing) -> Bool {
@@ -71,13 +45,13 @@ test "a stray while waiting at a crossing gets no new route" {
 }
 
 test "a vague fix near the end doesn't end the tour" {
-  played = replay(ending_on_mill_lane(), spoil(walk(30, 230), 166, 18, 200, 40))
+  played = replay(to_the_castle(30), spoil(walk(30, 230), 166, 18, 200, 40))
   expect is_reminded_of_mill_lane(played)
   expect heard_at(played, "You have arrived") is [along] and along > 200.0
 }
 
 test "after a vague fix near the end, missing the last turn gets a new route" {
-  played = replay(ending_on_mill_lane(), spoil(walk(0, 400), 166, 18, 200, 40))
+  played = replay(to_the_castle(30), spoil(walk(0, 400), 166, 18, 200, 40))
   expect heard_at(played, "You have arrived") == []
   expect played.requests is [first, ..] and first.second < second_at(250)
 }
@@ -135,7 +109,7 @@ test "a stray within twice the accuracy doesn't cost the reminder" {
 }
 
 test "a small stray doesn't announce the arrival" {
-  played = replay(ending_on_mill_lane(), spoil(walk(30, 230), 204, 16, 200, 5))
+  played = replay(to_the_castle(30), spoil(walk(30, 230), 204, 16, 200, 5))
   expect heard_at(played, "You have arrived") is [along] and along > 214.0
 }
 
@@ -165,7 +139,7 @@ test "a stray after a few seconds with no signal gets no new route" {
 test "a stray after a few seconds with no signal doesn't end the tour" {
   stop = second_at(196)
   fixes = walk(30, 196) + [fix(stop + 10, 25, 200)] + standing(stop + 11, 196)
-  expect heard_at(replay(ending_on_mill_lane(), fixes), "You have arrived") == []
+  expect heard_at(replay(to_the_castle(30), fixes), "You have arrived") == []
 }
 
 test "a cached position in a patchy signal doesn't announce a passed turn" {
@@ -210,15 +184,8 @@ test "a fix that's dated too late doesn't cost a turn" {
 }
 
 test "a fix that's dated an hour out doesn't end a round tour" {
-  square = [
-    via(0, 0),
-    turn(0, 300, :right),
-    turn(300, 300, :right),
-    turn(300, 0, :right),
-    via(0, 0),
-  ]
   at_the_desk = List.filled_by(20, second => fix(second, 10, second % 2))
-  played = replay(Route.new(square, ""), misdate(at_the_desk, 5, each(3_600_000, -3_600_000)))
+  played = replay(town.round_block(), misdate(at_the_desk, 5, each(3_600_000, -3_600_000)))
   expect heard_at(played, "You have arrived") == []
 }
 

@@ -3,10 +3,10 @@
 import random
 import ./helpers/outings { Said, replay }
 import ./helpers/tours { Device, Tour, turn_count }
+import ./helpers/town
 import /prompter { Prompter }
 import /src/fixes { Fix, FixFilter }
 import /src/geo { Point }
-import /tests/helpers/town
 
 // Returns a fix for each second of a walk with rests, which goes straight on at `last_corner`.
 fn record(tour: Tour, last_corner: Int, take device: Device, edit rng: random.Rng) -> List<Fix> {

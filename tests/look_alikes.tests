@@ -1,16 +1,13 @@
 // Landmarks that could have the walker turn too soon.
 
 import random
+import ./helpers/castle { by_high_street }
 import ./helpers/outings { replay }
 import ./helpers/tours { Device, Noise }
+import ./helpers/town { junction, landmark, turn, via }
 import ./helpers/tracks { Track }
 import /src/fixes { Fix }
 import /src/route { Route, Waypoint }
-import /tests/helpers/town { landmark, turn, via }
-
-fn junction(east: Int, north: Int) -> Waypoint {
-  Waypoint { ..via(east, north), is_junction: true }
-}
 
 fn turns_heard(route: Route, track: Track) -> List<Text> {
   turns = replay(route, track.fixes()).said.filter(each => each.phrase.turn_at is not none)
@@ -19,14 +16,9 @@ fn turns_heard(route: Route, track: Track) -> List<Text> {
 
 // Returns what's said of a turn with one landmark beside it, and another at the junction before.
 fn heard_between(earlier: Str, at_corner: Str) -> List<Text> {
-  waypoints = [
-    via(0, 0, "High Street"),
-    junction(0, 150),
-    turn(0, 200, :right, "Mill Lane"),
-    via(200, 200),
-  ]
+  waypoints = [junction(0, 150), turn(0, 200, :right, "Mill Lane"), via(200, 200)]
   landmarks = [landmark(earlier, 5, 150, 80), landmark(at_corner, 5, 200, 80)]
-  turns_heard(Route.new(waypoints, "the castle", landmarks), Track {}.to(0, 200))
+  turns_heard(by_high_street(waypoints, landmarks), Track {}.to(0, 200))
 }
 
 test "a landmark isn't named if one with a name that's alike is at an earlier junction" {
@@ -52,8 +44,7 @@ test "names aren't alike just for sharing a word, or part of one" {
 fn looping(first_pass: [Waypoint], west: Int, north: Int) -> Route {
   block = [via(0, 200 + north), via(-west, 200 + north), via(-west, 200)]
   onward = [turn(0, 200, :bear_right, "Mill Lane"), via(150, 100)]
-  waypoints = [via(0, 0, "High Street")] + first_pass + block + onward
-  Route.new(waypoints, "the castle", [landmark("the fountain", 5, 200, 80)])
+  by_high_street(first_pass + block + onward, [landmark("the fountain", 5, 200, 80)])
 }
 
 fn around_the_block(west: Int, north: Int) -> Track {

@@ -1,10 +1,10 @@
 // Tangled routes, walkers who jump about and a server that reports whatever it likes.
 
+import ./helpers/town
 import /prompter { Prompter }
 import /src/fixes { Fix }
 import /src/geo { Position }
 import /src/route { Route, Turn, Waypoint }
-import /tests/helpers/town
 
 // With so few places, routes often repeat a point, double back and cross themselves.
 type Block = Int where 0 <= it <= 3

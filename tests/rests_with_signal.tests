@@ -1,12 +1,12 @@
 // Walkers who rest while their fix wanders, and those who really leave.
 
 import random
+import ./helpers/castle { to_the_castle }
 import ./helpers/outings { replay }
 import ./helpers/tours { Spot }
-import ./helpers/tracks { Track, to_the_castle }
-import /src/fixes { Fix }
+import ./helpers/town { turn, via }
+import ./helpers/tracks { Track }
 import /src/route { Route }
-import /tests/helpers/town { turn, via }
 
 // Where the fixes go for someone who sits down 100 meters up High Street.
 fn drifting_rest() -> Track {

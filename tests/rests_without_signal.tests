@@ -1,14 +1,12 @@
 // Walkers who rest with no signal near a later pass of the route, and those who really walk to it.
 
 import random
+import ./helpers/castle { by_high_street, by_mill_lane, market_square, through_square }
 import ./helpers/outings { Outing }
+import ./helpers/town { turn, via }
 import ./helpers/tracks { Track }
-import /src/route { Route, Waypoint }
-import /tests/helpers/town { stop, turn, via }
-
-fn up_high_street(rest: [Waypoint]) -> Route {
-  Route.new([via(0, 0, "High Street")] + rest, "the castle")
-}
+import /src/route { Waypoint }
+import /src/stops { Stop }
 
 // Goes around a block, and comes back west by Mill Lane, `north` meters up.
 fn around_the_block(north: Int, rest: [Waypoint]) -> Outing {
@@ -17,7 +15,7 @@ fn around_the_block(north: Int, rest: [Waypoint]) -> Outing {
     turn(200, 500, :right, "East Road"),
     turn(200, north, :right, "Mill Lane"),
   ]
-  Outing(up_high_street(corners + rest), [])
+  Outing(by_high_street(corners + rest))
 }
 
 fn around(take track: Track, north: Int) -> Track { track.to(0, 500).to(200, 500).to(200, north) }
@@ -41,8 +39,8 @@ test "a rest with no signal, or a vague one, doesn't skip to a later street" {
 }
 
 fn from_the_square(rest: [Waypoint]) -> Outing {
-  corners = [turn(0, 200, :right, "Mill Lane"), turn(300, 200, :left), turn(300, 500, :left)]
-  Outing(up_high_street(corners + [turn(0, 500, :left)] + rest), [stop("Market Square", 0, 200)])
+  corners = [turn(300, 200, :left), turn(300, 500, :left), turn(0, 500, :left)]
+  through_square(by_mill_lane(corners + rest))
 }
 
 test "nor does it end a visit" {
@@ -99,8 +97,8 @@ fn later_pass(edit rng: random.Rng) -> Corners {
 
 fn by_corners(corners: Corners, has_stop: Bool) -> Outing {
   route =
-    up_high_street(corners.map(((east, north)) => turn(east, north, :right, "{east}/{north}")))
-  if has_stop { Outing(route, [stop("Market Square", 0, 200, 30)]) } else { Outing(route, []) }
+    by_high_street(corners.map(((east, north)) => turn(east, north, :right, "{east}/{north}")))
+  if has_stop { Outing(route, [Stop { ..market_square(), radius: 30.0 }]) } else { Outing(route) }
 }
 
 fn through(take track: Track, corners: [(Int, Int)]) -> Track {
@@ -150,9 +148,9 @@ test "one who was really on that pass, and goes on along it, arrives with no new
 
 test "where both passes go the same way, the walker gets bearings for the turn that parts them" {
   lap = [turn(0, 300, :right, "Top Lane"), turn(100, 300, :right), turn(100, 100, :right)]
-  route = up_high_street(lap + [turn(0, 100, :right, "High Street"), via(0, 500)])
+  route = by_high_street(lap + [turn(0, 100, :right, "High Street"), via(0, 500)])
   track = in_a_cafe(0, 200).to(0, 250).lose_signal().rest(each(0, 60)).regain_signal()
-  walked = Outing(route, []).walk(track.to(0, 300).to(20, 300))
+  walked = Outing(route).walk(track.to(0, 300).to(20, 300))
   expect walked.texts()[1..] == ["Head north on High Street, then east on Top Lane."]
   expect walked.standings.last() == :on_route
 }
@@ -170,28 +168,27 @@ test "first fixes that are off the route altogether don't end the tour either" {
 }
 
 test "a rest isn't held against a walker who then goes around a hairpin unseen" {
-  route = up_high_street([
+  route = by_high_street([
     turn(0, 350, :right),
     turn(10, 350, :right),
     turn(10, 200, :left, "Quay"),
     via(200, 200),
   ])
   unseen = in_a_cafe(0, 200).to(0, 240).lose_signal().to(0, 350).to(10, 350).to(10, 320)
-  walked = Outing(route, []).walk(unseen.regain_signal().to(10, 200).to(100, 200), 17)
+  walked = Outing(route).walk(unseen.regain_signal().to(10, 200).to(100, 200), 17)
   expect walked.requests == [] and walked.texts().last() == "In 30 meters, turn left onto Quay."
 }
 
 test "a visitor who rests by the edge isn't put on the last street, just outside" {
-  route = up_high_street([turn(0, 200, :right), turn(44, 200, :left), via(44, 235)])
-  walked = Outing(route, [stop("Market Square", 0, 200)]).walk(in_a_cafe(25, 228).rest(60), 20)
+  route = by_high_street([turn(0, 200, :right), turn(44, 200, :left), via(44, 235)])
+  walked = through_square(route).walk(in_a_cafe(25, 228).rest(60), 20)
   expect walked.stages().last() == :visiting
 }
 
 test "one who went around its corner unseen isn't told to turn there" {
-  route = up_high_street([turn(0, 200, :right), turn(44, 200, :left), via(44, 400)])
+  route = by_high_street([turn(0, 200, :right), turn(44, 200, :left), via(44, 400)])
   unseen = Track {}.to(0, 200).lose_signal().to(44, 200).to(44, 203)
-  walked =
-    Outing(route, [stop("Market Square", 0, 200)]).walk(unseen.regain_signal().to(44, 400), 15)
+  walked = through_square(route).walk(unseen.regain_signal().to(44, 400), 15)
   expect not walked.said.any(each => each.phrase.turn_at == 244) and walked.arrival() is not none
 }
 

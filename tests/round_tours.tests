@@ -3,9 +3,9 @@
 import math { tau }
 import random
 import ./helpers/outings { replay }
+import ./helpers/town
 import /src/fixes { Fix }
 import /src/route { Route, Waypoint }
-import /tests/helpers/town
 
 // Goes clockwise from the town's center, by the corners of a ring that's over 400 meters around.
 fn ring(edit rng: random.Rng) -> Route {

@@ -1,14 +1,14 @@
 // Walkers who go on beyond the end of a street, and press "say again".
 
 import random
+import ./helpers/castle { by_high_street, to_the_castle }
 import ./helpers/outings { Outing }
-import ./helpers/tracks { Track, to_the_castle }
+import ./helpers/town { turn, via }
+import ./helpers/tracks { Track }
 import /src/route { Route }
-import /tests/helpers/town { turn, via }
 
 fn early_turn() -> Outing {
-  waypoints = [via(0, 0, "High Street"), turn(0, 20, :right, "Mill Lane"), via(200, 20)]
-  Outing(Route.new(waypoints, "the castle"), [])
+  Outing(by_high_street([turn(0, 20, :right, "Mill Lane"), via(200, 20)]))
 }
 
 test "a press after a missed turn near the start speaks as if the turn had been made" {
@@ -38,7 +38,7 @@ test "so does one after any missed turn, even if the corner went by unseen" (
   found = track.spots.size + 1
   track = track.to(0, corner + 150)
 
-  var walked = Outing(route, [])
+  var walked = Outing(route)
   for fix in track.fixes(accuracy) {
     second = fix.time_ms / 1000
     walked.send(fix, track.spots[second])
@@ -53,19 +53,19 @@ test "so does one after any missed turn, even if the corner went by unseen" (
 test "the last street is left out too, for a walker who has gone by its end" {
   beside = Track {}.to(0, 200).to(100, 200).to(100, 250)
   (east, words) = each((218, "Head east on Mill Lane."), (224, "You're almost there."))
-  var walked = Outing(to_the_castle(), []).walk(beside.to(east, 250), 20)
+  var walked = Outing(to_the_castle()).walk(beside.to(east, 250), 20)
   expect walked.press() == words
 }
 
 test "a street that curls back isn't left out while the walker is on it" {
   crescent = [via(0, 0, "Crescent"), via(0, 20), via(20, 20), turn(20, 12, :left), via(200, 12)]
-  var walked = Outing(Route.new(crescent, ""), []).walk(Track {}.rest(10))
+  var walked = Outing(Route.new(crescent, "")).walk(Track {}.rest(10))
   expect walked.press() == "Head north on Crescent. In 50 meters, turn left."
 }
 
 test "a step of no length isn't all that's left" {
   corners = [turn(0, 200, :right), turn(0, 200, :right, "Mill Lane")]
-  var walked = Outing(Route.new([via(0, 0)] + corners + [via(200, 200)], ""), [])
+  var walked = Outing(Route.new([via(0, 0)] + corners + [via(200, 200)], ""))
   walked = walked.walk(Track {}.to(0, 100).lose_signal().to(0, 240).regain_signal().rest(5))
   expect walked.press() == "Head east on Mill Lane."
 }

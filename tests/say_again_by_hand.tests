@@ -1,13 +1,13 @@
 // Presses of "say again", on walks that are laid out by hand.
 
+import ./helpers/castle { by_gate_walk, sentences, through_square, to_the_castle, way_on }
 import ./helpers/outings { Outing }
-import ./helpers/tracks { Track, to_the_castle }
+import ./helpers/town { fix, landmark, turn, via }
+import ./helpers/tracks { Track }
 import /prompter { Prompter }
 import /src/landmarks { Landmark }
 import /src/route { Route }
-import /src/stops { Stop }
 import /src/stories { Story }
-import /tests/helpers/town { fix, landmark, turn, via }
 import /src/voice { Phrase }
 
 const up_high_street = "Head north on High Street."
@@ -16,12 +16,9 @@ const around_the_corner = "Head north on High Street, then east on Mill Lane."
 const notice = "You've left the route. I'm finding a new one."
 const arrival = "You have arrived at the castle."
 
-fn outing() -> Outing { Outing(to_the_castle(), []) }
+fn outing() -> Outing { Outing(to_the_castle()) }
 
-fn outing_past(sight: Landmark) -> Outing {
-  waypoints = [via(0, 0, "High Street"), turn(0, 200, :right, "Mill Lane"), via(200, 200)]
-  Outing(Route.new(waypoints, "the castle", [sight]), [])
-}
+fn outing_past(sight: Landmark) -> Outing { Outing(to_the_castle(landmarks: [sight])) }
 
 // It ends with a fix at that very spot on High Street.
 fn up_to(north: Int) -> Track { Track {}.to(0, north).rest(1) }
@@ -32,11 +29,6 @@ fn press_after(take before: Outing, track: Track) -> Text? {
 }
 
 fn last_phrase(walked: Outing) -> Phrase { walked.said[walked.said.size - 1].phrase }
-
-// Each is 100 characters long.
-fn sentences(count: Size) -> List<Text> {
-  List.filled_by(count, index => "{index}".pad_end(100, '.'))
-}
 
 test "a press repeats the latest direction, with its distance brought up to date" {
   var walked = outing().walk(Track {}.to(0, 138))
@@ -135,7 +127,7 @@ test "a turn that may be passed is repeated as bearings, and one that's passed i
 
 test "merged turns are repeated together, and each is left out once it's surely made" {
   corners = [turn(0, 200, :right, "Arcade"), turn(15, 200, :left, "Quay")]
-  walked = Outing(Route.new([via(0, 0)] + corners + [via(15, 400)], ""), [])
+  walked = Outing(Route.new([via(0, 0)] + corners + [via(15, 400)], ""))
   expect press_after(walked, up_to(160))
     == "In 40 meters, turn right onto Arcade, then turn left onto Quay."
 
@@ -150,22 +142,22 @@ test "merged turns are repeated together, and each is left out once it's surely 
 
 test "bearings and a turn that came together are repeated together" {
   route = Route.new([via(0, 0, "High Street"), turn(0, 60, :left), via(-200, 60)], "")
-  expect press_after(Outing(route, []), up_to(20)) == "{up_high_street} In 40 meters, turn left."
+  expect press_after(Outing(route), up_to(20)) == "{up_high_street} In 40 meters, turn left."
 }
 
 test "a street keeps its bearing until it's surely behind" {
-  var walked = Outing(Route.new([via(0, -3), turn(0, 0, :left), via(-200, 0)], ""), [])
+  var walked = Outing(Route.new([via(0, -3), turn(0, 0, :left), via(-200, 0)], ""))
   expect press_after(walked, Track {}.rest(10)) == "Head north, then west."
   expect press_after(walked, Track {}.rest(10).to(-5, 0).rest(1)) == "Head west."
 }
 
 test "a bearing is for where the walker is now, on a street that bends" {
   route = Route.new([via(0, 0, "Crescent"), via(0, 100), via(200, 100)], "")
-  expect press_after(Outing(route, []), up_to(100).to(50, 100)) == "Head east on Crescent."
+  expect press_after(Outing(route), up_to(100).to(50, 100)) == "Head east on Crescent."
 }
 
 test "a press before any fix passes over a first step of no length" {
-  var walked = Outing(Route.new([via(0, 0), turn(0, 0, :left, "Quay"), via(-200, 0)], ""), [])
+  var walked = Outing(Route.new([via(0, 0), turn(0, 0, :left, "Quay"), via(-200, 0)], ""))
   expect walked.press() == "Head west on Quay."
 }
 
@@ -185,7 +177,7 @@ test "a turn is repeated as bearings once the walker may have got to it unseen" 
 
 test "so is one that a shortcut may have skipped" {
   hairpin = [via(0, 0), turn(0, 200, :right), turn(30, 200, :right), via(30, 0)]
-  var walked = Outing(Route.new(hairpin, ""), []).walk(up_to(160).to(30, 160).rest(1))
+  var walked = Outing(Route.new(hairpin, "")).walk(up_to(160).to(30, 160).rest(1))
   expect walked.standings.last() == :unsure and walked.press() == "Head north, then east."
 }
 
@@ -197,18 +189,9 @@ test "a lost report only silences the button for as long as the direction should
   expect prompter.say_again(each(ends, Int.max_value()))?.text == up_high_street
 }
 
-const way_on = "When you're ready, leave by Mill Lane, heading east."
-
-// It crosses Market Square, and turns left `east` meters along Mill Lane.
-fn by_gate_walk(east: Int = 44, sentence_count: Size = 0) -> Outing {
-  corners = [turn(0, 200, :right, "Mill Lane"), turn(east, 200, :left, "Gate Walk")]
-  market = Stop { ..town.stop("Market Square", 0, 200), sentences: sentences(sentence_count) }
-  Outing(Route.new([via(0, 0, "High Street")] + corners + [via(east, 400)], ""), [market])
-}
-
 test "during a visit it's the way on, or a turn that has been told and is near" {
   sitting = up_to(200).to(-35, 200).rest(600)
-  var walked = by_gate_walk().walk(sitting)
+  var walked = through_square(by_gate_walk()).walk(sitting)
   expect walked.press() == way_on
 
   standing = sitting.to(34, 200).rest(10)
@@ -227,7 +210,7 @@ test "a visitor who is at that turn, or has been around it, gets bearings" {
     (corner.to(44, 205), "Head north on Gate Walk."),
     (corner.to(44, 205).to(34, 200), "Head east on Mill Lane, then north on Gate Walk."),
   )
-  var walked = by_gate_walk().walk(track.rest(1))
+  var walked = through_square(by_gate_walk()).walk(track.rest(1))
   expect walked.standings.last() == :visiting and walked.press() == words
 }
 
@@ -240,11 +223,12 @@ test "a turn that was only told before the visit isn't repeated during it" {
 }
 
 test "after a visit it's no longer the way on" {
-  expect press_after(by_gate_walk(200), up_to(200).to(70, 200)) == along_mill_lane
+  expect press_after(through_square(by_gate_walk(200)), up_to(200).to(70, 200)) == along_mill_lane
 }
 
 test "a press gives nothing during the welcome, and cuts into a stop's sentence" {
-  (lines, welcomed) = (sentences(2), by_gate_walk(200, 2).walk(up_to(163)))
+  lines = sentences(2)
+  welcomed = through_square(by_gate_walk(200), lines).walk(up_to(163))
   expect press_after(welcomed, up_to(163)) is none
 
   var walked = welcomed.walk(up_to(163).rest(14))
@@ -256,15 +240,16 @@ test "a press gives nothing during the welcome, and cuts into a stop's sentence"
 test "a way on that a press has put off doesn't hold up a reminder" {
   track = Track {}.to(0, 200).to(35, 200)
   reminder = "24,200: In 20 meters, turn left onto Gate Walk."
-  expect by_gate_walk(44, 4).walk(track).log().has(reminder)
+  fresh = through_square(by_gate_walk(), sentences(4))
+  expect fresh.walk(track).log().has(reminder)
 
-  var walked = by_gate_walk(44, 4).walk(Track { ..track, spots: track.spots[..each(115..161)] })
+  var walked = fresh.walk(Track { ..track, spots: track.spots[..each(115..161)] })
   _ = walked.press()
   expect walked.walk(track).log().has(reminder)
 }
 
 test "but a press doesn't cut into it" {
-  var walked = by_gate_walk(44, 1).walk(up_to(163).rest(7))
+  var walked = through_square(by_gate_walk(), sentences(1)).walk(up_to(163).rest(7))
   expect walked.press() == way_on
 
   walked = walked.walk(up_to(163).rest(19))
@@ -274,7 +259,8 @@ test "but a press doesn't cut into it" {
 
 test "a way on that no press has put off holds up a reminder as ever" {
   track = Track {}.to(0, 200).rest(5).to(35, 200)
-  var walked = by_gate_walk(44, 6).walk(Track {}.to(0, each(100, 160, 165)))
+  var walked =
+    through_square(by_gate_walk(), sentences(6)).walk(Track {}.to(0, each(100, 160, 165)))
   if each(false, true) { _ = walked.press() }
   expect walked.walk(track).log().last() == "27,200: In 15 meters, turn left onto Gate Walk."
 }

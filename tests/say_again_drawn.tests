@@ -3,10 +3,9 @@
 import random
 import ./helpers/outings { Outing, Said }
 import ./helpers/tours { Device, Noise, Period, Spot, Tour, turn_count }
+import ./helpers/town
 import ./helpers/words { expect_true_words }
-import /src/fixes { Fix }
 import /src/stops { Stop }
-import /tests/helpers/town
 import /src/voice { Phrase }
 
 // `eagerness` is the chance of a press in each second.

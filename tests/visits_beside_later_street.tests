@@ -1,36 +1,26 @@
 // Visitors who are already on a later street when the way on is due.
 
 import random
+import ./helpers/castle { by_gate_walk, sentences, through_square, way_on }
 import ./helpers/outings { Outing }
 import ./helpers/tours { meters_apart }
+import ./helpers/town { turn, via }
 import ./helpers/tracks { Track }
 import /src/route { Route }
-import /src/stops { Stop }
-import /tests/helpers/town { turn, via }
 
-const way_on = "When you're ready, leave by Mill Lane, heading east."
 const up_gate_walk = "Head north on Gate Walk."
 
-// It crosses Market Square, and turns left `east` meters along Mill Lane.
-fn by_gate_walk(sentences: Size, east: Int = 44) -> Outing {
-  corners = [turn(0, 200, :right, "Mill Lane"), turn(east, 200, :left, "Gate Walk")]
-  market = Stop {
-    ..town.stop("Market Square", 0, 200),
-    sentences: List.filled(sentences, "Word ".repeat(20)),
-  }
-
-  Outing(Route.new([via(0, 0, "High Street")] + corners + [via(east, 400)], "the castle"), [market])
-}
-
 test "a visitor who has made the next turn gets its bearings in place of the way on" {
-  var walked = by_gate_walk(8).walk(Track {}.to(0, 200).to(44, 200).to(44, 232), 15)
+  var walked = through_square(by_gate_walk(), sentences(8))
+    .walk(Track {}.to(0, 200).to(44, 200).to(44, 232), 15)
   expect walked.log().last() == "44,214: {up_gate_walk}"
   expect walked.standings.last() == :visiting and walked.press() == up_gate_walk
 }
 
 test "one who stays in the square gets the way on, even beside the later street" {
   (east, north) = each((0, 200), (25, 228))
-  var walked = by_gate_walk(12).walk(Track {}.to(0, 200).to(east, north).rest(90), 15)
+  var walked = through_square(by_gate_walk(), sentences(12))
+    .walk(Track {}.to(0, 200).to(east, north).rest(90), 15)
   expect walked.texts().last() == way_on and walked.press() == way_on
 }
 
@@ -48,7 +38,7 @@ test "nothing names the way on's street to a visitor who is outside, and nearer 
   cut = (rng.between(0, 28), rng.between(200, 228))
   track = Track {}.to(0, 200).to(cut.0, cut.1).to(east, rng.between(200, 230)).to(east, 300)
 
-  var walked = by_gate_walk(rng.below(12), east)
+  var walked = through_square(by_gate_walk(east), sentences(rng.below(12)))
   eagerness = rng.float().powi(3)
   for second, fix in track.fixes(rng.between(3, 30)) {
     walked.send(fix, track.spots[second])

@@ -1,21 +1,21 @@
 // Walks through stops, laid out by hand.
 
+import ./helpers/castle {
+  by_gate_walk, by_the_quay, market_square, sentences, to_the_castle, way_on,
+}
 import ./helpers/outings { Outing }
-import ./helpers/tracks { Track, to_the_castle }
+import ./helpers/town { stop, turn, via }
+import ./helpers/tracks { Track }
 import /prompter { Prompter }
 import /src/route { Route, Waypoint }
 import /src/stops { BadStop, Stop, StopLine }
 import /src/stories { BadStory, Story }
-import /tests/helpers/town { stop, turn, via }
 
-const way_on = "When you're ready, leave by Mill Lane, heading east."
 const welcome = "This is Market Square. When you're ready, leave by Mill Lane, heading east."
 const laid_out = "It was laid out in 1250."
 const fridays = "The market is on Fridays."
 
-fn market() -> Stop {
-  Stop { ..stop("Market Square", 0, 200), sentences: [laid_out, fridays] }
-}
+fn market() -> Stop { market_square([laid_out, fridays]) }
 
 test "a stop that makes no sense, or overlaps an earlier one, is refused" {
   good = stop("the green", 500, 0)
@@ -68,7 +68,7 @@ test "one who wanders about the square hears the same, and is visiting throughou
   walked = outing().walk(track)
   expect walked.texts() == outing().walk(straight_through()).texts()
   expect walked.stages() == [:on_route, :visiting, :on_route, :arrived] and walked.requests == []
-  expect Outing(to_the_castle(), []).walk(track).requests != []
+  expect Outing(to_the_castle()).walk(track).requests != []
 }
 
 test "leaving by another street is a departure to the side, even by the way in" {
@@ -138,7 +138,7 @@ test "there's no visit where the route doesn't enter, or where it ends" {
     (stop("the rose garden", 60, 100), Track {}.to(0, 100).to(60, 100)),
     (stop("the rose garden", 200, 200), straight_through().rest(60)),
   )
-  (walked, plain) = (outing(garden).walk(track), Outing(to_the_castle(), []).walk(track))
+  (walked, plain) = (outing(garden).walk(track), Outing(to_the_castle()).walk(track))
   expect walked.log() == plain.log() and walked.standings == plain.standings
   expect walked.stages().last() is some(:off_route | :arrived)
 }
@@ -175,20 +175,13 @@ test "a walker goes from one stop into the next, by the route or across the gras
   expect onward.texts().last() == "This is the green. When you're ready, leave heading east."
 }
 
-// It turns left `east` meters along Mill Lane, and goes up Gate Walk as far as `north`.
-fn by_gate_walk(east: Int = 44, north: Int = 400, rest: [Waypoint] = []) -> Outing {
-  corners = [turn(0, 200, :right, "Mill Lane"), turn(east, 200, :left, "Gate Walk")]
-  end = turn(east, north, :right, "Quay")
-  Outing(Route.new([via(0, 0, "High Street")] + corners + [end] + rest, ""), [market()])
-}
-
 fn mentions(walked: Outing, street: Str) -> List<Text> {
   walked.log().filter(line => line.contains(street))
 }
 
 test "a turn just beyond the way out is told near it, and not beside its street" {
   looking = Track {}.to(0, 200).to(25, 228).rest(60)
-  looked = by_gate_walk().walk(looking)
+  looked = Outing(by_gate_walk(), [market()]).walk(looking)
   expect mentions(looked, "Gate Walk") == [] and looked.prompter.progress() <= 240
 
   walked = looked.walk(looking.to(10, 200).to(44, 200).to(44, 400))
@@ -199,20 +192,21 @@ test "a turn just beyond the way out is told near it, and not beside its street"
 
 test "it's told again to a walker who went back to look around" {
   track = Track {}.to(0, 200).to(28, 200).to(-30, 200).rest(600).to(43, 200)
-  expect mentions(by_gate_walk().walk(track), "turn left onto Gate Walk").size == 2
+  expect mentions(Outing(by_gate_walk(), [market()]).walk(track), "turn left onto Gate Walk").size
+    == 2
 }
 
 test "a stray by the way out doesn't cost its reminder" {
   var sitting = Track {}.to(0, 200).to(15, 200).rest(200)
   sitting.spots[250] = (each(39.0, 45.0), 200.0)
-  sat = by_gate_walk().walk(sitting, 5, 10)
+  sat = Outing(by_gate_walk(), [market()]).walk(sitting, 5, 10)
   expect sat.walk(sitting.to(43, 200), 5, 10).texts()[sat.said.size..] is [text]
     and text.ends_with("turn left onto Gate Walk.")
 }
 
 test "a turn that was passed is only given as bearings when the visit resumes" {
   out = Track {}.to(0, 200).to(44, 200).to(44, 215)
-  left = by_gate_walk().walk(out)
+  left = Outing(by_gate_walk(), [market()]).walk(out)
   again = left.walk(out.to(0, 200).rest(60).to(44, 200).to(44, 250))
   expect again.log() == left.log() + ["24,200: Head east on Mill Lane, then north on Gate Walk."]
   expect again.stages().count(each => each is :visiting) == 2
@@ -221,23 +215,25 @@ test "a turn that was passed is only given as bearings when the visit resumes" {
 test "a second turn is told before a vague fix is clear of the circle, even across the square" {
   square = Track {}.to(0, 200)
   track = each(square.to(44, 200), square.to(0, 230).to(44, 230)).to(44, 239)
-  walked = by_gate_walk(44, 240, [via(300, 240)]).walk(track, 20)
+  walked = Outing(by_the_quay(44, 240), [market()]).walk(track, 20)
   expect mentions(walked, "Quay").size == 1 and walked.stages().last() == :visiting
 }
 
 test "the bearings after a visit come even if a turn that has been told is a step away" {
-  expect by_gate_walk(52).walk(Track {}.to(0, 200).to(52, 200)).log().last()
+  expect Outing(by_gate_walk(52), [market()]).walk(Track {}.to(0, 200).to(52, 200)).log().last()
     == "48,200: Head east on Mill Lane, then north on Gate Walk."
 }
 
 test "a turn at the very way out is part of the way on" {
   by_gate = "When you're ready, leave by Gate Walk, heading north."
-  expect mentions(by_gate_walk(40).walk(Track {}.to(0, 200).to(40, 200)), "Gate Walk")
-    == ["0,162: This is Market Square. {by_gate}", "0,175: {by_gate}"]
+  expect mentions(
+    Outing(by_gate_walk(40), [market()]).walk(Track {}.to(0, 200).to(40, 200)),
+    "Gate Walk",
+  ) == ["0,162: This is Market Square. {by_gate}", "0,175: {by_gate}"]
 }
 
 test "a walker whose signal comes back in the square hasn't passed the turn beyond it" {
-  var walked = by_gate_walk().walk(Track {}.to(0, 150))
+  var walked = Outing(by_gate_walk(), [market()]).walk(Track {}.to(0, 150))
   for second in 200..210 { walked.send(town.fix(second, 25, 228), (25.0, 228.0)) }
   expect walked.stages().last() == :visiting and mentions(walked, "Gate Walk") == []
 }
@@ -269,7 +265,7 @@ test "a visitor arrives at a door that's just beyond the way out, but not by one
 
 test "one who crosses the square to a door arrives, though no fix is clear of the circle" {
   looking = Track {}.to(0, 200).to(25, 228).rest(60)
-  looked = by_gate_walk(44, 235).walk(looking, 20)
+  looked = Outing(by_gate_walk(44, 235), [market()]).walk(looking, 20)
   expect looked.stages().last() == :visiting
   expect looked.walk(looking.to(44, 235).rest(5), 20).stages().last() == :arrived
 }
@@ -290,11 +286,6 @@ test "a route that barely steps out of the circle is followed back in, to its en
     == ["In 20 meters, turn left onto Arcade.", "You have arrived."]
 }
 
-// Each is 100 characters long.
-fn sentences(count: Size) -> List<Text> {
-  List.filled_by(count, index => "{index}".pad_end(100, '.'))
-}
-
 test "a story waits for the stop, and resumes at the start of its interrupted sentence" {
   tale = sentences(10)
   story = Story { position: town.place(0, 140), radius: 30.0, sentences: tale }
@@ -313,7 +304,7 @@ test "a story waits for the stop, and resumes at the start of its interrupted se
 
 test "a stop's sentences end with the visit, and go on at the next" {
   out = Track {}.to(0, 200).to(55, 200).rest(60)
-  left = outing(Stop { ..market(), sentences: sentences(20) }).walk(out)
+  left = outing(market_square(sentences(20))).walk(out)
   expect left.texts().last() == "Head east on Mill Lane."
 
   // A visit that ends with no bearings lets its sentence end.
@@ -336,7 +327,7 @@ test "a welcome waits for a direction to end, and no sentence comes between them
 
 test "a turn cuts into a stop's sentence, which wasn't held back for it" {
   route = Route.new([via(0, 0), turn(0, 244, :left), via(-200, 244)], "")
-  walked = Outing(route, [Stop { ..market(), sentences: sentences(20) }])
+  walked = Outing(route, [market_square(sentences(20))])
   expect walked.walk(Track {}.to(0, 232)).texts().last_items(3) is [cut, direction, resumed]
     and direction == "In 20 meters, turn left."
     and resumed == cut
@@ -350,7 +341,7 @@ test "nor is a story's sentence held back during a visit" {
 }
 
 test "a visitor whose signal comes back far along the route is found there" {
-  var walked = by_gate_walk().walk(Track {}.to(0, 200))
+  var walked = Outing(by_gate_walk(), [market()]).walk(Track {}.to(0, 200))
   for second in 400..403 { walked.send(town.fix(second, 44, 370), (44.0, 370.0)) }
   expect walked.standings.last_items(3) == [:visiting, :visiting, :on_route]
   expect walked.texts().last() == "Head north on Gate Walk."

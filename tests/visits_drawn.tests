@@ -2,11 +2,12 @@
 
 import math { tau }
 import random
+import ./helpers/castle { to_the_castle }
 import ./helpers/outings { Outing }
 import ./helpers/tours { Device, Noise, Period, Spot, Tour, meters_apart, turn_count }
-import ./helpers/tracks { Track, to_the_castle }
+import ./helpers/town
+import ./helpers/tracks { Track }
 import /src/stops { Stop }
-import /tests/helpers/town
 
 data Square { center: Spot, radius: F64 }
 

@@ -1,21 +1,13 @@
 // Visitors whose visit ends at the square's edge, and who go on looking around.
 
 import random
+import ./helpers/castle { by_gate_walk, by_the_quay, through_square, way_on }
 import ./helpers/outings { Outing }
+import ./helpers/town { stop, turn, via }
 import ./helpers/tracks { Track }
-import /src/route { Route, Waypoint }
-import /tests/helpers/town { stop, turn, via }
+import /src/route { Route }
 
-const way_on = "When you're ready, leave by Mill Lane, heading east."
-
-// It crosses Market Square, turns left `east` meters along Mill Lane, and ends with `rest`.
-fn by_gate_walk(east: Int, rest: [Waypoint]) -> Outing {
-  corners = [turn(0, 200, :right, "Mill Lane"), turn(east, 200, :left, "Gate Walk")]
-  route = Route.new([via(0, 0, "High Street")] + corners + rest, "the castle")
-  Outing(route, [stop("Market Square", 0, 200)])
-}
-
-fn outing() -> Outing { by_gate_walk(44, [via(44, 400)]) }
+fn outing() -> Outing { through_square(by_gate_walk()) }
 
 fn to_the_bench() -> Track { Track {}.to(0, 200).to(25, 228) }
 
@@ -75,8 +67,7 @@ test "looking around costs no turn and no arrival, and no turn that was made is 
     track = track.rest(rng.below(60)).to(rng.between(-28, -15), rng.between(172, 228)).rest(10)
   }
 
-  looked =
-    by_gate_walk(east, [turn(east, quay, :right, "Quay"), via(300, quay)]).walk(track, accuracy)
+  looked = through_square(by_the_quay(east, quay)).walk(track, accuracy)
   expect looked.standings.last() == :visiting
 
   var walked = looked

@@ -1,16 +1,11 @@
 // Routes that step out of a stop and back in.
 
 import random
+import ./helpers/castle { by_mill_lane, through_square }
 import ./helpers/outings { Outing }
+import ./helpers/town { turn, via }
 import ./helpers/tracks { Track }
-import /src/route { Route, Waypoint }
-import /tests/helpers/town { stop, turn, via }
-
-fn by_mill_lane(rest: [Waypoint]) -> Route {
-  Route.new([via(0, 0, "High Street"), turn(0, 200, :right, "Mill Lane")] + rest, "the castle")
-}
-
-fn through_square(route: Route) -> Outing { Outing(route, [stop("Market Square", 0, 200)]) }
+import /src/route { Route }
 
 fn to_the_door(east: Int = 42) -> Route {
   by_mill_lane([turn(east, 200, :sharp_left, "Gate Walk"), via(10, 230)])
@@ -88,7 +83,7 @@ test "a visitor who was told of the corner hears of the next turn, and arrives" 
   (route, waiting) = (by_mill_lane(rest), track.rest(2))
   is_hidden = north - 200 <= accuracy
     and east >= 20
-    and Outing(route, []).walk(waiting, accuracy).arrival() is none
+    and Outing(route).walk(waiting, accuracy).arrival() is none
   expect through_square(route).walk(waiting, accuracy).arrival() is not none or is_hidden
 
   told = through_square(by_mill_lane(rest + [via(east, 400)])).walk(track, accuracy)

@@ -4,9 +4,9 @@ import math { tau }
 import random
 import ./helpers/outings { replay }
 import ./helpers/tours { Spot, meters_apart }
+import ./helpers/town
 import /src/fixes { Fix }
 import /src/route { Route, Waypoint }
-import /tests/helpers/town
 
 // A meter of a street. `heading` is in turns clockwise from north.
 data Step { from: Spot, heading: F64, street: Text }

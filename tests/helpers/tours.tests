@@ -2,11 +2,11 @@
 
 import math { tau }
 import random
+import ./town
 import /src/fixes { Fix }
 import /src/landmarks { Landmark }
 import /src/route { Route, Waypoint }
 import /src/stories { Story }
-import /tests/helpers/town
 
 pub const turn_count = 12
 pub const sentence_count = 4
@@ -52,7 +52,7 @@ pub fn Tour.new(edit rng: random.Rng, from: (Int, Int) = (0, 0), name: Str = "St
     if rng.chance(0.4) {
       gone = rng.between(1, length - 1)
       (east, north) = (last.east + eastward * gone, last.north + northward * gone)
-      waypoints.push(Waypoint { ..town.via(east, north), is_junction: true })
+      waypoints.push(town.junction(east, north))
       junctions.push((F64(east), F64(north)))
     }
 

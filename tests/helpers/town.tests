@@ -1,11 +1,11 @@
 // A town for the tests, in which a place is so many meters east and north of its center.
 
-import ../../src/fixes { Fix }
-import ../../src/geo { Point, Position }
-import ../../src/landmarks { Landmark }
-import ../../src/route { Route, Turn, Waypoint }
-import ../../src/stops { Stop }
-import ../../src/stories { Story }
+import /src/fixes { Fix }
+import /src/geo { Point, Position }
+import /src/landmarks { Landmark }
+import /src/route { Route, Turn, Waypoint }
+import /src/stops { Stop }
+import /src/stories { Story }
 
 const meters_per_degree = 111_194.93
 
@@ -37,6 +37,10 @@ pub fn turn(east: Int, north: Int, way: Turn, street: Str = "") -> Waypoint {
   Waypoint { position: place(east, north), turn: way, street }
 }
 
+pub fn junction(east: Int, north: Int) -> Waypoint {
+  Waypoint { ..via(east, north), is_junction: true }
+}
+
 pub fn landmark(name: Str, east: Int, north: Int, visible_range: Int = 100) -> Landmark {
   Landmark { name, position: place(east, north), visible_range: F64(visible_range) }
 }
@@ -59,6 +63,12 @@ pub fn zigzag() -> Route {
   ]
 
   Route.new(waypoints, "the castle")
+}
+
+// Goes clockwise around a block of 300 meters, and ends where it starts.
+pub fn round_block() -> Route {
+  corners = [turn(0, 300, :right), turn(300, 300, :right), turn(300, 0, :right)]
+  Route.new([via(0, 0)] + corners + [via(0, 0)], "the shop")
 }
 
 pub fn fix(second: Int, east: Int, north: Int, accuracy: Int = 5) -> Fix {

@@ -2,17 +2,11 @@
 
 import random
 import ./tours { Spot, meters_apart }
+import ./town
 import /src/fixes { Fix }
-import /src/route { Route }
-import /tests/helpers/town { turn, via }
 
-// Goes 200 meters up High Street, and then `east` meters along Mill Lane.
-pub fn to_the_castle(east: Int = 200) -> Route {
-  Route.new(
-    [via(0, 0, "High Street"), turn(0, 200, :right, "Mill Lane"), via(east, 200)],
-    "the castle",
-  )
-}
+// Meters a second.
+pub const usual_pace = 1.4
 
 // It starts at the town's center. `spots` has where the walker is at each whole second.
 pub data Track {
@@ -25,7 +19,7 @@ pub data Track {
 }
 
 // Goes on in a straight line, at `pace` meters a second.
-pub fn Track.to(take self, east: Int, north: Int, pace: F64 = 1.4) -> Track {
+pub fn Track.to(take self, east: Int, north: Int, pace: F64 = usual_pace) -> Track {
   end = (F64(east), F64(north))
   seconds = meters_apart(@at, end) / pace
   @moved(end, seconds)
