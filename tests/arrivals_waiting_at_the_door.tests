@@ -3,8 +3,7 @@
 import random
 import ./helpers/castle { to_the_castle }
 import ./helpers/outings { replay }
-import ./helpers/tours { meters_apart }
-import ./helpers/town { turn, via }
+import ./helpers/town { meters_apart, turn, via }
 import ./helpers/tracks { Track }
 import /src/fixes { Fix }
 import /src/route { Route }

@@ -1,8 +1,9 @@
 // Random walks with bad fixes, each compared with the same walk without them.
 
 import random
+import ./helpers/devices { Device }
 import ./helpers/outings { Said, replay }
-import ./helpers/tours { Device, Tour, turn_count }
+import ./helpers/tours { Tour, turn_count }
 import ./helpers/town
 import /prompter { Prompter }
 import /src/fixes { Fix, FixFilter }

@@ -2,8 +2,8 @@
 
 import random
 import ./helpers/castle { by_high_street }
+import ./helpers/devices { Device, Noise }
 import ./helpers/outings { replay }
-import ./helpers/tours { Device, Noise }
 import ./helpers/town { junction, landmark, turn, via }
 import ./helpers/tracks { Track }
 import /src/fixes { Fix }

@@ -1,9 +1,10 @@
 // Random tours that are walked twice on the same fixes, once with presses of "say again".
 
 import random
+import ./helpers/devices { Device, Noise, Period }
 import ./helpers/outings { Outing, Said }
-import ./helpers/tours { Device, Noise, Period, Spot, Tour, turn_count }
-import ./helpers/town
+import ./helpers/tours { Tour, turn_count }
+import ./helpers/town { Spot }
 import ./helpers/words { expect_true_words }
 import /src/stops { Stop }
 import /src/voice { Phrase }

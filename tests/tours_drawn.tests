@@ -2,7 +2,8 @@
 // library never sees.
 
 import random
-import ./helpers/tours { Device, Noise, Period, Tour, turn_count }
+import ./helpers/devices { Device, Noise, Period }
+import ./helpers/tours { Tour, turn_count }
 import ./helpers/walker { Trouble, Walker }
 
 test "a walker who keeps to the route is guided to its end" (seed: u32, trouble: Trouble) {
@@ -21,7 +22,7 @@ test "so is one whose device jumps about, or reports only every few seconds" (
   var rng = random.new(seed)
   tour = Tour(edit rng)
   var walker = Walker(tour, Device { accuracy: F64(rng.between(4, 15)), noise, period })
-  walker.keep_to(tour, :drift, edit rng)
+  walker.keep_to(tour, :nothing, edit rng)
   walker.hear_out()
 }
 
@@ -50,7 +51,7 @@ fn expect_new_route(seed: u32, device: Device, patience: Int) {
   start = (spot.0.round().to_int_clamped(-9999, 9999), spot.1.round().to_int_clamped(0, 9999))
   detour = Tour(edit rng, start, "Avenue")
   walker.outing.prompter.follow(detour.route)
-  walker.keep_to(detour, :drift, edit rng)
+  walker.keep_to(detour, :nothing, edit rng)
   walker.hear_out()
 }
 

@@ -3,8 +3,7 @@
 import random
 import ./helpers/castle { by_gate_walk, sentences, through_square, way_on }
 import ./helpers/outings { Outing }
-import ./helpers/tours { meters_apart }
-import ./helpers/town { turn, via }
+import ./helpers/town { meters_apart, turn, via }
 import ./helpers/tracks { Track }
 import /src/route { Route }
 

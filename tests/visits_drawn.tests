@@ -3,9 +3,10 @@
 import math { tau }
 import random
 import ./helpers/castle { to_the_castle }
+import ./helpers/devices { Device, Noise, Period }
 import ./helpers/outings { Outing }
-import ./helpers/tours { Device, Noise, Period, Spot, Tour, meters_apart, turn_count }
-import ./helpers/town
+import ./helpers/tours { Tour, turn_count }
+import ./helpers/town { Spot, meters_apart }
 import ./helpers/tracks { Track }
 import /src/stops { Stop }
 

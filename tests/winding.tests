@@ -3,8 +3,7 @@
 import math { tau }
 import random
 import ./helpers/outings { replay }
-import ./helpers/tours { Spot, meters_apart }
-import ./helpers/town
+import ./helpers/town { Spot, meters_apart }
 import /src/fixes { Fix }
 import /src/route { Route, Waypoint }
 

@@ -1,8 +1,7 @@
 // Plays the server for the tests. It sends fixes and presses, speaks each phrase, reports it
 // finished, and keeps a record of the walk.
 
-import ./tours { Spot }
-import ./town
+import ./town { Spot }
 import ./tracks { Track }
 import /prompter { Prompter, Standing, Update }
 import /src/fixes { Fix }

@@ -1,20 +1,13 @@
-// Random tours, and devices that report a walker's place on one.
+// Draws random tours, with side streets, landmarks and stories.
 
-import math { tau }
 import random
-import ./town
-import /src/fixes { Fix }
+import ./town { Spot }
 import /src/landmarks { Landmark }
 import /src/route { Route, Waypoint }
 import /src/stories { Story }
 
 pub const turn_count = 12
 pub const sentence_count = 4
-
-// Meters east and north of the town's center.
-pub type Spot = (F64, F64)
-
-pub fn meters_apart(one: Spot, other: Spot) -> F64 { (one.0 - other.0).hypot(one.1 - other.1) }
 
 // `at` is its distance along the route, and `street` is the one that leads on from it.
 pub data Corner { east: Int, north: Int, at: Int, street: Text }
@@ -108,37 +101,4 @@ pub fn Tour.distance_from(self, spot: Spot) -> F64 {
   }
 
   least
-}
-
-// An error either drifts from one second to the next, or is anywhere each time.
-pub type Noise = exact | drifting | jumping
-
-// A device that's never more than its stated accuracy off. It reports every `period` seconds.
-pub data Device {
-  accuracy: F64,
-  noise: Noise = :drifting,
-  period: Period = 1,
-  error: Spot = (0.0, 0.0),
-}
-
-pub type Period = Int where 1 <= it <= 3
-
-// Lets a second pass, and returns where the device puts a walker who is at `truth`.
-pub fn Device.fix(edit self, second: Int, truth: Spot, edit rng: random.Rng) -> Fix {
-  @error = match @noise {
-    :exact => (0.0, 0.0)
-    :drifting => (@drifted(@error.0, edit rng), @drifted(@error.1, edit rng))
-    :jumping => {
-      (angle, miss) = (rng.float() * tau, @accuracy * rng.float().sqrt())
-      (miss * angle.cos(), miss * angle.sin())
-    }
-  }
-
-  position = town.exact_place(truth.0 + @error.0, truth.1 + @error.1)
-  Fix { time_ms: second * 1000, position, accuracy: @accuracy }
-}
-
-fn Device.drifted(self, error: F64, edit rng: random.Rng) -> F64 {
-  limit = @accuracy * 0.7
-  (error + rng.normal() * limit / 4.0).clamp(-limit, limit)
 }

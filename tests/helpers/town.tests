@@ -7,6 +7,11 @@ import /src/route { Route, Turn, Waypoint }
 import /src/stops { Stop }
 import /src/stories { Story }
 
+// Meters east and north of the town's center.
+pub type Spot = (F64, F64)
+
+pub fn meters_apart(one: Spot, other: Spot) -> F64 { (one.0 - other.0).hypot(one.1 - other.1) }
+
 const meters_per_degree = 111_194.93
 
 pub fn exact_place(east: F64, north: F64) -> Position {

@@ -1,8 +1,7 @@
 // Lays out a walk by hand, with an exact fix each second.
 
 import random
-import ./tours { Spot, meters_apart }
-import ./town
+import ./town { Spot, meters_apart }
 import /src/fixes { Fix }
 
 // Meters a second.
@@ -54,8 +53,8 @@ pub fn Track.fixes(self, accuracy: Int = 5, period: Int = 1) -> List<Fix> {
   all.filter(fix => not @unseen.has(fix.time_ms / 1000))
 }
 
-// Returns the fixes of a device that's beyond its stated accuracy a third of the time. Its error
-// takes from 5 to 60 seconds to change.
+// Returns the fixes of a drifting device, which is beyond its stated accuracy a third of the time.
+// Its error takes from 5 to 60 seconds to change.
 pub fn Track.drifting_fixes(self, accuracy: Int, edit rng: random.Rng) -> List<Fix> {
   spread = F64(accuracy) / (2.0 * 3.0.ln()).sqrt()
   kept = (-1.0 / F64(rng.between(5, 60))).exp()

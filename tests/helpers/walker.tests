@@ -1,13 +1,16 @@
 // A simulated walker, who listens to the library and judges it by where they really are.
 
 import random
+import ./devices { Device }
 import ./outings { Outing }
-import ./tours { Device, Spot, Tour, meters_apart, sentence_count, turn_count }
+import ./tours { Tour, sentence_count, turn_count }
+import ./town { Spot, meters_apart }
 import ./words { expect_true_words }
 import /prompter { Update }
 import /src/stories { Line }
 
-pub type Trouble = drift | strays | silences
+// What goes wrong on a walk, apart from the device's noise.
+pub type Trouble = nothing | strays | silences
 
 pub data Walker { outing: Outing, device: Device, second: Int = 0 }
 

@@ -1,7 +1,8 @@
 // Reads a direction as a walker would, and checks its words against the streets of a tour. It works
 // from the corners' places alone, and shares no code with the library.
 
-import ./tours { Sight, Spot, Tour, meters_apart, turn_count }
+import ./tours { Sight, Tour, turn_count }
+import ./town { Spot, meters_apart }
 import /src/voice { Phrase }
 
 // The library rounds to whole meters, and measures on a sphere.
