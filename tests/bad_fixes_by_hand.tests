@@ -195,3 +195,15 @@ test "fixes that were held up in a silence don't announce a passed turn" {
   fixes = whole[..lost] + [whole[found]] + whole[lost..found] + whole[found + 1..]
   expect heard_at(replay(by_gate_walk(200), fixes), "turn right") is [preview] and preview < 170.0
 }
+
+test "a clock that goes back an hour for good moves no phrase" {
+  track = Track {}.to(0, 200).to(200, 200)
+  var walked = Outing(to_the_castle())
+  for second, true_fix in track.fixes() {
+    error_ms = if second < second_at(98) { 0 } else { -3_600_000 }
+    walked.send(Fix { ..true_fix, time_ms: true_fix.time_ms + error_ms }, track.spots[second])
+  }
+
+  expect walked.log() == Outing(to_the_castle()).walk(track).log()
+  expect walked.said.size == 4 and walked.requests == []
+}

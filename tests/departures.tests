@@ -2,7 +2,7 @@
 
 import random
 import ./helpers/castle { to_the_castle }
-import ./helpers/outings { replay }
+import ./helpers/outings { Outing, replay }
 import ./helpers/town { Spot, turn, via }
 import ./helpers/tracks { Track }
 import /src/route { Route }
@@ -73,4 +73,20 @@ test "going back gets a new route, however the fix wanders" (seed: u32, accuracy
   track = set_out(190, edit rng).to(0, 150 - 7 * accuracy, pace(edit rng))
   fixes = track.drifting_fixes(accuracy, edit rng)
   expect not replay(to_the_castle(), fixes).requests.is_empty()
+}
+
+test "a walker who comes back, with no new route, is guided on by the old one" {
+  back = Track {}.to(0, 100).to(-50, 100).to(0, 100)
+  var walked = Outing(to_the_castle()).walk(back)
+  expect walked.stages() == [:on_route, :off_route, :on_route]
+  expect walked.standings.last() == :on_route
+
+  walked = walked.walk(back.to(0, 200).to(200, 200))
+  expect walked.requests is [request] and request.spot == walked.said[1].spot
+  expect walked.log()[1..] == [
+    "-40,100: You've left the route. I'm finding a new one.",
+    "0,135: In 70 meters, turn right onto Mill Lane.",
+    "0,180: In 20 meters, turn right onto Mill Lane.",
+    "186,200: You have arrived at the castle.",
+  ]
 }

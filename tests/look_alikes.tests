@@ -40,6 +40,11 @@ test "names aren't alike just for sharing a word, or part of one" {
   expect heard_between(earlier, at_corner)[1] == "At {at_corner}, turn right onto Mill Lane."
 }
 
+test "accents count in a name, though case doesn't" {
+  expect heard_between("the cafe", "the café")[1] == "At the café, turn right onto Mill Lane."
+  expect heard_between("the CAFÉ", "the café")[1] == "In 20 meters, turn right onto Mill Lane."
+}
+
 // Goes through (0, 200) by way of `first_pass`, and around a block to turn there.
 fn looping(first_pass: [Waypoint], west: Int, north: Int) -> Route {
   block = [via(0, 200 + north), via(-west, 200 + north), via(-west, 200)]

@@ -264,3 +264,9 @@ test "a way on that no press has put off holds up a reminder as ever" {
   if each(false, true) { _ = walked.press() }
   expect walked.walk(track).log().last() == "27,200: In 15 meters, turn left onto Gate Walk."
 }
+
+test "a press that's dated before the last fix counts as made at that fix" {
+  var walked = outing().walk(up_to(150))
+  expect walked.prompter.say_again(walked.now_ms - 60_000)?.text
+    == "In 50 meters, turn right onto Mill Lane."
+}

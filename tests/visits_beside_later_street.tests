@@ -23,6 +23,12 @@ test "one who stays in the square gets the way on, even beside the later street"
   expect walked.texts().last() == way_on and walked.press() == way_on
 }
 
+test "one who is just outside gets the later street if it's the nearer, however far off it is" {
+  (east, words) = each((5, up_gate_walk), (-5, way_on))
+  var walked = through_square(by_gate_walk()).walk(Track {}.to(0, 200).to(east, 243).rest(5))
+  expect walked.press() == words and walked.standings.last() == :visiting
+}
+
 test "a welcome that had to wait gives the later street too" {
   route = Route.new([via(0, 0, "Mill Lane"), turn(4, 0, :left, "Gate Walk"), via(4, 200)], "")
   walked = Outing(route, [town.stop("the well", -7, 0, 10)]).walk(Track {}.to(4, 0).to(4, 10), 15)

@@ -1,7 +1,7 @@
 // Walks through stops, laid out by hand.
 
 import ./helpers/castle {
-  by_gate_walk, by_the_quay, market_square, sentences, to_the_castle, way_on,
+  by_gate_walk, by_the_quay, market_square, sentences, through_square, to_the_castle, way_on,
 }
 import ./helpers/outings { Outing }
 import ./helpers/town { stop, turn, via }
@@ -353,4 +353,29 @@ test "a walk may start in a stop, and go farther from its way out than the route
   looked = Outing(route, [stop("the yard", 0, -20)]).walk(looking)
   expect looked.texts()[1..] == ["This is the yard. When you're ready, leave heading north."]
   expect looked.walk(looking.to(0, 15)).texts()[2..] == ["In 20 meters, turn left."]
+}
+
+test "after the arrival there are stories, but no visit and no request" {
+  story = Story { position: town.place(200, 260), radius: 20.0, sentences: ["Look up."] }
+  arrived = Outing(to_the_castle(), [market_square()], [story]).walk(straight_through())
+  expect arrived.texts().last() == "You have arrived at the castle."
+
+  walked = arrived.walk(straight_through().to(200, 260).to(0, 200).rest(60))
+  expect walked.log()[arrived.said.size..] == ["200,241: Look up."]
+  expect walked.standings[arrived.standings.size..].all(each => each is :arrived)
+  expect walked.prompter.visited_stop() is none and walked.requests == []
+}
+
+test "a stop's sentences last through a new route" {
+  (lines, stopped) = (sentences(6), Track {}.to(0, 196).rest(1))
+  var walked = through_square(to_the_castle(), lines).walk(stopped)
+  heard = walked.said.size
+  expect walked.playing()?.text == lines[2]
+
+  walked.prompter.follow(Route.new([via(0, 196, "West Lane"), via(-200, 196)], ""))
+  walked = walked.walk(stopped.rest(60))
+  by_west_lane = "When you're ready, leave by West Lane, heading west."
+  expect walked.said[heard].phrase.interrupts
+  expect walked.texts()[heard..]
+    == ["Head west on West Lane.", by_west_lane] + lines[2..] + [by_west_lane]
 }
