@@ -48,11 +48,14 @@ const stride = 10
 
 pub const arrival_distance = 15
 
-// Each number counts legs, from the route's start.
+// What the walker has heard of this route. Each number counts legs from its start, so it's also the
+// first leg that they haven't heard of in that way.
 pub type Announcer {
+  // Heard of in any way, if only in a preview. These get no more previews.
   pub readonly told: Size = 0,
-  // Told from close by, in a reminder or as bearings.
+  // Heard of from close by, in a reminder or as bearings. These are owed nothing more.
   warned: Size = 0,
+  // Heard of in a reminder. A leg that has only had bearings still gets one, if there's a chance.
   reminded: Size = 0,
   // Whether a visit has ended, and the walker is still to get their bearings.
   owes_bearings: Bool = false,
@@ -206,10 +209,6 @@ pub fn Announcer.clear_meters(self, route: Route, place: Place) -> Int {
 // Records that a direction was given.
 pub fn Announcer.record(edit self, direction: Direction) {
   @latest = direction
-  @count_as_told(direction)
-}
-
-fn Announcer.count_as_told(edit self, direction: Direction) {
   if direction.bearings is some(bearings) {
     @told = max(@told, bearings.to)
     @warned = max(@warned, bearings.to)
@@ -225,10 +224,12 @@ fn Announcer.count_as_told(edit self, direction: Direction) {
   }
 }
 
-// Counts the turns up to a stop's way out as told, since the way on stands in for them.
+// Counts the legs up to a stop's way out as heard of in every way. The way on stands in for them,
+// and for any bearings that were owed.
 pub fn Announcer.skip_to(edit self, route: Route, way_out: Meters) {
-  skipped = Span { from: 0, to: route.first_leg_after(way_out) }
-  @count_as_told(Direction { bearings: skipped, turns: skipped, is_reminder: true })
+  next = route.first_leg_after(way_out)
+  (@told, @warned, @reminded) = (max(@told, next), max(@warned, next), max(@reminded, next))
+  @owes_bearings = false
 }
 
 // Has a visitor told again of the turns beyond the way out, unless they're still near the first.
@@ -257,13 +258,13 @@ fn Announcer.first_bearing(self, route: Route, place: Place) -> Size {
     return 0
   }
 
-  route.first_leg_after(place.progress) - 1
+  route.leg_at(place.progress)
 }
 
 // Fixes that are far apart can leap from before a reminder to just around the corner, while the
 // walker may still be short of it.
 fn Announcer.owes_reminder(self, route: Route, place: Place) -> Bool {
-  leg = route.first_leg_after(place.progress) - 1
+  leg = route.leg_at(place.progress)
   leg > 0 and @warned <= leg and place.along - place.accuracy < route.legs[leg].at
 }
 

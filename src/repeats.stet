@@ -17,11 +17,11 @@ pub fn at_start(route: Route, latest: Direction?, seen: Reading?) -> Span? {
 // street, unless they were `seen` beyond the route's end.
 pub fn on_route(route: Route, latest: Direction?, place: Place, seen: Reading?) -> Direction? {
   next = route.first_leg_after(place.progress)
-  own = route.first_leg_after(place.along) - 1
+  own = route.leg_at(place.along)
   told = latest else Direction.by_compass(Span { from: own, to: next })
 
   // A street keeps its bearing for as long as the walker may still be on it.
-  rearmost = route.first_leg_after(place.along - place.accuracy) - 1
+  rearmost = route.leg_at(place.along - place.accuracy)
   from = min(max(told.bearings?.from else own, rearmost), own)
   way = try without_passed(route, Span { from, to: max(next, end_of(told)) }, own, seen)
   if way.from <= own and own == next - 1 and turns_left(route, told, place, next) is some(turns) {
@@ -62,7 +62,7 @@ pub fn at_stop(route: Route, visit: Visit, latest: Direction?, place: Place) -> 
   if not is_near { return none }
 
   next = route.first_leg_after(passed)
-  own = route.first_leg_after(max(along, way_out)) - 1
+  own = route.leg_at(max(along, way_out))
   if route.legs[own].at <= way_out and visit.ground.later_street(route, place) is not none {
     return none
   }

@@ -177,6 +177,9 @@ pub fn Route.first_leg_after(self, along: Int) -> Size {
   1 + @legs[1..].partition_point(leg => leg.at <= along)
 }
 
+// Returns the leg that a place is on. A corner belongs to the leg that starts there.
+pub fn Route.leg_at(self, along: Int) -> Size { @first_leg_after(along) - 1 }
+
 // A place where the route comes closer to some point than it does just before or after.
 pub data Approach { along: Meters, offset: Meters }
 

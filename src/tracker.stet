@@ -357,7 +357,7 @@ fn Tracker.leg_cut_to(self, route: Route, onward: Approach?, reading: Reading) -
   }
 
   if spot.along <= @last_along + last.reach(reading) { return none }
-  route.first_leg_after(spot.along) - 1
+  route.leg_at(spot.along)
 }
 
 // Goes on from the place where a visit ended.

@@ -46,7 +46,7 @@ pub fn Ground.later_street(self, route: Route, place: Place) -> Meters? {
     route.first_leg_after(along) > route.first_leg_after(@way_out)
   }
 
-  leg = route.first_leg_after(@way_out) - 1
+  leg = route.leg_at(@way_out)
   corner = (try route.legs.get(leg + 1)).at
   if @circle.has(place.point) and not @is_back_in(route, place) { return none }
 

@@ -29,11 +29,11 @@ pub fn welcome(route: Route, way_out: Meters, later: Meters?, name: Text?) -> Te
 // A visitor who is at a spot on a `later` street gets bearings from there instead.
 pub fn way_on(route: Route, way_out: Meters, later: Meters?) -> Text {
   if later is some(along) {
-    next = route.first_leg_after(along)
-    return bearings(route, Span { from: next - 1, to: next }, along)
+    own = route.leg_at(along)
+    return bearings(route, Span { from: own, to: own + 1 }, along)
   }
 
-  leg = route.first_leg_after(way_out) - 1
+  leg = route.leg_at(way_out)
   heading = route.heading(leg, way_out) else panic("a route goes on beyond a way out")
   name = route.legs[leg].street
   "When you're ready, leave{if name.is_empty() { "" } else { " by {name}," }} heading {heading.word}."
