@@ -8,11 +8,12 @@ import ./src/fixes { Accuracy, BadFix, Fix, FixFilter, Reading, far_ms }
 import ./src/geo { Circle, Meters, Point }
 import ./src/pacing { Pacer }
 import ./src/partings { Cut, Parting }
+import ./src/places { Place, Sighting }
 import ./src/repeats
 import ./src/route { Route }
 import ./src/stops { BadStop, Itinerary, Stop }
 import ./src/stories { BadStory, Line, Story, Storyteller }
-import ./src/tracker { Place, Sighting, Tracker }
+import ./src/tracker { Tracker }
 import ./src/visits { Ground, Visit }
 import ./src/voice { Phrase, Voice }
 import ./src/wording
@@ -546,7 +547,7 @@ spec fn Prompter.is_at_destination(self, fix: Fix) -> Bool {
   (some(point), some(accuracy)) = (Point.of(fix.position), fix.whole_accuracy()) else return false
   every leg in 1..@route.legs.size { @route.legs[leg].at <= @tracker.progress }
     and any along: Meters {
-      @route.length - along <= 15 and tracker.is_near(@route, point, accuracy, along)
+      @route.length - along <= 15 and places.is_near(@route, point, accuracy, along)
     }
 }
 

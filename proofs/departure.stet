@@ -59,7 +59,7 @@ spec fn Prompter.is_step_away(self, last: Fix, fix: Fix) -> Bool {
   accuracy = fix.whole_accuracy() else return false
   last.leads_to(fix)
     and from.distance(to) > 0
-    and tracker.is_clear(@route, to, accuracy)
+    and places.is_clear(@route, to, accuracy)
     and every circle in @itinerary.circles { not circle.has(to, 15 + 2 * accuracy) }
 }
 

@@ -36,7 +36,7 @@ spec fn Prompter.has_placed(self, before: Prompter, reading: Reading, sighting: 
 spec fn Prompter.has_moved_to(self, place: Place, from: Int) -> Bool {
   visit = @visit
     else return @tracker.progress == place.progress == max(from, place.along)
-      and tracker.is_near(@route, place.point, place.accuracy, place.along)
+      and places.is_near(@route, place.point, place.accuracy, place.along)
 
   @tracker.progress <= min(place.progress, max(from, visit.ground.way_out))
     and (visit.fixes_at_end == 0 or visits.is_by_end(@route, place))
@@ -60,6 +60,6 @@ spec fn Prompter.has_watched(self, before: Prompter, reading: Reading) -> Bool {
 
 // Whether a reading is beyond its leeway from the route and from every stop.
 spec fn Prompter.is_clear_of(self, point: Point, accuracy: Accuracy) -> Bool {
-  tracker.is_clear(@route, point, accuracy)
+  places.is_clear(@route, point, accuracy)
     and every circle in @itinerary.circles { not circle.has(point, 15 + 2 * accuracy) }
 }

@@ -2,8 +2,8 @@
 
 import ./fixes { Accuracy }
 import ./geo { Meters }
+import ./places { Place }
 import ./route { Leg, Route }
-import ./tracker { Place }
 import ./visits { Visit }
 
 // The route's legs from `from` up to but not including `to`.
@@ -157,7 +157,8 @@ pub fn Announcer.due_beyond(self, route: Route, visit: Visit, place: Place) -> D
   unheard = max(known, next)
   if is_in_range(route, unheard, along, place.accuracy) {
     turns = close_turns(route, place, unheard)
-    is_surely_ahead = route.legs[next].at > max(place.progress + place.accuracy, place.farthest)
+    is_surely_ahead =
+      route.legs[next].at > max(place.progress + place.accuracy, place.may_have_reached())
     if known == next and is_surely_ahead and along == place.along {
       return Direction { bearings: none, turns, is_reminder: true }
     }
@@ -288,7 +289,7 @@ fn end_of_bearings(route: Route, place: Place, next: Size) -> Size {
   var to = next + 1
   while to < route.legs.size {
     is_merged = to < next - 1 + most_steps and is_close(route, place, to)
-    if not is_merged and route.legs[to].at > place.farthest + place.accuracy { break }
+    if not is_merged and route.legs[to].at > place.may_have_reached() + place.accuracy { break }
     to += 1
   }
 

@@ -2,8 +2,8 @@
 
 import ./directions { reminder_distance }
 import ./fixes { Reading, same_place }
+import ./places { Place }
 import ./route { Route }
-import ./tracker { Place }
 
 const short_street = 20
 

@@ -2,6 +2,8 @@
 
 import unicode
 import ./geo { Point, Position }
+import ./places { Place, longest_shortcut }
+import ./route { Leg, Route }
 
 pub data Landmark {
   // As it's spoken after "at", such as "the stone fountain".
@@ -33,6 +35,9 @@ const confusable = 40
 
 // A landmark with a like name matters if the walker could meet it after hearing the direction.
 const namesake_range = 150
+
+// The route goes through a corner if it comes this near, since a straight line needs no waypoint.
+const corner_radius = 2
 
 // Returns none if the landmark makes no sense.
 pub fn Site.of(landmark: Landmark) -> Site? {
@@ -80,6 +85,24 @@ spec fn is_safe_to_name(site: Site, sites: [Site], junctions: [Point], corner: P
         can_only_mean(other.point, junctions, corner)
       }
     }
+}
+
+// Returns the landmark to name at a leg's turn. A walker who still has to go straight through that
+// corner gets none, since they'd turn at it then.
+pub fn at_turn(route: Route, leg: Leg, place: Place) -> Site? {
+  if may_precede_loop(route, leg, place) { return none }
+  choose(route.sites, route.junctions, leg.start, place.point)
+}
+
+// Whether the walker may still have to go through a leg's corner, before the route comes back to
+// turn there. On a tight loop, a fix from before the corner can be put on the far side.
+pub fn may_precede_loop(route: Route, leg: Leg, place: Place) -> Bool {
+  from = place.along - longest_shortcut
+  passes = route.approaches(leg.start, from, leg.at - 2 * corner_radius)
+  through = passes.last_where(pass => pass.offset <= corner_radius) else return false
+  place.along - place.accuracy <= through.along
+    or place.point.distance(leg.start) <= place.accuracy
+    or route.approaches(place.point, from, through.along).any(spot => spot.offset <= place.accuracy)
 }
 
 // Returns the most prominent landmark that marks the corner, and that the walker can see.

@@ -3,8 +3,8 @@
 
 import ./fixes { Reading }
 import ./geo { Meters }
+import ./places { leeway }
 import ./route { Route }
-import ./tracker { leeway }
 import ./visits { Visit }
 
 // The leg that a visitor went straight to, away from the way out, and their progress before that.

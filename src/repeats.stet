@@ -2,8 +2,8 @@
 
 import ./directions { Direction, Span, is_beside, reminder_distance }
 import ./fixes { Reading, meters_jogged }
+import ./places { Place }
 import ./route { Route }
-import ./tracker { Place }
 import ./visits { Visit }
 
 // Returns the legs to describe to a walker who hasn't been put on the route yet. `seen` is their
@@ -85,7 +85,7 @@ fn turns_left(route: Route, told: Direction, place: Place, next: Size) -> Span? 
 
   // The walker may have gone on since they were put there.
   reach = max(place.progress, place.along + meters_jogged(place.gap)) + place.accuracy
-  if route.legs[next].at <= max(reach, place.farthest) { return none }
+  if route.legs[next].at <= max(reach, place.may_have_reached()) { return none }
   Span { from: next, to: turns.to }
 }
 

@@ -15,7 +15,7 @@ type Rest {
   // Whether they're going on along it, with no later pass nearer.
   is_going_on: Bool = false,
   // How far along they may be on the last pass that their reading is right on.
-  farthest: Meters = 0,
+  last_pass: Meters = 0,
   // The farthest that they'd have been on the next pass that fits, and how often none has.
   later: Meters = 0,
   misses: Size = 0,
@@ -39,7 +39,7 @@ fn Rest.note_own_pass(edit self, reading: Reading, own: Approach, passes: [Appro
   @is_going_on =
     own.along - found > reading.accuracy and passes.all(each => own.offset <= each.offset + wobble)
   last = passes.last_where(each => each.offset <= reading.accuracy + wobble)
-  @farthest = last.map(spot => spot.along + reading.accuracy) else 0
+  @last_pass = last.map(spot => spot.along + reading.accuracy) else 0
 
   match passes.first_where(each => @is_later(each) and not @rules_out(each, reading)) {
     some(next) => (@later, @misses) = (max(@later, next.along), 0)

@@ -2,39 +2,13 @@
 
 part rests
 
-import ./fixes { Accuracy, Reading, longest_gap, wobble }
+import ./fixes { Reading, longest_gap, wobble }
 import ./geo { Meters, Point }
 import ./pacing { time_per_meter }
 import ./partings { Cut }
-import ./route { Approach, Leg, Route }
+import ./places { Place, Sighting, is_clear, is_near, leeway, longest_shortcut, street_width }
+import ./route { Approach, Route }
 import ./visits { Ground, Visit }
-
-// Where a reading puts the walker.
-pub data Place {
-  along: Meters,
-  // The farthest that any reading has put them on this route. All turns up to there are passed.
-  progress: Meters,
-  // How far along they'd be on the last pass of the route that's within the reading's accuracy.
-  // During a visit, it's how far they may have been.
-  farthest: Meters,
-  point: Point,
-  accuracy: Accuracy,
-  // The time since they were last put on the route.
-  gap: Duration,
-}
-
-// `departed` means that it's time to ask for a new route.
-pub type Sighting = on_route(Place) | unsure | departed
-
-// A route is a line down the middle of a street, and the walker may be this far to one side.
-const street_width = 15
-
-// The route goes through a corner if it comes this near, since a straight line needs no waypoint.
-const corner_radius = 2
-
-// How many meters of the route a walker may skip without leaving it. If there were no limit,
-// setting out the wrong way around a loop would count as finishing it.
-pub const longest_shortcut = 100
 
 // A stray costs its own fix and the next, so a walker's first place on a route can be this many of
 // their device's periods in coming.
@@ -104,21 +78,6 @@ pub spec fn Tracker.agrees_on_place(self, other: Tracker) -> Bool {
 
 pub spec fn Tracker.agrees_on_doubts(self, other: Tracker) -> Bool {
   identical((@off_route, @retreat, @has_left), (other.off_route, other.retreat, other.has_left))
-}
-
-// Whether a fix is no more than 15 meters plus twice its accuracy from the route, at a spot that's
-// `along` it.
-pub spec fn is_near(route: Route, point: Point, accuracy: Int, along: Int) -> Bool {
-  any spot: Approach {
-    spot.along == along and spot.offset <= 15 + 2 * accuracy and route.is_measured_from(point, spot)
-  }
-}
-
-// Whether a fix is more than 15 meters plus twice its accuracy from all of the route.
-pub spec fn is_clear(route: Route, point: Point, accuracy: Int) -> Bool {
-  every spot: Approach {
-    if route.is_measured_from(point, spot) { spot.offset > 15 + 2 * accuracy }
-  }
 }
 
 // When the fixes that have counted toward a departure will have lasted long enough.
@@ -221,11 +180,11 @@ pub fn Tracker.track(edit self, route: Route, reading: Reading) -> Sighting {
   @last_along = approach.along
   gap = @time_unseen(reading)
   @last_on_route = reading
-  farthest = possible.last_where(each => each.offset <= reading.accuracy) else approach
+  last_pass = possible.last_where(each => each.offset <= reading.accuracy) else approach
   :on_route(Place {
     along: approach.along,
     progress: @progress,
-    farthest: farthest.along,
+    last_pass: last_pass.along,
     point: reading.point,
     accuracy: reading.accuracy,
     gap,
@@ -233,14 +192,15 @@ pub fn Tracker.track(edit self, route: Route, reading: Reading) -> Sighting {
 }
 
 // Returns where the last reading that was acted on put the walker. Its `gap` runs from then until
-// `now`, and its `farthest` is how far they may have been, on a visit or by a suspected shortcut.
+// `now`.
 pub fn Tracker.last_place(self, now: Duration) -> Place? {
   last = try @last_on_route
   skipped = if @shortcut is none { 0 } else { longest_shortcut }
   Place {
     along: @last_along,
     progress: max(@progress, @last_along),
-    farthest: max(@ventured, @last_along + skipped),
+    last_pass: @last_along + skipped,
+    ventured: @ventured,
     point: last.point,
     accuracy: last.accuracy,
     gap: now - last.time,
@@ -334,15 +294,16 @@ pub fn Tracker.roam(edit self, route: Route, visit: Visit, reading: Reading) -> 
   }
 
   // In a silence they may have gone around a corner, though they aren't put beyond it.
-  unseen = @rest?.farthest else 0
-  if unseen <= @rested_along() { @ventured = max(@ventured, unseen) }
+  rest_pass = @rest?.last_pass else 0
+  if rest_pass <= @rested_along() { @ventured = max(@ventured, rest_pass) }
 
   gap = @time_unseen(reading)
   (@last_on_route, @last_along, @reappearance) = (reading, along, none)
   :on_route(Place {
     along,
     progress: max(@progress, along),
-    farthest: max(max(@ventured, unseen), along),
+    last_pass: max(rest_pass, along),
+    ventured: @ventured,
     point: reading.point,
     accuracy: reading.accuracy,
     gap,
@@ -591,20 +552,6 @@ fn Tracker.nearby(self, route: Route, reading: Reading, reach: Int) -> List<Appr
   route.approaches(reading.point, @rear_limit(reading), reach + longest_shortcut)
     .filter(approach => approach.offset <= leeway(reading.accuracy))
 }
-
-// Whether the walker may still have to go through a leg's corner, before the route comes back to
-// turn there. On a tight loop, a fix from before the corner can be put on the far side.
-pub fn Place.may_precede_loop(self, route: Route, leg: Leg) -> Bool {
-  from = @along - longest_shortcut
-  passes = route.approaches(leg.start, from, leg.at - 2 * corner_radius)
-  through = passes.last_where(pass => pass.offset <= corner_radius) else return false
-  @along - @accuracy <= through.along
-    or @point.distance(leg.start) <= @accuracy
-    or route.approaches(@point, from, through.along).any(spot => spot.offset <= @accuracy)
-}
-
-// A device's true error is over its stated accuracy about a third of the time, but seldom double.
-pub fn leeway(accuracy: Accuracy) -> Int { street_width + 2 * accuracy }
 
 // After a silence, a walker beside two passes of the route could be on either, and a wrong guess
 // would announce turns that are behind them. So this returns no passes until the way that the

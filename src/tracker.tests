@@ -1,3 +1,4 @@
+import ./fixes { Accuracy }
 import /tests/helpers/town { point, turn, via, zigzag }
 
 // Gives a tracker one reading a second.

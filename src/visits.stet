@@ -3,8 +3,8 @@
 import ./directions { arrival_distance, is_near_door, reminder_distance }
 import ./fixes { Accuracy, Reading, wobble }
 import ./geo { Circle, Meters, Point }
+import ./places { Place, Sighting, leeway, longest_shortcut }
 import ./route { Route, Stretch }
-import ./tracker { Place, Sighting, leeway, longest_shortcut }
 
 // The route has to be in the circle within this many meters of the walker's progress.
 const stretch_range = 30
@@ -93,7 +93,7 @@ fn Ground.is_at_end(self, route: Route, place: Place) -> Bool {
 
 pub spec fn is_by_end(route: Route, place: Place) -> Bool {
   route.legs[route.legs.size - 1].at <= place.progress
-    and tracker.is_near(route, place.point, place.accuracy, route.length)
+    and places.is_near(route, place.point, place.accuracy, route.length)
     and route.distance_to_end(place.point) <= 15 + place.accuracy
 }
 

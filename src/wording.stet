@@ -3,8 +3,8 @@
 import ./directions { Direction, Span }
 import ./geo { Meters }
 import ./landmarks { Site }
+import ./places { Place }
 import ./route { Leg, Route }
-import ./tracker { Place }
 
 pub const departure = "You've left the route. I'm finding a new one."
 pub const almost_there = "You're almost there."
@@ -47,7 +47,7 @@ pub spec fn says(text: [u8], route: Route, place: Place, due: Direction) -> Bool
     none => due.bearings is some(way) and text == bearings(route, way, place.along)
     some(span) => {
       first = route.legs[span.from]
-      site: Site? = if place.may_precede_loop(route, first) {
+      site: Site? = if landmarks.may_precede_loop(route, first, place) {
         none
       } else {
         landmarks.choose(route.sites, route.junctions, first.start, place.point)
@@ -96,17 +96,11 @@ pub fn direction(route: Route, place: Place, due: Direction) -> Text {
   if due.bearings is some(span) { sentences.push(bearings(route, span, place.along)) }
   if due.turns is some(span) {
     legs = route.legs[span.from..span.to]
-    site = landmark_at(route, legs[0], place)
+    site = landmarks.at_turn(route, legs[0], place)
     sentences.push(turns(legs, place, site, due.is_reminder))
   }
 
   sentences.join(" ")
-}
-
-// A walker who still has to go straight through the corner would turn at its landmark then.
-fn landmark_at(route: Route, leg: Leg, place: Place) -> Site? {
-  if place.may_precede_loop(route, leg) { return none }
-  landmarks.choose(route.sites, route.junctions, leg.start, place.point)
 }
 
 // Describes legs by the compass, for a walker who is `along` the route.

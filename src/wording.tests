@@ -7,7 +7,15 @@ import /tests/helpers/town { point, turn, via }
 
 fn reminder(way: Turn, street: Str) -> Text {
   route = Route.new([via(0, 0), turn(0, 100, way, street), via(50, 100)], "")
-  place = Place { along: 80, progress: 80, farthest: 80, point: point(0, 80), accuracy: 5, gap: 1s }
+  place = Place {
+    along: 80,
+    progress: 80,
+    last_pass: 80,
+    point: point(0, 80),
+    accuracy: 5,
+    gap: 1s,
+  }
+
   direction(route, place, Direction {
     bearings: none,
     turns: Span { from: 1, to: 2 },
