@@ -64,7 +64,7 @@ pub type Prompter {
   claim if @parting is some(parting) {
     parting.visit.stop < @itinerary.circles.size
       and identical(parting.visit.ground.circle, @itinerary.circles[parting.visit.stop])
-      and if parting.cut is some(cut) { @visit is none and cut.progress <= @tracker.progress }
+      and if parting.cut is some(cut) { @visit is none and cut.progress <= @tracker.trail.progress }
   }
 
   claim every pub method { identical(@itinerary.circles, old @itinerary.circles) }
@@ -123,7 +123,7 @@ export fn Prompter.follow(edit self, route: Route) {
 
 // Returns how many meters of the current route are behind the walker. A cut across from a stop to a
 // later street doesn't count while it can still be taken back.
-export fn Prompter.progress(self) -> Meters { @parting?.cut?.progress else @tracker.progress }
+export fn Prompter.progress(self) -> Meters { @parting?.cut?.progress else @tracker.trail.progress }
 
 // Returns the stop that's being visited, by its position in the list that was passed in.
 export fn Prompter.visited_stop(self) -> Size? { @visit?.stop }
@@ -135,14 +135,14 @@ export fn Prompter.update(edit self, fix: Fix) -> Update fails BadFix {
   claim identical(@route, old @route)
 
   // Progress never goes back. The tracker's may be ahead of it, by a cut that a visit takes back.
-  claim (old self).progress() <= @progress() <= @tracker.progress
-  claim if @tracker.progress < old @tracker.progress {
+  claim (old self).progress() <= @progress() <= @tracker.trail.progress
+  claim if @tracker.trail.progress < old @tracker.trail.progress {
     old @visit is none and (@visit is not none or @has_arrived)
   }
 
   // A turn is only announced if it's beyond both, by more than this fix may be off.
   claim if succeeds and result.phrase is some(phrase) and phrase.turn_at is some(at) {
-    at > @tracker.progress and F64(at - @tracker.progress) > fix.accuracy
+    at > @tracker.trail.progress and F64(at - @tracker.trail.progress) > fix.accuracy
   }
 
   // And a direction's words are those of the turns that it's said to be about.
@@ -193,7 +193,7 @@ export fn Prompter.update(edit self, fix: Fix) -> Update fails BadFix {
   claim every leg: Int {
     if succeeds
         and @visit is none
-        and @tracker.progress > old @tracker.progress
+        and @tracker.trail.progress > old @tracker.trail.progress
         and (old self).voice.is_free()
         and fix.whole_accuracy() is some(accuracy)
         and @is_nearing(leg, accuracy) {
@@ -202,7 +202,7 @@ export fn Prompter.update(edit self, fix: Fix) -> Update fails BadFix {
   }
 
   claim every leg in 1..@route.legs.size {
-    if @route.legs[leg].at > max(@tracker.progress, @visit?.skippable() else 0)
+    if @route.legs[leg].at > max(@tracker.trail.progress, @visit?.skippable() else 0)
         and @announcer.has_warned_of(leg)
         and not (old self).announcer.has_warned_of(leg) {
       succeeds and result.phrase is some(phrase) and @tells_of(phrase, leg)
@@ -230,7 +230,7 @@ export fn Prompter.update(edit self, fix: Fix) -> Update fails BadFix {
 
   // Nothing beyond the way out is passed during a visit.
   claim if @visit is some(visit) {
-    @tracker.progress <= max(old @tracker.progress, visit.ground.way_out)
+    @tracker.trail.progress <= max(old @tracker.trail.progress, visit.ground.way_out)
   }
 
   // A visit begins with a fix in the circle, and an earlier one, with none on the route in between.
@@ -360,7 +360,7 @@ export fn Prompter.say_again(edit self, time_ms: Int) -> Phrase? {
   // that was acted on, by more than that fix may be off.
   claim if result is some(phrase) and phrase.turn_at is some(at) {
     @tracker.last_place(pressed) is some(place)
-      and at > @tracker.progress + place.accuracy
+      and at > @tracker.trail.progress + place.accuracy
       and at > place.along + (place.gap * 3).seconds() + place.accuracy
       and at > (@visit?.ground.way_out else 0)
   }
@@ -409,7 +409,7 @@ pub spec fn Prompter.agrees_on_place(self, other: Prompter) -> Bool {
 }
 
 spec fn Prompter.is_at_outset(self) -> Bool {
-  @tracker.progress == 0
+  @tracker.trail.progress == 0
     and @doorstep.fixes == 0
     and not @has_arrived
     and @visit is none
@@ -430,15 +430,15 @@ spec fn Prompter.is_true_direction(self, phrase: Phrase, point: Point) -> Bool {
 spec fn Prompter.is_true_to_route(self, phrase: Phrase, point: Point) -> Bool {
   at = phrase.turn_at else return any way: Span, along: Meters {
     way.is_in(@route)
-      and (along <= @tracker.progress or @tracker.likely_along() == along)
+      and (along <= @tracker.trail.progress or @tracker.likely_along() == along)
       and phrase.text == wording.bearings(@route, way, along)
   }
 
   any place: Place, due: Direction {
     due.turns is some(span)
       and identical(place.point, point)
-      and place.along <= @tracker.progress
-      and span.from == @route.first_leg_after(@tracker.progress)
+      and place.along <= @tracker.trail.progress
+      and span.from == @route.first_leg_after(@tracker.trail.progress)
       and span.to <= span.from + 3
       and wording.says(phrase.text, @route, place, due)
       and @route.legs[span.from].at == at
@@ -525,9 +525,9 @@ spec fn Prompter.tells_of(self, phrase: Phrase, leg: Int) -> Bool {
 spec fn Prompter.is_nearing(self, leg: Int, accuracy: Int) -> Bool {
   1 <= leg < @route.legs.size
     and @route.legs[leg - 1].at
-      < @tracker.progress
+      < @tracker.trail.progress
       < @route.legs[leg].at
-      <= @tracker.progress + 15 + accuracy
+      <= @tracker.trail.progress + 15 + accuracy
 }
 
 // Whether `fix` follows steadily on `last`, which was acted on, and the route has a place for it.
@@ -545,7 +545,7 @@ spec fn Prompter.is_next_step(self, last: Fix, fix: Fix) -> Bool {
 // Every turn is passed, and the fix is near a spot in the route's last 15 meters.
 spec fn Prompter.is_at_destination(self, fix: Fix) -> Bool {
   (some(point), some(accuracy)) = (Point.of(fix.position), fix.whole_accuracy()) else return false
-  every leg in 1..@route.legs.size { @route.legs[leg].at <= @tracker.progress }
+  every leg in 1..@route.legs.size { @route.legs[leg].at <= @tracker.trail.progress }
     and any along: Meters {
       @route.length - along <= 15 and places.is_near(@route, point, accuracy, along)
     }
@@ -650,7 +650,9 @@ fn Prompter.watch_stops(edit self, reading: Reading) {
 
   claim @progress() >= (old self).progress() and @tracker.agrees_on_doubts(old @tracker)
   claim identical(@tracker, old @tracker)
-    or (old @visit is none and @visit is not none and @tracker.progress <= old @tracker.progress)
+    or (old @visit is none
+      and @visit is not none
+      and @tracker.trail.progress <= old @tracker.trail.progress)
   claim reading.is_jump or @has_watched(old self, reading)
   claim identical(@visit, old @visit)
     or (old @entered is not none
@@ -672,7 +674,7 @@ fn Prompter.watch_stops(edit self, reading: Reading) {
   if @parting is some(parting)
       and parting.visit.stop == stop
       and not @has_new_way_out(parting.visit, reading) {
-    @visit = parting.visit.resumed(@route, @tracker.progress, parting.cut is not none)
+    @visit = parting.visit.resumed(@route, @tracker.trail.progress, parting.cut is not none)
     if parting.cut is some(cut) { @tracker.take_back(cut) }
     @parting = none
     return
@@ -681,20 +683,24 @@ fn Prompter.watch_stops(edit self, reading: Reading) {
   ground = @ground_of(stop) else return
   if edit @parting is some(parting) { parting.cut = none }
   is_new = not @itinerary.has_told(stop, ground.way_out)
-  @visit =
-    Visit(stop, ground, is_new, ground.doubles_back(@route, @tracker.progress, reading.accuracy))
+  @visit = Visit(
+    stop,
+    ground,
+    is_new,
+    ground.doubles_back(@route, @tracker.trail.progress, reading.accuracy),
+  )
 }
 
 // Whether the walker has followed the route back into a stop, which it then leaves again.
 fn Prompter.has_new_way_out(self, ended: Visit, reading: Reading) -> Bool {
   @ground_of(ended.stop) is some(ground)
     and ground.way_out > ended.ground.way_out
-    and ground.circle.has(@route.point_at(@tracker.progress), reading.accuracy)
+    and ground.circle.has(@route.point_at(@tracker.trail.progress), reading.accuracy)
 }
 
 fn Prompter.ground_of(self, stop: Size) -> Ground? {
   circle = @itinerary.circles[stop]
-  if Ground.of(@route, circle, @tracker.progress) is some(ground) { return ground }
+  if Ground.of(@route, circle, @tracker.trail.progress) is some(ground) { return ground }
 
   // Someone who comes straight from another stop is as good as at its way out.
   Ground.of(@route, circle, (try @visit).ground.way_out)
@@ -707,7 +713,7 @@ fn Prompter.may_be_lost_in_stop(self, reading: Reading) -> Bool {
     and not reading.is_jump
     and @entered is some(stop)
     and (@parting?.visit.stop == stop
-      or (@ground_of(stop) is some(ground) and @tracker.progress <= ground.way_out))
+      or (@ground_of(stop) is some(ground) and @tracker.trail.progress <= ground.way_out))
 }
 
 fn Prompter.roam(edit self, take visit: Visit, reading: Reading) -> Sighting {
@@ -742,7 +748,7 @@ fn Prompter.roam(edit self, take visit: Visit, reading: Reading) -> Sighting {
 
   @visit = if sighting is :departed { none } else { visit }
   if sighting is :on_route(place) and visit.is_over() {
-    cut = @tracker.cut_to.map(leg => Cut { leg, progress: @tracker.progress })
+    cut = @tracker.cut_to.map(leg => Cut { leg, progress: @tracker.trail.progress })
     (@visit, @parting) = (none, Parting { visit, cut })
     @tracker.rejoin(visit.ground, place)
     if visit.is_new { @announcer.owe_bearings() }
@@ -781,7 +787,7 @@ fn Prompter.give_direction(edit self, place: Place) -> Phrase? {
   claim @progress() >= (old self).progress()
   claim if result is some(phrase)
       and phrase.topic is :directions
-      and place.along <= place.progress == @tracker.progress {
+      and place.along <= place.progress == @tracker.trail.progress {
     @is_true_to_route(phrase, place.point)
   }
 
@@ -794,7 +800,7 @@ fn Prompter.give_direction(edit self, place: Place) -> Phrase? {
   }
 
   claim every leg: Int {
-    if place.along == place.progress == @tracker.progress
+    if place.along == place.progress == @tracker.trail.progress
         and (old self).voice.is_free()
         and @is_nearing(leg, place.accuracy) {
       @announcer.has_warned_of(leg)
@@ -852,9 +858,9 @@ fn Prompter.guide_visitor(edit self, take visit: Visit, place: Place) -> Phrase?
     (old visit).fixes_at_end >= 2
       and @parting is none
       and result?.topic == :arrival
-      and @tracker.progress == max(old @tracker.progress, place.progress)
+      and @tracker.trail.progress == max(old @tracker.trail.progress, place.progress)
   } else {
-    @tracker.progress == old @tracker.progress
+    @tracker.trail.progress == old @tracker.trail.progress
       and @visited_stop() == (old visit).stop
       and identical((@visit?.ground, @parting), (some((old visit).ground), old @parting))
       and @visit?.skippable() == (old visit).skippable()
@@ -904,7 +910,7 @@ fn Prompter.orient(edit self, reading: Reading?) -> Phrase? {
   claim if result is none { identical(self, old self) }
   claim if result is some(phrase) {
     reading is some(held)
-      and (not held.is_jump or @tracker.is_at_start(@route, held))
+      and (not held.is_jump or @tracker.trail.is_at_start(@route, held))
       and phrase.topic is :directions
       and phrase.turn_at is none
       and @is_true_direction(phrase, held.point)
@@ -920,7 +926,8 @@ fn Prompter.orient(edit self, reading: Reading?) -> Phrase? {
   held = try reading
   if not @voice.can_give_direction(@filter.now) { return none }
 
-  if @tracker.is_at_start(@route, held) and @announcer.opening(@route, held.accuracy) is some(way) {
+  if @tracker.trail.is_at_start(@route, held)
+      and @announcer.opening(@route, held.accuracy) is some(way) {
     return @give_bearings(way, 0)
   }
 

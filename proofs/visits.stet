@@ -16,11 +16,11 @@ spec fn Prompter.has_placed(self, before: Prompter, reading: Reading, sighting: 
     and @announcer.agrees_on_turns(before.announcer)
     and @tracker.strikes() <= before.tracker.strikes() + 1
     and @progress() >= before.progress()
-    and (@tracker.progress >= before.tracker.progress
+    and (@tracker.trail.progress >= before.tracker.trail.progress
       or (before.visit is none and @visit is not none))
     and match sighting {
-      :unsure => @tracker.progress <= before.tracker.progress
-      :departed => @tracker.progress == before.tracker.progress
+      :unsure => @tracker.trail.progress <= before.tracker.trail.progress
+      :departed => @tracker.trail.progress == before.tracker.trail.progress
         and @visit is none
         and @tracker.strikes() == 0
         and before.tracker.strikes() >= 2
@@ -29,16 +29,16 @@ spec fn Prompter.has_placed(self, before: Prompter, reading: Reading, sighting: 
         and not reading.is_jump
         and place.accuracy == reading.accuracy
         and identical(place.point, reading.point)
-        and @has_moved_to(place, before.tracker.progress)
+        and @has_moved_to(place, before.tracker.trail.progress)
     }
 }
 
 spec fn Prompter.has_moved_to(self, place: Place, from: Int) -> Bool {
   visit = @visit
-    else return @tracker.progress == place.progress == max(from, place.along)
+    else return @tracker.trail.progress == place.progress == max(from, place.along)
       and places.is_near(@route, place.point, place.accuracy, place.along)
 
-  @tracker.progress <= min(place.progress, max(from, visit.ground.way_out))
+  @tracker.trail.progress <= min(place.progress, max(from, visit.ground.way_out))
     and (visit.fixes_at_end == 0 or visits.is_by_end(@route, place))
 }
 

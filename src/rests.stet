@@ -65,24 +65,24 @@ fn Tracker.is_between_passes(edit self, route: Route, reading: Reading) -> Bool 
     not result and identical(self, Tracker { ..old self, rest: @rest })
   }
 
-  if @rest is none { return false }
-
-  unseen = @as_lost()
-  passes = unseen.nearby(route, reading, unseen.reach(route, reading))
+  rest = @rest else return false
+  meters = @trail.range_since(rest.lost, route, reading)
+  passes = @trail.nearby(route, reading, @trail.progress + meters)
   if @resting_spot(passes, reading) is some(own) {
     @note_rest(reading, own, passes)
     return false
   }
 
-  if @reappearance is none and not @nearby(route, reading, @reach(route, reading)).is_empty() {
+  if @reappearance is none
+      and not @trail.nearby(route, reading, @reach(route, reading)).is_empty() {
     return false
   }
 
   // A fix that's only just off their own pass gets as long to come back as before a departure.
   margin = leeway(reading.accuracy)
-  spots = route.approaches(reading.point, @wander_limit(reading), @rested_along() + margin)
+  spots = route.approaches(reading.point, @trail.wander_limit(reading), @rested_along() + margin)
   grace = match spots.last_where(each => each.offset <= margin + reading.accuracy) {
-    some(spot) if spot.along < @rear_limit(reading) => patience + extra_patience
+    some(spot) if spot.along < @trail.rear_limit(reading) => patience + extra_patience
     some(_) => patience
     none => 0s
   }
@@ -97,13 +97,12 @@ fn Tracker.is_between_stop_and_pass(
   visit: Visit,
   reading: Reading,
 ) -> Bool {
-  if @rest is none { return false }
-
-  unseen = @as_lost()
-  passes = unseen.nearby(route, reading, unseen.reach_beyond(route, visit, reading))
+  rest = @rest else return false
+  meters = @trail.range_since(rest.lost, route, reading)
+  passes = @trail.nearby(route, reading, visit.reach(route, @trail.along, meters))
   (circle, margin) = (visit.ground.circle, leeway(reading.accuracy))
   if circle.has(reading.point, margin) {
-    along = visit.end_of_pass(route, @last_along, reading)
+    along = visit.end_of_pass(route, @trail.along, reading)
     @note_rest(reading, Approach { along, offset: 0 }, passes)
     return false
   }
@@ -112,13 +111,8 @@ fn Tracker.is_between_stop_and_pass(
   @waits_for_later_pass(reading, passes, grace)
 }
 
-// Returns this tracker as it would be if nothing had placed the walker since their rest.
-fn Tracker.as_lost(self) -> Tracker {
-  Tracker { ..self, last_on_route: @rest?.lost else @last_on_route, rest: none }
-}
-
 // Returns how far the walker has got, if they haven't moved unseen.
-fn Tracker.rested_along(self) -> Meters { max(@progress, @rest?.along else 0) }
+fn Tracker.rested_along(self) -> Meters { max(@trail.progress, @rest?.along else 0) }
 
 // Returns the spot that they're at in that case, if one of `passes` fits.
 fn Tracker.resting_spot(self, passes: [Approach], reading: Reading) -> Approach? {
@@ -128,8 +122,7 @@ fn Tracker.resting_spot(self, passes: [Approach], reading: Reading) -> Approach?
 
   // The next street is no later pass, unless the route doubles back to it.
   own = passes.filter(each => each.along - near.along <= near.offset + each.offset + wobble)
-  scout = Tracker { ..self, progress, last_on_route: reading }
-  own.min_by(each => scout.unlikeliness(each, reading))
+  @trail.expected_up_to(progress, reading).likeliest(own)
 }
 
 fn Tracker.note_rest(edit self, reading: Reading, own: Approach, passes: [Approach]) {
@@ -154,7 +147,8 @@ fn Tracker.waits_for_later_pass(
   if not rest.note_later_pass(reading, grace) { return true }
 
   if not later.all(each => rest.rules_out(each, reading)) {
-    (@last_on_route, @reappearance) = (rest.lost, reading)
+    @trail.forget_since(rest.lost)
+    @reappearance = reading
   }
 
   @rest = none
@@ -183,6 +177,6 @@ fn Tracker.possible_passes(
 
   allowed = nearby.filter(each => not rest.rules_out(each, reading))
   possible = @disambiguate(route, reading, reach, allowed)
-  likeliest = possible.min_by(each => @unlikeliness(each, reading)) else return []
+  likeliest = @trail.expected(reading).likeliest(possible) else return []
   if rest.is_later(likeliest) { [] } else { possible }
 }

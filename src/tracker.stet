@@ -2,17 +2,13 @@
 
 part rests
 
-import ./fixes { Reading, longest_gap, wobble }
+import ./fixes { Reading, wobble }
 import ./geo { Meters, Point }
-import ./pacing { time_per_meter }
 import ./partings { Cut }
 import ./places { Place, Sighting, is_clear, is_near, leeway, longest_shortcut, street_width }
 import ./route { Approach, Route }
+import ./trails { Trail }
 import ./visits { Ground, Visit }
-
-// A stray costs its own fix and the next, so a walker's first place on a route can be this many of
-// their device's periods in coming.
-const periods_to_place = 3
 
 // It takes this many different positions in a row to show that the walker isn't where we expected.
 const positions_needed = 3
@@ -32,18 +28,11 @@ type Streak { ends: Duration, positions: Size = 0, latest: Point? = none }
 type Retreat { streak: Streak, rearmost: Meters }
 
 pub type Tracker {
-  pub readonly progress: Meters = 0,
-  // When the progress last grew.
-  advanced: Duration = 0s,
+  pub readonly trail: Trail = Trail(),
   // Whether the walker has departed, and not come back.
   pub readonly has_left: Bool = false,
-  // How far the walker has got even if every reading erred forward. Falling well behind it is a
-  // departure, so it takes two different positions to raise it.
-  sure_progress: Int = 0,
   // The last reading that was no jump, on the route or off it.
   pub readonly latest: Reading? = none,
-  last_on_route: Reading? = none,
-  last_along: Meters = 0,
   // The farthest that two readings in a row have put a visitor, though it's no progress.
   ventured: Meters = 0,
   // The leg that a visitor went straight to, if they're beyond the way out and didn't use it.
@@ -70,7 +59,7 @@ pub spec fn Tracker.far_strikes(self) -> Int {
 pub spec fn Tracker.has_no_doubt(self) -> Bool { @off_route is none and @retreat is none }
 
 // When the walker was last put on the route.
-pub spec fn Tracker.last_seen(self) -> Duration? { @last_on_route?.time }
+pub spec fn Tracker.last_seen(self) -> Duration? { @trail.last?.time }
 
 pub spec fn Tracker.agrees_on_place(self, other: Tracker) -> Bool {
   identical(self, Tracker { ..other, off_route: @off_route })
@@ -102,12 +91,12 @@ pub spec fn Tracker.has_counted(self, before: Tracker, point: Point, now: Durati
 // Whether the walker is being followed, and the route passes near a reading, but nowhere that's
 // farther on than they could have got.
 pub spec fn Tracker.has_place_for(self, route: Route, reading: Reading) -> Bool {
-  last = @last_on_route else return false
+  last = @trail.last else return false
   if reading.time - last.time > 10s { return false }
   if @retreat is some(retreat) and retreat.streak.is_convincing(reading.time) { return false }
 
-  reach = @progress + last.reach(reading)
-  passes = @nearby(route, reading, reach)
+  reach = @trail.progress + last.reach(reading)
+  passes = @trail.nearby(route, reading, reach)
   @reappearance is none and passes.size > 0 and every pass in passes { pass.along <= reach }
 }
 
@@ -116,11 +105,14 @@ pub fn Tracker.track(edit self, route: Route, reading: Reading) -> Sighting {
   claim if result is :departed { (old self).strikes() >= 2 }
   claim if result is not :unsure { @strikes() == 0 }
   claim if result is :on_route(_) { @has_no_doubt() and @last_seen() == reading.time }
-  claim @progress >= old @progress
-  claim if @progress > old @progress { result is :on_route(place) and place.along == @progress }
+  claim @trail.progress >= old @trail.progress
+  claim if @trail.progress > old @trail.progress {
+    result is :on_route(place) and place.along == @trail.progress
+  }
+
   claim if result is :on_route(place) {
     place.along <= place.progress
-      and place.progress == @progress
+      and place.progress == @trail.progress
       and place.accuracy == reading.accuracy
       and identical(place.point, reading.point)
       and not reading.is_jump
@@ -151,7 +143,7 @@ pub fn Tracker.track(edit self, route: Route, reading: Reading) -> Sighting {
   }
 
   reach = @reach(route, reading)
-  nearby = @nearby(route, reading, reach)
+  nearby = @trail.nearby(route, reading, reach)
 
   // A jump only counts toward a departure, which takes other fixes too and mustn't be put off.
   if reading.is_jump {
@@ -165,8 +157,8 @@ pub fn Tracker.track(edit self, route: Route, reading: Reading) -> Sighting {
 
   (@off_route, @retreat) = (none, none)
   possible = @possible_passes(route, reading, reach, nearby)
-  approach = possible.min_by(each => @unlikeliness(each, reading)) else return :unsure
-  if approach.along > reach and not @is_catching_up(reading, approach) {
+  approach = @trail.expected(reading).likeliest(possible) else return :unsure
+  if approach.along > reach and not @trail.is_catching_up(reading, approach) {
     streak = (@shortcut else @new_streak(reading)).extended(reading)
     @shortcut = streak
     if not streak.is_convincing(reading.time) { return :unsure }
@@ -175,15 +167,12 @@ pub fn Tracker.track(edit self, route: Route, reading: Reading) -> Sighting {
   @shortcut = none
   @reappearance = none
   @has_left = false
-  if approach.along > @progress { (@progress, @advanced) = (approach.along, reading.time) }
-  @sure_progress = max(@sure_progress, @confirmed(reading, approach.along))
-  @last_along = approach.along
-  gap = @time_unseen(reading)
-  @last_on_route = reading
+  gap = @trail.time_unseen(reading)
+  @trail.advance(reading, approach.along)
   last_pass = possible.last_where(each => each.offset <= reading.accuracy) else approach
   :on_route(Place {
     along: approach.along,
-    progress: @progress,
+    progress: @trail.progress,
     last_pass: last_pass.along,
     point: reading.point,
     accuracy: reading.accuracy,
@@ -194,12 +183,12 @@ pub fn Tracker.track(edit self, route: Route, reading: Reading) -> Sighting {
 // Returns where the last reading that was acted on put the walker. Its `gap` runs from then until
 // `now`.
 pub fn Tracker.last_place(self, now: Duration) -> Place? {
-  last = try @last_on_route
+  last = try @trail.last
   skipped = if @shortcut is none { 0 } else { longest_shortcut }
   Place {
-    along: @last_along,
-    progress: max(@progress, @last_along),
-    last_pass: @last_along + skipped,
+    along: @trail.along,
+    progress: max(@trail.progress, @trail.along),
+    last_pass: @trail.along + skipped,
     ventured: @ventured,
     point: last.point,
     accuracy: last.accuracy,
@@ -207,10 +196,15 @@ pub fn Tracker.last_place(self, now: Duration) -> Place? {
   }
 }
 
+// Returns how far along the route the walker could have got, without a shortcut.
+fn Tracker.reach(self, route: Route, reading: Reading) -> Int {
+  @trail.progress + @trail.range_since(@trail.last, route, reading)
+}
+
 // Records a reading that's no jump, and any silence before it.
 pub fn Tracker.note(edit self, reading: Reading) {
   @latest = reading
-  if reading.follows_silence and @as_lost().last_on_route is some(lost) {
+  if reading.follows_silence and (@rest?.lost else @trail.last) is some(lost) {
     (@reappearance, @rest) = (reading, Rest(lost, @rested_along()))
   }
 }
@@ -218,7 +212,10 @@ pub fn Tracker.note(edit self, reading: Reading) {
 // Takes the place of `track` for a reading that mustn't count toward a departure. Returns false,
 // and does nothing, if it fits the route or the walker has left already.
 pub fn Tracker.excuse(edit self, route: Route, reading: Reading) -> Bool {
-  if @has_left or not @nearby(route, reading, @reach(route, reading)).is_empty() { return false }
+  if @has_left or not @trail.nearby(route, reading, @reach(route, reading)).is_empty() {
+    return false
+  }
+
   if reading.is_jump { return true }
 
   @note(reading)
@@ -234,11 +231,11 @@ pub fn Tracker.roam(edit self, route: Route, visit: Visit, reading: Reading) -> 
   claim if result is :departed { (old self).strikes() >= 2 }
   claim if result is not :unsure { @strikes() == 0 }
   claim if result is :on_route(_) { @has_no_doubt() and @last_seen() == reading.time }
-  claim old @progress <= @progress <= max(old @progress, visit.ground.way_out)
-  claim if @progress > old @progress { result is :on_route(_) }
+  claim old @trail.progress <= @trail.progress <= max(old @trail.progress, visit.ground.way_out)
+  claim if @trail.progress > old @trail.progress { result is :on_route(_) }
   claim if result is :on_route(place) {
-    place.progress == max(@progress, place.along)
-      and (@progress == old @progress or @progress <= place.along)
+    place.progress == max(@trail.progress, place.along)
+      and (@trail.progress == old @trail.progress or @trail.progress <= place.along)
       and place.accuracy == reading.accuracy
       and identical(place.point, reading.point)
       and not reading.is_jump
@@ -264,8 +261,8 @@ pub fn Tracker.roam(edit self, route: Route, visit: Visit, reading: Reading) -> 
   }
 
   ground = visit.ground
-  reach = @reach_beyond(route, visit, reading)
-  nearby = @nearby(route, reading, reach)
+  reach = visit.reach(route, @trail.along, @trail.range_since(@trail.last, route, reading))
+  nearby = @trail.nearby(route, reading, reach)
   before = nearby.filter(each => each.along <= ground.way_out)
   if before.size == nearby.size and not ground.circle.has(reading.point, leeway(reading.accuracy)) {
     @note_off_route(reading)
@@ -275,7 +272,7 @@ pub fn Tracker.roam(edit self, route: Route, visit: Visit, reading: Reading) -> 
   if reading.is_jump { return :unsure }
 
   (@off_route, @retreat, @shortcut, @has_left) = (none, none, none, false)
-  @sure_progress = min(@sure_progress, ground.way_out)
+  @trail.allow_back_to(ground.way_out)
   beyond = nearby.filter(each => @may_have_left_by(route, each, visit, before, reading))
   if ground.circle.has(reading.point, reading.accuracy) { @reappearance = none }
   possible = @possible_passes(route, reading, reach, beyond)
@@ -286,10 +283,10 @@ pub fn Tracker.roam(edit self, route: Route, visit: Visit, reading: Reading) -> 
   @cut_to = @leg_cut_to(route, onward, reading)
   if @cut_to is none {
     // It takes two readings, or a stray by the way out would make the turn there seem passed.
-    twice = min(along, @last_along)
+    twice = min(along, @trail.along)
     @ventured = max(@ventured, twice)
-    if (onward else before.min_by(each => @unlikeliness(each, reading))) is some(approach) {
-      @progress = max(@progress, min(min(approach.along, ground.way_out), twice))
+    if (onward else @trail.expected(reading).likeliest(before)) is some(approach) {
+      @trail.count_up_to(min(min(approach.along, ground.way_out), twice))
     }
   }
 
@@ -297,11 +294,12 @@ pub fn Tracker.roam(edit self, route: Route, visit: Visit, reading: Reading) -> 
   rest_pass = @rest?.last_pass else 0
   if rest_pass <= @rested_along() { @ventured = max(@ventured, rest_pass) }
 
-  gap = @time_unseen(reading)
-  (@last_on_route, @last_along, @reappearance) = (reading, along, none)
+  gap = @trail.time_unseen(reading)
+  @trail.wander(reading, along)
+  @reappearance = none
   :on_route(Place {
     along,
-    progress: max(@progress, along),
+    progress: max(@trail.progress, along),
     last_pass: max(rest_pass, along),
     ventured: @ventured,
     point: reading.point,
@@ -312,34 +310,25 @@ pub fn Tracker.roam(edit self, route: Route, visit: Visit, reading: Reading) -> 
 
 // A cut begins with a leap to a spot beyond the way out, and lasts until a turn is made there.
 fn Tracker.leg_cut_to(self, route: Route, onward: Approach?, reading: Reading) -> Size? {
-  (spot, last) = (try onward, try @last_on_route)
+  (spot, last) = (try onward, try @trail.last)
   if @cut_to is some(leg) {
     return if spot.along < route.end_of(leg) { leg } else { none }
   }
 
-  if spot.along <= @last_along + last.reach(reading) { return none }
+  if spot.along <= @trail.along + last.reach(reading) { return none }
   route.leg_at(spot.along)
 }
 
 // Goes on from the place where a visit ended.
 pub fn Tracker.rejoin(edit self, ground: Ground, place: Place) {
-  @progress = max(@progress, place.progress)
-  (@sure_progress, @cut_to) = (ground.way_out, none)
-  if @last_on_route is some(last) { @advanced = last.time }
+  @trail.rejoin(ground.way_out, place.progress)
+  @cut_to = none
 }
 
 // Takes back the progress since a cut, for a visit that resumes.
 pub fn Tracker.take_back(edit self, cut: Cut) {
-  (@progress, @cut_to) = (cut.progress, cut.leg)
-  @sure_progress = min(@sure_progress, cut.progress)
-}
-
-// A visitor is as good as at the way out, or as far as they've been, and skips any later part of
-// the route that's in the circle.
-fn Tracker.reach_beyond(self, route: Route, visit: Visit, reading: Reading) -> Int {
-  from = max(visit.reached, @last_along)
-  meters = @reach(route, reading) - @progress
-  from + meters + route.meters_in(visit.ground.circle, from, meters + longest_shortcut)
+  @trail.take_back_to(cut.progress)
+  @cut_to = cut.leg
 }
 
 // Chooses as `track` would, if the visitor's last place had been kept.
@@ -349,9 +338,7 @@ fn Tracker.likeliest_beyond(
   spots: [Approach],
   reading: Reading,
 ) -> Approach? {
-  progress = max(ground.way_out, @last_along)
-  scout = Tracker { ..self, progress, sure_progress: progress - reading.accuracy }
-  likeliest = try spots.min_by(each => scout.unlikeliness(each, reading))
+  likeliest = try @trail.expected_beyond(ground.way_out, reading).likeliest(spots)
   if @rest is some(rest) and rest.is_later(likeliest) { none } else { likeliest }
 }
 
@@ -380,7 +367,7 @@ fn Tracker.may_have_left_by(
 
   // The route may keep so close to the circle that no fix on it is clear, or even go back in.
   is_in_step = spot.offset <= reading.accuracy + wobble and @can_step_to(spot, reading)
-  if is_in_step and @last_along > ground.way_out { return true }
+  if is_in_step and @trail.along > ground.way_out { return true }
 
   gap = ground.circle.gap(reading.point)
   has_stepped_out = is_in_step and gap > F64(-reading.accuracy)
@@ -390,64 +377,13 @@ fn Tracker.may_have_left_by(
 
 // Whether a visitor could have got to a spot since they were last placed, leaving out any silence.
 fn Tracker.can_step_to(self, spot: Approach, reading: Reading) -> Bool {
-  last = (@reappearance else @last_on_route) else return false
-  spot.along <= @last_along + min(last.reach(reading), longest_shortcut)
-}
-
-// Returns how far the walker is shown to have got by a reading that's `along` the route. A lone
-// position may be a stray, so it only goes as far as the different one before it.
-fn Tracker.confirmed(self, reading: Reading, along: Meters) -> Int {
-  sure = along - reading.accuracy
-  if not reading.is_lone { return sure }
-
-  last = @last_on_route else return 0
-  is_new = last.point.exact_distance(reading.point) > 0.0
-  if is_new { min(sure, @last_along - last.accuracy) } else { 0 }
-}
-
-// Returns how far along the route the walker could have got, without a shortcut.
-fn Tracker.reach(self, route: Route, reading: Reading) -> Int {
-  meters = match @last_on_route {
-    some(last) => last.reach(reading)
-    none => max(longest_shortcut, periods_to_place * reading.usual_jog)
-  }
-
-  // Someone who was lost at the start and turns up near it has been indoors. They may have had the
-  // time to go all around a tour that ends there, but to guess so would end it.
-  has_stayed = (@last_on_route is none or @time_unseen(reading) > longest_gap)
-    and @sure_progress <= street_width
-    and route.legs[0].start.distance(reading.point) <= longest_shortcut
-  if not has_stayed { return @progress + meters }
-
-  // Even a shortcut from there leaves them in the first half, unless the route is very short.
-  @progress + min(meters, max(route.length / 2 - longest_shortcut, longest_shortcut))
-}
-
-// Whether a reading that wasn't acted on has the walker at the start. One that comes within a
-// second of a good one is left alone, since waiting for the next then costs little.
-pub fn Tracker.is_at_start(self, route: Route, reading: Reading) -> Bool {
-  if @last_on_route is some(last) and reading.time - last.time <= 1s { return false }
-  route.legs[0].start.distance(reading.point) <= leeway(reading.accuracy)
-}
-
-// Progress can stick on one side of a hairpin while the walker goes around it. Then a leap is no
-// shortcut, since they've had the time to walk all of it.
-fn Tracker.is_catching_up(self, reading: Reading, approach: Approach) -> Bool {
-  @has_walked_to(reading)
-    and time_per_meter * (approach.along - @progress) <= (reading.time - @advanced) * 2
-}
-
-fn Tracker.time_unseen(self, reading: Reading) -> Duration {
-  @last_on_route.map(last => reading.time - last.time) else 0s
-}
-
-fn Tracker.has_walked_to(self, reading: Reading) -> Bool {
-  @last_on_route is some(last) and last.can_walk_to(reading)
+  last = (@reappearance else @trail.last) else return false
+  spot.along <= @trail.along + min(last.reach(reading), longest_shortcut)
 }
 
 // Counts a reading that's off the route, or well behind, toward a departure.
 fn Tracker.note_astray(edit self, route: Route, reading: Reading) -> Sighting {
-  if @spot_behind(route, reading) is some(along) and along >= @wander_limit(reading) {
+  if @spot_behind(route, reading) is some(along) and along >= @trail.wander_limit(reading) {
     if reading.is_jump { return :unsure }
     @note_wander(reading, along)
   } else {
@@ -507,10 +443,10 @@ fn Tracker.keeps_going_back(self, route: Route, reading: Reading) -> Bool {
 // Returns how far along the route a reading is, if it's too far back to place the walker. They have
 // to have been seen going back, or a wrong turn that leads past an earlier street would count.
 fn Tracker.spot_behind(self, route: Route, reading: Reading) -> Meters? {
-  if @has_left or @last_along >= @progress - wobble { return none }
+  if @has_left or @trail.along >= @trail.progress - wobble { return none }
 
-  from = @wander_limit(reading) - street_width
-  passes = route.approaches(reading.point, from, @rear_limit(reading) - 1)
+  from = @trail.wander_limit(reading) - street_width
+  passes = route.approaches(reading.point, from, @trail.rear_limit(reading) - 1)
   nearest = try passes.min_by(each => each.offset)
 
   // Someone who's about as far aside by the time that they fall behind is on a side street.
@@ -518,18 +454,10 @@ fn Tracker.spot_behind(self, route: Route, reading: Reading) -> Meters? {
   if nearest.offset <= aside { nearest.along } else { none }
 }
 
-// A reading that's farther back along the route than this doesn't place the walker on it.
-fn Tracker.rear_limit(self, reading: Reading) -> Int {
-  @sure_progress - reading.accuracy - street_width
-}
-
-// A resting walker's fix may get back to here, since in time it errs far both ways.
-fn Tracker.wander_limit(self, reading: Reading) -> Int {
-  @rear_limit(reading) - 2 * reading.accuracy
-}
-
 fn Tracker.new_streak(self, reading: Reading) -> Streak {
-  Streak { ends: reading.time + if @has_walked_to(reading) { patience } else { long_patience } }
+  Streak {
+    ends: reading.time + if @trail.has_walked_to(reading) { patience } else { long_patience },
+  }
 }
 
 // A device that has lost its signal may repeat one position, which only counts once.
@@ -540,17 +468,6 @@ fn Streak.extended(self, reading: Reading) -> Streak {
 
 fn Streak.is_convincing(self, now: Duration) -> Bool {
   @positions >= positions_needed and now >= @ends
-}
-
-// Returns the places on the route that fit a reading. There are none if it's off the route or well
-// behind.
-fn Tracker.nearby(self, route: Route, reading: Reading, reach: Int) -> List<Approach> {
-  claim every spot in result {
-    spot.offset <= 15 + 2 * reading.accuracy and route.is_measured_from(reading.point, spot)
-  }
-
-  route.approaches(reading.point, @rear_limit(reading), reach + longest_shortcut)
-    .filter(approach => approach.offset <= leeway(reading.accuracy))
 }
 
 // After a silence, a walker beside two passes of the route could be on either, and a wrong guess
@@ -573,7 +490,7 @@ fn Tracker.disambiguate(
     return []
   }
 
-  earlier = @nearby(route, first_seen, reach)
+  earlier = @trail.nearby(route, first_seen, reach)
   forward = fitting.filter(each => {
     earlier.any(before => 0 < each.along - before.along <= first_seen.reach(reading))
   })
@@ -584,11 +501,4 @@ fn Tracker.disambiguate(
 
 fn is_ambiguous(passes: [Approach], reading: Reading, reach: Int) -> Bool {
   passes.any(each => passes[0].along + reading.accuracy < each.along <= reach)
-}
-
-// Where a route doubles back, the nearer pass is likelier until the walker plainly goes backward.
-fn Tracker.unlikeliness(self, approach: Approach, reading: Reading) -> Int {
-  ahead = max(approach.along - @progress - @time_unseen(reading) / time_per_meter, 0)
-  behind = max(@sure_progress - reading.accuracy - approach.along, 0)
-  4 * (approach.offset + behind) + ahead
 }

@@ -52,10 +52,10 @@ test "the way out isn't mistaken for the way back" {
   var walk = Walk { route: there_and_back() }
   _ = walk.go((0, 0), (0, 150))
   _ = walk.go((0, 150), (0, 140))
-  expect walk.tracker.progress == 150
+  expect walk.tracker.trail.progress == 150
   _ = walk.go((0, 140), (0, 200))
   expect walk.go((0, 200), (0, 100)).all(is_on_route)
-  expect walk.tracker.progress == 300
+  expect walk.tracker.trail.progress == 300
 }
 
 test "after a silence the walker is found wherever they could have got to" {
@@ -72,7 +72,7 @@ test "setting out the wrong way around a loop doesn't finish it" {
   }
 
   expect first_departure(walk.go((0, 0), (60, 0))) is not none
-  expect walk.tracker.progress == 0
+  expect walk.tracker.trail.progress == 0
 }
 
 fn first_departure(sightings: [Sighting]) -> Int? {
@@ -133,12 +133,12 @@ test "turning around early is a shortcut, and not a departure" {
   var walk = Walk { route: there_and_back() }
   _ = walk.go((0, 0), (0, 180))
   expect first_departure(walk.go((0, 180), (0, 140))) is none
-  expect walk.tracker.progress == 260
+  expect walk.tracker.trail.progress == 260
 }
 
 test "progress catches up at once with a walker who has had time to go around a hairpin" {
   var walk = Walk { route: there_and_back() }
   _ = walk.go((0, 0), (0, 185))
   for _ in 0..30 { _ = walk.stand(0, 185) }
-  expect walk.go((0, 185), (0, 150)).all(is_on_route) and walk.tracker.progress == 250
+  expect walk.go((0, 185), (0, 150)).all(is_on_route) and walk.tracker.trail.progress == 250
 }

@@ -202,6 +202,14 @@ pub spec fn Visit.skippable(self) -> Int {
   max(max(@ground.way_out, @reached), @way_back?.from else 0)
 }
 
+// Returns how far along the route a visitor could be, who was last put `along` it and may since
+// have gone `meters`. They're as good as at the way out, or as far as they've been, and they skip
+// any later part of the route that's in the circle.
+pub fn Visit.reach(self, route: Route, along: Meters, meters: Int) -> Int {
+  from = max(@reached, along)
+  from + meters + route.meters_in(@ground.circle, from, meters + longest_shortcut)
+}
+
 // Returns where the pass of the route ends that a visitor is on, `along` it. That's where it goes
 // beyond a reading's leeway from the circle, or after a shortcut if it keeps near.
 pub fn Visit.end_of_pass(self, route: Route, along: Meters, reading: Reading) -> Meters {
