@@ -51,7 +51,7 @@ pub type Prompter {
   entered: Size? = none,
 }
   // A walker who stays off the route never has more than 30 seconds to wait.
-  claim if @tracker.deadline() is some(ends) { ends <= @filter.sure_time() + 30s }
+  claim if @tracker.departure.deadline() is some(ends) { ends <= @filter.sure_time() + 30s }
 
   // A visit is to one of the server's stops, and comes before the arrival.
   claim if @visit is some(visit) {
@@ -84,7 +84,9 @@ pub type Prompter {
   }
 
   // Only a fix counts toward a departure.
-  claim every pub method except [update] { @tracker.strikes() <= (old self).tracker.strikes() }
+  claim every pub method except [update] {
+    @tracker.departure.strikes() <= (old self).tracker.departure.strikes()
+  }
 
   // Only a report moves the walker's place in a story. A direction or a new route doesn't.
   claim every pub method except [finished] {
@@ -210,14 +212,16 @@ export fn Prompter.update(edit self, fix: Fix) -> Update fails BadFix {
   }
 
   // It takes three fixes off the route to ask for another, with none on it in between.
-  claim @tracker.strikes() <= (old self).tracker.strikes() + 1
-  claim if succeeds and result.needs_route { (old self).tracker.strikes() >= 2 }
+  claim @tracker.departure.strikes() <= (old self).tracker.departure.strikes() + 1
+  claim if succeeds and result.needs_route { (old self).tracker.departure.strikes() >= 2 }
   claim if succeeds and (result.needs_route or result.standing is :on_route) {
-    @tracker.strikes() == 0
+    @tracker.departure.strikes() == 0
   }
 
   claim if succeeds and result.standing is :on_route {
-    @tracker.has_no_doubt() and not @tracker.has_left and @tracker.last_seen() == @filter.now
+    @tracker.departure.has_no_doubt()
+      and not @tracker.departure.has_left
+      and @tracker.last_seen() == @filter.now
   }
 
   // A fix in the stop that's being visited is no departure, and only an arrival ends the visit.
@@ -259,7 +263,7 @@ export fn Prompter.update(edit self, fix: Fix) -> Update fails BadFix {
   }
 
   reading = @filter.believe(fix)
-  had_left = @tracker.has_left
+  had_left = @tracker.departure.has_left
   sighting: Sighting = match reading {
     some(believed) if not @has_arrived => @locate(believed)
     else => :unsure
@@ -345,7 +349,7 @@ export fn Prompter.say_again(edit self, time_ms: Int) -> Phrase? {
   claim if result is some(phrase) {
     if @has_arrived {
       phrase.topic is :arrival and phrase.text == wording.arrival(@route)
-    } else if @tracker.has_left and @visit is none {
+    } else if @tracker.departure.has_left and @visit is none {
       phrase.topic is :departure and phrase.text == wording.departure
     } else {
       phrase.topic is :directions and @is_true_repeat(phrase, pressed)
@@ -379,7 +383,7 @@ export fn Prompter.say_again(edit self, time_ms: Int) -> Phrase? {
     return @voice.repeat(:directions, @way_on(visit.ground), now)
   }
 
-  if @tracker.has_left { return @voice.repeat(:departure, wording.departure, now) }
+  if @tracker.departure.has_left { return @voice.repeat(:departure, wording.departure, now) }
 
   if @tracker.last_place(now) is some(place) {
     if repeats.on_route(@route, @announcer.latest, place, @tracker.latest) is some(again) {
@@ -495,7 +499,10 @@ spec fn Prompter.is_settled(self) -> Bool { @is_staying() and @doorstep.fixes ==
 
 spec fn Prompter.is_staying(self) -> Bool {
   visit = @visit else return false
-  visit.fixes_out == 0 and visit.fixes_at_end == 0 and @tracker.strikes() == 0 and @entered is none
+  visit.fixes_out == 0
+    and visit.fixes_at_end == 0
+    and @tracker.departure.strikes() == 0
+    and @entered is none
 }
 
 // Whether `fix` follows steadily on `last`, in the visited stop and away from the route's end.
@@ -588,7 +595,7 @@ fn Prompter.locate(edit self, reading: Reading) -> Sighting {
 
   claim @has_placed(old self, reading, result)
   claim @has_watched(old self, reading)
-  claim if old @visit is none and reading.is_jump and (old self).tracker.has_no_doubt() {
+  claim if old @visit is none and reading.is_jump and (old self).tracker.departure.has_no_doubt() {
     identical(self, Prompter { ..old self, tracker: @tracker })
       and @tracker.agrees_on_place(old @tracker)
       and result is :unsure
@@ -601,9 +608,10 @@ fn Prompter.locate(edit self, reading: Reading) -> Sighting {
   }
 
   claim if (old self).is_clear_of(reading.point, reading.accuracy)
-      and (old self).tracker.is_new_position(reading.point) {
+      and (old self).tracker.departure.is_new_position(reading.point) {
     result is :departed
-      or (result is :unsure and @tracker.has_counted(old @tracker, reading.point, reading.time))
+      or (result is :unsure
+        and @tracker.departure.has_counted(old @tracker.departure, reading.point, reading.time))
   }
 
   claim if old @visit is some(visit) and visit.ground.circle.has(reading.point) {
@@ -648,7 +656,8 @@ fn Prompter.watch_stops(edit self, reading: Reading) {
     entered: @entered,
   })
 
-  claim @progress() >= (old self).progress() and @tracker.agrees_on_doubts(old @tracker)
+  claim @progress() >= (old self).progress()
+    and identical(@tracker.departure, old @tracker.departure)
   claim identical(@tracker, old @tracker)
     or (old @visit is none
       and @visit is not none
@@ -731,9 +740,10 @@ fn Prompter.roam(edit self, take visit: Visit, reading: Reading) -> Sighting {
   }
 
   claim if (old self).is_clear_of(reading.point, reading.accuracy)
-      and (old self).tracker.is_new_position(reading.point) {
+      and (old self).tracker.departure.is_new_position(reading.point) {
     result is :departed
-      or (result is :unsure and @tracker.has_counted(old @tracker, reading.point, reading.time))
+      or (result is :unsure
+        and @tracker.departure.has_counted(old @tracker.departure, reading.point, reading.time))
   }
 
   claim if not reading.is_jump
@@ -853,7 +863,8 @@ fn Prompter.guide_visitor(edit self, take visit: Visit, place: Place) -> Phrase?
     (old @route, old @filter, old @doorstep, old @entered),
   )
   claim identical(@itinerary.circles, old @itinerary.circles)
-  claim @tracker.strikes() == (old self).tracker.strikes() and @progress() >= (old self).progress()
+  claim @tracker.departure.strikes() == (old self).tracker.departure.strikes()
+    and @progress() >= (old self).progress()
   claim if @has_arrived {
     (old visit).fixes_at_end >= 2
       and @parting is none
@@ -991,6 +1002,6 @@ fn Prompter.tell_line(edit self, line: Line) -> Phrase? {
 fn Prompter.standing(self, sighting: Sighting) -> Standing {
   if @has_arrived { return :arrived }
   if @visit is not none { return :visiting }
-  if @tracker.has_left { return :off_route }
+  if @tracker.departure.has_left { return :off_route }
   if sighting is :on_route(_) { :on_route } else { :unsure }
 }

@@ -33,11 +33,12 @@ fn step_away(edit walker: Prompter, last: Fix, fix: Fix) -> Bool {
       and before.filter.can_follow(last)
       and before.is_step_away(last, fix)
       and Point.of(fix.position) is some(point)
-      and before.tracker.is_new_position(point) {
+      and before.tracker.departure.is_new_position(point) {
     not walker.has_arrived
       and walker.filter.has_taken(fix)
       and walker.filter.now == before.filter.now + Duration.from_ms(fix.time_ms - last.time_ms)
-      and (result or walker.tracker.has_counted(before.tracker, point, walker.filter.now))
+      and (result
+        or walker.tracker.departure.has_counted(before.tracker.departure, point, walker.filter.now))
   }
 
   walker.update(fix).needs_route
@@ -50,7 +51,7 @@ spec fn Prompter.is_left_by(self, fixes: [Fix]) -> Bool {
     and @filter.has_taken(fixes[0])
     and 0s <= @filter.now <= Duration.from_ms(far_ms)
     and fixes[fixes.size - 1].time_ms - fixes[1].time_ms >= 30_000
-    and (Point.of(fixes[1].position) is some(first) and @tracker.is_new_position(first))
+    and (Point.of(fixes[1].position) is some(first) and @tracker.departure.is_new_position(first))
     and every index in 1..fixes.size { @is_step_away(fixes[index - 1], fixes[index]) }
 }
 
@@ -68,7 +69,7 @@ spec fn Prompter.has_waited(self, start: Prompter, fixes: [Fix], sent: Int) -> B
   if not (0 <= sent < fixes.size and fixes.size > 1) { return false }
   if sent == 0 { return identical(self, start) }
 
-  ends = @tracker.deadline() else return false
+  ends = @tracker.departure.deadline() else return false
   (first, time) = (fixes[0].time_ms, fixes[sent].time_ms)
   identical(@route, start.route)
     and identical(@itinerary.circles, start.itinerary.circles)
@@ -76,8 +77,8 @@ spec fn Prompter.has_waited(self, start: Prompter, fixes: [Fix], sent: Int) -> B
     and @filter.has_taken(fixes[sent])
     and -far_ms <= first < fixes[1].time_ms <= time <= far_ms
     and @filter.now == start.filter.now + Duration.from_ms(time - first)
-    and identical(@tracker.last_strike(), Point.of(fixes[sent].position))
-    and @tracker.far_strikes() >= min(sent, 3)
+    and identical(@tracker.departure.last_strike(), Point.of(fixes[sent].position))
+    and @tracker.departure.far_strikes() >= min(sent, 3)
     and ends <= start.filter.now + Duration.from_ms(fixes[1].time_ms - first) + 30s
-    and (@tracker.far_strikes() < 3 or @filter.now < ends)
+    and (@tracker.departure.far_strikes() < 3 or @filter.now < ends)
 }

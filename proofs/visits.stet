@@ -14,7 +14,7 @@ spec fn Prompter.has_placed(self, before: Prompter, reading: Reading, sighting: 
     entered: @entered,
   })
     and @announcer.agrees_on_turns(before.announcer)
-    and @tracker.strikes() <= before.tracker.strikes() + 1
+    and @tracker.departure.strikes() <= before.tracker.departure.strikes() + 1
     and @progress() >= before.progress()
     and (@tracker.trail.progress >= before.tracker.trail.progress
       or (before.visit is none and @visit is not none))
@@ -22,9 +22,9 @@ spec fn Prompter.has_placed(self, before: Prompter, reading: Reading, sighting: 
       :unsure => @tracker.trail.progress <= before.tracker.trail.progress
       :departed => @tracker.trail.progress == before.tracker.trail.progress
         and @visit is none
-        and @tracker.strikes() == 0
-        and before.tracker.strikes() >= 2
-      :on_route(place) => @tracker.has_no_doubt()
+        and @tracker.departure.strikes() == 0
+        and before.tracker.departure.strikes() >= 2
+      :on_route(place) => @tracker.departure.has_no_doubt()
         and @tracker.last_seen() == reading.time
         and not reading.is_jump
         and place.accuracy == reading.accuracy

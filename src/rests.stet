@@ -143,7 +143,7 @@ fn Tracker.waits_for_later_pass(
   later = passes.filter(each => rest.is_later(each))
   if later.is_empty() { return false }
 
-  (@off_route, @retreat) = (none, none)
+  @departure.call_off()
   if not rest.note_later_pass(reading, grace) { return true }
 
   if not later.all(each => rest.rules_out(each, reading)) {

@@ -2,35 +2,19 @@
 
 part rests
 
+import ./departures { Departure }
 import ./fixes { Reading, wobble }
-import ./geo { Meters, Point }
+import ./geo { Meters }
 import ./partings { Cut }
-import ./places { Place, Sighting, is_clear, is_near, leeway, longest_shortcut, street_width }
+import ./places { Place, Sighting, is_clear, is_near, leeway, longest_shortcut }
 import ./route { Approach, Route }
+import ./streaks { Streak, extra_patience, patience }
 import ./trails { Trail }
 import ./visits { Ground, Visit }
 
-// It takes this many different positions in a row to show that the walker isn't where we expected.
-const positions_needed = 3
-
-// They have to last a while too. A walker leaves a route step by step, while a fix that's reflected
-// off a building jumps away and may stay there, so a jump gets longer to come back.
-const patience = 10s
-const long_patience = 30s
-
-// Going back gets this much longer, since a resting walker's fix can drift that way for a while.
-const extra_patience = 14s
-
-// Readings in a row that disagree with the walker's progress.
-type Streak { ends: Duration, positions: Size = 0, latest: Point? = none }
-
-// Readings that have fallen behind the walker's progress, and haven't come forward again.
-type Retreat { streak: Streak, rearmost: Meters }
-
 pub type Tracker {
   pub readonly trail: Trail = Trail(),
-  // Whether the walker has departed, and not come back.
-  pub readonly has_left: Bool = false,
+  pub readonly departure: Departure = Departure(),
   // The last reading that was no jump, on the route or off it.
   pub readonly latest: Reading? = none,
   // The farthest that two readings in a row have put a visitor, though it's no progress.
@@ -41,51 +25,18 @@ pub type Tracker {
   reappearance: Reading? = none,
   // It lasts for as long as a later pass of the route may be the true one.
   rest: Rest? = none,
-  off_route: Streak? = none,
-  retreat: Retreat? = none,
+  // Readings that fit the route farther on than the walker could have got along it.
   shortcut: Streak? = none,
 }
 
 pub fn Tracker.new() -> Tracker { Tracker {} }
 
-// How many fixes in a row have counted toward a departure.
-pub spec fn Tracker.strikes(self) -> Int { max(@far_strikes(), @retreat?.streak.positions else 0) }
-
-// How many of them were farther off than a fix wanders.
-pub spec fn Tracker.far_strikes(self) -> Int {
-  if @off_route is some(streak) { streak.positions } else { 0 }
-}
-
-pub spec fn Tracker.has_no_doubt(self) -> Bool { @off_route is none and @retreat is none }
-
 // When the walker was last put on the route.
 pub spec fn Tracker.last_seen(self) -> Duration? { @trail.last?.time }
 
 pub spec fn Tracker.agrees_on_place(self, other: Tracker) -> Bool {
-  identical(self, Tracker { ..other, off_route: @off_route })
-}
-
-pub spec fn Tracker.agrees_on_doubts(self, other: Tracker) -> Bool {
-  identical((@off_route, @retreat, @has_left), (other.off_route, other.retreat, other.has_left))
-}
-
-// When the fixes that have counted toward a departure will have lasted long enough.
-pub spec fn Tracker.deadline(self) -> Duration? { @off_route?.ends }
-
-// The last position that counted toward a departure.
-pub spec fn Tracker.last_strike(self) -> Point? { (try @off_route).latest }
-
-pub spec fn Tracker.is_new_position(self, point: Point) -> Bool {
-  not (@last_strike() is some(last) and last.distance(point) == 0)
-}
-
-// Whether a position has been counted, and it's still too soon to ask for a route.
-pub spec fn Tracker.has_counted(self, before: Tracker, point: Point, now: Duration) -> Bool {
-  ends = @deadline() else return false
-  identical(@last_strike(), some(point))
-    and @far_strikes() == min(before.far_strikes() + 1, 3)
-    and (before.deadline() is none or before.deadline() == ends)
-    and (@far_strikes() < 3 or now < ends)
+  identical(self, Tracker { ..other, departure: @departure })
+    and @departure.agrees_but_for_strikes(other.departure)
 }
 
 // Whether the walker is being followed, and the route passes near a reading, but nowhere that's
@@ -93,7 +44,7 @@ pub spec fn Tracker.has_counted(self, before: Tracker, point: Point, now: Durati
 pub spec fn Tracker.has_place_for(self, route: Route, reading: Reading) -> Bool {
   last = @trail.last else return false
   if reading.time - last.time > 10s { return false }
-  if @retreat is some(retreat) and retreat.streak.is_convincing(reading.time) { return false }
+  if @departure.is_going_back(reading.time) { return false }
 
   reach = @trail.progress + last.reach(reading)
   passes = @trail.nearby(route, reading, reach)
@@ -101,10 +52,10 @@ pub spec fn Tracker.has_place_for(self, route: Route, reading: Reading) -> Bool 
 }
 
 pub fn Tracker.track(edit self, route: Route, reading: Reading) -> Sighting {
-  claim @strikes() <= (old self).strikes() + 1
-  claim if result is :departed { (old self).strikes() >= 2 }
-  claim if result is not :unsure { @strikes() == 0 }
-  claim if result is :on_route(_) { @has_no_doubt() and @last_seen() == reading.time }
+  claim @departure.strikes() <= (old self).departure.strikes() + 1
+  claim if result is :departed { (old self).departure.strikes() >= 2 }
+  claim if result is not :unsure { @departure.strikes() == 0 }
+  claim if result is :on_route(_) { @departure.has_no_doubt() and @last_seen() == reading.time }
   claim @trail.progress >= old @trail.progress
   claim if @trail.progress > old @trail.progress {
     result is :on_route(place) and place.along == @trail.progress
@@ -130,11 +81,14 @@ pub fn Tracker.track(edit self, route: Route, reading: Reading) -> Sighting {
 
   // A departure is never more than 30 seconds from its deadline, and each new position that's clear
   // of the route counts toward it. So does any such position, once the walker has left.
-  claim if @deadline() is some(ends) { ends <= reading.time + 30s or old @deadline() == ends }
+  claim if @departure.deadline() is some(ends) {
+    ends <= reading.time + 30s or old @departure.deadline() == ends
+  }
+
   claim if is_clear(route, reading.point, reading.accuracy)
-      and (old @has_left or (old self).is_new_position(reading.point)) {
+      and (old @departure.has_left or (old self).departure.is_new_position(reading.point)) {
     result is :departed
-      or (result is :unsure and @has_counted(old self, reading.point, reading.time))
+      or (result is :unsure and @departure.has_counted(old @departure, reading.point, reading.time))
   }
 
   if not reading.is_jump {
@@ -147,26 +101,25 @@ pub fn Tracker.track(edit self, route: Route, reading: Reading) -> Sighting {
 
   // A jump only counts toward a departure, which takes other fixes too and mustn't be put off.
   if reading.is_jump {
-    return if nearby.is_empty() { @note_astray(route, reading) } else { :unsure }
+    return if nearby.is_empty() { @departure.note_astray(route, @trail, reading) } else { :unsure }
   }
 
-  if nearby.is_empty() or @keeps_going_back(route, reading) {
+  if nearby.is_empty() or @departure.keeps_going_back(route, @trail, reading) {
     @shortcut = none
-    return @note_astray(route, reading)
+    return @departure.note_astray(route, @trail, reading)
   }
 
-  (@off_route, @retreat) = (none, none)
+  @departure.call_off()
   possible = @possible_passes(route, reading, reach, nearby)
   approach = @trail.expected(reading).likeliest(possible) else return :unsure
   if approach.along > reach and not @trail.is_catching_up(reading, approach) {
-    streak = (@shortcut else @new_streak(reading)).extended(reading)
+    streak = (@shortcut else Streak(@trail, reading)).extended(reading)
     @shortcut = streak
     if not streak.is_convincing(reading.time) { return :unsure }
   }
 
-  @shortcut = none
+  (@departure, @shortcut) = (Departure(), none)
   @reappearance = none
-  @has_left = false
   gap = @trail.time_unseen(reading)
   @trail.advance(reading, approach.along)
   last_pass = possible.last_where(each => each.offset <= reading.accuracy) else approach
@@ -212,14 +165,15 @@ pub fn Tracker.note(edit self, reading: Reading) {
 // Takes the place of `track` for a reading that mustn't count toward a departure. Returns false,
 // and does nothing, if it fits the route or the walker has left already.
 pub fn Tracker.excuse(edit self, route: Route, reading: Reading) -> Bool {
-  if @has_left or not @trail.nearby(route, reading, @reach(route, reading)).is_empty() {
+  if @departure.has_left or not @trail.nearby(route, reading, @reach(route, reading)).is_empty() {
     return false
   }
 
   if reading.is_jump { return true }
 
   @note(reading)
-  (@off_route, @retreat, @shortcut) = (none, none, none)
+  @departure.call_off()
+  @shortcut = none
   true
 }
 
@@ -227,10 +181,10 @@ pub fn Tracker.excuse(edit self, route: Route, reading: Reading) -> Bool {
 // its way out. A place that's beyond isn't kept as progress, since the walker may only be looking
 // around at the edge. Any other is as far along as it's near the way out.
 pub fn Tracker.roam(edit self, route: Route, visit: Visit, reading: Reading) -> Sighting {
-  claim @strikes() <= (old self).strikes() + 1
-  claim if result is :departed { (old self).strikes() >= 2 }
-  claim if result is not :unsure { @strikes() == 0 }
-  claim if result is :on_route(_) { @has_no_doubt() and @last_seen() == reading.time }
+  claim @departure.strikes() <= (old self).departure.strikes() + 1
+  claim if result is :departed { (old self).departure.strikes() >= 2 }
+  claim if result is not :unsure { @departure.strikes() == 0 }
+  claim if result is :on_route(_) { @departure.has_no_doubt() and @last_seen() == reading.time }
   claim old @trail.progress <= @trail.progress <= max(old @trail.progress, visit.ground.way_out)
   claim if @trail.progress > old @trail.progress { result is :on_route(_) }
   claim if result is :on_route(place) {
@@ -246,13 +200,16 @@ pub fn Tracker.roam(edit self, route: Route, visit: Visit, reading: Reading) -> 
   }
 
   // A departure is as it is in `track`, with the circle as part of the route.
-  claim if @deadline() is some(ends) { ends <= reading.time + 30s or old @deadline() == ends }
+  claim if @departure.deadline() is some(ends) {
+    ends <= reading.time + 30s or old @departure.deadline() == ends
+  }
+
   claim if visit.ground.circle.has(reading.point, 15 + 2 * reading.accuracy) {
-    result is not :departed and (reading.is_jump or @has_no_doubt())
+    result is not :departed and (reading.is_jump or @departure.has_no_doubt())
   } else if is_clear(route, reading.point, reading.accuracy)
-      and (old @has_left or (old self).is_new_position(reading.point)) {
+      and (old @departure.has_left or (old self).departure.is_new_position(reading.point)) {
     result is :departed
-      or (result is :unsure and @has_counted(old self, reading.point, reading.time))
+      or (result is :unsure and @departure.has_counted(old @departure, reading.point, reading.time))
   }
 
   if not reading.is_jump {
@@ -265,13 +222,14 @@ pub fn Tracker.roam(edit self, route: Route, visit: Visit, reading: Reading) -> 
   nearby = @trail.nearby(route, reading, reach)
   before = nearby.filter(each => each.along <= ground.way_out)
   if before.size == nearby.size and not ground.circle.has(reading.point, leeway(reading.accuracy)) {
-    @note_off_route(reading)
-    return @judge_departure(reading)
+    sighting = @departure.note_aside(@trail, reading)
+    if sighting is :departed { @cut_to = none }
+    return sighting
   }
 
   if reading.is_jump { return :unsure }
 
-  (@off_route, @retreat, @shortcut, @has_left) = (none, none, none, false)
+  (@departure, @shortcut) = (Departure(), none)
   @trail.allow_back_to(ground.way_out)
   beyond = nearby.filter(each => @may_have_left_by(route, each, visit, before, reading))
   if ground.circle.has(reading.point, reading.accuracy) { @reappearance = none }
@@ -379,95 +337,6 @@ fn Tracker.may_have_left_by(
 fn Tracker.can_step_to(self, spot: Approach, reading: Reading) -> Bool {
   last = (@reappearance else @trail.last) else return false
   spot.along <= @trail.along + min(last.reach(reading), longest_shortcut)
-}
-
-// Counts a reading that's off the route, or well behind, toward a departure.
-fn Tracker.note_astray(edit self, route: Route, reading: Reading) -> Sighting {
-  if @spot_behind(route, reading) is some(along) and along >= @trail.wander_limit(reading) {
-    if reading.is_jump { return :unsure }
-    @note_wander(reading, along)
-  } else {
-    @note_off_route(reading)
-  }
-
-  if edit @retreat is some(retreat) { retreat.streak = retreat.streak.extended(reading) }
-  @judge_departure(reading)
-}
-
-fn Tracker.judge_departure(edit self, reading: Reading) -> Sighting {
-  if not @has_departed(reading.time) { return :unsure }
-
-  // If no route comes, this new streak asks again.
-  @off_route = Streak { ends: reading.time + long_patience }
-  @retreat = none
-  (@has_left, @cut_to) = (true, none)
-  :departed
-}
-
-fn Tracker.has_departed(self, now: Duration) -> Bool {
-  (@off_route is some(streak) and streak.is_convincing(now))
-    or (@retreat is some(retreat) and retreat.streak.is_convincing(now - extra_patience))
-}
-
-// Someone who has turned back keeps going or stands, while a wandering fix soon comes forward.
-fn Tracker.note_wander(edit self, reading: Reading, along: Meters) {
-  @off_route = none
-  @retreat = if @retreat is some(retreat) and retreat.goes_on_to(along) {
-    Retreat { ..retreat, rearmost: min(retreat.rearmost, along) }
-  } else {
-    Retreat { streak: @new_streak(reading), rearmost: along }
-  }
-}
-
-fn Retreat.goes_on_to(self, along: Meters) -> Bool { along <= @rearmost + wobble }
-
-fn Tracker.note_off_route(edit self, reading: Reading) {
-  // Any time that they spent going back counts too.
-  ends = @new_streak(reading).ends
-  begun = @off_route else Streak { ends: min(ends, @retreat?.streak.ends else ends) }
-
-  // A walker who has left may well stand still to wait for their route, so a repeat counts too.
-  latest: Point? = if @has_left { none } else { begun.latest }
-  @off_route = Streak { ..begun, latest }.extended(reading)
-}
-
-// In the extra time that they get, someone who's going back may pass a later part of the route.
-// That's no return to it.
-fn Tracker.keeps_going_back(self, route: Route, reading: Reading) -> Bool {
-  @retreat is some(retreat)
-    and retreat.streak.is_convincing(reading.time)
-    and @spot_behind(route, reading) is some(along)
-    and retreat.goes_on_to(along)
-}
-
-// Returns how far along the route a reading is, if it's too far back to place the walker. They have
-// to have been seen going back, or a wrong turn that leads past an earlier street would count.
-fn Tracker.spot_behind(self, route: Route, reading: Reading) -> Meters? {
-  if @has_left or @trail.along >= @trail.progress - wobble { return none }
-
-  from = @trail.wander_limit(reading) - street_width
-  passes = route.approaches(reading.point, from, @trail.rear_limit(reading) - 1)
-  nearest = try passes.min_by(each => each.offset)
-
-  // Someone who's about as far aside by the time that they fall behind is on a side street.
-  aside = if @retreat is none { street_width + reading.accuracy } else { leeway(reading.accuracy) }
-  if nearest.offset <= aside { nearest.along } else { none }
-}
-
-fn Tracker.new_streak(self, reading: Reading) -> Streak {
-  Streak {
-    ends: reading.time + if @trail.has_walked_to(reading) { patience } else { long_patience },
-  }
-}
-
-// A device that has lost its signal may repeat one position, which only counts once.
-fn Streak.extended(self, reading: Reading) -> Streak {
-  if @latest is some(latest) and latest.distance(reading.point) == 0 { return self }
-  Streak { ends: @ends, positions: min(@positions + 1, positions_needed), latest: reading.point }
-}
-
-fn Streak.is_convincing(self, now: Duration) -> Bool {
-  @positions >= positions_needed and now >= @ends
 }
 
 // After a silence, a walker beside two passes of the route could be on either, and a wrong guess

@@ -83,7 +83,7 @@ test "missing a turn is a departure, ten seconds after the route is out of range
   var walk = Walk { route: zigzag() }
   _ = walk.go((0, 0), (0, 225))
   expect first_departure(walk.go((0, 225), (0, 240))) == 10
-  expect walk.tracker.has_left
+  expect walk.tracker.departure.has_left
 }
 
 test "a jump doesn't put off a departure, whether it's on the route or off it" {
@@ -112,7 +112,7 @@ test "a departure is reported again every 30 seconds, until the walker comes bac
   _ = walk.go((0, 0), (0, 236))
   expect first_departure(walk.go((0, 236), (0, 270))) == 29
   _ = walk.go((0, 270), (0, 200))
-  expect walk.go((0, 200), (60, 200)).all(is_on_route) and not walk.tracker.has_left
+  expect walk.go((0, 200), (60, 200)).all(is_on_route) and not walk.tracker.departure.has_left
 }
 
 test "a fix that jumps away gets 30 seconds to come back" {
