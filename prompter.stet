@@ -434,7 +434,7 @@ spec fn Prompter.is_true_direction(self, phrase: Phrase, point: Point) -> Bool {
 spec fn Prompter.is_true_to_route(self, phrase: Phrase, point: Point) -> Bool {
   at = phrase.turn_at else return any way: Span, along: Meters {
     way.is_in(@route)
-      and (along <= @tracker.trail.progress or @tracker.likely_along() == along)
+      and (along <= @tracker.trail.progress or @tracker.silence.likely_along() == along)
       and phrase.text == wording.bearings(@route, way, along)
   }
 
@@ -943,7 +943,7 @@ fn Prompter.orient(edit self, reading: Reading?) -> Phrase? {
   }
 
   if held.is_jump or @visit is not none { return none }
-  along = try @tracker.likely_along()
+  along = try @tracker.silence.likely_along()
   @give_bearings(try @announcer.way_ahead(@route, along, held.accuracy), along)
 }
 

@@ -1,14 +1,13 @@
 // Follows a walker along one route, and tells a real departure from a wandering fix.
 
-part rests
-
 import ./departures { Departure }
 import ./fixes { Reading, wobble }
 import ./geo { Meters }
 import ./partings { Cut }
 import ./places { Place, Sighting, is_clear, is_near, leeway, longest_shortcut }
 import ./route { Approach, Route }
-import ./streaks { Streak, extra_patience, patience }
+import ./silences { LaterPass, Silence }
+import ./streaks { Streak }
 import ./trails { Trail }
 import ./visits { Ground, Visit }
 
@@ -21,10 +20,7 @@ pub type Tracker {
   ventured: Meters = 0,
   // The leg that a visitor went straight to, if they're beyond the way out and didn't use it.
   pub readonly cut_to: Size? = none,
-  // Where the walker was seen after a silence, until they're placed on the route again.
-  reappearance: Reading? = none,
-  // It lasts for as long as a later pass of the route may be the true one.
-  rest: Rest? = none,
+  pub readonly silence: Silence = Silence(),
   // Readings that fit the route farther on than the walker could have got along it.
   shortcut: Streak? = none,
 }
@@ -48,7 +44,7 @@ pub spec fn Tracker.has_place_for(self, route: Route, reading: Reading) -> Bool 
 
   reach = @trail.progress + last.reach(reading)
   passes = @trail.nearby(route, reading, reach)
-  @reappearance is none and passes.size > 0 and every pass in passes { pass.along <= reach }
+  @silence.reappearance is none and passes.size > 0 and every pass in passes { pass.along <= reach }
 }
 
 pub fn Tracker.track(edit self, route: Route, reading: Reading) -> Sighting {
@@ -93,10 +89,12 @@ pub fn Tracker.track(edit self, route: Route, reading: Reading) -> Sighting {
 
   if not reading.is_jump {
     @note(reading)
-    if @is_between_passes(route, reading) { return :unsure }
+    pass = @silence.follow_on_street(route, @trail, reading)
+    @allow_for(pass)
+    if pass is :too_soon { return :unsure }
   }
 
-  reach = @reach(route, reading)
+  reach = @trail.reach(route, reading)
   nearby = @trail.nearby(route, reading, reach)
 
   // A jump only counts toward a departure, which takes other fixes too and mustn't be put off.
@@ -110,7 +108,7 @@ pub fn Tracker.track(edit self, route: Route, reading: Reading) -> Sighting {
   }
 
   @departure.call_off()
-  possible = @possible_passes(route, reading, reach, nearby)
+  possible = @silence.possible_passes(route, @trail, reading, reach, nearby)
   approach = @trail.expected(reading).likeliest(possible) else return :unsure
   if approach.along > reach and not @trail.is_catching_up(reading, approach) {
     streak = (@shortcut else Streak(@trail, reading)).extended(reading)
@@ -119,7 +117,7 @@ pub fn Tracker.track(edit self, route: Route, reading: Reading) -> Sighting {
   }
 
   (@departure, @shortcut) = (Departure(), none)
-  @reappearance = none
+  @silence.note_found()
   gap = @trail.time_unseen(reading)
   @trail.advance(reading, approach.along)
   last_pass = possible.last_where(each => each.offset <= reading.accuracy) else approach
@@ -149,25 +147,22 @@ pub fn Tracker.last_place(self, now: Duration) -> Place? {
   }
 }
 
-// Returns how far along the route the walker could have got, without a shortcut.
-fn Tracker.reach(self, route: Route, reading: Reading) -> Int {
-  @trail.progress + @trail.range_since(@trail.last, route, reading)
-}
-
 // Records a reading that's no jump, and any silence before it.
 pub fn Tracker.note(edit self, reading: Reading) {
   @latest = reading
-  if reading.follows_silence and (@rest?.lost else @trail.last) is some(lost) {
-    (@reappearance, @rest) = (reading, Rest(lost, @rested_along()))
-  }
+  if reading.follows_silence { @silence.note_end(@trail, reading) }
+}
+
+// A reading that fits a later pass is no sign of a departure, even if it doesn't place the walker.
+fn Tracker.allow_for(edit self, pass: LaterPass) {
+  if pass is not :not_shown { @departure.call_off() }
+  if pass is :walked_since(lost) { @trail.forget_since(lost) }
 }
 
 // Takes the place of `track` for a reading that mustn't count toward a departure. Returns false,
 // and does nothing, if it fits the route or the walker has left already.
 pub fn Tracker.excuse(edit self, route: Route, reading: Reading) -> Bool {
-  if @departure.has_left or not @trail.nearby(route, reading, @reach(route, reading)).is_empty() {
-    return false
-  }
+  if @departure.has_left or @trail.fits(route, reading) { return false }
 
   if reading.is_jump { return true }
 
@@ -214,7 +209,9 @@ pub fn Tracker.roam(edit self, route: Route, visit: Visit, reading: Reading) -> 
 
   if not reading.is_jump {
     @note(reading)
-    if @is_between_stop_and_pass(route, visit, reading) { return :unsure }
+    pass = @silence.follow_at_stop(route, @trail, visit, reading)
+    @allow_for(pass)
+    if pass is :too_soon { return :unsure }
   }
 
   ground = visit.ground
@@ -232,8 +229,8 @@ pub fn Tracker.roam(edit self, route: Route, visit: Visit, reading: Reading) -> 
   (@departure, @shortcut) = (Departure(), none)
   @trail.allow_back_to(ground.way_out)
   beyond = nearby.filter(each => @may_have_left_by(route, each, visit, before, reading))
-  if ground.circle.has(reading.point, reading.accuracy) { @reappearance = none }
-  possible = @possible_passes(route, reading, reach, beyond)
+  if ground.circle.has(reading.point, reading.accuracy) { @silence.note_found() }
+  possible = @silence.possible_passes(route, @trail, reading, reach, beyond)
   if possible.is_empty() and not beyond.is_empty() { return :unsure }
 
   onward = @likeliest_beyond(ground, possible, reading)
@@ -249,12 +246,12 @@ pub fn Tracker.roam(edit self, route: Route, visit: Visit, reading: Reading) -> 
   }
 
   // In a silence they may have gone around a corner, though they aren't put beyond it.
-  rest_pass = @rest?.last_pass else 0
-  if rest_pass <= @rested_along() { @ventured = max(@ventured, rest_pass) }
+  rest_pass = @silence.last_pass()
+  if rest_pass <= @silence.rested_along(@trail) { @ventured = max(@ventured, rest_pass) }
 
   gap = @trail.time_unseen(reading)
   @trail.wander(reading, along)
-  @reappearance = none
+  @silence.note_found()
   :on_route(Place {
     along,
     progress: max(@trail.progress, along),
@@ -297,7 +294,7 @@ fn Tracker.likeliest_beyond(
   reading: Reading,
 ) -> Approach? {
   likeliest = try @trail.expected_beyond(ground.way_out, reading).likeliest(spots)
-  if @rest is some(rest) and rest.is_later(likeliest) { none } else { likeliest }
+  if @silence.is_beyond_rest(likeliest) { none } else { likeliest }
 }
 
 // Whether a visitor may be at a spot on the route beyond the way out. `before` has the spots up to
@@ -335,39 +332,6 @@ fn Tracker.may_have_left_by(
 
 // Whether a visitor could have got to a spot since they were last placed, leaving out any silence.
 fn Tracker.can_step_to(self, spot: Approach, reading: Reading) -> Bool {
-  last = (@reappearance else @trail.last) else return false
+  last = (@silence.reappearance else @trail.last) else return false
   spot.along <= @trail.along + min(last.reach(reading), longest_shortcut)
-}
-
-// After a silence, a walker beside two passes of the route could be on either, and a wrong guess
-// would announce turns that are behind them. So this returns no passes until the way that the
-// walker moves has ruled out all but one.
-fn Tracker.disambiguate(
-  edit self,
-  route: Route,
-  reading: Reading,
-  reach: Int,
-  take nearby: List<Approach>,
-) -> List<Approach> {
-  claim every spot in result { (old nearby).has(spot) }
-
-  first_seen = @reappearance else return nearby
-  closest = nearby.min_by(each => each.offset) else return []
-  fitting = nearby.filter(each => each.offset <= closest.offset + reading.accuracy)
-  if not is_ambiguous(fitting, reading, reach) { return fitting }
-  if first_seen.point.distance(reading.point) <= first_seen.accuracy + reading.accuracy {
-    return []
-  }
-
-  earlier = @trail.nearby(route, first_seen, reach)
-  forward = fitting.filter(each => {
-    earlier.any(before => 0 < each.along - before.along <= first_seen.reach(reading))
-  })
-
-  @reappearance = reading
-  if is_ambiguous(forward, reading, reach) { [] } else { forward }
-}
-
-fn is_ambiguous(passes: [Approach], reading: Reading, reach: Int) -> Bool {
-  passes.any(each => passes[0].along + reading.accuracy < each.along <= reach)
 }

@@ -67,7 +67,12 @@ pub fn Trail.take_back_to(edit self, progress: Meters) {
 // Has the walker looked for as if no reading had been acted on since `lost`.
 pub fn Trail.forget_since(edit self, lost: Reading) { @last = lost }
 
-// Returns how many meters the walker could have gone on since `last`, without a shortcut.
+// Returns how far along the route the walker could have got, without a shortcut.
+pub fn Trail.reach(self, route: Route, reading: Reading) -> Int {
+  @progress + @range_since(@last, route, reading)
+}
+
+// Returns how many meters they could have gone on since `last`.
 pub fn Trail.range_since(self, last: Reading?, route: Route, reading: Reading) -> Int {
   meters = match last {
     some(seen) => seen.reach(reading)
@@ -95,6 +100,10 @@ pub fn Trail.nearby(self, route: Route, reading: Reading, reach: Int) -> List<Ap
 
   route.approaches(reading.point, @rear_limit(reading), reach + longest_shortcut)
     .filter(approach => approach.offset <= leeway(reading.accuracy))
+}
+
+pub fn Trail.fits(self, route: Route, reading: Reading) -> Bool {
+  not @nearby(route, reading, @reach(route, reading)).is_empty()
 }
 
 // A reading that's farther back along the route than this doesn't place the walker on it.
