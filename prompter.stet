@@ -7,7 +7,7 @@ import ./src/doorstep { Doorstep }
 import ./src/fixes { Accuracy, BadFix, Fix, FixFilter, Reading, far_ms }
 import ./src/geo { Circle, Meters, Point }
 import ./src/pacing { Pacer }
-import ./src/partings { Cut, Parting }
+import ./src/partings { Parting }
 import ./src/places { Place, Sighting }
 import ./src/repeats
 import ./src/route { Route }
@@ -60,12 +60,16 @@ pub type Prompter {
       and identical(visit.ground.circle, @itinerary.circles[visit.stop])
   }
 
-  // So is one that may resume. What it would take back is progress since it ended.
+  // So is one that may resume.
   claim if @parting is some(parting) {
     parting.visit.stop < @itinerary.circles.size
       and identical(parting.visit.ground.circle, @itinerary.circles[parting.visit.stop])
-      and if parting.cut is some(cut) { @visit is none and cut.progress <= @tracker.trail.progress }
   }
+
+  // Only a visit that may resume holds back any progress.
+  claim @tracker.settled_progress() == @tracker.trail.progress
+    or (@visit is none and @parting is not none)
+  claim if @visit is none and @parting is none { @tracker.cut is none }
 
   claim every pub method { identical(@itinerary.circles, old @itinerary.circles) }
 
@@ -125,7 +129,7 @@ export fn Prompter.follow(edit self, route: Route) {
 
 // Returns how many meters of the current route are behind the walker. A cut across from a stop to a
 // later street doesn't count while it can still be taken back.
-export fn Prompter.progress(self) -> Meters { @parting?.cut?.progress else @tracker.trail.progress }
+export fn Prompter.progress(self) -> Meters { @tracker.settled_progress() }
 
 // Returns the stop that's being visited, by its position in the list that was passed in.
 export fn Prompter.visited_stop(self) -> Size? { @visit?.stop }
@@ -637,12 +641,7 @@ fn Prompter.locate(edit self, reading: Reading) -> Sighting {
   may_be_inside = @parting is some(parting) and parting.may_be_inside(reading)
   if may_be_inside and @tracker.excuse(@route, reading) { return :unsure }
 
-  sighting = @tracker.track(@route, reading)
-  if sighting is :on_route(place) and edit @parting is some(parting) {
-    parting.note_progress(@route, place.progress)
-  }
-
-  sighting
+  @tracker.track(@route, reading)
 }
 
 fn Prompter.watch_stops(edit self, reading: Reading) {
@@ -672,6 +671,7 @@ fn Prompter.watch_stops(edit self, reading: Reading) {
   claim if old @visit is some(visit) and visit.ground.circle.has(reading.point) { @entered is none }
 
   @parting = @parting?.after(reading)
+  if @visit is none and @parting is none { @tracker.keep_cut() }
   is_staying = @visit is some(visit) and visit.ground.circle.has(reading.point, reading.accuracy)
   before = @entered
   @entered = if is_staying { none } else { @itinerary.stop_at(reading.point) }
@@ -683,14 +683,15 @@ fn Prompter.watch_stops(edit self, reading: Reading) {
   if @parting is some(parting)
       and parting.visit.stop == stop
       and not @has_new_way_out(parting.visit, reading) {
-    @visit = parting.visit.resumed(@route, @tracker.trail.progress, parting.cut is not none)
-    if parting.cut is some(cut) { @tracker.take_back(cut) }
+    reached = @tracker.trail.progress
+    was_cut_short = @visit is none and @tracker.take_back_cut()
+    @visit = parting.visit.resumed(@route, reached, was_cut_short)
     @parting = none
     return
   }
 
   ground = @ground_of(stop) else return
-  if edit @parting is some(parting) { parting.cut = none }
+  if @visit is none { @tracker.keep_cut() }
   is_new = not @itinerary.has_told(stop, ground.way_out)
   @visit = Visit(
     stop,
@@ -758,8 +759,7 @@ fn Prompter.roam(edit self, take visit: Visit, reading: Reading) -> Sighting {
 
   @visit = if sighting is :departed { none } else { visit }
   if sighting is :on_route(place) and visit.is_over() {
-    cut = @tracker.cut_to.map(leg => Cut { leg, progress: @tracker.trail.progress })
-    (@visit, @parting) = (none, Parting { visit, cut })
+    (@visit, @parting) = (none, Parting { visit })
     @tracker.rejoin(visit.ground, place)
     if visit.is_new { @announcer.owe_bearings() }
   }
@@ -782,6 +782,7 @@ fn Prompter.watch_door(edit self, reading: Reading?, sighting: Sighting) -> Bool
 fn Prompter.arrive(edit self) -> Phrase {
   @has_arrived = true
   (@visit, @parting) = (none, none)
+  @tracker.keep_cut()
   @voice.say(:arrival, wording.arrival(@route), @filter.now)
 }
 

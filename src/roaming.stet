@@ -2,6 +2,16 @@
 
 part of tracker
 
+// The leg that a visitor went straight to, away from the way out, and their progress before that.
+// It may only have been their fix that drifted there. So a cut outlasts the visit that it ends,
+// and is taken back if that visit resumes.
+pub data Cut { leg: Size, progress: Meters }
+
+// Returns none for a walker who has since made a turn, which shows that they really were there.
+fn Cut.after(self, route: Route, along: Meters) -> Cut? {
+  if along < route.end_of(@leg) { self } else { none }
+}
+
 // `along` is a visitor's spot beyond the way out. Short of that, it's the way out less their
 // distance from it. `walked` is how much of the route up to there the reading shows to be behind.
 type Whereabouts { along: Meters, walked: Meters }
@@ -64,7 +74,7 @@ pub fn Tracker.roam(edit self, route: Route, visit: Visit, reading: Reading) -> 
 
 fn Tracker.note_visitor_astray(edit self, reading: Reading) -> Sighting {
   sighting = @departure.note_aside(@trail, reading)
-  if sighting is :departed { @cut_to = none }
+  if sighting is :departed { @cut = none }
   sighting
 }
 
@@ -143,8 +153,8 @@ fn Tracker.place_visitor(
   reading: Reading,
   found: Whereabouts,
 ) -> Place {
-  @cut_to = @cut_at(route, ground, reading, found.along)
-  if @cut_to is none {
+  @cut = @cut_at(route, ground, reading, found.along)
+  if @cut is none {
     // It takes two readings, or a stray by the way out would make the turn there seem passed.
     twice = min(found.along, @trail.along)
     @ventured = max(@ventured, twice)
@@ -170,25 +180,29 @@ fn Tracker.place_visitor(
 }
 
 // A cut begins with a leap to a spot beyond the way out, and lasts until a turn is made there.
-fn Tracker.cut_at(self, route: Route, ground: Ground, reading: Reading, along: Meters) -> Size? {
+fn Tracker.cut_at(self, route: Route, ground: Ground, reading: Reading, along: Meters) -> Cut? {
   if along <= ground.way_out { return none }
-  if @cut_to is some(leg) {
-    return if along < route.end_of(leg) { leg } else { none }
-  }
+  if @cut is some(cut) { return cut.after(route, along) }
 
   last = try @trail.last
   if along <= @trail.along + last.reach(reading) { return none }
-  route.leg_at(along)
+  Cut { leg: route.leg_at(along), progress: @trail.progress }
 }
 
 // Goes on from the place where a visit ended.
 pub fn Tracker.rejoin(edit self, ground: Ground, place: Place) {
   @trail.rejoin(ground.way_out, place.progress)
-  @cut_to = none
 }
 
-// Takes back the progress since a cut, for a visit that resumes.
-pub fn Tracker.take_back(edit self, cut: Cut) {
+// Lets any cut stand, once its visit can't resume.
+pub fn Tracker.keep_cut(edit self) { @cut = none }
+
+// Takes back the progress since any cut, for a visit that resumes. Returns whether there was one.
+pub fn Tracker.take_back_cut(edit self) -> Bool {
+  cut = @cut else return false
   @trail.take_back_to(cut.progress)
-  @cut_to = cut.leg
+  true
 }
+
+// Returns the progress that nothing can take back.
+pub fn Tracker.settled_progress(self) -> Meters { @cut?.progress else @trail.progress }

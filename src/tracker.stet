@@ -6,7 +6,6 @@ part roaming
 import ./departures { Departure }
 import ./fixes { Reading, wobble }
 import ./geo { Meters }
-import ./partings { Cut }
 import ./places { Place, Sighting, is_clear, is_near, leeway, longest_shortcut }
 import ./route { Approach, Route }
 import ./silences { LaterPass, Silence }
@@ -24,9 +23,10 @@ pub type Tracker {
   pub readonly latest: Reading? = none,
   // The farthest that two readings in a row have put a visitor, though it's no progress.
   ventured: Meters = 0,
-  // The leg that a visitor went straight to, if they're beyond the way out and didn't use it.
-  pub readonly cut_to: Size? = none,
+  pub readonly cut: Cut? = none,
 }
+  // What a cut would take back is progress since it began.
+  claim if @cut is some(cut) { cut.progress <= @trail.progress }
 
 pub fn Tracker.new() -> Tracker { Tracker {} }
 
@@ -123,6 +123,7 @@ pub fn Tracker.track(edit self, route: Route, reading: Reading) -> Sighting {
   @silence.note_found()
   gap = @trail.time_unseen(reading)
   @trail.advance(reading, approach.along)
+  @cut = @cut?.after(route, @trail.progress)
   last_pass = possible.last_where(each => each.offset <= reading.accuracy) else approach
   :on_route(Place {
     along: approach.along,
