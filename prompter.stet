@@ -7,10 +7,10 @@ import ./src/doorstep { Doorstep }
 import ./src/fixes { Accuracy, BadFix, Fix, FixFilter, Reading, far_ms }
 import ./src/geo { Circle, Meters, Point }
 import ./src/pacing { Pacer }
-import ./src/partings { Parting }
 import ./src/places { Place, Sighting }
 import ./src/repeats
 import ./src/route { Route }
+import ./src/sightseer { Sightseer }
 import ./src/stops { BadStop, Itinerary, Stop }
 import ./src/stories { BadStory, Line, Story, Storyteller }
 import ./src/tracker { Tracker }
@@ -45,39 +45,30 @@ pub type Prompter {
   pacer: Pacer = Pacer(0s),
   doorstep: Doorstep = Doorstep(),
   has_arrived: Bool = false,
-  visit: Visit? = none,
-  parting: Parting? = none,
-  // The stop that the last fix to be acted on was in, unless it was being visited.
-  entered: Size? = none,
+  sightseer: Sightseer = Sightseer(),
 }
   // A walker who stays off the route never has more than 30 seconds to wait.
   claim if @tracker.departure.deadline() is some(ends) { ends <= @filter.sure_time() + 30s }
 
   // A visit is to one of the server's stops, and comes before the arrival.
-  claim if @visit is some(visit) {
-    not @has_arrived
-      and visit.stop < @itinerary.circles.size
-      and identical(visit.ground.circle, @itinerary.circles[visit.stop])
+  claim if @sightseer.visit is some(visit) {
+    not @has_arrived and visit.is_among(@itinerary.circles)
   }
 
   // So is one that may resume.
-  claim if @parting is some(parting) {
-    parting.visit.stop < @itinerary.circles.size
-      and identical(parting.visit.ground.circle, @itinerary.circles[parting.visit.stop])
-  }
+  claim if @sightseer.parting is some(parting) { parting.visit.is_among(@itinerary.circles) }
 
   // Only a visit that may resume holds back any progress.
   claim @tracker.settled_progress() == @tracker.trail.progress
-    or (@visit is none and @parting is not none)
-  claim if @visit is none and @parting is none { @tracker.cut is none }
+    or (@sightseer.visit is none and @sightseer.parting is not none)
+  claim if @sightseer.visit is none and @sightseer.parting is none { @tracker.cut is none }
 
   claim every pub method { identical(@itinerary.circles, old @itinerary.circles) }
 
   // Only a fix or a new route moves the walker, or undoes their arrival.
   claim every pub method except [update, follow] {
     identical((@route, @tracker, @has_arrived), (old @route, old @tracker, old @has_arrived))
-      and identical((@doorstep, @visit, @entered), (old @doorstep, old @visit, old @entered))
-      and identical(@parting, old @parting)
+      and identical((@doorstep, @sightseer), (old @doorstep, old @sightseer))
   }
 
   // Only a fix warns of a turn.
@@ -123,7 +114,7 @@ export fn Prompter.follow(edit self, route: Route) {
   @pacer = Pacer(@filter.now)
   @doorstep = Doorstep()
   @has_arrived = false
-  (@visit, @parting, @entered) = (none, none, none)
+  @sightseer = Sightseer()
   @itinerary.forget_route()
 }
 
@@ -132,7 +123,7 @@ export fn Prompter.follow(edit self, route: Route) {
 export fn Prompter.progress(self) -> Meters { @tracker.settled_progress() }
 
 // Returns the stop that's being visited, by its position in the list that was passed in.
-export fn Prompter.visited_stop(self) -> Size? { @visit?.stop }
+export fn Prompter.visited_stop(self) -> Size? { @sightseer.visit?.stop }
 
 // Takes the walker's next fix. Send about one a second, even while they stand still. A fix that's
 // refused changes nothing.
@@ -143,7 +134,7 @@ export fn Prompter.update(edit self, fix: Fix) -> Update fails BadFix {
   // Progress never goes back. The tracker's may be ahead of it, by a cut that a visit takes back.
   claim (old self).progress() <= @progress() <= @tracker.trail.progress
   claim if @tracker.trail.progress < old @tracker.trail.progress {
-    old @visit is none and (@visit is not none or @has_arrived)
+    old @sightseer.visit is none and (@sightseer.visit is not none or @has_arrived)
   }
 
   // A turn is only announced if it's beyond both, by more than this fix may be off.
@@ -198,7 +189,7 @@ export fn Prompter.update(edit self, fix: Fix) -> Update fails BadFix {
   // Only words can do that, or a visit that lets them skip the turn.
   claim every leg: Int {
     if succeeds
-        and @visit is none
+        and @sightseer.visit is none
         and @tracker.trail.progress > old @tracker.trail.progress
         and (old self).voice.is_free()
         and fix.whole_accuracy() is some(accuracy)
@@ -208,7 +199,7 @@ export fn Prompter.update(edit self, fix: Fix) -> Update fails BadFix {
   }
 
   claim every leg in 1..@route.legs.size {
-    if @route.legs[leg].at > max(@tracker.trail.progress, @visit?.skippable() else 0)
+    if @route.legs[leg].at > max(@tracker.trail.progress, @sightseer.visit?.skippable() else 0)
         and @announcer.has_warned_of(leg)
         and not (old self).announcer.has_warned_of(leg) {
       succeeds and result.phrase is some(phrase) and @tells_of(phrase, leg)
@@ -229,25 +220,30 @@ export fn Prompter.update(edit self, fix: Fix) -> Update fails BadFix {
   }
 
   // A fix in the stop that's being visited is no departure, and only an arrival ends the visit.
-  claim if succeeds { (result.standing is :visiting) == (@visit is not none) }
-  claim if succeeds and old @visit is some(visit) and is_within(fix, visit.ground.circle) {
+  claim if succeeds {
+    (result.standing is :visiting) == (@sightseer.visit is not none)
+  }
+
+  claim if succeeds
+      and old @sightseer.visit is some(visit)
+      and is_within(fix, visit.ground.circle) {
     not result.needs_route
       and result.phrase?.topic != :departure
-      and (@has_arrived or identical(@visit?.ground, some(visit.ground)))
+      and (@has_arrived or identical(@sightseer.visit?.ground, some(visit.ground)))
   }
 
   // Nothing beyond the way out is passed during a visit.
-  claim if @visit is some(visit) {
+  claim if @sightseer.visit is some(visit) {
     @tracker.trail.progress <= max(old @tracker.trail.progress, visit.ground.way_out)
   }
 
   // A visit begins with a fix in the circle, and an earlier one, with none on the route in between.
-  claim if @visit is some(visit) and (old self).visited_stop() != visit.stop {
-    is_within(fix, visit.ground.circle) and old @entered == visit.stop
+  claim if @sightseer.visit is some(visit) and (old self).visited_stop() != visit.stop {
+    is_within(fix, visit.ground.circle) and old @sightseer.entered == visit.stop
   }
 
-  claim if @entered is some(stop)
-      and (old @entered != stop or (succeeds and result.standing is :on_route)) {
+  claim if @sightseer.entered is some(stop)
+      and (old @sightseer.entered != stop or (succeeds and result.standing is :on_route)) {
     stop < @itinerary.circles.size and is_within(fix, @itinerary.circles[stop])
   }
 
@@ -292,7 +288,7 @@ export fn Prompter.update(edit self, fix: Fix) -> Update fails BadFix {
 export fn Prompter.finished(edit self, id: Int) -> Phrase? {
   claim if result is some(phrase) { @is_in_turn(phrase) }
   claim if result is some(phrase) and phrase.topic is not :story | :stop {
-    @visit is some(visit)
+    @sightseer.visit is some(visit)
       and phrase.topic is :directions
       and phrase.turn_at is none
       and phrase.text == @way_on(visit.ground)
@@ -313,7 +309,7 @@ export fn Prompter.finished(edit self, id: Int) -> Phrase? {
   if topic is :story { @storyteller.advance() }
   if stop_line is some(line) {
     @itinerary.advance(line)
-    if @visit is some(visit)
+    if @sightseer.visit is some(visit)
         and visit.stop == line.stop
         and @itinerary.next_line(line.stop) is none {
       way_on = @voice.say(:directions, @way_on(visit.ground), @filter.now)
@@ -353,14 +349,16 @@ export fn Prompter.say_again(edit self, time_ms: Int) -> Phrase? {
   claim if result is some(phrase) {
     if @has_arrived {
       phrase.topic is :arrival and phrase.text == wording.arrival(@route)
-    } else if @tracker.departure.has_left and @visit is none {
+    } else if @tracker.departure.has_left and @sightseer.visit is none {
       phrase.topic is :departure and phrase.text == wording.departure
     } else {
       phrase.topic is :directions and @is_true_repeat(phrase, pressed)
     }
   }
 
-  claim if result is some(phrase) and @visit is some(visit) and not visit.has_told_a_turn() {
+  claim if result is some(phrase)
+      and @sightseer.visit is some(visit)
+      and not visit.has_told_a_turn() {
     phrase.text == @way_on(visit.ground)
   }
 
@@ -370,7 +368,7 @@ export fn Prompter.say_again(edit self, time_ms: Int) -> Phrase? {
     @tracker.last_place(pressed) is some(place)
       and at > @tracker.trail.progress + place.accuracy
       and at > place.along + (place.gap * 3).seconds() + place.accuracy
-      and at > (@visit?.ground.way_out else 0)
+      and at > (@sightseer.visit?.ground.way_out else 0)
   }
 
   now = @filter.time_at(time_ms)
@@ -378,7 +376,7 @@ export fn Prompter.say_again(edit self, time_ms: Int) -> Phrase? {
 
   @itinerary.note_repeat()
   if @has_arrived { return @voice.repeat(:arrival, wording.arrival(@route), now) }
-  if @visit is some(visit) {
+  if @sightseer.visit is some(visit) {
     if @tracker.last_place(now) is some(place)
         and repeats.at_stop(@route, visit, @announcer.latest, place) is some(again) {
       return @repeat(place, again, now)
@@ -420,14 +418,14 @@ spec fn Prompter.is_at_outset(self) -> Bool {
   @tracker.trail.progress == 0
     and @doorstep.fixes == 0
     and not @has_arrived
-    and @visit is none
-    and @parting is none
-    and @entered is none
+    and @sightseer.visit is none
+    and @sightseer.parting is none
+    and @sightseer.entered is none
     and every leg: Size { not @announcer.has_warned_of(leg) }
 }
 
 spec fn Prompter.is_true_direction(self, phrase: Phrase, point: Point) -> Bool {
-  match @visit {
+  match @sightseer.visit {
     none => @is_true_to_route(phrase, point)
     some(visit) => @is_true_to_visit(visit.ground, phrase, point)
   }
@@ -488,7 +486,7 @@ spec fn Prompter.is_true_repeat(self, phrase: Phrase, now: Duration) -> Bool {
     }
   }
 
-  is_way_on = @visit is some(visit) and phrase.text == @way_on(visit.ground)
+  is_way_on = @sightseer.visit is some(visit) and phrase.text == @way_on(visit.ground)
   is_way_on or phrase.text == wording.almost_there or any way: Span, along: Meters {
     way.is_in(@route) and phrase.text == wording.bearings(@route, way, along)
   }
@@ -502,11 +500,11 @@ pub spec fn is_within(fix: Fix, circle: Circle) -> Bool {
 spec fn Prompter.is_settled(self) -> Bool { @is_staying() and @doorstep.fixes == 0 }
 
 spec fn Prompter.is_staying(self) -> Bool {
-  visit = @visit else return false
+  visit = @sightseer.visit else return false
   visit.fixes_out == 0
     and visit.fixes_at_end == 0
     and @tracker.departure.strikes() == 0
-    and @entered is none
+    and @sightseer.entered is none
 }
 
 // Whether `fix` follows steadily on `last`, in the visited stop and away from the route's end.
@@ -516,7 +514,7 @@ spec fn Prompter.is_step_in_stop(self, last: Fix, fix: Fix) -> Bool {
 }
 
 spec fn Prompter.is_amid_stop(self, point: Point, accuracy: Int) -> Bool {
-  @visit is some(visit)
+  @sightseer.visit is some(visit)
     and visit.ground.circle.has(point)
     and @route.distance_to_end(point) > 15 + accuracy
 }
@@ -544,7 +542,7 @@ spec fn Prompter.is_nearing(self, leg: Int, accuracy: Int) -> Bool {
 // Whether `fix` follows steadily on `last`, which was acted on, and the route has a place for it.
 spec fn Prompter.is_next_step(self, last: Fix, fix: Fix) -> Bool {
   (some(point), some(accuracy)) = (Point.of(fix.position), fix.whole_accuracy()) else return false
-  if @visit is not none { return false }
+  if @sightseer.visit is not none { return false }
   if not (@filter.can_follow(last) and @filter.is_steady() and last.leads_steadily_to(fix)) {
     return false
   }
@@ -598,17 +596,19 @@ fn Prompter.locate(edit self, reading: Reading) -> Sighting {
   proved require reading.time <= @filter.sure_time() and not @has_arrived
 
   claim @has_placed(old self, reading, result)
-  claim @has_watched(old self, reading)
-  claim if old @visit is none and reading.is_jump and (old self).tracker.departure.has_no_doubt() {
+  claim @sightseer.has_watched(old @sightseer, @itinerary.circles, reading)
+  claim if old @sightseer.visit is none
+      and reading.is_jump
+      and (old self).tracker.departure.has_no_doubt() {
     identical(self, Prompter { ..old self, tracker: @tracker })
       and @tracker.agrees_on_place(old @tracker)
       and result is :unsure
   }
 
-  claim if old @visit is none
+  claim if old @sightseer.visit is none
       and not (reading.is_jump or reading.follows_silence)
       and (old self).tracker.has_place_for(@route, reading) {
-    result is :on_route(_) or @visit is not none
+    result is :on_route(_) or @sightseer.visit is not none
   }
 
   claim if (old self).is_clear_of(reading.point, reading.accuracy)
@@ -618,153 +618,21 @@ fn Prompter.locate(edit self, reading: Reading) -> Sighting {
         and @tracker.departure.has_counted(old @tracker.departure, reading.point, reading.time))
   }
 
-  claim if old @visit is some(visit) and visit.ground.circle.has(reading.point) {
-    identical(@visit?.ground, some(visit.ground))
+  claim if old @sightseer.visit is some(visit) and visit.ground.circle.has(reading.point) {
+    identical(@sightseer.visit?.ground, some(visit.ground))
   }
 
   claim if (old self).is_settled() {
-    @visit is some(visit) and (old self).visited_stop() == visit.stop and visit.fixes_at_end <= 1
+    @sightseer.visit is some(visit)
+      and (old self).visited_stop() == visit.stop
+      and visit.fixes_at_end <= 1
   }
 
   claim if not reading.is_jump and (old self).is_amid_stop(reading.point, reading.accuracy) {
     @is_staying()
   }
 
-  if not reading.is_jump { @watch_stops(reading) }
-
-  if @visit is some(visit) { return @roam(visit, reading) }
-  if @may_be_lost_in_stop(reading) {
-    @tracker.note(reading)
-    return :unsure
-  }
-
-  may_be_inside = @parting is some(parting) and parting.may_be_inside(reading)
-  if may_be_inside and @tracker.excuse(@route, reading) { return :unsure }
-
-  @tracker.track(@route, reading)
-}
-
-fn Prompter.watch_stops(edit self, reading: Reading) {
-  proved require not @has_arrived
-
-  claim identical(self, Prompter {
-    ..old self,
-    tracker: @tracker,
-    visit: @visit,
-    parting: @parting,
-    entered: @entered,
-  })
-
-  claim @progress() >= (old self).progress()
-    and identical(@tracker.departure, old @tracker.departure)
-  claim identical(@tracker, old @tracker)
-    or (old @visit is none
-      and @visit is not none
-      and @tracker.trail.progress <= old @tracker.trail.progress)
-  claim reading.is_jump or @has_watched(old self, reading)
-  claim identical(@visit, old @visit)
-    or (old @entered is not none
-      and not (old @visit is some(left) and left.ground.circle.has(reading.point))
-      and @visit is some(begun)
-      and begun.ground.circle.has(reading.point))
-
-  claim if old @visit is some(visit) and visit.ground.circle.has(reading.point) { @entered is none }
-
-  @parting = @parting?.after(reading)
-  if @visit is none and @parting is none { @tracker.keep_cut() }
-  is_staying = @visit is some(visit) and visit.ground.circle.has(reading.point, reading.accuracy)
-  before = @entered
-  @entered = if is_staying { none } else { @itinerary.stop_at(reading.point) }
-
-  // Someone who follows the route from one stop into the next ends the first visit as usual.
-  stop = @entered else return
-  if before != stop or (@visit?.fixes_out else 0) > 0 { return }
-
-  if @parting is some(parting)
-      and parting.visit.stop == stop
-      and not @has_new_way_out(parting.visit, reading) {
-    reached = @tracker.trail.progress
-    was_cut_short = @visit is none and @tracker.take_back_cut()
-    @visit = parting.visit.resumed(@route, reached, was_cut_short)
-    @parting = none
-    return
-  }
-
-  ground = @ground_of(stop) else return
-  if @visit is none { @tracker.keep_cut() }
-  is_new = not @itinerary.has_told(stop, ground.way_out)
-  @visit = Visit(
-    stop,
-    ground,
-    is_new,
-    ground.doubles_back(@route, @tracker.trail.progress, reading.accuracy),
-  )
-}
-
-// Whether the walker has followed the route back into a stop, which it then leaves again.
-fn Prompter.has_new_way_out(self, ended: Visit, reading: Reading) -> Bool {
-  @ground_of(ended.stop) is some(ground)
-    and ground.way_out > ended.ground.way_out
-    and ground.circle.has(@route.point_at(@tracker.trail.progress), reading.accuracy)
-}
-
-fn Prompter.ground_of(self, stop: Size) -> Ground? {
-  circle = @itinerary.circles[stop]
-  if Ground.of(@route, circle, @tracker.trail.progress) is some(ground) { return ground }
-
-  // Someone who comes straight from another stop is as good as at its way out.
-  Ground.of(@route, circle, (try @visit).ground.way_out)
-}
-
-// After a silence, the first fix in a stop's circle could be put far beyond its way out. So it
-// waits for the second, which begins the visit.
-fn Prompter.may_be_lost_in_stop(self, reading: Reading) -> Bool {
-  reading.follows_silence
-    and not reading.is_jump
-    and @entered is some(stop)
-    and (@parting?.visit.stop == stop
-      or (@ground_of(stop) is some(ground) and @tracker.trail.progress <= ground.way_out))
-}
-
-fn Prompter.roam(edit self, take visit: Visit, reading: Reading) -> Sighting {
-  proved require reading.time <= @filter.sure_time() and identical(@visit, some(visit))
-
-  spec before = old visit
-
-  claim @has_placed(old self, reading, result) and @entered == old @entered
-  claim match @visit {
-    some(after) => after.stop == before.stop
-      and identical(after.ground, before.ground)
-      and after.fixes_at_end <= before.fixes_at_end + 1
-    none =>
-      not before.ground.circle.has(reading.point) and (result is :departed or before.fixes_out > 0)
-  }
-
-  claim if (old self).is_clear_of(reading.point, reading.accuracy)
-      and (old self).tracker.departure.is_new_position(reading.point) {
-    result is :departed
-      or (result is :unsure
-        and @tracker.departure.has_counted(old @tracker.departure, reading.point, reading.time))
-  }
-
-  claim if not reading.is_jump
-      and @entered is none
-      and (old self).is_amid_stop(reading.point, reading.accuracy) {
-    @is_staying()
-  }
-
-  sighting = @tracker.roam(@route, visit, reading)
-  if not reading.is_jump { visit.note(@route, sighting) }
-  if sighting is :on_route(place) { visit.note_told(@route, @announcer.told, place) }
-
-  @visit = if sighting is :departed { none } else { visit }
-  if sighting is :on_route(place) and visit.is_over() {
-    (@visit, @parting) = (none, Parting { visit })
-    @tracker.rejoin(visit.ground, place)
-    if visit.is_new { @announcer.owe_bearings() }
-  }
-
-  sighting
+  @sightseer.locate(edit @tracker, edit @announcer, @route, @itinerary, reading)
 }
 
 // Returns whether the walker has now waited at the door for long enough to have arrived.
@@ -773,7 +641,7 @@ fn Prompter.watch_door(edit self, reading: Reading?, sighting: Sighting) -> Bool
   if believed.is_jump or @has_arrived { return false }
 
   // The way on may stand in for the last turn, but not while the walker goes in past the door.
-  is_going_in = @visit is some(visit) and visit.is_going_in
+  is_going_in = @sightseer.visit is some(visit) and visit.is_going_in
   is_warned = @announcer.has_warned_of(@route.legs.size - 1) and not is_going_in
   if is_warned and sighting is :on_route(place) { @doorstep.note_approach(@route, place) }
   @doorstep.note(@route, believed) and is_warned
@@ -781,13 +649,12 @@ fn Prompter.watch_door(edit self, reading: Reading?, sighting: Sighting) -> Bool
 
 fn Prompter.arrive(edit self) -> Phrase {
   @has_arrived = true
-  (@visit, @parting) = (none, none)
-  @tracker.keep_cut()
+  @sightseer.finish(edit @tracker)
   @voice.say(:arrival, wording.arrival(@route), @filter.now)
 }
 
 fn Prompter.guide(edit self, place: Place) -> Phrase? {
-  if @visit is some(visit) { return @guide_visitor(visit, place) }
+  if @sightseer.visit is some(visit) { return @guide_visitor(visit, place) }
 
   phrase = @give_direction(place)
   @pacer.note(place.progress, @announcer.clear_meters(@route, place), @filter.now)
@@ -845,7 +712,7 @@ fn Prompter.repeat(edit self, place: Place, again: Direction, now: Duration) -> 
 }
 
 fn Prompter.guide_visitor(edit self, take visit: Visit, place: Place) -> Phrase? {
-  proved require identical(@visit, some(visit))
+  proved require identical(@sightseer.visit, some(visit))
 
   claim if result is some(phrase) and phrase.topic is :directions {
     @is_true_to_visit((old visit).ground, phrase, place.point)
@@ -860,22 +727,25 @@ fn Prompter.guide_visitor(edit self, take visit: Visit, place: Place) -> Phrase?
   }
 
   claim identical(
-    (@route, @filter, @doorstep, @entered),
-    (old @route, old @filter, old @doorstep, old @entered),
+    (@route, @filter, @doorstep, @sightseer.entered),
+    (old @route, old @filter, old @doorstep, old @sightseer.entered),
   )
   claim identical(@itinerary.circles, old @itinerary.circles)
   claim @tracker.departure.strikes() == (old self).tracker.departure.strikes()
     and @progress() >= (old self).progress()
   claim if @has_arrived {
     (old visit).fixes_at_end >= 2
-      and @parting is none
+      and @sightseer.parting is none
       and result?.topic == :arrival
       and @tracker.trail.progress == max(old @tracker.trail.progress, place.progress)
   } else {
     @tracker.trail.progress == old @tracker.trail.progress
       and @visited_stop() == (old visit).stop
-      and identical((@visit?.ground, @parting), (some((old visit).ground), old @parting))
-      and @visit?.skippable() == (old visit).skippable()
+      and identical(
+        (@sightseer.visit?.ground, @sightseer.parting),
+        (some((old visit).ground), old @sightseer.parting),
+      )
+      and @sightseer.visit?.skippable() == (old visit).skippable()
       and (result is none or result?.topic == :directions)
   }
 
@@ -898,8 +768,7 @@ fn Prompter.guide_visitor(edit self, take visit: Visit, place: Place) -> Phrase?
 
   // The welcome can wait, and a turn can't.
   if not visit.is_going_in and @announcer.due_beyond(@route, visit, place) is some(due) {
-    visit.note_warning(place)
-    @visit = visit
+    @sightseer.note_warning(place)
     return @announce(place, due)
   }
 
@@ -943,7 +812,7 @@ fn Prompter.orient(edit self, reading: Reading?) -> Phrase? {
     return @give_bearings(way, 0)
   }
 
-  if held.is_jump or @visit is not none { return none }
+  if held.is_jump or @sightseer.visit is not none { return none }
   along = try @tracker.silence.likely_along()
   @give_bearings(try @announcer.way_ahead(@route, along, held.accuracy), along)
 }
@@ -975,7 +844,7 @@ fn Prompter.tell_story(edit self, reading: Reading?) -> Phrase? {
   }
 
   if not @voice.is_silent() { return none }
-  if @visit is some(visit) {
+  if @sightseer.visit is some(visit) {
     if not @itinerary.has_told(visit.stop, visit.ground.way_out) { return none }
     if @itinerary.next_line(visit.stop) is some(line) {
       return @voice.say(:stop, @itinerary.text(line), @filter.now, stop_line: line)
@@ -991,7 +860,7 @@ fn Prompter.tell_story(edit self, reading: Reading?) -> Phrase? {
 
 fn Prompter.tell_line(edit self, line: Line) -> Phrase? {
   text = @storyteller.text(line)
-  is_at_leisure = @has_arrived or @visit is not none
+  is_at_leisure = @has_arrived or @sightseer.visit is not none
   if not (is_at_leisure or @pacer.has_room_for(voice.speaking_time(text), @filter.now)) {
     return none
   }
@@ -1002,7 +871,7 @@ fn Prompter.tell_line(edit self, line: Line) -> Phrase? {
 
 fn Prompter.standing(self, sighting: Sighting) -> Standing {
   if @has_arrived { return :arrived }
-  if @visit is not none { return :visiting }
+  if @sightseer.visit is not none { return :visiting }
   if @tracker.departure.has_left { return :off_route }
   if sighting is :on_route(_) { :on_route } else { :unsure }
 }

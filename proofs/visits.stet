@@ -9,19 +9,17 @@ spec fn Prompter.has_placed(self, before: Prompter, reading: Reading, sighting: 
     ..before,
     tracker: @tracker,
     announcer: @announcer,
-    visit: @visit,
-    parting: @parting,
-    entered: @entered,
+    sightseer: @sightseer,
   })
     and @announcer.agrees_on_turns(before.announcer)
     and @tracker.departure.strikes() <= before.tracker.departure.strikes() + 1
     and @progress() >= before.progress()
     and (@tracker.trail.progress >= before.tracker.trail.progress
-      or (before.visit is none and @visit is not none))
+      or (before.sightseer.visit is none and @sightseer.visit is not none))
     and match sighting {
       :unsure => @tracker.trail.progress <= before.tracker.trail.progress
       :departed => @tracker.trail.progress == before.tracker.trail.progress
-        and @visit is none
+        and @sightseer.visit is none
         and @tracker.departure.strikes() == 0
         and before.tracker.departure.strikes() >= 2
       :on_route(place) => @tracker.departure.has_no_doubt()
@@ -34,28 +32,12 @@ spec fn Prompter.has_placed(self, before: Prompter, reading: Reading, sighting: 
 }
 
 spec fn Prompter.has_moved_to(self, place: Place, from: Int) -> Bool {
-  visit = @visit
+  visit = @sightseer.visit
     else return @tracker.trail.progress == place.progress == max(from, place.along)
       and places.is_near(@route, place.point, place.accuracy, place.along)
 
   @tracker.trail.progress <= min(place.progress, max(from, visit.ground.way_out))
     and (visit.fixes_at_end == 0 or visits.is_by_end(@route, place))
-}
-
-// Whether a visit has only begun with two readings in a row in its circle.
-spec fn Prompter.has_watched(self, before: Prompter, reading: Reading) -> Bool {
-  is_entered = if reading.is_jump {
-    @entered == before.entered
-  } else if @entered is some(stop) {
-    stop < @itinerary.circles.size and @itinerary.circles[stop].has(reading.point)
-  } else {
-    true
-  }
-
-  stop = @visited_stop() else return is_entered
-  is_entered
-    and (before.visited_stop() == stop
-      or (not reading.is_jump and before.entered == stop and @entered == stop))
 }
 
 // Whether a reading is beyond its leeway from the route and from every stop.

@@ -124,6 +124,11 @@ pub fn Visit.new(stop: Size, ground: Ground, is_new: Bool, is_going_in: Bool) ->
   Visit { stop, ground, is_new, is_going_in, rearmost: ground.way_out, reached: ground.way_out }
 }
 
+// Whether it's to one of the server's stops, whose circles these are.
+pub spec fn Visit.is_among(self, circles: [Circle]) -> Bool {
+  @stop < circles.size and identical(@ground.circle, circles[@stop])
+}
+
 // Returns a visit that had ended, for a walker who has come back from `progress`. If it was only
 // `cut_short`, its bearings are still to come.
 pub fn Visit.resumed(self, route: Route, progress: Meters, cut_short: Bool) -> Visit {
