@@ -2,8 +2,8 @@
 
 part proofs/departure, proofs/visits
 
+import ./src/arrivals { Doorstep }
 import ./src/directions { Announcer, Direction, Span }
-import ./src/doorstep { Doorstep }
 import ./src/fixes { Accuracy, BadFix, Fix, FixFilter, Reading, far_ms }
 import ./src/geo { Circle, Meters, Point }
 import ./src/pacing { Pacer }
@@ -155,17 +155,18 @@ export fn Prompter.update(edit self, fix: Fix) -> Update fails BadFix {
 
   claim if old @has_arrived { @has_arrived }
   claim if @has_arrived and not old @has_arrived {
-    @is_at_destination(fix) or ((old self).is_at_door(fix) and old @doorstep.fixes >= 2)
+    @can_arrive_by_walking(fix)
+      or ((old self).can_arrive_by_waiting(fix) and old @doorstep.fixes >= 2)
   }
 
   // Either way, the fix is within 15 meters plus its accuracy of the door, in a straight line.
   claim if @has_arrived and not old @has_arrived {
-    fix.whole_accuracy() is some(accuracy) and @is_near_end(fix, accuracy)
+    fix.whole_accuracy() is some(accuracy) and @has_door_within(fix, 15 + accuracy)
   }
 
   // Each fix of a wait was at the door, with none in between that put the walker anywhere else.
-  claim @doorstep.fixes <= old @doorstep.fixes + if @is_near_end(fix, 0) { 1 } else { 0 }
-  claim if succeeds and result.standing is :on_route and not @is_near_end(fix, 0) {
+  claim @doorstep.fixes <= old @doorstep.fixes + if @has_door_within(fix, 15) { 1 } else { 0 }
+  claim if succeeds and result.standing is :on_route and not @has_door_within(fix, 15) {
     @doorstep.fixes == 0
   }
 
@@ -269,16 +270,7 @@ export fn Prompter.update(edit self, fix: Fix) -> Update fails BadFix {
     else => :unsure
   }
 
-  has_waited = @watch_door(reading, sighting)
-  direction: Phrase? = match sighting {
-    :on_route(_) | :unsure if has_waited and @voice.can_give_direction(@filter.now) => @arrive()
-    :on_route(place) => @guide(place)
-    :departed if not had_left => @report_departure()
-    :departed => none
-    :unsure if @has_arrived => none
-    :unsure => @orient(reading)
-  }
-
+  direction = @watch_for_arrival(reading, sighting) else @direct(reading, sighting, had_left)
   phrase = direction else @tell_story(reading)
   Update { standing: @standing(sighting), needs_route: sighting is :departed, phrase }
 }
@@ -551,8 +543,9 @@ spec fn Prompter.is_next_step(self, last: Fix, fix: Fix) -> Bool {
   @tracker.has_place_for(@route, Reading { time, point, accuracy })
 }
 
-// Every turn is passed, and the fix is near a spot in the route's last 15 meters.
-spec fn Prompter.is_at_destination(self, fix: Fix) -> Bool {
+// Every turn is passed, and the fix is near a spot in the route's last 15 meters. That's so of
+// a visitor who has crossed a stop to the end, too.
+spec fn Prompter.can_arrive_by_walking(self, fix: Fix) -> Bool {
   (some(point), some(accuracy)) = (Point.of(fix.position), fix.whole_accuracy()) else return false
   every leg in 1..@route.legs.size { @route.legs[leg].at <= @tracker.trail.progress }
     and any along: Meters {
@@ -561,16 +554,17 @@ spec fn Prompter.is_at_destination(self, fix: Fix) -> Bool {
 }
 
 // The last street is short, the walker has been warned of its turn, and the fix is by its end.
-spec fn Prompter.is_at_door(self, fix: Fix) -> Bool {
+spec fn Prompter.can_arrive_by_waiting(self, fix: Fix) -> Bool {
   last = @route.legs.size - 1
   last > 0
     and @route.length - @route.legs[last].at <= 20
     and @announcer.has_warned_of(last)
-    and @is_near_end(fix, 0)
+    and @has_door_within(fix, 15)
 }
 
-spec fn Prompter.is_near_end(self, fix: Fix, margin: Int) -> Bool {
-  Point.of(fix.position) is some(point) and @route.distance_to_end(point) <= 15 + margin
+// In a straight line.
+spec fn Prompter.has_door_within(self, fix: Fix, meters: Int) -> Bool {
+  Point.of(fix.position) is some(point) and @route.distance_to_end(point) <= meters
 }
 
 // A story never interrupts, and what it says is the whole of the bookmarked sentence. A stop is the
@@ -635,22 +629,29 @@ fn Prompter.locate(edit self, reading: Reading) -> Sighting {
   @sightseer.locate(edit @tracker, edit @announcer, @route, @itinerary, reading)
 }
 
-// Returns whether the walker has now waited at the door for long enough to have arrived.
-fn Prompter.watch_door(edit self, reading: Reading?, sighting: Sighting) -> Bool {
-  believed = reading else return false
-  if believed.is_jump or @has_arrived { return false }
+// Returns the words of the arrival, if it's time for them.
+fn Prompter.watch_for_arrival(edit self, reading: Reading?, sighting: Sighting) -> Phrase? {
+  believed = try reading
+  if believed.is_jump or @has_arrived { return none }
 
-  // The way on may stand in for the last turn, but not while the walker goes in past the door.
-  is_going_in = @sightseer.visit is some(visit) and visit.is_going_in
-  is_warned = @announcer.has_warned_of(@route.legs.size - 1) and not is_going_in
-  if is_warned and sighting is :on_route(place) { @doorstep.note_approach(@route, place) }
-  @doorstep.note(@route, believed) and is_warned
-}
+  way = try arrivals.judge(edit @doorstep, @route, @announcer, @sightseer.visit, believed, sighting)
+  if not @voice.can_give_direction(@filter.now) { return none }
 
-fn Prompter.arrive(edit self) -> Phrase {
+  if way is :crossed(ground, place) { @tracker.rejoin(ground, place) }
   @has_arrived = true
   @sightseer.finish(edit @tracker)
   @voice.say(:arrival, wording.arrival(@route), @filter.now)
+}
+
+// Returns any direction that's due, or the notice of a departure unless the walker `had_left`.
+fn Prompter.direct(edit self, reading: Reading?, sighting: Sighting, had_left: Bool) -> Phrase? {
+  match sighting {
+    :on_route(place) => @guide(place)
+    :departed if not had_left => @report_departure()
+    :departed => none
+    :unsure if @has_arrived => none
+    :unsure => @orient(reading)
+  }
 }
 
 fn Prompter.guide(edit self, place: Place) -> Phrase? {
@@ -692,11 +693,7 @@ fn Prompter.give_direction(edit self, place: Place) -> Phrase? {
     }
   }
 
-  now = @filter.now
-  if not @voice.can_give_direction(now) { return none }
-
-  if @announcer.is_at_end(@route, place) { return @arrive() }
-
+  if not @voice.can_give_direction(@filter.now) { return none }
   @announce(place, try @announcer.due(@route, place))
 }
 
@@ -711,15 +708,15 @@ fn Prompter.repeat(edit self, place: Place, again: Direction, now: Duration) -> 
   @voice.repeat(:directions, wording.direction(@route, place, again), now, turn_at)
 }
 
-fn Prompter.guide_visitor(edit self, take visit: Visit, place: Place) -> Phrase? {
+fn Prompter.guide_visitor(edit self, visit: Visit, place: Place) -> Phrase? {
   proved require identical(@sightseer.visit, some(visit))
 
   claim if result is some(phrase) and phrase.topic is :directions {
-    @is_true_to_visit((old visit).ground, phrase, place.point)
+    @is_true_to_visit(visit.ground, phrase, place.point)
   }
 
   claim every leg in 1..@route.legs.size {
-    if @route.legs[leg].at > (old visit).skippable()
+    if @route.legs[leg].at > visit.skippable()
         and @announcer.has_warned_of(leg)
         and not (old self).announcer.has_warned_of(leg) {
       result is some(phrase) and @tells_of(phrase, leg)
@@ -727,44 +724,26 @@ fn Prompter.guide_visitor(edit self, take visit: Visit, place: Place) -> Phrase?
   }
 
   claim identical(
-    (@route, @filter, @doorstep, @sightseer.entered),
-    (old @route, old @filter, old @doorstep, old @sightseer.entered),
+    (@route, @filter, @tracker, @doorstep, @has_arrived),
+    (old @route, old @filter, old @tracker, old @doorstep, old @has_arrived),
   )
   claim identical(@itinerary.circles, old @itinerary.circles)
-  claim @tracker.departure.strikes() == (old self).tracker.departure.strikes()
-    and @progress() >= (old self).progress()
-  claim if @has_arrived {
-    (old visit).fixes_at_end >= 2
-      and @sightseer.parting is none
-      and result?.topic == :arrival
-      and @tracker.trail.progress == max(old @tracker.trail.progress, place.progress)
-  } else {
-    @tracker.trail.progress == old @tracker.trail.progress
-      and @visited_stop() == (old visit).stop
-      and identical(
-        (@sightseer.visit?.ground, @sightseer.parting),
-        (some((old visit).ground), old @sightseer.parting),
-      )
-      and @sightseer.visit?.skippable() == (old visit).skippable()
-      and (result is none or result?.topic == :directions)
-  }
+  claim @sightseer.entered == old @sightseer.entered
+    and identical(@sightseer.parting, old @sightseer.parting)
+  claim @visited_stop() == visit.stop
+    and identical(@sightseer.visit?.ground, some(visit.ground))
+    and @sightseer.visit?.skippable() == visit.skippable()
+  claim result is none or result?.topic == :directions
 
   claim if result is some(phrase) {
     every id: Int { not @voice.is_telling(id) }
       and not (phrase.turn_at is some(at) and at <= place.progress + place.accuracy)
   }
 
-  claim if result is some(phrase) and @has_arrived { phrase.turn_at is none }
-
   (now, ground) = (@filter.now, visit.ground)
   @announcer.skip_to(@route, ground.way_out)
   if visit.has_drawn_back(place) { @announcer.forget_beyond(@route, visit, place) }
   if not @voice.can_give_direction(now) { return none }
-
-  if visit.has_reached_end() {
-    @tracker.rejoin(ground, place)
-    return @arrive()
-  }
 
   // The welcome can wait, and a turn can't.
   if not visit.is_going_in and @announcer.due_beyond(@route, visit, place) is some(due) {

@@ -37,7 +37,7 @@ spec fn Prompter.has_moved_to(self, place: Place, from: Int) -> Bool {
       and places.is_near(@route, place.point, place.accuracy, place.along)
 
   @tracker.trail.progress <= min(place.progress, max(from, visit.ground.way_out))
-    and (visit.fixes_at_end == 0 or visits.is_by_end(@route, place))
+    and (visit.fixes_at_end == 0 or arrivals.can_arrive_by_crossing(@route, place))
 }
 
 // Whether a reading is beyond its leeway from the route and from every stop.

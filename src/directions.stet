@@ -1,5 +1,6 @@
 // Decides which turns to announce, and when. A turn gets a preview, and then a reminder.
 
+import ./arrivals { arrival_distance }
 import ./fixes { Accuracy }
 import ./geo { Meters }
 import ./places { Place }
@@ -45,8 +46,6 @@ const most_steps = 3
 
 // How many meters a walker may go unseen, if the fixes that are acted on are seconds apart.
 const stride = 10
-
-pub const arrival_distance = 15
 
 // What the walker has heard of this route. Each number counts legs from its start, so it's also the
 // first leg that they haven't heard of in that way.
@@ -264,7 +263,7 @@ fn Announcer.first_bearing(self, route: Route, place: Place) -> Size {
 
 // Fixes that are far apart can leap from before a reminder to just around the corner, while the
 // walker may still be short of it.
-fn Announcer.owes_reminder(self, route: Route, place: Place) -> Bool {
+pub fn Announcer.owes_reminder(self, route: Route, place: Place) -> Bool {
   leg = route.leg_at(place.progress)
   leg > 0 and @warned <= leg and place.along - place.accuracy < route.legs[leg].at
 }
@@ -337,16 +336,4 @@ fn Announcer.is_preview_due(self, route: Route, place: Place, turns: Span) -> Bo
 // Returns how far the walker has to go to a leg's turn, at the least.
 fn sure_distance(route: Route, place: Place, leg: Size) -> Int {
   route.legs[leg].at - place.along - place.accuracy
-}
-
-pub fn Announcer.is_at_end(self, route: Route, place: Place) -> Bool {
-  route.first_leg_after(place.progress) == route.legs.size
-    and route.length - place.along <= arrival_distance
-    and is_near_door(route, place)
-    and not @owes_reminder(route, place)
-}
-
-// A fix that's level with the route's end may still be on another street.
-pub fn is_near_door(route: Route, place: Place) -> Bool {
-  route.distance_to_end(place.point) <= arrival_distance + place.accuracy
 }

@@ -1,6 +1,7 @@
 // One visit to a stop, from the walker's stepping into its circle until they leave.
 
-import ./directions { arrival_distance, is_near_door, reminder_distance }
+import ./arrivals
+import ./directions { reminder_distance }
 import ./fixes { Accuracy, Reading, wobble }
 import ./geo { Circle, Meters, Point }
 import ./places { Place, Sighting, leeway, longest_shortcut }
@@ -72,29 +73,6 @@ fn Ground.is_back_in(self, route: Route, place: Place) -> Bool {
 // Whether the route goes well into the circle, and comes back out near the walker's progress.
 pub fn Ground.doubles_back(self, route: Route, progress: Meters, accuracy: Accuracy) -> Bool {
   @way_out - progress > 2 * @exit.distance(route.point_at(progress)) + 4 * (accuracy + wobble)
-}
-
-// A fix in the circle isn't around a corner beyond the way out, unless the route comes back in to
-// end.
-fn Ground.is_at_end(self, route: Route, place: Place) -> Bool {
-  claim if result { is_by_end(route, place) }
-
-  last_turn = route.legs[route.legs.size - 1].at
-  if last_turn > @way_out
-      and @circle.has(place.point)
-      and not @circle.has(route.point_at(route.length)) {
-    return false
-  }
-
-  last_turn <= place.progress
-    and route.length - @along(place) <= arrival_distance
-    and is_near_door(route, place)
-}
-
-pub spec fn is_by_end(route: Route, place: Place) -> Bool {
-  route.legs[route.legs.size - 1].at <= place.progress
-    and places.is_near(route, place.point, place.accuracy, route.length)
-    and route.distance_to_end(place.point) <= 15 + place.accuracy
 }
 
 pub type Visit {
@@ -171,7 +149,7 @@ pub fn Visit.note(edit self, route: Route, sighting: Sighting) {
   is_out = along > @ground.way_out and not @ground.circle.has(place.point, margin)
   @fixes_out = if is_out { @fixes_out + 1 } else { 0 }
 
-  is_at_end = not @is_going_in and @ground.is_at_end(route, place)
+  is_at_end = not @is_going_in and arrivals.has_crossed_to_end(route, @ground, place)
   @fixes_at_end = if is_at_end { @fixes_at_end + 1 } else { 0 }
 }
 
@@ -224,8 +202,6 @@ pub fn Visit.end_of_pass(self, route: Route, along: Meters, reading: Reading) ->
 }
 
 pub fn Visit.is_over(self) -> Bool { @fixes_out >= fixes_needed }
-
-pub fn Visit.has_reached_end(self) -> Bool { @fixes_at_end >= fixes_needed }
 
 pub fn Visit.note_warning(edit self, place: Place) { @warned_at = place }
 
