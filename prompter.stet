@@ -1,5 +1,6 @@
 // Decides what to tell a walker, and when.
 
+part parts/guidance, parts/presses, parts/sentences
 part proofs/departure, proofs/visits
 
 import ./src/arrivals { Doorstep }
@@ -11,7 +12,7 @@ import ./src/places { Place, Sighting }
 import ./src/repeats
 import ./src/route { Route }
 import ./src/sightseer { Sightseer }
-import ./src/stops { BadStop, Itinerary, Stop }
+import ./src/stops { BadStop, Itinerary, Stop, StopLine }
 import ./src/stories { BadStory, Line, Story, Storyteller }
 import ./src/tracker { Tracker }
 import ./src/visits { Ground, Visit }
@@ -271,7 +272,7 @@ export fn Prompter.update(edit self, fix: Fix) -> Update fails BadFix {
   }
 
   direction = @watch_for_arrival(reading, sighting) else @direct(reading, sighting, had_left)
-  phrase = direction else @tell_story(reading)
+  phrase = direction else @next_sentence(reading)
   Update { standing: @standing(sighting), needs_route: sighting is :departed, phrase }
 }
 
@@ -299,18 +300,8 @@ export fn Prompter.finished(edit self, id: Int) -> Phrase? {
   stop_line = @voice.stop_line()
   topic = try @voice.finish(id)
   if topic is :story { @storyteller.advance() }
-  if stop_line is some(line) {
-    @itinerary.advance(line)
-    if @sightseer.visit is some(visit)
-        and visit.stop == line.stop
-        and @itinerary.next_line(line.stop) is none {
-      way_on = @voice.say(:directions, @way_on(visit.ground), @filter.now)
-      if @itinerary.is_put_off(line.stop) { @voice.note_put_off() }
-      return way_on
-    }
-  }
-
-  @tell_story(none)
+  if stop_line is some(line) and @finish_stop_line(line) is some(way_on) { return way_on }
+  @next_sentence(none)
 }
 
 // Reports that the walker pressed "say again", at a time on the clock of their fixes. Returns the
@@ -367,27 +358,7 @@ export fn Prompter.say_again(edit self, time_ms: Int) -> Phrase? {
   if not @voice.can_cut_in(now) { return none }
 
   @itinerary.note_repeat()
-  if @has_arrived { return @voice.repeat(:arrival, wording.arrival(@route), now) }
-  if @sightseer.visit is some(visit) {
-    if @tracker.last_place(now) is some(place)
-        and repeats.at_stop(@route, visit, @announcer.latest, place) is some(again) {
-      return @repeat(place, again, now)
-    }
-
-    return @voice.repeat(:directions, @way_on(visit.ground), now)
-  }
-
-  if @tracker.departure.has_left { return @voice.repeat(:departure, wording.departure, now) }
-
-  if @tracker.last_place(now) is some(place) {
-    if repeats.on_route(@route, @announcer.latest, place, @tracker.latest) is some(again) {
-      return @repeat(place, again, now)
-    }
-  } else if repeats.at_start(@route, @announcer.latest, @tracker.latest) is some(way) {
-    return @voice.repeat(:directions, wording.bearings(@route, way, 0), now)
-  }
-
-  @voice.repeat(:directions, wording.almost_there, now)
+  @answer_press(now)
 }
 
 // Whether two prompters have their walkers at the same place, and have told them the same turns.
@@ -583,274 +554,4 @@ spec fn Prompter.is_in_turn(self, phrase: Phrase) -> Bool {
       and phrase.line is some(line)
       and @storyteller.bookmark == line
       and phrase.text == @storyteller.text(line))
-}
-
-// Follows the walker along the route or around a stop, and begins and ends their visits.
-fn Prompter.locate(edit self, reading: Reading) -> Sighting {
-  proved require reading.time <= @filter.sure_time() and not @has_arrived
-
-  claim @has_placed(old self, reading, result)
-  claim @sightseer.has_watched(old @sightseer, @itinerary.circles, reading)
-  claim if old @sightseer.visit is none
-      and reading.is_jump
-      and (old self).tracker.departure.has_no_doubt() {
-    identical(self, Prompter { ..old self, tracker: @tracker })
-      and @tracker.agrees_on_place(old @tracker)
-      and result is :unsure
-  }
-
-  claim if old @sightseer.visit is none
-      and not (reading.is_jump or reading.follows_silence)
-      and (old self).tracker.has_place_for(@route, reading) {
-    result is :on_route(_) or @sightseer.visit is not none
-  }
-
-  claim if (old self).is_clear_of(reading.point, reading.accuracy)
-      and (old self).tracker.departure.is_new_position(reading.point) {
-    result is :departed
-      or (result is :unsure
-        and @tracker.departure.has_counted(old @tracker.departure, reading.point, reading.time))
-  }
-
-  claim if old @sightseer.visit is some(visit) and visit.ground.circle.has(reading.point) {
-    identical(@sightseer.visit?.ground, some(visit.ground))
-  }
-
-  claim if (old self).is_settled() {
-    @sightseer.visit is some(visit)
-      and (old self).visited_stop() == visit.stop
-      and visit.fixes_at_end <= 1
-  }
-
-  claim if not reading.is_jump and (old self).is_amid_stop(reading.point, reading.accuracy) {
-    @is_staying()
-  }
-
-  @sightseer.locate(edit @tracker, edit @announcer, @route, @itinerary, reading)
-}
-
-// Returns the words of the arrival, if it's time for them.
-fn Prompter.watch_for_arrival(edit self, reading: Reading?, sighting: Sighting) -> Phrase? {
-  believed = try reading
-  if believed.is_jump or @has_arrived { return none }
-
-  way = try arrivals.judge(edit @doorstep, @route, @announcer, @sightseer.visit, believed, sighting)
-  if not @voice.can_give_direction(@filter.now) { return none }
-
-  if way is :crossed(ground, place) { @tracker.rejoin(ground, place) }
-  @has_arrived = true
-  @sightseer.finish(edit @tracker)
-  @voice.say(:arrival, wording.arrival(@route), @filter.now)
-}
-
-// Returns any direction that's due, or the notice of a departure unless the walker `had_left`.
-fn Prompter.direct(edit self, reading: Reading?, sighting: Sighting, had_left: Bool) -> Phrase? {
-  match sighting {
-    :on_route(place) => @guide(place)
-    :departed if not had_left => @report_departure()
-    :departed => none
-    :unsure if @has_arrived => none
-    :unsure => @orient(reading)
-  }
-}
-
-fn Prompter.guide(edit self, place: Place) -> Phrase? {
-  if @sightseer.visit is some(visit) { return @guide_visitor(visit, place) }
-
-  phrase = @give_direction(place)
-  @pacer.note(place.progress, @announcer.clear_meters(@route, place), @filter.now)
-  phrase
-}
-
-fn Prompter.give_direction(edit self, place: Place) -> Phrase? {
-  claim @progress() >= (old self).progress()
-  claim if result is some(phrase)
-      and phrase.topic is :directions
-      and place.along <= place.progress == @tracker.trail.progress {
-    @is_true_to_route(phrase, place.point)
-  }
-
-  claim every leg in 1..@route.legs.size {
-    if @route.legs[leg].at > place.progress
-        and @announcer.has_warned_of(leg)
-        and not (old self).announcer.has_warned_of(leg) {
-      result is some(phrase) and @tells_of(phrase, leg)
-    }
-  }
-
-  claim every leg: Int {
-    if place.along == place.progress == @tracker.trail.progress
-        and (old self).voice.is_free()
-        and @is_nearing(leg, place.accuracy) {
-      @announcer.has_warned_of(leg)
-    }
-  }
-
-  // A story never holds up a direction.
-  claim every id: Int {
-    if (old self).voice.is_telling(id) and (old self).announcer.due(@route, place) is not none {
-      result is some(phrase) and phrase.interrupts
-    }
-  }
-
-  if not @voice.can_give_direction(@filter.now) { return none }
-  @announce(place, try @announcer.due(@route, place))
-}
-
-fn Prompter.announce(edit self, place: Place, due: Direction) -> Phrase {
-  @announcer.record(due)
-  turn_at = due.turns.map(turns => @route.legs[turns.from].at)
-  @voice.say(:directions, wording.direction(@route, place, due), @filter.now, turn_at)
-}
-
-fn Prompter.repeat(edit self, place: Place, again: Direction, now: Duration) -> Phrase {
-  turn_at = again.turns.map(turns => @route.legs[turns.from].at)
-  @voice.repeat(:directions, wording.direction(@route, place, again), now, turn_at)
-}
-
-fn Prompter.guide_visitor(edit self, visit: Visit, place: Place) -> Phrase? {
-  proved require identical(@sightseer.visit, some(visit))
-
-  claim if result is some(phrase) and phrase.topic is :directions {
-    @is_true_to_visit(visit.ground, phrase, place.point)
-  }
-
-  claim every leg in 1..@route.legs.size {
-    if @route.legs[leg].at > visit.skippable()
-        and @announcer.has_warned_of(leg)
-        and not (old self).announcer.has_warned_of(leg) {
-      result is some(phrase) and @tells_of(phrase, leg)
-    }
-  }
-
-  claim identical(
-    (@route, @filter, @tracker, @doorstep, @has_arrived),
-    (old @route, old @filter, old @tracker, old @doorstep, old @has_arrived),
-  )
-  claim identical(@itinerary.circles, old @itinerary.circles)
-  claim @sightseer.entered == old @sightseer.entered
-    and identical(@sightseer.parting, old @sightseer.parting)
-  claim @visited_stop() == visit.stop
-    and identical(@sightseer.visit?.ground, some(visit.ground))
-    and @sightseer.visit?.skippable() == visit.skippable()
-  claim result is none or result?.topic == :directions
-
-  claim if result is some(phrase) {
-    every id: Int { not @voice.is_telling(id) }
-      and not (phrase.turn_at is some(at) and at <= place.progress + place.accuracy)
-  }
-
-  (now, ground) = (@filter.now, visit.ground)
-  @announcer.skip_to(@route, ground.way_out)
-  if visit.has_drawn_back(place) { @announcer.forget_beyond(@route, visit, place) }
-  if not @voice.can_give_direction(now) { return none }
-
-  // The welcome can wait, and a turn can't.
-  if not visit.is_going_in and @announcer.due_beyond(@route, visit, place) is some(due) {
-    @sightseer.note_warning(place)
-    return @announce(place, due)
-  }
-
-  if @itinerary.has_told(visit.stop, ground.way_out) { return none }
-  name = @itinerary.open(visit.stop, ground.way_out)
-  later = ground.later_street(@route, place)
-  @voice.say(:directions, wording.welcome(@route, ground.way_out, later, name), now)
-}
-
-// Returns the way on, as it is for the last fix that was acted on.
-fn Prompter.way_on(self, ground: Ground) -> Text {
-  place = @tracker.last_place(@filter.now) else panic("a visitor has been placed")
-  wording.way_on(@route, ground.way_out, ground.later_street(@route, place))
-}
-
-// A turn may come before any fix can be acted on, near the start or while two passes fit after a
-// rest. Bearings announce no turn, so they needn't wait for one.
-fn Prompter.orient(edit self, reading: Reading?) -> Phrase? {
-  claim identical(self, Prompter { ..old self, voice: @voice, announcer: @announcer })
-  claim if result is none { identical(self, old self) }
-  claim if result is some(phrase) {
-    reading is some(held)
-      and (not held.is_jump or @tracker.trail.is_at_start(@route, held))
-      and phrase.topic is :directions
-      and phrase.turn_at is none
-      and @is_true_direction(phrase, held.point)
-      and every id: Int { not @voice.is_telling(id) }
-  }
-
-  claim every leg in 1..@route.legs.size {
-    if @announcer.has_warned_of(leg) and not (old self).announcer.has_warned_of(leg) {
-      result is some(phrase) and @tells_of(phrase, leg)
-    }
-  }
-
-  held = try reading
-  if not @voice.can_give_direction(@filter.now) { return none }
-
-  if @tracker.trail.is_at_start(@route, held)
-      and @announcer.opening(@route, held.accuracy) is some(way) {
-    return @give_bearings(way, 0)
-  }
-
-  if held.is_jump or @sightseer.visit is not none { return none }
-  along = try @tracker.silence.likely_along()
-  @give_bearings(try @announcer.way_ahead(@route, along, held.accuracy), along)
-}
-
-fn Prompter.give_bearings(edit self, way: Span, along: Meters) -> Phrase {
-  @announcer.record(Direction.by_compass(way))
-  @voice.say(:directions, wording.bearings(@route, way, along), @filter.now)
-}
-
-fn Prompter.report_departure(edit self) -> Phrase {
-  @pacer = Pacer(@filter.now)  // The new route's first direction is about to come.
-  @voice.say(:departure, wording.departure, @filter.now)
-}
-
-// Goes on with the stop that's being visited, or the story that's under way, or else begins one.
-fn Prompter.tell_story(edit self, reading: Reading?) -> Phrase? {
-  claim identical(self, Prompter { ..old self, voice: @voice, storyteller: @storyteller })
-  claim if reading is none or old @storyteller.bookmark is not none {
-    @storyteller.bookmark == old @storyteller.bookmark
-  }
-
-  claim if result is some(phrase) {
-    phrase.topic is :story | :stop
-      and phrase.turn_at is none
-      and @is_in_turn(phrase)
-      and every id: Int {
-        if @voice.is_telling(id) { id == phrase.id and phrase.topic is :story }
-      }
-  }
-
-  if not @voice.is_silent() { return none }
-  if @sightseer.visit is some(visit) {
-    if not @itinerary.has_told(visit.stop, visit.ground.way_out) { return none }
-    if @itinerary.next_line(visit.stop) is some(line) {
-      return @voice.say(:stop, @itinerary.text(line), @filter.now, stop_line: line)
-    }
-  }
-
-  if @storyteller.bookmark is some(line) { return @tell_line(line) }
-
-  believed = try reading
-  if believed.is_jump { return none }
-  @tell_line(try @storyteller.opening_near(believed.point))
-}
-
-fn Prompter.tell_line(edit self, line: Line) -> Phrase? {
-  text = @storyteller.text(line)
-  is_at_leisure = @has_arrived or @sightseer.visit is not none
-  if not (is_at_leisure or @pacer.has_room_for(voice.speaking_time(text), @filter.now)) {
-    return none
-  }
-
-  @storyteller.start(line)
-  @voice.say(:story, text, @filter.now, line: line)
-}
-
-fn Prompter.standing(self, sighting: Sighting) -> Standing {
-  if @has_arrived { return :arrived }
-  if @sightseer.visit is not none { return :visiting }
-  if @tracker.departure.has_left { return :off_route }
-  if sighting is :on_route(_) { :on_route } else { :unsure }
 }
