@@ -1,7 +1,7 @@
 // Rules about several calls in a row. Each function makes the calls, and returns true if the rule
-// held.
+// held. A rule about one call goes on that call, in prompter.stet.
 
-import ./prompter { Prompter, Update }
+import ./prompter { Prompter, Update, step_away }
 import ./src/fixes { Fix, FixFilter }
 import ./src/geo { Point }
 import ./src/route { Route }
@@ -32,6 +32,23 @@ pub fn strays_on_a_new_route(edit walker: Prompter, route: Route, strays: [Fix; 
 
 fn asks_for_route(edit walker: Prompter, fixes: [Fix; 2]) -> Bool {
   walker.update(fixes[0]).needs_route or walker.update(fixes[1]).needs_route
+}
+
+// Whatever came before, a walker who is clear of the route and its stops for three positions and 30
+// seconds has had a new one asked for. `fixes[0]` is the last fix that was sent, and this sends the
+// rest.
+pub fn walks_away(edit walker: Prompter, fixes: [Fix]) -> Bool {
+  spec start = old walker
+
+  claim if succeeds and start.is_left_by(fixes) { result }
+
+  for index in 1..fixes.size {
+    invariant if start.is_left_by(fixes) { walker.has_waited(start, fixes, index - 1) }
+
+    if step_away(edit walker, fixes[index - 1], fixes[index]) { return true }
+  }
+
+  false
 }
 
 // A fix that the one before contradicts brings no direction, arrival or new route, however vague or

@@ -1,5 +1,4 @@
-// What the steps of an update say about visits, and the rule that one stray neither begins nor ends
-// one.
+// What `Prompter.locate` passes on to the proof of `update`.
 
 part of prompter
 
