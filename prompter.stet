@@ -8,6 +8,7 @@
 part parts/guidance, parts/presses, parts/sentences, parts/terms
 part proofs/departure, proofs/locating
 
+import ./proofs/sightings
 import ./src/arrivals { Doorstep }
 import ./src/directions { Announcer, Direction, Span }
 import ./src/fixes { Accuracy, BadFix, Fix, FixFilter, Reading, far_ms }
@@ -277,6 +278,10 @@ export fn Prompter.update(edit self, fix: Fix) -> Update fails BadFix {
   }
 
   direction = @watch_for_arrival(reading, sighting) else @direct(reading, sighting, had_left)
+  prove if direction is some(said) {
+    said.topic is not :story | :stop and every id: Int { not @voice.is_telling(id) }
+  }
+
   phrase = direction else @next_sentence(reading)
   Update { standing: @standing(sighting), needs_route: sighting is :departed, phrase }
 }

@@ -7,7 +7,7 @@ fn Prompter.locate(edit self, reading: Reading) -> Sighting {
   proved require reading.time <= @filter.sure_time() and not @has_arrived
 
   claim @has_placed(old self, reading, result)
-  claim @sightseer.has_watched(old @sightseer, @itinerary.circles, reading)
+  claim sightings.has_watched(@sightseer, old @sightseer, @itinerary.circles, reading)
   claim if old @sightseer.visit is none
       and reading.is_jump
       and (old self).tracker.departure.has_no_doubt() {

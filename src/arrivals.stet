@@ -34,6 +34,30 @@ pub fn judge(
   reading: Reading,
   sighting: Sighting,
 ) -> Arrival? {
+  spec is_at_door = route.distance_to_end(reading.point) <= 15
+  spec last = route.legs.size - 1
+
+  claim doorstep.fixes <= if is_at_door { (old doorstep).fixes + 1 } else { 0 }
+  claim if result is some(:waited) {
+    is_at_door
+      and (old doorstep).fixes >= 2
+      and last > 0
+      and route.length - route.legs[last].at <= 20
+      and announcer.has_warned_of(last)
+  }
+
+  claim if result is some(:walked) {
+    visit is none
+      and sighting is :on_route(place)
+      and route.length - place.along <= 15
+      and route.distance_to_end(place.point) <= 15 + place.accuracy
+      and every leg in 1..route.legs.size { route.legs[leg].at <= place.progress }
+  }
+
+  claim if result is some(:crossed(_, place)) {
+    sighting is :on_route(seen) and identical(seen, place) and (visit?.fixes_at_end else 0) >= 2
+  }
+
   // The way on may stand in for the last turn, but not while the walker goes in past the door.
   is_going_in = visit?.is_going_in else false
   is_warned = announcer.has_warned_of(route.legs.size - 1) and not is_going_in

@@ -21,8 +21,16 @@ pub fn Tracker.roam(edit self, route: Route, visit: Visit, reading: Reading) -> 
   claim @departure.strikes() <= (old self).departure.strikes() + 1
   claim if result is :departed { (old self).departure.strikes() >= 2 }
   claim if result is not :unsure { @departure.strikes() == 0 }
-  claim if result is :on_route(_) { @departure.has_no_doubt() and @last_seen() == reading.time }
+  claim if result is :on_route(_) {
+    @departure.has_no_doubt() and not @departure.has_left and @last_seen() == reading.time
+  }
+
   claim old @trail.progress <= @trail.progress <= max(old @trail.progress, visit.ground.way_out)
+  claim @settled_progress() >= (old self).settled_progress()
+  claim if (old self).settled_progress() == old @trail.progress {
+    @settled_progress() == @trail.progress
+  }
+
   claim if @trail.progress > old @trail.progress { result is :on_route(_) }
   claim if result is :on_route(place) {
     place.progress == max(@trail.progress, place.along)

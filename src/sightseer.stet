@@ -11,6 +11,7 @@ import ./route { Route }
 import ./stops { Itinerary }
 import ./tracker { Tracker }
 import ./visits { Ground, Visit }
+import /proofs/sightings { has_placed, has_watched, may_resume_among }
 
 pub type Sightseer {
   // The stop that the last reading to be acted on was in, unless it was being visited.
@@ -28,27 +29,6 @@ pub data Parting {
 
 pub fn Sightseer.new() -> Sightseer { Sightseer {} }
 
-// Whether a visit has only begun with two readings in a row in its circle.
-pub spec fn Sightseer.has_watched(
-  self,
-  before: Sightseer,
-  circles: [Circle],
-  reading: Reading,
-) -> Bool {
-  is_entered = if reading.is_jump {
-    @entered == before.entered
-  } else if @entered is some(stop) {
-    stop < circles.size and circles[stop].has(reading.point)
-  } else {
-    true
-  }
-
-  stop = @visit?.stop else return is_entered
-  is_entered
-    and (before.visit?.stop == stop
-      or (not reading.is_jump and before.entered == stop and @entered == stop))
-}
-
 // Has the tracker follow the walker along the route or around a stop, and begins and ends visits.
 pub fn Sightseer.locate(
   edit self,
@@ -58,6 +38,8 @@ pub fn Sightseer.locate(
   itinerary: Itinerary,
   reading: Reading,
 ) -> Sighting {
+  proved require may_resume_among(self, itinerary.circles)
+
   if not reading.is_jump { @watch_stops(edit tracker, route, itinerary, reading) }
 
   if @visit is some(visit) {
@@ -93,7 +75,7 @@ fn Sightseer.watch_stops(
   itinerary: Itinerary,
   reading: Reading,
 ) {
-  proved require not (@parting is some(parting) and not parting.visit.is_among(itinerary.circles))
+  proved require may_resume_among(self, itinerary.circles)
 
   claim tracker.settled_progress() >= (old tracker).settled_progress()
     and identical(tracker.departure, (old tracker).departure)
@@ -101,7 +83,7 @@ fn Sightseer.watch_stops(
     or (old @visit is none
       and @visit is not none
       and tracker.trail.progress <= (old tracker).trail.progress)
-  claim reading.is_jump or @has_watched(old self, itinerary.circles, reading)
+  claim reading.is_jump or has_watched(self, old self, itinerary.circles, reading)
   claim identical(@visit, old @visit)
     or (old @entered is not none
       and not (old @visit is some(left) and left.ground.circle.has(reading.point))
@@ -168,13 +150,29 @@ fn Sightseer.roam(
 ) -> Sighting {
   spec before = old visit
 
-  claim @entered == old @entered
+  claim has_placed(self, tracker, old tracker, route, reading, result) and @entered == old @entered
+  claim tracker.trail.progress >= (old tracker).trail.progress
+    and announcer.agrees_on_turns(old announcer)
   claim match @visit {
     some(after) => after.stop == before.stop
       and identical(after.ground, before.ground)
       and after.fixes_at_end <= before.fixes_at_end + 1
     none =>
       not before.ground.circle.has(reading.point) and (result is :departed or before.fixes_out > 0)
+  }
+
+  claim if places.is_clear(route, reading.point, reading.accuracy)
+      and not before.ground.circle.has(reading.point, 15 + 2 * reading.accuracy)
+      and (old tracker).departure.is_new_position(reading.point) {
+    result is :departed
+      or (result is :unsure
+        and tracker.departure.has_counted((old tracker).departure, reading.point, reading.time))
+  }
+
+  claim if not reading.is_jump
+      and before.ground.circle.has(reading.point)
+      and route.distance_to_end(reading.point) > 15 + reading.accuracy {
+    @visit?.fixes_out == 0 and @visit?.fixes_at_end == 0 and tracker.departure.strikes() == 0
   }
 
   sighting = tracker.roam(route, visit, reading)

@@ -54,8 +54,13 @@ pub fn Tracker.track(edit self, route: Route, reading: Reading) -> Sighting {
   claim @departure.strikes() <= (old self).departure.strikes() + 1
   claim if result is :departed { (old self).departure.strikes() >= 2 }
   claim if result is not :unsure { @departure.strikes() == 0 }
-  claim if result is :on_route(_) { @departure.has_no_doubt() and @last_seen() == reading.time }
+  claim if result is :on_route(_) {
+    @departure.has_no_doubt() and not @departure.has_left and @last_seen() == reading.time
+  }
+
   claim @trail.progress >= old @trail.progress
+  claim @settled_progress() >= (old self).settled_progress()
+  claim if old @cut is none { @cut is none }
   claim if @trail.progress > old @trail.progress {
     result is :on_route(place) and place.along == @trail.progress
   }
