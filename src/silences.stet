@@ -160,9 +160,9 @@ pub fn Silence.possible_passes(
   trail: Trail,
   reading: Reading,
   reach: Int,
-  nearby: [Approach],
+  take nearby: List<Approach>,
 ) -> List<Approach> {
-  claim every spot in result { nearby.has(spot) }
+  claim every spot in result { (old nearby).has(spot) }
 
   if @reappearance is none { return nearby }
   rest = @rest else return @disambiguate(route, trail, reading, reach, nearby)
