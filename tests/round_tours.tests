@@ -19,6 +19,7 @@ fn ring(edit rng: random.Rng) -> Route {
   Route.new(waypoints, "")
 }
 
+// A long search can find a walker who does, as with seed 161976051. README.md gives that limit.
 test "a walker who hasn't set out never arrives, however long their signal is lost" (seed: u32) {
   var rng = random.new(seed)
   route = ring(edit rng)
