@@ -154,6 +154,7 @@ The library hasn't been tried on recordings of real walks, and a device that sta
 **Routes that come near themselves**
 - Streets that are closer together than the accuracy can be mistaken for each other. Rarely, a turn then goes unheard, a passed one is announced, the arrival never comes, or a route is asked for.
 - That's far more common on a spur that goes out and back along one street. On tours with three spurs, a turn went unheard by 37 in 1,000 walkers who kept to a sidewalk and cut corners. Leave out a spur that's under three times the usual accuracy long.
+- After a silence, there are no directions while two passes of the route both fit. Among tight streets that can last to the end, and then the arrival never comes.
 - Someone who walks a loop or a hairpin with no signal may be found on the earlier pass. They may miss a turn or their arrival, or hear of a turn that they've passed.
 - After a rest with no signal, a drifting fix can put the walker on a later pass. With a cafe 16 m from the street, it did in up to 5 of 1,000 rests.
 

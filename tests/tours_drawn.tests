@@ -14,6 +14,17 @@ test "a walker who keeps to the route is guided to its end" (seed: u32, trouble:
   walker.hear_out()
 }
 
+// The test above fails on this seed, and README.md gives the limit. The last street is 16 meters
+// long and the accuracy is 17, so two passes still fit when the walker stops. Stet's draws depend
+// on the numbers in the code, so any edit may bring up such a seed there.
+test "a known fault: one who is lost among tight streets until the end never arrives" {
+  var rng = random.new(1472)
+  tour = Tour(edit rng)
+  var walker = Walker(tour, Device { accuracy: F64(rng.between(3, 20)) })
+  expect walker.count_arrivals(tour, :silences, edit rng) == 0
+  expect walker.outing.standings.last() == :unsure
+}
+
 test "so is one whose device jumps about, or reports only every few seconds" (
   seed: u32,
   noise: Noise,

@@ -27,12 +27,13 @@ pub data Request { second: Int, spot: Spot }
 // How long the server takes over a phrase.
 pub type Speech = as_expected | whole_seconds | own_pace | instant
 
-fn Speech.ms(self, text: Str) -> Int {
+fn Speech.time_for(self, text: Str) -> Duration {
+  expected = 70ms * text.size
   match self {
-    :as_expected => 70 * text.size
-    :whole_seconds => 1000 * max(70 * text.size / 1000, 1)
-    :own_pace => 1000 * (1 + text.size / 15)
-    :instant => 0
+    :as_expected => expected
+    :whole_seconds => 1s * max(expected.seconds(), 1)
+    :own_pace => 1s * (1 + text.size / 15)
+    :instant => 0s
   }
 }
 
@@ -116,7 +117,7 @@ fn Outing.play(edit self, next: Phrase?, now_ms: Int, spot: Spot, is_from_fix: B
   expect not (phrase.interrupts and phrase.topic is :story | :stop)
   expect (phrase.topic is :stop) == (phrase.stop_line is not none)
   if phrase.stop_line is some(line) { expect @prompter.visited_stop() == line.stop }
-  @ends_ms = now_ms + @speech.ms(phrase.text)
+  @ends_ms = now_ms + @speech.time_for(phrase.text).ms()
   @said.push(Said { time_ms: now_ms, spot, phrase, is_from_fix })
 }
 

@@ -36,6 +36,11 @@ data Heard { along: F64, text: Text }
 
 // Walks a tour from its start to its end, with rests, and expects to be guided all the way.
 pub fn Walker.keep_to(edit self, tour: Tour, trouble: Trouble, edit rng: random.Rng) {
+  expect @count_arrivals(tour, trouble, edit rng) == 1
+}
+
+// The same, but this returns how often the walker was told that they'd arrived.
+pub fn Walker.count_arrivals(edit self, tour: Tour, trouble: Trouble, edit rng: random.Rng) -> Int {
   end = tour.corners[turn_count + 1]
   length = F64(end.at)
   pace = 0.8 + rng.float()
@@ -98,7 +103,7 @@ pub fn Walker.keep_to(edit self, tour: Tour, trouble: Trouble, edit rng: random.
     expect (update.standing is :arrived) == (arrivals > 0)
   }
 
-  expect arrivals == 1
+  arrivals
 }
 
 // Goes straight on at a turn, and expects a new route to be asked for within `patience` seconds of
